@@ -1,0 +1,13 @@
+# Notes
+
+## Open questions
+- **Does a retired row stay in the matrix?** SPEC.md doesn't say. Here its entries are taken out and handed to the caller, so that a column's entries, its count and a pivot's cost all speak of the same rows. A solver that goes on editing finished rows, as Gauss-Jordan does, can leave them in and refuse their entries as pivots.
+- **Is growth the number of new entries, or the change in the total?** Here it's the number of new entries, with nothing taken off for those that cancel. That's the larger of the two, so the prediction covers both.
+
+## Rules that must always hold
+1. Reading by rows and reading by columns give me the same entries.
+2. No entry is ever an exact zero of my arithmetic.
+3. A row operation or a swap gives what it would on a dense matrix, and touches nothing else.
+4. Every row and column is in the group for its number of entries, until I retire it. From then on it's empty, and in no group.
+5. A suggested pivot is an entry that I accept, and no other that I accept has a lower product of other entries in its row and column. If I accept any entry, I get a suggestion.
+6. An operation never creates more entries than were predicted for it.
