@@ -1,0 +1,75 @@
+// What a matrix needs to know about its values, and two arithmetics that are ready to use.
+
+pub module
+
+// An arithmetic is a value, so it can hold a setting such as a modulus. Each function has to give
+// the same answer whenever it's given the same arguments.
+pub trait Arithmetic: Owned {
+  type Value: Owned + Copy
+
+  is_zero(self, value: Self.Value) -> Bool uses nothing
+  add(self, a: Self.Value, b: Self.Value) -> Self.Value uses nothing
+  multiply(self, a: Self.Value, b: Self.Value) -> Self.Value uses nothing
+}
+
+// An arithmetic that can also work out which multiple of a row cancels an entry.
+pub trait Field: Arithmetic {
+  negate(self, value: Self.Value) -> Self.Value uses nothing
+
+  // The matrix never passes a divisor that's zero.
+  divide(self, dividend: Self.Value, divisor: Self.Value) -> Self.Value uses nothing
+}
+
+// The usual arithmetic on F64. Only 0.0 and -0.0 are zero, so a rounding error is an entry.
+pub data Floats {}
+
+pub Floats is Arithmetic, Field {
+  Value = F64
+
+  fn is_zero(self, value: F64) -> Bool { value == 0.0 }
+  fn add(self, a: F64, b: F64) -> F64 { a + b }
+  fn multiply(self, a: F64, b: F64) -> F64 { a * b }
+  fn negate(self, value: F64) -> F64 { -value }
+  fn divide(self, dividend: F64, divisor: F64) -> F64 { dividend / divisor }
+}
+
+pub type Prime = u32 where it >= 2 and not has_factor(it)
+
+fn has_factor(number: u32) -> Bool {
+  for factor in 2..=Int(number).isqrt() {
+    if number % factor == 0 { return true }
+  }
+
+  false
+}
+
+// Exact arithmetic modulo a prime. Any u32 stands for its remainder, and results are reduced.
+pub data Modulo { prime: Prime }
+
+pub Modulo is Arithmetic, Field {
+  Value = u32
+
+  fn is_zero(self, value: u32) -> Bool { value % @prime == 0 }
+  fn add(self, a: u32, b: u32) -> u32 { @reduce(u64(a) + b) }
+  fn multiply(self, a: u32, b: u32) -> u32 { @reduce(u64(a) * b) }
+  fn negate(self, value: u32) -> u32 { @reduce(@prime - value % @prime) }
+
+  // By Fermat's little theorem, this power of the divisor is its inverse.
+  fn divide(self, dividend: u32, divisor: u32) -> u32 {
+    if @is_zero(divisor) { panic("division by zero") }
+    @multiply(dividend, @power(divisor, @prime - 2))
+  }
+}
+
+fn Modulo.reduce(self, number: u64) -> u32 { u32(number % @prime) }
+
+fn Modulo.power(self, base: u32, exponent: u32) -> u32 {
+  var product: u32 = 1, square = base, bits = exponent
+  while bits > 0 {
+    if bits % 2 == 1 { product = @multiply(product, square) }
+    square = @multiply(square, square)
+    bits /= 2
+  }
+
+  product
+}
