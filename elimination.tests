@@ -1,0 +1,47 @@
+import sim
+import tasks
+import ./arithmetic { Floats }
+
+fn floats(rows: [List<F64>]) -> Matrix<Floats> {
+  var matrix = Matrix.new(rows.size, rows[0].size, Floats {})
+  for row, values in rows {
+    for column, value in values { matrix.set(row, column, value) }
+  }
+
+  matrix
+}
+
+// Whether a change to a copy of the matrix panics.
+fn is_refused(matrix: Matrix<Floats>, change: fn(edit Matrix<Floats>)) -> Bool {
+  tasks.isolated(() => {
+    var changed = copy matrix
+    change(edit changed)
+  }) catch _ {
+    return true
+  }
+
+  false
+}
+
+test "an entry is found from its row and from its column" {
+  matrix = floats([[0.0, 0.0, 7.0], [0.0, 0.0, 0.0]])
+  entry = Entry { row: 0, column: 2, value: 7.0 }
+  expect matrix.row(0) == [entry] and matrix.column(2) == [entry]
+  expect matrix.get(0, 2) == 7.0 and matrix.get(1, 2) is none and matrix.entry_count() == 1
+}
+
+test "an entry vanishes when it becomes zero" {
+  var matrix = floats([[1.0, 2.0]])
+  matrix.set(0, 0, -0.0)
+  matrix.add(0, 1, -2.0)
+  expect matrix.entry_count() == 0 and matrix.row(0) == [] and matrix.column(1) == []
+}
+
+test "a place outside the matrix is refused, even for a zero" {
+  sim.allow_panics(3)
+  matrix = floats([[1.0, 2.0]])
+  expect is_refused(matrix, (edit m) => m.set(1, 0, 1.0))
+  expect is_refused(matrix, (edit m) => m.set(0, 2, 0.0))
+  expect is_refused(matrix, (edit m) => { _ = m.has(0, 2) })
+  expect not is_refused(matrix, (edit m) => m.set(0, 1, 0.0))
+}

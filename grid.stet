@@ -1,0 +1,57 @@
+// Stores values by row and column, so that each can be reached from either. It knows nothing of
+// arithmetic.
+//
+// A value is kept once, in its row. A row is a hash map, so that an edit to a long row costs no
+// more than one to a short row. A column only lists its rows, and each cell knows its slot in that
+// list, so that it can be unlinked without a search.
+
+pub data Entry<T: Owned + Copy> { row: Size, column: Size, value: T }
+
+type Cell<T: Owned + Copy> { value: T, slot: Size }
+
+pub type Grid<T: Owned + Copy> {
+  rows: List<Map<Size, Cell<T>>>,
+  columns: List<List<Size>>,
+  pub readonly size: Size,
+}
+
+pub fn Grid.new(row_count: Size, column_count: Size) -> Grid<T> {
+  Grid {
+    rows: List.filled(row_count, Map<Size, Cell<T>>()),
+    columns: List.filled(column_count, List<Size>()),
+    size: 0,
+  }
+}
+
+pub fn Grid.row_count(self) -> Size { @rows.size }
+pub fn Grid.column_count(self) -> Size { @columns.size }
+pub fn Grid.row_size(self, row: Size) -> Size { @rows[row].size }
+pub fn Grid.column_size(self, column: Size) -> Size { @columns[column].size }
+
+pub fn Grid.get(self, row: Size, column: Size) -> read T? { (try @rows[row].get(column)).value }
+
+pub fn Grid.row(self, row: Size) -> List<Entry<T>> {
+  @rows[row].map((column, cell) => Entry { row, column, value: cell.value })
+}
+
+pub fn Grid.column(self, column: Size) -> List<Entry<T>> {
+  @columns[column].map(row => Entry { row, column, value: @rows[row][column].value })
+}
+
+pub fn Grid.put(edit self, row: Size, column: Size, take value: T) {
+  if edit @rows[row].get(column) is some(cell) {
+    cell.value = value
+    return
+  }
+
+  @rows[row][column] = Cell { value, slot: @columns[column].size }
+  @columns[column].push(row)
+  @size += 1
+}
+
+pub fn Grid.remove(edit self, row: Size, column: Size) {
+  cell = @rows[row].swap_remove(column) else return
+  @columns[column].swap_remove(cell.slot)
+  if @columns[column].get(cell.slot) is some(moved) { @rows[moved][column].slot = cell.slot }
+  @size -= 1
+}
