@@ -1,21 +1,32 @@
 // An editable sparse matrix for Gaussian elimination, over an arithmetic that its user passes in.
 //
 // Rows and columns are numbered from 0. As with a List, a number that's out of range is the
-// caller's mistake, and panics.
+// caller's mistake, and panics. So does writing to a row or a column that has been retired.
 
 pub module
 
 import ./arithmetic { Arithmetic }
 import ./grid { Grid }
+import ./groups { Groups }
 
 // A nonzero value with its place: `{ row: Size, column: Size, value: T }`.
 pub type Entry<T: Owned + Copy> = grid.Entry<T>
 
-pub type Matrix<A: Arithmetic> { pub readonly arithmetic: A, grid: Grid<A.Value> }
+pub type Matrix<A: Arithmetic> {
+  pub readonly arithmetic: A,
+  grid: Grid<A.Value>,
+  row_groups: Groups,
+  column_groups: Groups,
+}
 
 // Makes a matrix of zeros.
 pub fn Matrix.new(row_count: Size, column_count: Size, take arithmetic: A) -> Matrix<A> {
-  Matrix { arithmetic, grid: Grid.new(row_count, column_count) }
+  Matrix {
+    arithmetic,
+    grid: Grid.new(row_count, column_count),
+    row_groups: Groups.new(row_count),
+    column_groups: Groups.new(column_count),
+  }
 }
 
 // Reading
@@ -60,18 +71,42 @@ pub fn Matrix.column(self, column: Size) -> List<Entry<A.Value>> {
   @grid.column(column)
 }
 
+// Groups
+
+// The rows that have exactly this many entries and aren't retired, in no particular order.
+pub fn Matrix.rows_of_size(self, size: Size) -> [Size] { @row_groups.with_count(size) }
+pub fn Matrix.columns_of_size(self, size: Size) -> [Size] { @column_groups.with_count(size) }
+
+// The rows that aren't retired, from the emptiest to the fullest.
+pub fn Matrix.active_rows(self) -> [Size] { @row_groups.active() }
+pub fn Matrix.active_columns(self) -> [Size] { @column_groups.active() }
+
+// Whether the matrix has this row, and it isn't retired.
+pub fn Matrix.is_active_row(self, row: Size) -> Bool {
+  row < @row_count() and not @row_groups.is_retired(row)
+}
+
+pub fn Matrix.is_active_column(self, column: Size) -> Bool {
+  column < @column_count() and not @column_groups.is_retired(column)
+}
+
 // Editing one entry
 
 // Stores a value, or removes the entry if the value is zero.
 pub fn Matrix.set(edit self, row: Size, column: Size, take value: A.Value) {
-  require row < @row_count(), column < @column_count()
+  require @is_active_row(row), @is_active_column(column)
 
-  if @arithmetic.is_zero(value) { @grid.remove(row, column) } else { @grid.put(row, column, value) }
+  if @arithmetic.is_zero(value) {
+    @remove(row, column)
+  } else if @grid.put(row, column, value) {
+    @row_groups.increment(row)
+    @column_groups.increment(column)
+  }
 }
 
 // Adds an amount to what's there, as when a matrix is assembled from overlapping parts.
 pub fn Matrix.add(edit self, row: Size, column: Size, take amount: A.Value) {
-  require row < @row_count(), column < @column_count()
+  require @is_active_row(row), @is_active_column(column)
 
   sum = if @get(row, column) is some(value) { @arithmetic.add(value, amount) } else { amount }
   @set(row, column, sum)
@@ -81,5 +116,32 @@ pub fn Matrix.add(edit self, row: Size, column: Size, take amount: A.Value) {
 pub fn Matrix.remove(edit self, row: Size, column: Size) {
   require row < @row_count(), column < @column_count()
 
-  @grid.remove(row, column)
+  if @grid.remove(row, column) {
+    @row_groups.decrement(row)
+    @column_groups.decrement(column)
+  }
+}
+
+// Retiring
+
+// Takes a finished row's entries out of the matrix, and returns them. The row keeps its number, but
+// from now on it's empty and in no group.
+pub fn Matrix.retire_row(edit self, row: Size) -> List<Entry<A.Value>> {
+  require row < @row_count()
+
+  entries = @row(row)
+  for entry in entries { @remove(row, entry.column) }
+  @row_groups.retire(row)
+  @grid.release_row(row)
+  entries
+}
+
+pub fn Matrix.retire_column(edit self, column: Size) -> List<Entry<A.Value>> {
+  require column < @column_count()
+
+  entries = @column(column)
+  for entry in entries { @remove(entry.row, column) }
+  @column_groups.retire(column)
+  @grid.release_column(column)
+  entries
 }

@@ -45,3 +45,21 @@ test "a place outside the matrix is refused, even for a zero" {
   expect is_refused(matrix, (edit m) => { _ = m.has(0, 2) })
   expect not is_refused(matrix, (edit m) => m.set(0, 1, 0.0))
 }
+
+test "a retired row hands over its entries, and no longer counts in its columns" {
+  var matrix = floats([[1.0, 0.0], [2.0, 3.0]])
+  expect matrix.columns_of_size(2) == [0]
+  expect matrix.retire_row(0) == [Entry { row: 0, column: 0, value: 1.0 }]
+  expect matrix.columns_of_size(1).sorted() == [0, 1]
+  expect matrix.active_rows() == [1] and matrix.rows_of_size(0).is_empty()
+  expect matrix.retire_row(0) == []
+}
+
+test "nothing can be written to a retired row or column" {
+  sim.allow_panics(2)
+  var matrix = floats([[1.0, 2.0], [3.0, 4.0]])
+  _ = matrix.retire_row(0)
+  _ = matrix.retire_column(0)
+  expect is_refused(matrix, (edit m) => m.set(0, 1, 1.0))
+  expect is_refused(matrix, (edit m) => m.add(1, 0, 1.0))
+}

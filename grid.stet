@@ -38,20 +38,28 @@ pub fn Grid.column(self, column: Size) -> List<Entry<T>> {
   @columns[column].map(row => Entry { row, column, value: @rows[row][column].value })
 }
 
-pub fn Grid.put(edit self, row: Size, column: Size, take value: T) {
+// Returns whether the entry is new.
+pub fn Grid.put(edit self, row: Size, column: Size, take value: T) -> Bool {
   if edit @rows[row].get(column) is some(cell) {
     cell.value = value
-    return
+    return false
   }
 
   @rows[row][column] = Cell { value, slot: @columns[column].size }
   @columns[column].push(row)
   @size += 1
+  true
 }
 
-pub fn Grid.remove(edit self, row: Size, column: Size) {
-  cell = @rows[row].swap_remove(column) else return
+// Returns whether there was an entry.
+pub fn Grid.remove(edit self, row: Size, column: Size) -> Bool {
+  cell = @rows[row].swap_remove(column) else return false
   @columns[column].swap_remove(cell.slot)
   if @columns[column].get(cell.slot) is some(moved) { @rows[moved][column].slot = cell.slot }
   @size -= 1
+  true
 }
+
+// Frees the memory of a row that's empty.
+pub fn Grid.release_row(edit self, row: Size) { @rows[row] = Map() }
+pub fn Grid.release_column(edit self, column: Size) { @columns[column] = [] }

@@ -20,15 +20,41 @@ ModuloSix is Arithmetic {
 type Row = Int where 0 <= it < height
 type Column = Int where 0 <= it < width
 type Value = Int where 0 <= it < 6
-type Step = set(Row, Column, Value) | add(Row, Column, Value) | remove(Row, Column)
 
-type Dense { values: [[Int; width]; height] = [[0; width]; height] }
+type Step =
+  | set(Row, Column, Value)
+  | add(Row, Column, Value)
+  | remove(Row, Column)
+  | retire_row(Row)
+  | retire_column(Column)
+
+type Dense {
+  values: [[Int; width]; height] = [[0; width]; height],
+  is_active_row: [Bool; height] = [true; height],
+  is_active_column: [Bool; width] = [true; width],
+}
+
+// Writing to a retired row or column is a caller's mistake.
+fn Dense.allows(self, step: Step) -> Bool {
+  match step {
+    :set(row, column, _) | :add(row, column, _) => @is_active_row[row] and @is_active_column[column]
+    else => true
+  }
+}
 
 fn Dense.apply(edit self, step: Step) {
   match step {
     :set(row, column, value) => @values[row][column] = value
     :add(row, column, value) => @values[row][column] = (@values[row][column] + value) % 6
     :remove(row, column) => @values[row][column] = 0
+    :retire_row(row) => {
+      @values[row] = [0; width]
+      @is_active_row[row] = false
+    }
+    :retire_column(column) => {
+      for edit values in @values { values[column] = 0 }
+      @is_active_column[column] = false
+    }
   }
 }
 
@@ -43,11 +69,22 @@ fn Dense.entries(self) -> List<Entry<Int>> {
   entries
 }
 
+fn Dense.row_size(self, row: Int) -> Int { @values[row].count(value => value != 0) }
+fn Dense.column_size(self, column: Int) -> Int { @values.count(values => values[column] != 0) }
+
 fn apply(edit matrix: Matrix<ModuloSix>, step: Step) {
   match step {
     :set(row, column, value) => matrix.set(row, column, value)
     :add(row, column, value) => matrix.add(row, column, value)
     :remove(row, column) => matrix.remove(row, column)
+    :retire_row(row) => {
+      entries = matrix.row(row)
+      expect matrix.retire_row(row) == entries
+    }
+    :retire_column(column) => {
+      entries = matrix.column(column)
+      expect matrix.retire_column(column) == entries
+    }
   }
 }
 
@@ -70,6 +107,23 @@ fn expect_same_entries(matrix: Matrix<ModuloSix>, dense: Dense) {
   }
 }
 
+fn expect_same_groups(matrix: Matrix<ModuloSix>, dense: Dense) {
+  rows = numbers_below(height).filter(row => dense.is_active_row[row])
+  columns = numbers_below(width).filter(column => dense.is_active_column[column])
+  expect numbers_below(height + 1).filter(row => matrix.is_active_row(row)) == rows
+  expect numbers_below(width + 1).filter(column => matrix.is_active_column(column)) == columns
+  expect matrix.active_rows().sorted() == rows and matrix.active_columns().sorted() == columns
+  expect matrix.active_rows().map(row => dense.row_size(row)).is_sorted()
+  expect matrix.active_columns().map(column => dense.column_size(column)).is_sorted()
+  for size in 0..width + 2 {
+    expect matrix.rows_of_size(size).sorted() == rows.filter(row => dense.row_size(row) == size)
+    expect matrix.columns_of_size(size).sorted()
+      == columns.filter(column => dense.column_size(column) == size)
+  }
+}
+
+fn numbers_below(end: Size) -> List<Size> { List.filled_by(end, n => Size(n)) }
+
 // Fills anything from none of the matrix to most of it, so that the later steps have work to do.
 fn opening_steps(seed: u64) -> List<Step> {
   var rng = random.new(seed)
@@ -79,8 +133,10 @@ fn opening_steps(seed: u64) -> List<Step> {
 test "it behaves like a dense matrix" (seed: u64, steps: List<Step>) {
   var matrix = Matrix.new(height, width, ModuloSix {}), dense = Dense {}
   for step in opening_steps(seed) + steps {
+    if not dense.allows(step) { continue }
     apply(edit matrix, step)
     dense.apply(step)
     expect_same_entries(matrix, dense)
+    expect_same_groups(matrix, dense)
   }
 }
