@@ -122,6 +122,36 @@ pub fn Matrix.remove(edit self, row: Size, column: Size) {
   }
 }
 
+// Row operations
+
+// Adds `factor` times the source row to the target row.
+pub fn Matrix.add_row(edit self, target: Size, source: Size, factor: A.Value) {
+  require @is_active_row(target), @is_active_row(source), target != source
+
+  @add_multiple(target, @row(source), factor)
+}
+
+// The most entries that adding any multiple of the source row to the target row can create.
+pub fn Matrix.predict_growth(self, target: Size, source: Size) -> Size {
+  require target < @row_count(), source < @row_count()
+
+  @grid.count_missing(target, source)
+}
+
+pub fn Matrix.scale_row(edit self, row: Size, factor: A.Value) {
+  require @is_active_row(row)
+
+  for entry in @row(row) {
+    @set(row, entry.column, @arithmetic.multiply(factor, entry.value))
+  }
+}
+
+fn Matrix.add_multiple(edit self, target: Size, entries: [Entry<A.Value>], factor: A.Value) {
+  for entry in entries {
+    @add(target, entry.column, @arithmetic.multiply(factor, entry.value))
+  }
+}
+
 // Retiring
 
 // Takes a finished row's entries out of the matrix, and returns them. The row keeps its number, but

@@ -63,3 +63,33 @@ test "nothing can be written to a retired row or column" {
   expect is_refused(matrix, (edit m) => m.set(0, 1, 1.0))
   expect is_refused(matrix, (edit m) => m.add(1, 0, 1.0))
 }
+
+test "adding a row makes entries appear and vanish" {
+  var matrix = floats([[1.0, 2.0, 0.0], [3.0, 0.0, 4.0]])
+  expect matrix.predict_growth(target: 1, source: 0) == 1
+  matrix.add_row(target: 1, source: 0, factor: -3.0)
+  expect matrix.get(1, 0) is none and matrix.get(1, 1) == -6.0 and matrix.get(1, 2) == 4.0
+  expect matrix.columns_of_size(2) == [1]
+}
+
+test "a product that underflows isn't stored" {
+  var matrix = floats([[1e-200], [0.0]])
+  matrix.add_row(1, 0, 1e-200)
+  matrix.scale_row(0, 1e-200)
+  expect matrix.entry_count() == 0
+}
+
+test "the factor may be one of the entries that change" {
+  var matrix = floats([[2.0, 3.0]])
+  matrix.scale_row(0, try matrix.get(0, 0))
+  expect matrix.get(0, 0) == 4.0 and matrix.get(0, 1) == 6.0
+}
+
+test "adding rows takes two different rows that aren't retired" {
+  sim.allow_panics(3)
+  var matrix = floats([[1.0], [2.0]])
+  _ = matrix.retire_row(0)
+  expect is_refused(matrix, (edit m) => m.add_row(1, 1, 1.0))
+  expect is_refused(matrix, (edit m) => m.add_row(1, 0, 1.0))
+  expect is_refused(matrix, (edit m) => m.add_row(0, 1, 1.0))
+}

@@ -38,6 +38,11 @@ pub fn Grid.column(self, column: Size) -> List<Entry<T>> {
   @columns[column].map(row => Entry { row, column, value: @rows[row][column].value })
 }
 
+// The number of columns in which the source row has an entry and the target row has none.
+pub fn Grid.count_missing(self, target: Size, source: Size) -> Size {
+  @rows[source].count((column, _) => not @rows[target].has(column))
+}
+
 // Returns whether the entry is new.
 pub fn Grid.put(edit self, row: Size, column: Size, take value: T) -> Bool {
   if edit @rows[row].get(column) is some(cell) {

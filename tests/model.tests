@@ -25,6 +25,8 @@ type Step =
   | set(Row, Column, Value)
   | add(Row, Column, Value)
   | remove(Row, Column)
+  | add_row(Row, Row, Value)
+  | scale_row(Row, Value)
   | retire_row(Row)
   | retire_column(Column)
 
@@ -34,10 +36,13 @@ type Dense {
   is_active_column: [Bool; width] = [true; width],
 }
 
-// Writing to a retired row or column is a caller's mistake.
+// Writing to a retired row or column is a caller's mistake, as is adding a row to itself.
 fn Dense.allows(self, step: Step) -> Bool {
   match step {
     :set(row, column, _) | :add(row, column, _) => @is_active_row[row] and @is_active_column[column]
+    :add_row(target, source, _) =>
+      @is_active_row[target] and @is_active_row[source] and target != source
+    :scale_row(row, _) => @is_active_row[row]
     else => true
   }
 }
@@ -47,6 +52,10 @@ fn Dense.apply(edit self, step: Step) {
     :set(row, column, value) => @values[row][column] = value
     :add(row, column, value) => @values[row][column] = (@values[row][column] + value) % 6
     :remove(row, column) => @values[row][column] = 0
+    :add_row(target, source, factor) => for column in 0..width {
+      @values[target][column] = (@values[target][column] + factor * @values[source][column]) % 6
+    }
+    :scale_row(row, factor) => for edit value in @values[row] { value = factor * value % 6 }
     :retire_row(row) => {
       @values[row] = [0; width]
       @is_active_row[row] = false
@@ -77,6 +86,14 @@ fn apply(edit matrix: Matrix<ModuloSix>, step: Step) {
     :set(row, column, value) => matrix.set(row, column, value)
     :add(row, column, value) => matrix.add(row, column, value)
     :remove(row, column) => matrix.remove(row, column)
+    :add_row(target, source, factor) => {
+      before = copy matrix
+      matrix.add_row(target, source, factor)
+      created = matrix.row(target).count(entry => not before.has(target, entry.column))
+      expect created <= before.predict_growth(target, source)
+      if factor == 1 { expect created == before.predict_growth(target, source) }
+    }
+    :scale_row(row, factor) => matrix.scale_row(row, factor)
     :retire_row(row) => {
       entries = matrix.row(row)
       expect matrix.retire_row(row) == entries
