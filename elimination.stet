@@ -152,6 +152,23 @@ fn Matrix.add_multiple(edit self, target: Size, entries: [Entry<A.Value>], facto
   }
 }
 
+// Swaps
+
+// Exchanges two rows. If one was retired, it's still retired under its new number.
+pub fn Matrix.swap_rows(edit self, a: Size, b: Size) {
+  require a < @row_count(), b < @row_count()
+
+  @grid.swap_rows(a, b)
+  @row_groups.swap(a, b)
+}
+
+pub fn Matrix.swap_columns(edit self, a: Size, b: Size) {
+  require a < @column_count(), b < @column_count()
+
+  @grid.swap_columns(a, b)
+  @column_groups.swap(a, b)
+}
+
 // Retiring
 
 // Takes a finished row's entries out of the matrix, and returns them. The row keeps its number, but

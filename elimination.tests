@@ -93,3 +93,12 @@ test "adding rows takes two different rows that aren't retired" {
   expect is_refused(matrix, (edit m) => m.add_row(1, 0, 1.0))
   expect is_refused(matrix, (edit m) => m.add_row(0, 1, 1.0))
 }
+
+test "a swap moves a row's entries, and its retirement" {
+  var matrix = floats([[1.0, 2.0], [3.0, 0.0]])
+  _ = matrix.retire_row(0)
+  matrix.swap_rows(0, 1)
+  matrix.swap_columns(0, 1)
+  expect matrix.column(1) == [Entry { row: 0, column: 1, value: 3.0 }]
+  expect matrix.active_rows() == [0] and matrix.columns_of_size(0) == [0]
+}

@@ -65,6 +65,29 @@ pub fn Grid.remove(edit self, row: Size, column: Size) -> Bool {
   true
 }
 
+pub fn Grid.swap_rows(edit self, a: Size, b: Size) {
+  for column, cell in @rows[a] { @columns[column][cell.slot] = b }
+  for column, cell in @rows[b] { @columns[column][cell.slot] = a }
+  @rows.swap(a, b)
+}
+
+pub fn Grid.swap_columns(edit self, a: Size, b: Size) {
+  // A row that's in both columns is left to the second loop, so that it isn't swapped twice.
+  for row in @columns[b] {
+    if not @rows[row].has(a) { swap_cells(edit @rows[row], a, b) }
+  }
+
+  for row in @columns[a] { swap_cells(edit @rows[row], a, b) }
+  @columns.swap(a, b)
+}
+
+fn swap_cells<T: Owned + Copy>(edit cells: Map<Size, Cell<T>>, a: Size, b: Size) {
+  from_a = cells.swap_remove(a)
+  from_b = cells.swap_remove(b)
+  if from_a is some(cell) { cells[b] = cell }
+  if from_b is some(cell) { cells[a] = cell }
+}
+
 // Frees the memory of a row that's empty.
 pub fn Grid.release_row(edit self, row: Size) { @rows[row] = Map() }
 pub fn Grid.release_column(edit self, column: Size) { @columns[column] = [] }

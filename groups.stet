@@ -60,6 +60,12 @@ pub fn Groups.retire(edit self, line: Size) {
   if not @is_retired(line) { @decrement(line) }
 }
 
+// Exchanges two lines' counts.
+pub fn Groups.swap(edit self, a: Size, b: Size) {
+  move(a, @positions[b], edit @order, edit @positions)
+  @counts.swap(a, b)
+}
+
 // Puts a line at a position, and the line that was there in its place.
 fn move(line: Size, position: Size, edit order: [Size], edit positions: [Size]) {
   other = order[position]

@@ -27,6 +27,8 @@ type Step =
   | remove(Row, Column)
   | add_row(Row, Row, Value)
   | scale_row(Row, Value)
+  | swap_rows(Row, Row)
+  | swap_columns(Column, Column)
   | retire_row(Row)
   | retire_column(Column)
 
@@ -56,6 +58,14 @@ fn Dense.apply(edit self, step: Step) {
       @values[target][column] = (@values[target][column] + factor * @values[source][column]) % 6
     }
     :scale_row(row, factor) => for edit value in @values[row] { value = factor * value % 6 }
+    :swap_rows(a, b) => {
+      @values.swap(a, b)
+      @is_active_row.swap(a, b)
+    }
+    :swap_columns(a, b) => {
+      for edit values in @values { values.swap(a, b) }
+      @is_active_column.swap(a, b)
+    }
     :retire_row(row) => {
       @values[row] = [0; width]
       @is_active_row[row] = false
@@ -94,6 +104,8 @@ fn apply(edit matrix: Matrix<ModuloSix>, step: Step) {
       if factor == 1 { expect created == before.predict_growth(target, source) }
     }
     :scale_row(row, factor) => matrix.scale_row(row, factor)
+    :swap_rows(a, b) => matrix.swap_rows(a, b)
+    :swap_columns(a, b) => matrix.swap_columns(a, b)
     :retire_row(row) => {
       entries = matrix.row(row)
       expect matrix.retire_row(row) == entries
