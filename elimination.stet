@@ -8,9 +8,14 @@ pub module
 import ./arithmetic { Arithmetic }
 import ./grid { Grid }
 import ./groups { Groups }
+import ./markowitz
 
 // A nonzero value with its place: `{ row: Size, column: Size, value: T }`.
 pub type Entry<T: Owned + Copy> = grid.Entry<T>
+
+// An entry to eliminate with: `{ row: Size, column: Size, cost: Int }`. Its cost is the number of
+// other entries in its row times the number of other entries in its column.
+pub type Pivot = markowitz.Pivot
 
 pub type Matrix<A: Arithmetic> {
   pub readonly arithmetic: A,
@@ -191,4 +196,12 @@ pub fn Matrix.retire_column(edit self, column: Size) -> List<Entry<A.Value>> {
   @column_groups.retire(column)
   @grid.release_column(column)
   entries
+}
+
+// Pivots
+
+// Returns an entry with the lowest cost among those for which `accepts(row, column, value)` is
+// true, or none if there are no such entries. It may ask about an entry twice, or not at all.
+pub fn Matrix.suggest_pivot(self, accepts: fn(Size, Size, A.Value) -> Bool) -> Pivot? {
+  markowitz.cheapest(@grid, @row_groups.nonempty(), @column_groups.nonempty(), accepts)
 }

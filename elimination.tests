@@ -102,3 +102,28 @@ test "a swap moves a row's entries, and its retirement" {
   expect matrix.column(1) == [Entry { row: 0, column: 1, value: 3.0 }]
   expect matrix.active_rows() == [0] and matrix.columns_of_size(0) == [0]
 }
+
+test "the cheapest pivot needn't be in the emptiest row or the emptiest column" {
+  matrix = floats([
+    [1.0, 1.0, 0.0, 0.0, 0.0, 0.0, 0.0],
+    [1.0, 1.0, 1.0, 0.0, 0.0, 0.0, 0.0],
+    [1.0, 1.0, 1.0, 1.0, 1.0, 1.0, 0.0],
+    [1.0, 1.0, 1.0, 1.0, 1.0, 1.0, 0.0],
+    [1.0, 1.0, 0.0, 1.0, 1.0, 1.0, 1.0],
+    [1.0, 1.0, 0.0, 1.0, 1.0, 1.0, 1.0],
+  ])
+
+  expect matrix.rows_of_size(2) == [0] and matrix.columns_of_size(2) == [6]
+  expect matrix.suggest_pivot((_, _, _) => true) == Pivot { row: 1, column: 2, cost: 4 }
+}
+
+test "only an accepted entry is suggested" {
+  matrix = floats([[1.0, 0.0], [9.0, 1.0]])
+  expect matrix.suggest_pivot((_, _, value) => value > 5.0) == Pivot { row: 1, column: 0, cost: 1 }
+  expect matrix.suggest_pivot((_, _, _) => false) is none
+}
+
+test "a matrix with no entries has no pivot" {
+  matrix = Matrix.new(each(0, 2), each(0, 3), Floats {})
+  expect matrix.suggest_pivot((_, _, _) => true) is none
+}

@@ -38,6 +38,12 @@ pub fn Grid.column(self, column: Size) -> List<Entry<T>> {
   @columns[column].map(row => Entry { row, column, value: @rows[row][column].value })
 }
 
+// The column of the entry at a position in a row.
+pub fn Grid.column_at(self, row: Size, position: Size) -> Size { @rows[row].key_at(position) }
+
+// The rows that have an entry in a column.
+pub fn Grid.rows_in(self, column: Size) -> [Size] { @columns[column] }
+
 // The number of columns in which the source row has an entry and the target row has none.
 pub fn Grid.count_missing(self, target: Size, source: Size) -> Size {
   @rows[source].count((column, _) => not @rows[target].has(column))

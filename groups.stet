@@ -40,6 +40,9 @@ pub fn Groups.with_count(self, count: Size) -> [Size] {
 // The lines that aren't retired, from the emptiest to the fullest.
 pub fn Groups.active(self) -> [Size] { @order[@starts[0]..] }
 
+// The lines that have entries, from the emptiest to the fullest.
+pub fn Groups.nonempty(self) -> [Size] { @order[@starts[1]..] }
+
 pub fn Groups.increment(edit self, line: Size) {
   count = @counts[line] + 1
   if count == @starts.size - 1 { @starts.push(@order.size) }

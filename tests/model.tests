@@ -91,6 +91,13 @@ fn Dense.entries(self) -> List<Entry<Int>> {
 fn Dense.row_size(self, row: Int) -> Int { @values[row].count(value => value != 0) }
 fn Dense.column_size(self, column: Int) -> Int { @values.count(values => values[column] != 0) }
 
+fn Dense.cost(self, row: Int, column: Int) -> Int {
+  others_in_row = numbers_below(width).count(other => other != column and @values[row][other] != 0)
+  others_in_column =
+    numbers_below(height).count(other => other != row and @values[other][column] != 0)
+  others_in_row * others_in_column
+}
+
 fn apply(edit matrix: Matrix<ModuloSix>, step: Step) {
   match step {
     :set(row, column, value) => matrix.set(row, column, value)
@@ -151,6 +158,21 @@ fn expect_same_groups(matrix: Matrix<ModuloSix>, dense: Dense) {
   }
 }
 
+// Refuses each suggestion in turn, which has to go through all the entries in order of cost.
+fn expect_cheapest_pivots(matrix: Matrix<ModuloSix>, dense: Dense) {
+  var accepted = dense.entries()
+  while matrix.suggest_pivot((row, column, value) => accepted.has(Entry { row, column, value }))
+      is some(pivot) {
+    expect pivot.cost == dense.cost(pivot.row, pivot.column)
+    expect accepted.all(entry => pivot.cost <= dense.cost(entry.row, entry.column))
+    size = accepted.size
+    accepted.retain(entry => entry.row != pivot.row or entry.column != pivot.column)
+    expect accepted.size == size - 1
+  }
+
+  expect accepted.is_empty()
+}
+
 fn numbers_below(end: Size) -> List<Size> { List.filled_by(end, n => Size(n)) }
 
 // Fills anything from none of the matrix to most of it, so that the later steps have work to do.
@@ -168,4 +190,6 @@ test "it behaves like a dense matrix" (seed: u64, steps: List<Step>) {
     expect_same_entries(matrix, dense)
     expect_same_groups(matrix, dense)
   }
+
+  expect_cheapest_pivots(matrix, dense)
 }
