@@ -5,7 +5,7 @@
 
 pub module
 
-import ./arithmetic { Arithmetic }
+import ./arithmetic { Arithmetic, Field }
 import ./grid { Grid }
 import ./groups { Groups }
 import ./markowitz
@@ -16,6 +16,17 @@ pub type Entry<T: Owned + Copy> = grid.Entry<T>
 // An entry to eliminate with: `{ row: Size, column: Size, cost: Int }`. Its cost is the number of
 // other entries in its row times the number of other entries in its column.
 pub type Pivot = markowitz.Pivot
+
+// What one elimination took out of the matrix, which is a row of U and a column of L.
+pub data Step<T: Owned + Copy> {
+  pivot: Entry<T>,
+
+  // The other entries of the pivot's row.
+  others: List<Entry<T>>,
+
+  // For each other row in the pivot's column, the multiple of the pivot's row that it lost.
+  multipliers: List<Entry<T>>,
+}
 
 pub type Matrix<A: Arithmetic> {
   pub readonly arithmetic: A,
@@ -204,4 +215,34 @@ pub fn Matrix.retire_column(edit self, column: Size) -> List<Entry<A.Value>> {
 // true, or none if there are no such entries. It may ask about an entry twice, or not at all.
 pub fn Matrix.suggest_pivot(self, accepts: fn(Size, Size, A.Value) -> Bool) -> Pivot? {
   markowitz.cheapest(@grid, @row_groups.nonempty(), @column_groups.nonempty(), accepts)
+}
+
+// The most entries that eliminating with this entry can create. It's often far below the cost.
+pub fn Matrix.predict_pivot_growth(self, row: Size, column: Size) -> Int {
+  require @has(row, column)
+
+  @grid.rows_in(column).sum(target => @predict_growth(target, row))
+}
+
+// Subtracts the multiple of this entry's row that clears its column from each other row, and
+// retires its row and its column.
+pub fn Matrix.eliminate<A: Field>(edit self, row: Size, column: Size) -> Step<A.Value> {
+  pivot = Entry<A.Value> {
+    row,
+    column,
+    value: @get(row, column) else panic("a pivot can't be zero"),
+  }
+
+  // The column is taken out and not worked out, so rounding can't leave anything in it.
+  @remove(row, column)
+  others = @retire_row(row)
+  var multipliers = @retire_column(column)
+  for edit multiplier in multipliers {
+    multiplier.value = @arithmetic.divide(multiplier.value, pivot.value)
+    @add_multiple(multiplier.row, others, @arithmetic.negate(multiplier.value))
+  }
+
+  // A float's quotient can underflow.
+  multipliers.retain(multiplier => not @arithmetic.is_zero(multiplier.value))
+  Step { pivot, others, multipliers }
 }

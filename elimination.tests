@@ -127,3 +127,27 @@ test "a matrix with no entries has no pivot" {
   matrix = Matrix.new(each(0, 2), each(0, 3), Floats {})
   expect matrix.suggest_pivot((_, _, _) => true) is none
 }
+
+test "eliminating clears the pivot's column, even where rounding wouldn't" {
+  var matrix = floats([[49.0, 49.0], [1.0, 0.0]])
+  expect 1.0 - 1.0 / 49.0 * 49.0 != 0.0
+  expect matrix.predict_pivot_growth(0, 0) == 1
+  expect matrix.eliminate(0, 0) == Step {
+    pivot: Entry { row: 0, column: 0, value: 49.0 },
+    others: [Entry { row: 0, column: 1, value: 49.0 }],
+    multipliers: [Entry { row: 1, column: 0, value: 1.0 / 49.0 }],
+  }
+
+  expect matrix.entry_count() == 1 and matrix.has(1, 1)
+  expect matrix.active_rows() == [1] and matrix.active_columns() == [1]
+}
+
+test "a multiplier that underflows isn't handed over" {
+  var matrix = floats([[1e200], [1e-200]])
+  expect matrix.eliminate(0, 0).multipliers == []
+}
+
+test "a zero can't be a pivot" {
+  sim.allow_panics(1)
+  expect is_refused(floats([[0.0, 1.0]]), (edit m) => { _ = m.eliminate(0, 0) })
+}
