@@ -20,10 +20,13 @@ pub trait Field: Arithmetic {
   divide(self, dividend: Self.Value, divisor: Self.Value) -> Self.Value uses nothing
 }
 
+// An arithmetic that rounds, so that the size of a pivot matters.
+pub trait Measured: Arithmetic { magnitude(self, value: Self.Value) -> F64 uses nothing }
+
 // The usual arithmetic on F64. Only 0.0 and -0.0 are zero, so a rounding error is an entry.
 pub data Floats {}
 
-pub Floats is Arithmetic, Field {
+pub Floats is Arithmetic, Field, Measured {
   Value = F64
 
   fn is_zero(self, value: F64) -> Bool { value == 0.0 }
@@ -31,6 +34,7 @@ pub Floats is Arithmetic, Field {
   fn multiply(self, a: F64, b: F64) -> F64 { a * b }
   fn negate(self, value: F64) -> F64 { -value }
   fn divide(self, dividend: F64, divisor: F64) -> F64 { dividend / divisor }
+  fn magnitude(self, value: F64) -> F64 { value.abs() }
 }
 
 pub type Prime = u32 where it >= 2 and not has_factor(it)

@@ -5,7 +5,7 @@
 
 pub module
 
-import ./arithmetic { Arithmetic, Field }
+import ./arithmetic { Arithmetic, Field, Measured }
 import ./grid { Grid }
 import ./groups { Groups }
 import ./markowitz
@@ -27,6 +27,9 @@ pub data Step<T: Owned + Copy> {
   // For each other row in the pivot's column, the multiple of the pivot's row that it lost.
   multipliers: List<Entry<T>>,
 }
+
+// How large a stable pivot has to be, as a share of the largest entry in its row.
+pub type Threshold = F64 where 0.0 <= it <= 1.0
 
 pub type Matrix<A: Arithmetic> {
   pub readonly arithmetic: A,
@@ -85,6 +88,13 @@ pub fn Matrix.column(self, column: Size) -> List<Entry<A.Value>> {
   require column < @column_count()
 
   @grid.column(column)
+}
+
+// Whether `passes(column, value)` is true of an entry in a row. It copies nothing.
+pub fn Matrix.any_in_row(self, row: Size, passes: fn(Size, A.Value) -> Bool) -> Bool {
+  require row < @row_count()
+
+  @grid.any_in_row(row, passes)
 }
 
 // Groups
@@ -215,6 +225,17 @@ pub fn Matrix.retire_column(edit self, column: Size) -> List<Entry<A.Value>> {
 // true, or none if there are no such entries. It may ask about an entry twice, or not at all.
 pub fn Matrix.suggest_pivot(self, accepts: fn(Size, Size, A.Value) -> Bool) -> Pivot? {
   markowitz.cheapest(@grid, @row_groups.nonempty(), @column_groups.nonempty(), accepts)
+}
+
+// Suggests the cheapest pivot that isn't tiny beside the rest of its row, since a tiny one
+// magnifies rounding errors. A higher threshold is more accurate, and a lower one creates fewer
+// entries.
+pub fn Matrix.suggest_stable_pivot<A: Measured>(self, threshold: Threshold = 0.1) -> Pivot? {
+  // This accepts a NaN, so that it shows in the answer, and the matrix doesn't just look singular.
+  @suggest_pivot((row, _, value) => {
+    magnitude = @arithmetic.magnitude(value)
+    not @any_in_row(row, (_, other) => magnitude < threshold * @arithmetic.magnitude(other))
+  })
 }
 
 // The most entries that eliminating with this entry can create. It's often far below the cost.

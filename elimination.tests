@@ -151,3 +151,16 @@ test "a zero can't be a pivot" {
   sim.allow_panics(1)
   expect is_refused(floats([[0.0, 1.0]]), (edit m) => { _ = m.eliminate(0, 0) })
 }
+
+test "a stable pivot isn't tiny, even if a tiny one is cheaper" {
+  matrix = floats([[-0.01, 1.0, -1.0], [0.0, -1.0, 1e-9]])
+  expect matrix.suggest_stable_pivot() == Pivot { row: 1, column: 1, cost: 1 }
+  expect matrix.suggest_stable_pivot(1.0) == Pivot { row: 1, column: 1, cost: 1 }
+  expect matrix.suggest_stable_pivot(0.01) == Pivot { row: 0, column: 0, cost: 0 }
+}
+
+test "there's a stable pivot while any entry is left" {
+  odd = each(0.0 / 0.0, F64.infinity(), 5e-324)
+  matrix = floats([[odd, each(0.0, 1.0, odd)]])
+  expect matrix.suggest_stable_pivot(each(0.0, 0.1, 1.0)) is not none
+}

@@ -38,6 +38,10 @@ pub fn Grid.column(self, column: Size) -> List<Entry<T>> {
   @columns[column].map(row => Entry { row, column, value: @rows[row][column].value })
 }
 
+pub fn Grid.any_in_row(self, row: Size, passes: fn(Size, T) -> Bool) -> Bool {
+  @rows[row].any((column, cell) => passes(column, cell.value))
+}
+
 // The column of the entry at a position in a row.
 pub fn Grid.column_at(self, row: Size, position: Size) -> Size { @rows[row].key_at(position) }
 
