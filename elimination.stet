@@ -10,6 +10,9 @@ import ./grid { Grid }
 import ./groups { Groups }
 import ./markowitz
 
+// About how many of a row's positions can be noted in the time that one takes to look up.
+const notes_per_lookup = 8
+
 // A nonzero value with its place: `{ row: Size, column: Size, value: T }`.
 pub type Entry<T: Owned + Copy> = grid.Entry<T>
 
@@ -173,9 +176,20 @@ pub fn Matrix.scale_row(edit self, row: Size, factor: A.Value) {
 }
 
 fn Matrix.add_multiple(edit self, target: Size, entries: [Entry<A.Value>], factor: A.Value) {
+  if @grid.row_size(target) <= entries.size * notes_per_lookup { @grid.note_positions(target) }
   for entry in entries {
-    @add(target, entry.column, @arithmetic.multiply(factor, entry.value))
+    amount = @arithmetic.multiply(factor, entry.value)
+    if not @add_in_place(target, entry.column, amount) { @add(target, entry.column, amount) }
   }
+}
+
+// The quick way to `add`, for an entry whose position has been noted, and which doesn't cancel.
+inline fn Matrix.add_in_place(edit self, row: Size, column: Size, amount: A.Value) -> Bool {
+  position = @grid.noted_position(row, column) else return false
+  sum = @arithmetic.add(@grid.value_at(row, position), amount)
+  if @arithmetic.is_zero(sum) { return false }
+  @grid.put_at(row, position, sum)
+  true
 }
 
 // Swaps

@@ -13,6 +13,9 @@ pub type Grid<T: Owned + Copy> {
   rows: List<Map<Size, Cell<T>>>,
   columns: List<List<Size>>,
   pub readonly size: Size,
+
+  // For each column, its position in the last row that was noted. It's tested before it's used.
+  notes: List<Size>,
 }
 
 pub fn Grid.new(row_count: Size, column_count: Size) -> Grid<T> {
@@ -20,6 +23,7 @@ pub fn Grid.new(row_count: Size, column_count: Size) -> Grid<T> {
     rows: List.filled(row_count, Map<Size, Cell<T>>()),
     columns: List.filled(column_count, List<Size>()),
     size: 0,
+    notes: List.filled(column_count, Size(0)),
   }
 }
 
@@ -44,6 +48,26 @@ pub fn Grid.any_in_row(self, row: Size, passes: fn(Size, T) -> Bool) -> Bool {
 
 // The column of the entry at a position in a row.
 pub fn Grid.column_at(self, row: Size, position: Size) -> Size { @rows[row].key_at(position) }
+
+pub fn Grid.value_at(self, row: Size, position: Size) -> read T {
+  @rows[row].value_at(position).value
+}
+
+pub fn Grid.put_at(edit self, row: Size, position: Size, take value: T) {
+  @rows[row].value_at(position).value = value
+}
+
+// Lets `noted_position` find this row's entries without hashing.
+pub fn Grid.note_positions(edit self, row: Size) {
+  cells = @rows[row]
+  for position in 0..cells.size { @notes[cells.key_at(position)] = position }
+}
+
+// Returns none if there's no such entry, or its note is out of date.
+pub fn Grid.noted_position(self, row: Size, column: Size) -> Size? {
+  position = @notes[column]
+  if position < @row_size(row) and @column_at(row, position) == column { position } else { none }
+}
 
 // The rows that have an entry in a column.
 pub fn Grid.rows_in(self, column: Size) -> [Size] { @columns[column] }
