@@ -17,8 +17,25 @@ pub type Grid<T: Owned + Copy> {
   // For each column, its position in the last row that was noted. It's tested before it's used.
   notes: List<Size>,
 }
+  // Every cell is listed in its column, and everything that a column lists is such a cell.
+  claim every row, cells in @rows {
+    every column: Size {
+      if cells.get(column) is some(cell) {
+        column < @columns.size
+          and cell.slot < @columns[column].size
+          and @columns[column][cell.slot] == row
+      }
+    }
+  }
+  claim every column, listed in @columns {
+    every slot, row in listed {
+      row < @rows.size and @rows[row].get(column) is some(cell) and cell.slot == slot
+    }
+  }
 
 pub fn Grid.new(row_count: Size, column_count: Size) -> Grid<T> {
+  claim result.row_count() == row_count and result.column_count() == column_count
+
   Grid {
     rows: List.filled(row_count, Map<Size, Cell<T>>()),
     columns: List.filled(column_count, List<Size>()),
@@ -35,10 +52,14 @@ pub fn Grid.column_size(self, column: Size) -> Size { @columns[column].size }
 pub fn Grid.get(self, row: Size, column: Size) -> read T? { (try @rows[row].get(column)).value }
 
 pub fn Grid.row(self, row: Size) -> List<Entry<T>> {
+  claim @is_row(row, result)
+
   @rows[row].map((column, cell) => Entry { row, column, value: cell.value })
 }
 
 pub fn Grid.column(self, column: Size) -> List<Entry<T>> {
+  claim @is_column(column, result)
+
   @columns[column].map(row => Entry { row, column, value: @rows[row][column].value })
 }
 
@@ -54,6 +75,11 @@ pub fn Grid.value_at(self, row: Size, position: Size) -> read T {
 }
 
 pub fn Grid.put_at(edit self, row: Size, position: Size, take value: T) {
+  spec column = (old self).column_at(row, position)
+
+  claim identical(@get(row, column), some(old value))
+  claim @differs_only_at(old self, row, column, 0)
+
   @rows[row].value_at(position).value = value
 }
 
@@ -79,6 +105,10 @@ pub fn Grid.count_missing(self, target: Size, source: Size) -> Size {
 
 // Returns whether the entry is new.
 pub fn Grid.put(edit self, row: Size, column: Size, take value: T) -> Bool {
+  claim result == not (old self).has(row, column)
+  claim identical(@get(row, column), some(old value))
+  claim @differs_only_at(old self, row, column, Int(result))
+
   if edit @rows[row].get(column) is some(cell) {
     cell.value = value
     return false
@@ -92,6 +122,10 @@ pub fn Grid.put(edit self, row: Size, column: Size, take value: T) -> Bool {
 
 // Returns whether there was an entry.
 pub fn Grid.remove(edit self, row: Size, column: Size) -> Bool {
+  claim result == (old self).has(row, column)
+  claim not @has(row, column)
+  claim @differs_only_at(old self, row, column, -Int(result))
+
   cell = @rows[row].swap_remove(column) else return false
   @columns[column].swap_remove(cell.slot)
   if @columns[column].get(cell.slot) is some(moved) { @rows[moved][column].slot = cell.slot }
@@ -100,22 +134,82 @@ pub fn Grid.remove(edit self, row: Size, column: Size) -> Bool {
 }
 
 pub fn Grid.swap_rows(edit self, a: Size, b: Size) {
-  for column, cell in @rows[a] { @columns[column][cell.slot] = b }
-  for column, cell in @rows[b] { @columns[column][cell.slot] = a }
+  claim @row_count() == old @row_count() and @column_count() == old @column_count()
+  claim every row in 0..@row_count() { @row_size(row) == (old self).row_size(swapped(row, a, b)) }
+  claim every column in 0..@column_count() {
+    @column_size(column) == (old self).column_size(column)
+  }
+
+  claim every row in 0..@row_count() {
+    every column in 0..@column_count() {
+      identical(@get(row, column), (old self).get(swapped(row, a, b), column))
+    }
+  }
+
+  relink(@rows[a], b, edit @columns)
+  relink(@rows[b], a, edit @columns)
   @rows.swap(a, b)
 }
 
+// Makes the columns list these cells under another row.
+fn relink<T: Owned + Copy>(cells: Map<Size, Cell<T>>, row: Size, edit columns: List<List<Size>>) {
+  claim is_relinked(cells, cells.size, row, old columns, columns)
+
+  for position in 0..cells.size {
+    invariant is_relinked(cells, position, row, old columns, columns)
+
+    columns[cells.key_at(position)][cells.value_at(position).slot] = row
+  }
+}
+
 pub fn Grid.swap_columns(edit self, a: Size, b: Size) {
+  require a < @column_count(), b < @column_count()
+  claim @row_count() == old @row_count() and @column_count() == old @column_count()
+  claim every row in 0..@row_count() { @row_size(row) == (old self).row_size(row) }
+  claim every column in 0..@column_count() {
+    @column_size(column) == (old self).column_size(swapped(column, a, b))
+  }
+
+  claim every row in 0..@row_count() {
+    every column in 0..@column_count() {
+      identical(@get(row, column), (old self).get(row, swapped(column, a, b)))
+    }
+  }
+
   // A row that's in both columns is left to the second loop, so that it isn't swapped twice.
-  for row in @columns[b] {
+  for done, row in @columns[b] {
+    invariant @rows.size == old @rows.size
+    invariant every r, before in old @rows {
+      if not before.has(a) and before.get(b) is some(cell) and cell.slot < done {
+        has_swapped_cells(before, @rows[r], a, b)
+      } else {
+        identical(before, @rows[r])
+      }
+    }
+
     if not @rows[row].has(a) { swap_cells(edit @rows[row], a, b) }
   }
 
-  for row in @columns[a] { swap_cells(edit @rows[row], a, b) }
+  for done, row in @columns[a] {
+    invariant @rows.size == old @rows.size
+    invariant every r, before in old @rows {
+      if (if before.get(a) is some(cell) { cell.slot < done } else { before.has(b) }) {
+        has_swapped_cells(before, @rows[r], a, b)
+      } else {
+        identical(before, @rows[r])
+      }
+    }
+
+    swap_cells(edit @rows[row], a, b)
+  }
+
+  prove every r, before in old @rows { has_swapped_cells(before, @rows[r], a, b) }
   @columns.swap(a, b)
 }
 
 fn swap_cells<T: Owned + Copy>(edit cells: Map<Size, Cell<T>>, a: Size, b: Size) {
+  claim has_swapped_cells(old cells, cells, a, b)
+
   from_a = cells.swap_remove(a)
   from_b = cells.swap_remove(b)
   if from_a is some(cell) { cells[b] = cell }
@@ -123,5 +217,112 @@ fn swap_cells<T: Owned + Copy>(edit cells: Map<Size, Cell<T>>, a: Size, b: Size)
 }
 
 // Frees the memory of a row that's empty.
-pub fn Grid.release_row(edit self, row: Size) { @rows[row] = Map() }
-pub fn Grid.release_column(edit self, column: Size) { @columns[column] = [] }
+pub fn Grid.release_row(edit self, row: Size) {
+  require @row_size(row) == 0
+
+  @rows[row] = Map()
+}
+
+pub fn Grid.release_column(edit self, column: Size) {
+  require @column_size(column) == 0
+
+  @columns[column] = []
+}
+
+// The claims are written in these terms.
+
+pub spec fn Grid.has(self, row: Size, column: Size) -> Bool { @get(row, column) is not none }
+
+// The list has all of a row's entries, once each, and nothing else.
+pub spec fn Grid.is_row(self, row: Size, entries: [Entry<T>]) -> Bool {
+  row < @row_count()
+    and entries.size == @row_size(row)
+    and (every entry in entries { entry.row == row and @holds(entry) })
+    and (every j in 0..entries.size {
+      every i in 0..j { entries[i].column != entries[j].column }
+    })
+    and every column in 0..@column_count() {
+      if @has(row, column) {
+        any entry in entries { entry.column == column }
+      }
+    }
+}
+
+pub spec fn Grid.is_column(self, column: Size, entries: [Entry<T>]) -> Bool {
+  column < @column_count()
+    and entries.size == @column_size(column)
+    and (every entry in entries { entry.column == column and @holds(entry) })
+    and (every j in 0..entries.size {
+      every i in 0..j { entries[i].row != entries[j].row }
+    })
+    and every row in 0..@row_count() {
+      if @has(row, column) {
+        any entry in entries { entry.row == row }
+      }
+    }
+}
+
+pub spec fn Grid.holds(self, entry: Entry<T>) -> Bool {
+  entry.row < @row_count()
+    and entry.column < @column_count()
+    and identical(@get(entry.row, entry.column), some(entry.value))
+}
+
+// Every other place is as it was, and this one's row and column have grown by `growth`.
+pub spec fn Grid.differs_only_at(
+  self,
+  before: Grid<T>,
+  row: Size,
+  column: Size,
+  growth: Int,
+) -> Bool {
+  @row_count() == before.row_count()
+    and @column_count() == before.column_count()
+    and (every r in 0..@row_count() {
+      @row_size(r) == before.row_size(r) + if r == row { growth } else { 0 }
+    })
+    and (every c in 0..@column_count() {
+      @column_size(c) == before.column_size(c) + if c == column { growth } else { 0 }
+    })
+    and every r in 0..@row_count() {
+      every c in 0..@column_count() {
+        (r == row and c == column) or identical(@get(r, c), before.get(r, c))
+      }
+    }
+}
+
+// Where a line is after lines a and b change places.
+pub spec fn swapped(line: Size, a: Size, b: Size) -> Size {
+  if line == a { b } else if line == b { a } else { line }
+}
+
+spec fn has_swapped_cells<T: Owned + Copy>(
+  before: Map<Size, Cell<T>>,
+  after: Map<Size, Cell<T>>,
+  a: Size,
+  b: Size,
+) -> Bool {
+  after.size == before.size and every column: Size {
+    identical(after.get(column), before.get(swapped(column, a, b)))
+  }
+}
+
+// The first `done` cells are now listed under `row`, and nothing else has changed.
+spec fn is_relinked<T: Owned + Copy>(
+  cells: Map<Size, Cell<T>>,
+  done: Int,
+  row: Size,
+  before: [List<Size>],
+  after: [List<Size>],
+) -> Bool {
+  after.size == before.size and every column, listed in before {
+    after[column].size == listed.size and every slot, was in listed {
+      after[column][slot]
+        == if cells.position(column) is some(at) and at < done and cells.value_at(at).slot == slot {
+          row
+        } else {
+          was
+        }
+    }
+  }
+}

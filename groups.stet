@@ -10,7 +10,7 @@ const retired = -1
 type Count = Int where retired <= it
 
 pub type Groups {
-  counts: List<Count>,
+  pub readonly counts: List<Count>,
   order: List<Size>,
 
   // Where each line is in the order.
@@ -19,9 +19,18 @@ pub type Groups {
   // For each count, where its group starts in the order. The last of these groups is empty.
   starts: List<Size>,
 }
+  claim @order.size == @counts.size and @positions.size == @counts.size and @starts.size >= 2
+  claim are_inverse(@order, @positions)
+  claim every count in @counts { count < @starts.size - 1 }
+  claim every start in @starts { start <= @order.size }
+  claim every line in 0..@counts.size {
+    every count, start in @starts { (@positions[line] >= start) == (@counts[line] >= count) }
+  }
 
 // Every line starts with no entries.
 pub fn Groups.new(line_count: Size) -> Groups {
+  claim result.counts.size == line_count and every count in result.counts { count == 0 }
+
   Groups {
     counts: List.filled(line_count, Count(0)),
     order: List.filled_by(line_count, line => Size(line)),
@@ -33,6 +42,11 @@ pub fn Groups.new(line_count: Size) -> Groups {
 pub fn Groups.is_retired(self, line: Size) -> Bool { @counts[line] == retired }
 
 pub fn Groups.with_count(self, count: Size) -> [Size] {
+  claim every line in result { line < @counts.size and @counts[line] == count }
+  claim every line in 0..@counts.size {
+    if @counts[line] == count { result.has(line) }
+  }
+
   if count >= @starts.size - 1 { return [] }
   @order[@starts[count]..@starts[count + 1]]
 }
@@ -41,9 +55,28 @@ pub fn Groups.with_count(self, count: Size) -> [Size] {
 pub fn Groups.active(self) -> [Size] { @order[@starts[0]..] }
 
 // The lines that have entries, from the emptiest to the fullest.
-pub fn Groups.nonempty(self) -> [Size] { @order[@starts[1]..] }
+pub fn Groups.nonempty(self) -> [Size] {
+  claim every line in result { line < @counts.size and @counts[line] > 0 }
+  claim every line in 0..@counts.size {
+    if @counts[line] > 0 { result.has(line) }
+  }
+
+  claim every j in 0..result.size {
+    every i in 0..j { @counts[result[i]] <= @counts[result[j]] }
+  }
+
+  prove every j in @starts[1]..@order.size {
+    every i in @starts[1]..j { @counts[@order[i]] <= @counts[@order[j]] }
+  } by {
+    prove @positions[@order[j]] < @starts[@counts[@order[j]] + 1]
+  }
+
+  @order[@starts[1]..]
+}
 
 pub fn Groups.increment(edit self, line: Size) {
+  claim @counts == (old @counts).with_item_at(line, old @counts[line] + 1)
+
   count = @counts[line] + 1
   if count == @starts.size - 1 { @starts.push(@order.size) }
   @starts[count] -= 1
@@ -52,6 +85,8 @@ pub fn Groups.increment(edit self, line: Size) {
 }
 
 pub fn Groups.decrement(edit self, line: Size) {
+  claim @counts == (old @counts).with_item_at(line, old @counts[line] - 1)
+
   count = @counts[line]
   move(line, @starts[count], edit @order, edit @positions)
   @starts[count] += 1
@@ -65,6 +100,8 @@ pub fn Groups.retire(edit self, line: Size) {
 
 // Exchanges two lines' counts.
 pub fn Groups.swap(edit self, a: Size, b: Size) {
+  claim @counts == (old @counts).with_item_at(a, old @counts[b]).with_item_at(b, old @counts[a])
+
   move(a, @positions[b], edit @order, edit @positions)
   @counts.swap(a, b)
 }
@@ -74,4 +111,9 @@ fn move(line: Size, position: Size, edit order: [Size], edit positions: [Size]) 
   other = order[position]
   order.swap(position, positions[line])
   positions.swap(line, other)
+}
+
+spec fn are_inverse(order: [Size], positions: [Size]) -> Bool {
+  (every position, line in order { line < positions.size and positions[line] == position })
+    and every line, position in positions { position < order.size and order[position] == line }
 }
