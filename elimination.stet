@@ -5,8 +5,10 @@
 
 pub module
 
+part terms
+
 import ./arithmetic { Arithmetic, Field, Measured }
-import ./grid { Grid }
+import ./grid { Grid, swapped }
 import ./groups { Groups }
 import ./markowitz
 
@@ -40,9 +42,24 @@ pub type Matrix<A: Arithmetic> {
   row_groups: Groups,
   column_groups: Groups,
 }
+  // No zero is ever stored.
+  claim every row in 0..@grid.row_count() {
+    every column in 0..@grid.column_count() {
+      if @grid.get(row, column) is some(value) { not @arithmetic.is_zero(value) }
+    }
+  }
+  // Each row and column is grouped under its real size, or else is retired and empty.
+  claim @row_groups.counts.size == @grid.row_count()
+  claim @column_groups.counts.size == @grid.column_count()
+  claim every row, count in @row_groups.counts { @grid.row_size(row) == max(count, 0) }
+  claim every column, count in @column_groups.counts { @grid.column_size(column) == max(count, 0) }
 
 // Makes a matrix of zeros.
 pub fn Matrix.new(row_count: Size, column_count: Size, take arithmetic: A) -> Matrix<A> {
+  claim result.row_count() == row_count and result.column_count() == column_count
+  claim every row in 0..row_count { result.is_active_row(row) and result.row_size(row) == 0 }
+  claim every column in 0..column_count { result.is_active_column(column) }
+
   Matrix {
     arithmetic,
     grid: Grid.new(row_count, column_count),
@@ -82,6 +99,7 @@ pub fn Matrix.has(self, row: Size, column: Size) -> Bool { @get(row, column) is 
 // Returns a copy of a row's entries, in no particular order.
 pub fn Matrix.row(self, row: Size) -> List<Entry<A.Value>> {
   require row < @row_count()
+  claim @grid.is_row(row, result)
 
   @grid.row(row)
 }
@@ -89,6 +107,7 @@ pub fn Matrix.row(self, row: Size) -> List<Entry<A.Value>> {
 // Returns a copy of a column's entries, in no particular order.
 pub fn Matrix.column(self, column: Size) -> List<Entry<A.Value>> {
   require column < @column_count()
+  claim @grid.is_column(column, result)
 
   @grid.column(column)
 }
@@ -103,8 +122,21 @@ pub fn Matrix.any_in_row(self, row: Size, passes: fn(Size, A.Value) -> Bool) -> 
 // Groups
 
 // The rows that have exactly this many entries and aren't retired, in no particular order.
-pub fn Matrix.rows_of_size(self, size: Size) -> [Size] { @row_groups.with_count(size) }
-pub fn Matrix.columns_of_size(self, size: Size) -> [Size] { @column_groups.with_count(size) }
+pub fn Matrix.rows_of_size(self, size: Size) -> [Size] {
+  claim every row: Size {
+    result.has(row) == (@is_active_row(row) and @row_size(row) == size)
+  }
+
+  @row_groups.with_count(size)
+}
+
+pub fn Matrix.columns_of_size(self, size: Size) -> [Size] {
+  claim every column: Size {
+    result.has(column) == (@is_active_column(column) and @column_size(column) == size)
+  }
+
+  @column_groups.with_count(size)
+}
 
 // The rows that aren't retired, from the emptiest to the fullest.
 pub fn Matrix.active_rows(self) -> [Size] { @row_groups.active() }
@@ -124,6 +156,8 @@ pub fn Matrix.is_active_column(self, column: Size) -> Bool {
 // Stores a value, or removes the entry if the value is zero.
 pub fn Matrix.set(edit self, row: Size, column: Size, take value: A.Value) {
   require @is_active_row(row), @is_active_column(column)
+  claim identical(@at(row, column), unless_zero(@arithmetic, old value))
+  claim @differs_only_at(old self, row, column)
 
   if @arithmetic.is_zero(value) {
     @remove(row, column)
@@ -136,6 +170,8 @@ pub fn Matrix.set(edit self, row: Size, column: Size, take value: A.Value) {
 // Adds an amount to what's there, as when a matrix is assembled from overlapping parts.
 pub fn Matrix.add(edit self, row: Size, column: Size, take amount: A.Value) {
   require @is_active_row(row), @is_active_column(column)
+  claim identical(@at(row, column), plus(@arithmetic, (old self).at(row, column), old amount))
+  claim @differs_only_at(old self, row, column)
 
   sum = if @get(row, column) is some(value) { @arithmetic.add(value, amount) } else { amount }
   @set(row, column, sum)
@@ -144,6 +180,8 @@ pub fn Matrix.add(edit self, row: Size, column: Size, take amount: A.Value) {
 // Makes one place zero.
 pub fn Matrix.remove(edit self, row: Size, column: Size) {
   require row < @row_count(), column < @column_count()
+  claim @at(row, column) is none
+  claim @differs_only_at(old self, row, column)
 
   if @grid.remove(row, column) {
     @row_groups.decrement(row)
@@ -156,6 +194,19 @@ pub fn Matrix.remove(edit self, row: Size, column: Size) {
 // Adds `factor` times the source row to the target row.
 pub fn Matrix.add_row(edit self, target: Size, source: Size, factor: A.Value) {
   require @is_active_row(target), @is_active_row(source), target != source
+  claim @has_shape_of(old self)
+  claim every row in 0..@row_count() {
+    every column in 0..@column_count() {
+      if row == target and (old self).at(source, column) is some(value) {
+        identical(
+          @at(row, column),
+          plus(@arithmetic, (old self).at(row, column), @arithmetic.multiply(factor, value)),
+        )
+      } else {
+        identical(@at(row, column), (old self).at(row, column))
+      }
+    }
+  }
 
   @add_multiple(target, @row(source), factor)
 }
@@ -169,15 +220,43 @@ pub fn Matrix.predict_growth(self, target: Size, source: Size) -> Size {
 
 pub fn Matrix.scale_row(edit self, row: Size, factor: A.Value) {
   require @is_active_row(row)
+  claim @has_shape_of(old self)
+  claim every r in 0..@row_count() {
+    every c in 0..@column_count() {
+      if r == row and (old self).at(r, c) is some(value) {
+        identical(@at(r, c), unless_zero(@arithmetic, @arithmetic.multiply(factor, value)))
+      } else {
+        identical(@at(r, c), (old self).at(r, c))
+      }
+    }
+  }
 
-  for entry in @row(row) {
+  entries = @row(row)
+  for done, entry in entries {
+    invariant @differs_only_in(old self, row, entries[..done])
+    invariant every scaled in entries[..done] {
+      identical(
+        @at(row, scaled.column),
+        unless_zero(@arithmetic, @arithmetic.multiply(factor, scaled.value)),
+      )
+    }
+
     @set(row, entry.column, @arithmetic.multiply(factor, entry.value))
   }
 }
 
 fn Matrix.add_multiple(edit self, target: Size, entries: [Entry<A.Value>], factor: A.Value) {
+  proved require every entry in entries { entry.column < @column_count() }
+  proved require every j in 0..entries.size {
+    every i in 0..j { entries[i].column != entries[j].column }
+  }
+
+  claim @has_added(old self, target, entries, factor)
+
   if @grid.row_size(target) <= entries.size * notes_per_lookup { @grid.note_positions(target) }
-  for entry in entries {
+  for done, entry in entries {
+    invariant @has_added(old self, target, entries[..done], factor)
+
     amount = @arithmetic.multiply(factor, entry.value)
     if not @add_in_place(target, entry.column, amount) { @add(target, entry.column, amount) }
   }
@@ -185,6 +264,13 @@ fn Matrix.add_multiple(edit self, target: Size, entries: [Entry<A.Value>], facto
 
 // The quick way to `add`, for an entry whose position has been noted, and which doesn't cancel.
 inline fn Matrix.add_in_place(edit self, row: Size, column: Size, amount: A.Value) -> Bool {
+  claim if result {
+    identical(@at(row, column), plus(@arithmetic, (old self).at(row, column), amount))
+      and @differs_only_at(old self, row, column)
+  } else {
+    identical(self, old self)
+  }
+
   position = @grid.noted_position(row, column) else return false
   sum = @arithmetic.add(@grid.value_at(row, position), amount)
   if @arithmetic.is_zero(sum) { return false }
@@ -197,6 +283,12 @@ inline fn Matrix.add_in_place(edit self, row: Size, column: Size, amount: A.Valu
 // Exchanges two rows. If one was retired, it's still retired under its new number.
 pub fn Matrix.swap_rows(edit self, a: Size, b: Size) {
   require a < @row_count(), b < @row_count()
+  claim @row_count() == old @row_count() and @column_count() == old @column_count()
+  claim every row in 0..@row_count() {
+    every column in 0..@column_count() {
+      identical(@at(row, column), (old self).at(swapped(row, a, b), column))
+    }
+  }
 
   @grid.swap_rows(a, b)
   @row_groups.swap(a, b)
@@ -204,6 +296,12 @@ pub fn Matrix.swap_rows(edit self, a: Size, b: Size) {
 
 pub fn Matrix.swap_columns(edit self, a: Size, b: Size) {
   require a < @column_count(), b < @column_count()
+  claim @row_count() == old @row_count() and @column_count() == old @column_count()
+  claim every row in 0..@row_count() {
+    every column in 0..@column_count() {
+      identical(@at(row, column), (old self).at(row, swapped(column, a, b)))
+    }
+  }
 
   @grid.swap_columns(a, b)
   @column_groups.swap(a, b)
@@ -215,9 +313,21 @@ pub fn Matrix.swap_columns(edit self, a: Size, b: Size) {
 // from now on it's empty and in no group.
 pub fn Matrix.retire_row(edit self, row: Size) -> List<Entry<A.Value>> {
   require row < @row_count()
+  claim (old @grid).is_row(row, result)
+  claim @has_size_of(old self) and not @is_active_row(row)
+  claim every r in 0..@row_count() {
+    every c in 0..@column_count() {
+      identical(@at(r, c), if r == row { none } else { (old self).at(r, c) })
+    }
+  }
 
   entries = @row(row)
-  for entry in entries { @remove(row, entry.column) }
+  for done, entry in entries {
+    invariant @has_removed(old self, entries[..done]) and @row_size(row) == entries.size - done
+
+    @remove(row, entry.column)
+  }
+
   @row_groups.retire(row)
   @grid.release_row(row)
   entries
@@ -225,9 +335,22 @@ pub fn Matrix.retire_row(edit self, row: Size) -> List<Entry<A.Value>> {
 
 pub fn Matrix.retire_column(edit self, column: Size) -> List<Entry<A.Value>> {
   require column < @column_count()
+  claim (old @grid).is_column(column, result)
+  claim @has_size_of(old self) and not @is_active_column(column)
+  claim every r in 0..@row_count() {
+    every c in 0..@column_count() {
+      identical(@at(r, c), if c == column { none } else { (old self).at(r, c) })
+    }
+  }
 
   entries = @column(column)
-  for entry in entries { @remove(entry.row, column) }
+  for done, entry in entries {
+    invariant @has_removed(old self, entries[..done])
+      and @column_size(column) == entries.size - done
+
+    @remove(entry.row, column)
+  }
+
   @column_groups.retire(column)
   @grid.release_column(column)
   entries

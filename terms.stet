@@ -1,0 +1,77 @@
+// The terms that the matrix's claims are written in. None of this is compiled.
+part of elimination
+
+// The value at a place, or none for a zero.
+spec fn Matrix.at(self, row: Size, column: Size) -> A.Value? { @grid.get(row, column) }
+
+spec fn unless_zero<A: Arithmetic>(arithmetic: A, value: A.Value) -> A.Value? {
+  if arithmetic.is_zero(value) { none } else { value }
+}
+
+// What a place holds after an amount is added to it.
+spec fn plus<A: Arithmetic>(arithmetic: A, held: A.Value?, amount: A.Value) -> A.Value? {
+  unless_zero(arithmetic, if held is some(value) { arithmetic.add(value, amount) } else { amount })
+}
+
+// The two have the same arithmetic, and as many rows and columns.
+spec fn Matrix.has_size_of(self, before: Matrix<A>) -> Bool {
+  identical(@arithmetic, before.arithmetic)
+    and @row_count() == before.row_count()
+    and @column_count() == before.column_count()
+}
+
+// The same rows and columns are retired too.
+spec fn Matrix.has_shape_of(self, before: Matrix<A>) -> Bool {
+  @has_size_of(before)
+    and (every row in 0..@row_count() { @is_active_row(row) == before.is_active_row(row) })
+    and every column in 0..@column_count() {
+      @is_active_column(column) == before.is_active_column(column)
+    }
+}
+
+spec fn Matrix.differs_only_at(self, before: Matrix<A>, row: Size, column: Size) -> Bool {
+  @has_shape_of(before) and every r in 0..@row_count() {
+    every c in 0..@column_count() {
+      (r == row and c == column) or identical(@at(r, c), before.at(r, c))
+    }
+  }
+}
+
+// Nothing has changed but this row, in these entries' columns.
+spec fn Matrix.differs_only_in(
+  self,
+  before: Matrix<A>,
+  row: Size,
+  entries: [Entry<A.Value>],
+) -> Bool {
+  @has_shape_of(before) and every r in 0..@row_count() {
+    every c in 0..@column_count() {
+      (r == row and any entry in entries { entry.column == c })
+        or identical(@at(r, c), before.at(r, c))
+    }
+  }
+}
+
+// A multiple of these entries has been added to the target row, and nothing else has changed.
+spec fn Matrix.has_added(
+  self,
+  before: Matrix<A>,
+  target: Size,
+  entries: [Entry<A.Value>],
+  factor: A.Value,
+) -> Bool {
+  @differs_only_in(before, target, entries) and every entry in entries {
+    amount = @arithmetic.multiply(factor, entry.value)
+    identical(@at(target, entry.column), plus(@arithmetic, before.at(target, entry.column), amount))
+  }
+}
+
+// These entries are gone, and nothing else has changed.
+spec fn Matrix.has_removed(self, before: Matrix<A>, entries: [Entry<A.Value>]) -> Bool {
+  @has_shape_of(before) and every r in 0..@row_count() {
+    every c in 0..@column_count() {
+      is_listed = any entry in entries { entry.row == r and entry.column == c }
+      identical(@at(r, c), if is_listed { none } else { before.at(r, c) })
+    }
+  }
+}
