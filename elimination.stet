@@ -361,6 +361,20 @@ pub fn Matrix.retire_column(edit self, column: Size) -> List<Entry<A.Value>> {
 // Returns an entry with the lowest cost among those for which `accepts(row, column, value)` is
 // true, or none if there are no such entries. It may ask about an entry twice, or not at all.
 pub fn Matrix.suggest_pivot(self, accepts: fn(Size, Size, A.Value) -> Bool) -> Pivot? {
+  claim if result is some(pivot) {
+    @at(pivot.row, pivot.column) is some(value)
+      and accepts(pivot.row, pivot.column, value)
+      and pivot.cost == (@row_size(pivot.row) - 1) * (@column_size(pivot.column) - 1)
+  }
+
+  claim every row in 0..@row_count() {
+    every column in 0..@column_count() {
+      if @at(row, column) is some(value) and accepts(row, column, value) {
+        result is some(pivot) and pivot.cost <= (@row_size(row) - 1) * (@column_size(column) - 1)
+      }
+    }
+  }
+
   markowitz.cheapest(@grid, @row_groups.nonempty(), @column_groups.nonempty(), accepts)
 }
 

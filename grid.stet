@@ -326,3 +326,6 @@ spec fn is_relinked<T: Owned + Copy>(
     }
   }
 }
+
+pub spec fn Grid.row_sizes(self) -> [Int] { @rows.map(cells => Int(cells.size)) }
+pub spec fn Grid.column_sizes(self) -> [Int] { @columns.map(listed => Int(listed.size)) }

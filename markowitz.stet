@@ -12,23 +12,84 @@ pub fn cheapest<T: Owned + Copy>(
   columns: [Size],
   accepts: fn(Size, Size, T) -> Bool,
 ) -> Pivot? {
+  proved require lists_by_size(rows, grid.row_sizes()), lists_by_size(columns, grid.column_sizes())
+  claim is_accepted(grid, result, accepts)
+  claim every row in 0..grid.row_count() {
+    every column in 0..grid.column_count() { is_no_worse(grid, result, row, column, accepts) }
+  }
+
   var best: Pivot? = none, rows_done: Size = 0, columns_done: Size = 0
   while rows_done < rows.size and columns_done < columns.size {
+    invariant is_accepted(grid, best, accepts)
+    invariant covers(grid, best, rows[..rows_done], columns[..columns_done], accepts)
+
     (row, column) = (rows[rows_done], columns[columns_done])
 
     // An entry that hasn't been seen has a row and a column that are at least as full as these.
+    prove every r in 0..grid.row_count() {
+      every c in 0..grid.column_count() {
+        if grid.has(r, c) and not rows[..rows_done].has(r) and not columns[..columns_done].has(c) {
+          markowitz_cost(grid, row, column) <= markowitz_cost(grid, r, c)
+        }
+      }
+    } by {
+      prove grid.row_sizes()[r] > 0 and grid.column_sizes()[c] > 0
+      prove 1 <= grid.row_size(row) <= grid.row_size(r)
+      prove 1 <= grid.column_size(column) <= grid.column_size(c)
+    }
+
     if not beats(cost_at(grid, row, column), best) { break }
 
     if grid.row_size(row) <= grid.column_size(column) {
-      for at in 0..grid.row_size(row) {
-        best = better(grid, best, row, grid.column_at(row, at), accepts)
-      }
-
+      best = search_row(grid, best, row, accepts)
       rows_done += 1
     } else {
-      for other in grid.rows_in(column) { best = better(grid, best, other, column, accepts) }
+      best = search_column(grid, best, column, accepts)
       columns_done += 1
     }
+  }
+
+  best
+}
+
+fn search_row<T: Owned + Copy>(
+  grid: Grid<T>,
+  earlier: Pivot?,
+  row: Size,
+  accepts: fn(Size, Size, T) -> Bool,
+) -> Pivot? {
+  claim can_replace(grid, result, earlier, accepts)
+  claim every column in 0..grid.column_count() { is_no_worse(grid, result, row, column, accepts) }
+
+  var best = earlier
+  for at in 0..grid.row_size(row) {
+    invariant can_replace(grid, best, earlier, accepts)
+    invariant every i in 0..at {
+      is_no_worse(grid, best, row, grid.column_at(row, i), accepts)
+    }
+
+    best = better(grid, best, row, grid.column_at(row, at), accepts)
+  }
+
+  best
+}
+
+fn search_column<T: Owned + Copy>(
+  grid: Grid<T>,
+  earlier: Pivot?,
+  column: Size,
+  accepts: fn(Size, Size, T) -> Bool,
+) -> Pivot? {
+  claim can_replace(grid, result, earlier, accepts)
+  claim every row in 0..grid.row_count() { is_no_worse(grid, result, row, column, accepts) }
+
+  var best = earlier
+  rows = grid.rows_in(column)
+  for at, row in rows {
+    invariant can_replace(grid, best, earlier, accepts)
+    invariant every i in 0..at { is_no_worse(grid, best, rows[i], column, accepts) }
+
+    best = better(grid, best, row, column, accepts)
   }
 
   best
@@ -42,6 +103,8 @@ fn better<T: Owned + Copy>(
   column: Size,
   accepts: fn(Size, Size, T) -> Bool,
 ) -> Pivot? {
+  claim can_replace(grid, result, best, accepts) and is_no_worse(grid, result, row, column, accepts)
+
   cost = cost_at(grid, row, column)
   if beats(cost, best) and grid.get(row, column) is some(value) and accepts(row, column, value) {
     return Pivot { row, column, cost }
@@ -56,4 +119,78 @@ fn beats(cost: Int, best: Pivot?) -> Bool {
 
 fn cost_at<T: Owned + Copy>(grid: Grid<T>, row: Size, column: Size) -> Int {
   (grid.row_size(row) - 1) * (grid.column_size(column) - 1)
+}
+
+// The claims are written in these terms.
+
+spec fn markowitz_cost<T: Owned + Copy>(grid: Grid<T>, row: Size, column: Size) -> Int {
+  (grid.row_size(row) - 1) * (grid.column_size(column) - 1)
+}
+
+// The list has just the lines that aren't empty, from the emptiest to the fullest.
+spec fn lists_by_size(lines: [Size], sizes: [Int]) -> Bool {
+  (every line in lines { line < sizes.size and sizes[line] > 0 })
+    and (every line in 0..sizes.size {
+      if sizes[line] > 0 {
+        any listed in lines { listed == line }
+      }
+    })
+    and every j in 0..lines.size {
+      every i in 0..j { sizes[lines[i]] <= sizes[lines[j]] }
+    }
+}
+
+// If there's a pivot, it's an entry that's accepted, and its cost is right.
+spec fn is_accepted<T: Owned + Copy>(
+  grid: Grid<T>,
+  best: Pivot?,
+  accepts: fn(Size, Size, T) -> Bool,
+) -> Bool {
+  pivot = best else return true
+  pivot.row < grid.row_count()
+    and pivot.column < grid.column_count()
+    and pivot.cost == markowitz_cost(grid, pivot.row, pivot.column)
+    and grid.get(pivot.row, pivot.column) is some(value)
+    and accepts(pivot.row, pivot.column, value)
+}
+
+// If there's an accepted entry at this place, then there's a pivot, and it costs no more.
+spec fn is_no_worse<T: Owned + Copy>(
+  grid: Grid<T>,
+  best: Pivot?,
+  row: Size,
+  column: Size,
+  accepts: fn(Size, Size, T) -> Bool,
+) -> Bool {
+  value = grid.get(row, column) else return true
+  not accepts(row, column, value)
+    or (best is some(pivot) and pivot.cost <= markowitz_cost(grid, row, column))
+}
+
+// It's the earlier pivot, or else an accepted one that's cheaper.
+spec fn can_replace<T: Owned + Copy>(
+  grid: Grid<T>,
+  best: Pivot?,
+  earlier: Pivot?,
+  accepts: fn(Size, Size, T) -> Bool,
+) -> Bool {
+  best == earlier
+    or (best is some(pivot)
+      and (if earlier is some(other) { pivot.cost < other.cost })
+      and is_accepted(grid, best, accepts))
+}
+
+// No accepted entry in these rows or these columns is cheaper.
+spec fn covers<T: Owned + Copy>(
+  grid: Grid<T>,
+  best: Pivot?,
+  rows: [Size],
+  columns: [Size],
+  accepts: fn(Size, Size, T) -> Bool,
+) -> Bool {
+  every row in 0..grid.row_count() {
+    every column in 0..grid.column_count() {
+      if rows.has(row) or columns.has(column) { is_no_worse(grid, best, row, column, accepts) }
+    }
+  }
 }
