@@ -8,7 +8,7 @@ pub module
 part terms
 
 import ./arithmetic { Arithmetic, Field, Measured }
-import ./grid { Grid, swapped }
+import ./grid { Grid, fill_is_predicted, swapped }
 import ./groups { Groups }
 import ./markowitz
 
@@ -208,12 +208,19 @@ pub fn Matrix.add_row(edit self, target: Size, source: Size, factor: A.Value) {
     }
   }
 
+  claim @grid.created_since(old @grid) <= (old self).predict_growth(target, source)
+
   @add_multiple(target, @row(source), factor)
+  prove every row in 0..@row_count() {
+    @grid.created_in(old @grid, row)
+      <= if row == target { (old @grid).missing(target, source) } else { 0 }
+  }
 }
 
 // The most entries that adding any multiple of the source row to the target row can create.
 pub fn Matrix.predict_growth(self, target: Size, source: Size) -> Size {
   require target < @row_count(), source < @row_count()
+  claim result == @grid.missing(target, source)
 
   @grid.count_missing(target, source)
 }
@@ -392,13 +399,25 @@ pub fn Matrix.suggest_stable_pivot<A: Measured>(self, threshold: Threshold = 0.1
 // The most entries that eliminating with this entry can create. It's often far below the cost.
 pub fn Matrix.predict_pivot_growth(self, row: Size, column: Size) -> Int {
   require @has(row, column)
+  claim result == @grid.missing_across(column, row)
 
-  @grid.rows_in(column).sum(target => @predict_growth(target, row))
+  @grid.count_missing_across(column, row)
 }
 
 // Subtracts the multiple of this entry's row that clears its column from each other row, and
 // retires its row and its column.
 pub fn Matrix.eliminate<A: Field>(edit self, row: Size, column: Size) -> Step<A.Value> {
+  claim @has_size_of(old self)
+  claim every r in 0..@row_count() {
+    every c in 0..@column_count() {
+      identical(@at(r, c), (old self).eliminated(row, column, r, c))
+    }
+  }
+
+  claim if (old self).predict_pivot_growth(row, column) returns predicted {
+    @grid.created_since(old @grid) <= predicted
+  }
+
   pivot = Entry<A.Value> {
     row,
     column,
@@ -409,10 +428,32 @@ pub fn Matrix.eliminate<A: Field>(edit self, row: Size, column: Size) -> Step<A.
   @remove(row, column)
   others = @retire_row(row)
   var multipliers = @retire_column(column)
-  for edit multiplier in multipliers {
+  spec targets = multipliers
+  spec cleared = self
+  for done, edit multiplier in multipliers {
+    invariant @has_shape_of(cleared)
+    invariant every i in done..targets.size { identical(multipliers[i], targets[i]) }
+    invariant every r in 0..@row_count() {
+      every c in 0..@column_count() {
+        is_done = any i in 0..done { targets[i].row == r }
+        identical(
+          @at(r, c),
+          if is_done { (old self).eliminated(row, column, r, c) } else { cleared.at(r, c) },
+        )
+      }
+    }
+
     multiplier.value = @arithmetic.divide(multiplier.value, pivot.value)
     @add_multiple(multiplier.row, others, @arithmetic.negate(multiplier.value))
   }
+
+  prove every r in 0..@row_count() {
+    every c in 0..@column_count() {
+      identical(@at(r, c), (old self).eliminated(row, column, r, c))
+    }
+  }
+
+  proof fill_is_predicted(old @grid, @grid, row, column)
 
   // A float's quotient can underflow.
   multipliers.retain(multiplier => not @arithmetic.is_zero(multiplier.value))

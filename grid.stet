@@ -5,6 +5,8 @@
 // more than one to a short row. A column only lists its rows, and each cell knows its slot in that
 // list, so that it can be unlinked without a search.
 
+import ./proofs/sums { count_over_range, is_among, sum_over_range }
+
 pub data Entry<T: Owned + Copy> { row: Size, column: Size, value: T }
 
 type Cell<T: Owned + Copy> { value: T, slot: Size }
@@ -100,7 +102,32 @@ pub fn Grid.rows_in(self, column: Size) -> [Size] { @columns[column] }
 
 // The number of columns in which the source row has an entry and the target row has none.
 pub fn Grid.count_missing(self, target: Size, source: Size) -> Size {
-  @rows[source].count((column, _) => not @rows[target].has(column))
+  require target < @row_count()
+  claim result == @missing(target, source)
+
+  count = @rows[source].count((column, _) => not @rows[target].has(column))
+  spec listed = @rows[source].entry_list().map(entry => entry.key)
+  prove count == listed.count(column => not @has(target, column))
+  prove every column in 0..@columns.size { is_among(listed, column) == @has(source, column) }
+  proof count_over_range(listed, @columns.size, column => not @has(target, column))
+  count
+}
+
+// The total of `count_missing`, with each row in a column as the target.
+pub fn Grid.count_missing_across(self, column: Size, source: Size) -> Int {
+  claim result == @missing_across(column, source)
+
+  listed = @columns[column]
+  var total = 0
+  for done, target in listed {
+    invariant total == listed[..done].sum(row => @missing(row, source))
+
+    total += @count_missing(target, source)
+  }
+
+  prove every row in 0..@rows.size { is_among(listed, row) == @has(row, column) }
+  proof sum_over_range(listed, @rows.size, row => @missing(row, source))
+  total
 }
 
 // Returns whether the entry is new.
@@ -231,7 +258,27 @@ pub fn Grid.release_column(edit self, column: Size) {
 
 // The claims are written in these terms.
 
-pub spec fn Grid.has(self, row: Size, column: Size) -> Bool { @get(row, column) is not none }
+pub spec fn Grid.has(self, row: Int, column: Int) -> Bool {
+  0 <= row < @rows.size and 0 <= column < @columns.size and @rows[row].has(column)
+}
+
+pub spec fn Grid.missing(self, target: Int, source: Int) -> Int {
+  range_list(0, @columns.size).count(column => @has(source, column) and not @has(target, column))
+}
+
+pub spec fn Grid.missing_across(self, column: Int, source: Int) -> Int {
+  range_list(0, @rows.size).sum(row => if @has(row, column) { @missing(row, source) } else { 0 })
+}
+
+// The number of places that have an entry now, and had none before.
+pub spec fn Grid.created_since(self, before: Grid<T>) -> Int {
+  range_list(0, before.rows.size).sum(row => @created_in(before, row))
+}
+
+pub spec fn Grid.created_in(self, before: Grid<T>, row: Int) -> Int {
+  range_list(0, before.columns.size)
+    .count(column => @has(row, column) and not before.has(row, column))
+}
 
 // The list has all of a row's entries, once each, and nothing else.
 pub spec fn Grid.is_row(self, row: Size, entries: [Entry<T>]) -> Bool {
@@ -329,3 +376,25 @@ spec fn is_relinked<T: Owned + Copy>(
 
 pub spec fn Grid.row_sizes(self) -> [Int] { @rows.map(cells => Int(cells.size)) }
 pub spec fn Grid.column_sizes(self) -> [Int] { @columns.map(listed => Int(listed.size)) }
+
+// The prediction holds if entries are only created where a pivot's row and column cross.
+pub proof fn fill_is_predicted<T: Owned + Copy>(
+  before: Grid<T>,
+  after: Grid<T>,
+  row: Size,
+  column: Size,
+) {
+  require every r in 0..before.row_count() {
+    every c in 0..before.column_count() {
+      if after.has(r, c) {
+        before.has(r, c) or (before.has(r, column) and before.has(row, c))
+      }
+    }
+  }
+
+  claim after.created_since(before) <= before.missing_across(column, row)
+
+  prove every r in 0..before.row_count() {
+    after.created_in(before, r) <= if before.has(r, column) { before.missing(r, row) } else { 0 }
+  }
+}

@@ -75,3 +75,16 @@ spec fn Matrix.has_removed(self, before: Matrix<A>, entries: [Entry<A.Value>]) -
     }
   }
 }
+
+// What the place (r, c) holds after an elimination with the pivot at (row, column).
+spec fn Matrix.eliminated<A: Field>(self, row: Size, column: Size, r: Size, c: Size) -> A.Value? {
+  if r == row or c == column { return none }
+  if @at(row, column) is some(pivot)
+      and @at(r, column) is some(below)
+      and @at(row, c) is some(beside) {
+    factor = @arithmetic.negate(@arithmetic.divide(below, pivot))
+    return plus(@arithmetic, @at(r, c), @arithmetic.multiply(factor, beside))
+  }
+
+  @at(r, c)
+}
