@@ -290,7 +290,11 @@ inline fn Matrix.add_in_place(edit self, row: Size, column: Size, amount: A.Valu
 // Exchanges two rows. If one was retired, it's still retired under its new number.
 pub fn Matrix.swap_rows(edit self, a: Size, b: Size) {
   require a < @row_count(), b < @row_count()
-  claim @row_count() == old @row_count() and @column_count() == old @column_count()
+  claim @has_size_of(old self) and identical(@column_groups, old @column_groups)
+  claim every row in 0..@row_count() {
+    @is_active_row(row) == (old self).is_active_row(swapped(row, a, b))
+  }
+
   claim every row in 0..@row_count() {
     every column in 0..@column_count() {
       identical(@at(row, column), (old self).at(swapped(row, a, b), column))
@@ -303,7 +307,11 @@ pub fn Matrix.swap_rows(edit self, a: Size, b: Size) {
 
 pub fn Matrix.swap_columns(edit self, a: Size, b: Size) {
   require a < @column_count(), b < @column_count()
-  claim @row_count() == old @row_count() and @column_count() == old @column_count()
+  claim @has_size_of(old self) and identical(@row_groups, old @row_groups)
+  claim every column in 0..@column_count() {
+    @is_active_column(column) == (old self).is_active_column(swapped(column, a, b))
+  }
+
   claim every row in 0..@row_count() {
     every column in 0..@column_count() {
       identical(@at(row, column), (old self).at(row, swapped(column, a, b)))
@@ -321,7 +329,7 @@ pub fn Matrix.swap_columns(edit self, a: Size, b: Size) {
 pub fn Matrix.retire_row(edit self, row: Size) -> List<Entry<A.Value>> {
   require row < @row_count()
   claim (old @grid).is_row(row, result)
-  claim @has_size_of(old self) and not @is_active_row(row)
+  claim @has_retired(old self, row, none)
   claim every r in 0..@row_count() {
     every c in 0..@column_count() {
       identical(@at(r, c), if r == row { none } else { (old self).at(r, c) })
@@ -343,7 +351,7 @@ pub fn Matrix.retire_row(edit self, row: Size) -> List<Entry<A.Value>> {
 pub fn Matrix.retire_column(edit self, column: Size) -> List<Entry<A.Value>> {
   require column < @column_count()
   claim (old @grid).is_column(column, result)
-  claim @has_size_of(old self) and not @is_active_column(column)
+  claim @has_retired(old self, none, column)
   claim every r in 0..@row_count() {
     every c in 0..@column_count() {
       identical(@at(r, c), if c == column { none } else { (old self).at(r, c) })
@@ -407,7 +415,7 @@ pub fn Matrix.predict_pivot_growth(self, row: Size, column: Size) -> Int {
 // Subtracts the multiple of this entry's row that clears its column from each other row, and
 // retires its row and its column.
 pub fn Matrix.eliminate<A: Field>(edit self, row: Size, column: Size) -> Step<A.Value> {
-  claim @has_size_of(old self)
+  claim @has_retired(old self, row, column)
   claim every r in 0..@row_count() {
     every c in 0..@column_count() {
       identical(@at(r, c), (old self).eliminated(row, column, r, c))

@@ -19,6 +19,7 @@ pub type Grid<T: Owned + Copy> {
   // For each column, its position in the last row that was noted. It's tested before it's used.
   notes: List<Size>,
 }
+  claim @size == @rows.sum(cells => cells.size)
   // Every cell is listed in its column, and everything that a column lists is such a cell.
   claim every row, cells in @rows {
     every column: Size {

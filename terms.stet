@@ -29,6 +29,15 @@ spec fn Matrix.has_shape_of(self, before: Matrix<A>) -> Bool {
     }
 }
 
+// This row and this column are now retired, as well as those that were before.
+spec fn Matrix.has_retired(self, before: Matrix<A>, row: Size?, column: Size?) -> Bool {
+  @has_size_of(before)
+    and (every r in 0..@row_count() { @is_active_row(r) == (before.is_active_row(r) and row != r) })
+    and every c in 0..@column_count() {
+      @is_active_column(c) == (before.is_active_column(c) and column != c)
+    }
+}
+
 spec fn Matrix.differs_only_at(self, before: Matrix<A>, row: Size, column: Size) -> Bool {
   @has_shape_of(before) and every r in 0..@row_count() {
     every c in 0..@column_count() {
