@@ -5,7 +5,7 @@
 
 pub module
 
-part terms
+part terms/matrix
 
 import ./arithmetic { Arithmetic, Field, Measured }
 import ./grid { Grid, fill_is_predicted, swapped }
@@ -208,6 +208,7 @@ pub fn Matrix.add_row(edit self, target: Size, source: Size, factor: A.Value) {
     }
   }
 
+  // The prediction is never an underestimate.
   claim @grid.created_since(old @grid) <= (old self).predict_growth(target, source)
 
   @add_multiple(target, @row(source), factor)
@@ -225,6 +226,7 @@ pub fn Matrix.predict_growth(self, target: Size, source: Size) -> Size {
   @grid.count_missing(target, source)
 }
 
+// Replaces each value in a row with `factor` times that value.
 pub fn Matrix.scale_row(edit self, row: Size, factor: A.Value) {
   require @is_active_row(row)
   claim @has_shape_of(old self)
@@ -422,6 +424,7 @@ pub fn Matrix.eliminate<A: Field>(edit self, row: Size, column: Size) -> Step<A.
     }
   }
 
+  // The prediction is never an underestimate.
   claim if (old self).predict_pivot_growth(row, column) returns predicted {
     @grid.created_since(old @grid) <= predicted
   }

@@ -1,6 +1,8 @@
 // Searches for the pivot with the lowest Markowitz cost, which is the number of other entries in
 // its row times the number of other entries in its column.
 
+part terms/search
+
 import ./grid { Grid }
 
 pub data Pivot { row: Size, column: Size, cost: Int }
@@ -119,78 +121,4 @@ fn beats(cost: Int, best: Pivot?) -> Bool {
 
 fn cost_at<T: Owned + Copy>(grid: Grid<T>, row: Size, column: Size) -> Int {
   (grid.row_size(row) - 1) * (grid.column_size(column) - 1)
-}
-
-// The claims are written in these terms.
-
-spec fn markowitz_cost<T: Owned + Copy>(grid: Grid<T>, row: Size, column: Size) -> Int {
-  (grid.row_size(row) - 1) * (grid.column_size(column) - 1)
-}
-
-// The list has just the lines that aren't empty, from the emptiest to the fullest.
-spec fn lists_by_size(lines: [Size], sizes: [Int]) -> Bool {
-  (every line in lines { line < sizes.size and sizes[line] > 0 })
-    and (every line in 0..sizes.size {
-      if sizes[line] > 0 {
-        any listed in lines { listed == line }
-      }
-    })
-    and every j in 0..lines.size {
-      every i in 0..j { sizes[lines[i]] <= sizes[lines[j]] }
-    }
-}
-
-// If there's a pivot, it's an entry that's accepted, and its cost is right.
-spec fn is_accepted<T: Owned + Copy>(
-  grid: Grid<T>,
-  best: Pivot?,
-  accepts: fn(Size, Size, T) -> Bool,
-) -> Bool {
-  pivot = best else return true
-  pivot.row < grid.row_count()
-    and pivot.column < grid.column_count()
-    and pivot.cost == markowitz_cost(grid, pivot.row, pivot.column)
-    and grid.get(pivot.row, pivot.column) is some(value)
-    and accepts(pivot.row, pivot.column, value)
-}
-
-// If there's an accepted entry at this place, then there's a pivot, and it costs no more.
-spec fn is_no_worse<T: Owned + Copy>(
-  grid: Grid<T>,
-  best: Pivot?,
-  row: Size,
-  column: Size,
-  accepts: fn(Size, Size, T) -> Bool,
-) -> Bool {
-  value = grid.get(row, column) else return true
-  not accepts(row, column, value)
-    or (best is some(pivot) and pivot.cost <= markowitz_cost(grid, row, column))
-}
-
-// It's the earlier pivot, or else an accepted one that's cheaper.
-spec fn can_replace<T: Owned + Copy>(
-  grid: Grid<T>,
-  best: Pivot?,
-  earlier: Pivot?,
-  accepts: fn(Size, Size, T) -> Bool,
-) -> Bool {
-  best == earlier
-    or (best is some(pivot)
-      and (if earlier is some(other) { pivot.cost < other.cost })
-      and is_accepted(grid, best, accepts))
-}
-
-// No accepted entry in these rows or these columns is cheaper.
-spec fn covers<T: Owned + Copy>(
-  grid: Grid<T>,
-  best: Pivot?,
-  rows: [Size],
-  columns: [Size],
-  accepts: fn(Size, Size, T) -> Bool,
-) -> Bool {
-  every row in 0..grid.row_count() {
-    every column in 0..grid.column_count() {
-      if rows.has(row) or columns.has(column) { is_no_worse(grid, best, row, column, accepts) }
-    }
-  }
 }
