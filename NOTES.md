@@ -11,3 +11,11 @@
 4. Every row and column is in the group for its number of entries, until I retire it. From then on it's empty, and in no group.
 5. A suggested pivot is an entry that I accept, and no other that I accept has a lower product of other entries in its row and column. If I accept any entry, I get a suggestion.
 6. An operation never creates more entries than were predicted for it.
+
+## Other rules
+- Retiring a row or a column a second time changes nothing, and returns no entries.
+- A retired row or column can be read and swapped. It's still retired under its new number.
+- Which of several equally cheap pivots is suggested isn't specified.
+- A factor goes on the left of each product, which matters only if multiplication doesn't commute.
+- A NaN is stored like any other value, and counts as a stable pivot, so it shows in the answer.
+- `Modulo` stores a value as it's given, and reduces sums and products. A multiple of the prime is zero.
