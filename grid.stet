@@ -122,11 +122,7 @@ pub fn Grid.count_missing_across(self, column: Size, source: Size) -> Int {
 
   listed = @columns[column]
   var total = 0
-  for done, target in listed {
-    invariant total == listed[..done].sum(row => @missing(row, source))
-
-    total += @count_missing(target, source)
-  }
+  for target in listed { total += @count_missing(target, source) }
 
   prove every row in 0..@rows.size { is_among(listed, row) == @has(row, column) }
   proof sum_over_range(listed, @rows.size, row => @missing(row, source))

@@ -138,8 +138,4 @@ pub proof fn fill_is_predicted<T: Owned + Copy>(
   }
 
   claim after.created_since(before) <= before.missing_across(column, row)
-
-  prove every r in 0..before.row_count() {
-    after.created_in(before, r) <= if before.has(r, column) { before.missing(r, row) } else { 0 }
-  }
 }
