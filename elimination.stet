@@ -255,16 +255,17 @@ pub fn Matrix.scale_row(edit self, row: Size, factor: A.Value) {
 }
 
 fn Matrix.add_multiple(edit self, target: Size, entries: [Entry<A.Value>], factor: A.Value) {
-  proved require every entry in entries { entry.column < @column_count() }
-  proved require every j in 0..entries.size {
-    every i in 0..j { entries[i].column != entries[j].column }
+  // This isn't a `proved require`, since every importer would have to prove that again.
+  spec is_one_row = every j in 0..entries.size {
+    entries[j].column < old @column_count()
+      and every i in 0..j { entries[i].column != entries[j].column }
   }
 
-  claim @has_added(old self, target, entries, factor)
+  claim if is_one_row { @has_added(old self, target, entries, factor) }
 
   if @grid.row_size(target) <= entries.size * notes_per_lookup { @grid.note_positions(target) }
   for done, entry in entries {
-    invariant @has_added(old self, target, entries[..done], factor)
+    invariant if is_one_row { @has_added(old self, target, entries[..done], factor) }
 
     amount = @arithmetic.multiply(factor, entry.value)
     if not @add_in_place(target, entry.column, amount) { @add(target, entry.column, amount) }

@@ -14,10 +14,15 @@ pub fn cheapest<T: Owned + Copy>(
   columns: [Size],
   accepts: fn(Size, Size, T) -> Bool,
 ) -> Pivot? {
-  proved require lists_by_size(rows, grid.row_sizes()), lists_by_size(columns, grid.column_sizes())
+  // This isn't a `proved require`, since every importer would have to prove that again.
+  spec are_in_order =
+    lists_by_size(rows, grid.row_sizes()) and lists_by_size(columns, grid.column_sizes())
+
   claim is_accepted(grid, result, accepts)
-  claim every row in 0..grid.row_count() {
-    every column in 0..grid.column_count() { is_no_worse(grid, result, row, column, accepts) }
+  claim if are_in_order {
+    every row in 0..grid.row_count() {
+      every column in 0..grid.column_count() { is_no_worse(grid, result, row, column, accepts) }
+    }
   }
 
   var best: Pivot? = none, rows_done: Size = 0, columns_done: Size = 0
@@ -30,7 +35,10 @@ pub fn cheapest<T: Owned + Copy>(
     // An entry that hasn't been seen has a row and a column that are at least as full as these.
     prove every r in 0..grid.row_count() {
       every c in 0..grid.column_count() {
-        if grid.has(r, c) and not rows[..rows_done].has(r) and not columns[..columns_done].has(c) {
+        if are_in_order
+            and grid.has(r, c)
+            and not rows[..rows_done].has(r)
+            and not columns[..columns_done].has(c) {
           markowitz_cost(grid, row, column) <= markowitz_cost(grid, r, c)
         }
       }
