@@ -105,5 +105,6 @@ The proofs are checked for `Floats` and for a sample arithmetic that the prover 
 
 - That a correct call never panics and always ends. The tests compare random edits with a dense matrix.
 - That the steps from `eliminate` multiply back to the original matrix.
-- `active_rows`, `active_columns`, `any_in_row`, and which entries count as stable.
+- That `suggest_stable_pivot` returns the cheapest entry that's large enough. It uses the same search, but remembers what it has measured, which the proof doesn't cover.
+- `active_rows`, `active_columns` and `any_in_row`.
 - The arithmetic of `Floats` and `Modulo`.

@@ -15,6 +15,9 @@ import ./markowitz
 // About how many of a row's positions can be noted in the time that one takes to look up.
 const notes_per_lookup = 8
 
+// Up to this size, reading a row again is about as quick as remembering its largest entry.
+const longest_to_reread = 32
+
 // A nonzero value with its place: `{ row: Size, column: Size, value: T }`.
 pub type Entry<T: Owned + Copy> = grid.Entry<T>
 
@@ -400,11 +403,31 @@ pub fn Matrix.suggest_pivot(self, accepts: fn(Size, Size, A.Value) -> Bool) -> P
 // magnifies rounding errors. A higher threshold is more accurate, and a lower one creates fewer
 // entries.
 pub fn Matrix.suggest_stable_pivot<A: Measured>(self, threshold: Threshold = 0.1) -> Pivot? {
+  // A long row is only measured once, however many of its entries are refused.
+  var measured = Map<Size, F64>()
+
   // This accepts a NaN, so that it shows in the answer, and the matrix doesn't just look singular.
   @suggest_pivot((row, _, value) => {
     magnitude = @arithmetic.magnitude(value)
-    not @any_in_row(row, (_, other) => magnitude < threshold * @arithmetic.magnitude(other))
+    is_tiny = if @row_size(row) <= longest_to_reread {
+      @any_in_row(row, (_, other) => magnitude < threshold * @arithmetic.magnitude(other))
+    } else {
+      magnitude < threshold * measured.get_or_insert_by(row, () => @largest_in_row(row))
+    }
+
+    not is_tiny
   })
+}
+
+// The largest magnitude in a row, leaving out any NaN.
+fn Matrix.largest_in_row<A: Measured>(self, row: Size) -> F64 {
+  var largest = 0.0
+  for position in 0..@grid.row_size(row) {
+    magnitude = @arithmetic.magnitude(@grid.value_at(row, position))
+    if magnitude > largest { largest = magnitude }
+  }
+
+  largest
 }
 
 // The most entries that eliminating with this entry can create. It's often far below the cost.

@@ -161,6 +161,6 @@ test "a stable pivot isn't tiny, even if a tiny one is cheaper" {
 
 test "there's a stable pivot while any entry is left" {
   odd = each(0.0 / 0.0, F64.infinity(), 5e-324)
-  matrix = floats([[odd, each(0.0, 1.0, odd)]])
+  matrix = floats([[odd] + List.filled(each(1, longest_to_reread), each(0.0, 1.0, odd))])
   expect matrix.suggest_stable_pivot(each(0.0, 0.1, 1.0)) is not none
 }

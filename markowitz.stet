@@ -106,7 +106,7 @@ fn search_column<T: Owned + Copy>(
 }
 
 // The user's test may be slow, so it's only asked about an entry that would be an improvement.
-fn better<T: Owned + Copy>(
+inline fn better<T: Owned + Copy>(
   grid: Grid<T>,
   best: Pivot?,
   row: Size,

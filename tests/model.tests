@@ -132,6 +132,7 @@ fn expect_same_entries(matrix: Matrix<ModuloSix>, dense: Dense) {
     expect matrix.row(row).sorted_by(entry => entry.column) == in_row
     expect matrix.row_size(row) == in_row.size
     for column, value in dense.values[row] {
+      expect matrix.any_in_row(row, (at, held) => at == column and held == value) == (value != 0)
       expect if value == 0 { not matrix.has(row, column) } else { matrix.get(row, column) == value }
     }
   }
