@@ -85,8 +85,9 @@ bench/main.stet eliminates these matrices completely, on one core and in under 3
 | Matrix | Rows | Entries in L and U | Time |
 |-|-:|-:|-:|
 | A diagonal, with a full row and a full column | 1,000,000 | 3.0 million | 0.2 s |
-| A 300 by 300 mesh | 90,000 | 6.3 million | 5 s |
-| A random band, where the search takes most of the time | 50,000 | 0.7 million | 3 s |
+| The same with three full columns | 500,000 | 2.5 million | 0.1 s |
+| A 300 by 300 mesh | 90,000 | 6.3 million | 3 s |
+| A random band, where the search takes most of the time | 50,000 | 0.6 million | 3 s |
 
 ## What's proved
 

@@ -123,6 +123,23 @@ test "only an accepted entry is suggested" {
   expect matrix.suggest_pivot((_, _, _) => false) is none
 }
 
+test "the user isn't asked about a full row while its column has a cheaper entry" {
+  matrix = floats([
+    [1.0, 1.0, 1.0, 1.0, 1.0],
+    [1.0, 1.0, 1.0, 0.0, 0.0],
+    [1.0, 1.0, 0.0, 1.0, 0.0],
+    [1.0, 1.0, 0.0, 0.0, 1.0],
+  ])
+
+  var asked = List<Size>()
+  pivot = matrix.suggest_pivot((row, _, _) => {
+    asked.push(row)
+    true
+  })
+
+  expect pivot?.cost == 2 and not asked.has(0)
+}
+
 test "a matrix with no entries has no pivot" {
   matrix = Matrix.new(each(0, 2), each(0, 3), Floats {})
   expect matrix.suggest_pivot((_, _, _) => true) is none

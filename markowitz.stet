@@ -26,6 +26,7 @@ pub fn cheapest<T: Owned + Copy>(
   }
 
   var best: Pivot? = none, rows_done: Size = 0, columns_done: Size = 0
+  var read_by_row = 0, read_by_column = 0
   while rows_done < rows.size and columns_done < columns.size {
     invariant is_accepted(grid, best, accepts)
     invariant covers(grid, best, rows[..rows_done], columns[..columns_done], accepts)
@@ -50,11 +51,14 @@ pub fn cheapest<T: Owned + Copy>(
 
     if not beats(cost_at(grid, row, column), best) { break }
 
-    if grid.row_size(row) <= grid.column_size(column) {
+    // Either side may be the one that ends the search soon, so they get equal shares of the work.
+    if read_by_row + grid.row_size(row) <= read_by_column + grid.column_size(column) {
       best = search_row(grid, best, row, accepts)
+      read_by_row += grid.row_size(row)
       rows_done += 1
     } else {
       best = search_column(grid, best, column, accepts)
+      read_by_column += grid.column_size(column)
       columns_done += 1
     }
   }
@@ -93,8 +97,13 @@ fn search_column<T: Owned + Copy>(
   claim can_replace(grid, result, earlier, accepts)
   claim every row in 0..grid.row_count() { is_no_worse(grid, result, row, column, accepts) }
 
+  // The emptiest row goes first, so that the user's test is seldom asked about a very long one.
   var best = earlier
   rows = grid.rows_in(column)
+  if rows.min_by(row => grid.row_size(row)) is some(emptiest) {
+    best = better(grid, best, emptiest, column, accepts)
+  }
+
   for at, row in rows {
     invariant can_replace(grid, best, earlier, accepts)
     invariant every i in 0..at { is_no_worse(grid, best, rows[i], column, accepts) }

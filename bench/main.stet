@@ -15,6 +15,17 @@ fn arrow(size: Size) -> Matrix<Floats> {
   matrix
 }
 
+// With two more full columns, the search goes by columns, and each of them meets the full row.
+fn bordered(size: Size) -> Matrix<Floats> {
+  var matrix = arrow(size)
+  for row in 0..size {
+    matrix.add(row, 1, 0.5)
+    matrix.add(row, 2, 0.25)
+  }
+
+  matrix
+}
+
 // A square mesh, whose rows fill up, so that most of the time goes on adding them.
 fn mesh(side: Size) -> Matrix<Floats> {
   var matrix = Matrix.new(side * side, side * side, Floats {})
@@ -62,6 +73,7 @@ fn report(name: Str, take original: Matrix<Floats>) {
 
 fn main() {
   report("arrow", arrow(1_000_000))
+  report("bordered", bordered(500_000))
   report("mesh", mesh(300))
   report("scattered", scattered(50_000))
 }
