@@ -100,7 +100,7 @@ These hold for every call that returns.
 - `suggest_pivot` returns an entry that you accept, none that you accept is cheaper, and it returns none only if you accept none.
 - `add_row` and `eliminate` never create more entries than were predicted just before, with nothing taken off for those that cancel.
 
-The proofs are checked for `Floats` and for a sample arithmetic that the prover supplies, and that of `suggest_pivot` for any set of accepted places.
+The proofs are checked for a sample arithmetic that the prover supplies. That of `suggest_pivot` is for any set of accepted places, and takes it that your test changes nothing.
 
 ## What's only tested
 
