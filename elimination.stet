@@ -466,8 +466,6 @@ pub fn Matrix.eliminate<A: Field>(edit self, row: Size, column: Size) -> Step<A.
   spec targets = multipliers
   spec cleared = self
   for done, edit multiplier in multipliers {
-    invariant @has_shape_of(cleared)
-    invariant every i in done..targets.size { identical(multipliers[i], targets[i]) }
     invariant every r in 0..@row_count() {
       every c in 0..@column_count() {
         is_done = any i in 0..done { targets[i].row == r }

@@ -28,6 +28,7 @@ pub fn cheapest<T: Owned + Copy>(
   var best: Pivot? = none, rows_done: Size = 0, columns_done: Size = 0
   var read_by_row = 0, read_by_column = 0
   while rows_done < rows.size and columns_done < columns.size {
+    // The best so far is accepted, and nothing in the lines that were searched is cheaper.
     invariant is_accepted(grid, best, accepts)
     invariant covers(grid, best, rows[..rows_done], columns[..columns_done], accepts)
 
@@ -77,6 +78,7 @@ fn search_row<T: Owned + Copy>(
 
   var best = earlier
   for at in 0..grid.row_size(row) {
+    // The best only gets cheaper, so it still covers the lines that were searched before.
     invariant can_replace(grid, best, earlier, accepts)
     invariant every i in 0..at {
       is_no_worse(grid, best, row, grid.column_at(row, i), accepts)
