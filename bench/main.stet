@@ -1,79 +1,80 @@
-// Times whole eliminations, on shapes that each stress a different part of the package.
-import elimination { Matrix }
-import random
-import elimination/arithmetic { Floats }
+// Times a solver's whole job: assembling a system, and eliminating it until no entry is left.
+//
+// With no arguments, it runs the five jobs of the usual load. Otherwise it runs those that are
+// named.
+import elimination { Matrix, Pivot }
+import elimination/arithmetic { Field, Floats, Modulo }
+import ./systems
 
-// One full row and one full column. Every step adds a short row to the full one.
-fn arrow(size: Size) -> Matrix<Floats> {
-  var matrix = Matrix.new(size, size, Floats {})
-  for at in 0..size {
-    matrix.set(0, at, 1.0)
-    matrix.set(at, 0, -1.0)
-    matrix.set(at, at, 4.0)
+type Job = square | cube | circuit | modular | by_hand | arrow | bordered | band | tiny
+
+const usual_load: List<Job> = [:square, :cube, :circuit, :modular, :by_hand]
+
+// What a job did. The entries are those of L and U.
+type Totals { pivots: Int = 0, entries: Int = 0, predicted: Int = 0 }
+
+fn eliminate<A: Field>(edit matrix: Matrix<A>, pivot: Pivot, edit totals: Totals) {
+  totals.predicted += matrix.predict_pivot_growth(pivot.row, pivot.column)
+  step = matrix.eliminate(pivot.row, pivot.column)
+  totals.pivots += 1
+  totals.entries += 1 + step.others.size + step.multipliers.size
+}
+
+fn solve_floats(take system: Matrix<Floats>, edit totals: Totals) {
+  var matrix = system
+  while matrix.suggest_stable_pivot() is some(pivot) { eliminate(edit matrix, pivot, edit totals) }
+}
+
+fn solve_modular(take system: Matrix<Modulo>, edit totals: Totals) {
+  var matrix = system
+  while matrix.suggest_pivot((_, _, _) => true) is some(pivot) {
+    eliminate(edit matrix, pivot, edit totals)
   }
-
-  matrix
 }
 
-// With two more full columns, the search goes by columns, and each of them meets the full row.
-fn bordered(size: Size) -> Matrix<Floats> {
-  var matrix = arrow(size)
-  for row in 0..size {
-    matrix.add(row, 1, 0.5)
-    matrix.add(row, 2, 0.25)
-  }
-
-  matrix
-}
-
-// A square mesh, whose rows fill up, so that most of the time goes on adding them.
-fn mesh(side: Size) -> Matrix<Floats> {
-  var matrix = Matrix.new(side * side, side * side, Floats {})
-  for at in 0..side * side {
-    matrix.set(at, at, 4.0)
-    if at % side > 0 { connect(edit matrix, at, at - 1) }
-    if at >= side { connect(edit matrix, at, at - side) }
-  }
-
-  matrix
-}
-
-fn connect(edit matrix: Matrix<Floats>, a: Size, b: Size) {
-  matrix.set(a, b, -1.0)
-  matrix.set(b, a, -1.0)
-}
-
-// Random entries near the diagonal. The emptiest rows seldom meet the emptiest columns, so most of
-// the time goes on the search for pivots.
-fn scattered(size: Size) -> Matrix<Floats> {
-  var matrix = Matrix.new(size, size, Floats {}), rng = random.new(1)
-  for row in 0..size {
-    for _ in 0..3 {
-      matrix.set(row, (row + rng.below(41) - 20).floor_mod(size), rng.float() + 0.5)
+// The caller adds each row itself.
+fn solve_by_hand(take system: Matrix<Modulo>, edit totals: Totals) {
+  var matrix = system
+  field = matrix.arithmetic
+  while matrix.suggest_pivot((_, _, _) => true) is some(pivot) {
+    value = matrix.get(pivot.row, pivot.column) else panic("a pivot is an entry")
+    for entry in matrix.column(pivot.column) {
+      if entry.row == pivot.row { continue }
+      totals.predicted += matrix.predict_growth(target: entry.row, source: pivot.row)
+      matrix.add_row(entry.row, pivot.row, field.negate(field.divide(entry.value, value)))
+      totals.entries += 1
     }
 
-    matrix.set(row, row, 5.0)
+    totals.pivots += 1
+    totals.entries += matrix.retire_row(pivot.row).size
+    _ = matrix.retire_column(pivot.column)
   }
-
-  matrix
 }
 
-fn report(name: Str, take original: Matrix<Floats>) {
-  var matrix = original, pivots = 0, entries = 0
-  start = Clock.monotonic()
-  while matrix.suggest_stable_pivot() is some(pivot) {
-    step = matrix.eliminate(pivot.row, pivot.column)
-    pivots += 1
-    entries += 1 + step.others.size + step.multipliers.size
+fn run(job: Job, edit totals: Totals) {
+  match job {
+    :square => solve_floats(systems.mesh(300, 2), edit totals)
+    :cube => solve_floats(systems.mesh(25, 3), edit totals)
+    :circuit => solve_floats(systems.circuit(100_000), edit totals)
+    :modular => solve_modular(systems.random_rows(10_000), edit totals)
+    :by_hand => solve_by_hand(systems.random_rows(10_000), edit totals)
+    :arrow => solve_floats(systems.arrow(1_000_000), edit totals)
+    :bordered => solve_floats(systems.bordered(500_000), edit totals)
+    :band => solve_floats(systems.band(50_000), edit totals)
+    :tiny => for _ in 0..100_000 { solve_floats(systems.mesh(3, 2), edit totals) }
   }
-
-  elapsed = Clock.monotonic() - start
-  Console.print("{name}: {pivots} pivots, {entries} entries in L and U, {elapsed.ms()} ms")
 }
 
 fn main() {
-  report("arrow", arrow(1_000_000))
-  report("bordered", bordered(500_000))
-  report("mesh", mesh(300))
-  report("scattered", scattered(50_000))
+  named = Env.args().map(name => Job.from_name(name) else panic("there's no such job"))
+  for job in if named.is_empty() { usual_load } else { named } {
+    var totals = Totals {}
+    start = Clock.monotonic()
+    run(job, edit totals)
+    elapsed = Clock.monotonic() - start
+    Console.print(
+      "{job.name}: {totals.pivots} pivots, {totals.entries} entries in L and U, "
+        + "{totals.predicted} predicted, {elapsed.ms()} ms"
+    )
+  }
 }
