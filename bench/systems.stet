@@ -37,7 +37,10 @@ pub fn circuit(node_count: Size) -> Matrix<Floats> {
       add_resistor(edit matrix, node, nearby(node, edit rng), conductance(edit rng))
     }
 
-    if rng.below(10) < 3 { matrix.add(node, nearby(node, edit rng), conductance(edit rng)) }
+    if rng.below(10) < 3 {
+      matrix.add(node, nearby(node, edit rng), conductance(edit rng))
+    }
+
     if rng.below(5) == 0 {
       add_resistor(edit matrix, node, rng.below(rail_count), conductance(edit rng))
     }
