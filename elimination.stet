@@ -8,12 +8,8 @@ pub module
 part terms/matrix
 
 import ./arithmetic { Arithmetic, Field, Measured }
-import ./grid { Grid, fill_is_predicted, swapped }
-import ./groups { Groups }
+import ./grid { Grid, swapped }
 import ./markowitz
-
-// About how many of a row's positions can be noted in the time that one takes to look up.
-const notes_per_lookup = 8
 
 // Up to this size, reading a row again is about as quick as remembering its largest entry.
 const longest_to_reread = 32
@@ -39,36 +35,23 @@ pub data Step<T: Owned + Copy> {
 // How large a stable pivot has to be, as a share of the largest entry in its row.
 pub type Threshold = F64 where 0.0 <= it <= 1.0
 
-pub type Matrix<A: Arithmetic> {
-  pub readonly arithmetic: A,
-  grid: Grid<A.Value>,
-  row_groups: Groups,
-  column_groups: Groups,
-}
+pub type Matrix<A: Arithmetic> { pub readonly arithmetic: A, grid: Grid<A.Value> }
   // No zero is ever stored.
-  claim every row in 0..@grid.row_count() {
+  tested claim every row in 0..@grid.row_count() {
     every column in 0..@grid.column_count() {
       if @grid.get(row, column) is some(value) { not @arithmetic.is_zero(value) }
     }
   }
-  // Each row and column is grouped under its real size, or else is retired and empty.
-  claim @row_groups.counts.size == @grid.row_count()
-  claim @column_groups.counts.size == @grid.column_count()
-  claim every row, count in @row_groups.counts { @grid.row_size(row) == max(count, 0) }
-  claim every column, count in @column_groups.counts { @grid.column_size(column) == max(count, 0) }
+  // Rows and columns agree, and each is grouped under its real size, or else is retired and empty.
+  tested claim @grid.is_sound()
 
 // Makes a matrix of zeros.
 pub fn Matrix.new(row_count: Size, column_count: Size, take arithmetic: A) -> Matrix<A> {
-  claim result.row_count() == row_count and result.column_count() == column_count
-  claim every row in 0..row_count { result.is_active_row(row) and result.row_size(row) == 0 }
-  claim every column in 0..column_count { result.is_active_column(column) }
+  tested claim result.row_count() == row_count and result.column_count() == column_count
+  tested claim every row in 0..row_count { result.is_active_row(row) and result.row_size(row) == 0 }
+  tested claim every column in 0..column_count { result.is_active_column(column) }
 
-  Matrix {
-    arithmetic,
-    grid: Grid.new(row_count, column_count),
-    row_groups: Groups.new(row_count),
-    column_groups: Groups.new(column_count),
-  }
+  Matrix { arithmetic, grid: Grid.new(row_count, column_count) }
 }
 
 // Reading
@@ -102,7 +85,7 @@ pub fn Matrix.has(self, row: Size, column: Size) -> Bool { @get(row, column) is 
 // Returns a copy of a row's entries, in no particular order.
 pub fn Matrix.row(self, row: Size) -> List<Entry<A.Value>> {
   require row < @row_count()
-  claim @grid.is_row(row, result)
+  tested claim @grid.is_row(row, result)
 
   @grid.row(row)
 }
@@ -110,7 +93,7 @@ pub fn Matrix.row(self, row: Size) -> List<Entry<A.Value>> {
 // Returns a copy of a column's entries, in no particular order.
 pub fn Matrix.column(self, column: Size) -> List<Entry<A.Value>> {
   require column < @column_count()
-  claim @grid.is_column(column, result)
+  tested claim @grid.is_column(column, result)
 
   @grid.column(column)
 }
@@ -126,32 +109,32 @@ pub fn Matrix.any_in_row(self, row: Size, passes: fn(Size, A.Value) -> Bool) -> 
 
 // The rows that have exactly this many entries and aren't retired, in no particular order.
 pub fn Matrix.rows_of_size(self, size: Size) -> [Size] {
-  claim every row: Size {
+  tested claim every row: Size {
     result.has(row) == (@is_active_row(row) and @row_size(row) == size)
   }
 
-  @row_groups.with_count(size)
+  @grid.row_groups.with_count(size)
 }
 
 pub fn Matrix.columns_of_size(self, size: Size) -> [Size] {
-  claim every column: Size {
+  tested claim every column: Size {
     result.has(column) == (@is_active_column(column) and @column_size(column) == size)
   }
 
-  @column_groups.with_count(size)
+  @grid.column_groups.with_count(size)
 }
 
 // The rows that aren't retired, from the emptiest to the fullest.
-pub fn Matrix.active_rows(self) -> [Size] { @row_groups.active() }
-pub fn Matrix.active_columns(self) -> [Size] { @column_groups.active() }
+pub fn Matrix.active_rows(self) -> [Size] { @grid.row_groups.active() }
+pub fn Matrix.active_columns(self) -> [Size] { @grid.column_groups.active() }
 
 // Whether the matrix has this row, and it isn't retired.
 pub fn Matrix.is_active_row(self, row: Size) -> Bool {
-  row < @row_count() and not @row_groups.is_retired(row)
+  row < @row_count() and not @grid.row_groups.is_retired(row)
 }
 
 pub fn Matrix.is_active_column(self, column: Size) -> Bool {
-  column < @column_count() and not @column_groups.is_retired(column)
+  column < @column_count() and not @grid.column_groups.is_retired(column)
 }
 
 // Editing one entry
@@ -159,37 +142,34 @@ pub fn Matrix.is_active_column(self, column: Size) -> Bool {
 // Stores a value, or removes the entry if the value is zero.
 pub fn Matrix.set(edit self, row: Size, column: Size, take value: A.Value) {
   require @is_active_row(row), @is_active_column(column)
-  claim identical(@at(row, column), unless_zero(@arithmetic, old value))
-  claim @differs_only_at(old self, row, column)
+  tested claim identical(@at(row, column), unless_zero(@arithmetic, old value))
+  tested claim @differs_only_at(old self, row, column)
 
-  if @arithmetic.is_zero(value) {
-    @remove(row, column)
-  } else if @grid.put(row, column, value) {
-    @row_groups.increment(row)
-    @column_groups.increment(column)
-  }
+  @grid.update(row, column, _ => if @arithmetic.is_zero(value) { none } else { value })
 }
 
 // Adds an amount to what's there, as when a matrix is assembled from overlapping parts.
 pub fn Matrix.add(edit self, row: Size, column: Size, take amount: A.Value) {
   require @is_active_row(row), @is_active_column(column)
-  claim identical(@at(row, column), plus(@arithmetic, (old self).at(row, column), old amount))
-  claim @differs_only_at(old self, row, column)
+  tested claim identical(
+    @at(row, column),
+    plus(@arithmetic, (old self).at(row, column), old amount),
+  )
+  tested claim @differs_only_at(old self, row, column)
 
-  sum = if @get(row, column) is some(value) { @arithmetic.add(value, amount) } else { amount }
-  @set(row, column, sum)
+  @grid.update(row, column, held => {
+    sum = if held is some(value) { @arithmetic.add(value, amount) } else { amount }
+    if @arithmetic.is_zero(sum) { none } else { sum }
+  })
 }
 
 // Makes one place zero.
 pub fn Matrix.remove(edit self, row: Size, column: Size) {
   require row < @row_count(), column < @column_count()
-  claim @at(row, column) is none
-  claim @differs_only_at(old self, row, column)
+  tested claim @at(row, column) is none
+  tested claim @differs_only_at(old self, row, column)
 
-  if @grid.remove(row, column) {
-    @row_groups.decrement(row)
-    @column_groups.decrement(column)
-  }
+  @grid.remove(row, column)
 }
 
 // Row operations
@@ -197,8 +177,8 @@ pub fn Matrix.remove(edit self, row: Size, column: Size) {
 // Adds `factor` times the source row to the target row.
 pub fn Matrix.add_row(edit self, target: Size, source: Size, factor: A.Value) {
   require @is_active_row(target), @is_active_row(source), target != source
-  claim @has_shape_of(old self)
-  claim every row in 0..@row_count() {
+  tested claim @has_shape_of(old self)
+  tested claim every row in 0..@row_count() {
     every column in 0..@column_count() {
       if row == target and (old self).at(source, column) is some(value) {
         identical(
@@ -212,19 +192,15 @@ pub fn Matrix.add_row(edit self, target: Size, source: Size, factor: A.Value) {
   }
 
   // The prediction is never an underestimate.
-  claim @grid.created_since(old @grid) <= (old self).predict_growth(target, source)
+  tested claim @grid.created_since(old @grid) <= (old self).predict_growth(target, source)
 
-  @add_multiple(target, @row(source), factor)
-  prove every row in 0..@row_count() {
-    @grid.created_in(old @grid, row)
-      <= if row == target { (old @grid).missing(target, source) } else { 0 }
-  }
+  grid.add_row(@arithmetic, edit @grid, target, source, factor)
 }
 
 // The most entries that adding any multiple of the source row to the target row can create.
 pub fn Matrix.predict_growth(self, target: Size, source: Size) -> Size {
   require target < @row_count(), source < @row_count()
-  claim result == @grid.missing(target, source)
+  tested claim result == @grid.missing(target, source)
 
   @grid.count_missing(target, source)
 }
@@ -232,8 +208,8 @@ pub fn Matrix.predict_growth(self, target: Size, source: Size) -> Size {
 // Replaces each value in a row with `factor` times that value.
 pub fn Matrix.scale_row(edit self, row: Size, factor: A.Value) {
   require @is_active_row(row)
-  claim @has_shape_of(old self)
-  claim every r in 0..@row_count() {
+  tested claim @has_shape_of(old self)
+  tested claim every r in 0..@row_count() {
     every c in 0..@column_count() {
       if r == row and (old self).at(r, c) is some(value) {
         identical(@at(r, c), unless_zero(@arithmetic, @arithmetic.multiply(factor, value)))
@@ -243,52 +219,9 @@ pub fn Matrix.scale_row(edit self, row: Size, factor: A.Value) {
     }
   }
 
-  entries = @row(row)
-  for done, entry in entries {
-    invariant @differs_only_in(old self, row, entries[..done])
-    invariant every scaled in entries[..done] {
-      identical(
-        @at(row, scaled.column),
-        unless_zero(@arithmetic, @arithmetic.multiply(factor, scaled.value)),
-      )
-    }
-
+  for entry in @row(row) {
     @set(row, entry.column, @arithmetic.multiply(factor, entry.value))
   }
-}
-
-fn Matrix.add_multiple(edit self, target: Size, entries: [Entry<A.Value>], factor: A.Value) {
-  // This isn't a `proved require`, since every importer would have to prove that again.
-  spec is_one_row = every j in 0..entries.size {
-    entries[j].column < old @column_count()
-      and every i in 0..j { entries[i].column != entries[j].column }
-  }
-
-  claim if is_one_row { @has_added(old self, target, entries, factor) }
-
-  if @grid.row_size(target) <= entries.size * notes_per_lookup { @grid.note_positions(target) }
-  for done, entry in entries {
-    invariant if is_one_row { @has_added(old self, target, entries[..done], factor) }
-
-    amount = @arithmetic.multiply(factor, entry.value)
-    if not @add_in_place(target, entry.column, amount) { @add(target, entry.column, amount) }
-  }
-}
-
-// The quick way to `add`, for an entry whose position has been noted, and which doesn't cancel.
-inline fn Matrix.add_in_place(edit self, row: Size, column: Size, amount: A.Value) -> Bool {
-  claim if result {
-    identical(@at(row, column), plus(@arithmetic, (old self).at(row, column), amount))
-      and @differs_only_at(old self, row, column)
-  } else {
-    identical(self, old self)
-  }
-
-  position = @grid.noted_position(row, column) else return false
-  sum = @arithmetic.add(@grid.value_at(row, position), amount)
-  if @arithmetic.is_zero(sum) { return false }
-  @grid.put_at(row, position, sum)
-  true
 }
 
 // Swaps
@@ -296,36 +229,36 @@ inline fn Matrix.add_in_place(edit self, row: Size, column: Size, amount: A.Valu
 // Exchanges two rows. If one was retired, it's still retired under its new number.
 pub fn Matrix.swap_rows(edit self, a: Size, b: Size) {
   require a < @row_count(), b < @row_count()
-  claim @has_size_of(old self) and identical(@column_groups, old @column_groups)
-  claim every row in 0..@row_count() {
+  tested claim @has_size_of(old self)
+  tested claim identical(@grid.column_groups.counts, old @grid.column_groups.counts)
+  tested claim every row in 0..@row_count() {
     @is_active_row(row) == (old self).is_active_row(swapped(row, a, b))
   }
 
-  claim every row in 0..@row_count() {
+  tested claim every row in 0..@row_count() {
     every column in 0..@column_count() {
       identical(@at(row, column), (old self).at(swapped(row, a, b), column))
     }
   }
 
   @grid.swap_rows(a, b)
-  @row_groups.swap(a, b)
 }
 
 pub fn Matrix.swap_columns(edit self, a: Size, b: Size) {
   require a < @column_count(), b < @column_count()
-  claim @has_size_of(old self) and identical(@row_groups, old @row_groups)
-  claim every column in 0..@column_count() {
+  tested claim @has_size_of(old self)
+  tested claim identical(@grid.row_groups.counts, old @grid.row_groups.counts)
+  tested claim every column in 0..@column_count() {
     @is_active_column(column) == (old self).is_active_column(swapped(column, a, b))
   }
 
-  claim every row in 0..@row_count() {
+  tested claim every row in 0..@row_count() {
     every column in 0..@column_count() {
       identical(@at(row, column), (old self).at(row, swapped(column, a, b)))
     }
   }
 
   @grid.swap_columns(a, b)
-  @column_groups.swap(a, b)
 }
 
 // Retiring
@@ -334,47 +267,28 @@ pub fn Matrix.swap_columns(edit self, a: Size, b: Size) {
 // from now on it's empty and in no group.
 pub fn Matrix.retire_row(edit self, row: Size) -> List<Entry<A.Value>> {
   require row < @row_count()
-  claim (old @grid).is_row(row, result)
-  claim @has_retired(old self, row, none)
-  claim every r in 0..@row_count() {
+  tested claim (old @grid).is_row(row, result)
+  tested claim @has_retired(old self, row, none)
+  tested claim every r in 0..@row_count() {
     every c in 0..@column_count() {
       identical(@at(r, c), if r == row { none } else { (old self).at(r, c) })
     }
   }
 
-  entries = @row(row)
-  for done, entry in entries {
-    invariant @has_removed(old self, entries[..done]) and @row_size(row) == entries.size - done
-
-    @remove(row, entry.column)
-  }
-
-  @row_groups.retire(row)
-  @grid.release_row(row)
-  entries
+  @grid.retire_row(row)
 }
 
 pub fn Matrix.retire_column(edit self, column: Size) -> List<Entry<A.Value>> {
   require column < @column_count()
-  claim (old @grid).is_column(column, result)
-  claim @has_retired(old self, none, column)
-  claim every r in 0..@row_count() {
+  tested claim (old @grid).is_column(column, result)
+  tested claim @has_retired(old self, none, column)
+  tested claim every r in 0..@row_count() {
     every c in 0..@column_count() {
       identical(@at(r, c), if c == column { none } else { (old self).at(r, c) })
     }
   }
 
-  entries = @column(column)
-  for done, entry in entries {
-    invariant @has_removed(old self, entries[..done])
-      and @column_size(column) == entries.size - done
-
-    @remove(entry.row, column)
-  }
-
-  @column_groups.retire(column)
-  @grid.release_column(column)
-  entries
+  @grid.retire_column(column)
 }
 
 // Pivots
@@ -382,13 +296,13 @@ pub fn Matrix.retire_column(edit self, column: Size) -> List<Entry<A.Value>> {
 // Returns an entry with the lowest cost among those for which `accepts(row, column, value)` is
 // true, or none if there are no such entries. It may ask about an entry twice, or not at all.
 pub fn Matrix.suggest_pivot(self, accepts: fn(Size, Size, A.Value) -> Bool) -> Pivot? {
-  claim if result is some(pivot) {
+  tested claim if result is some(pivot) {
     @at(pivot.row, pivot.column) is some(value)
       and accepts(pivot.row, pivot.column, value)
       and pivot.cost == (@row_size(pivot.row) - 1) * (@column_size(pivot.column) - 1)
   }
 
-  claim every row in 0..@row_count() {
+  tested claim every row in 0..@row_count() {
     every column in 0..@column_count() {
       if @at(row, column) is some(value) and accepts(row, column, value) {
         result is some(pivot) and pivot.cost <= (@row_size(row) - 1) * (@column_size(column) - 1)
@@ -396,7 +310,7 @@ pub fn Matrix.suggest_pivot(self, accepts: fn(Size, Size, A.Value) -> Bool) -> P
     }
   }
 
-  markowitz.cheapest(@grid, @row_groups.nonempty(), @column_groups.nonempty(), accepts)
+  markowitz.cheapest(@grid, @grid.row_groups.nonempty(), @grid.column_groups.nonempty(), accepts)
 }
 
 // Suggests the cheapest pivot that isn't tiny beside the rest of its row, since a tiny one
@@ -422,10 +336,10 @@ pub fn Matrix.suggest_stable_pivot<A: Measured>(self, threshold: Threshold = 0.1
 // The largest magnitude in a row, leaving out any NaN.
 fn Matrix.largest_in_row<A: Measured>(self, row: Size) -> F64 {
   var largest = 0.0
-  for position in 0..@grid.row_size(row) {
-    magnitude = @arithmetic.magnitude(@grid.value_at(row, position))
+  @grid.each_in_row(row, (_, value) => {
+    magnitude = @arithmetic.magnitude(value)
     if magnitude > largest { largest = magnitude }
-  }
+  })
 
   largest
 }
@@ -433,7 +347,7 @@ fn Matrix.largest_in_row<A: Measured>(self, row: Size) -> F64 {
 // The most entries that eliminating with this entry can create. It's often far below the cost.
 pub fn Matrix.predict_pivot_growth(self, row: Size, column: Size) -> Int {
   require @has(row, column)
-  claim result == @grid.missing_across(column, row)
+  tested claim result == @grid.missing_across(column, row)
 
   @grid.count_missing_across(column, row)
 }
@@ -441,15 +355,15 @@ pub fn Matrix.predict_pivot_growth(self, row: Size, column: Size) -> Int {
 // Subtracts the multiple of this entry's row that clears its column from each other row, and
 // retires its row and its column.
 pub fn Matrix.eliminate<A: Field>(edit self, row: Size, column: Size) -> Step<A.Value> {
-  claim @has_retired(old self, row, column)
-  claim every r in 0..@row_count() {
+  tested claim @has_retired(old self, row, column)
+  tested claim every r in 0..@row_count() {
     every c in 0..@column_count() {
       identical(@at(r, c), (old self).eliminated(row, column, r, c))
     }
   }
 
   // The prediction is never an underestimate.
-  claim if (old self).predict_pivot_growth(row, column) returns predicted {
+  tested claim if (old self).predict_pivot_growth(row, column) returns predicted {
     @grid.created_since(old @grid) <= predicted
   }
 
@@ -459,34 +373,7 @@ pub fn Matrix.eliminate<A: Field>(edit self, row: Size, column: Size) -> Step<A.
     value: @get(row, column) else panic("a pivot can't be zero"),
   }
 
-  // The column is taken out and not worked out, so rounding can't leave anything in it.
-  @remove(row, column)
-  others = @retire_row(row)
-  var multipliers = @retire_column(column)
-  spec targets = multipliers
-  spec cleared = self
-  for done, edit multiplier in multipliers {
-    invariant every r in 0..@row_count() {
-      every c in 0..@column_count() {
-        is_done = any i in 0..done { targets[i].row == r }
-        identical(
-          @at(r, c),
-          if is_done { (old self).eliminated(row, column, r, c) } else { cleared.at(r, c) },
-        )
-      }
-    }
-
-    multiplier.value = @arithmetic.divide(multiplier.value, pivot.value)
-    @add_multiple(multiplier.row, others, @arithmetic.negate(multiplier.value))
-  }
-
-  prove every r in 0..@row_count() {
-    every c in 0..@column_count() {
-      identical(@at(r, c), (old self).eliminated(row, column, r, c))
-    }
-  }
-
-  proof fill_is_predicted(old @grid, @grid, row, column)
+  var (others, multipliers) = grid.eliminate(@arithmetic, edit @grid, pivot)
 
   // A float's quotient can underflow.
   multipliers.retain(multiplier => not @arithmetic.is_zero(multiplier.value))

@@ -5,9 +5,9 @@
 // it.
 
 // The count of a retired line, which sorts it before every group.
-const retired = -1
+pub const retired = -1
 
-type Count = Int where retired <= it
+pub type Count = Int where retired <= it
 
 pub type Groups {
   pub readonly counts: List<Count>,
@@ -91,6 +91,11 @@ pub fn Groups.decrement(edit self, line: Size) {
   move(line, @starts[count], edit @order, edit @positions)
   @starts[count] += 1
   @counts[line] = count - 1
+}
+
+pub fn Groups.resize(edit self, line: Size, count: Count) {
+  while @counts[line] < count { @increment(line) }
+  while @counts[line] > count { @decrement(line) }
 }
 
 // Takes an empty line out of the groups.

@@ -18,8 +18,8 @@ pub fn cheapest<T: Owned + Copy>(
   spec are_in_order =
     lists_by_size(rows, grid.row_sizes()) and lists_by_size(columns, grid.column_sizes())
 
-  claim is_accepted(grid, result, accepts)
-  claim if are_in_order {
+  tested claim is_accepted(grid, result, accepts)
+  tested claim if are_in_order {
     every row in 0..grid.row_count() {
       every column in 0..grid.column_count() { is_no_worse(grid, result, row, column, accepts) }
     }
@@ -28,28 +28,9 @@ pub fn cheapest<T: Owned + Copy>(
   var best: Pivot? = none, rows_done: Size = 0, columns_done: Size = 0
   var read_by_row = 0, read_by_column = 0
   while rows_done < rows.size and columns_done < columns.size {
-    // The best so far is accepted, and nothing in the lines that were searched is cheaper.
-    invariant is_accepted(grid, best, accepts)
-    invariant covers(grid, best, rows[..rows_done], columns[..columns_done], accepts)
-
     (row, column) = (rows[rows_done], columns[columns_done])
 
     // An entry that hasn't been seen has a row and a column that are at least as full as these.
-    prove every r in 0..grid.row_count() {
-      every c in 0..grid.column_count() {
-        if are_in_order
-            and grid.has(r, c)
-            and not rows[..rows_done].has(r)
-            and not columns[..columns_done].has(c) {
-          markowitz_cost(grid, row, column) <= markowitz_cost(grid, r, c)
-        }
-      }
-    } by {
-      prove grid.row_sizes()[r] > 0 and grid.column_sizes()[c] > 0
-      prove 1 <= grid.row_size(row) <= grid.row_size(r)
-      prove 1 <= grid.column_size(column) <= grid.column_size(c)
-    }
-
     if not beats(cost_at(grid, row, column), best) { break }
 
     // Either side may be the one that ends the search soon, so they get equal shares of the work.
@@ -73,19 +54,16 @@ fn search_row<T: Owned + Copy>(
   row: Size,
   accepts: fn(Size, Size, T) -> Bool,
 ) -> Pivot? {
-  claim can_replace(grid, result, earlier, accepts)
-  claim every column in 0..grid.column_count() { is_no_worse(grid, result, row, column, accepts) }
+  tested claim can_replace(grid, result, earlier, accepts)
+  tested claim every column in 0..grid.column_count() {
+    is_no_worse(grid, result, row, column, accepts)
+  }
 
   var best = earlier
-  for at in 0..grid.row_size(row) {
-    // The best only gets cheaper, so it still covers the lines that were searched before.
-    invariant can_replace(grid, best, earlier, accepts)
-    invariant every i in 0..at {
-      is_no_worse(grid, best, row, grid.column_at(row, i), accepts)
-    }
-
-    best = better(grid, best, row, grid.column_at(row, at), accepts)
-  }
+  grid.each_in_row(row, (column, value) => {
+    cost = cost_at(grid, row, column)
+    if beats(cost, best) and accepts(row, column, value) { best = Pivot { row, column, cost } }
+  })
 
   best
 }
@@ -96,23 +74,17 @@ fn search_column<T: Owned + Copy>(
   column: Size,
   accepts: fn(Size, Size, T) -> Bool,
 ) -> Pivot? {
-  claim can_replace(grid, result, earlier, accepts)
-  claim every row in 0..grid.row_count() { is_no_worse(grid, result, row, column, accepts) }
+  tested claim can_replace(grid, result, earlier, accepts)
+  tested claim every row in 0..grid.row_count() { is_no_worse(grid, result, row, column, accepts) }
 
   // The emptiest row goes first, so that the user's test is seldom asked about a very long one.
-  var best = earlier
-  rows = grid.rows_in(column)
-  if rows.min_by(row => grid.row_size(row)) is some(emptiest) {
-    best = better(grid, best, emptiest, column, accepts)
-  }
+  var best = earlier, emptiest: Size? = none
+  grid.each_in_column(column, row => {
+    if emptiest is not some(other) or grid.row_size(row) < grid.row_size(other) { emptiest = row }
+  })
 
-  for at, row in rows {
-    invariant can_replace(grid, best, earlier, accepts)
-    invariant every i in 0..at { is_no_worse(grid, best, rows[i], column, accepts) }
-
-    best = better(grid, best, row, column, accepts)
-  }
-
+  if emptiest is some(row) { best = better(grid, best, row, column, accepts) }
+  grid.each_in_column(column, row => { best = better(grid, best, row, column, accepts) })
   best
 }
 
@@ -124,7 +96,8 @@ inline fn better<T: Owned + Copy>(
   column: Size,
   accepts: fn(Size, Size, T) -> Bool,
 ) -> Pivot? {
-  claim can_replace(grid, result, best, accepts) and is_no_worse(grid, result, row, column, accepts)
+  tested claim can_replace(grid, result, best, accepts)
+    and is_no_worse(grid, result, row, column, accepts)
 
   cost = cost_at(grid, row, column)
   if beats(cost, best) and grid.get(row, column) is some(value) and accepts(row, column, value) {

@@ -46,45 +46,6 @@ spec fn Matrix.differs_only_at(self, before: Matrix<A>, row: Size, column: Size)
   }
 }
 
-// Nothing has changed but this row, in these entries' columns.
-spec fn Matrix.differs_only_in(
-  self,
-  before: Matrix<A>,
-  row: Size,
-  entries: [Entry<A.Value>],
-) -> Bool {
-  @has_shape_of(before) and every r in 0..@row_count() {
-    every c in 0..@column_count() {
-      (r == row and any entry in entries { entry.column == c })
-        or identical(@at(r, c), before.at(r, c))
-    }
-  }
-}
-
-// A multiple of these entries has been added to the target row, and nothing else has changed.
-spec fn Matrix.has_added(
-  self,
-  before: Matrix<A>,
-  target: Size,
-  entries: [Entry<A.Value>],
-  factor: A.Value,
-) -> Bool {
-  @differs_only_in(before, target, entries) and every entry in entries {
-    amount = @arithmetic.multiply(factor, entry.value)
-    identical(@at(target, entry.column), plus(@arithmetic, before.at(target, entry.column), amount))
-  }
-}
-
-// These entries are gone, and nothing else has changed.
-spec fn Matrix.has_removed(self, before: Matrix<A>, entries: [Entry<A.Value>]) -> Bool {
-  @has_shape_of(before) and every r in 0..@row_count() {
-    every c in 0..@column_count() {
-      is_listed = any entry in entries { entry.row == r and entry.column == c }
-      identical(@at(r, c), if is_listed { none } else { before.at(r, c) })
-    }
-  }
-}
-
 // What the place (r, c) holds after an elimination with the pivot at (row, column).
 spec fn Matrix.eliminated<A: Field>(self, row: Size, column: Size, r: Size, c: Size) -> A.Value? {
   if r == row or c == column { return none }

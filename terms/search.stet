@@ -57,18 +57,3 @@ spec fn can_replace<T: Owned + Copy>(
       and (if earlier is some(other) { pivot.cost < other.cost })
       and is_accepted(grid, best, accepts))
 }
-
-// No accepted entry in these rows or these columns is cheaper.
-spec fn covers<T: Owned + Copy>(
-  grid: Grid<T>,
-  best: Pivot?,
-  rows: [Size],
-  columns: [Size],
-  accepts: fn(Size, Size, T) -> Bool,
-) -> Bool {
-  every row in 0..grid.row_count() {
-    every column in 0..grid.column_count() {
-      if rows.has(row) or columns.has(column) { is_no_worse(grid, best, row, column, accepts) }
-    }
-  }
-}

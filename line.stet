@@ -1,0 +1,79 @@
+// One row or one column: a list of cells in no particular order.
+//
+// A short line is searched by reading it. A long one gets a hash index, so that a small edit to it
+// costs no more than one to a short line.
+
+import hint
+
+// Reading this many cells takes about as long as keeping an index for one edit.
+const cells_per_lookup = 16
+
+// A line up to this size is quick to read, so an edit never gives it an index.
+const longest_short_line = 192
+
+// A longer line always has an index, which bounds the time that `find` takes.
+const longest_without_index = 2048
+
+// In a row, the number is the cell's column. In a column it's the row, and there's no value.
+pub data Cell<T: Owned + Copy> { number: Size, value: T }
+
+pub type Line<T: Owned + Copy> {
+  pub readonly cells: List<Cell<T>>,
+
+  // The cells' numbers, in the same order.
+  index: Box<Set<Size>>?,
+}
+
+pub fn Line.new() -> Line<T> { Line { cells: [], index: none } }
+pub fn Line.size(self) -> Size { @cells.size }
+pub fn Line.is_indexed(self) -> Bool { @index is not none }
+
+// The position of the cell that has this number.
+pub inline fn Line.find(self, number: Size) -> Int? {
+  if @index is some(index) { return index.position(number) }
+  @cells.find_where(cell => cell.number == number)
+}
+
+// Adds or drops the index, whichever suits this many edits. The gap between the two tests keeps a
+// line from going back and forth.
+pub inline fn Line.expect_edits(edit self, count: Size) {
+  if @index is none {
+    if @size() > longest_short_line + count * cells_per_lookup { @add_index() }
+  } else if @size() <= min(count * 4 + longest_short_line / 4, longest_without_index / 2) {
+    @index = none
+  }
+}
+
+fn Line.add_index(edit self) {
+  hint.no_inline()
+  var index = Set<Size>()
+  index.reserve(@size())
+  for cell in @cells { index.add(cell.number) }
+  @index = Box.of(index)
+}
+
+pub inline fn Line.replace(edit self, position: Int, take value: T) {
+  @cells[position].value = value
+}
+
+// The line mustn't have this number yet.
+pub inline fn Line.push(edit self, number: Size, take value: T) {
+  @cells.push(Cell { number, value })
+  if edit @index is some(index) {
+    index.add(number)
+  } else if @size() > longest_without_index {
+    @add_index()
+  }
+}
+
+// Moves the last cell into the gap.
+pub inline fn Line.remove_at(edit self, position: Int) -> ignorable T {
+  cell = @cells.swap_remove(position)
+  if edit @index is some(index) { index.swap_remove(cell.number) }
+  take cell.value
+}
+
+// The line has to have this number.
+pub inline fn Line.remove(edit self, number: Size) -> ignorable T {
+  @remove_at(@find(number) else panic("rows and columns agree"))
+}

@@ -1,0 +1,189 @@
+// Adds rows to each other, and predicts what that creates.
+//
+// The source row's positions are noted by column. One pass over a target row then finds all that
+// the two have in common, with no search.
+part of grid
+
+// Up to this size, searching a row is quicker than putting its columns in a set.
+const longest_to_search = 12
+
+type Notes {
+  // The row whose positions are noted, until its entries move.
+  row: Size? = none,
+
+  // For each column, `base` plus its place in that row, counting from 1. Raising `base` wipes them.
+  marks: List<Int>,
+  base: Int = 0,
+  highest: Int = 0,
+
+  // For each place in the noted row, where the target row has that column, counting from 1. The
+  // first item takes the target's other columns, and the rest are 0 between calls.
+  matches: List<Size> = [],
+}
+
+fn Notes.new(column_count: Size) -> Notes { Notes { marks: List.filled(column_count, 0) } }
+
+inline fn Notes.forget(edit self, row: Size) {
+  if @row == row { @row = none }
+}
+
+fn Notes.take_from<T: Owned + Copy>(edit self, row: Size, cells: [Cell<T>]) {
+  @row = row
+  @base = @highest
+  @highest += cells.size
+  for position, cell in cells { @marks[cell.number] = @base + position + 1 }
+  @matches.grow_to(cells.size + 1, 0)
+}
+
+// Predicting
+
+// The number of columns in which the source row has an entry and the target row has none.
+pub fn Grid.count_missing(self, target: Size, source: Size) -> Size {
+  @count_missing_from([Cell { number: target, value: () }], source)
+}
+
+// The total of `count_missing`, with each row in a column as the target.
+pub fn Grid.count_missing_across(self, column: Size, source: Size) -> Int {
+  @count_missing_from(@columns[column].cells, source)
+}
+
+fn Grid.count_missing_from(self, targets: [Cell<()>], source: Size) -> Int {
+  line = @rows[source]
+  if @notes.row == source {
+    (marks, base) = (@notes.marks[..], @notes.base)
+    @count_missing_by(targets, source, column => marks[column] > base)
+  } else if line.is_indexed() or line.size() <= longest_to_search {
+    @count_missing_by(targets, source, column => line.find(column) is not none)
+  } else {
+    columns = Set.of(line.cells.map(cell => cell.number))
+    @count_missing_by(targets, source, column => columns.has(column))
+  }
+}
+
+inline fn Grid.count_missing_by(
+  self,
+  targets: [Cell<()>],
+  source: Size,
+  is_in_source: fn(Size) -> Bool,
+) -> Int {
+  cells = @rows[source].cells
+  var missing = 0
+  for target in targets {
+    if target.number == source { continue }
+    line = @rows[target.number]
+    var shared = 0
+    if line.is_indexed() and line.size() > cells.size {
+      for cell in cells { shared += Int(line.find(cell.number) is not none) }
+    } else {
+      for cell in line.cells { shared += Int(is_in_source(cell.number)) }
+    }
+
+    missing += cells.size - shared
+  }
+
+  missing
+}
+
+// Adding
+
+pub fn add_row<A: Arithmetic>(
+  arithmetic: A,
+  edit grid: Grid<A.Value>,
+  target: Size,
+  source: Size,
+  factor: A.Value,
+) {
+  if grid.notes.row != source { grid.notes.take_from(source, grid.rows[source].cells) }
+  cells = replace(edit grid.rows[source], Line.new())
+  add_multiple(arithmetic, edit grid, target, cells.cells, factor)
+  grid.regroup_columns(cells.cells)
+  grid.rows[source] = cells
+}
+
+// Clears the pivot's column with multiples of its row, and retires both. It returns the row's other
+// entries, and the multiple that each row lost.
+pub fn eliminate<A: Field>(
+  arithmetic: A,
+  edit grid: Grid<A.Value>,
+  pivot: Entry<A.Value>,
+) -> (List<Entry<A.Value>>, List<Entry<A.Value>>) {
+  var source = replace(edit grid.rows[pivot.row], Line.new())
+  targets = replace(edit grid.columns[pivot.column], Line.new())
+  grid.size -= source.size() + targets.size() - 1
+  source.remove(pivot.column)
+  grid.notes.take_from(pivot.row, source.cells)
+  grid.notes.forget(pivot.row)
+  for cell in source.cells {
+    grid.columns[cell.number].expect_edits(targets.size())
+    grid.columns[cell.number].remove(pivot.row)
+  }
+
+  var multipliers = List<Entry<A.Value>>()
+  multipliers.reserve_exact(targets.size() - 1)
+  for target in targets.cells {
+    row = target.number
+    if row == pivot.row { continue }
+
+    // The column is taken out and not worked out, so rounding can't leave anything in it.
+    grid.rows[row].expect_edits(source.size())
+    value = arithmetic.divide(grid.rows[row].remove(pivot.column), pivot.value)
+    add_multiple(arithmetic, edit grid, row, source.cells, arithmetic.negate(value))
+    multipliers.push(Entry { row, column: pivot.column, value })
+  }
+
+  grid.regroup_columns(source.cells)
+  grid.row_groups.resize(pivot.row, retired)
+  grid.column_groups.resize(pivot.column, retired)
+  others =
+    source.cells.map(cell => Entry { row: pivot.row, column: cell.number, value: cell.value })
+  (others, multipliers)
+}
+
+// Adds a multiple of the noted row's cells to a row. The caller has to regroup their columns.
+inline fn add_multiple<A: Arithmetic>(
+  arithmetic: A,
+  edit grid: Grid<A.Value>,
+  row: Size,
+  source: [Cell<A.Value>],
+  factor: A.Value,
+) {
+  edit target = grid.rows[row]
+  edit matches = grid.notes.matches[..source.size + 1]
+  size_before = target.size()
+  target.expect_edits(source.size)
+  if target.is_indexed() {
+    for at, cell in source { matches[at + 1] = (target.find(cell.number) else -1) + 1 }
+  } else {
+    (marks, base) = (grid.notes.marks[..], grid.notes.base)
+    for at, cell in target.cells { matches[max(marks[cell.number] - base, 0)] = at + 1 }
+  }
+
+  var canceled = List<Size>()
+  for at, cell in source {
+    amount = arithmetic.multiply(factor, cell.value)
+    position = replace(edit matches[at + 1], 0) - 1
+    if position >= 0 {
+      sum = arithmetic.add(target.cells[position].value, amount)
+      if arithmetic.is_zero(sum) { canceled.push(cell.number) }
+      target.replace(position, sum)
+    } else if not arithmetic.is_zero(amount) {
+      target.push(cell.number, amount)
+      grid.columns[cell.number].push(row, ())
+    }
+  }
+
+  for column in canceled {
+    target.remove(column)
+    grid.columns[column].expect_edits(1)
+    grid.columns[column].remove(row)
+  }
+
+  grid.size += target.size() - size_before
+  grid.row_groups.resize(row, target.size())
+}
+
+fn Grid.regroup_columns(edit self, cells: [Cell<T>]) {
+  for cell in cells {
+    @column_groups.resize(cell.number, @columns[cell.number].size())
+  }
+}
