@@ -2,6 +2,11 @@
 
 pub module
 
+import ./bits
+
+// The size of a dense row is always a multiple of this.
+pub const lanes = 16
+
 // An arithmetic is a value, so it can hold a setting such as a modulus. Each function has to give
 // the same answer whenever it's given the same arguments.
 pub trait Arithmetic: Owned {
@@ -10,6 +15,25 @@ pub trait Arithmetic: Owned {
   is_zero(self, value: Self.Value) -> Bool uses nothing
   add(self, a: Self.Value, b: Self.Value) -> Self.Value uses nothing
   multiply(self, a: Self.Value, b: Self.Value) -> Self.Value uses nothing
+
+  // Adds `factor` times one dense row to another. Replace it only to get the same answers sooner.
+  //
+  // Bit k % 64 of word k / 64 in a mask says whether place k has an entry. Any other place holds a
+  // leftover value, which means nothing.
+  add_dense_row(
+    self,
+    factor: Self.Value,
+    source: [Self.Value],
+    source_mask: [u64],
+    edit target: [Self.Value],
+    edit target_mask: [u64],
+  ) uses nothing {
+    bits.each(source_mask, at => {
+      amount = @multiply(factor, source[at])
+      target[at] = if bits.has(target_mask, at) { @add(target[at], amount) } else { amount }
+      bits.put(edit target_mask, at, not @is_zero(target[at]))
+    })
+  }
 }
 
 // An arithmetic that can also work out which multiple of a row cancels an entry.

@@ -145,7 +145,7 @@ pub fn Matrix.set(edit self, row: Size, column: Size, take value: A.Value) {
   tested claim identical(@at(row, column), unless_zero(@arithmetic, old value))
   tested claim @differs_only_at(old self, row, column)
 
-  @grid.update(row, column, _ => if @arithmetic.is_zero(value) { none } else { value })
+  @grid.set(row, column, if @arithmetic.is_zero(value) { none } else { value })
 }
 
 // Adds an amount to what's there, as when a matrix is assembled from overlapping parts.
@@ -169,7 +169,7 @@ pub fn Matrix.remove(edit self, row: Size, column: Size) {
   tested claim @at(row, column) is none
   tested claim @differs_only_at(old self, row, column)
 
-  @grid.remove(row, column)
+  @grid.set(row, column, none)
 }
 
 // Row operations

@@ -1,11 +1,13 @@
 // Stores values by row and column, so that each can be reached from either, and keeps the rows and
 // the columns grouped by size.
 //
-// A value is kept once, in its row. A column only lists its rows.
+// A value is kept once. That's in the dense block if both its row and its column have slots there.
+// Otherwise it's in its row's list, and its column lists the row.
 
-part terms/links, row_operations
+part terms/links, fronts, row_operations
 
 import ./arithmetic { Arithmetic, Field }
+import ./block { Block }
 import ./groups { Groups, retired }
 import ./line { Cell, Line }
 
@@ -18,6 +20,10 @@ pub type Grid<T: Owned + Copy> {
   pub readonly column_groups: Groups,
   pub readonly size: Size,
   notes: Notes,
+  block: Block<T>,
+
+  // How many cells row operations have read from the lists since the block was last opened.
+  sparse_work: Int = 0,
 }
 
 pub fn Grid.new(row_count: Size, column_count: Size) -> Grid<T> {
@@ -30,6 +36,7 @@ pub fn Grid.new(row_count: Size, column_count: Size) -> Grid<T> {
     column_groups: Groups.new(column_count),
     size: 0,
     notes: Notes.new(column_count),
+    block: Block.new(),
   }
 }
 
@@ -41,38 +48,57 @@ pub fn Grid.row_size(self, row: Size) -> Size { max(@row_groups.counts[row], 0) 
 pub fn Grid.column_size(self, column: Size) -> Size { max(@column_groups.counts[column], 0) }
 
 pub fn Grid.get(self, row: Size, column: Size) -> read T? {
+  if @block.slots_of(row, column) is some((down, across)) { return @block.get(down, across) }
   @rows[row].cells[try @rows[row].find(column)].value
 }
 
 // Whether `passes(column, value)` is true of an entry in a row. It stops at the first.
 pub inline fn Grid.any_in_row(self, row: Size, passes: fn(Size, T) -> Bool) -> Bool {
   @rows[row].cells.any(cell => passes(cell.number, cell.value))
+    or (@block.rows.of(row) is some(slot) and @block.any_in_row(slot, passes))
 }
 
 pub inline fn Grid.each_in_row(self, row: Size, visit: fn(Size, T)) {
   for cell in @rows[row].cells { visit(cell.number, cell.value) }
+  if @block.rows.of(row) is some(slot) { @block.each_in_row(slot, visit) }
 }
 
 // Visits the rows that have an entry in a column.
 pub inline fn Grid.each_in_column(self, column: Size, visit: fn(Size)) {
   for cell in @columns[column].cells { visit(cell.number) }
+  if @block.columns.of(column) is some(slot) { @block.each_in_column(slot, (row, _) => visit(row)) }
 }
 
 pub fn Grid.row(self, row: Size) -> List<Entry<T>> {
-  @rows[row].cells.map(cell => Entry { row, column: cell.number, value: cell.value })
+  var entries = List<Entry<T>>()
+  entries.reserve_exact(@row_size(row))
+  @each_in_row(row, (column, value) => entries.push(Entry { row, column, value }))
+  entries
 }
 
 pub fn Grid.column(self, column: Size) -> List<Entry<T>> {
-  @columns[column].cells.map(cell => {
-    value = @get(cell.number, column) else panic("rows and columns agree")
-    Entry { row: cell.number, column, value }
+  var entries = List<Entry<T>>()
+  entries.reserve_exact(@column_size(column))
+  @each_in_column(column, row => {
+    entries.push(Entry {
+      row,
+      column,
+      value: @get(row, column) else panic("rows and columns agree"),
+    })
   })
+
+  entries
 }
 
 // Editing one entry
 
 // Replaces a place's value with `change` of it. None stands for no entry.
 pub inline fn Grid.update(edit self, row: Size, column: Size, change: fn(read T?) -> T?) {
+  if @block.slots_of(row, column) is some((down, across)) {
+    @put_in_block(down, across, change(@block.get(down, across)))
+    return
+  }
+
   @rows[row].expect_edits(1)
   if @rows[row].find(column) is some(position) {
     if take change(@rows[row].cells[position].value) is some(value) {
@@ -83,6 +109,20 @@ pub inline fn Grid.update(edit self, row: Size, column: Size, change: fn(read T?
   } else if take change(none) is some(value) {
     @insert(row, column, value)
   }
+}
+
+fn Grid.put_in_block(edit self, down: Size, across: Size, take held: T?) {
+  size_before = @block.size
+  if take held is some(value) {
+    @block.put(down, across, value)
+  } else {
+    @block.remove(down, across)
+  }
+
+  growth = @block.size - size_before
+  @row_groups.grow(@block.rows.lines[down], growth)
+  @column_groups.grow(@block.columns.lines[across], growth)
+  @size += growth
 }
 
 fn Grid.insert(edit self, row: Size, column: Size, take value: T) {
@@ -97,14 +137,20 @@ fn Grid.insert(edit self, row: Size, column: Size, take value: T) {
 fn Grid.remove_at(edit self, row: Size, column: Size, position: Int) {
   @notes.forget(row)
   @rows[row].remove_at(position)
-  @columns[column].expect_edits(1)
-  @columns[column].remove(row)
+  @unlist(row, column)
   @row_groups.decrement(row)
   @column_groups.decrement(column)
   @size -= 1
 }
 
-pub fn Grid.remove(edit self, row: Size, column: Size) { @update(row, column, _ => none) }
+inline fn Grid.unlist(edit self, row: Size, column: Size) {
+  @columns[column].expect_edits(1)
+  @columns[column].remove(row)
+}
+
+pub fn Grid.set(edit self, row: Size, column: Size, take value: T?) {
+  @update(row, column, _ => value)
+}
 
 // Editing whole lines
 
@@ -112,39 +158,39 @@ pub fn Grid.remove(edit self, row: Size, column: Size) { @update(row, column, _ 
 fn Grid.take_row(edit self, row: Size) -> List<Entry<T>> {
   entries = @row(row)
   @notes.forget(row)
-  @rows[row] = Line.new()
-  for entry in entries {
-    @columns[entry.column].expect_edits(1)
-    @columns[entry.column].remove(row)
-    @column_groups.decrement(entry.column)
-    @row_groups.decrement(row)
-  }
-
+  for cell in replace(edit @rows[row], Line.new()).cells { @unlist(row, cell.number) }
+  if @block.rows.of(row) is some(slot) { @block.clear_row(slot) }
+  for entry in entries { @column_groups.decrement(entry.column) }
+  @row_groups.grow(row, -entries.size)
   @size -= entries.size
   entries
 }
 
 fn Grid.take_column(edit self, column: Size) -> List<Entry<T>> {
-  listed = replace(edit @columns[column], Line.new())
-  @size -= listed.size()
-  listed.cells.map(cell => {
-    row = cell.number
-    @notes.forget(row)
-    @row_groups.decrement(row)
-    @column_groups.decrement(column)
-    @rows[row].expect_edits(1)
-    Entry { row, column, value: @rows[row].remove(column) }
-  })
+  entries = @column(column)
+  for cell in replace(edit @columns[column], Line.new()).cells {
+    @notes.forget(cell.number)
+    @rows[cell.number].expect_edits(1)
+    @rows[cell.number].remove(column)
+  }
+
+  if @block.columns.of(column) is some(slot) { @block.clear_column(slot) }
+  for entry in entries { @row_groups.decrement(entry.row) }
+  @column_groups.grow(column, -entries.size)
+  @size -= entries.size
+  entries
 }
 
 pub fn Grid.retire_row(edit self, row: Size) -> List<Entry<T>> {
   entries = @take_row(row)
+  if @block.rows.of(row) is some(slot) { @block.drop_row(slot) }
   @row_groups.retire(row)
   entries
 }
 
 pub fn Grid.retire_column(edit self, column: Size) -> List<Entry<T>> {
   entries = @take_column(column)
+  if @block.columns.of(column) is some(slot) { @block.drop_column(slot) }
   @column_groups.retire(column)
   entries
 }
@@ -152,13 +198,15 @@ pub fn Grid.retire_column(edit self, column: Size) -> List<Entry<T>> {
 pub fn Grid.swap_rows(edit self, a: Size, b: Size) {
   (from_a, from_b) = (@take_row(a), @take_row(b))
   @row_groups.swap(a, b)
-  for entry in take from_a { @insert(b, entry.column, entry.value) }
-  for entry in take from_b { @insert(a, entry.column, entry.value) }
+  @block.swap_rows(a, b)
+  for entry in take from_a { @set(b, entry.column, entry.value) }
+  for entry in take from_b { @set(a, entry.column, entry.value) }
 }
 
 pub fn Grid.swap_columns(edit self, a: Size, b: Size) {
   (from_a, from_b) = (@take_column(a), @take_column(b))
   @column_groups.swap(a, b)
-  for entry in take from_a { @insert(entry.row, b, entry.value) }
-  for entry in take from_b { @insert(entry.row, a, entry.value) }
+  @block.swap_columns(a, b)
+  for entry in take from_a { @set(entry.row, b, entry.value) }
+  for entry in take from_b { @set(entry.row, a, entry.value) }
 }

@@ -98,6 +98,8 @@ pub fn Groups.resize(edit self, line: Size, count: Count) {
   while @counts[line] > count { @decrement(line) }
 }
 
+pub fn Groups.grow(edit self, line: Size, change: Int) { @resize(line, @counts[line] + change) }
+
 // Takes an empty line out of the groups.
 pub fn Groups.retire(edit self, line: Size) {
   if not @is_retired(line) { @decrement(line) }

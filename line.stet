@@ -26,6 +26,7 @@ pub type Line<T: Owned + Copy> {
 
 pub fn Line.new() -> Line<T> { Line { cells: [], index: none } }
 pub fn Line.size(self) -> Size { @cells.size }
+pub fn Line.numbers(self) -> List<Size> { @cells.map(cell => cell.number) }
 pub fn Line.is_indexed(self) -> Bool { @index is not none }
 
 // The position of the cell that has this number.
@@ -76,4 +77,44 @@ pub inline fn Line.remove_at(edit self, position: Int) -> ignorable T {
 // The line has to have this number.
 pub inline fn Line.remove(edit self, number: Size) -> ignorable T {
   @remove_at(@find(number) else panic("rows and columns agree"))
+}
+
+// Takes out the cells that have these numbers, and hands each value over with its number's position
+// among them. `position_of` has to find that position.
+pub inline fn Line.extract(
+  edit self,
+  numbers: [Size],
+  position_of: fn(Size) -> Size?,
+  hand_over: fn(Size, T),
+) {
+  @expect_edits(numbers.size)
+  if @is_indexed() and @size() > numbers.size * 4 {
+    for position, number in numbers {
+      if @find(number) is some(at) { hand_over(position, @remove_at(at)) }
+    }
+
+    return
+  }
+
+  @index = none
+  @cells.retain(cell => {
+    position = position_of(cell.number) else return true
+    hand_over(position, cell.value)
+    false
+  })
+
+  @cells.shrink_to_fit()
+  if @size() > longest_without_index { @add_index() }
+}
+
+// Lets `push_cells` bring the line up to this size, with numbers that it doesn't have yet.
+pub inline fn Line.extend(edit self, size: Size, push_cells: fn(edit List<Cell<T>>)) {
+  size_before = @size()
+  if @index is none { @cells.reserve_exact(size - size_before) }
+  push_cells(edit @cells)
+  if edit @index is some(index) {
+    for cell in @cells[size_before..] { index.add(cell.number) }
+  } else if @size() > longest_without_index {
+    @add_index()
+  }
 }

@@ -33,6 +33,11 @@ pub fn cheapest<T: Owned + Copy>(
     // An entry that hasn't been seen has a row and a column that are at least as full as these.
     if not beats(cost_at(grid, row, column), best) { break }
 
+    // Of equally cheap pivots, one on the diagonal keeps a symmetric pattern symmetric. That
+    // creates far fewer entries later, and lets the next search end here too.
+    if row < grid.column_count() { best = better(grid, best, row, row, accepts) }
+    if not beats(cost_at(grid, row, column), best) { break }
+
     // Either side may be the one that ends the search soon, so they get equal shares of the work.
     if read_by_row + grid.row_size(row) <= read_by_column + grid.column_size(column) {
       best = search_row(grid, best, row, accepts)

@@ -39,14 +39,50 @@ fn Notes.take_from<T: Owned + Copy>(edit self, row: Size, cells: [Cell<T>]) {
 
 // The number of columns in which the source row has an entry and the target row has none.
 pub fn Grid.count_missing(self, target: Size, source: Size) -> Size {
+  if @dense_slots(target, source) is some((down, from)) { return @block.count_missing(down, from) }
+  if @block.size > 0 { return @look_up_missing(target, source) }
   @count_missing_from([Cell { number: target, value: () }], source)
 }
 
 // The total of `count_missing`, with each row in a column as the target.
 pub fn Grid.count_missing_across(self, column: Size, source: Size) -> Int {
-  @count_missing_from(@columns[column].cells, source)
+  if @block.size == 0 { return @count_missing_from(@columns[column].cells, source) }
+  if @dense_pivot(source, column) is some((down, across)) {
+    return @block.count_missing_across(across, down)
+  }
+
+  var total = 0
+  @each_in_column(column, target => { total += @count_missing(target, source) })
+  total
 }
 
+// The slots of two rows, if adding one to the other would stay within the block.
+inline fn Grid.dense_slots(self, target: Size, source: Size) -> (Size, Size)? {
+  if @rows[source].size() > 0 { return none }
+  (try @block.rows.of(target), try @block.rows.of(source))
+}
+
+// The slots of a pivot, if its row and its column are wholly in the block.
+inline fn Grid.dense_pivot(self, row: Size, column: Size) -> (Size, Size)? {
+  slots = try @block.slots_of(row, column)
+  if @rows[row].size() == 0 and @columns[column].size() == 0 { slots } else { none }
+}
+
+// This is for rows that may be partly in the block.
+fn Grid.look_up_missing(self, target: Size, source: Size) -> Int {
+  var missing = 0
+  if @row_size(source) <= longest_to_search or @rows[target].is_indexed() {
+    @each_in_row(source, (column, _) => { missing += Int(@get(target, column) is none) })
+  } else {
+    var columns = Set<Size>()
+    @each_in_row(target, (column, _) => { columns.add(column) })
+    @each_in_row(source, (column, _) => { missing += Int(not columns.has(column)) })
+  }
+
+  missing
+}
+
+// This is for rows that are wholly in the lists.
 fn Grid.count_missing_from(self, targets: [Cell<()>], source: Size) -> Int {
   line = @rows[source]
   if @notes.row == source {
@@ -93,6 +129,18 @@ pub fn add_row<A: Arithmetic>(
   source: Size,
   factor: A.Value,
 ) {
+  grid.arrange_for_adding(target, source)
+  if grid.dense_slots(target, source) is some((down, from)) {
+    size_before = grid.block.size
+    block.add_row(arithmetic, edit grid.block, down, from, factor, (column, change) => {
+      grid.column_groups.grow(column, change)
+    })
+
+    grid.row_groups.grow(target, grid.block.size - size_before)
+    grid.size += grid.block.size - size_before
+    return
+  }
+
   if grid.notes.row != source { grid.notes.take_from(source, grid.rows[source].cells) }
   cells = replace(edit grid.rows[source], Line.new())
   add_multiple(arithmetic, edit grid, target, cells.cells, factor)
@@ -107,6 +155,43 @@ pub fn eliminate<A: Field>(
   edit grid: Grid<A.Value>,
   pivot: Entry<A.Value>,
 ) -> (List<Entry<A.Value>>, List<Entry<A.Value>>) {
+  grid.arrange_for(pivot.row, pivot.column)
+  var others = grid.row(pivot.row)
+  others.swap_remove(
+    others.find_where(entry => entry.column == pivot.column) else panic("no pivot")
+  )
+  var multipliers = List<Entry<A.Value>>()
+  multipliers.reserve_exact(grid.column_size(pivot.column) - 1)
+  if grid.dense_pivot(pivot.row, pivot.column) is some((down, across)) {
+    size_before = grid.block.size
+    changes = block.eliminate(
+      arithmetic,
+      edit grid.block,
+      down,
+      across,
+      (row, take value, growth) => {
+        grid.row_groups.grow(row, growth)
+        multipliers.push(Entry { row, column: pivot.column, value })
+      },
+    )
+
+    for slot, column in grid.block.columns.lines { grid.column_groups.grow(column, changes[slot]) }
+    grid.size += grid.block.size - size_before
+  } else {
+    eliminate_in_lists(arithmetic, edit grid, pivot, edit multipliers)
+  }
+
+  grid.row_groups.resize(pivot.row, retired)
+  grid.column_groups.resize(pivot.column, retired)
+  (others, multipliers)
+}
+
+fn eliminate_in_lists<A: Field>(
+  arithmetic: A,
+  edit grid: Grid<A.Value>,
+  pivot: Entry<A.Value>,
+  edit multipliers: List<Entry<A.Value>>,
+) {
   var source = replace(edit grid.rows[pivot.row], Line.new())
   targets = replace(edit grid.columns[pivot.column], Line.new())
   grid.size -= source.size() + targets.size() - 1
@@ -118,8 +203,6 @@ pub fn eliminate<A: Field>(
     grid.columns[cell.number].remove(pivot.row)
   }
 
-  var multipliers = List<Entry<A.Value>>()
-  multipliers.reserve_exact(targets.size() - 1)
   for target in targets.cells {
     row = target.number
     if row == pivot.row { continue }
@@ -132,11 +215,6 @@ pub fn eliminate<A: Field>(
   }
 
   grid.regroup_columns(source.cells)
-  grid.row_groups.resize(pivot.row, retired)
-  grid.column_groups.resize(pivot.column, retired)
-  others =
-    source.cells.map(cell => Entry { row: pivot.row, column: cell.number, value: cell.value })
-  (others, multipliers)
 }
 
 // Adds a multiple of the noted row's cells to a row. The caller has to regroup their columns.
@@ -151,9 +229,11 @@ inline fn add_multiple<A: Arithmetic>(
   edit matches = grid.notes.matches[..source.size + 1]
   size_before = target.size()
   target.expect_edits(source.size)
+  grid.sparse_work += source.size
   if target.is_indexed() {
     for at, cell in source { matches[at + 1] = (target.find(cell.number) else -1) + 1 }
   } else {
+    grid.sparse_work += target.size()
     (marks, base) = (grid.notes.marks[..], grid.notes.base)
     for at, cell in target.cells { matches[max(marks[cell.number] - base, 0)] = at + 1 }
   }

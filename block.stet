@@ -1,0 +1,381 @@
+// A dense table for the places where some rows and some columns cross.
+//
+// Each of those lines has a slot in the table. A bit says whether a place has an entry, and a place
+// that has none holds a leftover value. Rows are added to each other here with no lookups at all.
+
+import ./arithmetic { Arithmetic, Field, lanes }
+import ./bits { word_size }
+import ./line { Line }
+
+// Which lines are in the block, and where.
+pub type Slots {
+  // The line in each slot.
+  pub readonly lines: List<Size> = [],
+
+  // For each line of the matrix, its slot plus 1, or 0. It's empty until the block is first used.
+  numbers: List<Size> = [],
+}
+
+pub inline fn Slots.of(self, line: Size) -> Size? {
+  if @lines.is_empty() or @numbers[line] == 0 { none } else { @numbers[line] - 1 }
+}
+
+fn Slots.assign(edit self, take lines: List<Size>, line_count: Size) {
+  for line in @lines { @numbers[line] = 0 }
+  @numbers.grow_to(line_count, 0)
+  for slot, line in lines { @numbers[line] = slot + 1 }
+  @lines = lines
+}
+
+// The last line takes over the slot.
+fn Slots.free(edit self, slot: Size) {
+  @numbers[@lines.swap_remove(slot)] = 0
+  if @lines.get(slot) is some(moved) { @numbers[moved] = slot + 1 }
+}
+
+fn Slots.swap(edit self, a: Size, b: Size) {
+  if @lines.is_empty() { return }
+  @numbers.swap(a, b)
+  for line in [a, b] {
+    if @of(line) is some(slot) { @lines[slot] = line }
+  }
+}
+
+// Every method that takes a row or a column takes its slot.
+pub type Block<T: Owned + Copy> {
+  pub readonly rows: Slots = Slots {},
+  pub readonly columns: Slots = Slots {},
+
+  // The number of entries.
+  pub readonly size: Size = 0,
+
+  // A row takes `stride` values and `words` words of mask, however many columns are left.
+  stride: Size = 0,
+  words: Size = 0,
+  values: List<T> = [],
+  masks: List<u64> = [],
+
+  // Laid out like the masks: the places that the last operation on each row filled or emptied.
+  flips: List<u64> = [],
+}
+
+// What an elimination did to one row.
+data Outcome<T: Owned + Copy> { multiplier: T, is_target: Bool = false, has_flips: Bool = false }
+
+pub fn Block.new() -> Block<T> { Block {} }
+
+// Starts again with these lines and no entries. The memory is kept from one use to the next.
+pub fn Block.open(
+  edit self,
+  take rows: List<Size>,
+  take columns: List<Size>,
+  line_counts: (Size, Size),
+  filler: T,
+) {
+  @stride = columns.size.round_up(lanes)
+  @words = columns.size.ceil_div(word_size)
+  @size = 0
+  if @values.size < rows.size * @stride {
+    @values = []  // This goes first, so that the old table and the new aren't both held.
+    @values = List.filled(rows.size * @stride, filler)
+  }
+
+  @masks.clear()
+  @masks.grow_to(rows.size * @words, 0)
+  @flips.grow_to(@masks.size, 0)
+  @rows.assign(rows, line_counts.0)
+  @columns.assign(columns, line_counts.1)
+}
+
+// Moves a line's entries in the block's columns into a row that has none yet.
+pub fn Block.take_row_from(edit self, row: Size, edit line: Line<T>) {
+  edit values = @values.chunk(row, @stride)
+  edit mask = @masks.chunk(row, @words)
+  size_before = line.size()
+  line.extract(
+    @columns.lines,
+    column => @columns.of(column),
+    (slot, value) => {
+      values[slot] = value
+      bits.put(edit mask, slot, true)
+    },
+  )
+
+  @size += size_before - line.size()
+}
+
+pub fn Block.close(edit self) {
+  @rows.assign([], 0)
+  @columns.assign([], 0)
+  @size = 0
+}
+
+// Reading
+
+pub fn Block.height(self) -> Size { @rows.lines.size }
+pub fn Block.width(self) -> Size { @columns.lines.size }
+pub fn Block.is_full(self) -> Bool { @size == @height() * @width() }
+
+// The slots of a place in the matrix, if it's in the block.
+pub inline fn Block.slots_of(self, row: Size, column: Size) -> (Size, Size)? {
+  (try @rows.of(row), try @columns.of(column))
+}
+
+inline fn Block.mask(self, row: Size) -> [u64] {
+  @masks[row * @words..][..@width().ceil_div(word_size)]
+}
+
+pub inline fn Block.has(self, row: Size, column: Size) -> Bool {
+  bits.has(@masks[row * @words..], column)
+}
+
+pub inline fn Block.get(self, row: Size, column: Size) -> read T? {
+  if @has(row, column) { @values[row * @stride + column] } else { none }
+}
+
+// These three pass on lines' numbers, and not their slots.
+pub inline fn Block.each_in_row(self, row: Size, visit: fn(Size, T)) {
+  (columns, values) = (@columns.lines[..], @values[row * @stride..][..@width()])
+  if @is_full() {
+    for column, value in values { visit(columns[column], value) }
+  } else {
+    bits.each(@mask(row), column => visit(columns[column], values[column]))
+  }
+}
+
+pub inline fn Block.any_in_row(self, row: Size, passes: fn(Size, T) -> Bool) -> Bool {
+  bits.any(@mask(row), column => passes(@columns.lines[column], @values[row * @stride + column]))
+}
+
+pub inline fn Block.each_in_column(self, column: Size, visit: fn(Size, T)) {
+  is_full = @is_full()
+  for row, line in @rows.lines {
+    if is_full or @has(row, column) { visit(line, @values[row * @stride + column]) }
+  }
+}
+
+pub fn Block.count_missing(self, target: Size, source: Size) -> Int {
+  bits.count_missing(@mask(target), @mask(source))
+}
+
+// The total of `count_missing`, with each row in a column as the target.
+pub fn Block.count_missing_across(self, column: Size, source: Size) -> Int {
+  if @is_full() { return 0 }
+  var total = 0
+  for target in 0..@height() {
+    if @has(target, column) { total += @count_missing(target, source) }
+  }
+
+  total
+}
+
+// Editing
+
+pub inline fn Block.put(edit self, row: Size, column: Size, take value: T) {
+  @size += Int(not @has(row, column))
+  bits.put(edit @masks[row * @words..], column, true)
+  @values[row * @stride + column] = value
+}
+
+pub inline fn Block.remove(edit self, row: Size, column: Size) {
+  @size -= Int(@has(row, column))
+  bits.put(edit @masks[row * @words..], column, false)
+}
+
+pub fn Block.clear_row(edit self, row: Size) {
+  for edit word in @masks.chunk(row, @words) { @size -= replace(edit word, 0).count_ones() }
+}
+
+pub fn Block.clear_column(edit self, column: Size) {
+  for row in 0..@height() { @remove(row, column) }
+}
+
+// Takes out a row that has been cleared. The last row takes its slot.
+pub fn Block.drop_row(edit self, row: Size) {
+  last = @height() - 1
+  @masks.copy_items(last * @words, row * @words, @words)
+  if row < last {
+    width = @width()
+    @values.edit_split(last * @stride, (edit earlier, edit moved) => {
+      edit gap = earlier[row * @stride..][..width]
+      for column, value in moved[..width] { gap[column] = value }
+    })
+  }
+
+  @rows.free(row)
+}
+
+pub fn Block.drop_column(edit self, column: Size) {
+  last = @width() - 1
+  for row in 0..@height() {
+    close_gap(edit @values.chunk(row, @stride), edit @masks.chunk(row, @words), column, last)
+  }
+
+  @columns.free(column)
+}
+
+// Moves a row's last place to a column that's being dropped.
+inline fn close_gap<T: Owned + Copy>(edit values: [T], edit mask: [u64], column: Size, last: Size) {
+  values.swap(column, last)
+  bits.put(edit mask, column, bits.has(mask, last))
+  bits.put(edit mask, last, false)
+}
+
+// These two take lines' numbers. Each line takes the other's slot, if it has one.
+pub fn Block.swap_rows(edit self, a: Size, b: Size) { @rows.swap(a, b) }
+pub fn Block.swap_columns(edit self, a: Size, b: Size) { @columns.swap(a, b) }
+
+// Row operations
+
+// Adds a multiple of one row to another. It calls `resize` with the number of each column that
+// gains or loses an entry, and with 1 or -1.
+pub inline fn add_row<A: Arithmetic>(
+  arithmetic: A,
+  edit block: Block<A.Value>,
+  target: Size,
+  source: Size,
+  factor: A.Value,
+  resize: fn(Size, Int),
+) {
+  (places, words) = (block.width().round_up(lanes), block.width().ceil_div(word_size))
+  edit flips = block.flips[..words]
+  edit_two_rows(edit block.values, block.stride, target, source, (edit values, added) => {
+    edit_two_rows(edit block.masks, block.words, target, source, (edit mask, added_mask) => {
+      _ = add_and_compare(
+        arithmetic,
+        factor,
+        added[..places],
+        added_mask[..words],
+        edit values[..places],
+        edit mask[..words],
+        edit flips,
+      )
+    })
+  })
+
+  var growth = 0
+  bits.each(block.flips[..words], column => {
+    change = if block.has(target, column) { 1 } else { -1 }
+    growth += change
+    resize(block.columns.lines[column], change)
+  })
+
+  block.size += growth
+}
+
+inline fn edit_two_rows<T: Owned>(
+  edit items: [T],
+  stride: Size,
+  target: Size,
+  source: Size,
+  visit: fn(edit [T], [T]),
+) {
+  items.edit_split(max(target, source) * stride, (edit earlier, edit later) => {
+    if target < source {
+      visit(edit earlier[target * stride..], later)
+    } else {
+      visit(edit later, earlier[source * stride..])
+    }
+  })
+}
+
+// Adds a multiple of a row, and works out which places that fills or empties. Returns whether there
+// are any.
+inline fn add_and_compare<A: Arithmetic>(
+  arithmetic: A,
+  factor: A.Value,
+  source: [A.Value],
+  source_mask: [u64],
+  edit target: [A.Value],
+  edit mask: [u64],
+  edit flips: [u64],
+) -> Bool {
+  require flips.size == mask.size
+
+  for at, word in mask { flips[at] = word }
+  arithmetic.add_dense_row(factor, source, source_mask, edit target, edit mask)
+  var any_flips: u64 = 0
+  for at, word in mask {
+    flips[at] ^= word
+    any_flips |= flips[at]
+  }
+
+  any_flips != 0
+}
+
+// Clears a pivot's column with multiples of its row, and drops both. For each other row in that
+// column, it calls `report` with the row's number, its multiplier and the change in its size.
+// Returns the change in each column's size, by its new slot.
+pub inline fn eliminate<A: Field>(
+  arithmetic: A,
+  edit block: Block<A.Value>,
+  row: Size,
+  column: Size,
+  report: fn(Size, take A.Value, Int),
+) -> List<Int> {
+  last = block.width() - 1
+  var source = copy block.values.chunk(row, block.stride)[..block.width().round_up(lanes)]
+  var source_mask = copy block.mask(row)
+  pivot = copy source[column]
+  close_gap(edit source, edit source_mask, column, last)
+  source.truncate(last.round_up(lanes))
+  source_mask.truncate(last.ceil_div(word_size))
+  block.clear_row(row)
+  block.drop_row(row)
+  outcomes = clear_column_with(arithmetic, edit block, column, pivot, source, source_mask)
+  block.columns.free(column)
+
+  var changes = List.filled(last, 0)
+  bits.each(source_mask, slot => { changes[slot] = -1 })
+  for target, outcome in take outcomes {
+    if not outcome.is_target { continue }
+    var growth = -1
+    if outcome.has_flips {
+      mask = block.mask(target)
+      bits.each(block.flips[target * block.words..][..mask.size], slot => {
+        change = if bits.has(mask, slot) { 1 } else { -1 }
+        growth += change
+        changes[slot] += change
+      })
+    }
+
+    block.size += growth
+    report(block.rows.lines[target], outcome.multiplier, growth)
+  }
+
+  changes
+}
+
+// Takes a column out of each row, and subtracts the multiple of the source that would clear it.
+fn clear_column_with<A: Field>(
+  arithmetic: A,
+  edit block: Block<A.Value>,
+  column: Size,
+  pivot: A.Value,
+  source: [A.Value],
+  source_mask: [u64],
+) -> List<Outcome<A.Value>> {
+  (last, stride, words) = (block.width() - 1, block.stride, block.words)
+  var outcomes = List.filled(block.height(), Outcome { multiplier: pivot })
+  for row in 0..block.height() {
+    edit values = block.values.chunk(row, stride)
+    edit mask = block.masks.chunk(row, words)
+    edit outcome = outcomes[row]
+    outcome.is_target = bits.has(mask, column)
+    close_gap(edit values, edit mask, column, last)
+    if outcome.is_target {
+      outcome.multiplier = arithmetic.divide(values[last], pivot)
+      outcome.has_flips = add_and_compare(
+        arithmetic,
+        arithmetic.negate(outcome.multiplier),
+        source,
+        source_mask,
+        edit values[..source.size],
+        edit mask[..source_mask.size],
+        edit block.flips.chunk(row, words)[..source_mask.size],
+      )
+    }
+  }
+
+  outcomes
+}

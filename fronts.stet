@@ -1,0 +1,86 @@
+// Decides which entries belong in the dense block, and moves them in and out.
+//
+// A pivot's front is where its column's rows cross its row's columns. Eliminating fills it, and the
+// next few pivots are often inside it, so it's worth laying out densely. Where pivots don't come in
+// such runs, the whole matrix goes into the block once enough of it has filled.
+part of grid
+
+// A front with fewer rows or columns than this is quicker to eliminate where it is.
+const smallest_front = 16
+
+// The whole matrix only goes into the block if it has no more than this many places for each entry.
+const most_places_per_entry = 6
+
+// Lays the entries out for an elimination with this pivot. Afterward, either its row and its column
+// are wholly in the block, or the block is closed.
+pub fn Grid.arrange_for(edit self, row: Size, column: Size) {
+  if @dense_pivot(row, column) is not none { return }
+  @close_block()
+  if @should_all_be_dense() {
+    @make_all_dense()
+  } else if @starts_a_run(row, column) {
+    @open_block(@columns[column].numbers(), @rows[row].numbers())
+  }
+}
+
+// Afterward, either adding these rows stays within the block, or the block is closed.
+inline fn Grid.arrange_for_adding(edit self, target: Size, source: Size) {
+  if @dense_slots(target, source) is not none { return }
+  @close_block()
+  if @should_all_be_dense() and @row_size(target) > 0 and @row_size(source) > 0 {
+    @make_all_dense()
+  }
+}
+
+fn Grid.make_all_dense(edit self) {
+  @open_block(copy @row_groups.nonempty(), copy @column_groups.nonempty())
+}
+
+// Waiting until the lists have cost as much as the move would keeps a caller whose edits close the
+// block from paying for it over and over.
+fn Grid.should_all_be_dense(self) -> Bool {
+  (height, width) = (@row_groups.nonempty().size, @column_groups.nonempty().size)
+  min(height, width) >= smallest_front
+    and i128(height) * width <= min(@size * most_places_per_entry, @sparse_work)
+}
+
+// A row that's as short as the pivot's and shares its column most likely has all the same columns,
+// so it will be the next pivot's row.
+fn Grid.starts_a_run(self, row: Size, column: Size) -> Bool {
+  size = @rows[row].size()
+  min(size, @columns[column].size()) >= smallest_front
+    and @columns[column].cells.count(cell => @row_size(cell.number) == size) >= 3
+}
+
+fn Grid.open_block(edit self, take rows: List<Size>, take columns: List<Size>) {
+  @notes.row = none
+  @sparse_work = 0
+  filler = copy @rows[rows[0]].cells[0].value
+  @block.open(rows, columns, (@row_count(), @column_count()), filler)
+  for slot in 0..@block.height() {
+    edit line = @rows[@block.rows.lines[slot]]
+    @block.take_row_from(slot, edit line)
+  }
+
+  for column in @block.columns.lines {
+    @columns[column].extract(@block.rows.lines, row => @block.rows.of(row), (_, _) => {})
+  }
+}
+
+fn Grid.close_block(edit self) {
+  if @block.height() == 0 and @block.width() == 0 { return }
+  @notes.row = none
+  for slot, row in @block.rows.lines {
+    @rows[row].extend(@row_size(row), (edit cells) => {
+      @block.each_in_row(slot, (number, value) => cells.push(Cell { number, value }))
+    })
+  }
+
+  for slot, column in @block.columns.lines {
+    @columns[column].extend(@column_size(column), (edit cells) => {
+      @block.each_in_column(slot, (number, _) => cells.push(Cell { number, value: () }))
+    })
+  }
+
+  @block.close()
+}
