@@ -3,9 +3,7 @@
 pub module
 
 import ./bits
-
-// The size of a dense row is always a multiple of this.
-pub const lanes = 16
+import ./vectors
 
 // An arithmetic is a value, so it can hold a setting such as a modulus. Each function has to give
 // the same answer whenever it's given the same arguments.
@@ -19,7 +17,7 @@ pub trait Arithmetic: Owned {
   // Adds `factor` times one dense row to another. Replace it only to get the same answers sooner.
   //
   // Bit k % 64 of word k / 64 in a mask says whether place k has an entry. Any other place holds a
-  // leftover value, which means nothing.
+  // leftover value, which means nothing. The rows' size is a multiple of 16.
   add_dense_row(
     self,
     factor: Self.Value,
@@ -59,6 +57,17 @@ pub Floats is Arithmetic, Field, Measured {
   fn negate(self, value: F64) -> F64 { -value }
   fn divide(self, dividend: F64, divisor: F64) -> F64 { dividend / divisor }
   fn magnitude(self, value: F64) -> F64 { value.abs() }
+
+  fn add_dense_row(
+    self,
+    factor: F64,
+    source: [F64],
+    source_mask: [u64],
+    edit target: [F64],
+    edit target_mask: [u64],
+  ) {
+    vectors.add_floats(factor, source, source_mask, edit target, edit target_mask)
+  }
 }
 
 pub type Prime = u32 where it >= 2 and not has_factor(it)
@@ -86,6 +95,24 @@ pub Modulo is Arithmetic, Field {
   fn divide(self, dividend: u32, divisor: u32) -> u32 {
     if @is_zero(divisor) { panic("division by zero") }
     @multiply(dividend, @power(divisor, @prime - 2))
+  }
+
+  fn add_dense_row(
+    self,
+    factor: u32,
+    source: [u32],
+    source_mask: [u64],
+    edit target: [u32],
+    edit target_mask: [u64],
+  ) {
+    vectors.subtract_remainders(
+      @prime,
+      @negate(factor),
+      source,
+      source_mask,
+      edit target,
+      edit target_mask,
+    )
   }
 }
 

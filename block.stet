@@ -3,9 +3,10 @@
 // Each of those lines has a slot in the table. A bit says whether a place has an entry, and a place
 // that has none holds a leftover value. Rows are added to each other here with no lookups at all.
 
-import ./arithmetic { Arithmetic, Field, lanes }
+import ./arithmetic { Arithmetic, Field }
 import ./bits { word_size }
 import ./line { Line }
+import ./vectors { lanes }
 
 // Which lines are in the block, and where.
 pub type Slots {
