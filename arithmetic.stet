@@ -40,6 +40,10 @@ pub trait Field: Arithmetic {
 
   // The matrix never passes a divisor that's zero.
   divide(self, dividend: Self.Value, divisor: Self.Value) -> Self.Value uses nothing
+
+  // If multiplying by a value, on the right, always gives exactly what dividing by this divisor
+  // does, returning it saves a division for each row that's eliminated.
+  exact_inverse(self, _divisor: Self.Value) -> Self.Value? uses nothing { none }
 }
 
 // An arithmetic that rounds, so that the size of a pivot matters.
@@ -86,16 +90,17 @@ pub data Modulo { prime: Prime }
 pub Modulo is Arithmetic, Field {
   Value = u32
 
-  fn is_zero(self, value: u32) -> Bool { value % @prime == 0 }
-  fn add(self, a: u32, b: u32) -> u32 { @reduce(u64(a) + b) }
-  fn multiply(self, a: u32, b: u32) -> u32 { @reduce(u64(a) * b) }
-  fn negate(self, value: u32) -> u32 { @reduce(@prime - value % @prime) }
+  fn is_zero(self, value: u32) -> Bool { @reduce(value) == 0 }
 
-  // By Fermat's little theorem, this power of the divisor is its inverse.
-  fn divide(self, dividend: u32, divisor: u32) -> u32 {
-    if @is_zero(divisor) { panic("division by zero") }
-    @multiply(dividend, @power(divisor, @prime - 2))
+  fn add(self, a: u32, b: u32) -> u32 {
+    sum = Int(a) + b
+    @reduce(u64(if sum >= @prime { sum - @prime } else { sum }))
   }
+
+  fn multiply(self, a: u32, b: u32) -> u32 { u32(u64(a) * b % @prime) }
+  fn negate(self, value: u32) -> u32 { @reduce(@prime - @reduce(value)) }
+  fn divide(self, dividend: u32, divisor: u32) -> u32 { @multiply(dividend, @invert(divisor)) }
+  fn exact_inverse(self, divisor: u32) -> u32? { @invert(divisor) }
 
   fn add_dense_row(
     self,
@@ -116,15 +121,20 @@ pub Modulo is Arithmetic, Field {
   }
 }
 
-fn Modulo.reduce(self, number: u64) -> u32 { u32(number % @prime) }
+// This is for numbers that are usually reduced already.
+fn Modulo.reduce(self, number: u64) -> u32 {
+  if number < @prime { u32(number) } else { u32(number % @prime) }
+}
 
-fn Modulo.power(self, base: u32, exponent: u32) -> u32 {
-  var product: u32 = 1, square = base, bits = exponent
-  while bits > 0 {
-    if bits % 2 == 1 { product = @multiply(product, square) }
-    square = @multiply(square, square)
-    bits /= 2
+// Euclid's algorithm. Each remainder is the value times its coefficient, modulo the prime.
+fn Modulo.invert(self, value: u32) -> u32 {
+  var larger: u32 = @prime, smaller = @reduce(value), of_larger = 0, of_smaller = 1
+  if smaller == 0 { panic("division by zero") }
+  while smaller > 1 {
+    quotient = larger / smaller
+    (larger, smaller) = (smaller, larger % smaller)
+    (of_larger, of_smaller) = (of_smaller, of_larger - quotient * of_smaller)
   }
 
-  product
+  u32(if of_smaller < 0 { of_smaller + @prime } else { of_smaller })
 }

@@ -16,7 +16,7 @@ test "a modulus has to be prime" {
 }
 
 test "modular arithmetic agrees with wide integers" (a: u32, b: u32) {
-  primes: List<Prime> = [2, 3, 65_521, largest_prime]
+  primes: List<Prime> = [2, 3, 65_521, 2_147_483_647, largest_prime]
   for prime in primes {
     field = Modulo { prime }
     expect field.is_zero(a) == (Int(a).gcd(prime) != 1)
@@ -24,6 +24,9 @@ test "modular arithmetic agrees with wide integers" (a: u32, b: u32) {
     expect field.multiply(a, b) == (i128(a) * b) % prime
     expect field.negate(a) == (-Int(a)).floor_mod(prime)
     if b % prime != 0 { expect (i128(field.divide(a, b)) * b) % prime == a % prime }
+    if b % prime != 0 {
+      expect field.multiply(a, try field.exact_inverse(b)) == field.divide(a, b)
+    }
   }
 }
 

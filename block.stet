@@ -5,6 +5,7 @@
 
 import ./arithmetic { Arithmetic, Field }
 import ./bits { word_size }
+import ./divisor { Divisor }
 import ./line { Line }
 import ./vectors { lanes }
 
@@ -358,6 +359,7 @@ fn clear_column_with<A: Field>(
 ) -> List<Outcome<A.Value>> {
   (last, stride, words) = (block.width() - 1, block.stride, block.words)
   var outcomes = List.filled(block.height(), Outcome { multiplier: pivot })
+  divisor = Divisor.new(arithmetic, pivot)
   for row in 0..block.height() {
     edit values = block.values.chunk(row, stride)
     edit mask = block.masks.chunk(row, words)
@@ -365,7 +367,7 @@ fn clear_column_with<A: Field>(
     outcome.is_target = bits.has(mask, column)
     close_gap(edit values, edit mask, column, last)
     if outcome.is_target {
-      outcome.multiplier = arithmetic.divide(values[last], pivot)
+      outcome.multiplier = divisor.divide(arithmetic, values[last])
       outcome.has_flips = add_and_compare(
         arithmetic,
         arithmetic.negate(outcome.multiplier),

@@ -8,6 +8,7 @@ part terms/links, fronts, row_operations
 
 import ./arithmetic { Arithmetic, Field }
 import ./block { Block }
+import ./divisor { Divisor }
 import ./groups { Groups, retired }
 import ./line { Cell, Line }
 

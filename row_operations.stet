@@ -203,13 +203,14 @@ fn eliminate_in_lists<A: Field>(
     grid.columns[cell.number].remove(pivot.row)
   }
 
+  divisor = Divisor.new(arithmetic, pivot.value)
   for target in targets.cells {
     row = target.number
     if row == pivot.row { continue }
 
     // The column is taken out and not worked out, so rounding can't leave anything in it.
     grid.rows[row].expect_edits(source.size())
-    value = arithmetic.divide(grid.rows[row].remove(pivot.column), pivot.value)
+    value = divisor.divide(arithmetic, grid.rows[row].remove(pivot.column))
     add_multiple(arithmetic, edit grid, row, source.cells, arithmetic.negate(value))
     multipliers.push(Entry { row, column: pivot.column, value })
   }
