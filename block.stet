@@ -3,11 +3,16 @@
 // Each of those lines has a slot in the table. A bit says whether a place has an entry, and a place
 // that has none holds a leftover value. Rows are added to each other here with no lookups at all.
 
+import parallel
 import ./arithmetic { Arithmetic, Field }
 import ./bits { word_size }
 import ./divisor { Divisor }
 import ./line { Line }
 import ./vectors { lanes }
+
+// An elimination that covers this many places is shared among the cores, some rows at a time.
+const least_to_share = 16_384
+const rows_per_share = 8
 
 // Which lines are in the block, and where.
 pub type Slots {
@@ -360,13 +365,25 @@ fn clear_column_with<A: Field>(
   (last, stride, words) = (block.width() - 1, block.stride, block.words)
   var outcomes = List.filled(block.height(), Outcome { multiplier: pivot })
   divisor = Divisor.new(arithmetic, pivot)
-  for row in 0..block.height() {
-    edit values = block.values.chunk(row, stride)
-    edit mask = block.masks.chunk(row, words)
-    edit outcome = outcomes[row]
-    outcome.is_target = bits.has(mask, column)
-    close_gap(edit values, edit mask, column, last)
-    if outcome.is_target {
+  edit all_values = block.values[..]
+  edit all_masks = block.masks[..]
+  edit all_flips = block.flips[..]
+  share = if outcomes.size * source.size < least_to_share {
+    max(outcomes.size, 1)
+  } else {
+    rows_per_share
+  }
+
+  parallel.each_index(outcomes.size.ceil_div(share), part => {
+    edit part_values = all_values.chunk_up_to(part, share * stride)
+    edit part_masks = all_masks.chunk_up_to(part, share * words)
+    edit part_flips = all_flips.chunk_up_to(part, share * words)
+    for row, edit outcome in outcomes.chunk_up_to(part, share) {
+      edit values = part_values.chunk(row, stride)
+      edit mask = part_masks.chunk(row, words)
+      outcome.is_target = bits.has(mask, column)
+      close_gap(edit values, edit mask, column, last)
+      if not outcome.is_target { continue }
       outcome.multiplier = divisor.divide(arithmetic, values[last])
       outcome.has_flips = add_and_compare(
         arithmetic,
@@ -375,10 +392,10 @@ fn clear_column_with<A: Field>(
         source_mask,
         edit values[..source.size],
         edit mask[..source_mask.size],
-        edit block.flips.chunk(row, words)[..source_mask.size],
+        edit part_flips.chunk(row, words)[..source_mask.size],
       )
     }
-  }
+  })
 
   outcomes
 }
