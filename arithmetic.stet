@@ -14,6 +14,10 @@ pub trait Arithmetic: Owned {
   add(self, a: Self.Value, b: Self.Value) -> Self.Value uses nothing
   multiply(self, a: Self.Value, b: Self.Value) -> Self.Value uses nothing
 
+  // A `Measured` arithmetic can return each value's `magnitude` here too. The matrix then keeps
+  // track of stable pivots as it's edited, which can make `suggest_stable_pivot` much faster.
+  known_magnitude(self, _value: Self.Value) -> F64? uses nothing { none }
+
   // Adds `factor` times one dense row to another. Replace it only to get the same answers sooner.
   //
   // Bit k % 64 of word k / 64 in a mask says whether place k has an entry. Any other place holds a
@@ -61,6 +65,7 @@ pub Floats is Arithmetic, Field, Measured {
   fn negate(self, value: F64) -> F64 { -value }
   fn divide(self, dividend: F64, divisor: F64) -> F64 { dividend / divisor }
   fn magnitude(self, value: F64) -> F64 { value.abs() }
+  fn known_magnitude(self, value: F64) -> F64? { value.abs() }
 
   fn add_dense_row(
     self,

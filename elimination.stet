@@ -8,11 +8,9 @@ pub module
 part terms/matrix
 
 import ./arithmetic { Arithmetic, Field, Measured }
+import ./forecast { Forecast }
 import ./grid { Grid, swapped }
-import ./markowitz
-
-// Up to this size, reading a row again is about as quick as remembering its largest entry.
-const longest_to_reread = 32
+import ./markowitz { usual_threshold }
 
 // A nonzero value with its place: `{ row: Size, column: Size, value: T }`.
 pub type Entry<T: Owned + Copy> = grid.Entry<T>
@@ -35,7 +33,11 @@ pub data Step<T: Owned + Copy> {
 // How large a stable pivot has to be, as a share of the largest entry in its row.
 pub type Threshold = F64 where 0.0 <= it <= 1.0
 
-pub type Matrix<A: Arithmetic> { pub readonly arithmetic: A, grid: Grid<A.Value> }
+pub type Matrix<A: Arithmetic> {
+  pub readonly arithmetic: A,
+  grid: Grid<A.Value>,
+  forecast: Forecast,
+}
   // No zero is ever stored.
   tested claim every row in 0..@grid.row_count() {
     every column in 0..@grid.column_count() {
@@ -51,7 +53,7 @@ pub fn Matrix.new(row_count: Size, column_count: Size, take arithmetic: A) -> Ma
   tested claim every row in 0..row_count { result.is_active_row(row) and result.row_size(row) == 0 }
   tested claim every column in 0..column_count { result.is_active_column(column) }
 
-  Matrix { arithmetic, grid: Grid.new(row_count, column_count) }
+  Matrix { arithmetic, grid: Grid.new(row_count, column_count), forecast: Forecast.new() }
 }
 
 // Reading
@@ -145,6 +147,7 @@ pub fn Matrix.set(edit self, row: Size, column: Size, take value: A.Value) {
   tested claim identical(@at(row, column), unless_zero(@arithmetic, old value))
   tested claim @differs_only_at(old self, row, column)
 
+  @forecast.note_edit()
   @grid.set(row, column, if @arithmetic.is_zero(value) { none } else { value })
 }
 
@@ -157,6 +160,7 @@ pub fn Matrix.add(edit self, row: Size, column: Size, take amount: A.Value) {
   )
   tested claim @differs_only_at(old self, row, column)
 
+  @forecast.note_edit()
   @grid.update(row, column, held => {
     sum = if held is some(value) { @arithmetic.add(value, amount) } else { amount }
     if @arithmetic.is_zero(sum) { none } else { sum }
@@ -169,6 +173,7 @@ pub fn Matrix.remove(edit self, row: Size, column: Size) {
   tested claim @at(row, column) is none
   tested claim @differs_only_at(old self, row, column)
 
+  @forecast.note_edit()
   @grid.set(row, column, none)
 }
 
@@ -194,6 +199,7 @@ pub fn Matrix.add_row(edit self, target: Size, source: Size, factor: A.Value) {
   // The prediction is never an underestimate.
   tested claim @grid.created_since(old @grid) <= (old self).predict_growth(target, source)
 
+  @forecast.note_edit()
   grid.add_row(@arithmetic, edit @grid, target, source, factor)
 }
 
@@ -241,6 +247,7 @@ pub fn Matrix.swap_rows(edit self, a: Size, b: Size) {
     }
   }
 
+  @forecast.note_edit()
   @grid.swap_rows(a, b)
 }
 
@@ -258,6 +265,7 @@ pub fn Matrix.swap_columns(edit self, a: Size, b: Size) {
     }
   }
 
+  @forecast.note_edit()
   @grid.swap_columns(a, b)
 }
 
@@ -275,7 +283,10 @@ pub fn Matrix.retire_row(edit self, row: Size) -> List<Entry<A.Value>> {
     }
   }
 
-  @grid.retire_row(row)
+  entries = @grid.retire_row(row)
+  @forecast.note_retired_row(row, entries.size)
+  @forecast.update(@arithmetic, edit @grid)
+  entries
 }
 
 pub fn Matrix.retire_column(edit self, column: Size) -> List<Entry<A.Value>> {
@@ -288,7 +299,10 @@ pub fn Matrix.retire_column(edit self, column: Size) -> List<Entry<A.Value>> {
     }
   }
 
-  @grid.retire_column(column)
+  entries = @grid.retire_column(column)
+  @forecast.note_retired_column(entries.size)
+  @forecast.update(@arithmetic, edit @grid)
+  entries
 }
 
 // Pivots
@@ -310,45 +324,46 @@ pub fn Matrix.suggest_pivot(self, accepts: fn(Size, Size, A.Value) -> Bool) -> P
     }
   }
 
-  markowitz.cheapest(@grid, @grid.row_groups.nonempty(), @grid.column_groups.nonempty(), accepts)
+  // Unless the forecast passed over tiny entries, nothing is cheaper than its pivot.
+  if @forecast.pivot is some(pivot)
+      and @get(pivot.row, pivot.column) is some(value)
+      and @arithmetic.known_magnitude(value) is none
+      and accepts(pivot.row, pivot.column, value) {
+    return pivot
+  }
+
+  var work = 0
+  markowitz.cheapest(@grid, edit work, accepts)
 }
 
 // Suggests the cheapest pivot that isn't tiny beside the rest of its row, since a tiny one
 // magnifies rounding errors. A higher threshold is more accurate, and a lower one creates fewer
 // entries.
-pub fn Matrix.suggest_stable_pivot<A: Measured>(self, threshold: Threshold = 0.1) -> Pivot? {
-  // A long row is only measured once, however many of its entries are refused.
-  var measured = Map<Size, F64>()
-
-  // This accepts a NaN, so that it shows in the answer, and the matrix doesn't just look singular.
-  @suggest_pivot((row, _, value) => {
-    magnitude = @arithmetic.magnitude(value)
-    is_tiny = if @row_size(row) <= longest_to_reread {
-      @any_in_row(row, (_, other) => magnitude < threshold * @arithmetic.magnitude(other))
-    } else {
-      magnitude < threshold * measured.get_or_insert_by(row, () => @largest_in_row(row))
-    }
-
-    not is_tiny
-  })
+pub fn Matrix.suggest_stable_pivot<A: Measured>(
+  self,
+  threshold: Threshold = usual_threshold,
+) -> Pivot? {
+  if @forecast.pivot is some(pivot) and @is_cheapest_stable(pivot, threshold) { return pivot }
+  var work = 0
+  markowitz.cheapest_stable(@grid, threshold, edit work, value => @arithmetic.magnitude(value))
 }
 
-// The largest magnitude in a row, leaving out any NaN.
-fn Matrix.largest_in_row<A: Measured>(self, row: Size) -> F64 {
-  var largest = 0.0
-  @grid.each_in_row(row, (_, value) => {
-    magnitude = @arithmetic.magnitude(value)
-    if magnitude > largest { largest = magnitude }
-  })
+// Whether the forecast's pivot is stable, and it passed over no entry that is.
+fn Matrix.is_cheapest_stable<A: Measured>(self, pivot: Pivot, threshold: Threshold) -> Bool {
+  value = @get(pivot.row, pivot.column) else panic("a pivot is an entry")
+  if @arithmetic.known_magnitude(value) is not none and threshold <= usual_threshold {
+    return threshold == usual_threshold
+  }
 
-  largest
+  largest = markowitz.largest_in_row(@grid, pivot.row, other => @arithmetic.magnitude(other))
+  not markowitz.is_tiny(@arithmetic.magnitude(value), threshold, largest)
 }
 
 // The most entries that eliminating with this entry can create. It's often far below the cost.
 pub fn Matrix.predict_pivot_growth(self, row: Size, column: Size) -> Int {
-  require @has(row, column)
   tested claim result == @grid.missing_across(column, row)
 
+  if not @has(row, column) { panic("a pivot can't be zero") }
   @grid.count_missing_across(column, row)
 }
 
@@ -374,6 +389,9 @@ pub fn Matrix.eliminate<A: Field>(edit self, row: Size, column: Size) -> Step<A.
   }
 
   var (others, multipliers) = grid.eliminate(@arithmetic, edit @grid, pivot)
+  @forecast.note_retired_row(row, others.size)
+  @forecast.note_retired_column(multipliers.size)
+  @forecast.update(@arithmetic, edit @grid)
 
   // A float's quotient can underflow.
   multipliers.retain(multiplier => not @arithmetic.is_zero(multiplier.value))

@@ -165,8 +165,9 @@ test "a multiplier that underflows isn't handed over" {
 }
 
 test "a zero can't be a pivot" {
-  sim.allow_panics(1)
+  sim.allow_panics(2)
   expect is_refused(floats([[0.0, 1.0]]), (edit m) => { _ = m.eliminate(0, 0) })
+  expect is_refused(floats([[0.0, 1.0]]), (edit m) => { _ = m.predict_pivot_growth(0, 0) })
 }
 
 test "a stable pivot isn't tiny, even if a tiny one is cheaper" {
@@ -178,6 +179,6 @@ test "a stable pivot isn't tiny, even if a tiny one is cheaper" {
 
 test "there's a stable pivot while any entry is left" {
   odd = each(0.0 / 0.0, F64.infinity(), 5e-324)
-  matrix = floats([[odd] + List.filled(each(1, longest_to_reread), each(0.0, 1.0, odd))])
+  matrix = floats([[odd] + List.filled(each(1, 32), each(0.0, 1.0, odd))])
   expect matrix.suggest_stable_pivot(each(0.0, 0.1, 1.0)) is not none
 }

@@ -23,6 +23,12 @@ pub fn Grid.arrange_for(edit self, row: Size, column: Size) {
   }
 }
 
+// Makes it quick to predict this pivot's growth too.
+pub fn Grid.prepare_for(edit self, row: Size, column: Size) {
+  @arrange_for(row, column)
+  if @block.size == 0 { @notes.take_from(row, @rows[row].cells) }
+}
+
 // Afterward, either adding these rows stays within the block, or the block is closed.
 inline fn Grid.arrange_for_adding(edit self, target: Size, source: Size) {
   if @dense_slots(target, source) is not none { return }

@@ -7,24 +7,25 @@ import ./grid { Grid }
 
 pub data Pivot { row: Size, column: Size, cost: Int }
 
-// `rows` and `columns` list those that have entries, from the emptiest to the fullest.
+// The share of its row's largest entry that a stable pivot has, unless the caller names another.
+pub const usual_threshold = 0.1
+
+// Up to this size, reading a row again is about as quick as remembering its largest entry.
+const longest_to_reread = 32
+
+// Adds the number of entries that it reads to `work`.
 pub fn cheapest<T: Owned + Copy>(
   grid: Grid<T>,
-  rows: [Size],
-  columns: [Size],
+  edit work: Int,
   accepts: fn(Size, Size, T) -> Bool,
 ) -> Pivot? {
-  // This isn't a `proved require`, since every importer would have to prove that again.
-  spec are_in_order =
-    lists_by_size(rows, grid.row_sizes()) and lists_by_size(columns, grid.column_sizes())
-
   tested claim is_accepted(grid, result, accepts)
-  tested claim if are_in_order {
-    every row in 0..grid.row_count() {
-      every column in 0..grid.column_count() { is_no_worse(grid, result, row, column, accepts) }
-    }
+  tested claim every row in 0..grid.row_count() {
+    every column in 0..grid.column_count() { is_no_worse(grid, result, row, column, accepts) }
   }
 
+  // These go from the emptiest to the fullest.
+  (rows, columns) = (grid.row_groups.nonempty(), grid.column_groups.nonempty())
   var best: Pivot? = none, rows_done: Size = 0, columns_done: Size = 0
   var read_by_row = 0, read_by_column = 0
   while rows_done < rows.size and columns_done < columns.size {
@@ -50,7 +51,57 @@ pub fn cheapest<T: Owned + Copy>(
     }
   }
 
+  work += read_by_row + read_by_column
   best
+}
+
+// The cheapest entry that isn't tiny beside the rest of its row.
+pub fn cheapest_stable<T: Owned + Copy>(
+  grid: Grid<T>,
+  threshold: F64,
+  edit work: Int,
+  magnitude: fn(T) -> F64,
+) -> Pivot? {
+  // A long row is only measured once, however many of its entries are refused. Most searches only
+  // measure one, so the first is kept apart.
+  var first: (Size, F64)? = none, others = Map<Size, F64>(), measured = 0
+  best = cheapest(grid, edit work, (row, _, value) => {
+    if first is some((known, largest)) and known == row {
+      return not is_tiny(magnitude(value), threshold, largest)
+    }
+
+    largest = others.get(row) else {
+      measured += grid.row_size(row)
+      found = largest_in_row(grid, row, magnitude)
+      if first is none {
+        first = (row, found)
+      } else if grid.row_size(row) > longest_to_reread {
+        others[row] = found
+      }
+
+      found
+    }
+
+    not is_tiny(magnitude(value), threshold, largest)
+  })
+
+  work += measured
+  best
+}
+
+// A NaN isn't tiny, so it shows in the answer, and the matrix doesn't just look singular.
+pub inline fn is_tiny(magnitude: F64, threshold: F64, largest: F64) -> Bool {
+  magnitude < threshold * largest
+}
+
+// The largest magnitude in a row, leaving out any NaN.
+pub fn largest_in_row<T: Owned + Copy>(grid: Grid<T>, row: Size, magnitude: fn(T) -> F64) -> F64 {
+  var largest = 0.0
+  grid.each_in_row(row, (_, value) => {
+    if magnitude(value) > largest { largest = magnitude(value) }
+  })
+
+  largest
 }
 
 fn search_row<T: Owned + Copy>(

@@ -40,20 +40,22 @@ fn Notes.take_from<T: Owned + Copy>(edit self, row: Size, cells: [Cell<T>]) {
 // The number of columns in which the source row has an entry and the target row has none.
 pub fn Grid.count_missing(self, target: Size, source: Size) -> Size {
   if @dense_slots(target, source) is some((down, from)) { return @block.count_missing(down, from) }
-  if @block.size > 0 { return @look_up_missing(target, source) }
   @count_missing_from([Cell { number: target, value: () }], source)
 }
 
 // The total of `count_missing`, with each row in a column as the target.
 pub fn Grid.count_missing_across(self, column: Size, source: Size) -> Int {
-  if @block.size == 0 { return @count_missing_from(@columns[column].cells, source) }
   if @dense_pivot(source, column) is some((down, across)) {
     return @block.count_missing_across(across, down)
   }
 
-  var total = 0
-  @each_in_column(column, target => { total += @count_missing(target, source) })
-  total
+  if @block.columns.of(column) is none {
+    return @count_missing_from(@columns[column].cells, source)
+  }
+
+  var targets = List<Cell<()>>()
+  @each_in_column(column, number => targets.push(Cell { number, value: () }))
+  @count_missing_from(targets, source)
 }
 
 // The slots of two rows, if adding one to the other would stay within the block.
@@ -68,30 +70,16 @@ inline fn Grid.dense_pivot(self, row: Size, column: Size) -> (Size, Size)? {
   if @rows[row].size() == 0 and @columns[column].size() == 0 { slots } else { none }
 }
 
-// This is for rows that may be partly in the block.
-fn Grid.look_up_missing(self, target: Size, source: Size) -> Int {
-  var missing = 0
-  if @row_size(source) <= longest_to_search or @rows[target].is_indexed() {
-    @each_in_row(source, (column, _) => { missing += Int(@get(target, column) is none) })
-  } else {
-    var columns = Set<Size>()
-    @each_in_row(target, (column, _) => { columns.add(column) })
-    @each_in_row(source, (column, _) => { missing += Int(not columns.has(column)) })
-  }
-
-  missing
-}
-
-// This is for rows that are wholly in the lists.
 fn Grid.count_missing_from(self, targets: [Cell<()>], source: Size) -> Int {
-  line = @rows[source]
   if @notes.row == source {
     (marks, base) = (@notes.marks[..], @notes.base)
     @count_missing_by(targets, source, column => marks[column] > base)
-  } else if line.is_indexed() or line.size() <= longest_to_search {
-    @count_missing_by(targets, source, column => line.find(column) is not none)
+  } else if @rows[source].is_indexed() or @row_size(source) <= longest_to_search {
+    @count_missing_by(targets, source, column => @get(source, column) is not none)
   } else {
-    columns = Set.of(line.cells.map(cell => cell.number))
+    var columns = Set<Size>()
+    columns.reserve(@row_size(source))
+    @each_in_row(source, (column, _) => { columns.add(column) })
     @count_missing_by(targets, source, column => columns.has(column))
   }
 }
@@ -102,19 +90,19 @@ inline fn Grid.count_missing_by(
   source: Size,
   is_in_source: fn(Size) -> Bool,
 ) -> Int {
-  cells = @rows[source].cells
+  size = @row_size(source)
   var missing = 0
-  for target in targets {
-    if target.number == source { continue }
-    line = @rows[target.number]
+  for cell in targets {
+    target = cell.number
+    if target == source { continue }
     var shared = 0
-    if line.is_indexed() and line.size() > cells.size {
-      for cell in cells { shared += Int(line.find(cell.number) is not none) }
+    if @rows[target].is_indexed() and @rows[target].size() > size {
+      @each_in_row(source, (column, _) => { shared += Int(@get(target, column) is not none) })
     } else {
-      for cell in line.cells { shared += Int(is_in_source(cell.number)) }
+      @each_in_row(target, (column, _) => { shared += Int(is_in_source(column)) })
     }
 
-    missing += cells.size - shared
+    missing += size - shared
   }
 
   missing

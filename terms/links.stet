@@ -77,6 +77,3 @@ pub spec fn Grid.holds(self, entry: Entry<T>) -> Bool {
 pub spec fn swapped(line: Size, a: Size, b: Size) -> Size {
   if line == a { b } else if line == b { a } else { line }
 }
-
-pub spec fn Grid.row_sizes(self) -> [Int] { @row_groups.counts.map(count => max(count, 0)) }
-pub spec fn Grid.column_sizes(self) -> [Int] { @column_groups.counts.map(count => max(count, 0)) }

@@ -5,19 +5,6 @@ spec fn markowitz_cost<T: Owned + Copy>(grid: Grid<T>, row: Size, column: Size) 
   (grid.row_size(row) - 1) * (grid.column_size(column) - 1)
 }
 
-// The list has just the lines that aren't empty, from the emptiest to the fullest.
-spec fn lists_by_size(lines: [Size], sizes: [Int]) -> Bool {
-  (every line in lines { line < sizes.size and sizes[line] > 0 })
-    and (every line in 0..sizes.size {
-      if sizes[line] > 0 {
-        any listed in lines { listed == line }
-      }
-    })
-    and every j in 0..lines.size {
-      every i in 0..j { sizes[lines[i]] <= sizes[lines[j]] }
-    }
-}
-
 // If there's a pivot, it's an entry that's accepted, and its cost is right.
 spec fn is_accepted<T: Owned + Copy>(
   grid: Grid<T>,
