@@ -147,7 +147,7 @@ pub fn Matrix.set(edit self, row: Size, column: Size, take value: A.Value) {
   tested claim identical(@at(row, column), unless_zero(@arithmetic, old value))
   tested claim @differs_only_at(old self, row, column)
 
-  @forecast.note_edit()
+  @forecast.note_entry(@grid, row, column)
   @grid.set(row, column, if @arithmetic.is_zero(value) { none } else { value })
 }
 
@@ -160,7 +160,7 @@ pub fn Matrix.add(edit self, row: Size, column: Size, take amount: A.Value) {
   )
   tested claim @differs_only_at(old self, row, column)
 
-  @forecast.note_edit()
+  @forecast.note_entry(@grid, row, column)
   @grid.update(row, column, held => {
     sum = if held is some(value) { @arithmetic.add(value, amount) } else { amount }
     if @arithmetic.is_zero(sum) { none } else { sum }
@@ -173,7 +173,7 @@ pub fn Matrix.remove(edit self, row: Size, column: Size) {
   tested claim @at(row, column) is none
   tested claim @differs_only_at(old self, row, column)
 
-  @forecast.note_edit()
+  @forecast.note_entry(@grid, row, column)
   @grid.set(row, column, none)
 }
 
@@ -199,7 +199,7 @@ pub fn Matrix.add_row(edit self, target: Size, source: Size, factor: A.Value) {
   // The prediction is never an underestimate.
   tested claim @grid.created_since(old @grid) <= (old self).predict_growth(target, source)
 
-  @forecast.note_edit()
+  @forecast.note_added_row(@grid, target, source)
   grid.add_row(@arithmetic, edit @grid, target, source, factor)
 }
 
@@ -247,8 +247,8 @@ pub fn Matrix.swap_rows(edit self, a: Size, b: Size) {
     }
   }
 
-  @forecast.note_edit()
   @grid.swap_rows(a, b)
+  for row in [a, b] { @forecast.note_row(@grid, row) }
 }
 
 pub fn Matrix.swap_columns(edit self, a: Size, b: Size) {
@@ -265,8 +265,8 @@ pub fn Matrix.swap_columns(edit self, a: Size, b: Size) {
     }
   }
 
-  @forecast.note_edit()
   @grid.swap_columns(a, b)
+  for column in [a, b] { @forecast.note_column(@grid, column) }
 }
 
 // Retiring
@@ -284,7 +284,7 @@ pub fn Matrix.retire_row(edit self, row: Size) -> List<Entry<A.Value>> {
   }
 
   entries = @grid.retire_row(row)
-  @forecast.note_retired_row(row, entries.size)
+  @forecast.note_retired_row(@grid, row, entries)
   @forecast.update(@arithmetic, edit @grid)
   entries
 }
@@ -300,7 +300,7 @@ pub fn Matrix.retire_column(edit self, column: Size) -> List<Entry<A.Value>> {
   }
 
   entries = @grid.retire_column(column)
-  @forecast.note_retired_column(entries.size)
+  @forecast.note_retired_column(@grid, entries)
   @forecast.update(@arithmetic, edit @grid)
   entries
 }
@@ -389,8 +389,8 @@ pub fn Matrix.eliminate<A: Field>(edit self, row: Size, column: Size) -> Step<A.
   }
 
   var (others, multipliers) = grid.eliminate(@arithmetic, edit @grid, pivot)
-  @forecast.note_retired_row(row, others.size)
-  @forecast.note_retired_column(multipliers.size)
+  @forecast.note_retired_row(@grid, row, others)
+  @forecast.note_retired_column(@grid, multipliers)
   @forecast.update(@arithmetic, edit @grid)
 
   // A float's quotient can underflow.

@@ -5,11 +5,15 @@
 // turns out to choose other pivots, it's done only as often as the caller's own edits pay for.
 
 import ./arithmetic { Arithmetic }
-import ./grid { Grid }
+import ./grid { Entry, Grid }
 import ./markowitz { Pivot, usual_threshold }
+import ./ranking { Ranking }
 
 // How much unwanted searching is forgiven for each row and column that an elimination changes.
 const waste_per_line = 4
+
+// A search may read this many entries for each of those lines, before it counts as strained.
+const reads_per_line = 32
 
 pub type Forecast {
   // The cheapest entry that's stable at the usual threshold, until the matrix next changes. If the
@@ -23,6 +27,14 @@ pub type Forecast {
   // How much searching has gone unused, and hasn't been forgiven yet.
   waste: Int = 0,
 
+  // The plain search is used while this is none. Once either kind has strained by twice what it
+  // costs to rank every row, the other takes over.
+  ranking: Ranking? = none,
+  strain: Int = 0,
+
+  // The last source of `add_row`, whose columns the ranking has been told of.
+  source: Size? = none,
+
   // A caller who eliminates by hand has finished when it has retired both a row and a column.
   retired_row: Size? = none,
   has_retired_column: Bool = false,
@@ -31,20 +43,87 @@ pub type Forecast {
 
 pub fn Forecast.new() -> Forecast { Forecast {} }
 
-// Every edit to the matrix has to call one of these.
+// Every edit to the matrix has to call one of the `note` methods.
 
-pub inline fn Forecast.note_edit(edit self) { @pivot = none }
-
-pub fn Forecast.note_retired_row(edit self, row: Size, size: Size) {
-  @pivot = none
-  @retired_row = row
-  @lines_changed += size + 1
+pub inline fn Forecast.note_entry<T: Owned + Copy>(
+  edit self,
+  grid: Grid<T>,
+  row: Size,
+  column: Size,
+) {
+  @note_lines(grid, (edit ranking) => {
+    ranking.note_row(row)
+    ranking.note_column(column)
+  })
 }
 
-pub fn Forecast.note_retired_column(edit self, size: Size) {
-  @pivot = none
+pub fn Forecast.note_added_row<T: Owned + Copy>(
+  edit self,
+  grid: Grid<T>,
+  target: Size,
+  source: Size,
+) {
+  is_new_source = replace(edit @source, source) != source
+  @note_lines(grid, (edit ranking) => {
+    ranking.note_row(target)
+    if is_new_source {
+      grid.each_in_row(source, (column, _) => ranking.note_column(column))
+    }
+  })
+}
+
+// These two are for a line that has just been swapped.
+pub fn Forecast.note_row<T: Owned + Copy>(edit self, grid: Grid<T>, row: Size) {
+  @note_lines(grid, (edit ranking) => {
+    ranking.note_row(row)
+    grid.each_in_row(row, (column, _) => ranking.note_column(column))
+  })
+}
+
+pub fn Forecast.note_column<T: Owned + Copy>(edit self, grid: Grid<T>, column: Size) {
+  @note_lines(grid, (edit ranking) => {
+    ranking.note_column(column)
+    grid.each_in_column(column, row => ranking.note_row(row))
+  })
+}
+
+pub fn Forecast.note_retired_row<T: Owned + Copy>(
+  edit self,
+  grid: Grid<T>,
+  row: Size,
+  entries: [Entry<T>],
+) {
+  @retired_row = row
+  @lines_changed += entries.size + 1
+  @note_lines(grid, (edit ranking) => {
+    ranking.note_row(row)
+    for entry in entries { ranking.note_column(entry.column) }
+  })
+}
+
+pub fn Forecast.note_retired_column<T: Owned + Copy>(
+  edit self,
+  grid: Grid<T>,
+  entries: [Entry<T>],
+) {
   @has_retired_column = true
-  @lines_changed += size + 1
+  @lines_changed += entries.size + 1
+  @note_lines(grid, (edit ranking) => {
+    for entry in entries { ranking.note_row(entry.row) }
+  })
+}
+
+inline fn Forecast.note_lines<T: Owned + Copy>(edit self, grid: Grid<T>, note: fn(edit Ranking)) {
+  @pivot = none
+  edit ranking = @ranking else return
+  note(edit ranking)
+
+  // By now it's quicker to rank the rows again, if there's ever another search.
+  if ranking.change_count() > ranking_cost(grid) { @ranking = none }
+}
+
+fn ranking_cost<T: Owned + Copy>(grid: Grid<T>) -> Int {
+  grid.size + grid.row_count() + grid.column_count()
 }
 
 // Looks for the next pivot, if an elimination has just ended.
@@ -56,13 +135,34 @@ pub fn Forecast.update<A: Arithmetic>(edit self, arithmetic: A, edit grid: Grid<
   if not was_followed { @waste += @last_work }
   @waste = max(@waste - lines_changed * waste_per_line, 0)
   @last_work = 0
-  if @waste > grid.size { return }
+  @source = none
+  if @waste > ranking_cost(grid) {
+    @ranking = none
+    return
+  }
 
-  @pivot = markowitz.cheapest_stable(grid, usual_threshold, edit @last_work, value => {
-    arithmetic.known_magnitude(value) else 0.0
-  })
+  if @strain > 2 * ranking_cost(grid) {
+    @ranking = if @ranking is none { Ranking.new(grid) } else { none }
+    @strain = 0
+  }
 
+  @pivot = if edit @ranking is some(ranking) {
+    ranking.cheapest(grid, edit @last_work, value => magnitude(arithmetic, value))
+  } else {
+    markowitz.cheapest_stable(
+      grid,
+      usual_threshold,
+      edit @last_work,
+      value => magnitude(arithmetic, value),
+    )
+  }
+
+  @strain = max(@strain + @last_work - lines_changed * reads_per_line, 0)
   pivot = @pivot else return
   @expected_row = pivot.row
   if was_followed { grid.prepare_for(pivot.row, pivot.column) }
+}
+
+inline fn magnitude<A: Arithmetic>(arithmetic: A, value: A.Value) -> F64 {
+  arithmetic.known_magnitude(value) else 0.0
 }
