@@ -93,12 +93,55 @@ pub fn Groups.decrement(edit self, line: Size) {
   @counts[line] = count - 1
 }
 
-pub fn Groups.resize(edit self, line: Size, count: Count) {
-  while @counts[line] < count { @increment(line) }
-  while @counts[line] > count { @decrement(line) }
+// Moves a line through the groups between its count and this one.
+pub inline fn Groups.resize(edit self, line: Size, count: Count) {
+  was = @counts[line]
+  if count > was { @raise(line, count) } else if count < was { @lower(line, count) }
 }
 
-pub fn Groups.grow(edit self, line: Size, change: Int) { @resize(line, @counts[line] + change) }
+fn Groups.raise(edit self, line: Size, count: Count) {
+  if count >= @starts.size - 1 { @starts.grow_to(count + 2, @order.size) }
+  edit order = @order[..]
+  edit positions = @positions[..]
+  var position = positions[line]
+  for edit start in @starts[@counts[line] + 1..count + 1] {
+    start -= 1
+    if start != position {
+      other = order[start]
+      order[position] = other
+      positions[other] = position
+      position = start
+    }
+  }
+
+  order[position] = line
+  positions[line] = position
+  @counts[line] = count
+}
+
+fn Groups.lower(edit self, line: Size, count: Count) {
+  edit order = @order[..]
+  edit positions = @positions[..]
+  var position = positions[line]
+  for edit start in reverse @starts[count + 1..@counts[line] + 1] {
+    if start != position {
+      other = order[start]
+      order[position] = other
+      positions[other] = position
+      position = start
+    }
+
+    start += 1
+  }
+
+  order[position] = line
+  positions[line] = position
+  @counts[line] = count
+}
+
+pub inline fn Groups.grow(edit self, line: Size, change: Int) {
+  @resize(line, @counts[line] + change)
+}
 
 // Takes an empty line out of the groups.
 pub fn Groups.retire(edit self, line: Size) {

@@ -11,12 +11,13 @@ type Job = square | cube | circuit | modular | by_hand | arrow | bordered | band
 const usual_load: List<Job> = [:square, :cube, :circuit, :modular, :by_hand]
 
 // What a job did. The entries are those of L and U.
-type Totals { pivots: Int = 0, entries: Int = 0, predicted: Int = 0 }
+type Totals { pivots: Int = 0, entries: Int = 0, predicted: Int = 0, products: Int = 0 }
 
 fn eliminate<A: Field>(edit matrix: Matrix<A>, pivot: Pivot, edit totals: Totals) {
   totals.predicted += matrix.predict_pivot_growth(pivot.row, pivot.column)
   step = matrix.eliminate(pivot.row, pivot.column)
   totals.pivots += 1
+  totals.products += pivot.cost
   totals.entries += 1 + step.others.size + step.multipliers.size
 }
 
@@ -46,6 +47,7 @@ fn solve_by_hand(take system: Matrix<Modulo>, edit totals: Totals) {
     }
 
     totals.pivots += 1
+    totals.products += pivot.cost
     totals.entries += matrix.retire_row(pivot.row).size
     _ = matrix.retire_column(pivot.column)
   }
@@ -74,7 +76,7 @@ fn main() {
     elapsed = Clock.monotonic() - start
     Console.print(
       "{job.name}: {totals.pivots} pivots, {totals.entries} entries in L and U, "
-        + "{totals.predicted} predicted, {elapsed.ms()} ms"
+        + "{totals.predicted} predicted, {elapsed.ms()} ms for {totals.products} products"
     )
   }
 }
