@@ -199,8 +199,8 @@ pub fn Matrix.add_row(edit self, target: Size, source: Size, factor: A.Value) {
   // The prediction is never an underestimate.
   tested claim @grid.created_since(old @grid) <= (old self).predict_growth(target, source)
 
-  @forecast.note_added_row(@grid, target, source)
   grid.add_row(@arithmetic, edit @grid, target, source, factor)
+  @forecast.note_added_row(@grid, target, source)
 }
 
 // The most entries that adding any multiple of the source row to the target row can create.
@@ -333,7 +333,7 @@ pub fn Matrix.suggest_pivot(self, accepts: fn(Size, Size, A.Value) -> Bool) -> P
   }
 
   var work = 0
-  markowitz.cheapest(@grid, edit work, accepts)
+  markowitz.cheapest(@grid, none, edit work, accepts)
 }
 
 // Suggests the cheapest pivot that isn't tiny beside the rest of its row, since a tiny one
@@ -345,7 +345,13 @@ pub fn Matrix.suggest_stable_pivot<A: Measured>(
 ) -> Pivot? {
   if @forecast.pivot is some(pivot) and @is_cheapest_stable(pivot, threshold) { return pivot }
   var work = 0
-  markowitz.cheapest_stable(@grid, threshold, edit work, value => @arithmetic.magnitude(value))
+  markowitz.cheapest_stable(
+    @grid,
+    none,
+    threshold,
+    edit work,
+    value => @arithmetic.magnitude(value),
+  )
 }
 
 // Whether the forecast's pivot is stable, and it passed over no entry that is.

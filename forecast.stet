@@ -8,12 +8,16 @@ import ./arithmetic { Arithmetic }
 import ./grid { Entry, Grid }
 import ./markowitz { Pivot, usual_threshold }
 import ./ranking { Ranking }
+import ./recency { Recency }
 
 // How much unwanted searching is forgiven for each row and column that an elimination changes.
 const waste_per_line = 4
 
 // A search may read this many entries for each of those lines, before it counts as strained.
 const reads_per_line = 32
+
+// In a matrix with fewer rows, it hardly matters how ties are broken.
+const fewest_rows_for_recency = 64
 
 pub type Forecast {
   // The cheapest entry that's stable at the usual threshold, until the matrix next changes. If the
@@ -31,6 +35,7 @@ pub type Forecast {
   // costs to rank every row, the other takes over.
   ranking: Ranking? = none,
   strain: Int = 0,
+  recency: Recency? = none,
 
   // The last source of `add_row`, whose columns the ranking has been told of.
   source: Size? = none,
@@ -63,6 +68,7 @@ pub fn Forecast.note_added_row<T: Owned + Copy>(
   target: Size,
   source: Size,
 ) {
+  if edit @recency is some(recency) { recency.note_row(target, grid.row_size(target)) }
   is_new_source = replace(edit @source, source) != source
   @note_lines(grid, (edit ranking) => {
     ranking.note_row(target)
@@ -106,6 +112,10 @@ pub fn Forecast.note_retired_column<T: Owned + Copy>(
   grid: Grid<T>,
   entries: [Entry<T>],
 ) {
+  if edit @recency is some(recency) {
+    for entry in entries { recency.note_row(entry.row, grid.row_size(entry.row)) }
+  }
+
   @has_retired_column = true
   @lines_changed += entries.size + 1
   @note_lines(grid, (edit ranking) => {
@@ -149,8 +159,19 @@ pub fn Forecast.update<A: Arithmetic>(edit self, arithmetic: A, edit grid: Grid<
   @pivot = if edit @ranking is some(ranking) {
     ranking.cheapest(grid, edit @last_work, value => magnitude(arithmetic, value))
   } else {
+    if @recency is none and grid.row_count() >= fewest_rows_for_recency {
+      @recency = Recency.new(grid.row_count())
+    }
+
+    favorite = if edit @recency is some(recency) {
+      recency.latest_of_emptiest(grid.row_groups)
+    } else {
+      none
+    }
+
     markowitz.cheapest_stable(
       grid,
+      favorite,
       usual_threshold,
       edit @last_work,
       value => magnitude(arithmetic, value),

@@ -13,9 +13,11 @@ pub const usual_threshold = 0.1
 // Up to this size, reading a row again is about as quick as remembering its largest entry.
 const longest_to_reread = 32
 
-// Adds the number of entries that it reads to `work`.
+// A tie goes to the favorite row's entry on the diagonal. It adds the number of entries that it
+// reads to `work`.
 pub fn cheapest<T: Owned + Copy>(
   grid: Grid<T>,
+  favorite: Size?,
   edit work: Int,
   accepts: fn(Size, Size, T) -> Bool,
 ) -> Pivot? {
@@ -28,6 +30,10 @@ pub fn cheapest<T: Owned + Copy>(
   (rows, columns) = (grid.row_groups.nonempty(), grid.column_groups.nonempty())
   var best: Pivot? = none, rows_done: Size = 0, columns_done: Size = 0
   var read_by_row = 0, read_by_column = 0
+  if favorite is some(row) and row < grid.column_count() {
+    best = better(grid, best, row, row, accepts)
+  }
+
   while rows_done < rows.size and columns_done < columns.size {
     (row, column) = (rows[rows_done], columns[columns_done])
 
@@ -58,6 +64,7 @@ pub fn cheapest<T: Owned + Copy>(
 // The cheapest entry that isn't tiny beside the rest of its row.
 pub fn cheapest_stable<T: Owned + Copy>(
   grid: Grid<T>,
+  favorite: Size?,
   threshold: F64,
   edit work: Int,
   magnitude: fn(T) -> F64,
@@ -65,7 +72,7 @@ pub fn cheapest_stable<T: Owned + Copy>(
   // A long row is only measured once, however many of its entries are refused. Most searches only
   // measure one, so the first is kept apart.
   var first: (Size, F64)? = none, others = Map<Size, F64>(), measured = 0
-  best = cheapest(grid, edit work, (row, _, value) => {
+  best = cheapest(grid, favorite, edit work, (row, _, value) => {
     if first is some((known, largest)) and known == row {
       return not is_tiny(magnitude(value), threshold, largest)
     }
