@@ -13,6 +13,10 @@ pub inline fn put(edit mask: [u64], place: Size, is_set: Bool) {
   word = (word & ~(u64(1) << (place % word_size))) | (u64(is_set) << (place % word_size))
 }
 
+pub inline fn set(edit mask: [u64], place: Size) {
+  mask[place / word_size] |= u64(1) << (place % word_size)
+}
+
 // Visits the places that are set, in order.
 pub inline fn each(mask: [u64], visit: fn(Size)) {
   for at, word in mask {

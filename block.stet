@@ -7,12 +7,16 @@ import parallel
 import ./arithmetic { Arithmetic, Field }
 import ./bits { word_size }
 import ./divisor { Divisor }
-import ./line { Line }
+import ./groups { Count }
+import ./line { Cell, Line }
 import ./vectors { lanes }
 
 // An elimination that covers this many places is shared among the cores, some rows at a time.
 const least_to_share = 16_384
 const rows_per_share = 8
+
+// Moving an entry in or out takes about as long as adding this many.
+const cost_of_moving = 8
 
 // Which lines are in the block, and where.
 pub type Slots {
@@ -20,7 +24,7 @@ pub type Slots {
   pub readonly lines: List<Size> = [],
 
   // For each line of the matrix, its slot plus 1, or 0. It's empty until the block is first used.
-  numbers: List<Size> = [],
+  pub readonly numbers: List<Size> = [],
 }
 
 pub inline fn Slots.of(self, line: Size) -> Size? {
@@ -79,8 +83,8 @@ pub fn Block.open(
   line_counts: (Size, Size),
   filler: T,
 ) {
-  @stride = columns.size.round_up(lanes)
-  @words = columns.size.ceil_div(word_size)
+  @stride = (columns.size + 1).round_up(lanes)
+  @words = (columns.size + 1).ceil_div(word_size)
   @size = 0
   if @values.size < rows.size * @stride {
     @values = []  // This goes first, so that the old table and the new aren't both held.
@@ -94,21 +98,91 @@ pub fn Block.open(
   @columns.assign(columns, line_counts.1)
 }
 
-// Moves a line's entries in the block's columns into a row that has none yet.
-pub fn Block.take_row_from(edit self, row: Size, edit line: Line<T>) {
-  edit values = @values.chunk(row, @stride)
-  edit mask = @masks.chunk(row, @words)
-  size_before = line.size()
-  line.extract(
-    @columns.lines,
-    column => @columns.of(column),
-    (slot, value) => {
-      values[slot] = value
-      bits.put(edit mask, slot, true)
-    },
-  )
+// Moves the entries that are in the block out of the lists of its rows and columns.
+pub fn Block.take_from(edit self, edit rows: [Line<T>], edit columns: [Line<()>]) {
+  (height, width, stride, words) = (@height(), @width(), @stride, @words)
+  (row_slots, column_slots) = (@rows, @columns)
+  var lines = borrow_lines(edit rows, @rows.lines)
+  @size = lines.sum(line => line.size())
+  share = share_of(height, width * cost_of_moving)
+  edit all_values = @values[..]
+  edit all_masks = @masks[..]
+  parallel.each_index(height.ceil_div(share), part => {
+    edit part_values = all_values.chunk_up_to(part, share * stride)
+    edit part_masks = all_masks.chunk_up_to(part, share * words)
+    edit part_lines = lines.chunk_up_to(part, share)
+    for row in 0..part_lines.size {
+      if part_lines.get(row + 1) is some(next) { next.prefetch() }
+      edit values = part_values.chunk(row, stride)
+      edit mask = part_masks.chunk(row, words)
+      part_lines[row].extract(column_slots.lines, column_slots.numbers, (place, value) => {
+        // The entries that stay behind are written to a spare place.
+        column = if place == 0 { width } else { place - 1 }
+        values[column] = value
+        bits.set(edit mask, column)
+      })
 
-  @size += size_before - line.size()
+      bits.put(edit mask, width, false)
+    }
+  })
+
+  @size -= lines.sum(line => line.size())
+  return_lines(edit rows, row_slots.lines, lines)
+  edit_lines(edit columns, column_slots.lines, height, (_, edit line) => {
+    line.extract(row_slots.lines, row_slots.numbers, (_, _) => {})
+  })
+}
+
+// Puts the entries back in the lists. The sizes are those of the matrix's rows and columns.
+pub fn Block.give_back(
+  self,
+  edit rows: [Line<T>],
+  edit columns: [Line<()>],
+  row_sizes: [Count],
+  column_sizes: [Count],
+) {
+  edit_lines(edit rows, @rows.lines, @width(), (row, edit line) => {
+    line.extend(row_sizes[@rows.lines[row]], (edit cells) => {
+      @each_in_row(row, (number, value) => cells.push(Cell { number, value }))
+    })
+  })
+
+  edit_lines(edit columns, @columns.lines, @height(), (column, edit line) => {
+    line.extend(column_sizes[@columns.lines[column]], (edit cells) => {
+      @each_in_column(column, (number, _) => cells.push(Cell { number, value: () }))
+    })
+  })
+}
+
+// How many lines a core takes at a time, which is all of them unless there's work enough to share.
+fn share_of(line_count: Size, work_per_line: Int) -> Size {
+  if line_count * work_per_line < least_to_share { max(line_count, 1) } else { rows_per_share }
+}
+
+// A parallel loop can only edit neighbors, so these lines are put side by side for a while.
+fn borrow_lines<T: Owned + Copy>(edit all: [Line<T>], numbers: [Size]) -> List<Line<T>> {
+  numbers.map(number => replace(edit all[number], Line.new()))
+}
+
+fn return_lines<T: Owned + Copy>(edit all: [Line<T>], numbers: [Size], take lines: List<Line<T>>) {
+  for slot, line in take lines { all[numbers[slot]] = line }
+}
+
+inline fn edit_lines<T: Owned + Copy>(
+  edit all: [Line<T>],
+  numbers: [Size],
+  size: Size,
+  change: pure fn(Size, edit Line<T>),
+) {
+  var lines = borrow_lines(edit all, numbers)
+  lines.parallel_chunks(share_of(numbers.size, size * cost_of_moving), (start, edit part) => {
+    for at in 0..part.size {
+      if part.get(at + 1) is some(next) { next.prefetch() }
+      change(start + at, edit part[at])
+    }
+  })
+
+  return_lines(edit all, numbers, lines)
 }
 
 pub fn Block.close(edit self) {
@@ -368,12 +442,7 @@ fn clear_column_with<A: Field>(
   edit all_values = block.values[..]
   edit all_masks = block.masks[..]
   edit all_flips = block.flips[..]
-  share = if outcomes.size * source.size < least_to_share {
-    max(outcomes.size, 1)
-  } else {
-    rows_per_share
-  }
-
+  share = share_of(outcomes.size, source.size)
   parallel.each_index(outcomes.size.ceil_div(share), part => {
     edit part_values = all_values.chunk_up_to(part, share * stride)
     edit part_masks = all_masks.chunk_up_to(part, share * words)

@@ -63,30 +63,12 @@ fn Grid.open_block(edit self, take rows: List<Size>, take columns: List<Size>) {
   @sparse_work = 0
   filler = copy @rows[rows[0]].cells[0].value
   @block.open(rows, columns, (@row_count(), @column_count()), filler)
-  for slot in 0..@block.height() {
-    edit line = @rows[@block.rows.lines[slot]]
-    @block.take_row_from(slot, edit line)
-  }
-
-  for column in @block.columns.lines {
-    @columns[column].extract(@block.rows.lines, row => @block.rows.of(row), (_, _) => {})
-  }
+  @block.take_from(edit @rows, edit @columns)
 }
 
 fn Grid.close_block(edit self) {
   if @block.height() == 0 and @block.width() == 0 { return }
   @notes.row = none
-  for slot, row in @block.rows.lines {
-    @rows[row].extend(@row_size(row), (edit cells) => {
-      @block.each_in_row(slot, (number, value) => cells.push(Cell { number, value }))
-    })
-  }
-
-  for slot, column in @block.columns.lines {
-    @columns[column].extend(@column_size(column), (edit cells) => {
-      @block.each_in_column(slot, (number, _) => cells.push(Cell { number, value: () }))
-    })
-  }
-
+  @block.give_back(edit @rows, edit @columns, @row_groups.counts, @column_groups.counts)
   @block.close()
 }

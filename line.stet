@@ -14,6 +14,9 @@ const longest_short_line = 192
 // A longer line always has an index, which bounds the time that `find` takes.
 const longest_without_index = 2048
 
+// The room that this many extracted cells leave is kept, since they will soon be back.
+const most_to_keep_room_for = 200
+
 // In a row, the number is the cell's column. In a column it's the row, and there's no value.
 pub data Cell<T: Owned + Copy> { number: Size, value: T }
 
@@ -28,6 +31,11 @@ pub fn Line.new() -> Line<T> { Line { cells: [], index: none } }
 pub fn Line.size(self) -> Size { @cells.size }
 pub fn Line.numbers(self) -> List<Size> { @cells.map(cell => cell.number) }
 pub fn Line.is_indexed(self) -> Bool { @index is not none }
+
+// Starts to load the first cells, for a line that's about to be read.
+pub inline fn Line.prefetch(self) {
+  for at in 0..min(@size(), 32) by 4 { @cells.prefetch(at) }
+}
 
 // The position of the cell that has this number.
 pub inline fn Line.find(self, number: Size) -> Int? {
@@ -79,31 +87,32 @@ pub inline fn Line.remove(edit self, number: Size) -> ignorable T {
   @remove_at(@find(number) else panic("rows and columns agree"))
 }
 
-// Takes out the cells that have these numbers, and hands each value over with its number's position
-// among them. `position_of` has to find that position.
-pub inline fn Line.extract(
-  edit self,
-  numbers: [Size],
-  position_of: fn(Size) -> Size?,
-  hand_over: fn(Size, T),
-) {
+// Takes out the cells that have these numbers. For every number, `places` has its position among
+// them plus 1, or 0. It calls `hand_over` with that and the value, and may do so for other cells
+// too, since that's quicker than a branch.
+pub inline fn Line.extract(edit self, numbers: [Size], places: [Size], hand_over: fn(Size, T)) {
   @expect_edits(numbers.size)
   if @is_indexed() and @size() > numbers.size * 4 {
     for position, number in numbers {
-      if @find(number) is some(at) { hand_over(position, @remove_at(at)) }
+      if @find(number) is some(at) { hand_over(position + 1, @remove_at(at)) }
     }
 
     return
   }
 
   @index = none
-  @cells.retain(cell => {
-    position = position_of(cell.number) else return true
-    hand_over(position, cell.value)
-    false
-  })
+  edit cells = @cells[..]
+  var kept: Size = 0
+  for at in 0..cells.size {
+    cell = copy cells[at]
+    place = places[cell.number]
+    hand_over(place, cell.value)
+    cells[kept] = cell
+    kept += Int(place == 0)
+  }
 
-  @cells.shrink_to_fit()
+  @cells.truncate(kept)
+  if numbers.size > most_to_keep_room_for { @cells.shrink_to_fit() }
   if @size() > longest_without_index { @add_index() }
 }
 

@@ -165,6 +165,8 @@ pub fn eliminate<A: Field>(
 
     for slot, column in grid.block.columns.lines { grid.column_groups.grow(column, changes[slot]) }
     grid.size += grid.block.size - size_before
+    grid.rows[pivot.row] = Line.new()
+    grid.columns[pivot.column] = Line.new()
   } else {
     eliminate_in_lists(arithmetic, edit grid, pivot, edit multipliers)
   }
