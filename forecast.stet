@@ -151,7 +151,9 @@ pub fn Forecast.update<A: Arithmetic>(edit self, arithmetic: A, edit grid: Grid<
     return
   }
 
-  if @strain > 2 * ranking_cost(grid) {
+  if grid.is_all_dense() {
+    (@ranking, @strain) = (none, 0)
+  } else if @strain > 2 * ranking_cost(grid) {
     @ranking = if @ranking is none { Ranking.new(grid) } else { none }
     @strain = 0
   }

@@ -8,6 +8,8 @@ part of grid
 // A front with fewer rows or columns than this is quicker to eliminate where it is.
 const smallest_front = 16
 
+const largest_to_prefetch = 64
+
 // The whole matrix only goes into the block if it has no more than this many places for each entry.
 const most_places_per_entry = 6
 
@@ -16,11 +18,32 @@ const most_places_per_entry = 6
 pub fn Grid.arrange_for(edit self, row: Size, column: Size) {
   if @dense_pivot(row, column) is not none { return }
   @close_block()
+  if @notes.row != row { @prefetch_front(row, column) }
   if @should_all_be_dense() {
     @make_all_dense()
   } else if @starts_a_run(row, column) {
     @open_block(@columns[column].numbers(), @rows[row].numbers())
   }
+}
+
+// A small front's lines are scattered, and waiting for each in turn would take longer than the
+// work.
+fn Grid.prefetch_front(self, row: Size, column: Size) {
+  (across, down) = (@rows[row].cells, @columns[column].cells)
+  if max(across.size, down.size) > largest_to_prefetch { return }
+  for cell in down {
+    @rows.prefetch(cell.number)
+    @row_groups.prefetch(cell.number)
+  }
+
+  for cell in across {
+    @columns.prefetch(cell.number)
+    @column_groups.prefetch(cell.number)
+    @notes.marks.prefetch(cell.number)
+  }
+
+  for cell in down { @rows[cell.number].prefetch() }
+  for cell in across { @columns[cell.number].prefetch() }
 }
 
 // Makes it quick to predict this pivot's growth too.

@@ -21,7 +21,7 @@ pub type Grid<T: Owned + Copy> {
   pub readonly column_groups: Groups,
   pub readonly size: Size,
   notes: Notes,
-  block: Block<T>,
+  pub readonly block: Block<T>,
 
   // How many cells row operations have read from the lists since the block was last opened.
   sparse_work: Int = 0,
@@ -47,6 +47,13 @@ pub fn Grid.row_count(self) -> Size { @rows.size }
 pub fn Grid.column_count(self) -> Size { @columns.size }
 pub fn Grid.row_size(self, row: Size) -> Size { max(@row_groups.counts[row], 0) }
 pub fn Grid.column_size(self, column: Size) -> Size { max(@column_groups.counts[column], 0) }
+
+// Whether all of a column's entries are in the block.
+pub inline fn Grid.is_dense_column(self, column: Size) -> Bool {
+  @block.columns.of(column) is not none and @columns[column].size() == 0
+}
+
+pub fn Grid.is_all_dense(self) -> Bool { @block.size == @size }
 
 pub fn Grid.get(self, row: Size, column: Size) -> read T? {
   if @block.slots_of(row, column) is some((down, across)) { return @block.get(down, across) }

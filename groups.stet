@@ -39,6 +39,11 @@ pub fn Groups.new(line_count: Size) -> Groups {
   }
 }
 
+pub inline fn Groups.prefetch(self, line: Size) {
+  @counts.prefetch(line)
+  @positions.prefetch(line)
+}
+
 pub fn Groups.is_retired(self, line: Size) -> Bool { @counts[line] == retired }
 
 pub fn Groups.with_count(self, count: Size) -> [Size] {

@@ -34,7 +34,7 @@ pub fn Line.is_indexed(self) -> Bool { @index is not none }
 
 // Starts to load the first cells, for a line that's about to be read.
 pub inline fn Line.prefetch(self) {
-  for at in 0..min(@size(), 32) by 4 { @cells.prefetch(at) }
+  for at in 0..min(@size(), 64) by 4 { @cells.prefetch(at) }
 }
 
 // The position of the cell that has this number.

@@ -45,6 +45,12 @@ pub fn cheapest<T: Owned + Copy>(
     if row < grid.column_count() { best = better(grid, best, row, row, accepts) }
     if not beats(cost_at(grid, row, column), best) { break }
 
+    if grid.is_all_dense() {
+      best = probe_row(grid, best, row, columns, edit read_by_row, accepts)
+      rows_done += 1
+      continue
+    }
+
     // Either side may be the one that ends the search soon, so they get equal shares of the work.
     if read_by_row + grid.row_size(row) <= read_by_column + grid.column_size(column) {
       best = search_row(grid, best, row, accepts)
@@ -105,7 +111,7 @@ pub inline fn is_tiny(magnitude: F64, threshold: F64, largest: F64) -> Bool {
 pub fn largest_in_row<T: Owned + Copy>(grid: Grid<T>, row: Size, magnitude: fn(T) -> F64) -> F64 {
   var largest = 0.0
   grid.each_in_row(row, (_, value) => {
-    if magnitude(value) > largest { largest = magnitude(value) }
+    largest = if magnitude(value) > largest { magnitude(value) } else { largest }
   })
 
   largest
@@ -127,6 +133,25 @@ fn search_row<T: Owned + Copy>(
     cost = cost_at(grid, row, column)
     if beats(cost, best) and accepts(row, column, value) { best = Pivot { row, column, cost } }
   })
+
+  best
+}
+
+// Where most places have an entry, it's quicker to try the emptiest columns than to read the row.
+fn probe_row<T: Owned + Copy>(
+  grid: Grid<T>,
+  earlier: Pivot?,
+  row: Size,
+  columns: [Size],
+  edit work: Int,
+  accepts: fn(Size, Size, T) -> Bool,
+) -> Pivot? {
+  var best = earlier
+  for column in columns {
+    if not beats(cost_at(grid, row, column), best) { break }
+    best = better(grid, best, row, column, accepts)
+    work += 1
+  }
 
   best
 }

@@ -32,9 +32,10 @@ pub type Ranking {
   // For each column, the greatest size that any of its rows' bounds take it to have.
   assumed: List<Size>,
 
-  // Since the last search, entries have only changed where these cross. They may have repeats.
+  // Since the last search, entries have only changed where these cross. Columns may be repeated.
   changed_rows: List<Size> = [],
   changed_columns: List<Size> = [],
+  is_changed: List<Bool>,
 }
 
 // Every row starts with a key of 0, so the first search reads them until it finds a free pivot.
@@ -45,10 +46,17 @@ pub fn Ranking.new<T: Owned + Copy>(grid: Grid<T>) -> Ranking {
     keys,
     bounds: List.filled(grid.row_count(), Bounds {}),
     assumed: List.filled(grid.column_count(), Size(1)),
+    is_changed: List.filled(grid.row_count(), false),
   }
 }
 
-pub inline fn Ranking.note_row(edit self, row: Size) { @changed_rows.push(row) }
+pub inline fn Ranking.note_row(edit self, row: Size) {
+  if replace(edit @is_changed[row], true) { return }
+  @changed_rows.push(row)
+  @bounds.prefetch(row)
+  @keys.prefetch(row)
+}
+
 pub inline fn Ranking.note_column(edit self, column: Size) { @changed_columns.push(column) }
 pub fn Ranking.change_count(self) -> Int { @changed_rows.size + @changed_columns.size }
 
@@ -76,7 +84,7 @@ fn Ranking.apply_changes<T: Owned + Copy>(
   edit work: Int,
   magnitude: fn(T) -> F64,
 ) {
-  var rows = @changed_rows.take(), columns = @changed_columns.take()
+  var columns = @changed_columns.take()
 
   // Any changed row may now have an entry in any changed column.
   var shortest = grid.row_count()
@@ -85,19 +93,25 @@ fn Ranking.apply_changes<T: Owned + Copy>(
     if size > 1 { shortest = min(shortest, size) }
   }
 
-  for row in rows {
+  for row in @changed_rows {
     edit bounds = @bounds[row]
     bounds.shortest = min(bounds.shortest, shortest)
     bounds.shortest_stable = bounds.shortest
   }
 
+  has_block_changed = grid.block.rows.lines.all(row => @is_changed[row])
   for column in columns {
     size = grid.column_size(column)
     if size == 1 {
       grid.each_in_column(column, row => {
-        @note_lone_entry(row, magnitude(grid.get(row, column) else panic("rows and columns agree")))
-        rows.push(row)
+        @bounds[row].note_lone_entry(
+          magnitude(grid.get(row, column) else panic("rows and columns agree"))
+        )
+        @note_row(row)
       })
+    } else if has_block_changed and grid.is_dense_column(column) {
+      // All of its rows have just been given new bounds.
+      @assumed[column] = 1
     } else if size < @assumed[column] {
       @lower_bounds_in(grid, column)
       work += size
@@ -106,17 +120,19 @@ fn Ranking.apply_changes<T: Owned + Copy>(
     @assumed[column] = max(@assumed[column], min(shortest, size))
   }
 
-  for row in rows { @keys.set(row, @key_of(grid, row, magnitude)) }
-  rows.clear()
+  for row in @changed_rows {
+    @is_changed[row] = false
+    @keys.set(row, @key_of(grid, row, magnitude))
+  }
+
+  @changed_rows.clear()
   columns.clear()
-  (@changed_rows, @changed_columns) = (rows, columns)
+  @changed_columns = columns
 }
 
-fn Ranking.note_lone_entry(edit self, row: Size, magnitude: F64) {
-  edit largest = @bounds[row].largest_lone
-
+fn Bounds.note_lone_entry(edit self, magnitude: F64) {
   // Like a NaN, an infinity is never tiny.
-  largest = if magnitude.is_nan() { F64.infinity() } else { max(largest, magnitude) }
+  @largest_lone = if magnitude.is_nan() { F64.infinity() } else { max(@largest_lone, magnitude) }
 }
 
 // Tells a column's rows that it's shorter than some of them took it to be.
@@ -156,30 +172,38 @@ fn Ranking.read_row<T: Owned + Copy>(
   row: Size,
   magnitude: fn(T) -> F64,
 ) -> Pivot {
-  var largest = 0.0, large_column: Size = 0
-  grid.each_in_row(row, (column, value) => {
-    if magnitude(value) > largest { (largest, large_column) = (magnitude(value), column) }
-  })
+  sizes = grid.column_groups.counts[..]
+  largest = markowitz.largest_in_row(grid, row, magnitude)
+  var bounds = Bounds { shortest: grid.row_count() }
 
-  @bounds[row] = Bounds { large_column }
-  var shortest = grid.row_count(), shortest_stable = grid.row_count() + 1, best: Size = 0
+  // As in the plain search, a tie goes to the diagonal.
+  var best: Size = 0, best_score = Int.max_value()
   grid.each_in_row(row, (column, value) => {
-    size = grid.column_size(column)
-    if size == 1 { @note_lone_entry(row, magnitude(value)) } else { shortest = min(shortest, size) }
-
-    // As in the plain search, a tie goes to the diagonal.
-    if size < shortest_stable + Int(column == row)
-        and not is_tiny(magnitude(value), usual_threshold, largest) {
-      (shortest_stable, best) = (size, column)
+    size = sizes[column]
+    if size == 1 {
+      bounds.note_lone_entry(magnitude(value))
+    } else {
+      bounds.shortest = min(bounds.shortest, size)
     }
+
+    penalty = Int(is_tiny(magnitude(value), usual_threshold, largest)) << 60
+    score = penalty + size * 2 + Int(column != row)
+    best = if score < best_score { column } else { best }
+    best_score = min(best_score, score)
   })
 
-  @bounds[row].shortest = shortest
-  @bounds[row].shortest_stable = max(shortest_stable, shortest)
+  bounds.shortest_stable = max(sizes[best], bounds.shortest)
+  if bounds.largest_lone != no_lone_entry {
+    grid.each_in_row(row, (column, value) => {
+      if magnitude(value) == largest { bounds.large_column = column }
+    })
+  }
+
+  edit assumed = @assumed[..]
   grid.each_in_row(row, (column, _) => {
-    @assumed[column] =
-      max(@assumed[column], min(max(shortest_stable, shortest), grid.column_size(column)))
+    assumed[column] = max(assumed[column], min(bounds.shortest_stable, sizes[column]))
   })
 
-  Pivot { row, column: best, cost: (grid.row_size(row) - 1) * (shortest_stable - 1) }
+  @bounds[row] = bounds
+  Pivot { row, column: best, cost: (grid.row_size(row) - 1) * (sizes[best] - 1) }
 }
