@@ -17,6 +17,9 @@ const longest_without_index = 2048
 // The room that this many extracted cells leave is kept, since they will soon be back.
 const most_to_keep_room_for = 200
 
+// A line grows to sizes that have only this many significant bits.
+const step_bits = 3
+
 // In a row, the number is the cell's column. In a column it's the row, and there's no value.
 pub data Cell<T: Owned + Copy> { number: Size, value: T }
 
@@ -65,8 +68,16 @@ pub inline fn Line.replace(edit self, position: Int, take value: T) {
   @cells[position].value = value
 }
 
+// A list would double. Growing by less wastes less, and using only a few sizes lets one line reuse
+// what another has freed.
+inline fn Line.make_room(edit self, size: Size) {
+  step = 1 << max(u64(size).bit_width() - step_bits, 2)
+  @cells.reserve_exact(((size + step - 1) & -step) - @size())
+}
+
 // The line mustn't have this number yet.
 pub inline fn Line.push(edit self, number: Size, take value: T) {
+  if @size() % 4 == 0 { @make_room(@size() + 1) }
   @cells.push(Cell { number, value })
   if edit @index is some(index) {
     index.add(number)
@@ -119,7 +130,7 @@ pub inline fn Line.extract(edit self, numbers: [Size], places: [Size], hand_over
 // Lets `push_cells` bring the line up to this size, with numbers that it doesn't have yet.
 pub inline fn Line.extend(edit self, size: Size, push_cells: fn(edit List<Cell<T>>)) {
   size_before = @size()
-  if @index is none { @cells.reserve_exact(size - size_before) }
+  @make_room(size)
   push_cells(edit @cells)
   if edit @index is some(index) {
     for cell in @cells[size_before..] { index.add(cell.number) }
