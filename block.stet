@@ -71,40 +71,47 @@ pub type Block<T: Owned + Copy> {
 }
 
 // What an elimination did to one row.
-data Outcome<T: Owned + Copy> { multiplier: T, is_target: Bool = false, has_flips: Bool = false }
+data Outcome<T: Owned + Copy> {
+  multiplier: T,
+  is_target: Bool = false,
+  filled: Int = 0,
+  emptied: Int = 0,
+}
 
 pub fn Block.new() -> Block<T> { Block {} }
 
-// Starts again with these lines and no entries. The memory is kept from one use to the next.
+// Gives slots to these lines, and moves the entries where they cross out of the matrix's lists.
+// The first row can't be empty. The table's memory is kept from one use to the next.
 pub fn Block.open(
   edit self,
-  take rows: List<Size>,
-  take columns: List<Size>,
-  line_counts: (Size, Size),
-  filler: T,
+  take chosen_rows: List<Size>,
+  take chosen_columns: List<Size>,
+  edit rows: [Line<T>],
+  edit columns: [Line<()>],
 ) {
-  @stride = (columns.size + 1).round_up(lanes)
-  @words = (columns.size + 1).ceil_div(word_size)
-  @size = 0
-  if @values.size < rows.size * @stride {
+  @rows.assign(chosen_rows, rows.size)
+  @columns.assign(chosen_columns, columns.size)
+  @stride = (@width() + 1).round_up(lanes)
+  @words = (@width() + 1).ceil_div(word_size)
+  @masks.clear()
+  @masks.grow_to(@height() * @words, 0)
+  @flips.grow_to(@masks.size, 0)
+  if @values.size < @height() * @stride {
     @values = []  // This goes first, so that the old table and the new aren't both held.
-    @values = List.filled(rows.size * @stride, filler)
+    @values = List.filled(@height() * @stride, rows[@rows.lines[0]].cells[0].value)
   }
 
-  @masks.clear()
-  @masks.grow_to(rows.size * @words, 0)
-  @flips.grow_to(@masks.size, 0)
-  @rows.assign(rows, line_counts.0)
-  @columns.assign(columns, line_counts.1)
+  @take_rows(edit rows)
+  edit_lines(edit columns, @columns.lines, @height(), (_, edit line) => {
+    line.extract(@rows.lines, @rows.numbers, (_, _) => {})
+  })
 }
 
-// Moves the entries that are in the block out of the lists of its rows and columns.
-pub fn Block.take_from(edit self, edit rows: [Line<T>], edit columns: [Line<()>]) {
-  (height, width, stride, words) = (@height(), @width(), @stride, @words)
-  (row_slots, column_slots) = (@rows, @columns)
+fn Block.take_rows(edit self, edit rows: [Line<T>]) {
+  (height, stride, words, columns) = (@height(), @stride, @words, @columns)
   var lines = borrow_lines(edit rows, @rows.lines)
-  @size = lines.sum(line => line.size())
-  share = share_of(height, width * cost_of_moving)
+  size_before = lines.sum(line => line.size())
+  share = share_of(height, @width() * cost_of_moving)
   edit all_values = @values[..]
   edit all_masks = @masks[..]
   parallel.each_index(height.ceil_div(share), part => {
@@ -113,29 +120,39 @@ pub fn Block.take_from(edit self, edit rows: [Line<T>], edit columns: [Line<()>]
     edit part_lines = lines.chunk_up_to(part, share)
     for row in 0..part_lines.size {
       if part_lines.get(row + 1) is some(next) { next.prefetch() }
-      edit values = part_values.chunk(row, stride)
-      edit mask = part_masks.chunk(row, words)
-      part_lines[row].extract(column_slots.lines, column_slots.numbers, (place, value) => {
-        // The entries that stay behind are written to a spare place.
-        column = if place == 0 { width } else { place - 1 }
-        values[column] = value
-        bits.set(edit mask, column)
-      })
-
-      bits.put(edit mask, width, false)
+      take_row(
+        edit part_lines[row],
+        columns,
+        edit part_values.chunk(row, stride),
+        edit part_masks.chunk(row, words),
+      )
     }
   })
 
-  @size -= lines.sum(line => line.size())
-  return_lines(edit rows, row_slots.lines, lines)
-  edit_lines(edit columns, column_slots.lines, height, (_, edit line) => {
-    line.extract(row_slots.lines, row_slots.numbers, (_, _) => {})
+  @size = size_before - lines.sum(line => line.size())
+  return_lines(edit rows, @rows.lines, lines)
+}
+
+fn take_row<T: Owned + Copy>(
+  edit line: Line<T>,
+  columns: Slots,
+  edit values: [T],
+  edit mask: [u64],
+) {
+  // The entries that stay behind are written to a spare place.
+  spare = columns.lines.size
+  line.extract(columns.lines, columns.numbers, (place, value) => {
+    column = if place == 0 { spare } else { place - 1 }
+    values[column] = value
+    bits.set(edit mask, column)
   })
+
+  bits.put(edit mask, spare, false)
 }
 
 // Puts the entries back in the lists. The sizes are those of the matrix's rows and columns.
-pub fn Block.give_back(
-  self,
+pub fn Block.close(
+  edit self,
   edit rows: [Line<T>],
   edit columns: [Line<()>],
   row_sizes: [Count],
@@ -149,9 +166,13 @@ pub fn Block.give_back(
 
   edit_lines(edit columns, @columns.lines, @height(), (column, edit line) => {
     line.extend(column_sizes[@columns.lines[column]], (edit cells) => {
-      @each_in_column(column, (number, _) => cells.push(Cell { number, value: () }))
+      @each_row_in(column, (_, number) => cells.push(Cell { number, value: () }))
     })
   })
+
+  @rows.assign([], 0)
+  @columns.assign([], 0)
+  @size = 0
 }
 
 // How many lines a core takes at a time, which is all of them unless there's work enough to share.
@@ -183,12 +204,6 @@ inline fn edit_lines<T: Owned + Copy>(
   })
 
   return_lines(edit all, numbers, lines)
-}
-
-pub fn Block.close(edit self) {
-  @rows.assign([], 0)
-  @columns.assign([], 0)
-  @size = 0
 }
 
 // Reading
@@ -229,9 +244,14 @@ pub inline fn Block.any_in_row(self, row: Size, passes: fn(Size, T) -> Bool) -> 
 }
 
 pub inline fn Block.each_in_column(self, column: Size, visit: fn(Size, T)) {
+  @each_row_in(column, (row, number) => visit(number, @values[row * @stride + column]))
+}
+
+// Visits the slot and the number of each row that has an entry in a column.
+pub inline fn Block.each_row_in(self, column: Size, visit: fn(Size, Size)) {
   is_full = @is_full()
-  for row, line in @rows.lines {
-    if is_full or @has(row, column) { visit(line, @values[row * @stride + column]) }
+  for row, number in @rows.lines {
+    if is_full or @has(row, column) { visit(row, number) }
   }
 }
 
@@ -360,8 +380,7 @@ inline fn edit_two_rows<T: Owned>(
   })
 }
 
-// Adds a multiple of a row, and works out which places that fills or empties. Returns whether there
-// are any.
+// Adds a multiple of a row, and works out which places that fills or empties. Returns how many.
 inline fn add_and_compare<A: Arithmetic>(
   arithmetic: A,
   factor: A.Value,
@@ -370,30 +389,35 @@ inline fn add_and_compare<A: Arithmetic>(
   edit target: [A.Value],
   edit mask: [u64],
   edit flips: [u64],
-) -> Bool {
+) -> (Int, Int) {
   require flips.size == mask.size
 
   for at, word in mask { flips[at] = word }
   arithmetic.add_dense_row(factor, source, source_mask, edit target, edit mask)
-  var any_flips: u64 = 0
+  var filled = 0, emptied = 0
   for at, word in mask {
     flips[at] ^= word
-    any_flips |= flips[at]
+    if flips[at] != 0 {
+      filled += (flips[at] & word).count_ones()
+      emptied += (flips[at] & ~word).count_ones()
+    }
   }
 
-  any_flips != 0
+  (filled, emptied)
 }
 
 // Clears a pivot's column with multiples of its row, and drops both. For each other row in that
 // column, it calls `report` with the row's number, its multiplier and the change in its size.
-// Returns the change in each column's size, by its new slot.
+//
+// Returns the change in each column's size, by its new slot. If the block has just filled up, it
+// returns none, and saves counting them.
 pub inline fn eliminate<A: Field>(
   arithmetic: A,
   edit block: Block<A.Value>,
   row: Size,
   column: Size,
   report: fn(Size, take A.Value, Int),
-) -> List<Int> {
+) -> List<Int>? {
   last = block.width() - 1
   var source = copy block.values.chunk(row, block.stride)[..block.width().round_up(lanes)]
   var source_mask = copy block.mask(row)
@@ -401,27 +425,32 @@ pub inline fn eliminate<A: Field>(
   close_gap(edit source, edit source_mask, column, last)
   source.truncate(last.round_up(lanes))
   source_mask.truncate(last.ceil_div(word_size))
+  was_full = block.is_full()
   block.clear_row(row)
   block.drop_row(row)
   outcomes = clear_column_with(arithmetic, edit block, column, pivot, source, source_mask)
   block.columns.free(column)
 
-  var changes = List.filled(last, 0)
-  bits.each(source_mask, slot => { changes[slot] = -1 })
+  var flipped = List<Size>()
   for target, outcome in take outcomes {
     if not outcome.is_target { continue }
-    var growth = -1
-    if outcome.has_flips {
-      mask = block.mask(target)
-      bits.each(block.flips[target * block.words..][..mask.size], slot => {
-        change = if bits.has(mask, slot) { 1 } else { -1 }
-        growth += change
-        changes[slot] += change
-      })
-    }
-
+    if outcome.filled + outcome.emptied > 0 { flipped.push(target) }
+    growth = outcome.filled - outcome.emptied - 1
     block.size += growth
     report(block.rows.lines[target], outcome.multiplier, growth)
+  }
+
+  if block.is_full() and not was_full { return none }
+  var changes = List.filled(last, -Int(was_full))
+  if not was_full {
+    bits.each(source_mask, slot => { changes[slot] = -1 })
+  }
+
+  for target in flipped {
+    mask = block.mask(target)
+    bits.each(block.flips[target * block.words..][..mask.size], slot => {
+      changes[slot] += if bits.has(mask, slot) { 1 } else { -1 }
+    })
   }
 
   changes
@@ -436,31 +465,40 @@ fn clear_column_with<A: Field>(
   source: [A.Value],
   source_mask: [u64],
 ) -> List<Outcome<A.Value>> {
-  (last, stride, words) = (block.width() - 1, block.stride, block.words)
-  var outcomes = List.filled(block.height(), Outcome { multiplier: pivot })
+  (height, last, stride, words) = (block.height(), block.width() - 1, block.stride, block.words)
+  var outcomes = List.filled(height, Outcome { multiplier: pivot })
   divisor = Divisor.new(arithmetic, pivot)
   edit all_values = block.values[..]
   edit all_masks = block.masks[..]
   edit all_flips = block.flips[..]
-  share = share_of(outcomes.size, source.size)
-  parallel.each_index(outcomes.size.ceil_div(share), part => {
+  share = share_of(height, source.size)
+  parallel.each_index(height.ceil_div(share), part => {
     edit part_values = all_values.chunk_up_to(part, share * stride)
     edit part_masks = all_masks.chunk_up_to(part, share * words)
     edit part_flips = all_flips.chunk_up_to(part, share * words)
-    for row, edit outcome in outcomes.chunk_up_to(part, share) {
+    edit part_outcomes = outcomes.chunk_up_to(part, share)
+
+    // All the divisions go first, so that no row has to wait for its own.
+    for row, edit outcome in part_outcomes {
       edit values = part_values.chunk(row, stride)
       edit mask = part_masks.chunk(row, words)
       outcome.is_target = bits.has(mask, column)
+      if outcome.is_target {
+        outcome.multiplier = divisor.divide(arithmetic, values[column])
+      }
+
       close_gap(edit values, edit mask, column, last)
+    }
+
+    for row, edit outcome in part_outcomes {
       if not outcome.is_target { continue }
-      outcome.multiplier = divisor.divide(arithmetic, values[last])
-      outcome.has_flips = add_and_compare(
+      (outcome.filled, outcome.emptied) = add_and_compare(
         arithmetic,
         arithmetic.negate(outcome.multiplier),
         source,
         source_mask,
-        edit values[..source.size],
-        edit mask[..source_mask.size],
+        edit part_values.chunk(row, stride)[..source.size],
+        edit part_masks.chunk(row, words)[..source_mask.size],
         edit part_flips.chunk(row, words)[..source_mask.size],
       )
     }

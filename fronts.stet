@@ -10,6 +10,9 @@ const smallest_front = 16
 
 const largest_to_prefetch = 64
 
+// A front with this many rows and columns is worth moving even for one pivot.
+const large_front = 48
+
 // The whole matrix only goes into the block if it has no more than this many places for each entry.
 const most_places_per_entry = 6
 
@@ -21,7 +24,8 @@ pub fn Grid.arrange_for(edit self, row: Size, column: Size) {
   if @notes.row != row { @prefetch_front(row, column) }
   if @should_all_be_dense() {
     @make_all_dense()
-  } else if @starts_a_run(row, column) {
+  } else if @is_worth_moving(row, column) {
+    @sparse_work += 2 * @rows[row].size() * @columns[column].size()
     @open_block(@columns[column].numbers(), @rows[row].numbers())
   }
 }
@@ -62,11 +66,12 @@ inline fn Grid.arrange_for_adding(edit self, target: Size, source: Size) {
 }
 
 fn Grid.make_all_dense(edit self) {
+  @sparse_work = 0
   @open_block(copy @row_groups.nonempty(), copy @column_groups.nonempty())
 }
 
-// Waiting until the lists have cost as much as the move would keeps a caller whose edits close the
-// block from paying for it over and over.
+// It waits until the lists have cost as much as the move would. So it never moves a matrix whose
+// fronts do well enough, and a caller whose edits close the block doesn't pay over and over.
 fn Grid.should_all_be_dense(self) -> Bool {
   (height, width) = (@row_groups.nonempty().size, @column_groups.nonempty().size)
   min(height, width) >= smallest_front
@@ -74,24 +79,26 @@ fn Grid.should_all_be_dense(self) -> Bool {
 }
 
 // A row that's as short as the pivot's and shares its column most likely has all the same columns,
-// so it will be the next pivot's row.
-fn Grid.starts_a_run(self, row: Size, column: Size) -> Bool {
-  size = @rows[row].size()
-  min(size, @columns[column].size()) >= smallest_front
-    and @columns[column].cells.count(cell => @row_size(cell.number) == size) >= 3
+// so it will be the next pivot's row. For a single pivot, the front has to be most of its rows.
+fn Grid.is_worth_moving(self, row: Size, column: Size) -> Bool {
+  (size, targets) = (@rows[row].size(), @columns[column].cells)
+  if min(size, targets.size) < smallest_front { return false }
+  var twins = 0, total_size = 0
+  for cell in targets {
+    twins += Int(@row_size(cell.number) == size)
+    total_size += @row_size(cell.number)
+  }
+
+  twins >= 3 or (min(size, targets.size) >= large_front and total_size <= 3 * size * targets.size)
 }
 
 fn Grid.open_block(edit self, take rows: List<Size>, take columns: List<Size>) {
   @notes.row = none
-  @sparse_work = 0
-  filler = copy @rows[rows[0]].cells[0].value
-  @block.open(rows, columns, (@row_count(), @column_count()), filler)
-  @block.take_from(edit @rows, edit @columns)
+  @block.open(rows, columns, edit @rows, edit @columns)
 }
 
 fn Grid.close_block(edit self) {
   if @block.height() == 0 and @block.width() == 0 { return }
   @notes.row = none
-  @block.give_back(edit @rows, edit @columns, @row_groups.counts, @column_groups.counts)
-  @block.close()
+  @block.close(edit @rows, edit @columns, @row_groups.counts, @column_groups.counts)
 }

@@ -23,7 +23,7 @@ pub type Grid<T: Owned + Copy> {
   notes: Notes,
   pub readonly block: Block<T>,
 
-  // How many cells row operations have read from the lists since the block was last opened.
+  // How many cells have been read from the lists or moved, less the work that the block has done.
   sparse_work: Int = 0,
 }
 
@@ -74,7 +74,7 @@ pub inline fn Grid.each_in_row(self, row: Size, visit: fn(Size, T)) {
 // Visits the rows that have an entry in a column.
 pub inline fn Grid.each_in_column(self, column: Size, visit: fn(Size)) {
   for cell in @columns[column].cells { visit(cell.number) }
-  if @block.columns.of(column) is some(slot) { @block.each_in_column(slot, (row, _) => visit(row)) }
+  if @block.columns.of(column) is some(slot) { @block.each_row_in(slot, (_, row) => visit(row)) }
 }
 
 pub fn Grid.row(self, row: Size) -> List<Entry<T>> {
@@ -87,13 +87,15 @@ pub fn Grid.row(self, row: Size) -> List<Entry<T>> {
 pub fn Grid.column(self, column: Size) -> List<Entry<T>> {
   var entries = List<Entry<T>>()
   entries.reserve_exact(@column_size(column))
-  @each_in_column(column, row => {
-    entries.push(Entry {
-      row,
-      column,
-      value: @get(row, column) else panic("rows and columns agree"),
-    })
-  })
+  for cell in @columns[column].cells {
+    line = @rows[cell.number]
+    value = line.cells[line.find(column) else panic("rows and columns agree")].value
+    entries.push(Entry { row: cell.number, column, value })
+  }
+
+  if @block.columns.of(column) is some(slot) {
+    @block.each_in_column(slot, (row, value) => entries.push(Entry { row, column, value }))
+  }
 
   entries
 }

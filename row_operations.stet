@@ -120,6 +120,7 @@ pub fn add_row<A: Arithmetic>(
   grid.arrange_for_adding(target, source)
   if grid.dense_slots(target, source) is some((down, from)) {
     size_before = grid.block.size
+    grid.sparse_work = max(grid.sparse_work - grid.block.width(), 0)
     block.add_row(arithmetic, edit grid.block, down, from, factor, (column, change) => {
       grid.column_groups.grow(column, change)
     })
@@ -152,6 +153,7 @@ pub fn eliminate<A: Field>(
   multipliers.reserve_exact(grid.column_size(pivot.column) - 1)
   if grid.dense_pivot(pivot.row, pivot.column) is some((down, across)) {
     size_before = grid.block.size
+    grid.sparse_work = max(grid.sparse_work - size_before, 0)
     changes = block.eliminate(
       arithmetic,
       edit grid.block,
@@ -163,7 +165,14 @@ pub fn eliminate<A: Field>(
       },
     )
 
-    for slot, column in grid.block.columns.lines { grid.column_groups.grow(column, changes[slot]) }
+    for slot, column in grid.block.columns.lines {
+      if changes is some(by_slot) {
+        grid.column_groups.grow(column, by_slot[slot])
+      } else {
+        grid.column_groups.resize(column, grid.columns[column].size() + grid.block.height())
+      }
+    }
+
     grid.size += grid.block.size - size_before
     grid.rows[pivot.row] = Line.new()
     grid.columns[pivot.column] = Line.new()
