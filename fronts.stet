@@ -14,7 +14,7 @@ const largest_to_prefetch = 64
 const large_front = 48
 
 // The whole matrix only goes into the block if it has no more than this many places for each entry.
-const most_places_per_entry = 6
+const most_places_per_entry = 10
 
 // Lays the entries out for an elimination with this pivot. Afterward, either its row and its column
 // are wholly in the block, or the block is closed.

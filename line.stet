@@ -6,7 +6,7 @@
 import hint
 
 // Reading this many cells takes about as long as keeping an index for one edit.
-const cells_per_lookup = 16
+const cells_per_lookup = 40
 
 // A line up to this size is quick to read, so an edit never gives it an index.
 const longest_short_line = 192
