@@ -1,9 +1,10 @@
 // One row or one column: a list of cells in no particular order.
 //
-// A short line is searched by reading it. A long one gets a hash index, so that a small edit to it
+// A short line is searched by reading it. A long one gets an index, so that a small edit to it
 // costs no more than one to a short line.
 
 import hint
+import ./positions { Positions }
 
 // Reading this many cells takes about as long as keeping an index for one edit.
 const cells_per_lookup = 40
@@ -23,12 +24,7 @@ const step_bits = 3
 // In a row, the number is the cell's column. In a column it's the row, and there's no value.
 pub data Cell<T: Owned + Copy> { number: Size, value: T }
 
-pub type Line<T: Owned + Copy> {
-  pub readonly cells: List<Cell<T>>,
-
-  // The cells' numbers, in the same order.
-  index: Box<Set<Size>>?,
-}
+pub type Line<T: Owned + Copy> { pub readonly cells: List<Cell<T>>, index: Box<Positions>? }
 
 pub fn Line.new() -> Line<T> { Line { cells: [], index: none } }
 pub fn Line.size(self) -> Size { @cells.size }
@@ -42,7 +38,7 @@ pub inline fn Line.prefetch(self) {
 
 // The position of the cell that has this number.
 pub inline fn Line.find(self, number: Size) -> Int? {
-  if @index is some(index) { return index.position(number) }
+  if @index is some(index) { return index.find(number) }
   @cells.find_where(cell => cell.number == number)
 }
 
@@ -58,10 +54,8 @@ pub inline fn Line.expect_edits(edit self, count: Size) {
 
 fn Line.add_index(edit self) {
   hint.no_inline()
-  var index = Set<Size>()
-  index.reserve(@size())
-  for cell in @cells { index.add(cell.number) }
-  @index = Box.of(index)
+  @index = none
+  @index = Box.of(Positions.of(@numbers()))
 }
 
 pub inline fn Line.replace(edit self, position: Int, take value: T) {
@@ -79,8 +73,18 @@ inline fn Line.make_room(edit self, size: Size) {
 pub inline fn Line.push(edit self, number: Size, take value: T) {
   if @size() % 4 == 0 { @make_room(@size() + 1) }
   @cells.push(Cell { number, value })
+  @index_from(@size() - 1)
+}
+
+// Brings the index up to date with the cells that were added from this position on.
+inline fn Line.index_from(edit self, start: Size) {
   if edit @index is some(index) {
-    index.add(number)
+    for position in start..@cells.size {
+      if not index.push(@cells[position].number, position) {
+        @add_index()
+        return
+      }
+    }
   } else if @size() > longest_without_index {
     @add_index()
   }
@@ -89,7 +93,10 @@ pub inline fn Line.push(edit self, number: Size, take value: T) {
 // Moves the last cell into the gap.
 pub inline fn Line.remove_at(edit self, position: Int) -> ignorable T {
   cell = @cells.swap_remove(position)
-  if edit @index is some(index) { index.swap_remove(cell.number) }
+  if edit @index is some(index) {
+    index.swap_remove(cell.number, @cells.get(position)?.number else cell.number)
+  }
+
   take cell.value
 }
 
@@ -132,9 +139,5 @@ pub inline fn Line.extend(edit self, size: Size, push_cells: fn(edit List<Cell<T
   size_before = @size()
   @make_room(size)
   push_cells(edit @cells)
-  if edit @index is some(index) {
-    for cell in @cells[size_before..] { index.add(cell.number) }
-  } else if @size() > longest_without_index {
-    @add_index()
-  }
+  @index_from(size_before)
 }
