@@ -6,7 +6,7 @@ test "a long line finds just its own numbers" (seed: u64) {
   for spread in [300, 5000, 5000, 1 << 40, 5000] {
     for value in 0..rng.below(2500) {
       number = rng.below(spread)
-      if rng.below(100) == 0 { line.expect_edits(rng.below(2) * 1000) }
+      if seed % 3 > 0 and rng.below(100) == 0 { line.expect_edits(rng.below(2) * 1000) }
       expect line.find(number).map(at => line.cells[at].value) == plain.get(number)
       if not plain.has(number) {
         line.push(number, value)

@@ -11,8 +11,8 @@ type Solver = whole | by_hand | meddling
 
 type Pair<A: Field> { matrix: Matrix<A>, plain: Plain<A> }
 
-// A user's own arithmetic, which has none of the package's shortcuts.
-data Thirteen {}
+// A user's own arithmetic, which has none of the package's shortcuts, or only one.
+data Thirteen { shares_magnitudes: Bool }
 
 Thirteen is Arithmetic, Field, Measured {
   Value = Int
@@ -23,6 +23,10 @@ Thirteen is Arithmetic, Field, Measured {
   fn negate(self, value: Int) -> Int { (13 - value) % 13 }
   fn divide(self, dividend: Int, divisor: Int) -> Int { dividend * divisor.pow(11) % 13 }
   fn magnitude(self, value: Int) -> F64 { F64(value * value) }
+
+  fn known_magnitude(self, value: Int) -> F64? {
+    if @shares_magnitudes { F64(value * value) } else { none }
+  }
 }
 
 // Small versions of the benchmark's systems. Some places are listed more than once.
@@ -51,16 +55,19 @@ fn places(shape: Shape, size: Size, edit rng: random.Rng) -> List<(Size, Size)> 
   found
 }
 
+// The matrix has a spare row, and this many spare columns.
 fn assemble<A: Field + Copy>(
   arithmetic: A,
   shape: Shape,
   size: Size,
+  spare_columns: Size,
   edit rng: random.Rng,
   draw: fn(edit random.Rng, Bool) -> A.Value,
 ) -> Pair<A> {
+  (row_count, column_count) = (size + 1, size + spare_columns)
   var pair = Pair {
-    matrix: Matrix.new(size, size, arithmetic),
-    plain: Plain { arithmetic, rows: List.filled(size, Map<Size, A.Value>()), column_count: size },
+    matrix: Matrix.new(row_count, column_count, arithmetic),
+    plain: Plain { arithmetic, rows: List.filled(row_count, Map<Size, A.Value>()), column_count },
   }
 
   for (row, column) in places(shape, size, edit rng) {
@@ -68,6 +75,14 @@ fn assemble<A: Field + Copy>(
   }
 
   pair
+}
+
+// Makes the spare row a supply rail, whose many tiny entries cost nothing and are refused. That
+// slows the plain search, so that the package ranks the rows.
+fn Pair.add_rail(edit self, tiny: A.Value, large: A.Value) {
+  rail = @matrix.row_count() - 1
+  for column in 0..rail by 3 { @add(rail, column, large) }
+  for column in rail..@matrix.column_count() { @add(rail, column, tiny) }
 }
 
 fn Pair.add(edit self, row: Size, column: Size, amount: A.Value) {
@@ -84,9 +99,17 @@ fn expect_same<T: Owned + Copy + Shown>(found: [Entry<T>], expected: [Entry<T>])
 
 fn Pair.expect_same_matrix<A: Field of Shown>(self) {
   expect @matrix.entry_count() == @plain.rows.sum(values => values.size)
-  for line in 0..@matrix.row_count() {
-    expect_same(@matrix.row(line), @plain.row(line))
-    expect_same(@matrix.column(line), @plain.column(line))
+  for row in 0..@matrix.row_count() {
+    entries = @plain.row(row)
+    expect_same(@matrix.row(row), entries)
+    expect not @matrix.any_in_row(row, (column, _) => not @plain.rows[row].has(column))
+    if entries.last() is some(entry) {
+      expect @matrix.any_in_row(row, (column, _) => column == entry.column)
+    }
+  }
+
+  for column in 0..min(@matrix.column_count(), @matrix.row_count() + 9) {
+    expect_same(@matrix.column(column), @plain.column(column))
   }
 }
 
@@ -131,8 +154,10 @@ fn Pair.eliminate_by_hand<A: Field of Shown>(
 // Makes one edit that a solver wouldn't.
 fn Pair.meddle<A: Field of Shown>(edit self, edit rng: random.Rng, value: A.Value) {
   row = rng.choice(@matrix.active_rows()) else return
-  column = rng.choice(@matrix.active_columns()) else return
-  (other_row, other_column) = (rng.below(@matrix.row_count()), rng.below(@matrix.column_count()))
+  other_row = rng.below(@matrix.row_count())
+  other_column = rng.below(min(@matrix.column_count(), @matrix.row_count() + 9))
+  column = rng.choice(@matrix.active_columns().filter(number => number < @matrix.row_count() + 9))
+    else return
   entry = rng.choice(@plain.row(row))
   match rng.below(9) {
     0 => @add(row, column, value)
@@ -201,13 +226,14 @@ fn any_float(edit rng: random.Rng, spread: Spread, is_diagonal: Bool) -> F64 {
   }
 }
 
-fn solve_floats(shape: Shape, size: Size, spread: Spread, solver: Solver, seed: u64) {
+fn solve_floats(shape: Shape, size: Size, rail: Size, spread: Spread, solver: Solver, seed: u64) {
   var rng = random.new(seed)
-  var pair = assemble(Floats {}, shape, size, edit rng, (edit drawn, is_diagonal) => {
+  var pair = assemble(Floats {}, shape, size, rail, edit rng, (edit drawn, is_diagonal) => {
     any_float(edit drawn, spread, is_diagonal)
   })
 
-  threshold = rng.choice<elimination.Threshold>([0.1, 0.1, 0.1, 0.0, 0.01, 0.5]) else 0.1
+  if rail > 0 { pair.add_rail(0.05, 1.0) }
+  threshold = rng.choice<elimination.Threshold>([0.1, 0.1, 0.1, 0.1, 0.0, 0.01, 0.5]) else 0.1
   pair.solve(
     solver,
     edit rng,
@@ -220,42 +246,61 @@ fn solve_floats(shape: Shape, size: Size, spread: Spread, solver: Solver, seed: 
 // The values aren't reduced, since `Modulo` stores them as they're given.
 fn solve_modular(shape: Shape, size: Size, prime: u32, solver: Solver, seed: u64) {
   var rng = random.new(seed)
-  field = Modulo { prime }
-  var pair = assemble(field, shape, size, edit rng, (edit drawn, _) => u32.wrap(drawn.next()))
+  var pair =
+    assemble(Modulo { prime }, shape, size, 0, edit rng, (edit drawn, _) => u32.wrap(drawn.next()))
   pair.solve(solver, edit rng, 0.0, _ => 0.0, m => m.suggest_pivot((_, _, _) => true))
+}
+
+fn solve_thirteen(shape: Shape, size: Size, rail: Size, solver: Solver, seed: u64) {
+  var rng = random.new(seed)
+  field = Thirteen { shares_magnitudes: rail > 0 }
+  var pair = assemble(field, shape, size, rail, edit rng, (edit drawn, _) => drawn.below(13))
+  if rail > 0 { pair.add_rail(1, 12) }
+  pair.solve(solver, edit rng, 0.1, value => F64(value * value), m => m.suggest_stable_pivot())
 }
 
 const primes: List<u32> = [2, 7, 65_521, 2_147_483_647, 2_147_483_659, 4_294_967_291]
 
-type Extra = Int where 0 <= it <= 120
-
-test "floats give the plain answers" (
-  shape: Shape,
-  spread: Spread,
-  solver: Solver,
-  extra: Extra,
-  seed: u64,
-) {
-  solve_floats(shape, 10 + extra, spread, solver, seed)
-}
-
-test "remainders give the plain answers" (shape: Shape, solver: Solver, extra: Extra, seed: u64) {
-  solve_modular(shape, 10 + extra, primes[Int(seed % 6)], solver, seed)
-}
-
-test "a user's arithmetic gives the plain answers" (
-  shape: Shape,
-  solver: Solver,
-  extra: Extra,
-  seed: u64,
-) {
+// Each test takes its shape and size from its seed, since generated numbers lean toward small ones.
+fn any_job(seed: u64) -> (Shape, Size, Solver) {
   var rng = random.new(seed)
-  var pair = assemble(Thirteen {}, shape, 10 + extra, edit rng, (edit drawn, _) => drawn.below(13))
-  pair.solve(solver, edit rng, 0.1, value => F64(value * value), m => m.suggest_stable_pivot())
+  (Shape.all[rng.below(Shape.all.size)], 10 + rng.below(110), Solver.all[min(rng.below(4), 2)])
 }
 
-test "each of the benchmark's jobs gives the plain answers" {
-  solve_floats(each(Shape.square, :cube), 150, :dominant, :whole, 1)
-  solve_floats(:circuit, 300, :wide, :whole, 1)
-  solve_modular(:scattered, 300, 2_147_483_647, each(Solver.whole, :by_hand), 1)
+test "floats give the plain answers" (spread: Spread, seed: u64) {
+  (shape, size, solver) = any_job(seed)
+  solve_floats(shape, size, 0, spread, solver, seed)
+}
+
+test "floats give the plain answers while the rows are ranked" (spread: Spread, seed: u64) {
+  (shape, size, solver) = any_job(seed)
+  solve_floats(shape, size, 700, spread, solver, seed)
+}
+
+test "remainders give the plain answers" (seed: u64) {
+  (shape, size, solver) = any_job(seed)
+  solve_modular(shape, size, primes[Int(seed % 6)], solver, seed)
+}
+
+test "a user's arithmetic gives the plain answers" (has_rail: Bool, seed: u64) {
+  (shape, size, solver) = any_job(seed)
+  solve_thirteen(shape, size, if has_rail { 700 } else { 0 }, solver, seed)
+}
+
+test "meshes give the plain answers" {
+  solve_floats(each(Shape.square, :cube), 150, 0, :dominant, each(Solver.whole, :by_hand), 1)
+}
+
+test "a very long row can be partly in the block" {
+  solve_floats(:cube, 100, 2500, :dominant, :whole, 1)
+}
+
+test "a circuit gives the plain answers" { solve_floats(:circuit, 300, 700, :wide, :whole, 1) }
+
+test "random rows give the plain answers" {
+  solve_modular(:scattered, 400, 2_147_483_647, each(Solver.whole, :by_hand), 1)
+}
+
+test "a block that's wide enough to share among cores gives the plain answers" {
+  solve_modular(:crowded, 210, 2_147_483_647, :whole, 1)
 }
