@@ -1,3 +1,4 @@
+import random
 import sim
 import tasks
 import ./arithmetic { Floats }
@@ -181,4 +182,88 @@ test "there's a stable pivot while any entry is left" {
   odd = each(0.0 / 0.0, F64.infinity(), 5e-324)
   matrix = floats([[odd] + List.filled(each(1, 32), each(0.0, 1.0, odd))])
   expect matrix.suggest_stable_pivot(each(0.0, 0.1, 1.0)) is not none
+}
+
+// These often cancel, and are often tiny beside each other.
+fn any_value(edit rng: random.Rng) -> F64 { [1.0, -1.0, 1.0, -1.0, 0.0625, -32.0][rng.below(6)] }
+
+fn make_any_edit(edit matrix: Matrix<Floats>, edit rng: random.Rng) {
+  row = rng.choice(matrix.active_rows()) else return
+  other_row = rng.choice(matrix.active_rows()) else return
+  column = rng.choice(matrix.active_columns()) else return
+  held = rng.choice(matrix.row(row))?.column else column
+  match rng.below(8) {
+    0 => matrix.set(row, column, any_value(edit rng))
+    1 => matrix.add(row, held, any_value(edit rng))
+    2 => matrix.remove(row, held)
+    3 => matrix.scale_row(row, any_value(edit rng))
+    4 => matrix.swap_rows(row, rng.below(matrix.row_count()))
+    5 => matrix.swap_columns(held, rng.below(matrix.column_count()))
+    else => if row != other_row { matrix.add_row(row, other_row, any_value(edit rng)) }
+  }
+}
+
+// It has a few full squares, which become fronts.
+fn patchy_matrix(size: Size, patch: Size, edit rng: random.Rng) -> Matrix<Floats> {
+  var matrix = Matrix.new(size, size, Floats {})
+  for _ in 0..size * rng.below(4) {
+    matrix.set(rng.below(size), rng.below(size), any_value(edit rng))
+  }
+
+  for _ in 0..rng.below(5) {
+    (top, left) = (rng.below(size - patch + 1), rng.below(size - patch + 1))
+    for row in top..top + patch {
+      for column in left..left + patch {
+        matrix.set(row, column, any_value(edit rng) + rng.float())
+      }
+    }
+  }
+
+  matrix
+}
+
+test "the ranking agrees with a fresh search, whatever edits come between" (seed: u64) {
+  var rng = random.new(seed)
+  for (size, patch) in [(12, 2), (20, 3), (30, 4), (70, 18)] {
+    var matrix = patchy_matrix(size, patch, edit rng), work = 0
+    while matrix.suggest_stable_pivot() is some(pivot) {
+      fresh = markowitz.cheapest_stable(matrix.grid, none, 0.1, edit work, value => value.abs())
+      expect pivot.cost == fresh?.cost
+
+      if matrix.forecast.ranking is none { matrix.forecast.switch_searches(matrix.grid) }
+      if rng.below(2) == 0 {
+        _ = matrix.eliminate(pivot.row, pivot.column)
+      } else {
+        for _ in 0..1 + rng.below(4) { make_any_edit(edit matrix, edit rng) }
+
+        // This makes it look ahead, and changes little or nothing.
+        _ = matrix.retire_row(rng.below(2))
+        _ = matrix.retire_column(rng.below(2))
+      }
+    }
+
+    expect matrix.entry_count() == 0
+  }
+}
+
+// Longer tests use up the steps that are allowed for checking claims.
+test "every claim is tried on a small matrix" (seed: u64) {
+  var rng = random.new(seed)
+  var matrix = patchy_matrix(3, 1, edit rng)
+  make_any_edit(edit matrix, edit rng)
+  (row, column) = (rng.below(3), rng.below(3))
+  match rng.below(4) {
+    0 => if matrix.suggest_pivot((r, _, _) => r != row) is some(pivot) {
+      growth = matrix.predict_pivot_growth(pivot.row, pivot.column)
+      step = matrix.eliminate(pivot.row, pivot.column)
+      expect growth <= step.others.size * step.multipliers.size
+    }
+    1 => expect matrix.row(row) == matrix.retire_row(row)
+    2 => expect matrix.column(column) == matrix.retire_column(column)
+    else => {
+      expect matrix.rows_of_size(matrix.row_size(row)).has(row)
+      expect matrix.columns_of_size(matrix.column_size(column)).has(column)
+      expect matrix.predict_growth(row, column) <= matrix.row_size(column)
+    }
+  }
 }

@@ -33,7 +33,7 @@ pub type Forecast {
 
   // The plain search is used while this is none. Once either kind has strained by twice what it
   // costs to rank every row, the other takes over.
-  ranking: Ranking? = none,
+  pub readonly ranking: Ranking? = none,
   strain: Int = 0,
   recency: Recency? = none,
 
@@ -154,8 +154,7 @@ pub fn Forecast.update<A: Arithmetic>(edit self, arithmetic: A, edit grid: Grid<
   if grid.is_all_dense() {
     (@ranking, @strain) = (none, 0)
   } else if @strain > 2 * ranking_cost(grid) {
-    @ranking = if @ranking is none { Ranking.new(grid) } else { none }
-    @strain = 0
+    @switch_searches(grid)
   }
 
   @pivot = if edit @ranking is some(ranking) {
@@ -184,6 +183,11 @@ pub fn Forecast.update<A: Arithmetic>(edit self, arithmetic: A, edit grid: Grid<
   pivot = @pivot else return
   @expected_row = pivot.row
   if was_followed { grid.prepare_for(pivot.row, pivot.column) }
+}
+
+pub fn Forecast.switch_searches<T: Owned + Copy>(edit self, grid: Grid<T>) {
+  @ranking = if @ranking is none { Ranking.new(grid) } else { none }
+  (@strain, @source) = (0, none)
 }
 
 inline fn magnitude<A: Arithmetic>(arithmetic: A, value: A.Value) -> F64 {
