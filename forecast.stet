@@ -48,7 +48,8 @@ pub type Forecast {
 
 pub fn Forecast.new() -> Forecast { Forecast {} }
 
-// Every edit to the matrix has to call one of the `note` methods.
+// Every edit to the matrix has to call one of the `note` methods, or the pivot would be out of
+// date.
 
 pub inline fn Forecast.note_entry<T: Owned + Copy>(
   edit self,

@@ -8,6 +8,7 @@ part of grid
 // A front with fewer rows or columns than this is quicker to eliminate where it is.
 const smallest_front = 16
 
+// A larger front's lines are long enough for the processor to see them coming.
 const largest_to_prefetch = 64
 
 // A front with this many rows and columns is worth moving even for one pivot.

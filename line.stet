@@ -3,7 +3,6 @@
 // A short line is searched by reading it. A long one gets an index, so that a small edit to it
 // costs no more than one to a short line.
 
-import hint
 import ./positions { Positions }
 
 // Reading this many cells takes about as long as keeping an index for one edit.
@@ -53,8 +52,7 @@ pub inline fn Line.expect_edits(edit self, count: Size) {
 }
 
 fn Line.add_index(edit self) {
-  hint.no_inline()
-  @index = none
+  @index = none  // This goes first, so that two aren't held at once.
   @index = Box.of(Positions.of(@numbers()))
 }
 

@@ -186,6 +186,7 @@ fn Ranking.read_row<T: Owned + Copy>(
       bounds.shortest = min(bounds.shortest, size)
     }
 
+    // A tiny entry loses to any other, and no branch depends on it.
     penalty = Int(is_tiny(magnitude(value), usual_threshold, largest)) << 60
     score = penalty + size * 2 + Int(column != row)
     best = if score < best_score { column } else { best }

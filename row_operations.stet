@@ -145,37 +145,13 @@ pub fn eliminate<A: Field>(
   pivot: Entry<A.Value>,
 ) -> (List<Entry<A.Value>>, List<Entry<A.Value>>) {
   grid.arrange_for(pivot.row, pivot.column)
-  var others = grid.row(pivot.row)
-  others.swap_remove(
-    others.find_where(entry => entry.column == pivot.column) else panic("no pivot")
-  )
-  var multipliers = List<Entry<A.Value>>()
+  var others = grid.row(pivot.row), multipliers = List<Entry<A.Value>>()
+  position =
+    others.find_where(entry => entry.column == pivot.column) else panic("a pivot is an entry")
+  others.swap_remove(position)
   multipliers.reserve_exact(grid.column_size(pivot.column) - 1)
-  if grid.dense_pivot(pivot.row, pivot.column) is some((down, across)) {
-    size_before = grid.block.size
-    grid.sparse_work = max(grid.sparse_work - size_before, 0)
-    changes = block.eliminate(
-      arithmetic,
-      edit grid.block,
-      down,
-      across,
-      (row, take value, growth) => {
-        grid.row_groups.grow(row, growth)
-        multipliers.push(Entry { row, column: pivot.column, value })
-      },
-    )
-
-    for slot, column in grid.block.columns.lines {
-      if changes is some(by_slot) {
-        grid.column_groups.grow(column, by_slot[slot])
-      } else {
-        grid.column_groups.resize(column, grid.columns[column].size() + grid.block.height())
-      }
-    }
-
-    grid.size += grid.block.size - size_before
-    grid.rows[pivot.row] = Line.new()
-    grid.columns[pivot.column] = Line.new()
+  if grid.dense_pivot(pivot.row, pivot.column) is some(slots) {
+    eliminate_in_block(arithmetic, edit grid, pivot, slots, edit multipliers)
   } else {
     eliminate_in_lists(arithmetic, edit grid, pivot, edit multipliers)
   }
@@ -183,6 +159,41 @@ pub fn eliminate<A: Field>(
   grid.row_groups.resize(pivot.row, retired)
   grid.column_groups.resize(pivot.column, retired)
   (others, multipliers)
+}
+
+fn eliminate_in_block<A: Field>(
+  arithmetic: A,
+  edit grid: Grid<A.Value>,
+  pivot: Entry<A.Value>,
+  slots: (Size, Size),
+  edit multipliers: List<Entry<A.Value>>,
+) {
+  size_before = grid.block.size
+  grid.sparse_work = max(grid.sparse_work - size_before, 0)
+  changes = block.eliminate(
+    arithmetic,
+    edit grid.block,
+    slots.0,
+    slots.1,
+    (row, take value, growth) => {
+      grid.row_groups.grow(row, growth)
+      multipliers.push(Entry { row, column: pivot.column, value })
+    },
+  )
+
+  for slot, column in grid.block.columns.lines {
+    if changes is some(by_slot) {
+      grid.column_groups.grow(column, by_slot[slot])
+    } else {
+      grid.column_groups.resize(column, grid.columns[column].size() + grid.block.height())
+    }
+  }
+
+  grid.size += grid.block.size - size_before
+
+  // These are empty, but may still hold memory.
+  grid.rows[pivot.row] = Line.new()
+  grid.columns[pivot.column] = Line.new()
 }
 
 fn eliminate_in_lists<A: Field>(
