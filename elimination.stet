@@ -38,6 +38,8 @@ pub type Matrix<A: Arithmetic> {
   grid: Grid<A.Value>,
   forecast: Forecast,
 }
+  claim @grid.row_groups.counts.size == @grid.row_count()
+  claim @grid.column_groups.counts.size == @grid.column_count()
   // No zero is ever stored.
   tested claim every row in 0..@grid.row_count() {
     every column in 0..@grid.column_count() {
@@ -49,9 +51,9 @@ pub type Matrix<A: Arithmetic> {
 
 // Makes a matrix of zeros.
 pub fn Matrix.new(row_count: Size, column_count: Size, take arithmetic: A) -> Matrix<A> {
-  tested claim result.row_count() == row_count and result.column_count() == column_count
-  tested claim every row in 0..row_count { result.is_active_row(row) and result.row_size(row) == 0 }
-  tested claim every column in 0..column_count { result.is_active_column(column) }
+  claim result.row_count() == row_count and result.column_count() == column_count
+  claim every row in 0..row_count { result.is_active_row(row) and result.row_size(row) == 0 }
+  claim every column in 0..column_count { result.is_active_column(column) }
 
   Matrix { arithmetic, grid: Grid.new(row_count, column_count), forecast: Forecast.new() }
 }
@@ -111,7 +113,7 @@ pub fn Matrix.any_in_row(self, row: Size, passes: fn(Size, A.Value) -> Bool) -> 
 
 // The rows that have exactly this many entries and aren't retired, in no particular order.
 pub fn Matrix.rows_of_size(self, size: Size) -> [Size] {
-  tested claim every row: Size {
+  claim every row: Size {
     result.has(row) == (@is_active_row(row) and @row_size(row) == size)
   }
 
@@ -119,7 +121,7 @@ pub fn Matrix.rows_of_size(self, size: Size) -> [Size] {
 }
 
 pub fn Matrix.columns_of_size(self, size: Size) -> [Size] {
-  tested claim every column: Size {
+  claim every column: Size {
     result.has(column) == (@is_active_column(column) and @column_size(column) == size)
   }
 
@@ -235,7 +237,7 @@ pub fn Matrix.scale_row(edit self, row: Size, factor: A.Value) {
 // Exchanges two rows. If one was retired, it's still retired under its new number.
 pub fn Matrix.swap_rows(edit self, a: Size, b: Size) {
   require a < @row_count(), b < @row_count()
-  tested claim @has_size_of(old self)
+  claim @has_size_of(old self)
   tested claim identical(@grid.column_groups.counts, old @grid.column_groups.counts)
   tested claim every row in 0..@row_count() {
     @is_active_row(row) == (old self).is_active_row(swapped(row, a, b))
@@ -253,7 +255,7 @@ pub fn Matrix.swap_rows(edit self, a: Size, b: Size) {
 
 pub fn Matrix.swap_columns(edit self, a: Size, b: Size) {
   require a < @column_count(), b < @column_count()
-  tested claim @has_size_of(old self)
+  claim @has_size_of(old self)
   tested claim identical(@grid.row_groups.counts, old @grid.row_groups.counts)
   tested claim every column in 0..@column_count() {
     @is_active_column(column) == (old self).is_active_column(swapped(column, a, b))

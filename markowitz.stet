@@ -22,8 +22,10 @@ pub fn cheapest<T: Owned + Copy>(
   accepts: fn(Size, Size, T) -> Bool,
 ) -> Pivot? {
   tested claim is_accepted(grid, result, accepts)
-  tested claim every row in 0..grid.row_count() {
-    every column in 0..grid.column_count() { is_no_worse(grid, result, row, column, accepts) }
+  tested claim if grid.is_sound() {
+    every row in 0..grid.row_count() {
+      every column in 0..grid.column_count() { is_no_worse(grid, result, row, column, accepts) }
+    }
   }
 
   // These go from the emptiest to the fullest.
