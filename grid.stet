@@ -55,6 +55,16 @@ pub inline fn Grid.is_dense_column(self, column: Size) -> Bool {
 
 pub fn Grid.is_all_dense(self) -> Bool { @block.size == @size }
 
+// These two start to load lines that are a few places along in a list that's being read.
+pub inline fn Grid.prefetch_rows(self, coming: [Size]) { prefetch_along(@rows, coming) }
+pub inline fn Grid.prefetch_columns(self, coming: [Size]) { prefetch_along(@columns, coming) }
+
+inline fn prefetch_along<T: Owned + Copy>(lines: [Line<T>], coming: [Size]) {
+  if coming.size <= 8 { return }
+  lines.prefetch(coming[8])
+  lines[coming[4]].cells.prefetch(0)
+}
+
 pub fn Grid.get(self, row: Size, column: Size) -> read T? {
   if @block.slots_of(row, column) is some((down, across)) { return @block.get(down, across) }
   @rows[row].cells[try @rows[row].find(column)].value
@@ -109,7 +119,7 @@ pub inline fn Grid.update(edit self, row: Size, column: Size, change: fn(read T?
     return
   }
 
-  @rows[row].expect_edits(1)
+  @rows[row].expect_lookups()
   if @rows[row].find(column) is some(position) {
     if take change(@rows[row].cells[position].value) is some(value) {
       @rows[row].replace(position, value)

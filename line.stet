@@ -8,8 +8,9 @@ import ./positions { Positions }
 // Reading this many cells takes about as long as keeping an index for one edit.
 const cells_per_lookup = 40
 
-// A line up to this size is quick to read, so an edit never gives it an index.
+// A line up to this size is quick to read, so a row operation never gives it an index.
 const longest_short_line = 192
+const longest_for_lookups = 64
 
 // A longer line always has an index, which bounds the time that `find` takes.
 const longest_without_index = 2048
@@ -49,6 +50,11 @@ pub inline fn Line.expect_edits(edit self, count: Size) {
   } else if @size() <= min(count * 4 + longest_short_line / 4, longest_without_index / 2) {
     @index = none
   }
+}
+
+// A caller who edits a row entry by entry is likely to read it that way too.
+pub inline fn Line.expect_lookups(edit self) {
+  if @index is none and @size() > longest_for_lookups { @add_index() }
 }
 
 fn Line.add_index(edit self) {

@@ -3,7 +3,7 @@ import random
 // The numbers start close together, and then spread out, so that each kind of index is used.
 test "a long line finds just its own numbers" (seed: u64) {
   var rng = random.new(seed), line = Line<Int>.new(), plain = Map<Size, Int>()
-  for spread in [300, 5000, 5000, 1 << 40, 5000] {
+  for spread in [300, 2000, 5000, 1 << 40, 5000] {
     for value in 0..rng.below(2500) {
       number = rng.below(spread)
       if seed % 3 > 0 and rng.below(100) == 0 { line.expect_edits(rng.below(2) * 1000) }

@@ -32,22 +32,21 @@ pub fn cheapest<T: Owned + Copy>(
   (rows, columns) = (grid.row_groups.nonempty(), grid.column_groups.nonempty())
   var best: Pivot? = none, rows_done: Size = 0, columns_done: Size = 0
   var read_by_row = 0, read_by_column = 0
-  if favorite is some(row) and row < grid.column_count() {
+
+  // Of equally cheap pivots, one on the diagonal keeps a symmetric pattern symmetric. That creates
+  // far fewer entries later, and lets the next search end at once too.
+  if (favorite else rows.first()) is some(row) and row < grid.column_count() {
     best = better(grid, best, row, row, accepts)
   }
 
+  is_all_dense = grid.is_all_dense()
   while rows_done < rows.size and columns_done < columns.size {
     (row, column) = (rows[rows_done], columns[columns_done])
 
     // An entry that hasn't been seen has a row and a column that are at least as full as these.
     if not beats(cost_at(grid, row, column), best) { break }
 
-    // Of equally cheap pivots, one on the diagonal keeps a symmetric pattern symmetric. That
-    // creates far fewer entries later, and lets the next search end here too.
-    if row < grid.column_count() { best = better(grid, best, row, row, accepts) }
-    if not beats(cost_at(grid, row, column), best) { break }
-
-    if grid.is_all_dense() {
+    if is_all_dense {
       best = probe_row(grid, best, row, columns, edit read_by_row, accepts)
       rows_done += 1
       continue
@@ -55,10 +54,12 @@ pub fn cheapest<T: Owned + Copy>(
 
     // Either side may be the one that ends the search soon, so they get equal shares of the work.
     if read_by_row + grid.row_size(row) <= read_by_column + grid.column_size(column) {
+      grid.prefetch_rows(rows[rows_done..])
       best = search_row(grid, best, row, accepts)
       read_by_row += grid.row_size(row)
       rows_done += 1
     } else {
+      grid.prefetch_columns(columns[columns_done..])
       best = search_column(grid, best, column, accepts)
       read_by_column += grid.column_size(column)
       columns_done += 1
@@ -168,13 +169,20 @@ fn search_column<T: Owned + Copy>(
   tested claim every row in 0..grid.row_count() { is_no_worse(grid, result, row, column, accepts) }
 
   // The emptiest row goes first, so that the user's test is seldom asked about a very long one.
-  var best = earlier, emptiest: Size? = none
+  var emptiest: Size = 0, fewest = Int.max_value()
   grid.each_in_column(column, row => {
-    if emptiest is not some(other) or grid.row_size(row) < grid.row_size(other) { emptiest = row }
+    emptiest = if grid.row_size(row) < fewest { row } else { emptiest }
+    fewest = min(fewest, grid.row_size(row))
   })
 
-  if emptiest is some(row) { best = better(grid, best, row, column, accepts) }
-  grid.each_in_column(column, row => { best = better(grid, best, row, column, accepts) })
+  if fewest == Int.max_value() { return earlier }
+  var best = better(grid, earlier, emptiest, column, accepts)
+  if beats(cost_at(grid, emptiest, column), best) {
+    grid.each_in_column(column, row => {
+      if row != emptiest { best = better(grid, best, row, column, accepts) }
+    })
+  }
+
   best
 }
 
