@@ -15,7 +15,7 @@
 ## Other rules
 - Retiring a row or a column a second time changes nothing, and returns no entries.
 - A retired row or column can be read and swapped. It's still retired under its new number.
-- Which of several equally cheap pivots is suggested isn't specified.
+- Which of several equally cheap pivots is suggested isn't specified. It can depend on the edits that led to the matrix, but not on the number of cores.
 - A factor goes on the left of each product, which matters only if multiplication doesn't commute.
 - A NaN is stored like any other value, and counts as a stable pivot, so it shows in the answer.
 - `Modulo` stores a value as it's given, and reduces sums and products. A multiple of the prime is zero.

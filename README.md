@@ -76,36 +76,47 @@ fn main() {
 
 `eliminate` also needs `Field`, which has `negate` and `divide`. `suggest_stable_pivot` needs `Measured`, which has `magnitude`.
 
+Three more members are optional, and only add speed: `known_magnitude`, `exact_inverse` and `add_dense_row`. `Floats` and `Modulo` have those that suit them, and arithmetic.stet says what each has to do.
+
 ## Speed
 
-On average, reading or editing an entry takes constant time, and adding a row takes time in proportion to the source row, however long the target is. The search for a pivot starts at the emptiest lines, and stops once nothing else could be cheaper. It's exact, so it can take as long as reading the whole matrix, if you refuse many entries or the emptiest rows don't meet the emptiest columns.
+bench/main.stet times a solver's whole job: assembling a system, and then suggesting, predicting and eliminating until no entry is left. These times are from a shared machine with AVX-512, and vary by a third or so from hour to hour.
 
-bench/main.stet eliminates these matrices completely, on one core and in under 300 MB:
+| System | Rows | Entries in L and U | Four cores | One core | Memory |
+|-|-:|-:|-:|-:|-:|
+| A 300 by 300 mesh | 90,000 | 5.5 million | 0.7 s | 0.8 s | 70 MB |
+| A 25 by 25 by 25 mesh | 15,625 | 5.3 million | 0.7 s | 1.3 s | 97 MB |
+| A circuit with supply rails | 101,004 | 2.1 million | 1.0 s | 1.0 s | 72 MB |
+| Random rows, modulo a prime | 10,000 | 2.0 million | 0.3 s | 0.5 s | 35 MB |
+| The same, by `add_row` | 10,000 | 2.0 million | 0.6 s | 0.6 s | 38 MB |
+| A diagonal, with a full row and a full column | 1,000,000 | 3.0 million | 0.5 s | 0.5 s | 281 MB |
 
-| Matrix | Rows | Entries in L and U | Time |
-|-|-:|-:|-:|
-| A diagonal, with a full row and a full column | 1,000,000 | 3.0 million | 0.2 s |
-| The same with three full columns | 500,000 | 2.5 million | 0.1 s |
-| A 300 by 300 mesh | 90,000 | 6.3 million | 3 s |
-| A random band, where the search takes most of the time | 50,000 | 0.6 million | 3 s |
+- **Rows and columns are lists.** A line of up to 2,048 entries may be searched by reading it, and a longer one always has an index. So a small edit to a very long row stays cheap.
+- **The part that's filling up is kept as a dense block,** where rows are added with vector instructions. A large block is shared among the cores, unless you set `STET_CORES=1`. The answers are the same to the last bit.
+- **The next pivot is found as each elimination ends,** which is after `eliminate`, or once you've retired both a row and a column. With `Floats`, that serves `suggest_stable_pivot` at its usual threshold. With an arithmetic that has no `known_magnitude`, such as `Modulo`, it serves any test that accepts the pivot it found.
+- **Otherwise the search starts afresh,** at the emptiest lines, and stops once nothing else could be cheaper. It's exact, so it can take as long as reading the whole matrix, if you refuse many entries or the emptiest rows don't meet the emptiest columns. A large circuit at another threshold is tens of times slower.
 
 ## What's proved
 
 These hold for every call that returns.
 
-- Reading a row and reading a column each give just the entries that `get` finds there, once each, so the two always agree.
-- No stored value is one that the arithmetic calls zero.
-- Editing an entry, adding or scaling a row, swapping, retiring and eliminating leave the right value in each place, and change no other.
-- `rows_of_size` and `columns_of_size` list just the lines that have that many entries and aren't retired. A retired line stays retired and empty.
-- `suggest_pivot` returns an entry that you accept, none that you accept is cheaper, and it returns none only if you accept none.
-- `add_row` and `eliminate` never create more entries than were predicted just before, with nothing taken off for those that cancel.
-
-The proofs are checked for a sample arithmetic that the prover supplies. That of `suggest_pivot` is for any set of accepted places, and takes it that your test changes nothing.
+- `rows_of_size` and `columns_of_size` list just the lines that aren't retired and whose `row_size` or `column_size` is that number. That those sizes are right is only tested.
+- A new matrix has the rows and columns that you asked for, none retired, and each row's size is 0. A swap doesn't change how many there are.
 
 ## What's only tested
 
-- That a correct call never panics and always ends. The tests compare random edits with a dense matrix.
+The storage and the search were rewritten for speed, and the first six of these haven't been proved again since. Each is still a `tested claim`, which the tests check on small matrices.
+
+- Reading a row and reading a column each give just the entries that `get` finds there, once each, so the two always agree.
+- No stored value is one that the arithmetic calls zero.
+- Editing an entry, adding or scaling a row, swapping, retiring and eliminating leave the right value in each place, and change no other.
+- Each line's size is its number of entries, and a retired line stays retired and empty.
+- `suggest_pivot` returns an entry that you accept, none that you accept is cheaper, and it returns none only if you accept none.
+- `add_row` and `eliminate` never create more entries than were predicted just before, with nothing taken off for those that cancel.
+- That a correct call never panics and always ends.
 - That the steps from `eliminate` multiply back to the original matrix.
-- That `suggest_stable_pivot` returns the cheapest entry that's large enough. It uses the same search, but remembers what it has measured, which the proof doesn't cover.
+- That `suggest_stable_pivot` returns the cheapest entry that's large enough.
 - `active_rows`, `active_columns` and `any_in_row`.
-- The arithmetic of `Floats` and `Modulo`.
+- The arithmetic of `Floats` and `Modulo`, with and without vectors.
+
+The tests compare random edits with a dense matrix, and whole solves with a plain sparse one. test/full_size.sh checks the first five systems above at their full size, on one core and on several.
