@@ -94,7 +94,7 @@ bench/main.stet times a solver's whole job: assembling a system, and then sugges
 - **Rows and columns are lists.** A line of up to 2,048 entries may be searched by reading it, and a longer one always has an index. So a small edit to a very long row stays cheap.
 - **The part that's filling up is kept as a dense block,** where rows are added with vector instructions. A large block is shared among the cores, unless you set `STET_CORES=1`. The answers are the same to the last bit.
 - **The next pivot is found as each elimination ends,** which is after `eliminate`, or once you've retired both a row and a column. With `Floats`, that serves `suggest_stable_pivot` at its usual threshold. With an arithmetic that has no `known_magnitude`, such as `Modulo`, it serves any test that accepts the pivot it found.
-- **Otherwise the search starts afresh,** at the emptiest lines, and stops once nothing else could be cheaper. It's exact, so it can take as long as reading the whole matrix, if you refuse many entries or the emptiest rows don't meet the emptiest columns. A large circuit at another threshold is tens of times slower.
+- **Otherwise the search starts afresh,** at the emptiest lines, and stops once nothing else could be cheaper. It's exact, so it can take as long as reading the whole matrix, if you refuse many entries or the emptiest rows don't meet the emptiest columns. A large circuit is many times slower at another threshold.
 
 ## What's proved
 
