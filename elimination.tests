@@ -124,6 +124,21 @@ test "only an accepted entry is suggested" {
   expect matrix.suggest_pivot((_, _, _) => false) is none
 }
 
+// The pivot that was found as the elimination ended is (3, 3), since (1, 1) is tiny.
+test "a tiny entry is suggested after an elimination, if it's accepted and cheapest" {
+  var matrix = floats([
+    [1.0, 0.0, 0.0, 0.0],
+    [0.0, 0.01, 1.0, 1.0],
+    [0.0, 0.0, 1.0, 1.0],
+    [0.0, 0.0, 1.0, 1.0],
+  ])
+
+  _ = matrix.eliminate(0, 0)
+  expect matrix.suggest_pivot((_, _, _) => true) == Pivot { row: 1, column: 1, cost: 0 }
+  expect matrix.suggest_stable_pivot(0.01) == Pivot { row: 1, column: 1, cost: 0 }
+  expect matrix.suggest_stable_pivot()?.cost == 2
+}
+
 test "the user isn't asked about a full row while its column has a cheaper entry" {
   matrix = floats([
     [1.0, 1.0, 1.0, 1.0, 1.0],

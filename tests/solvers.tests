@@ -199,6 +199,12 @@ fn Pair.solve<A: Field of Shown>(
     expect pivot.cost == (values.size - 1) * (@plain.column(pivot.column).size - 1)
     expect pivot.cost == @plain.lowest_cost(threshold, magnitude)
 
+    // A pivot that was kept for one test mustn't be handed to another that it doesn't suit.
+    if rng.below(4) == 0 {
+      expect @matrix.suggest_pivot((_, _, _) => true)?.cost == @plain.lowest_cost(0.0, _ => 0.0)
+      expect @matrix.suggest_pivot((row, _, _) => row != pivot.row)?.row != pivot.row
+    }
+
     if solver is :meddling and rng.below(4) == 0 {
       @meddle(edit rng, value)
     } else if solver is :by_hand or (solver is :meddling and rng.below(2) == 0) {
