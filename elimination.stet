@@ -62,7 +62,7 @@ pub fn Matrix.new(row_count: Size, column_count: Size, take arithmetic: A) -> Ma
 
 pub fn Matrix.row_count(self) -> Size { @grid.row_count() }
 pub fn Matrix.column_count(self) -> Size { @grid.column_count() }
-pub fn Matrix.entry_count(self) -> Size { @grid.size }
+pub fn Matrix.entry_count(self) -> Size { @grid.size() }
 
 // The number of entries in a row.
 pub fn Matrix.row_size(self, row: Size) -> Size {

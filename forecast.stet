@@ -134,7 +134,7 @@ inline fn Forecast.note_lines<T: Owned + Copy>(edit self, grid: Grid<T>, note: f
 }
 
 fn ranking_cost<T: Owned + Copy>(grid: Grid<T>) -> Int {
-  grid.size + grid.row_count() + grid.column_count()
+  grid.size() + grid.row_count() + grid.column_count()
 }
 
 // Looks for the next pivot, if an elimination has just ended.

@@ -76,7 +76,7 @@ fn Grid.make_all_dense(edit self) {
 fn Grid.should_all_be_dense(self) -> Bool {
   (height, width) = (@row_groups.nonempty().size, @column_groups.nonempty().size)
   min(height, width) >= smallest_front
-    and i128(height) * width <= min(@size * most_places_per_entry, @sparse_work)
+    and i128(height) * width <= min(@size() * most_places_per_entry, @sparse_work)
 }
 
 // A row that's as short as the pivot's and shares its column most likely has all the same columns,

@@ -19,7 +19,6 @@ pub type Grid<T: Owned + Copy> {
   columns: List<Line<()>>,
   pub readonly row_groups: Groups,
   pub readonly column_groups: Groups,
-  pub readonly size: Size,
   notes: Notes,
   pub readonly block: Block<T>,
 
@@ -35,7 +34,6 @@ pub fn Grid.new(row_count: Size, column_count: Size) -> Grid<T> {
     columns: List.filled_by(column_count, _ => Line<()>.new()),
     row_groups: Groups.new(row_count),
     column_groups: Groups.new(column_count),
-    size: 0,
     notes: Notes.new(column_count),
     block: Block.new(),
   }
@@ -45,6 +43,7 @@ pub fn Grid.new(row_count: Size, column_count: Size) -> Grid<T> {
 
 pub fn Grid.row_count(self) -> Size { @rows.size }
 pub fn Grid.column_count(self) -> Size { @columns.size }
+pub fn Grid.size(self) -> Size { @row_groups.total }
 pub fn Grid.row_size(self, row: Size) -> Size { max(@row_groups.counts[row], 0) }
 pub fn Grid.column_size(self, column: Size) -> Size { max(@column_groups.counts[column], 0) }
 
@@ -53,7 +52,7 @@ pub inline fn Grid.is_dense_column(self, column: Size) -> Bool {
   @block.columns.of(column) is not none and @columns[column].size() == 0
 }
 
-pub fn Grid.is_all_dense(self) -> Bool { @block.size == @size }
+pub fn Grid.is_all_dense(self) -> Bool { @block.size == @size() }
 
 // These two start to load lines that are a few places along in a list that's being read.
 pub inline fn Grid.prefetch_rows(self, coming: [Size]) { prefetch_along(@rows, coming) }
@@ -142,7 +141,6 @@ fn Grid.put_in_block(edit self, down: Size, across: Size, take held: T?) {
   growth = @block.size - size_before
   @row_groups.grow(@block.rows.lines[down], growth)
   @column_groups.grow(@block.columns.lines[across], growth)
-  @size += growth
 }
 
 fn Grid.insert(edit self, row: Size, column: Size, take value: T) {
@@ -151,7 +149,6 @@ fn Grid.insert(edit self, row: Size, column: Size, take value: T) {
   @columns[column].push(row, ())
   @row_groups.increment(row)
   @column_groups.increment(column)
-  @size += 1
 }
 
 fn Grid.remove_at(edit self, row: Size, column: Size, position: Int) {
@@ -160,7 +157,6 @@ fn Grid.remove_at(edit self, row: Size, column: Size, position: Int) {
   @unlist(row, column)
   @row_groups.decrement(row)
   @column_groups.decrement(column)
-  @size -= 1
 }
 
 inline fn Grid.unlist(edit self, row: Size, column: Size) {
@@ -182,7 +178,6 @@ fn Grid.take_row(edit self, row: Size) -> List<Entry<T>> {
   if @block.rows.of(row) is some(slot) { @block.clear_row(slot) }
   for entry in entries { @column_groups.decrement(entry.column) }
   @row_groups.grow(row, -entries.size)
-  @size -= entries.size
   entries
 }
 
@@ -197,7 +192,6 @@ fn Grid.take_column(edit self, column: Size) -> List<Entry<T>> {
   if @block.columns.of(column) is some(slot) { @block.clear_column(slot) }
   for entry in entries { @row_groups.decrement(entry.row) }
   @column_groups.grow(column, -entries.size)
-  @size -= entries.size
   entries
 }
 

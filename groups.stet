@@ -11,6 +11,9 @@ pub type Count = Int where retired <= it
 
 pub type Groups {
   pub readonly counts: List<Count>,
+
+  // The number of entries in all the lines.
+  pub readonly total: Size,
   order: List<Size>,
 
   // Where each line is in the order.
@@ -20,6 +23,7 @@ pub type Groups {
   starts: List<Size>,
 }
   claim @order.size == @counts.size and @positions.size == @counts.size and @starts.size >= 2
+  claim @total == @counts.sum(count => max(count, 0))
   claim are_inverse(@order, @positions)
   claim every count in @counts { count < @starts.size - 1 }
   claim every start in @starts { start <= @order.size }
@@ -33,6 +37,7 @@ pub fn Groups.new(line_count: Size) -> Groups {
 
   Groups {
     counts: List.filled(line_count, Count(0)),
+    total: 0,
     order: List.filled_by(line_count, line => Size(line)),
     positions: List.filled_by(line_count, line => Size(line)),
     starts: [0, line_count],
@@ -57,7 +62,21 @@ pub fn Groups.with_count(self, count: Size) -> [Size] {
 }
 
 // The lines that aren't retired, from the emptiest to the fullest.
-pub fn Groups.active(self) -> [Size] { @order[@starts[0]..] }
+pub fn Groups.active(self) -> [Size] {
+  claim every line in result { line < @counts.size and @counts[line] != retired }
+  claim every line in 0..@counts.size {
+    if @counts[line] != retired { result.has(line) }
+  }
+
+  claim every j in 0..result.size {
+    every i in 0..j {
+      result[i] != result[j] and @counts[result[i]] <= @counts[result[j]]
+    }
+  }
+
+  proof @is_in_order()
+  @order[@starts[0]..]
+}
 
 // The lines that have entries, from the emptiest to the fullest.
 pub fn Groups.nonempty(self) -> [Size] {
@@ -67,15 +86,12 @@ pub fn Groups.nonempty(self) -> [Size] {
   }
 
   claim every j in 0..result.size {
-    every i in 0..j { @counts[result[i]] <= @counts[result[j]] }
+    every i in 0..j {
+      result[i] != result[j] and @counts[result[i]] <= @counts[result[j]]
+    }
   }
 
-  prove every j in @starts[1]..@order.size {
-    every i in @starts[1]..j { @counts[@order[i]] <= @counts[@order[j]] }
-  } by {
-    prove @positions[@order[j]] < @starts[@counts[@order[j]] + 1]
-  }
-
+  proof @is_in_order()
   @order[@starts[1]..]
 }
 
@@ -87,6 +103,7 @@ pub fn Groups.increment(edit self, line: Size) {
   @starts[count] -= 1
   move(line, @starts[count], edit @order, edit @positions)
   @counts[line] = count
+  @total += Int(count > 0)
 }
 
 pub fn Groups.decrement(edit self, line: Size) {
@@ -96,20 +113,31 @@ pub fn Groups.decrement(edit self, line: Size) {
   move(line, @starts[count], edit @order, edit @positions)
   @starts[count] += 1
   @counts[line] = count - 1
+  @total -= Int(count > 0)
 }
 
 // Moves a line through the groups between its count and this one.
 pub inline fn Groups.resize(edit self, line: Size, count: Count) {
+  claim @counts == (old @counts).with_item_at(line, count)
+
   was = @counts[line]
   if count > was { @raise(line, count) } else if count < was { @lower(line, count) }
 }
 
 fn Groups.raise(edit self, line: Size, count: Count) {
+  require count > @counts[line]
+  claim @counts == (old @counts).with_item_at(line, count)
+
   if count >= @starts.size - 1 { @starts.grow_to(count + 2, @order.size) }
   edit order = @order[..]
   edit positions = @positions[..]
   var position = positions[line]
-  for edit start in @starts[@counts[line] + 1..count + 1] {
+  spec start_count = @starts.size
+  for above in @counts[line] + 1..count + 1 {
+    invariant is_moving(@counts, order, positions, @starts, line, position, above - 1)
+    invariant @starts.size == start_count
+
+    edit start = @starts[above]
     start -= 1
     if start != position {
       other = order[start]
@@ -121,14 +149,22 @@ fn Groups.raise(edit self, line: Size, count: Count) {
 
   order[position] = line
   positions[line] = position
+  @total += max(count, 0) - max(@counts[line], 0)
   @counts[line] = count
 }
 
 fn Groups.lower(edit self, line: Size, count: Count) {
+  require count < @counts[line]
+  claim @counts == (old @counts).with_item_at(line, count)
+
   edit order = @order[..]
   edit positions = @positions[..]
   var position = positions[line]
-  for edit start in reverse @starts[count + 1..@counts[line] + 1] {
+  for from in reverse count + 1..@counts[line] + 1 {
+    invariant is_moving(@counts, order, positions, @starts, line, position, from - 1)
+    invariant @starts.size == old @starts.size
+
+    edit start = @starts[from]
     if start != position {
       other = order[start]
       order[position] = other
@@ -141,15 +177,20 @@ fn Groups.lower(edit self, line: Size, count: Count) {
 
   order[position] = line
   positions[line] = position
+  @total += max(count, 0) - max(@counts[line], 0)
   @counts[line] = count
 }
 
 pub inline fn Groups.grow(edit self, line: Size, change: Int) {
+  claim @counts == (old @counts).with_item_at(line, old @counts[line] + change)
+
   @resize(line, @counts[line] + change)
 }
 
 // Takes an empty line out of the groups.
 pub fn Groups.retire(edit self, line: Size) {
+  claim if old @counts[line] <= 0 { @counts == (old @counts).with_item_at(line, retired) }
+
   if not @is_retired(line) { @decrement(line) }
 }
 
@@ -168,7 +209,44 @@ fn move(line: Size, position: Size, edit order: [Size], edit positions: [Size]) 
   positions.swap(line, other)
 }
 
+proof fn Groups.is_in_order(self) {
+  claim every j in 0..@order.size {
+    every i in 0..j { @counts[@order[i]] <= @counts[@order[j]] }
+  } by {
+    prove @positions[@order[j]] < @starts[@counts[@order[j]] + 1]
+  }
+}
+
 spec fn are_inverse(order: [Size], positions: [Size]) -> Bool {
   (every position, line in order { line < positions.size and positions[line] == position })
     and every line, position in positions { position < order.size and order[position] == line }
+}
+
+// All is in order but for one line, which has reached this position and this count's group, and
+// hasn't been written there yet.
+spec fn is_moving(
+  counts: [Count],
+  order: [Size],
+  positions: [Size],
+  starts: [Size],
+  line: Int,
+  position: Int,
+  reached: Int,
+) -> Bool {
+  order.size == counts.size
+    and positions.size == counts.size
+    and 0 <= position < order.size
+    and (every at, other in order {
+      at == position or (other < positions.size and other != line and positions[other] == at)
+    })
+    and (every other, at in positions {
+      other == line or (at < order.size and at != position and order[at] == other)
+    })
+    and (every start in starts { start <= order.size })
+    and (every count, start in starts { (position >= start) == (reached >= count) })
+    and every other in 0..counts.size {
+      every count, start in starts {
+        other == line or (positions[other] >= start) == (counts[other] >= count)
+      }
+    }
 }

@@ -126,7 +126,6 @@ pub fn add_row<A: Arithmetic>(
     })
 
     grid.row_groups.grow(target, grid.block.size - size_before)
-    grid.size += grid.block.size - size_before
     return
   }
 
@@ -168,8 +167,7 @@ fn eliminate_in_block<A: Field>(
   slots: (Size, Size),
   edit multipliers: List<Entry<A.Value>>,
 ) {
-  size_before = grid.block.size
-  grid.sparse_work = max(grid.sparse_work - size_before, 0)
+  grid.sparse_work = max(grid.sparse_work - grid.block.size, 0)
   changes = block.eliminate(
     arithmetic,
     edit grid.block,
@@ -189,8 +187,6 @@ fn eliminate_in_block<A: Field>(
     }
   }
 
-  grid.size += grid.block.size - size_before
-
   // These are empty, but may still hold memory.
   grid.rows[pivot.row] = Line.new()
   grid.columns[pivot.column] = Line.new()
@@ -204,7 +200,6 @@ fn eliminate_in_lists<A: Field>(
 ) {
   var source = replace(edit grid.rows[pivot.row], Line.new())
   targets = replace(edit grid.columns[pivot.column], Line.new())
-  grid.size -= source.size() + targets.size() - 1
   source.remove(pivot.column)
   grid.notes.take_from(pivot.row, source.cells)
   grid.notes.forget(pivot.row)
@@ -238,7 +233,6 @@ inline fn add_multiple<A: Arithmetic>(
 ) {
   edit target = grid.rows[row]
   edit matches = grid.notes.matches[..source.size + 1]
-  size_before = target.size()
   target.expect_edits(source.size)
   grid.sparse_work += source.size
   if target.is_indexed() {
@@ -269,7 +263,6 @@ inline fn add_multiple<A: Arithmetic>(
     grid.columns[column].remove(row)
   }
 
-  grid.size += target.size() - size_before
   grid.row_groups.resize(row, target.size())
 }
 

@@ -5,8 +5,8 @@ pub spec fn Grid.is_sound(self) -> Bool {
   @row_groups.counts.size == @rows.size
     and @column_groups.counts.size == @columns.size
     and @notes.marks.size == @columns.size
-    and @size == @block.size + @rows.sum(line => line.size())
-    and @size == @block.size + @columns.sum(line => line.size())
+    and @size() == @block.size + @rows.sum(line => line.size())
+    and @size() == @block.size + @columns.sum(line => line.size())
     and (every row in 0..@rows.size { @row(row).size == @row_size(row) })
     and every column, line in @columns {
       (every cell in line.cells { @has(cell.number, column) })
