@@ -10,7 +10,8 @@ import ./arithmetic { Arithmetic, Field }
 import ./bits { word_size }
 import ./divisor { Divisor }
 import ./groups { Count }
-import ./line { Cell, Line }
+import ./line { Line }
+import ./terms/visits { none_visited }
 import ./vectors { lanes }
 
 // Work that covers this many places is shared among the cores, some lines at a time.

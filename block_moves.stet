@@ -27,7 +27,8 @@ pub fn Block.open(
 
   @take_rows(edit rows)
   edit_lines(edit columns, @columns.lines, @height(), (_, edit line) => {
-    line.extract(@rows.lines, @rows.numbers, (_, _) => {})
+    var visited = none_visited()
+    line.extract(@rows.lines, @rows.numbers, edit visited, (_, _) => {})
   })
 }
 
@@ -65,7 +66,8 @@ fn take_row<T: Owned + Copy>(
 ) {
   // The entries that stay behind are written to a spare place.
   spare = columns.lines.size
-  line.extract(columns.lines, columns.numbers, (place, value) => {
+  var visited = none_visited()
+  line.extract(columns.lines, columns.numbers, edit visited, (place, value) => {
     column = if place == 0 { spare } else { place - 1 }
     values[column] = value
     bits.set(edit mask, column)
@@ -83,15 +85,17 @@ pub fn Block.close(
   column_sizes: [Count],
 ) {
   edit_lines(edit rows, @rows.lines, @width(), (row, edit line) => {
-    line.extend(row_sizes[@rows.lines[row]], (edit cells) => {
-      @each_in_row(row, (number, value) => cells.push(Cell { number, value }))
-    })
+    start = line.size()
+    line.make_room(row_sizes[@rows.lines[row]])
+    @each_in_row(row, (number, value) => line.push_unindexed(number, value))
+    line.index_from(start)
   })
 
   edit_lines(edit columns, @columns.lines, @height(), (column, edit line) => {
-    line.extend(column_sizes[@columns.lines[column]], (edit cells) => {
-      @each_row_in(column, (_, number) => cells.push(Cell { number, value: () }))
-    })
+    start = line.size()
+    line.make_room(column_sizes[@columns.lines[column]])
+    @each_row_in(column, (_, number) => line.push_unindexed(number, ()))
+    line.index_from(start)
   })
 
   @rows.assign([], 0)

@@ -1,0 +1,11 @@
+// Lets a proof follow a function that calls a closure for each of some numbers.
+
+// The numbers that the closure has been called for so far, which its `invariant` can then name. The
+// caller passes an empty one. It's never worked out, so it costs nothing.
+pub type Visited = ProofOnly<List<Size>>
+
+pub inline fn none_visited() -> Visited { proof_only([]) }
+
+pub inline fn note_visit(edit visited: Visited, number: Size) {
+  visited = proof_only(visited + [number])
+}
