@@ -3,6 +3,7 @@
 pub module
 
 import ./bits
+import ./terms/visits { no_progress }
 import ./vectors
 
 // An arithmetic is a value, so it can hold a setting such as a modulus. Each function has to give
@@ -30,7 +31,8 @@ pub trait Arithmetic: Owned {
     edit target: [Self.Value],
     edit target_mask: [u64],
   ) uses nothing {
-    bits.each(source_mask, at => {
+    var passed = no_progress()
+    bits.each(source_mask, edit passed, at => {
       amount = @multiply(factor, source[at])
       target[at] = if bits.has(target_mask, at) { @add(target[at], amount) } else { amount }
       bits.put(edit target_mask, at, not @is_zero(target[at]))

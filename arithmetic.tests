@@ -79,7 +79,8 @@ fn expect_same_dense_sum<A: Copy + Arithmetic of Shown>(
       edit plain_mask,
     )
     expect fast_mask == plain_mask
-    bits.each(plain_mask, at => { expect "{fast[at]}" == "{plain[at]}" })
+    var passed = no_progress()
+    bits.each(plain_mask, edit passed, at => { expect "{fast[at]}" == "{plain[at]}" })
   }
 }
 

@@ -1,38 +1,74 @@
 // Masks, which have one bit for each place in a dense row. Place k is bit k % 64 of word k / 64.
 
 import masks
+import ./terms/visits { Progress, no_progress }
 
 pub const word_size = 64
 
 pub inline fn has(mask: [u64], place: Size) -> Bool {
+  claim result == is_set(mask, place)
+
   (mask[place / word_size] >> (place % word_size)) & 1 == 1
 }
 
-pub inline fn put(edit mask: [u64], place: Size, is_set: Bool) {
+pub inline fn put(edit mask: [u64], place: Size, is_on: Bool) {
+  claim is_edit_of(mask, old mask, place, is_on)
+
   edit word = mask[place / word_size]
-  word = (word & ~(u64(1) << (place % word_size))) | (u64(is_set) << (place % word_size))
+  word = (word & ~(u64(1) << (place % word_size))) | (u64(is_on) << (place % word_size))
 }
 
 pub inline fn set(edit mask: [u64], place: Size) {
+  claim is_edit_of(mask, old mask, place, true)
+
   mask[place / word_size] |= u64(1) << (place % word_size)
 }
 
-// Visits the places that are set, in order.
-pub inline fn each(mask: [u64], visit: fn(Size)) {
+// Visits the places that are set, in order. Those before `passed` have been visited.
+pub inline fn each(mask: [u64], edit passed: Progress, visit: fn(Size)) {
+  claim every place: Int {
+    if is_set(mask, place) { place < passed }
+  }
+
+  passed = no_progress()
   for at, word in mask {
+    invariant 0 <= passed <= at * word_size and is_clear(mask, passed, at * word_size)
+
     var rest = word
     while rest != 0 {
-      visit(at * word_size + masks.first_set_bit(rest))
+      invariant 0 <= passed <= (at + 1) * word_size and is_clear(mask, passed, at * word_size)
+      invariant every k in 0..word_size {
+        has_bit(rest, k) == (has_bit(word, k) and at * word_size + k >= passed)
+      }
+
+      place = at * word_size + masks.first_set_bit(rest)
+      prove is_set(mask, place) and place >= passed and is_clear(mask, passed, place)
+      visit(place)
+      passed = proof_only(place + 1)
       rest = masks.clear_first_set_bit(rest)
     }
   }
 }
 
 pub inline fn any(mask: [u64], passes: fn(Size) -> Bool) -> Bool {
+  claim result == any place in 0..mask.size * word_size { is_set(mask, place) and passes(place) }
+
   for at, word in mask {
+    invariant every place in 0..at * word_size { not (is_set(mask, place) and passes(place)) }
+
     var rest = word
     while rest != 0 {
-      if passes(at * word_size + masks.first_set_bit(rest)) { return true }
+      invariant every k in 0..word_size {
+        if has_bit(rest, k) {
+          has_bit(word, k)
+        } else {
+          not (has_bit(word, k) and passes(at * word_size + k))
+        }
+      }
+
+      place = at * word_size + masks.first_set_bit(rest)
+      prove is_set(mask, place)
+      if passes(place) { return true }
       rest = masks.clear_first_set_bit(rest)
     }
   }
@@ -43,8 +79,69 @@ pub inline fn any(mask: [u64], passes: fn(Size) -> Bool) -> Bool {
 // The number of places that are set in the source and not in the target.
 pub simd fn count_missing(target: [u64], source: [u64]) -> Int {
   require target.size == source.size
+  claim result == range_list(0, source.size * word_size)
+    .count(place => is_set(source, place) and not is_set(target, place))
 
   var count = 0
-  for at in 0..source.size { count += (source[at] & ~target[at]).count_ones() }
+  for at in 0..source.size {
+    invariant count == range_list(0, at * word_size)
+      .count(place => is_set(source, place) and not is_set(target, place))
+
+    proof count_word(
+      source[at] & ~target[at],
+      at,
+      place => is_set(source, place) and not is_set(target, place),
+    )
+    count += (source[at] & ~target[at]).count_ones()
+  }
+
   count
+}
+
+// The terms for claims
+
+pub spec fn is_set(mask: [u64], place: Int) -> Bool {
+  0 <= place < mask.size * word_size and has_bit(mask[place / word_size], place % word_size)
+}
+
+pub spec fn is_clear(mask: [u64], start: Int, end: Int) -> Bool {
+  every place in start..end { not is_set(mask, place) }
+}
+
+// No place is set from this one on.
+pub spec fn ends_by(mask: [u64], end: Int) -> Bool {
+  every place: Int {
+    if is_set(mask, place) { place < end }
+  }
+}
+
+pub spec fn is_edit_of(mask: [u64], before: [u64], place: Int, is_on: Bool) -> Bool {
+  mask.size == before.size and every other: Int {
+    is_set(mask, other) == if other == place { is_on } else { is_set(before, other) }
+  }
+}
+
+// The number of places that are set, before this one.
+pub spec fn count_set(mask: [u64], end: Int) -> Int {
+  range_list(0, end).count(place => is_set(mask, place))
+}
+
+// What a dense row holds at a place.
+pub spec fn held<T: Owned + Copy>(values: [T], mask: [u64], place: Int) -> T? {
+  if 0 <= place < values.size and is_set(mask, place) { values[place] } else { none }
+}
+
+// A word's ones are the next 64 places' part of a count.
+pub proof fn count_word(word: u64, at: Int, is_counted: fn(Int) -> Bool) {
+  require at >= 0
+  require every k in 0..word_size { has_bit(word, k) == is_counted(at * word_size + k) }
+  claim range_list(0, (at + 1) * word_size).count(is_counted)
+    == range_list(0, at * word_size).count(is_counted) + word.count_ones()
+
+  prove word.count_ones() == range_list(0, word_size).count(k => has_bit(word, k))
+  prove every n in 0..=word_size {
+    range_list(0, at * word_size + n).count(is_counted)
+      == range_list(0, at * word_size).count(is_counted)
+        + range_list(0, n).count(k => has_bit(word, k))
+  }
 }

@@ -11,7 +11,7 @@ import ./bits { word_size }
 import ./divisor { Divisor }
 import ./groups { Count }
 import ./line { Line }
-import ./terms/visits { none_visited }
+import ./terms/visits { no_progress, none_visited }
 import ./vectors { lanes }
 
 // Work that covers this many places is shared among the cores, some lines at a time.
@@ -107,7 +107,8 @@ pub inline fn Block.each_in_row(self, row: Size, visit: fn(Size, T)) {
   if @is_full() {
     for column, value in values { visit(columns[column], value) }
   } else {
-    bits.each(@mask(row), column => visit(columns[column], values[column]))
+    var passed = no_progress()
+    bits.each(@mask(row), edit passed, column => visit(columns[column], values[column]))
   }
 }
 

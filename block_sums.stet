@@ -36,7 +36,8 @@ pub inline fn add_row<A: Arithmetic>(
   })
 
   var growth = 0
-  bits.each(block.flips[..words], column => {
+  var passed = no_progress()
+  bits.each(block.flips[..words], edit passed, column => {
     change = if block.has(target, column) { 1 } else { -1 }
     growth += change
     resize(block.columns.lines[column], change)
@@ -124,12 +125,14 @@ pub inline fn eliminate<A: Field>(
   if block.is_full() and not was_full { return none }
   var changes = List.filled(last, -Int(was_full))
   if not was_full {
-    bits.each(source_mask, slot => { changes[slot] = -1 })
+    var passed = no_progress()
+    bits.each(source_mask, edit passed, slot => { changes[slot] = -1 })
   }
 
   for target in flipped {
     mask = block.mask(target)
-    bits.each(block.flips[target * block.words..][..mask.size], slot => {
+    var passed = no_progress()
+    bits.each(block.flips[target * block.words..][..mask.size], edit passed, slot => {
       changes[slot] += if bits.has(mask, slot) { 1 } else { -1 }
     })
   }

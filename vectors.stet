@@ -6,6 +6,7 @@
 
 import masks { Lane16 }
 import ./bits { word_size }
+import ./terms/visits { no_progress }
 
 // How many places are worked on together.
 pub const lanes = 16
@@ -114,7 +115,8 @@ pub fn subtract_remainders(
 
   // A value that its user stored without reducing it may still be too large.
   if largest >= prime {
-    bits.each(source_mask, at => {
+    var passed = no_progress()
+    bits.each(source_mask, edit passed, at => {
       target[at] %= prime
       bits.put(edit target_mask, at, target[at] != 0)
     })

@@ -9,3 +9,8 @@ pub inline fn none_visited() -> Visited { proof_only([]) }
 pub inline fn note_visit(edit visited: Visited, number: Size) {
   visited = proof_only(visited + [number])
 }
+
+// The same, for numbers that are visited in order. It's how far the visits have got.
+pub type Progress = ProofOnly<Int>
+
+pub inline fn no_progress() -> Progress { proof_only(0) }
