@@ -3,6 +3,7 @@
 pub module
 
 import ./bits
+import ./terms/sums { is_sum_at }
 import ./terms/visits { no_progress }
 import ./vectors
 
@@ -19,7 +20,8 @@ pub trait Arithmetic: Owned {
   // track of stable pivots as it's edited, which can make `suggest_stable_pivot` much faster.
   known_magnitude(self, _value: Self.Value) -> F64? uses nothing { none }
 
-  // Adds `factor` times one dense row to another. Replace it only to get the same answers sooner.
+  // Adds `factor` times one dense row to another. Replace it only to get the same answers sooner,
+  // since your program then has to prove the claim below.
   //
   // Bit k % 64 of word k / 64 in a mask says whether place k has an entry. Any other place holds a
   // leftover value, which means nothing. The rows' size is a multiple of 16.
@@ -31,13 +33,75 @@ pub trait Arithmetic: Owned {
     edit target: [Self.Value],
     edit target_mask: [u64],
   ) uses nothing {
-    var passed = no_progress()
-    bits.each(source_mask, edit passed, at => {
-      amount = @multiply(factor, source[at])
-      target[at] = if bits.has(target_mask, at) { @add(target[at], amount) } else { amount }
-      bits.put(edit target_mask, at, not @is_zero(target[at]))
-    })
+    claim if source.size == target.size and source_mask.size == target_mask.size {
+      every place: Int {
+        is_sum_at(
+          self,
+          factor,
+          source,
+          source_mask,
+          old target,
+          old target_mask,
+          target,
+          target_mask,
+          place,
+        )
+      }
+    }
+
+    add_place_by_place(self, factor, source, source_mask, edit target, edit target_mask)
   }
+}
+
+inline fn add_place_by_place<A: Arithmetic>(
+  arithmetic: A,
+  factor: A.Value,
+  source: [A.Value],
+  source_mask: [u64],
+  edit target: [A.Value],
+  edit target_mask: [u64],
+) {
+  claim if source.size == target.size and source_mask.size == target_mask.size {
+    every place: Int {
+      is_sum_at(
+        arithmetic,
+        factor,
+        source,
+        source_mask,
+        old target,
+        old target_mask,
+        target,
+        target_mask,
+        place,
+      )
+    }
+  }
+
+  var passed = no_progress()
+  bits.each(source_mask, edit passed, at => {
+    invariant every place: Int {
+      if place < passed {
+        is_sum_at(
+          arithmetic,
+          factor,
+          source,
+          source_mask,
+          old target,
+          old target_mask,
+          target,
+          target_mask,
+          place,
+        )
+      } else {
+        bits.is_set(target_mask, place) == bits.is_set(old target_mask, place)
+          and identical(target.get(place), (old target).get(place))
+      }
+    }
+
+    amount = arithmetic.multiply(factor, source[at])
+    target[at] = if bits.has(target_mask, at) { arithmetic.add(target[at], amount) } else { amount }
+    bits.put(edit target_mask, at, not arithmetic.is_zero(target[at]))
+  })
 }
 
 // An arithmetic that can also work out which multiple of a row cancels an entry.
@@ -84,6 +148,8 @@ pub Floats is Arithmetic, Field, Measured {
 pub type Prime = u32 where it >= 2 and not has_factor(it)
 
 fn has_factor(number: u32) -> Bool {
+  claim if number > 2 and number % 2 == 0 { result }
+
   for factor in 2..=Int(number).isqrt() {
     if number % factor == 0 { return true }
   }
@@ -97,15 +163,27 @@ pub data Modulo { prime: Prime }
 pub Modulo is Arithmetic, Field {
   Value = u32
 
-  fn is_zero(self, value: u32) -> Bool { @reduce(value) == 0 }
+  fn is_zero(self, value: u32) -> Bool {
+    claim result == (value % @prime == 0)
+
+    @reduce(value) == 0
+  }
 
   fn add(self, a: u32, b: u32) -> u32 {
+    claim result == (a + b) % @prime
+
     sum = Int(a) + b
     @reduce(u64(if sum >= @prime { sum - @prime } else { sum }))
   }
 
   fn multiply(self, a: u32, b: u32) -> u32 { u32(u64(a) * b % @prime) }
-  fn negate(self, value: u32) -> u32 { @reduce(@prime - @reduce(value)) }
+
+  fn negate(self, value: u32) -> u32 {
+    claim result < @prime and (result + value) % @prime == 0
+
+    @reduce(@prime - @reduce(value))
+  }
+
   fn divide(self, dividend: u32, divisor: u32) -> u32 { @multiply(dividend, @invert(divisor)) }
   fn exact_inverse(self, divisor: u32) -> u32? { @invert(divisor) }
 
@@ -117,14 +195,31 @@ pub Modulo is Arithmetic, Field {
     edit target: [u32],
     edit target_mask: [u64],
   ) {
-    vectors.subtract_remainders(
-      @prime,
-      @negate(factor),
-      source,
-      source_mask,
-      edit target,
-      edit target_mask,
-    )
+    negated = @negate(factor)
+    vectors.subtract_remainders(@prime, negated, source, source_mask, edit target, edit target_mask)
+    prove every place: Int {
+      is_sum_at(
+        self,
+        factor,
+        source,
+        source_mask,
+        old target,
+        old target_mask,
+        target,
+        target_mask,
+        place,
+      )
+    } by {
+      if bits.held(source, source_mask, place) is some(added) {
+        vectors.subtracting_adds(
+          @prime,
+          factor,
+          negated,
+          added,
+          bits.held(old target, old target_mask, place) else 0,
+        )
+      }
+    }
   }
 }
 

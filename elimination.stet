@@ -11,6 +11,7 @@ import ./arithmetic { Arithmetic, Field, Measured }
 import ./forecast { Forecast }
 import ./grid { Grid, swapped }
 import ./markowitz { usual_threshold }
+import ./terms/sums { plus, unless_zero }
 
 // A nonzero value with its place: `{ row: Size, column: Size, value: T }`.
 pub type Entry<T: Owned + Copy> = grid.Entry<T>

@@ -4,15 +4,6 @@ part of elimination
 // The value at a place, or none for a zero.
 spec fn Matrix.at(self, row: Size, column: Size) -> A.Value? { @grid.get(row, column) }
 
-spec fn unless_zero<A: Arithmetic>(arithmetic: A, value: A.Value) -> A.Value? {
-  if arithmetic.is_zero(value) { none } else { value }
-}
-
-// What a place holds after an amount is added to it.
-spec fn plus<A: Arithmetic>(arithmetic: A, held: A.Value?, amount: A.Value) -> A.Value? {
-  unless_zero(arithmetic, if held is some(value) { arithmetic.add(value, amount) } else { amount })
-}
-
 // The two have the same arithmetic, and as many rows and columns.
 spec fn Matrix.has_size_of(self, before: Matrix<A>) -> Bool {
   identical(@arithmetic, before.arithmetic)

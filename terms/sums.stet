@@ -1,0 +1,54 @@
+// The terms that claims about adding rows are written in. None of this is compiled.
+
+import ../arithmetic { Arithmetic }
+import ../bits { held, is_set }
+
+// A value or a place that's ready to store: none stands for zero.
+pub spec fn unless_zero<A: Arithmetic>(arithmetic: A, value: A.Value) -> A.Value? {
+  if arithmetic.is_zero(value) { none } else { value }
+}
+
+pub spec fn is_stored_zero<A: Arithmetic>(arithmetic: A, place: A.Value?) -> Bool {
+  place is some(value) and arithmetic.is_zero(value)
+}
+
+// What a place holds after an amount is added to it.
+pub spec fn plus<A: Arithmetic>(arithmetic: A, place: A.Value?, amount: A.Value) -> A.Value? {
+  unless_zero(arithmetic, if place is some(value) { arithmetic.add(value, amount) } else { amount })
+}
+
+// What the target holds after `factor` times the source is added to it.
+pub spec fn plus_multiple<A: Arithmetic>(
+  arithmetic: A,
+  target: A.Value?,
+  factor: A.Value,
+  source: A.Value?,
+) -> A.Value? {
+  if source is some(value) {
+    plus(arithmetic, target, arithmetic.multiply(factor, value))
+  } else {
+    target
+  }
+}
+
+// One place of a dense row now has the sum, as long as it didn't hold a zero.
+pub spec fn is_sum_at<A: Arithmetic>(
+  arithmetic: A,
+  factor: A.Value,
+  source: [A.Value],
+  source_mask: [u64],
+  before: [A.Value],
+  mask_before: [u64],
+  after: [A.Value],
+  mask_after: [u64],
+  place: Int,
+) -> Bool {
+  was = held(before, mask_before, place)
+  (if is_set(mask_after, place) { is_set(mask_before, place) or is_set(source_mask, place) })
+    and if not is_stored_zero(arithmetic, was) {
+      identical(
+        held(after, mask_after, place),
+        plus_multiple(arithmetic, was, factor, held(source, source_mask, place)),
+      )
+    }
+}
