@@ -76,15 +76,30 @@ pub inline fn any(mask: [u64], passes: fn(Size) -> Bool) -> Bool {
   false
 }
 
+// The number of places that are set. None is from `_end` on.
+pub inline fn count(mask: [u64], _end: Size) -> Size {
+  claim if ends_by(mask, _end) and _end <= mask.size * word_size { result == count_set(mask, _end) }
+
+  var total: Size = 0
+  for at, word in mask {
+    invariant total == count_set(mask, at * word_size)
+
+    proof count_word(word, at, place => is_set(mask, place))
+    total += word.count_ones()
+  }
+
+  total
+}
+
 // The number of places that are set in the source and not in the target.
 pub simd fn count_missing(target: [u64], source: [u64]) -> Int {
   require target.size == source.size
   claim result == range_list(0, source.size * word_size)
     .count(place => is_set(source, place) and not is_set(target, place))
 
-  var count = 0
+  var total = 0
   for at in 0..source.size {
-    invariant count == range_list(0, at * word_size)
+    invariant total == range_list(0, at * word_size)
       .count(place => is_set(source, place) and not is_set(target, place))
 
     proof count_word(
@@ -92,10 +107,10 @@ pub simd fn count_missing(target: [u64], source: [u64]) -> Int {
       at,
       place => is_set(source, place) and not is_set(target, place),
     )
-    count += (source[at] & ~target[at]).count_ones()
+    total += (source[at] & ~target[at]).count_ones()
   }
 
-  count
+  total
 }
 
 // The terms for claims

@@ -87,14 +87,16 @@ pub fn Block.close(
   edit_lines(edit rows, @rows.lines, @width(), (row, edit line) => {
     start = line.size()
     line.make_room(row_sizes[@rows.lines[row]])
-    @each_in_row(row, (number, value) => line.push_unindexed(number, value))
+    var visited = none_visited()
+    @each_in_row(row, edit visited, (number, value) => line.push_unindexed(number, value))
     line.index_from(start)
   })
 
   edit_lines(edit columns, @columns.lines, @height(), (column, edit line) => {
     start = line.size()
     line.make_room(column_sizes[@columns.lines[column]])
-    @each_row_in(column, (_, number) => line.push_unindexed(number, ()))
+    var visited = none_visited()
+    @each_row_in(column, edit visited, (_, number) => line.push_unindexed(number, ()))
     line.index_from(start)
   })
 

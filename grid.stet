@@ -11,6 +11,7 @@ import ./block { Block }
 import ./divisor { Divisor }
 import ./groups { Groups, retired }
 import ./line { Cell, Line }
+import ./terms/visits { none_visited }
 
 pub data Entry<T: Owned + Copy> { row: Size, column: Size, value: T }
 
@@ -77,13 +78,17 @@ pub inline fn Grid.any_in_row(self, row: Size, passes: fn(Size, T) -> Bool) -> B
 
 pub inline fn Grid.each_in_row(self, row: Size, visit: fn(Size, T)) {
   for cell in @rows[row].cells { visit(cell.number, cell.value) }
-  if @block.rows.of(row) is some(slot) { @block.each_in_row(slot, visit) }
+  var visited = none_visited()
+  if @block.rows.of(row) is some(slot) { @block.each_in_row(slot, edit visited, visit) }
 }
 
 // Visits the rows that have an entry in a column.
 pub inline fn Grid.each_in_column(self, column: Size, visit: fn(Size)) {
   for cell in @columns[column].cells { visit(cell.number) }
-  if @block.columns.of(column) is some(slot) { @block.each_row_in(slot, (_, row) => visit(row)) }
+  var visited = none_visited()
+  if @block.columns.of(column) is some(slot) {
+    @block.each_row_in(slot, edit visited, (_, row) => visit(row))
+  }
 }
 
 pub fn Grid.row(self, row: Size) -> List<Entry<T>> {
@@ -103,7 +108,12 @@ pub fn Grid.column(self, column: Size) -> List<Entry<T>> {
   }
 
   if @block.columns.of(column) is some(slot) {
-    @block.each_in_column(slot, (row, value) => entries.push(Entry { row, column, value }))
+    var visited = none_visited()
+    @block.each_row_in(slot, edit visited, (down, row) => entries.push(Entry {
+      row,
+      column,
+      value: @block.value(down, slot),
+    }))
   }
 
   entries

@@ -74,7 +74,7 @@ pub inline fn Line.expect_lookups(edit self) {
 }
 
 fn Line.add_index(edit self) {
-  claim identical(@cells, old @cells) and if are_distinct(@cells) { @is_sound() }
+  claim identical(@cells, old @cells) and if has_no_repeats(@cells) { @is_sound() }
 
   @index = none  // This goes first, so that two aren't held at once.
   @index = Box.of(Positions.of(@numbers()))

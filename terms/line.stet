@@ -18,13 +18,13 @@ pub spec fn Line.at(self, number: Int) -> T? {
 }
 
 // No number is listed twice.
-pub spec fn are_distinct<T: Owned + Copy>(cells: [Cell<T>]) -> Bool {
+pub spec fn has_no_repeats<T: Owned + Copy>(cells: [Cell<T>]) -> Bool {
   every at, cell in cells { position_in(cells, cell.number) == at }
 }
 
 // The index, if there is one, finds each cell before this position, and nothing else.
 pub spec fn Line.is_sound_up_to(self, end: Int) -> Bool {
-  are_distinct(@cells)
+  has_no_repeats(@cells)
     and end <= @cells.size
     and if @index is some(index) { indexes(index, @cells, end) }
 }
@@ -39,7 +39,7 @@ spec fn indexes<T: Owned + Copy>(index: Positions, cells: [Cell<T>], end: Int) -
 pub spec fn Line.is_sound(self) -> Bool {
   opaque
 
-  claim if result { are_distinct(@cells) }
+  claim if result { has_no_repeats(@cells) }
 
   @is_sound_up_to(@cells.size)
 }

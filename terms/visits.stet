@@ -14,3 +14,13 @@ pub inline fn note_visit(edit visited: Visited, number: Size) {
 pub type Progress = ProofOnly<Int>
 
 pub inline fn no_progress() -> Progress { proof_only(0) }
+
+pub spec fn is_among(numbers: [Size], n: Int) -> Bool {
+  any number in numbers { number == n }
+}
+
+pub spec fn are_distinct(numbers: [Size]) -> Bool {
+  every j in 0..numbers.size {
+    every i in 0..j { numbers[i] != numbers[j] }
+  }
+}

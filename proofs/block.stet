@@ -1,0 +1,236 @@
+// Lemmas about the block's layout.
+part of block
+
+// Every row but one is the same in two tables.
+spec fn differs_in_row<T: Exact>(before: [T], after: [T], stride: Int, row: Int) -> Bool {
+  after.size == before.size and every other: Int {
+    other == row or identical(row_of(after, stride, other), row_of(before, stride, other))
+  }
+}
+
+proof fn other_rows_stay<T: Exact>(before: [T], after: [T], stride: Int, row: Int) {
+  require stride >= 0, after.size == before.size
+  require every at, item in before {
+    row * stride <= at < (row + 1) * stride or identical(after[at], item)
+  }
+
+  claim differs_in_row(before, after, stride, row)
+
+  prove every other: Int {
+    other == row or identical(row_of(after, stride, other), row_of(before, stride, other))
+  } by {
+    prove other == row
+      or (other + 1) * stride <= row * stride
+      or (row + 1) * stride <= other * stride
+    unfold row_of(after, stride, other)
+    unfold row_of(before, stride, other)
+  }
+}
+
+proof fn count_table_differs(
+  before: [u64],
+  after: [u64],
+  words: Int,
+  height: Int,
+  width: Int,
+  row: Int,
+) {
+  require 0 <= row < height, differs_in_row(before, after, words, row)
+  claim count_table(after, words, height, width) - count_set(row_of(after, words, row), width)
+    == count_table(before, words, height, width) - count_set(row_of(before, words, row), width)
+
+  sum_differs_at(
+    range_list(0, height),
+    row,
+    down => count_set(row_of(after, words, down), width),
+    down => count_set(row_of(before, words, down), width),
+  )
+}
+
+proof fn Slots.count_by_slot(self, by_slot: fn(Int) -> Bool, by_line: fn(Int) -> Bool) {
+  require @is_sound()
+  require every slot, line in @lines { by_slot(slot) == by_line(line) }
+  require every line in 0..@numbers.size { @has(line) or not by_line(line) }
+  claim range_list(0, @lines.size).count(by_slot) == range_list(0, @numbers.size).count(by_line)
+
+  count_by_pairing(
+    @lines.size,
+    @numbers.size,
+    slot => @line(slot),
+    line => @slot(line),
+    by_slot,
+    by_line,
+  )
+}
+
+proof fn Slots.sum_by_slot(self, by_slot: fn(Int) -> Int, by_line: fn(Int) -> Int) {
+  require @is_sound()
+  require every slot, line in @lines { by_slot(slot) == by_line(line) }
+  require every line in 0..@numbers.size { @has(line) or by_line(line) == 0 }
+  claim range_list(0, @lines.size).sum(by_slot) == range_list(0, @numbers.size).sum(by_line)
+
+  sum_by_pairing(
+    @lines.size,
+    @numbers.size,
+    slot => @line(slot),
+    line => @slot(line),
+    by_slot,
+    by_line,
+  )
+}
+
+// A bit says whether a place has an entry.
+proof fn Block.bits_tell(self) {
+  require @is_sound()
+  claim @is_tidy() and @size == count_table(@masks, @words, @height(), @width())
+  claim every down in 0..@height() {
+    every across in 0..@width() {
+      (@cell(down, across) is not none) == is_set(@mask_of(down), across)
+    }
+  }
+}
+
+proof fn Block.full_has_all(self) {
+  require @is_sound(), @size == @height() * @width()
+  claim every down in 0..@height() {
+    every across in 0..@width() { is_set(@mask_of(down), across) }
+  }
+
+  @bits_tell()
+  prove every down in 0..@height() { count_set(@mask_of(down), @width()) == @width() } by {
+    sum_differs_at(
+      range_list(0, @height()),
+      down,
+      d => count_set(@mask_of(d), @width()),
+      d => if d == down { @width() } else { count_set(@mask_of(d), @width()) },
+    )
+    sum_le(
+      range_list(0, @height()),
+      d => if d == down { @width() } else { count_set(@mask_of(d), @width()) },
+      _ => @width(),
+    )
+  }
+}
+
+proof fn Block.row_total_by_slot(self, down: Int) {
+  require @is_sound(), 0 <= down < @height()
+  claim @row_total(@rows.lines[down]) == count_set(@mask_of(down), @width())
+
+  @bits_tell()
+  @columns.count_by_slot(
+    across => is_set(@mask_of(down), across),
+    column => @has_entry(@rows.line(down), column),
+  )
+}
+
+// Only one row of the tables has changed.
+spec fn Block.differs_in_row(self, before: Block<T>, down: Int) -> Bool {
+  @has_slots_of(before)
+    and @stride == before.stride
+    and @words == before.words
+    and @flips.size == before.flips.size
+    and differs_in_row(before.values, @values, @stride, down)
+    and differs_in_row(before.masks, @masks, @words, down)
+}
+
+proof fn Block.row_is_edited(self, before: Block<T>, down: Size) {
+  require before.is_sound(), down < before.height(), @differs_in_row(before, down)
+  require ends_by(@mask_of(down), @width())
+  require @size - count_set(@mask_of(down), @width())
+    == before.size - count_set(before.mask_of(down), @width())
+  claim @is_sound()
+  claim every d in 0..@height() {
+    every a in 0..@width() { d == down or identical(@cell(d, a), before.cell(d, a)) }
+  }
+
+  before.bits_tell()
+  count_table_differs(before.masks, @masks, @words, @height(), @width(), down)
+}
+
+proof fn Block.place_is_edited(self, before: Block<T>, down: Size, across: Size, value: T?) {
+  require before.is_sound(),
+    down < before.height(),
+    across < before.width(),
+    @differs_in_row(before, down)
+  require bits.is_edit_of(@mask_of(down), before.mask_of(down), across, value is not none)
+  require across < before.values_of(down).size
+  require identical(
+    @values_of(down),
+    if value is some(stored) {
+      before.values_of(down).with_item_at(across, stored)
+    } else {
+      before.values_of(down)
+    },
+  )
+  require @size == before.size + Int(value is not none) - Int(is_set(before.mask_of(down), across))
+  claim @is_edit_of(before, down, across, value)
+
+  before.bits_tell()
+  count_differs_at(
+    range_list(0, @width()),
+    across,
+    a => is_set(@mask_of(down), a),
+    a => is_set(before.mask_of(down), a),
+  )
+  @row_is_edited(before, down)
+}
+
+spec fn Block.has_row_of(self, before: Block<T>, down: Int, from: Int) -> Bool {
+  identical(@mask_of(down), before.mask_of(from))
+    and @values_of(down).size == @stride
+    and every a in 0..@width() {
+      identical(@values_of(down).get(a), before.values_of(from).get(a))
+    }
+}
+
+proof fn Block.row_is_dropped(self, before: Block<T>, row: Size) {
+  spec last = @height()
+
+  require before.is_sound(), row <= last, before.height() == last + 1, @size == before.size
+  require @rows.is_sound(),
+    identical(@columns, before.columns),
+    @is_laid_out(),
+    @words == before.words
+  require every a in 0..@width() { before.cell(row, a) is none }
+  require every d in 0..last {
+    @has_row_of(before, d, if d == row { last } else { d })
+  }
+
+  claim @is_sound()
+  claim every d in 0..last {
+    every a in 0..@width() {
+      identical(@cell(d, a), before.cell(if d == row { last } else { d }, a))
+    }
+  }
+
+  before.bits_tell()
+  prove count_set(before.mask_of(row), @width()) == 0
+  sum_after_drop(
+    last,
+    row,
+    d => count_set(row_of(before.masks, before.words, d), before.width()),
+    d => count_set(row_of(@masks, @words, d), @width()),
+  )
+  prove @is_tidy()
+}
+
+spec fn is_gap_closed<T: Owned + Copy>(
+  before: [T],
+  mask_before: [u64],
+  after: [T],
+  mask_after: [u64],
+  column: Size,
+  last: Size,
+) -> Bool {
+  if column <= last and ends_by(mask_before, last + 1) {
+    ends_by(mask_after, last)
+      and count_set(mask_after, last)
+        == count_set(mask_before, last + 1) - Int(is_set(mask_before, column))
+      and every a in 0..last {
+        identical(
+          held(after, mask_after, a),
+          held(before, mask_before, if a == column { last } else { a }),
+        )
+      }
+  }
+}
