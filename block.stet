@@ -10,7 +10,7 @@ import ./arithmetic { Arithmetic, Field }
 import ./bits { count_set, ends_by, held, is_set, word_size }
 import ./divisor { Divisor }
 import ./groups { Count }
-import ./line { Line, are_places_of }
+import ./line { Line, are_places_of, are_sound }
 import ./proofs/counting {
   count_after_drop, count_by_pairing, count_ends_early, sum_after_drop, sum_by_pairing,
 }
@@ -329,9 +329,9 @@ pub inline fn Block.put(edit self, row: Size, column: Size, take value: T) {
   bits.put(edit @masks.chunk(row, @words), column, true)
   @values.chunk(row, @stride)[column] = value
   proof if is_ready {
-    other_rows_stay(old @values, @values, @stride, row)
+    row_is_edited(old @values, @values, @stride, row)
     prove identical(@values_of(row), (old self).values_of(row).with_item_at(column, stored))
-    other_rows_stay(old @masks, @masks, @words, row)
+    row_is_edited(old @masks, @masks, @words, row)
     prove bits.is_edit_of(@mask_of(row), (old self).mask_of(row), column, true)
     @place_is_edited(old self, row, column, stored)
   }
@@ -345,7 +345,7 @@ pub inline fn Block.remove(edit self, row: Size, column: Size) {
   @size -= Int(@has(row, column))
   bits.put(edit @masks.chunk(row, @words), column, false)
   proof if is_ready {
-    other_rows_stay(old @masks, @masks, @words, row)
+    row_is_edited(old @masks, @masks, @words, row)
     prove bits.is_edit_of(@mask_of(row), (old self).mask_of(row), column, false)
     @place_is_edited(old self, row, column, none)
   }
@@ -367,9 +367,9 @@ pub fn Block.clear_row(edit self, row: Size) {
   for edit word in @masks.chunk(row, @words) { word = 0 }
   proof if is_ready {
     (old self).bits_tell()
-    other_rows_stay(old @masks, @masks, @words, row)
+    row_is_edited(old @masks, @masks, @words, row)
     prove ends_by(@mask_of(row), 0)
-    @row_is_edited(old self, row)
+    @follows_row(old self, row)
   }
 }
 
@@ -433,7 +433,7 @@ inline fn copy_row<T: Owned + Copy>(
     for at, item in later[..size] { gap[at] = item }
   })
 
-  proof other_rows_stay(old items, items, stride, to)
+  proof row_is_edited(old items, items, stride, to)
 }
 
 pub fn Block.drop_column(edit self, column: Size) {
@@ -507,8 +507,8 @@ inline fn close_gap_in<T: Owned + Copy>(
   )
 
   close_gap(edit values.chunk(row, stride), edit masks.chunk(row, words), column, last)
-  proof other_rows_stay(old values, values, stride, row)
-  proof other_rows_stay(old masks, masks, words, row)
+  proof row_is_edited(old values, values, stride, row)
+  proof row_is_edited(old masks, masks, words, row)
 }
 
 // Moves a row's last place to a column that's being dropped.

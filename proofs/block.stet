@@ -8,13 +8,17 @@ spec fn differs_in_row<T: Exact>(before: [T], after: [T], stride: Int, row: Int)
   }
 }
 
-proof fn other_rows_stay<T: Exact>(before: [T], after: [T], stride: Int, row: Int) {
+proof fn row_is_edited<T: Exact>(before: [T], after: [T], stride: Int, row: Int) {
   require stride >= 0, after.size == before.size
   require every at, item in before {
     row * stride <= at < (row + 1) * stride or identical(after[at], item)
   }
 
   claim differs_in_row(before, after, stride, row)
+  claim if 0 <= row and (row + 1) * stride <= after.size {
+    identical(row_of(before, stride, row), before[row * stride..][..stride])
+      and identical(row_of(after, stride, row), after[row * stride..][..stride])
+  }
 
   prove every other: Int {
     other == row or identical(row_of(after, stride, other), row_of(before, stride, other))
@@ -25,6 +29,57 @@ proof fn other_rows_stay<T: Exact>(before: [T], after: [T], stride: Int, row: In
     unfold row_of(after, stride, other)
     unfold row_of(before, stride, other)
   }
+}
+
+// The rows that one core takes.
+spec fn part_of<T: Exact>(items: [T], stride: Size, share: Size, part: Size) -> [T] {
+  items[min(part * (share * stride), items.size)..min((part + 1) * (share * stride), items.size)]
+}
+
+proof fn part_is_edited<T: Exact>(before: [T], after: [T], stride: Size, share: Size, part: Size) {
+  require after.size == before.size
+  require every at, item in before {
+    part * (share * stride) <= at < (part + 1) * (share * stride) or identical(after[at], item)
+  }
+
+  claim every row: Int {
+    if part * share <= row < (part + 1) * share {
+      identical(
+        row_of(before, stride, row),
+        row_of(part_of(before, stride, share, part), stride, row - part * share),
+      )
+        and identical(
+          row_of(after, stride, row),
+          row_of(part_of(after, stride, share, part), stride, row - part * share),
+        )
+    } else {
+      identical(row_of(after, stride, row), row_of(before, stride, row))
+    }
+  } by {
+    if part * share <= row < (part + 1) * share {
+      row_is_in_part(before, stride, share, part, row)
+      row_is_in_part(after, stride, share, part, row)
+    } else {
+      prove (row + 1) * stride <= part * (share * stride)
+        or (part + 1) * (share * stride) <= row * stride
+      unfold row_of(after, stride, row)
+      unfold row_of(before, stride, row)
+    }
+  }
+}
+
+proof fn row_is_in_part<T: Exact>(items: [T], stride: Size, share: Size, part: Size, row: Int) {
+  require part * share <= row < (part + 1) * share
+  claim identical(
+    row_of(items, stride, row),
+    row_of(part_of(items, stride, share, part), stride, row - part * share),
+  )
+
+  prove part * (share * stride) <= row * stride
+    and (row + 1) * stride <= (part + 1) * (share * stride)
+
+  unfold row_of(items, stride, row)
+  unfold row_of(part_of(items, stride, share, part), stride, row - part * share)
 }
 
 proof fn count_table_differs(
@@ -133,7 +188,7 @@ spec fn Block.differs_in_row(self, before: Block<T>, down: Int) -> Bool {
     and differs_in_row(before.masks, @masks, @words, down)
 }
 
-proof fn Block.row_is_edited(self, before: Block<T>, down: Size) {
+proof fn Block.follows_row(self, before: Block<T>, down: Size) {
   require before.is_sound(), down < before.height(), @differs_in_row(before, down)
   require ends_by(@mask_of(down), @width())
   require @size - count_set(@mask_of(down), @width())
@@ -172,7 +227,7 @@ proof fn Block.place_is_edited(self, before: Block<T>, down: Size, across: Size,
     a => is_set(@mask_of(down), a),
     a => is_set(before.mask_of(down), a),
   )
-  @row_is_edited(before, down)
+  @follows_row(before, down)
 }
 
 spec fn Block.has_row_of(self, before: Block<T>, down: Int, from: Int) -> Bool {
@@ -232,5 +287,51 @@ spec fn is_gap_closed<T: Owned + Copy>(
           held(before, mask_before, if a == column { last } else { a }),
         )
       }
+  }
+}
+
+// Its lines have slots and its tables have room, but there's nothing in them yet.
+spec fn Block.is_blank(self) -> Bool {
+  @rows.is_sound() and @columns.is_sound() and @is_laid_out() and every word in @masks { word == 0 }
+}
+
+proof fn Block.blank_has_room(self) {
+  require @is_blank()
+  claim every down in 0..@height() { @has_room_for(down) and ends_by(@mask_of(down), 0) } by {
+    prove (down + 1) * @stride <= @height() * @stride and (down + 1) * @words <= @height() * @words
+    unfold row_of(@masks, @words, down)
+  }
+}
+
+// A blank dense row now has what a line had in the block's columns, and the line has the rest.
+spec fn is_taken<T: Owned + Copy>(
+  whole: Line<T>,
+  blank: [u64],
+  columns: Slots,
+  line: Line<T>,
+  values: [T],
+  mask: [u64],
+) -> Bool {
+  if whole.is_sound() and columns.is_sound() and ends_by(blank, 0) {
+    is_rest_of(line, whole, columns)
+      and ends_by(mask, columns.lines.size)
+      and every across, column in columns.lines {
+        identical(held(values, mask, across), whole.at(column))
+      }
+  }
+}
+
+// The lines in the first slots are on loan, and the others are where they were.
+spec fn has_lent<T: Owned + Copy>(
+  whole: [Line<T>],
+  rest: [Line<T>],
+  slots: Slots,
+  lent: [Line<T>],
+) -> Bool {
+  rest.size == whole.size and every number, line in whole {
+    identical(
+      line,
+      if 0 <= slots.slot(number) < lent.size { lent[slots.slot(number)] } else { rest[number] },
+    )
   }
 }

@@ -169,3 +169,63 @@ pub spec fn Block.has_visited_column(self, visited: [Size], across: Int, end: In
       == (0 <= @rows.slot(row) < end and @cell(@rows.slot(row), across) is not none)
   }
 }
+
+// Moving in and out
+
+// It's what's left of a line once the numbers that have slots are taken out.
+pub spec fn is_rest_of<T: Owned + Copy>(line: Line<T>, whole: Line<T>, across: Slots) -> Bool {
+  line.is_sound() and every number: Int {
+    identical(line.at(number), if across.has(number) { none } else { whole.at(number) })
+  }
+}
+
+pub spec fn are_rests_of<T: Owned + Copy>(
+  lines: [Line<T>],
+  whole: [Line<T>],
+  own: Slots,
+  across: Slots,
+) -> Bool {
+  lines.size == whole.size and every number, line in lines {
+    if own.has(number) {
+      is_rest_of(line, whole[number], across)
+    } else {
+      identical(line, whole[number])
+    }
+  }
+}
+
+// The line lists no number that has a slot.
+pub spec fn is_apart<T: Owned + Copy>(line: Line<T>, across: Slots) -> Bool {
+  line.is_sound() and every number: Int { not (line.has(number) and across.has(number)) }
+}
+
+pub spec fn are_apart<T: Owned + Copy>(lines: [Line<T>], own: Slots, across: Slots) -> Bool {
+  every number, line in lines {
+    if own.has(number) { is_apart(line, across) } else { line.is_sound() }
+  }
+}
+
+// The block has what these rows had at its places.
+pub spec fn Block.has_taken_from(self, rows: [Line<T>]) -> Bool {
+  every row, line in rows {
+    every column: Int {
+      if @rows.has(row) and @columns.has(column) { identical(@at(row, column), line.at(column)) }
+    }
+  }
+}
+
+// The line has its entries from before, and the block's.
+pub spec fn Block.has_filled_row(self, row: Int, before: Line<T>, line: Line<T>) -> Bool {
+  line.is_sound() and every column: Int {
+    identical(
+      line.at(column),
+      if @has_entry(row, column) { @at(row, column) } else { before.at(column) },
+    )
+  }
+}
+
+pub spec fn Block.has_filled_column(self, column: Int, before: Line<()>, line: Line<()>) -> Bool {
+  line.is_sound() and every row: Int {
+    line.has(row) == (before.has(row) or @has_entry(row, column))
+  }
+}

@@ -67,3 +67,12 @@ pub spec fn are_places_of(places: [Size], numbers: [Size]) -> Bool {
 pub spec fn is_placed(places: [Size], number: Int) -> Bool {
   0 <= number < places.size and places[number] > 0
 }
+
+pub spec fn are_sound<T: Owned + Copy>(lines: [Line<T>]) -> Bool {
+  every line in lines { line.is_sound() }
+}
+
+pub proof fn Line.is_all_indexed(self) {
+  require @is_sound()
+  claim @is_sound_up_to(@cells.size)
+}
