@@ -113,6 +113,42 @@ pub simd fn count_missing(target: [u64], source: [u64]) -> Int {
   total
 }
 
+// Turns a mask's earlier bits into those that have changed since, and returns how many of those are
+// now set and how many aren't. None is from `_end` on.
+pub inline fn compare(mask: [u64], edit flips: [u64], _end: Size) -> (Size, Size) {
+  require flips.size == mask.size
+  claim every place: Int {
+    is_set(flips, place) == (is_set(mask, place) != is_set(old flips, place))
+  }
+
+  claim result.0 + result.1 > 0 or ends_by(flips, 0)
+  claim if ends_by(mask, _end) and ends_by(old flips, _end) and _end <= mask.size * word_size {
+    count_set(mask, _end) == count_set(old flips, _end) + result.0 - result.1
+  }
+
+  var filled: Size = 0, emptied: Size = 0
+  for at, word in mask {
+    invariant every other, flipped in flips {
+      flipped == if other < at { (old flips)[other] ^ mask[other] } else { (old flips)[other] }
+    }
+
+    invariant filled + emptied > 0 or every other in 0..at { flips[other] == 0 }
+    invariant count_set(mask, at * word_size)
+      == count_set(old flips, at * word_size) + filled - emptied
+
+    proof count_word(word, at, place => is_set(mask, place))
+    proof count_word(flips[at], at, place => is_set(old flips, place))
+    proof flips_are_counted(flips[at], word)
+    flips[at] ^= word
+    if flips[at] != 0 {
+      filled += (flips[at] & word).count_ones()
+      emptied += (flips[at] & ~word).count_ones()
+    }
+  }
+
+  (filled, emptied)
+}
+
 // The terms for claims
 
 pub spec fn is_set(mask: [u64], place: Int) -> Bool {
@@ -153,10 +189,38 @@ pub proof fn count_word(word: u64, at: Int, is_counted: fn(Int) -> Bool) {
   claim range_list(0, (at + 1) * word_size).count(is_counted)
     == range_list(0, at * word_size).count(is_counted) + word.count_ones()
 
-  prove word.count_ones() == range_list(0, word_size).count(k => has_bit(word, k))
+  ones_are_bits(word)
   prove every n in 0..=word_size {
     range_list(0, at * word_size + n).count(is_counted)
       == range_list(0, at * word_size).count(is_counted)
         + range_list(0, n).count(k => has_bit(word, k))
   }
+}
+
+proof fn flips_are_counted(before: u64, after: u64) {
+  spec filled = (before ^ after) & after
+  spec emptied = (before ^ after) & ~after
+
+  claim after.count_ones() == before.count_ones() + filled.count_ones() - emptied.count_ones()
+  claim before == after or filled.count_ones() + emptied.count_ones() > 0 by bits
+
+  ones_are_bits(before)
+  ones_are_bits(after)
+  ones_are_bits(filled)
+  ones_are_bits(emptied)
+  prove every k in 0..word_size {
+    Int(has_bit(after, k))
+      == Int(has_bit(before, k)) + Int(has_bit(filled, k)) - Int(has_bit(emptied, k))
+  }
+
+  prove every n in 0..=word_size {
+    range_list(0, n).count(k => has_bit(after, k))
+      == range_list(0, n).count(k => has_bit(before, k))
+        + range_list(0, n).count(k => has_bit(filled, k))
+        - range_list(0, n).count(k => has_bit(emptied, k))
+  }
+}
+
+proof fn ones_are_bits(word: u64) {
+  claim word.count_ones() == range_list(0, word_size).count(k => has_bit(word, k))
 }

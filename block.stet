@@ -3,17 +3,19 @@
 // Each of those lines has a slot in the table. A bit says whether a place has an entry, and a place
 // that has none holds a leftover value. Rows are added to each other here with no lookups at all.
 
-part block_moves, block_sums, terms/block, proofs/block
+part block_moves, block_sums, terms/block, proofs/block, proofs/block_sums
 
 import parallel
 import ./arithmetic { Arithmetic, Field }
 import ./bits { count_set, ends_by, held, is_set, word_size }
 import ./divisor { Divisor }
-import ./groups { Count }
+import ./groups { Count, Groups }
 import ./line { Line, are_places_of, are_sound }
 import ./proofs/counting {
-  count_after_drop, count_by_pairing, count_ends_early, sum_after_drop, sum_by_pairing,
+  count_after_changes, count_after_drop, count_by_pairing, count_ends_early, sum_after_drop,
+  sum_by_pairing,
 }
+import ./terms/sums { eliminated, is_stored_zero, is_sum_at, plus_multiple, quotient }
 import ./terms/visits { Visited, are_distinct, is_among, no_progress, none_visited, note_visit }
 import ./vectors { lanes }
 

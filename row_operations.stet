@@ -119,13 +119,9 @@ pub fn add_row<A: Arithmetic>(
 ) {
   grid.arrange_for_adding(target, source)
   if grid.dense_slots(target, source) is some((down, from)) {
-    size_before = grid.block.size
     grid.sparse_work = max(grid.sparse_work - grid.block.width(), 0)
-    block.add_row(arithmetic, edit grid.block, down, from, factor, (column, change) => {
-      grid.column_groups.grow(column, change)
-    })
-
-    grid.row_groups.grow(target, grid.block.size - size_before)
+    growth = block.add_row(arithmetic, edit grid.block, down, from, factor, edit grid.column_groups)
+    grid.row_groups.grow(target, growth)
     return
   }
 
@@ -168,16 +164,13 @@ fn eliminate_in_block<A: Field>(
   edit multipliers: List<Entry<A.Value>>,
 ) {
   grid.sparse_work = max(grid.sparse_work - grid.block.size, 0)
-  changes = block.eliminate(
-    arithmetic,
-    edit grid.block,
-    slots.0,
-    slots.1,
-    (row, take value, growth) => {
-      grid.row_groups.grow(row, growth)
-      multipliers.push(Entry { row, column: pivot.column, value })
-    },
-  )
+  (outcomes, changes) = block.eliminate(arithmetic, edit grid.block, slots.0, slots.1)
+  for slot, outcome in take outcomes {
+    if not outcome.is_target { continue }
+    row = grid.block.rows.lines[slot]
+    grid.row_groups.grow(row, outcome.growth())
+    multipliers.push(Entry { row, column: pivot.column, value: outcome.multiplier })
+  }
 
   for slot, column in grid.block.columns.lines {
     if changes is some(by_slot) {

@@ -178,6 +178,18 @@ proof fn Block.row_total_by_slot(self, down: Int) {
   )
 }
 
+proof fn Block.column_total_by_slot(self, across: Int) {
+  require @is_sound(), 0 <= across < @width()
+  claim @column_total(@columns.lines[across])
+    == range_list(0, @height()).count(down => is_set(@mask_of(down), across))
+
+  @bits_tell()
+  @rows.count_by_slot(
+    down => is_set(@mask_of(down), across),
+    row => @has_entry(row, @columns.line(across)),
+  )
+}
+
 // Only one row of the tables has changed.
 spec fn Block.differs_in_row(self, before: Block<T>, down: Int) -> Bool {
   @has_slots_of(before)

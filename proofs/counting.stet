@@ -151,3 +151,17 @@ pub proof fn count_ends_early(end: Int, later: Int, passes: fn(Int) -> Bool) {
   require 0 <= end <= later, every n in end..later { not passes(n) }
   claim range_list(0, later).count(passes) == range_list(0, end).count(passes)
 }
+
+pub proof fn count_after_changes(
+  end: Int,
+  before: fn(Int) -> Bool,
+  after: fn(Int) -> Bool,
+  change: fn(Int) -> Int,
+) {
+  require every n in 0..end { Int(after(n)) == Int(before(n)) + change(n) }
+  claim range_list(0, end).count(after)
+    == range_list(0, end).count(before) + range_list(0, end).sum(change)
+
+  count_is_sum(end, before)
+  count_is_sum(end, after)
+}

@@ -229,3 +229,38 @@ pub spec fn Block.has_filled_column(self, column: Int, before: Line<()>, line: L
     line.has(row) == (before.has(row) or @has_entry(row, column))
   }
 }
+
+// Adding rows
+
+pub spec fn has_no_zero<A: Arithmetic>(arithmetic: A, block: Block<A.Value>) -> Bool {
+  every row: Int {
+    every column: Int { not is_stored_zero(arithmetic, block.at(row, column)) }
+  }
+}
+
+// The outcome has the multiplier for a row that held `below` in the pivot's column.
+pub spec fn has_multiplier<A: Field>(
+  arithmetic: A,
+  outcome: Outcome<A.Value>,
+  pivot: A.Value?,
+  below: A.Value?,
+) -> Bool {
+  outcome.is_target == (below is not none)
+    and if below is some(value) and pivot is some(divisor) {
+      identical(outcome.multiplier, quotient(arithmetic, value, divisor))
+    }
+}
+
+pub spec fn are_outcomes<A: Field>(
+  arithmetic: A,
+  outcomes: [Outcome<A.Value>],
+  before: Block<A.Value>,
+  after: Block<A.Value>,
+  pivot: A.Value?,
+  pivot_column: Int,
+) -> Bool {
+  outcomes.size == after.height() and every down, row in after.rows.lines {
+    has_multiplier(arithmetic, outcomes[down], pivot, before.at(row, pivot_column))
+      and outcomes[down].growth() == after.row_total(row) - before.row_total(row)
+  }
+}

@@ -1,6 +1,6 @@
 // The terms that claims about adding rows are written in. None of this is compiled.
 
-import ../arithmetic { Arithmetic }
+import ../arithmetic { Arithmetic, Field }
 import ../bits { held, is_set }
 
 // A value or a place that's ready to store: none stands for zero.
@@ -28,6 +28,36 @@ pub spec fn plus_multiple<A: Arithmetic>(
     plus(arithmetic, target, arithmetic.multiply(factor, value))
   } else {
     target
+  }
+}
+
+// An entry divided by the pivot, which is done with its `exact_inverse` if it has one.
+pub spec fn quotient<A: Field>(arithmetic: A, below: A.Value, pivot: A.Value) -> A.Value {
+  if arithmetic.exact_inverse(pivot) is some(inverse) {
+    arithmetic.multiply(below, inverse)
+  } else {
+    arithmetic.divide(below, pivot)
+  }
+}
+
+// What a place holds after an elimination. `below` is in its row and the pivot's column, and
+// `beside` is in its column and the pivot's row.
+pub spec fn eliminated<A: Field>(
+  arithmetic: A,
+  pivot: A.Value?,
+  place: A.Value?,
+  below: A.Value?,
+  beside: A.Value?,
+) -> A.Value? {
+  if pivot is some(divisor) and below is some(value) {
+    plus_multiple(
+      arithmetic,
+      place,
+      arithmetic.negate(quotient(arithmetic, value, divisor)),
+      beside,
+    )
+  } else {
+    place
   }
 }
 
