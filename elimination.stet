@@ -9,7 +9,8 @@ part terms/matrix
 
 import ./arithmetic { Arithmetic, Field, Measured }
 import ./forecast { Forecast }
-import ./grid { Grid, swapped }
+import ./block { swapped }
+import ./grid { Grid }
 import ./markowitz { usual_threshold }
 import ./terms/sums { plus, unless_zero }
 

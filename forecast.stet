@@ -9,6 +9,7 @@ import ./grid { Entry, Grid }
 import ./markowitz { Pivot, usual_threshold }
 import ./ranking { Ranking }
 import ./recency { Recency }
+import ./terms/visits { none_visited }
 
 // How much unwanted searching is forgiven for each row and column that an elimination changes.
 const waste_per_line = 4
@@ -74,7 +75,8 @@ pub fn Forecast.note_added_row<T: Owned + Copy>(
   @note_lines(grid, (edit ranking) => {
     ranking.note_row(target)
     if is_new_source {
-      grid.each_in_row(source, (column, _) => ranking.note_column(column))
+      var visited = none_visited()
+      grid.each_in_row(source, edit visited, (column, _) => ranking.note_column(column))
     }
   })
 }
@@ -83,14 +85,16 @@ pub fn Forecast.note_added_row<T: Owned + Copy>(
 pub fn Forecast.note_row<T: Owned + Copy>(edit self, grid: Grid<T>, row: Size) {
   @note_lines(grid, (edit ranking) => {
     ranking.note_row(row)
-    grid.each_in_row(row, (column, _) => ranking.note_column(column))
+    var visited = none_visited()
+    grid.each_in_row(row, edit visited, (column, _) => ranking.note_column(column))
   })
 }
 
 pub fn Forecast.note_column<T: Owned + Copy>(edit self, grid: Grid<T>, column: Size) {
   @note_lines(grid, (edit ranking) => {
     ranking.note_column(column)
-    grid.each_in_column(column, row => ranking.note_row(row))
+    var visited = none_visited()
+    grid.each_in_column(column, edit visited, row => ranking.note_row(row))
   })
 }
 

@@ -4,14 +4,16 @@
 // A value is kept once. That's in the dense block if both its row and its column have slots there.
 // Otherwise it's in its row's list, and its column lists the row.
 
-part terms/links, fronts, row_operations
+part fronts, row_operations, terms/links, proofs/grid
 
 import ./arithmetic { Arithmetic, Field }
 import ./block { Block }
 import ./divisor { Divisor }
 import ./groups { Groups, retired }
-import ./line { Cell, Line }
-import ./terms/visits { none_visited }
+import ./line { Cell, Line, are_sound, position_in }
+import ./proofs/counting { count_adds, count_by_pairing, count_ends_early, count_over_range }
+import ./terms/sums { is_stored_zero }
+import ./terms/visits { Visited, are_distinct, is_among, none_visited, note_visit }
 
 pub data Entry<T: Owned + Copy> { row: Size, column: Size, value: T }
 
@@ -29,6 +31,12 @@ pub type Grid<T: Owned + Copy> {
 
 pub fn Grid.new(row_count: Size, column_count: Size) -> Grid<T> {
   claim result.row_count() == row_count and result.column_count() == column_count
+  claim result.is_sound()
+  claim every row in 0..row_count { result.row_groups.counts[row] == 0 }
+  claim every column in 0..column_count { result.column_groups.counts[column] == 0 }
+  claim every row: Int {
+    every column: Int { not result.has(row, column) }
+  }
 
   Grid {
     rows: List.filled_by(row_count, _ => Line<T>.new()),
@@ -50,6 +58,10 @@ pub fn Grid.column_size(self, column: Size) -> Size { max(@column_groups.counts[
 
 // Whether all of a column's entries are in the block.
 pub inline fn Grid.is_dense_column(self, column: Size) -> Bool {
+  claim if result and @is_sound() {
+    every row: Int { not @has(row, column) or @block.rows.has(row) }
+  }
+
   @block.columns.of(column) is not none and @columns[column].size() == 0
 }
 
@@ -66,56 +78,153 @@ inline fn prefetch_along<T: Owned + Copy>(lines: [Line<T>], coming: [Size]) {
 }
 
 pub fn Grid.get(self, row: Size, column: Size) -> read T? {
+  claim if @is_sound() { identical(result, @at(row, column)) }
+
   if @block.slots_of(row, column) is some((down, across)) { return @block.get(down, across) }
   @rows[row].cells[try @rows[row].find(column)].value
 }
 
 // Whether `passes(column, value)` is true of an entry in a row. It stops at the first.
 pub inline fn Grid.any_in_row(self, row: Size, passes: fn(Size, T) -> Bool) -> Bool {
+  claim if @is_sound() {
+    result == any column in 0..@column_count() {
+      @at(row, column) is some(value) and passes(column, value)
+    }
+  }
+
+  prove if @is_sound() and row < @rows.size {
+    every cell in @rows[row].cells {
+      cell.number < @column_count() and identical(@at(row, cell.number), some(cell.value))
+    }
+  }
+
+  prove if @is_sound() and @block.rows.has(row) {
+    every across, column in @block.columns.lines {
+      column < @column_count()
+        and identical(@at(row, column), @block.cell(@block.rows.slot(row), across))
+    }
+  }
+
   @rows[row].cells.any(cell => passes(cell.number, cell.value))
     or (@block.rows.of(row) is some(slot) and @block.any_in_row(slot, passes))
 }
 
-pub inline fn Grid.each_in_row(self, row: Size, visit: fn(Size, T)) {
-  for cell in @rows[row].cells { visit(cell.number, cell.value) }
-  var visited = none_visited()
-  if @block.rows.of(row) is some(slot) { @block.each_in_row(slot, edit visited, visit) }
+pub inline fn Grid.each_in_row(self, row: Size, edit visited: Visited, visit: fn(Size, T)) {
+  claim if @is_sound() { @are_columns_of(row, visited) }
+
+  visited = none_visited()
+  for at, cell in @rows[row].cells {
+    invariant if @is_sound() { has_visited(visited, @rows[row], at, []) }
+
+    prove if @is_sound() {
+      identical(@at(row, cell.number), some(cell.value)) and not is_among(visited, cell.number)
+    }
+
+    visit(cell.number, cell.value)
+    note_visit(edit visited, cell.number)
+  }
+
+  slot = @block.rows.of(row) else return
+  var in_block = none_visited()
+  @block.each_in_row(slot, edit in_block, (column, value) => {
+    invariant if @is_sound() {
+      has_visited(visited, @rows[row], @rows[row].cells.size, in_block)
+    }
+
+    prove if @is_sound() {
+      identical(@at(row, column), some(value)) and not is_among(visited, column)
+    }
+
+    visit(column, value)
+    note_visit(edit visited, column)
+  })
 }
 
 // Visits the rows that have an entry in a column.
-pub inline fn Grid.each_in_column(self, column: Size, visit: fn(Size)) {
-  for cell in @columns[column].cells { visit(cell.number) }
-  var visited = none_visited()
-  if @block.columns.of(column) is some(slot) {
-    @block.each_row_in(slot, edit visited, (_, row) => visit(row))
+pub inline fn Grid.each_in_column(self, column: Size, edit visited: Visited, visit: fn(Size)) {
+  claim if @is_sound() { @are_rows_of(column, visited) }
+
+  @each_place_in(column, edit visited, (row, _) => visit(row))
+}
+
+// The same, with the row's slot if the entry is in the block.
+inline fn Grid.each_place_in(self, column: Size, edit visited: Visited, visit: fn(Size, Size?)) {
+  claim if @is_sound() { @are_rows_of(column, visited) }
+
+  visited = none_visited()
+  for at, cell in @columns[column].cells {
+    invariant if @is_sound() { has_visited(visited, @columns[column], at, []) }
+
+    prove if @is_sound() {
+      is_listed(@columns, column, cell.number)
+        and @has(cell.number, column)
+        and not is_among(visited, cell.number)
+    }
+
+    visit(cell.number, none)
+    note_visit(edit visited, cell.number)
   }
+
+  slot = @block.columns.of(column) else return
+  var in_block = none_visited()
+  @block.each_row_in(slot, edit in_block, (down, row) => {
+    invariant if @is_sound() {
+      has_visited(visited, @columns[column], @columns[column].cells.size, in_block)
+    }
+
+    prove if @is_sound() { @has(row, column) and not is_among(visited, row) }
+    visit(row, down)
+    note_visit(edit visited, row)
+  })
 }
 
 pub fn Grid.row(self, row: Size) -> List<Entry<T>> {
-  var entries = List<Entry<T>>()
+  claim if @is_sound() { @is_row(row, result) }
+
+  var entries = List<Entry<T>>(), visited = none_visited()
   entries.reserve_exact(@row_size(row))
-  @each_in_row(row, (column, value) => entries.push(Entry { row, column, value }))
+  @each_in_row(row, edit visited, (column, value) => {
+    invariant entries.size == visited.size
+    invariant if @is_sound() {
+      every at, entry in entries {
+        entry.row == row and entry.column == visited[at] and @holds(entry)
+      }
+    }
+
+    entries.push(Entry { row, column, value })
+  })
+
+  proof if @is_sound() { @visits_count_row(row, visited) }
   entries
 }
 
 pub fn Grid.column(self, column: Size) -> List<Entry<T>> {
-  var entries = List<Entry<T>>()
+  claim if @is_sound() { @is_column(column, result) }
+
+  var entries = List<Entry<T>>(), visited = none_visited()
   entries.reserve_exact(@column_size(column))
-  for cell in @columns[column].cells {
-    line = @rows[cell.number]
-    value = line.cells[line.find(column) else panic("rows and columns agree")].value
-    entries.push(Entry { row: cell.number, column, value })
-  }
+  across = @block.columns.of(column)
+  @each_place_in(column, edit visited, (row, slot) => {
+    invariant entries.size == visited.size
+    invariant if @is_sound() {
+      every at, entry in entries {
+        entry.row == visited[at] and entry.column == column and @holds(entry)
+      }
+    }
 
-  if @block.columns.of(column) is some(slot) {
-    var visited = none_visited()
-    @block.each_row_in(slot, edit visited, (down, row) => entries.push(Entry {
-      row,
-      column,
-      value: @block.value(down, slot),
-    }))
-  }
+    if slot is some(down) and across is some(place) {
+      entries.push(Entry { row, column, value: @block.value(down, place) })
+    } else {
+      line = @rows[row]
+      entries.push(Entry {
+        row,
+        column,
+        value: line.cells[line.find(column) else panic("rows and columns agree")].value,
+      })
+    }
+  })
 
+  proof if @is_sound() { @visits_count_column(column, visited) }
   entries
 }
 

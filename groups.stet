@@ -209,6 +209,13 @@ fn move(line: Size, position: Size, edit order: [Size], edit positions: [Size]) 
   positions.swap(line, other)
 }
 
+// A line that's out of range counts as retired.
+pub spec fn Groups.count_of(self, line: Int) -> Int {
+  if 0 <= line < @counts.size { Int(@counts[line]) } else { retired }
+}
+
+pub spec fn Groups.is_active(self, line: Int) -> Bool { @count_of(line) != retired }
+
 proof fn Groups.is_in_order(self) {
   claim every j in 0..@order.size {
     every i in 0..j { @counts[@order[i]] <= @counts[@order[j]] }

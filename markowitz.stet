@@ -4,6 +4,7 @@
 part terms/search
 
 import ./grid { Grid }
+import ./terms/visits { none_visited }
 
 pub data Pivot { row: Size, column: Size, cost: Int }
 
@@ -113,7 +114,8 @@ pub inline fn is_tiny(magnitude: F64, threshold: F64, largest: F64) -> Bool {
 // The largest magnitude in a row, leaving out any NaN.
 pub fn largest_in_row<T: Owned + Copy>(grid: Grid<T>, row: Size, magnitude: fn(T) -> F64) -> F64 {
   var largest = 0.0
-  grid.each_in_row(row, (_, value) => {
+  var visited = none_visited()
+  grid.each_in_row(row, edit visited, (_, value) => {
     largest = if magnitude(value) > largest { magnitude(value) } else { largest }
   })
 
@@ -132,7 +134,8 @@ fn search_row<T: Owned + Copy>(
   }
 
   var best = earlier
-  grid.each_in_row(row, (column, value) => {
+  var visited = none_visited()
+  grid.each_in_row(row, edit visited, (column, value) => {
     cost = cost_at(grid, row, column)
     if beats(cost, best) and accepts(row, column, value) { best = Pivot { row, column, cost } }
   })
@@ -170,7 +173,8 @@ fn search_column<T: Owned + Copy>(
 
   // The emptiest row goes first, so that the user's test is seldom asked about a very long one.
   var emptiest: Size = 0, fewest = Int.max_value()
-  grid.each_in_column(column, row => {
+  var visited = none_visited()
+  grid.each_in_column(column, edit visited, row => {
     emptiest = if grid.row_size(row) < fewest { row } else { emptiest }
     fewest = min(fewest, grid.row_size(row))
   })
@@ -178,7 +182,8 @@ fn search_column<T: Owned + Copy>(
   if fewest == Int.max_value() { return earlier }
   var best = better(grid, earlier, emptiest, column, accepts)
   if beats(cost_at(grid, emptiest, column), best) {
-    grid.each_in_column(column, row => {
+    var seen = none_visited()
+    grid.each_in_column(column, edit seen, row => {
       if row != emptiest { best = better(grid, best, row, column, accepts) }
     })
   }

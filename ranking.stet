@@ -8,6 +8,7 @@
 import ./grid { Grid }
 import ./markowitz { Pivot, is_tiny, usual_threshold }
 import ./tournament { Tournament, absent }
+import ./terms/visits { none_visited }
 
 // What's known of a row's entries. Its key is worked out from this.
 type Bounds {
@@ -103,7 +104,8 @@ fn Ranking.apply_changes<T: Owned + Copy>(
   for column in columns {
     size = grid.column_size(column)
     if size == 1 {
-      grid.each_in_column(column, row => {
+      var visited = none_visited()
+      grid.each_in_column(column, edit visited, row => {
         @bounds[row].note_lone_entry(
           magnitude(grid.get(row, column) else panic("rows and columns agree"))
         )
@@ -139,7 +141,8 @@ fn Bounds.note_lone_entry(edit self, magnitude: F64) {
 fn Ranking.lower_bounds_in<T: Owned + Copy>(edit self, grid: Grid<T>, column: Size) {
   size = grid.column_size(column)
   var assumed: Size = 1
-  grid.each_in_column(column, row => {
+  var visited = none_visited()
+  grid.each_in_column(column, edit visited, row => {
     edit bounds = @bounds[row]
     if bounds.shortest_stable > size {
       bounds.shortest = min(bounds.shortest, size)
@@ -178,7 +181,8 @@ fn Ranking.read_row<T: Owned + Copy>(
 
   // As in the plain search, a tie goes to the diagonal.
   var best: Size = 0, best_score = Int.max_value()
-  grid.each_in_row(row, (column, value) => {
+  var visited = none_visited()
+  grid.each_in_row(row, edit visited, (column, value) => {
     size = sizes[column]
     if size == 1 {
       bounds.note_lone_entry(magnitude(value))
@@ -195,13 +199,15 @@ fn Ranking.read_row<T: Owned + Copy>(
 
   bounds.shortest_stable = max(sizes[best], bounds.shortest)
   if bounds.largest_lone != no_lone_entry {
-    grid.each_in_row(row, (column, value) => {
+    var seen = none_visited()
+    grid.each_in_row(row, edit seen, (column, value) => {
       if magnitude(value) == largest { bounds.large_column = column }
     })
   }
 
   edit assumed = @assumed[..]
-  grid.each_in_row(row, (column, _) => {
+  var reread = none_visited()
+  grid.each_in_row(row, edit reread, (column, _) => {
     assumed[column] = max(assumed[column], min(bounds.shortest_stable, sizes[column]))
   })
 

@@ -54,7 +54,8 @@ pub fn Grid.count_missing_across(self, column: Size, source: Size) -> Int {
   }
 
   var targets = List<Cell<()>>()
-  @each_in_column(column, number => targets.push(Cell { number, value: () }))
+  var visited = none_visited()
+  @each_in_column(column, edit visited, number => targets.push(Cell { number, value: () }))
   @count_missing_from(targets, source)
 }
 
@@ -79,7 +80,8 @@ fn Grid.count_missing_from(self, targets: [Cell<()>], source: Size) -> Int {
   } else {
     var columns = Set<Size>()
     columns.reserve(@row_size(source))
-    @each_in_row(source, (column, _) => { columns.add(column) })
+    var visited = none_visited()
+    @each_in_row(source, edit visited, (column, _) => { columns.add(column) })
     @count_missing_by(targets, source, column => columns.has(column))
   }
 }
@@ -97,9 +99,13 @@ inline fn Grid.count_missing_by(
     if target == source { continue }
     var shared = 0
     if @rows[target].is_indexed() and @rows[target].size() > size {
-      @each_in_row(source, (column, _) => { shared += Int(@get(target, column) is not none) })
+      var visited = none_visited()
+      @each_in_row(source, edit visited, (column, _) => {
+        shared += Int(@get(target, column) is not none)
+      })
     } else {
-      @each_in_row(target, (column, _) => { shared += Int(is_in_source(column)) })
+      var seen = none_visited()
+      @each_in_row(target, edit seen, (column, _) => { shared += Int(is_in_source(column)) })
     }
 
     missing += size - shared

@@ -165,3 +165,17 @@ pub proof fn count_after_changes(
   count_is_sum(end, before)
   count_is_sum(end, after)
 }
+
+pub proof fn count_adds(
+  end: Int,
+  whole: fn(Int) -> Bool,
+  one: fn(Int) -> Bool,
+  other: fn(Int) -> Bool,
+) {
+  require every n in 0..end { Int(whole(n)) == Int(one(n)) + Int(other(n)) }
+  claim range_list(0, end).count(whole)
+    == range_list(0, end).count(one) + range_list(0, end).count(other)
+
+  count_after_changes(end, one, whole, n => Int(other(n)))
+  count_is_sum(end, other)
+}

@@ -57,6 +57,10 @@ pub spec fn Block.cell(self, down: Int, across: Int) -> T? {
   held(@values_of(down), @mask_of(down), across)
 }
 
+pub spec fn Block.covers(self, row: Int, column: Int) -> Bool {
+  @rows.has(row) and @columns.has(column)
+}
+
 // What's at a place, by its lines' numbers.
 pub spec fn Block.at(self, row: Int, column: Int) -> T? {
   if @rows.has(row) and @columns.has(column) {

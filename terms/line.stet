@@ -13,6 +13,11 @@ pub spec fn position_in<T: Owned + Copy>(cells: [Cell<T>], number: Int) -> Int {
 
 pub spec fn Line.has(self, number: Int) -> Bool { position_in(@cells, number) >= 0 }
 
+// The number at a position, or -1.
+pub spec fn Line.number_at(self, at: Int) -> Int {
+  if 0 <= at < @cells.size { Int(@cells[at].number) } else { -1 }
+}
+
 pub spec fn Line.at(self, number: Int) -> T? {
   if @has(number) { @cells[position_in(@cells, number)].value } else { none }
 }

@@ -1,22 +1,154 @@
 // The terms that claims about a grid are written in. None of this is compiled.
 part of grid
 
+// The value at a place, or none for a zero. Outside the matrix it's none.
+pub spec fn Grid.at(self, row: Int, column: Int) -> T? { stored_at(@rows, @block, row, column) }
+
+spec fn stored_at<T: Owned + Copy>(rows: [Line<T>], block: Block<T>, row: Int, column: Int) -> T? {
+  opaque
+
+  if block.covers(row, column) { block.at(row, column) } else { listed_at(rows, row, column) }
+}
+
+spec fn listed_at<T: Owned + Copy>(lines: [Line<T>], line: Int, number: Int) -> T? {
+  if 0 <= line < lines.size { lines[line].at(number) } else { none }
+}
+
+spec fn is_listed<T: Owned + Copy>(lines: [Line<T>], line: Int, number: Int) -> Bool {
+  0 <= line < lines.size and lines[line].has(number)
+}
+
+pub spec fn Grid.has(self, row: Int, column: Int) -> Bool { @at(row, column) is not none }
+
+// The number of entries that a row really has.
+pub spec fn Grid.row_total(self, row: Int) -> Int {
+  range_list(0, @columns.size).count(column => @has(row, column))
+}
+
+pub spec fn Grid.column_total(self, column: Int) -> Int {
+  range_list(0, @rows.size).count(row => @has(row, column))
+}
+
+pub spec fn Grid.is_active_row(self, row: Int) -> Bool { @row_groups.is_active(row) }
+pub spec fn Grid.is_active_column(self, column: Int) -> Bool { @column_groups.is_active(column) }
+
+// What always holds between calls
+
 pub spec fn Grid.is_sound(self) -> Bool {
-  @row_groups.counts.size == @rows.size
-    and @column_groups.counts.size == @columns.size
-    and @notes.marks.size == @columns.size
-    and @size() == @block.size + @rows.sum(line => line.size())
-    and @size() == @block.size + @columns.sum(line => line.size())
-    and (every row in 0..@rows.size { @row(row).size == @row_size(row) })
-    and every column, line in @columns {
-      (every cell in line.cells { @has(cell.number, column) })
-        and @column(column).size == @column_size(column)
+  opaque
+
+  claim if result {
+    @row_groups.counts.size == @rows.size and @column_groups.counts.size == @columns.size
+  }
+
+  @is_linked() and @is_counted() and @notes.is_sound(@rows, @columns.size, @block.is_closed())
+}
+
+spec fn Grid.is_linked(self) -> Bool { are_linked(@rows, @columns, @block) }
+
+// A column lists just the rows that list it, and a place that's in the block isn't listed.
+spec fn are_linked<T: Owned + Copy>(rows: [Line<T>], columns: [Line<()>], block: Block<T>) -> Bool {
+  block.is_sound()
+    and block.rows.numbers.size <= rows.size
+    and block.columns.numbers.size <= columns.size
+    and are_sound(rows)
+    and are_sound(columns)
+    and every row: Int {
+      every column: Int {
+        is_listed(rows, row, column) == is_listed(columns, column, row)
+          and not (is_listed(rows, row, column) and block.covers(row, column))
+      }
     }
 }
 
-pub spec fn Grid.has(self, row: Int, column: Int) -> Bool {
-  0 <= row < @rows.size and 0 <= column < @columns.size and @get(row, column) is not none
+// Each line is grouped under its real size, or else is retired, empty and out of the block.
+spec fn Grid.is_counted(self) -> Bool {
+  @row_groups.counts.size == @rows.size
+    and @column_groups.counts.size == @columns.size
+    and (every row, count in @row_groups.counts { max(count, 0) == @row_total(row) })
+    and (every column, count in @column_groups.counts { max(count, 0) == @column_total(column) })
+    and @has_slots_for_active_lines()
 }
+
+spec fn Grid.has_slots_for_active_lines(self) -> Bool {
+  (every row: Int { not @block.rows.has(row) or @is_active_row(row) })
+    and every column: Int { not @block.columns.has(column) or @is_active_column(column) }
+}
+
+spec fn Notes.is_sound<T: Owned + Copy>(
+  self,
+  rows: [Line<T>],
+  column_count: Int,
+  is_block_closed: Bool,
+) -> Bool {
+  @is_tidy()
+    and @marks.size == column_count
+    and if @row is some(row) {
+      is_block_closed and row < rows.size and @are_of(rows[row].cells)
+    }
+}
+
+spec fn Notes.is_tidy(self) -> Bool {
+  (every mark in @marks { mark <= @highest }) and every at in 1..@matches.size { @matches[at] == 0 }
+}
+
+spec fn Notes.are_of<T: Owned + Copy>(self, cells: [Cell<T>]) -> Bool {
+  every column, mark in @marks { max(mark - @base, 0) == position_in(cells, column) + 1 }
+}
+
+pub spec fn has_no_zero<A: Arithmetic>(arithmetic: A, grid: Grid<A.Value>) -> Bool {
+  every row: Int {
+    every column: Int { not is_stored_zero(arithmetic, grid.at(row, column)) }
+  }
+}
+
+// Comparing a grid with an earlier one
+
+pub spec fn Grid.has_size_of(self, before: Grid<T>) -> Bool {
+  @rows.size == before.rows.size and @columns.size == before.columns.size
+}
+
+// This row and this column are now retired, as well as those that were before. -1 stands for none.
+pub spec fn Grid.has_retired(self, before: Grid<T>, row: Int, column: Int) -> Bool {
+  @has_size_of(before)
+    and (every r: Int { @is_active_row(r) == (before.is_active_row(r) and r != row) })
+    and every c: Int {
+      @is_active_column(c) == (before.is_active_column(c) and c != column)
+    }
+}
+
+pub spec fn Grid.has_shape_of(self, before: Grid<T>) -> Bool { @has_retired(before, -1, -1) }
+
+// It's sound, and the same but for one place.
+pub spec fn Grid.is_edit_of(self, before: Grid<T>, row: Int, column: Int, value: T?) -> Bool {
+  @is_sound() and @has_shape_of(before) and every r: Int {
+    every c: Int {
+      identical(@at(r, c), if r == row and c == column { value } else { before.at(r, c) })
+    }
+  }
+}
+
+// It's the same, but that this row and this column are empty. -1 stands for none.
+pub spec fn Grid.has_emptied(self, before: Grid<T>, row: Int, column: Int) -> Bool {
+  every r: Int {
+    every c: Int {
+      identical(@at(r, c), if r == row or c == column { none } else { before.at(r, c) })
+    }
+  }
+}
+
+// It's sound, and only its layout has changed.
+pub spec fn Grid.is_layout_of(self, before: Grid<T>) -> Bool {
+  @is_sound()
+    and @has_size_of(before)
+    and identical(@row_groups, before.row_groups)
+    and identical(@column_groups, before.column_groups)
+    and every row: Int {
+      every column: Int { identical(@at(row, column), before.at(row, column)) }
+    }
+}
+
+// Growth
 
 // The number of the source row's columns that the target row lacks.
 pub spec fn Grid.missing(self, target: Int, source: Int) -> Int {
@@ -38,42 +170,54 @@ pub spec fn Grid.created_in(self, before: Grid<T>, row: Int) -> Int {
     .count(column => @has(row, column) and not before.has(row, column))
 }
 
+// Lists of entries
+
 // The list has all of a row's entries, once each, and nothing else.
 pub spec fn Grid.is_row(self, row: Size, entries: [Entry<T>]) -> Bool {
-  row < @row_count()
-    and entries.size == @row_size(row)
-    and (every entry in entries { entry.row == row and @holds(entry) })
+  entries.size == @row_total(row) and @is_row_without(row, -1, entries)
+}
+
+// The same, but for the entry in one column.
+pub spec fn Grid.is_row_without(self, row: Size, skipped: Int, entries: [Entry<T>]) -> Bool {
+  (every entry in entries {
+    entry.row == row and entry.column != skipped and @holds(entry)
+  })
     and (every j in 0..entries.size {
       every i in 0..j { entries[i].column != entries[j].column }
     })
-    and every column in 0..@column_count() {
-      if @has(row, column) {
+    and every column: Int {
+      if @has(row, column) and column != skipped {
         any entry in entries { entry.column == column }
       }
     }
 }
 
 pub spec fn Grid.is_column(self, column: Size, entries: [Entry<T>]) -> Bool {
-  column < @column_count()
-    and entries.size == @column_size(column)
+  entries.size == @column_total(column)
     and (every entry in entries { entry.column == column and @holds(entry) })
-    and (every j in 0..entries.size {
-      every i in 0..j { entries[i].row != entries[j].row }
-    })
-    and every row in 0..@row_count() {
+    and has_distinct_rows(entries)
+    and every row: Int {
       if @has(row, column) {
         any entry in entries { entry.row == row }
       }
     }
 }
 
-pub spec fn Grid.holds(self, entry: Entry<T>) -> Bool {
-  entry.row < @row_count()
-    and entry.column < @column_count()
-    and identical(@get(entry.row, entry.column), some(entry.value))
+pub spec fn has_distinct_rows<T: Owned + Copy>(entries: [Entry<T>]) -> Bool {
+  every j in 0..entries.size {
+    every i in 0..j { entries[i].row != entries[j].row }
+  }
 }
 
-// Where a line is after lines a and b change places.
-pub spec fn swapped(line: Size, a: Size, b: Size) -> Size {
-  if line == a { b } else if line == b { a } else { line }
+pub spec fn Grid.holds(self, entry: Entry<T>) -> Bool {
+  identical(@at(entry.row, entry.column), some(entry.value))
+}
+
+// These are the columns of a row's entries, once each.
+pub spec fn Grid.are_columns_of(self, row: Int, visited: [Size]) -> Bool {
+  are_distinct(visited) and every column: Int { is_among(visited, column) == @has(row, column) }
+}
+
+pub spec fn Grid.are_rows_of(self, column: Int, visited: [Size]) -> Bool {
+  are_distinct(visited) and every row: Int { is_among(visited, row) == @has(row, column) }
 }
