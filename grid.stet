@@ -4,10 +4,10 @@
 // A value is kept once. That's in the dense block if both its row and its column have slots there.
 // Otherwise it's in its row's list, and its column lists the row.
 
-part fronts, row_operations, terms/links, proofs/grid
+part grid_edits, fronts, row_operations, terms/links, proofs/grid
 
 import ./arithmetic { Arithmetic, Field }
-import ./block { Block }
+import ./block { Block, swapped }
 import ./divisor { Divisor }
 import ./groups { Groups, retired }
 import ./line { Cell, Line, are_sound, position_in }
@@ -226,120 +226,4 @@ pub fn Grid.column(self, column: Size) -> List<Entry<T>> {
 
   proof if @is_sound() { @visits_count_column(column, visited) }
   entries
-}
-
-// Editing one entry
-
-// Replaces a place's value with `change` of it. None stands for no entry.
-pub inline fn Grid.update(edit self, row: Size, column: Size, change: fn(read T?) -> T?) {
-  if @block.slots_of(row, column) is some((down, across)) {
-    @put_in_block(down, across, change(@block.get(down, across)))
-    return
-  }
-
-  @rows[row].expect_lookups()
-  if @rows[row].find(column) is some(position) {
-    if take change(@rows[row].cells[position].value) is some(value) {
-      @rows[row].replace(position, value)
-    } else {
-      @remove_at(row, column, position)
-    }
-  } else if take change(none) is some(value) {
-    @insert(row, column, value)
-  }
-}
-
-fn Grid.put_in_block(edit self, down: Size, across: Size, take held: T?) {
-  size_before = @block.size
-  if take held is some(value) {
-    @block.put(down, across, value)
-  } else {
-    @block.remove(down, across)
-  }
-
-  growth = @block.size - size_before
-  @row_groups.grow(@block.rows.lines[down], growth)
-  @column_groups.grow(@block.columns.lines[across], growth)
-}
-
-fn Grid.insert(edit self, row: Size, column: Size, take value: T) {
-  @notes.forget(row)
-  @rows[row].push(column, value)
-  @columns[column].push(row, ())
-  @row_groups.increment(row)
-  @column_groups.increment(column)
-}
-
-fn Grid.remove_at(edit self, row: Size, column: Size, position: Int) {
-  @notes.forget(row)
-  @rows[row].remove_at(position)
-  @unlist(row, column)
-  @row_groups.decrement(row)
-  @column_groups.decrement(column)
-}
-
-inline fn Grid.unlist(edit self, row: Size, column: Size) {
-  @columns[column].expect_edits(1)
-  @columns[column].remove(row)
-}
-
-pub fn Grid.set(edit self, row: Size, column: Size, take value: T?) {
-  @update(row, column, _ => value)
-}
-
-// Editing whole lines
-
-// Takes all of a row's entries out.
-fn Grid.take_row(edit self, row: Size) -> List<Entry<T>> {
-  entries = @row(row)
-  @notes.forget(row)
-  for cell in replace(edit @rows[row], Line.new()).cells { @unlist(row, cell.number) }
-  if @block.rows.of(row) is some(slot) { @block.clear_row(slot) }
-  for entry in entries { @column_groups.decrement(entry.column) }
-  @row_groups.grow(row, -entries.size)
-  entries
-}
-
-fn Grid.take_column(edit self, column: Size) -> List<Entry<T>> {
-  entries = @column(column)
-  for cell in replace(edit @columns[column], Line.new()).cells {
-    @notes.forget(cell.number)
-    @rows[cell.number].expect_edits(1)
-    @rows[cell.number].remove(column)
-  }
-
-  if @block.columns.of(column) is some(slot) { @block.clear_column(slot) }
-  for entry in entries { @row_groups.decrement(entry.row) }
-  @column_groups.grow(column, -entries.size)
-  entries
-}
-
-pub fn Grid.retire_row(edit self, row: Size) -> List<Entry<T>> {
-  entries = @take_row(row)
-  if @block.rows.of(row) is some(slot) { @block.drop_row(slot) }
-  @row_groups.retire(row)
-  entries
-}
-
-pub fn Grid.retire_column(edit self, column: Size) -> List<Entry<T>> {
-  entries = @take_column(column)
-  if @block.columns.of(column) is some(slot) { @block.drop_column(slot) }
-  @column_groups.retire(column)
-  entries
-}
-
-pub fn Grid.swap_rows(edit self, a: Size, b: Size) {
-  (from_a, from_b) = (@take_row(a), @take_row(b))
-  @row_groups.swap(a, b)
-  @block.swap_rows(a, b)
-  for entry in take from_a { @set(b, entry.column, entry.value) }
-  for entry in take from_b { @set(a, entry.column, entry.value) }
-}
-
-pub fn Grid.swap_columns(edit self, a: Size, b: Size) {
-  (from_a, from_b) = (@take_column(a), @take_column(b))
-  @column_groups.swap(a, b)
-  @block.swap_columns(a, b)
-  for entry in take from_a { @set(entry.row, b, entry.value) }
-  for entry in take from_b { @set(entry.row, a, entry.value) }
 }

@@ -100,3 +100,161 @@ spec fn has_visited<T: Owned + Copy>(
       == (0 <= position_in(line.cells, number) < cells or is_among(in_block, number))
   }
 }
+
+proof fn Grid.counts_follow_emptied_row(self, before: Grid<T>, row: Size) {
+  require before.is_sound(),
+    row < @rows.size,
+    @has_size_of(before),
+    @has_emptied(before, row, -1),
+    @block.has_slots_of(before.block)
+  require @row_groups.counts
+    == before.row_groups.counts.with_item_at(row, min(before.row_groups.counts[row], 0))
+  require @column_groups.counts.size == @columns.size
+  require every column, count in @column_groups.counts {
+    count == before.column_groups.counts[column] - Int(before.has(row, column))
+  }
+
+  claim @is_counted() and @has_shape_of(before)
+
+  before.entries_are_counted()
+  prove before.is_counted()
+  prove every column in 0..@columns.size {
+    @column_total(column) == before.column_total(column) - Int(before.has(row, column))
+  } by {
+    count_differs_at(
+      range_list(0, @rows.size),
+      row,
+      r => @has(r, column),
+      r => before.has(r, column),
+    )
+  }
+
+  prove every r in 0..@rows.size {
+    @row_total(r) == if r == row { 0 } else { before.row_total(r) }
+  }
+}
+
+spec fn Grid.has_put_row(self, before: Grid<T>, row: Size, entries: [Entry<T>]) -> Bool {
+  @is_sound()
+    and @has_shape_of(before)
+    and (every entry in entries { identical(@at(row, entry.column), some(entry.value)) })
+    and every r: Int {
+      every c: Int {
+        identical(@at(r, c), before.at(r, c))
+          or (r == row and any entry in entries { entry.column == c })
+      }
+    }
+}
+
+proof fn Grid.counts_follow_emptied_column(self, before: Grid<T>, column: Size) {
+  require before.is_sound(),
+    column < @columns.size,
+    @has_size_of(before),
+    @has_emptied(before, -1, column),
+    @block.has_slots_of(before.block)
+  require @column_groups.counts
+    == before.column_groups.counts.with_item_at(column, min(before.column_groups.counts[column], 0))
+  require @row_groups.counts.size == @rows.size
+  require every row, count in @row_groups.counts {
+    count == before.row_groups.counts[row] - Int(before.has(row, column))
+  }
+
+  claim @is_counted() and @has_shape_of(before)
+
+  before.entries_are_counted()
+  prove before.is_counted()
+  prove every row in 0..@rows.size {
+    @row_total(row) == before.row_total(row) - Int(before.has(row, column))
+  } by {
+    count_differs_at(
+      range_list(0, @columns.size),
+      column,
+      c => @has(row, c),
+      c => before.has(row, c),
+    )
+  }
+
+  prove every c in 0..@columns.size {
+    @column_total(c) == if c == column { 0 } else { before.column_total(c) }
+  }
+}
+
+spec fn Grid.has_put_column(self, before: Grid<T>, column: Size, entries: [Entry<T>]) -> Bool {
+  @is_sound()
+    and @has_shape_of(before)
+    and (every entry in entries { identical(@at(entry.row, column), some(entry.value)) })
+    and every r: Int {
+      every c: Int {
+        identical(@at(r, c), before.at(r, c))
+          or (c == column and any entry in entries { entry.row == r })
+      }
+    }
+}
+
+// These lines no longer list a number, as far as one of the crossing line's cells.
+spec fn are_unlisted<T: Owned + Copy, U: Owned + Copy>(
+  lines: [Line<T>],
+  before: [Line<T>],
+  crossing: Line<U>,
+  cells: Int,
+  number: Size,
+) -> Bool {
+  lines.size == before.size and every at, line in lines {
+    if 0 <= position_in(crossing.cells, at) < cells {
+      line.is_edit_of(before[at], number, none)
+    } else {
+      identical(line, before[at])
+    }
+  }
+}
+
+spec fn Grid.differs_only_at(self, before: Grid<T>, row: Int, column: Int, value: T?) -> Bool {
+  @is_linked() and @has_size_of(before) and @block.has_slots_of(before.block) and every r: Int {
+    every c: Int {
+      identical(@at(r, c), if r == row and c == column { value } else { before.at(r, c) })
+    }
+  }
+}
+
+spec fn Grid.has_pattern_of(self, before: Grid<T>) -> Bool {
+  @has_size_of(before) and every row: Int {
+    every column: Int { @has(row, column) == before.has(row, column) }
+  }
+}
+
+proof fn Grid.totals_stay(self, before: Grid<T>) {
+  require @has_pattern_of(before)
+  claim every row: Int { @row_total(row) == before.row_total(row) }
+  claim every column: Int { @column_total(column) == before.column_total(column) }
+}
+
+proof fn Grid.counts_stay(self, before: Grid<T>) {
+  require before.is_sound(), @has_pattern_of(before), @has_slots_for_active_lines()
+  require identical(@row_groups, before.row_groups), identical(@column_groups, before.column_groups)
+  claim @is_counted()
+
+  @totals_stay(before)
+}
+
+proof fn Grid.counts_follow_edit(self, before: Grid<T>, row: Int, column: Int, value: T?) {
+  spec growth = Int(value is not none) - Int(before.has(row, column))
+
+  require before.is_sound(), 0 <= row < @rows.size, 0 <= column < @columns.size
+  require @differs_only_at(before, row, column, value)
+  require value is none or (before.is_active_row(row) and before.is_active_column(column))
+  require @row_groups.counts
+    == before.row_groups.counts.with_item_at(row, before.row_groups.counts[row] + growth)
+  require @column_groups.counts == before.column_groups.counts.with_item_at(
+    column,
+    before.column_groups.counts[column] + growth,
+  )
+
+  claim @is_counted() and @has_shape_of(before)
+
+  before.entries_are_counted()
+  prove before.is_counted()
+  count_differs_at(range_list(0, @columns.size), column, c => @has(row, c), c => before.has(row, c))
+  count_differs_at(range_list(0, @rows.size), row, r => @has(r, column), r => before.has(r, column))
+  prove every r in 0..@rows.size { r == row or @row_total(r) == before.row_total(r) }
+  prove every c in 0..@columns.size { c == column or @column_total(c) == before.column_total(c) }
+}

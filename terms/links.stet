@@ -32,6 +32,11 @@ pub spec fn Grid.column_total(self, column: Int) -> Int {
 pub spec fn Grid.is_active_row(self, row: Int) -> Bool { @row_groups.is_active(row) }
 pub spec fn Grid.is_active_column(self, column: Int) -> Bool { @column_groups.is_active(column) }
 
+// A value can only be written where neither line is retired.
+pub spec fn Grid.can_hold(self, row: Size, column: Size, value: T?) -> Bool {
+  value is none or (@is_active_row(row) and @is_active_column(column))
+}
+
 // What always holds between calls
 
 pub spec fn Grid.is_sound(self) -> Bool {
@@ -137,6 +142,32 @@ pub spec fn Grid.has_emptied(self, before: Grid<T>, row: Int, column: Int) -> Bo
   }
 }
 
+pub spec fn Grid.has_swapped_rows(self, before: Grid<T>, a: Size, b: Size) -> Bool {
+  @has_size_of(before)
+    and (every row: Int {
+      @is_active_row(row) == before.is_active_row(swapped(row, a, b))
+    })
+    and (every column: Int { @is_active_column(column) == before.is_active_column(column) })
+    and every row: Int {
+      every column: Int {
+        identical(@at(row, column), before.at(swapped(row, a, b), column))
+      }
+    }
+}
+
+pub spec fn Grid.has_swapped_columns(self, before: Grid<T>, a: Size, b: Size) -> Bool {
+  @has_size_of(before)
+    and (every column: Int {
+      @is_active_column(column) == before.is_active_column(swapped(column, a, b))
+    })
+    and (every row: Int { @is_active_row(row) == before.is_active_row(row) })
+    and every row: Int {
+      every column: Int {
+        identical(@at(row, column), before.at(row, swapped(column, a, b)))
+      }
+    }
+}
+
 // It's sound, and only its layout has changed.
 pub spec fn Grid.is_layout_of(self, before: Grid<T>) -> Bool {
   @is_sound()
@@ -182,9 +213,7 @@ pub spec fn Grid.is_row_without(self, row: Size, skipped: Int, entries: [Entry<T
   (every entry in entries {
     entry.row == row and entry.column != skipped and @holds(entry)
   })
-    and (every j in 0..entries.size {
-      every i in 0..j { entries[i].column != entries[j].column }
-    })
+    and has_distinct_columns(entries)
     and every column: Int {
       if @has(row, column) and column != skipped {
         any entry in entries { entry.column == column }
@@ -206,6 +235,12 @@ pub spec fn Grid.is_column(self, column: Size, entries: [Entry<T>]) -> Bool {
 pub spec fn has_distinct_rows<T: Owned + Copy>(entries: [Entry<T>]) -> Bool {
   every j in 0..entries.size {
     every i in 0..j { entries[i].row != entries[j].row }
+  }
+}
+
+pub spec fn has_distinct_columns<T: Owned + Copy>(entries: [Entry<T>]) -> Bool {
+  every j in 0..entries.size {
+    every i in 0..j { entries[i].column != entries[j].column }
   }
 }
 
