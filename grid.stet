@@ -4,14 +4,16 @@
 // A value is kept once. That's in the dense block if both its row and its column have slots there.
 // Otherwise it's in its row's list, and its column lists the row.
 
-part grid_edits, fronts, row_operations, terms/links, proofs/grid
+part grid_edits, fronts, row_operations, terms/links, proofs/grid, proofs/growth
 
 import ./arithmetic { Arithmetic, Field }
-import ./block { Block, swapped }
+import ./block { Block, are_apart, swapped }
 import ./divisor { Divisor }
 import ./groups { Groups, retired }
-import ./line { Cell, Line, are_sound, position_in }
-import ./proofs/counting { count_adds, count_by_pairing, count_ends_early, count_over_range }
+import ./line { Cell, Line, are_sound, has_no_repeats, position_in }
+import ./proofs/counting {
+  count_adds, count_by_pairing, count_ends_early, count_over_range, sum_over_range,
+}
 import ./terms/sums { is_stored_zero }
 import ./terms/visits { Visited, are_distinct, is_among, none_visited, note_visit }
 
@@ -113,31 +115,32 @@ pub inline fn Grid.each_in_row(self, row: Size, edit visited: Visited, visit: fn
   claim if @is_sound() { @are_columns_of(row, visited) }
 
   visited = none_visited()
-  for at, cell in @rows[row].cells {
-    invariant if @is_sound() { has_visited(visited, @rows[row], at, []) }
+  line = @rows[row]
+  for at, cell in line.cells {
+    invariant has_visited(visited, line, at, [])
 
-    prove if @is_sound() {
-      identical(@at(row, cell.number), some(cell.value)) and not is_among(visited, cell.number)
-    }
-
+    proof if @is_sound() { @row_lists_entry(row, at) }
+    proof visit_cell(visited, line, at)
     visit(cell.number, cell.value)
     note_visit(edit visited, cell.number)
   }
 
-  slot = @block.rows.of(row) else return
   var in_block = none_visited()
-  @block.each_in_row(slot, edit in_block, (column, value) => {
-    invariant if @is_sound() {
-      has_visited(visited, @rows[row], @rows[row].cells.size, in_block)
-    }
+  if @block.rows.of(row) is some(slot) {
+    @block.each_in_row(slot, edit in_block, (column, value) => {
+      invariant if @is_sound() { has_visited(visited, line, line.cells.size, in_block) }
 
-    prove if @is_sound() {
-      identical(@at(row, column), some(value)) and not is_among(visited, column)
-    }
+      proof if @is_sound() {
+        @block_holds_entry(row, column)
+        visit_in_block(visited, line, in_block, column)
+      }
 
-    visit(column, value)
-    note_visit(edit visited, column)
-  })
+      visit(column, value)
+      note_visit(edit visited, column)
+    })
+  }
+
+  proof if @is_sound() { @row_is_visited(row, visited, in_block) }
 }
 
 // Visits the rows that have an entry in a column.
@@ -152,30 +155,32 @@ inline fn Grid.each_place_in(self, column: Size, edit visited: Visited, visit: f
   claim if @is_sound() { @are_rows_of(column, visited) }
 
   visited = none_visited()
-  for at, cell in @columns[column].cells {
-    invariant if @is_sound() { has_visited(visited, @columns[column], at, []) }
+  line = @columns[column]
+  for at, cell in line.cells {
+    invariant has_visited(visited, line, at, [])
 
-    prove if @is_sound() {
-      is_listed(@columns, column, cell.number)
-        and @has(cell.number, column)
-        and not is_among(visited, cell.number)
-    }
-
+    proof if @is_sound() { @column_lists_entry(column, at) }
+    proof visit_cell(visited, line, at)
     visit(cell.number, none)
     note_visit(edit visited, cell.number)
   }
 
-  slot = @block.columns.of(column) else return
   var in_block = none_visited()
-  @block.each_row_in(slot, edit in_block, (down, row) => {
-    invariant if @is_sound() {
-      has_visited(visited, @columns[column], @columns[column].cells.size, in_block)
-    }
+  if @block.columns.of(column) is some(slot) {
+    @block.each_row_in(slot, edit in_block, (down, row) => {
+      invariant if @is_sound() { has_visited(visited, line, line.cells.size, in_block) }
 
-    prove if @is_sound() { @has(row, column) and not is_among(visited, row) }
-    visit(row, down)
-    note_visit(edit visited, row)
-  })
+      proof if @is_sound() {
+        @block_holds_entry(row, column)
+        visit_in_block(visited, line, in_block, row)
+      }
+
+      visit(row, down)
+      note_visit(edit visited, row)
+    })
+  }
+
+  proof if @is_sound() { @column_is_visited(column, visited, in_block) }
 }
 
 pub fn Grid.row(self, row: Size) -> List<Entry<T>> {

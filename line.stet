@@ -6,7 +6,7 @@
 part terms/line
 
 import ./positions { Positions }
-import ./terms/visits { Visited, none_visited, note_visit }
+import ./terms/visits { Visited, are_distinct, is_among, none_visited, note_visit }
 
 // Reading this many cells takes about as long as keeping an index for one edit.
 const cells_per_lookup = 40
@@ -36,7 +36,15 @@ pub fn Line.new() -> Line<T> {
 }
 
 pub fn Line.size(self) -> Size { @cells.size }
-pub fn Line.numbers(self) -> List<Size> { @cells.map(cell => cell.number) }
+
+pub fn Line.numbers(self) -> List<Size> {
+  claim result.size == @cells.size and every at, cell in @cells { result[at] == cell.number }
+  claim every number: Int { is_among(result, number) == @has(number) }
+  claim if has_no_repeats(@cells) { are_distinct(result) }
+
+  @cells.map(cell => cell.number)
+}
+
 pub fn Line.is_indexed(self) -> Bool { @index is not none }
 
 // Starts to load the first cells, for a line that's about to be read.

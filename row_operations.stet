@@ -28,10 +28,29 @@ inline fn Notes.forget(edit self, row: Size) {
 }
 
 fn Notes.take_from<T: Owned + Copy>(edit self, row: Size, cells: [Cell<T>]) {
+  spec is_ready = (old self).is_tidy() and has_no_repeats(cells)
+
+  claim @row == row and @marks.size == old @marks.size
+  claim if is_ready { @is_tidy() and @are_of(cells) }
+
   @row = row
   @base = @highest
   @highest += cells.size
-  for position, cell in cells { @marks[cell.number] = @base + position + 1 }
+  for position, cell in cells {
+    invariant @marks.size == old @marks.size
+    invariant if is_ready {
+      every column, mark in @marks {
+        if 0 <= position_in(cells, column) < position {
+          mark == @base + position_in(cells, column) + 1
+        } else {
+          mark <= @base
+        }
+      }
+    }
+
+    @marks[cell.number] = @base + position + 1
+  }
+
   @matches.grow_to(cells.size + 1, 0)
 }
 
@@ -39,49 +58,91 @@ fn Notes.take_from<T: Owned + Copy>(edit self, row: Size, cells: [Cell<T>]) {
 
 // The number of columns in which the source row has an entry and the target row has none.
 pub fn Grid.count_missing(self, target: Size, source: Size) -> Size {
-  if @dense_slots(target, source) is some((down, from)) { return @block.count_missing(down, from) }
+  claim if @is_sound() { result == @missing(target, source) }
+
+  if @dense_slots(target, source) is some((down, from)) {
+    proof if @is_sound() { @missing_in_block(target, source) }
+    return @block.count_missing(down, from)
+  }
+
   @count_missing_from([Cell { number: target, value: () }], source)
 }
 
 // The total of `count_missing`, with each row in a column as the target.
 pub fn Grid.count_missing_across(self, column: Size, source: Size) -> Int {
+  claim if @is_sound() { result == @missing_across(column, source) }
+
   if @dense_pivot(source, column) is some((down, across)) {
+    proof if @is_sound() { @missing_across_block(column, source) }
     return @block.count_missing_across(across, down)
   }
 
   if @block.columns.of(column) is none {
+    proof if @is_sound() and column < @columns.size {
+      prove every row: Int { @has(row, column) == is_listed(@columns, column, row) }
+      @missing_over_targets(column, source, @columns[column].cells)
+    }
+
     return @count_missing_from(@columns[column].cells, source)
   }
 
-  var targets = List<Cell<()>>()
-  var visited = none_visited()
-  @each_in_column(column, edit visited, number => targets.push(Cell { number, value: () }))
+  var targets = List<Cell<()>>(), visited = none_visited()
+  @each_in_column(column, edit visited, number => {
+    invariant targets.size == visited.size
+      and every at, cell in targets { cell.number == visited[at] }
+
+    targets.push(Cell { number, value: () })
+  })
+
+  proof if @is_sound() { @missing_over_targets(column, source, targets) }
   @count_missing_from(targets, source)
 }
 
 // The slots of two rows, if adding one to the other would stay within the block.
 inline fn Grid.dense_slots(self, target: Size, source: Size) -> (Size, Size)? {
+  claim if @is_sound() { (result is not none) == @has_dense_rows(target, source) }
+  claim if @is_sound() and result is some((down, from)) {
+    down == @block.rows.slot(target) and from == @block.rows.slot(source)
+  }
+
   if @rows[source].size() > 0 { return none }
   (try @block.rows.of(target), try @block.rows.of(source))
 }
 
 // The slots of a pivot, if its row and its column are wholly in the block.
 inline fn Grid.dense_pivot(self, row: Size, column: Size) -> (Size, Size)? {
+  claim if @is_sound() { (result is not none) == @has_dense_pivot(row, column) }
+  claim if @is_sound() and result is some((down, across)) {
+    down == @block.rows.slot(row) and across == @block.columns.slot(column)
+  }
+
   slots = try @block.slots_of(row, column)
   if @rows[row].size() == 0 and @columns[column].size() == 0 { slots } else { none }
 }
 
 fn Grid.count_missing_from(self, targets: [Cell<()>], source: Size) -> Int {
+  claim if @is_sound() { result == targets.sum(cell => @missing(cell.number, source)) }
+
   if @notes.row == source {
     (marks, base) = (@notes.marks[..], @notes.base)
+    prove if @is_sound() {
+      marks.size == @columns.size
+        and every column, mark in marks { (mark > base) == @has(source, column) }
+    }
+
     @count_missing_by(targets, source, column => marks[column] > base)
   } else if @rows[source].is_indexed() or @row_size(source) <= longest_to_search {
+    proof if @is_sound() { @get_returns(source) }
     @count_missing_by(targets, source, column => @get(source, column) is not none)
   } else {
-    var columns = Set<Size>()
+    var columns = Set<Size>(), visited = none_visited()
     columns.reserve(@row_size(source))
-    var visited = none_visited()
-    @each_in_row(source, edit visited, (column, _) => { columns.add(column) })
+    @each_in_row(source, edit visited, (column, _) => {
+      invariant every other: Size { columns.has(other) == is_among(visited, other) }
+
+      columns.add(column)
+    })
+
     @count_missing_by(targets, source, column => columns.has(column))
   }
 }
@@ -92,20 +153,42 @@ inline fn Grid.count_missing_by(
   source: Size,
   is_in_source: fn(Size) -> Bool,
 ) -> Int {
+  spec is_ready = @is_sound()
+    and every column in 0..@columns.size { is_in_source(column) == @has(source, column) }
+
+  claim if is_ready { result == targets.sum(cell => @missing(cell.number, source)) }
+
+  proof if is_ready {
+    @entries_are_counted()
+    @sizes_are_totals()
+  }
+
   size = @row_size(source)
   var missing = 0
-  for cell in targets {
+  for done, cell in targets {
+    invariant if is_ready {
+      missing == targets[..done].sum(each => @missing(each.number, source))
+    }
+
     target = cell.number
     if target == source { continue }
-    var shared = 0
+    var shared = 0, visited = none_visited()
     if @rows[target].is_indexed() and @rows[target].size() > size {
-      var visited = none_visited()
       @each_in_row(source, edit visited, (column, _) => {
+        invariant if @is_sound() { shared == visited.count(other => @has(target, other)) }
+
         shared += Int(@get(target, column) is not none)
       })
+
+      proof if is_ready { @shared_is_counted(source, target, visited) }
     } else {
-      var seen = none_visited()
-      @each_in_row(target, edit seen, (column, _) => { shared += Int(is_in_source(column)) })
+      @each_in_row(target, edit visited, (column, _) => {
+        invariant if is_ready { shared == visited.count(other => @has(source, other)) }
+
+        shared += Int(is_in_source(column))
+      })
+
+      proof if is_ready { @shared_is_counted(target, source, visited) }
     }
 
     missing += size - shared

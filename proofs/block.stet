@@ -145,6 +145,16 @@ proof fn Block.bits_tell(self) {
   }
 }
 
+pub proof fn Block.get_returns(self, down: Size, across: Size) {
+  require @is_sound(), down < @height(), across < @width()
+  claim @get(down, across) returns _
+
+  @bits_tell()
+  prove @has_room_for(down)
+    and (down + 1) * @stride <= @values.size
+    and (down + 1) * @words <= @masks.size
+}
+
 proof fn Block.full_has_all(self) {
   require @is_sound(), @size == @height() * @width()
   claim every down in 0..@height() {

@@ -70,6 +70,17 @@ proof fn Grid.totals_add_up(self) {
   }
 }
 
+pub proof fn Grid.get_returns(self, row: Size) {
+  require @is_sound(), row < @rows.size
+  claim every column in 0..@columns.size { @get(row, column) returns _ } by {
+    if @block.covers(row, column) {
+      @block.get_returns(Size(@block.rows.slot(row)), Size(@block.columns.slot(column)))
+    }
+
+    prove @is_linked() and @rows[row].is_sound()
+  }
+}
+
 pub proof fn Grid.visits_count_row(self, row: Int, visited: [Size]) {
   require @is_sound(), @are_columns_of(row, visited)
   claim visited.size == @row_total(row)
@@ -95,9 +106,87 @@ spec fn has_visited<T: Owned + Copy>(
   cells: Int,
   in_block: [Size],
 ) -> Bool {
-  are_distinct(visited) and every number: Int {
-    is_among(visited, number)
-      == (0 <= position_in(line.cells, number) < cells or is_among(in_block, number))
+  opaque
+
+  claim if visited.is_empty() and cells == 0 and in_block.is_empty() { result }
+
+  if line.is_sound() {
+    are_distinct(visited) and every number: Int {
+      is_among(visited, number)
+        == (0 <= position_in(line.cells, number) < cells or is_among(in_block, number))
+    }
+  }
+}
+
+proof fn visit_cell<T: Owned + Copy>(visited: [Size], line: Line<T>, at: Int) {
+  require 0 <= at < line.cells.size, has_visited(visited, line, at, [])
+  claim has_visited(visited + [line.cells[at].number], line, at + 1, [])
+  claim if line.is_sound() { not is_among(visited, line.cells[at].number) }
+}
+
+proof fn visit_in_block<T: Owned + Copy>(
+  visited: [Size],
+  line: Line<T>,
+  in_block: [Size],
+  number: Size,
+) {
+  require line.is_sound(), has_visited(visited, line, line.cells.size, in_block)
+  require not line.has(number), not is_among(in_block, number)
+  claim has_visited(visited + [number], line, line.cells.size, in_block + [number])
+  claim not is_among(visited, number)
+}
+
+proof fn Grid.row_lists_entry(self, row: Size, at: Int) {
+  require @is_sound(), row < @rows.size, 0 <= at < @rows[row].cells.size
+  claim @rows[row].is_sound() and @rows[row].cells[at].number < @columns.size
+  claim identical(@at(row, @rows[row].cells[at].number), some(@rows[row].cells[at].value))
+
+  prove @is_linked() and is_listed(@rows, row, @rows[row].cells[at].number)
+}
+
+proof fn Grid.column_lists_entry(self, column: Size, at: Int) {
+  spec row = @columns[column].number_at(at)
+
+  require @is_sound(), column < @columns.size, 0 <= at < @columns[column].cells.size
+
+  claim @columns[column].is_sound() and row < @rows.size and @rows[row].is_sound()
+  claim @has(row, column) and identical(@at(row, column), @rows[row].at(column))
+
+  prove @is_linked() and is_listed(@columns, column, row)
+}
+
+proof fn Grid.block_holds_entry(self, row: Size, column: Size) {
+  require @is_sound(), @block.covers(row, column)
+  claim row < @rows.size and @rows[row].is_sound() and not @rows[row].has(column)
+  claim column < @columns.size and @columns[column].is_sound() and not @columns[column].has(row)
+  claim identical(@at(row, column), @block.at(row, column))
+
+  prove @is_linked() and not is_listed(@rows, row, column)
+}
+
+proof fn Grid.row_is_visited(self, row: Size, visited: [Size], in_block: [Size]) {
+  require @is_sound(),
+    row < @rows.size,
+    has_visited(visited, @rows[row], @rows[row].cells.size, in_block)
+  require every column: Int { is_among(in_block, column) == @block.has_entry(row, column) }
+  claim @are_columns_of(row, visited)
+
+  prove @is_linked()
+  prove every column: Int {
+    @has(row, column) == (is_listed(@rows, row, column) or @block.has_entry(row, column))
+  }
+}
+
+proof fn Grid.column_is_visited(self, column: Size, visited: [Size], in_block: [Size]) {
+  require @is_sound(),
+    column < @columns.size,
+    has_visited(visited, @columns[column], @columns[column].cells.size, in_block)
+  require every row: Int { is_among(in_block, row) == @block.has_entry(row, column) }
+  claim @are_rows_of(column, visited)
+
+  prove @is_linked()
+  prove every row: Int {
+    @has(row, column) == (is_listed(@columns, column, row) or @block.has_entry(row, column))
   }
 }
 

@@ -37,13 +37,32 @@ pub spec fn Grid.can_hold(self, row: Size, column: Size, value: T?) -> Bool {
   value is none or (@is_active_row(row) and @is_active_column(column))
 }
 
+// A pivot's row and its column are wholly in the block.
+spec fn Grid.has_dense_pivot(self, row: Size, column: Size) -> Bool {
+  @block.covers(row, column)
+    and row < @rows.size
+    and column < @columns.size
+    and @rows[row].cells.is_empty()
+    and @columns[column].cells.is_empty()
+}
+
+// Adding one row to the other would stay within the block.
+spec fn Grid.has_dense_rows(self, target: Size, source: Size) -> Bool {
+  @block.rows.has(target)
+    and @block.rows.has(source)
+    and source < @rows.size
+    and @rows[source].cells.is_empty()
+}
+
 // What always holds between calls
 
 pub spec fn Grid.is_sound(self) -> Bool {
   opaque
 
   claim if result {
-    @row_groups.counts.size == @rows.size and @column_groups.counts.size == @columns.size
+    @row_groups.counts.size == @rows.size
+      and @column_groups.counts.size == @columns.size
+      and @block.is_sound()
   }
 
   @is_linked() and @is_counted() and @notes.is_sound(@rows, @columns.size, @block.is_closed())
@@ -54,8 +73,8 @@ spec fn Grid.is_linked(self) -> Bool { are_linked(@rows, @columns, @block) }
 // A column lists just the rows that list it, and a place that's in the block isn't listed.
 spec fn are_linked<T: Owned + Copy>(rows: [Line<T>], columns: [Line<()>], block: Block<T>) -> Bool {
   block.is_sound()
-    and block.rows.numbers.size <= rows.size
-    and block.columns.numbers.size <= columns.size
+    and (block.rows.numbers.is_empty() or block.rows.numbers.size == rows.size)
+    and (block.columns.numbers.is_empty() or block.columns.numbers.size == columns.size)
     and are_sound(rows)
     and are_sound(columns)
     and every row: Int {
