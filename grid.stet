@@ -4,17 +4,23 @@
 // A value is kept once. That's in the dense block if both its row and its column have slots there.
 // Otherwise it's in its row's list, and its column lists the row.
 
-part grid_edits, fronts, row_operations, terms/links, proofs/grid, proofs/growth
+part grid_edits
+part fronts
+part row_operations
+part terms/links
+part proofs/grid
+part proofs/growth
+part proofs/row_operations
 
 import ./arithmetic { Arithmetic, Field }
-import ./block { Block, are_apart, swapped }
+import ./block { Block, Outcome, Slots, are_apart, swapped }
 import ./divisor { Divisor }
-import ./groups { Groups, retired }
+import ./groups { Count, Groups, retired }
 import ./line { Cell, Line, are_sound, has_no_repeats, position_in }
 import ./proofs/counting {
   count_adds, count_by_pairing, count_ends_early, count_over_range, sum_over_range,
 }
-import ./terms/sums { is_stored_zero }
+import ./terms/sums { eliminated, is_stored_zero, plus_multiple, quotient }
 import ./terms/visits { Visited, are_distinct, is_among, none_visited, note_visit }
 
 pub data Entry<T: Owned + Copy> { row: Size, column: Size, value: T }

@@ -114,7 +114,7 @@ fn Grid.remove_at(edit self, row: Size, column: Size, position: Int) {
 
   @notes.forget(row)
   @rows[row].remove_at(position)
-  unlist(edit @columns[column], row)
+  unlist(edit @columns[column], row, 1)
   @row_groups.decrement(row)
   @column_groups.decrement(column)
   proof if is_ready {
@@ -124,10 +124,10 @@ fn Grid.remove_at(edit self, row: Size, column: Size, position: Int) {
   }
 }
 
-inline fn unlist<T: Owned + Copy>(edit line: Line<T>, number: Size) {
+inline fn unlist<T: Owned + Copy>(edit line: Line<T>, number: Size, edits: Size) {
   claim if (old line).is_sound() { line.is_edit_of(old line, number, none) }
 
-  line.expect_edits(1)
+  line.expect_edits(edits)
   line.remove(number)
 }
 
@@ -141,11 +141,13 @@ pub fn Grid.set(edit self, row: Size, column: Size, take value: T?) {
 
 // Editing whole lines
 
-// Takes a line's number out of each line that it crosses.
+// Takes a line's number out of each line that it crosses, each of which is about to have this many
+// edits.
 inline fn unlist_from<T: Owned + Copy, U: Owned + Copy>(
   edit lines: [Line<T>],
   crossing: Line<U>,
   number: Size,
+  edits: Size,
 ) {
   claim if are_sound(old lines) and crossing.is_sound() {
     are_unlisted(lines, old lines, crossing, crossing.cells.size, number)
@@ -156,7 +158,7 @@ inline fn unlist_from<T: Owned + Copy, U: Owned + Copy>(
       are_unlisted(lines, old lines, crossing, at, number)
     }
 
-    unlist(edit lines[cell.number], number)
+    unlist(edit lines[cell.number], number, edits)
   }
 }
 
@@ -174,7 +176,7 @@ fn Grid.take_row(edit self, row: Size) -> List<Entry<T>> {
   entries = @row(row)
   @notes.forget(row)
   line = replace(edit @rows[row], Line.new())
-  unlist_from(edit @columns, line, row)
+  unlist_from(edit @columns, line, row, 1)
   if @block.rows.of(row) is some(slot) { @block.clear_row(slot) }
   prove if before.is_sound() { @is_linked() and @has_emptied(before, row, -1) }
   for done, entry in entries {
@@ -318,7 +320,7 @@ fn Grid.take_column(edit self, column: Size) -> List<Entry<T>> {
   entries = @column(column)
   @notes.row = none
   line = replace(edit @columns[column], Line.new())
-  unlist_from(edit @rows, line, column)
+  unlist_from(edit @rows, line, column, 1)
   if @block.columns.of(column) is some(slot) { @block.clear_column(slot) }
   prove if before.is_sound() { @is_linked() and @has_emptied(before, -1, column) }
   for done, entry in entries {

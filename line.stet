@@ -115,6 +115,10 @@ pub inline fn Line.make_room(edit self, size: Size) {
 // The line mustn't have this number yet.
 pub inline fn Line.push(edit self, number: Size, take value: T) {
   claim identical(@cells, old @cells + [Cell { number, value }])
+  claim every other: Int {
+    if (old self).has(other) { position_in(@cells, other) == position_in(old @cells, other) }
+  }
+
   claim if (old self).is_sound() and not (old self).has(number) {
     @is_edit_of(old self, number, value)
   }

@@ -206,19 +206,108 @@ pub fn add_row<A: Arithmetic>(
   source: Size,
   factor: A.Value,
 ) {
-  grid.arrange_for_adding(target, source)
-  if grid.dense_slots(target, source) is some((down, from)) {
-    grid.sparse_work = max(grid.sparse_work - grid.block.width(), 0)
-    growth = block.add_row(arithmetic, edit grid.block, down, from, factor, edit grid.column_groups)
-    grid.row_groups.grow(target, growth)
-    return
+  spec is_ready = can_add(arithmetic, old grid, target, source)
+
+  claim if is_ready {
+    has_added(arithmetic, old grid, grid, target, source, factor)
   }
 
-  if grid.notes.row != source { grid.notes.take_from(source, grid.rows[source].cells) }
-  cells = replace(edit grid.rows[source], Line.new())
-  add_multiple(arithmetic, edit grid, target, cells.cells, factor)
-  grid.regroup_columns(cells.cells)
-  grid.rows[source] = cells
+  grid.arrange_for_adding(target, source)
+  if grid.dense_slots(target, source) is some((down, from)) {
+    grid.count_work(-grid.block.width())
+    add_in_block(arithmetic, edit grid, target, source, (down, from), factor)
+  } else {
+    if grid.notes.row != source { grid.note_row(source) }
+    add_in_lists(arithmetic, edit grid, target, source, factor)
+  }
+}
+
+inline fn add_in_block<A: Arithmetic>(
+  arithmetic: A,
+  edit grid: Grid<A.Value>,
+  target: Size,
+  _source: Size,
+  slots: (Size, Size),
+  factor: A.Value,
+) {
+  spec before = old grid
+  spec is_ready = can_add(arithmetic, before, target, _source)
+    and before.has_dense_rows(target, _source)
+    and slots.0 == before.block.rows.slot(target)
+    and slots.1 == before.block.rows.slot(_source)
+
+  claim if is_ready { has_added(arithmetic, before, grid, target, _source, factor) }
+
+  proof if is_ready { block_has_no_zero(arithmetic, grid) }
+  growth =
+    block.add_row(arithmetic, edit grid.block, slots.0, slots.1, factor, edit grid.column_groups)
+  grid.row_groups.grow(target, growth)
+  proof if is_ready {
+    prove before.is_linked() and grid.is_linked()
+    prove every c: Int {
+      identical(before.at(_source, c), before.block.at(_source, c))
+    }
+
+    prove has_sums(arithmetic, before, grid, target, _source, factor)
+    prove every c: Int {
+      Int(grid.has(target, c)) - Int(before.has(target, c))
+        == Int(grid.block.has_entry(target, c)) - Int(before.block.has_entry(target, c))
+    }
+
+    before.totals_add_up()
+    grid.totals_add_up()
+    grid.counts_follow_added_row(before, target, _source)
+  }
+}
+
+inline fn add_in_lists<A: Arithmetic>(
+  arithmetic: A,
+  edit grid: Grid<A.Value>,
+  target: Size,
+  source: Size,
+  factor: A.Value,
+) {
+  spec before = old grid
+  spec is_ready = can_add(arithmetic, before, target, source) and before.notes.row == source
+
+  claim if is_ready { has_added(arithmetic, before, grid, target, source, factor) }
+
+  proof if is_ready { before.lists_have_all() }
+  line = replace(edit grid.rows[source], Line.new())
+  add_multiple(
+    arithmetic,
+    edit grid.rows[target],
+    target,
+    line,
+    factor,
+    edit grid.columns,
+    edit grid.notes,
+    edit grid.sparse_work,
+  )
+  grid.row_groups.resize(target, grid.rows[target].size())
+  regroup(edit grid.column_groups, grid.columns, line)
+  grid.rows[source] = line
+  proof if is_ready {
+    prove grid.is_linked()
+    grid.lists_have_all()
+    before.lists_have_all()
+    prove has_sums(arithmetic, before, grid, target, source, factor)
+    prove every c, count in grid.column_groups.counts {
+      count
+        == before.column_groups.counts[c] + Int(grid.has(target, c)) - Int(before.has(target, c))
+    } by {
+      before.entries_are_counted()
+      before.sizes_are_totals()
+      count_differs_at(
+        range_list(0, grid.rows.size),
+        target,
+        r => grid.has(r, c),
+        r => before.has(r, c),
+      )
+    }
+
+    grid.counts_follow_added_row(before, target, source)
+  }
 }
 
 // Clears the pivot's column with multiples of its row, and retires both. It returns the row's other
@@ -228,20 +317,26 @@ pub fn eliminate<A: Field>(
   edit grid: Grid<A.Value>,
   pivot: Entry<A.Value>,
 ) -> (List<Entry<A.Value>>, List<Entry<A.Value>>) {
+  spec before = old grid
+  spec is_ready = can_eliminate(arithmetic, before, pivot)
+
+  claim if is_ready { has_eliminated(arithmetic, before, grid, pivot) }
+  claim if is_ready { before.is_row_without(pivot.row, pivot.column, result.0) }
+  claim if is_ready { are_multipliers(arithmetic, before, pivot, result.1) }
+
   grid.arrange_for(pivot.row, pivot.column)
-  var others = grid.row(pivot.row), multipliers = List<Entry<A.Value>>()
+  var others = grid.row(pivot.row)
   position =
     others.find_where(entry => entry.column == pivot.column) else panic("a pivot is an entry")
   others.swap_remove(position)
-  multipliers.reserve_exact(grid.column_size(pivot.column) - 1)
-  if grid.dense_pivot(pivot.row, pivot.column) is some(slots) {
-    eliminate_in_block(arithmetic, edit grid, pivot, slots, edit multipliers)
+  prove if is_ready { grid.is_row_without(pivot.row, pivot.column, others) }
+  multipliers = if grid.dense_pivot(pivot.row, pivot.column) is some(slots) {
+    grid.count_work(-grid.block.size)
+    eliminate_in_block(arithmetic, edit grid, pivot, slots)
   } else {
-    eliminate_in_lists(arithmetic, edit grid, pivot, edit multipliers)
+    eliminate_in_lists(arithmetic, edit grid, pivot)
   }
 
-  grid.row_groups.resize(pivot.row, retired)
-  grid.column_groups.resize(pivot.column, retired)
   (others, multipliers)
 }
 
@@ -250,83 +345,281 @@ fn eliminate_in_block<A: Field>(
   edit grid: Grid<A.Value>,
   pivot: Entry<A.Value>,
   slots: (Size, Size),
-  edit multipliers: List<Entry<A.Value>>,
-) {
-  grid.sparse_work = max(grid.sparse_work - grid.block.size, 0)
-  (outcomes, changes) = block.eliminate(arithmetic, edit grid.block, slots.0, slots.1)
-  for slot, outcome in take outcomes {
-    if not outcome.is_target { continue }
-    row = grid.block.rows.lines[slot]
-    grid.row_groups.grow(row, outcome.growth())
-    multipliers.push(Entry { row, column: pivot.column, value: outcome.multiplier })
+) -> List<Entry<A.Value>> {
+  spec before = old grid
+  spec is_ready = can_eliminate(arithmetic, before, pivot)
+    and before.has_dense_pivot(pivot.row, pivot.column)
+    and slots.0 == before.block.rows.slot(pivot.row)
+    and slots.1 == before.block.columns.slot(pivot.column)
+
+  claim if is_ready { has_eliminated(arithmetic, before, grid, pivot) }
+  claim if is_ready { are_multipliers(arithmetic, before, pivot, result) }
+
+  proof if is_ready {
+    block_has_no_zero(arithmetic, grid)
+    grid.block_has_pivot_lines(pivot.row, pivot.column)
   }
 
-  for slot, column in grid.block.columns.lines {
-    if changes is some(by_slot) {
-      grid.column_groups.grow(column, by_slot[slot])
-    } else {
-      grid.column_groups.resize(column, grid.columns[column].size() + grid.block.height())
-    }
-  }
+  most = grid.column_size(pivot.column) - 1
+  (outcomes, changes) = block.eliminate(arithmetic, edit grid.block, slots.0, slots.1)
+  multipliers = regroup_targets(edit grid.row_groups, grid.block.rows, outcomes, pivot.column, most)
+  regroup_block_columns(edit grid.column_groups, grid.columns, grid.block, changes)
+  grid.row_groups.resize(pivot.row, retired)
+  grid.column_groups.resize(pivot.column, retired)
 
   // These are empty, but may still hold memory.
   grid.rows[pivot.row] = Line.new()
   grid.columns[pivot.column] = Line.new()
+  proof if is_ready {
+    prove before.is_linked() and before.is_counted()
+    prove every r: Int {
+      every c: Int {
+        identical(listed_at(grid.rows, r, c), listed_at(before.rows, r, c))
+          and is_listed(grid.columns, c, r) == is_listed(before.columns, c, r)
+      }
+    }
+
+    prove grid.is_linked()
+    prove has_remainders(arithmetic, before, grid, pivot)
+    before.totals_add_up()
+    grid.totals_add_up()
+    prove every r, count in grid.row_groups.counts {
+      r == pivot.row
+        or count
+          == if grid.block.rows.has(r) { grid.row_total(r) } else { before.row_groups.counts[r] }
+    }
+
+    prove every c, count in grid.column_groups.counts {
+      c == pivot.column
+        or count
+          == if grid.block.columns.has(c) {
+            grid.column_total(c)
+          } else {
+            before.column_groups.counts[c]
+          }
+    }
+
+    counts_follow_elimination(arithmetic, before, grid, pivot)
+  }
+
+  multipliers
+}
+
+// Regroups the rows that an elimination in the block has changed, and returns their multipliers.
+inline fn regroup_targets<T: Owned + Copy>(
+  edit groups: Groups,
+  rows: Slots,
+  take outcomes: List<Outcome<T>>,
+  column: Size,
+  count: Int,
+) -> List<Entry<T>> {
+  claim if rows.is_sound() {
+    have_grown(groups, old groups, rows, outcomes)
+      and are_entries_for(result, rows, outcomes, column)
+  }
+
+  var multipliers = List<Entry<T>>()
+  multipliers.reserve_exact(count)
+  for slot, outcome in take outcomes {
+    invariant if rows.is_sound() { have_grown(groups, old groups, rows, (old outcomes)[..slot]) }
+    invariant if rows.is_sound() {
+      are_entries_for(multipliers, rows, (old outcomes)[..slot], column)
+    }
+
+    if not outcome.is_target { continue }
+    row = rows.lines[slot]
+    groups.grow(row, outcome.growth())
+    multipliers.push(Entry { row, column, value: outcome.multiplier })
+  }
+
+  multipliers
+}
+
+// With no changes, the block is full.
+inline fn regroup_block_columns<T: Owned + Copy>(
+  edit groups: Groups,
+  columns: [Line<()>],
+  dense: Block<T>,
+  changes: List<Int>?,
+) {
+  claim if dense.columns.is_sound() {
+    have_changed(groups, old groups, columns, dense, changes, dense.width())
+  }
+
+  for slot, column in dense.columns.lines {
+    invariant if dense.columns.is_sound() {
+      have_changed(groups, old groups, columns, dense, changes, slot)
+    }
+
+    if changes is some(by_slot) {
+      groups.grow(column, by_slot[slot])
+    } else {
+      groups.resize(column, columns[column].size() + dense.height())
+    }
+  }
 }
 
 fn eliminate_in_lists<A: Field>(
   arithmetic: A,
   edit grid: Grid<A.Value>,
   pivot: Entry<A.Value>,
-  edit multipliers: List<Entry<A.Value>>,
-) {
+) -> List<Entry<A.Value>> {
+  spec before = old grid
+  spec is_ready = can_eliminate(arithmetic, before, pivot) and before.block.is_closed()
+
+  claim if is_ready { has_eliminated(arithmetic, before, grid, pivot) }
+  claim if is_ready { are_multipliers(arithmetic, before, pivot, result) }
+
+  proof if is_ready { before.lists_have_all() }
   var source = replace(edit grid.rows[pivot.row], Line.new())
   targets = replace(edit grid.columns[pivot.column], Line.new())
   source.remove(pivot.column)
   grid.notes.take_from(pivot.row, source.cells)
   grid.notes.forget(pivot.row)
-  for cell in source.cells {
-    grid.columns[cell.number].expect_edits(targets.size())
-    grid.columns[cell.number].remove(pivot.row)
-  }
+  unlist_from(edit grid.columns, source, pivot.row, targets.size())
+  prove if is_ready { is_ready_to_clear(before, pivot, source, targets) }
 
   divisor = Divisor.new(arithmetic, pivot.value)
-  for target in targets.cells {
+  var multipliers = List<Entry<A.Value>>()
+  multipliers.reserve_exact(targets.size() - 1)
+  for done, target in targets.cells {
+    invariant identical(grid.block, before.block)
+      and identical(grid.column_groups, before.column_groups)
+      and grid.notes.row is none
+    invariant if is_ready {
+      grid.notes.is_tidy()
+        and grid.notes.are_of(source.cells)
+        and grid.notes.marks.size == before.columns.size
+    }
+
+    invariant if is_ready {
+      are_rows_cleared(
+        arithmetic, before, pivot, source, targets, done, grid.rows, grid.row_groups.counts,
+      )
+    }
+
+    invariant if is_ready {
+      are_columns_cleared(before, pivot.column, grid.rows, grid.columns)
+    }
+
+    invariant if is_ready {
+      has_multipliers(arithmetic, before, pivot, targets, done, multipliers)
+    }
+
     row = target.number
     if row == pivot.row { continue }
 
     // The column is taken out and not worked out, so rounding can't leave anything in it.
     grid.rows[row].expect_edits(source.size())
     value = divisor.divide(arithmetic, grid.rows[row].remove(pivot.column))
-    add_multiple(arithmetic, edit grid, row, source.cells, arithmetic.negate(value))
+    add_multiple(
+      arithmetic,
+      edit grid.rows[row],
+      row,
+      source,
+      arithmetic.negate(value),
+      edit grid.columns,
+      edit grid.notes,
+      edit grid.sparse_work,
+    )
+    grid.row_groups.resize(row, grid.rows[row].size())
     multipliers.push(Entry { row, column: pivot.column, value })
   }
 
-  grid.regroup_columns(source.cells)
-}
-
-// Adds a multiple of the noted row's cells to a row. The caller has to regroup their columns.
-inline fn add_multiple<A: Arithmetic>(
-  arithmetic: A,
-  edit grid: Grid<A.Value>,
-  row: Size,
-  source: [Cell<A.Value>],
-  factor: A.Value,
-) {
-  edit target = grid.rows[row]
-  edit matches = grid.notes.matches[..source.size + 1]
-  target.expect_edits(source.size)
-  grid.sparse_work += source.size
-  if target.is_indexed() {
-    for at, cell in source { matches[at + 1] = (target.find(cell.number) else -1) + 1 }
-  } else {
-    grid.sparse_work += target.size()
-    (marks, base) = (grid.notes.marks[..], grid.notes.base)
-    for at, cell in target.cells { matches[max(marks[cell.number] - base, 0)] = at + 1 }
+  regroup(edit grid.column_groups, grid.columns, source)
+  grid.row_groups.resize(pivot.row, retired)
+  grid.column_groups.resize(pivot.column, retired)
+  proof if is_ready {
+    prove grid.is_linked()
+    grid.lists_have_all()
+    prove has_remainders(arithmetic, before, grid, pivot)
+    before.entries_are_counted()
+    counts_follow_elimination(arithmetic, before, grid, pivot)
   }
 
+  multipliers
+}
+
+// Adds a multiple of the noted row to another. The caller has to regroup the lines.
+inline fn add_multiple<A: Arithmetic>(
+  arithmetic: A,
+  edit target: Line<A.Value>,
+  row: Size,
+  source: Line<A.Value>,
+  factor: A.Value,
+  edit columns: [Line<()>],
+  edit notes: Notes,
+  edit work: Int,
+) {
+  spec is_ready = (old target).is_sound()
+    and source.is_sound()
+    and (old notes).is_tidy()
+    and (old notes).are_of(source.cells)
+    and are_sound(old columns)
+    and (old notes).marks.size == columns.size
+    and every column: Int {
+      if source.has(column) {
+        column < columns.size and is_listed(old columns, column, row) == (old target).has(column)
+      }
+    }
+
+  claim identical(notes, Notes { ..old notes, matches: notes.matches })
+  claim if is_ready {
+    notes.is_tidy() and target.is_sound() and every column: Int {
+      identical(
+        target.at(column),
+        plus_multiple(arithmetic, (old target).at(column), factor, source.at(column)),
+      )
+    }
+  }
+
+  claim if is_ready { are_relisted(columns, old columns, source, target, row) }
+
+  target.expect_edits(source.size())
+  notes.find_matches(target, source, edit work)
+  spec whole = target
+  edit matches = notes.matches[..]
   var canceled = List<Size>()
-  for at, cell in source {
+  for at, cell in source.cells {
+    invariant if is_ready {
+      every place in 1..matches.size {
+        matches[place]
+          == if at < place <= source.cells.size {
+            position_in(whole.cells, source.cells[place - 1].number) + 1
+          } else {
+            0
+          }
+      }
+    }
+
+    invariant if is_ready {
+      target.is_sound() and every column: Int {
+        if whole.has(column) {
+          position_in(target.cells, column) == position_in(whole.cells, column)
+        }
+      }
+    }
+
+    invariant if is_ready { are_relisted(columns, old columns, source, target, row) }
+    invariant if is_ready {
+      are_distinct(canceled) and every column in canceled {
+        0 <= position_in(source.cells, column) < at and target.has(column)
+      }
+    }
+
+    invariant if is_ready {
+      every column: Int {
+        identical(
+          if is_among(canceled, column) { none } else { target.at(column) },
+          if position_in(source.cells, column) < at {
+            plus_multiple(arithmetic, whole.at(column), factor, source.at(column))
+          } else {
+            whole.at(column)
+          },
+        )
+      }
+    }
+
     amount = arithmetic.multiply(factor, cell.value)
     position = replace(edit matches[at + 1], 0) - 1
     if position >= 0 {
@@ -335,21 +628,74 @@ inline fn add_multiple<A: Arithmetic>(
       target.replace(position, sum)
     } else if not arithmetic.is_zero(amount) {
       target.push(cell.number, amount)
-      grid.columns[cell.number].push(row, ())
+      columns[cell.number].push(row, ())
     }
   }
 
-  for column in canceled {
-    target.remove(column)
-    grid.columns[column].expect_edits(1)
-    grid.columns[column].remove(row)
-  }
+  spec summed = target
+  for done, column in canceled {
+    invariant if is_ready {
+      target.is_sound() and every other: Int {
+        identical(
+          target.at(other),
+          if is_among(canceled[..done], other) { none } else { summed.at(other) },
+        )
+      }
+    }
 
-  grid.row_groups.resize(row, target.size())
+    invariant if is_ready { are_relisted(columns, old columns, source, target, row) }
+
+    target.remove(column)
+    unlist(edit columns[column], row, 1)
+  }
 }
 
-fn Grid.regroup_columns(edit self, cells: [Cell<T>]) {
-  for cell in cells {
-    @column_groups.resize(cell.number, @columns[cell.number].size())
+// Fills in `matches`, for the noted row and this target.
+inline fn Notes.find_matches<T: Owned + Copy>(
+  edit self,
+  target: Line<T>,
+  source: Line<T>,
+  edit work: Int,
+) {
+  spec is_ready = target.is_sound()
+    and source.is_sound()
+    and (old self).is_tidy()
+    and (old self).are_of(source.cells)
+    and every column: Int { not source.has(column) or column < old @marks.size }
+
+  claim identical(self, Notes { ..old self, matches: @matches })
+    and @matches.size == old @matches.size
+  claim source.cells.size < @matches.size
+  claim if is_ready {
+    are_matches(@matches, target, target.cells.size, source, source.cells.size)
+  }
+
+  edit matches = @matches[..source.size() + 1]
+  work += source.size()
+  if target.is_indexed() {
+    for at, cell in source.cells {
+      invariant if is_ready { are_matches(matches, target, target.cells.size, source, at) }
+
+      matches[at + 1] = (target.find(cell.number) else -1) + 1
+    }
+  } else {
+    work += target.size()
+    (marks, base) = (@marks[..], @base)
+    for at, cell in target.cells {
+      invariant if is_ready { are_matches(matches, target, at, source, source.cells.size) }
+
+      matches[max(marks[cell.number] - base, 0)] = at + 1
+    }
+  }
+}
+
+// Regroups the columns that a row crosses, while the block is closed.
+fn regroup<T: Owned + Copy>(edit groups: Groups, columns: [Line<()>], crossing: Line<T>) {
+  claim are_regrouped(groups, old groups, columns, crossing, crossing.cells.size)
+
+  for at, cell in crossing.cells {
+    invariant are_regrouped(groups, old groups, columns, crossing, at)
+
+    groups.resize(cell.number, columns[cell.number].size())
   }
 }

@@ -198,6 +198,132 @@ pub spec fn Grid.is_layout_of(self, before: Grid<T>) -> Bool {
     }
 }
 
+// Adding and eliminating
+
+pub spec fn can_add<A: Arithmetic>(
+  arithmetic: A,
+  grid: Grid<A.Value>,
+  target: Size,
+  source: Size,
+) -> Bool {
+  grid.is_sound()
+    and has_no_zero(arithmetic, grid)
+    and grid.is_active_row(target)
+    and grid.is_active_row(source)
+    and target != source
+}
+
+pub spec fn has_added<A: Arithmetic>(
+  arithmetic: A,
+  before: Grid<A.Value>,
+  after: Grid<A.Value>,
+  target: Size,
+  source: Size,
+  factor: A.Value,
+) -> Bool {
+  after.is_sound()
+    and after.has_shape_of(before)
+    and has_sums(arithmetic, before, after, target, source, factor)
+}
+
+// The target has gained `factor` times the source, and nothing else has changed.
+pub spec fn has_sums<A: Arithmetic>(
+  arithmetic: A,
+  before: Grid<A.Value>,
+  after: Grid<A.Value>,
+  target: Size,
+  source: Size,
+  factor: A.Value,
+) -> Bool {
+  every r: Int {
+    every c: Int {
+      identical(
+        after.at(r, c),
+        if r == target {
+          plus_multiple(arithmetic, before.at(r, c), factor, before.at(source, c))
+        } else {
+          before.at(r, c)
+        },
+      )
+    }
+  }
+}
+
+pub spec fn can_eliminate<A: Field>(
+  arithmetic: A,
+  grid: Grid<A.Value>,
+  pivot: Entry<A.Value>,
+) -> Bool {
+  grid.is_sound() and has_no_zero(arithmetic, grid) and grid.holds(pivot)
+}
+
+pub spec fn has_eliminated<A: Field>(
+  arithmetic: A,
+  before: Grid<A.Value>,
+  after: Grid<A.Value>,
+  pivot: Entry<A.Value>,
+) -> Bool {
+  after.is_sound()
+    and after.has_retired(before, pivot.row, pivot.column)
+    and has_remainders(arithmetic, before, after, pivot)
+}
+
+// The pivot's lines are empty, and each other row has lost its multiple of the pivot's.
+pub spec fn has_remainders<A: Field>(
+  arithmetic: A,
+  before: Grid<A.Value>,
+  after: Grid<A.Value>,
+  pivot: Entry<A.Value>,
+) -> Bool {
+  every r: Int {
+    every c: Int {
+      identical(
+        after.at(r, c),
+        if r == pivot.row or c == pivot.column {
+          none
+        } else {
+          eliminated(
+            arithmetic,
+            pivot.value,
+            before.at(r, c),
+            before.at(r, pivot.column),
+            before.at(pivot.row, c),
+          )
+        },
+      )
+    }
+  }
+}
+
+// The entry is one of the others in the pivot's column, divided by the pivot.
+pub spec fn is_multiplier<A: Field>(
+  arithmetic: A,
+  grid: Grid<A.Value>,
+  pivot: Entry<A.Value>,
+  entry: Entry<A.Value>,
+) -> Bool {
+  entry.column == pivot.column
+    and entry.row != pivot.row
+    and grid.at(entry.row, entry.column) is some(below)
+    and identical(entry.value, quotient(arithmetic, below, pivot.value))
+}
+
+// The list has each of those once.
+pub spec fn are_multipliers<A: Field>(
+  arithmetic: A,
+  grid: Grid<A.Value>,
+  pivot: Entry<A.Value>,
+  entries: [Entry<A.Value>],
+) -> Bool {
+  (every entry in entries { is_multiplier(arithmetic, grid, pivot, entry) })
+    and has_distinct_rows(entries)
+    and every row: Int {
+      if grid.has(row, pivot.column) and row != pivot.row {
+        any entry in entries { entry.row == row }
+      }
+    }
+}
+
 // Growth
 
 // The number of the source row's columns that the target row lacks.
