@@ -12,7 +12,8 @@ import ./forecast { Forecast }
 import ./block { swapped }
 import ./grid { Grid }
 import ./markowitz { usual_threshold }
-import ./terms/sums { plus, unless_zero }
+import ./terms/sums { has_true_inverse, plus, unless_zero }
+import ./terms/visits { are_distinct }
 
 // A nonzero value with its place: `{ row: Size, column: Size, value: T }`.
 pub type Entry<T: Owned + Copy> = grid.Entry<T>
@@ -40,22 +41,19 @@ pub type Matrix<A: Arithmetic> {
   grid: Grid<A.Value>,
   forecast: Forecast,
 }
-  claim @grid.row_groups.counts.size == @grid.row_count()
-  claim @grid.column_groups.counts.size == @grid.column_count()
-  // No zero is ever stored.
-  tested claim every row in 0..@grid.row_count() {
-    every column in 0..@grid.column_count() {
-      if @grid.get(row, column) is some(value) { not @arithmetic.is_zero(value) }
-    }
-  }
   // Rows and columns agree, and each is grouped under its real size, or else is retired and empty.
-  tested claim @grid.is_sound()
+  claim @grid.is_sound()
+  // No zero is ever stored.
+  claim grid.has_no_zero(@arithmetic, @grid)
 
 // Makes a matrix of zeros.
 pub fn Matrix.new(row_count: Size, column_count: Size, take arithmetic: A) -> Matrix<A> {
   claim result.row_count() == row_count and result.column_count() == column_count
   claim every row in 0..row_count { result.is_active_row(row) and result.row_size(row) == 0 }
   claim every column in 0..column_count { result.is_active_column(column) }
+  claim every row in 0..row_count {
+    every column in 0..column_count { result.at(row, column) is none }
+  }
 
   Matrix { arithmetic, grid: Grid.new(row_count, column_count), forecast: Forecast.new() }
 }
@@ -64,34 +62,50 @@ pub fn Matrix.new(row_count: Size, column_count: Size, take arithmetic: A) -> Ma
 
 pub fn Matrix.row_count(self) -> Size { @grid.row_count() }
 pub fn Matrix.column_count(self) -> Size { @grid.column_count() }
-pub fn Matrix.entry_count(self) -> Size { @grid.size() }
+
+pub fn Matrix.entry_count(self) -> Size {
+  claim result == range_list(0, @row_count()).sum(row => @entries_in_row(row))
+
+  proof @grid.size_is_total()
+  @grid.size()
+}
 
 // The number of entries in a row.
 pub fn Matrix.row_size(self, row: Size) -> Size {
   require row < @row_count()
+  claim result == @entries_in_row(row)
 
+  proof @grid.sizes_are_totals()
   @grid.row_size(row)
 }
 
 pub fn Matrix.column_size(self, column: Size) -> Size {
   require column < @column_count()
+  claim result == @entries_in_column(column)
 
+  proof @grid.sizes_are_totals()
   @grid.column_size(column)
 }
 
 // Returns none where the matrix is zero.
 pub fn Matrix.get(self, row: Size, column: Size) -> read A.Value? {
   require row < @row_count(), column < @column_count()
+  claim identical(result, @at(row, column))
 
   @grid.get(row, column)
 }
 
-pub fn Matrix.has(self, row: Size, column: Size) -> Bool { @get(row, column) is not none }
+pub fn Matrix.has(self, row: Size, column: Size) -> Bool {
+  require row < @row_count(), column < @column_count()
+  claim result == (@at(row, column) is not none)
+
+  @get(row, column) is not none
+}
 
 // Returns a copy of a row's entries, in no particular order.
 pub fn Matrix.row(self, row: Size) -> List<Entry<A.Value>> {
   require row < @row_count()
-  tested claim @grid.is_row(row, result)
+  claim @grid.is_row(row, result)
 
   @grid.row(row)
 }
@@ -99,7 +113,7 @@ pub fn Matrix.row(self, row: Size) -> List<Entry<A.Value>> {
 // Returns a copy of a column's entries, in no particular order.
 pub fn Matrix.column(self, column: Size) -> List<Entry<A.Value>> {
   require column < @column_count()
-  tested claim @grid.is_column(column, result)
+  claim @grid.is_column(column, result)
 
   @grid.column(column)
 }
@@ -107,6 +121,9 @@ pub fn Matrix.column(self, column: Size) -> List<Entry<A.Value>> {
 // Whether `passes(column, value)` is true of an entry in a row. It copies nothing.
 pub fn Matrix.any_in_row(self, row: Size, passes: fn(Size, A.Value) -> Bool) -> Bool {
   require row < @row_count()
+  claim result == any column in 0..@column_count() {
+    @at(row, column) is some(value) and passes(column, value)
+  }
 
   @grid.any_in_row(row, passes)
 }
@@ -116,30 +133,63 @@ pub fn Matrix.any_in_row(self, row: Size, passes: fn(Size, A.Value) -> Bool) -> 
 // The rows that have exactly this many entries and aren't retired, in no particular order.
 pub fn Matrix.rows_of_size(self, size: Size) -> [Size] {
   claim every row: Size {
-    result.has(row) == (@is_active_row(row) and @row_size(row) == size)
+    result.has(row) == (@is_active_row(row) and @entries_in_row(row) == size)
   }
 
+  claim are_distinct(result)
+
+  proof @grid.sizes_are_totals()
   @grid.row_groups.with_count(size)
 }
 
 pub fn Matrix.columns_of_size(self, size: Size) -> [Size] {
   claim every column: Size {
-    result.has(column) == (@is_active_column(column) and @column_size(column) == size)
+    result.has(column) == (@is_active_column(column) and @entries_in_column(column) == size)
   }
 
+  claim are_distinct(result)
+
+  proof @grid.sizes_are_totals()
   @grid.column_groups.with_count(size)
 }
 
 // The rows that aren't retired, from the emptiest to the fullest.
-pub fn Matrix.active_rows(self) -> [Size] { @grid.row_groups.active() }
-pub fn Matrix.active_columns(self) -> [Size] { @grid.column_groups.active() }
+pub fn Matrix.active_rows(self) -> [Size] {
+  claim every row: Size { result.has(row) == @is_active_row(row) }
+  claim every j in 0..result.size {
+    every i in 0..j {
+      result[i] != result[j] and @entries_in_row(result[i]) <= @entries_in_row(result[j])
+    }
+  }
+
+  proof @grid.sizes_are_totals()
+  @grid.row_groups.active()
+}
+
+pub fn Matrix.active_columns(self) -> [Size] {
+  claim every column: Size { result.has(column) == @is_active_column(column) }
+  claim every j in 0..result.size {
+    every i in 0..j {
+      result[i] != result[j] and @entries_in_column(result[i]) <= @entries_in_column(result[j])
+    }
+  }
+
+  proof @grid.sizes_are_totals()
+  @grid.column_groups.active()
+}
 
 // Whether the matrix has this row, and it isn't retired.
 pub fn Matrix.is_active_row(self, row: Size) -> Bool {
+  claim if not result { @entries_in_row(row) == 0 }
+
+  proof @grid.entries_are_counted()
   row < @row_count() and not @grid.row_groups.is_retired(row)
 }
 
 pub fn Matrix.is_active_column(self, column: Size) -> Bool {
+  claim if not result { @entries_in_column(column) == 0 }
+
+  proof @grid.entries_are_counted()
   column < @column_count() and not @grid.column_groups.is_retired(column)
 }
 
@@ -148,8 +198,8 @@ pub fn Matrix.is_active_column(self, column: Size) -> Bool {
 // Stores a value, or removes the entry if the value is zero.
 pub fn Matrix.set(edit self, row: Size, column: Size, take value: A.Value) {
   require @is_active_row(row), @is_active_column(column)
-  tested claim identical(@at(row, column), unless_zero(@arithmetic, old value))
-  tested claim @differs_only_at(old self, row, column)
+  claim identical(@at(row, column), unless_zero(@arithmetic, old value))
+  claim @differs_only_at(old self, row, column)
 
   @forecast.note_entry(@grid, row, column)
   @grid.set(row, column, if @arithmetic.is_zero(value) { none } else { value })
@@ -158,11 +208,8 @@ pub fn Matrix.set(edit self, row: Size, column: Size, take value: A.Value) {
 // Adds an amount to what's there, as when a matrix is assembled from overlapping parts.
 pub fn Matrix.add(edit self, row: Size, column: Size, take amount: A.Value) {
   require @is_active_row(row), @is_active_column(column)
-  tested claim identical(
-    @at(row, column),
-    plus(@arithmetic, (old self).at(row, column), old amount),
-  )
-  tested claim @differs_only_at(old self, row, column)
+  claim identical(@at(row, column), plus(@arithmetic, (old self).at(row, column), old amount))
+  claim @differs_only_at(old self, row, column)
 
   @forecast.note_entry(@grid, row, column)
   @grid.update(row, column, held => {
@@ -174,8 +221,8 @@ pub fn Matrix.add(edit self, row: Size, column: Size, take amount: A.Value) {
 // Makes one place zero.
 pub fn Matrix.remove(edit self, row: Size, column: Size) {
   require row < @row_count(), column < @column_count()
-  tested claim @at(row, column) is none
-  tested claim @differs_only_at(old self, row, column)
+  claim @at(row, column) is none
+  claim @differs_only_at(old self, row, column)
 
   @forecast.note_entry(@grid, row, column)
   @grid.set(row, column, none)
@@ -186,8 +233,8 @@ pub fn Matrix.remove(edit self, row: Size, column: Size) {
 // Adds `factor` times the source row to the target row.
 pub fn Matrix.add_row(edit self, target: Size, source: Size, factor: A.Value) {
   require @is_active_row(target), @is_active_row(source), target != source
-  tested claim @has_shape_of(old self)
-  tested claim every row in 0..@row_count() {
+  claim @has_shape_of(old self)
+  claim every row in 0..@row_count() {
     every column in 0..@column_count() {
       if row == target and (old self).at(source, column) is some(value) {
         identical(
@@ -201,16 +248,19 @@ pub fn Matrix.add_row(edit self, target: Size, source: Size, factor: A.Value) {
   }
 
   // The prediction is never an underestimate.
-  tested claim @grid.created_since(old @grid) <= (old self).predict_growth(target, source)
+  claim if (old self).predict_growth(target, source) returns predicted {
+    @grid.created_since(old @grid) <= predicted
+  }
 
   grid.add_row(@arithmetic, edit @grid, target, source, factor)
+  proof grid.added_row_is_predicted(old @grid, @grid, target, source)
   @forecast.note_added_row(@grid, target, source)
 }
 
 // The most entries that adding any multiple of the source row to the target row can create.
 pub fn Matrix.predict_growth(self, target: Size, source: Size) -> Size {
   require target < @row_count(), source < @row_count()
-  tested claim result == @grid.missing(target, source)
+  claim result == @grid.missing(target, source)
 
   @grid.count_missing(target, source)
 }
@@ -218,8 +268,8 @@ pub fn Matrix.predict_growth(self, target: Size, source: Size) -> Size {
 // Replaces each value in a row with `factor` times that value.
 pub fn Matrix.scale_row(edit self, row: Size, factor: A.Value) {
   require @is_active_row(row)
-  tested claim @has_shape_of(old self)
-  tested claim every r in 0..@row_count() {
+  claim @has_shape_of(old self)
+  claim every r in 0..@row_count() {
     every c in 0..@column_count() {
       if r == row and (old self).at(r, c) is some(value) {
         identical(@at(r, c), unless_zero(@arithmetic, @arithmetic.multiply(factor, value)))
@@ -229,7 +279,22 @@ pub fn Matrix.scale_row(edit self, row: Size, factor: A.Value) {
     }
   }
 
-  for entry in @row(row) {
+  entries = @row(row)
+  proof @grid.entries_are_counted()
+  for done, entry in entries {
+    invariant @has_shape_of(old self)
+    invariant every r in 0..@row_count() {
+      every c in 0..@column_count() {
+        if r == row
+            and (old self).at(r, c) is some(value)
+            and any at in 0..done { entries[at].column == c } {
+          identical(@at(r, c), unless_zero(@arithmetic, @arithmetic.multiply(factor, value)))
+        } else {
+          identical(@at(r, c), (old self).at(r, c))
+        }
+      }
+    }
+
     @set(row, entry.column, @arithmetic.multiply(factor, entry.value))
   }
 }
@@ -240,12 +305,15 @@ pub fn Matrix.scale_row(edit self, row: Size, factor: A.Value) {
 pub fn Matrix.swap_rows(edit self, a: Size, b: Size) {
   require a < @row_count(), b < @row_count()
   claim @has_size_of(old self)
-  tested claim identical(@grid.column_groups.counts, old @grid.column_groups.counts)
-  tested claim every row in 0..@row_count() {
+  claim every column in 0..@column_count() {
+    @is_active_column(column) == (old self).is_active_column(column)
+  }
+
+  claim every row in 0..@row_count() {
     @is_active_row(row) == (old self).is_active_row(swapped(row, a, b))
   }
 
-  tested claim every row in 0..@row_count() {
+  claim every row in 0..@row_count() {
     every column in 0..@column_count() {
       identical(@at(row, column), (old self).at(swapped(row, a, b), column))
     }
@@ -258,12 +326,12 @@ pub fn Matrix.swap_rows(edit self, a: Size, b: Size) {
 pub fn Matrix.swap_columns(edit self, a: Size, b: Size) {
   require a < @column_count(), b < @column_count()
   claim @has_size_of(old self)
-  tested claim identical(@grid.row_groups.counts, old @grid.row_groups.counts)
-  tested claim every column in 0..@column_count() {
+  claim every row in 0..@row_count() { @is_active_row(row) == (old self).is_active_row(row) }
+  claim every column in 0..@column_count() {
     @is_active_column(column) == (old self).is_active_column(swapped(column, a, b))
   }
 
-  tested claim every row in 0..@row_count() {
+  claim every row in 0..@row_count() {
     every column in 0..@column_count() {
       identical(@at(row, column), (old self).at(row, swapped(column, a, b)))
     }
@@ -279,9 +347,9 @@ pub fn Matrix.swap_columns(edit self, a: Size, b: Size) {
 // from now on it's empty and in no group.
 pub fn Matrix.retire_row(edit self, row: Size) -> List<Entry<A.Value>> {
   require row < @row_count()
-  tested claim (old @grid).is_row(row, result)
-  tested claim @has_retired(old self, row, none)
-  tested claim every r in 0..@row_count() {
+  claim (old @grid).is_row(row, result)
+  claim @has_retired(old self, row, none)
+  claim every r in 0..@row_count() {
     every c in 0..@column_count() {
       identical(@at(r, c), if r == row { none } else { (old self).at(r, c) })
     }
@@ -295,9 +363,9 @@ pub fn Matrix.retire_row(edit self, row: Size) -> List<Entry<A.Value>> {
 
 pub fn Matrix.retire_column(edit self, column: Size) -> List<Entry<A.Value>> {
   require column < @column_count()
-  tested claim (old @grid).is_column(column, result)
-  tested claim @has_retired(old self, none, column)
-  tested claim every r in 0..@row_count() {
+  claim (old @grid).is_column(column, result)
+  claim @has_retired(old self, none, column)
+  claim every r in 0..@row_count() {
     every c in 0..@column_count() {
       identical(@at(r, c), if c == column { none } else { (old self).at(r, c) })
     }
@@ -371,7 +439,7 @@ fn Matrix.is_cheapest_stable<A: Measured>(self, pivot: Pivot, threshold: Thresho
 
 // The most entries that eliminating with this entry can create. It's often far below the cost.
 pub fn Matrix.predict_pivot_growth(self, row: Size, column: Size) -> Int {
-  tested claim result == @grid.missing_across(column, row)
+  claim result == @grid.missing_across(column, row)
 
   if not @has(row, column) { panic("a pivot can't be zero") }
   @grid.count_missing_across(column, row)
@@ -380,16 +448,26 @@ pub fn Matrix.predict_pivot_growth(self, row: Size, column: Size) -> Int {
 // Subtracts the multiple of this entry's row that clears its column from each other row, and
 // retires its row and its column.
 pub fn Matrix.eliminate<A: Field>(edit self, row: Size, column: Size) -> Step<A.Value> {
-  tested claim @has_retired(old self, row, column)
-  tested claim every r in 0..@row_count() {
-    every c in 0..@column_count() {
-      identical(@at(r, c), (old self).eliminated(row, column, r, c))
+  spec before = old self
+  spec is_exact = before.can_divide_by(row, column)
+
+  claim @has_retired(before, row, column)
+  claim if is_exact {
+    every r in 0..@row_count() {
+      every c in 0..@column_count() { identical(@at(r, c), before.eliminated(row, column, r, c)) }
     }
   }
 
+  // The step has the pivot, the rest of its row, and each multiplier that isn't zero, once each.
+  claim result.pivot.row == row
+    and result.pivot.column == column
+    and before.grid.holds(result.pivot)
+  claim before.grid.is_row_without(row, column, result.others)
+  claim if is_exact { before.are_multipliers(result.pivot, result.multipliers) }
+
   // The prediction is never an underestimate.
-  tested claim if (old self).predict_pivot_growth(row, column) returns predicted {
-    @grid.created_since(old @grid) <= predicted
+  claim if before.predict_pivot_growth(row, column) returns predicted {
+    @grid.created_since(before.grid) <= predicted
   }
 
   pivot = Entry<A.Value> {
@@ -402,6 +480,7 @@ pub fn Matrix.eliminate<A: Field>(edit self, row: Size, column: Size) -> Step<A.
   @forecast.note_retired_row(@grid, row, others)
   @forecast.note_retired_column(@grid, multipliers)
   @forecast.update(@arithmetic, edit @grid)
+  proof grid.elimination_is_predicted(before.grid, @grid, row, column)
 
   // A float's quotient can underflow.
   multipliers.retain(multiplier => not @arithmetic.is_zero(multiplier.value))

@@ -143,6 +143,8 @@ fn ranking_cost<T: Owned + Copy>(grid: Grid<T>) -> Int {
 
 // Looks for the next pivot, if an elimination has just ended.
 pub fn Forecast.update<A: Arithmetic>(edit self, arithmetic: A, edit grid: Grid<A.Value>) {
+  claim if (old grid).is_sound() { grid.is_layout_of(old grid) }
+
   if @retired_row is none or not @has_retired_column { return }
   was_followed = @expected_row.take() == @retired_row.take()
   lines_changed = replace(edit @lines_changed, 0)

@@ -4,6 +4,8 @@
 // moves to the next group with one swap: it goes to the edge of its own, and the border moves past
 // it.
 
+import ./terms/visits { are_distinct }
+
 // The count of a retired line, which sorts it before every group.
 pub const retired = -1
 
@@ -52,6 +54,7 @@ pub inline fn Groups.prefetch(self, line: Size) {
 pub fn Groups.is_retired(self, line: Size) -> Bool { @counts[line] == retired }
 
 pub fn Groups.with_count(self, count: Size) -> [Size] {
+  claim are_distinct(result)
   claim every line in result { line < @counts.size and @counts[line] == count }
   claim every line in 0..@counts.size {
     if @counts[line] == count { result.has(line) }

@@ -24,6 +24,17 @@ pub proof fn Grid.sizes_are_totals(self) {
   claim every column, count in @column_groups.counts { max(count, 0) == @column_total(column) }
 }
 
+pub proof fn Grid.size_is_total(self) {
+  require @is_sound()
+  claim @size() == range_list(0, @rows.size).sum(row => @row_total(row))
+
+  @sizes_are_totals()
+  prove every end in 0..=@rows.size {
+    @row_groups.counts[..end].sum(count => max(count, 0))
+      == range_list(0, end).sum(row => @row_total(row))
+  }
+}
+
 proof fn size_is_count<T: Owned + Copy>(line: Line<T>, end: Int) {
   require line.is_sound(), every number: Int { not line.has(number) or number < end }
   claim line.cells.size == range_list(0, end).count(number => line.has(number))

@@ -85,3 +85,42 @@ proof fn Grid.missing_over_targets(self, column: Size, source: Size, targets: [C
   prove every row in rows { is_among(rows, row) }
   sum_over_range(rows, @rows.size, row => @missing(row, source))
 }
+
+// The prediction holds if entries are only created in the target, where the source has one.
+pub proof fn added_row_is_predicted<T: Owned + Copy>(
+  before: Grid<T>,
+  after: Grid<T>,
+  target: Size,
+  source: Size,
+) {
+  require target < before.row_count()
+  require every r: Int {
+    every c: Int {
+      if after.has(r, c) { before.has(r, c) or (r == target and before.has(source, c)) }
+    }
+  }
+
+  claim after.created_since(before) <= before.missing(target, source)
+
+  prove every r in 0..before.rows.size { r == target or after.created_in(before, r) == 0 }
+
+  sum_differs_at(range_list(0, before.rows.size), target, r => after.created_in(before, r), _ => 0)
+}
+
+// The prediction holds if entries are only created where a pivot's row and column cross.
+pub proof fn elimination_is_predicted<T: Owned + Copy>(
+  before: Grid<T>,
+  after: Grid<T>,
+  row: Size,
+  column: Size,
+) {
+  require every r: Int {
+    every c: Int {
+      if after.has(r, c) {
+        before.has(r, c) or (before.has(r, column) and before.has(row, c))
+      }
+    }
+  }
+
+  claim after.created_since(before) <= before.missing_across(column, row)
+}

@@ -2,7 +2,11 @@
 part of elimination
 
 // The value at a place, or none for a zero.
-spec fn Matrix.at(self, row: Size, column: Size) -> A.Value? { @grid.get(row, column) }
+spec fn Matrix.at(self, row: Int, column: Int) -> A.Value? { @grid.at(row, column) }
+
+// The number of places in a line where there's a value.
+spec fn Matrix.entries_in_row(self, row: Int) -> Int { @grid.row_total(row) }
+spec fn Matrix.entries_in_column(self, column: Int) -> Int { @grid.column_total(column) }
 
 // The two have the same arithmetic, and as many rows and columns.
 spec fn Matrix.has_size_of(self, before: Matrix<A>) -> Bool {
@@ -48,4 +52,31 @@ spec fn Matrix.eliminated<A: Field>(self, row: Size, column: Size, r: Size, c: S
   }
 
   @at(r, c)
+}
+
+// If the arithmetic has an `exact_inverse` of this entry, it really is exact.
+spec fn Matrix.can_divide_by<A: Field>(self, row: Size, column: Size) -> Bool {
+  if @at(row, column) is some(pivot) { has_true_inverse(@arithmetic, pivot) }
+}
+
+spec fn Matrix.are_multipliers<A: Field>(
+  self,
+  pivot: Entry<A.Value>,
+  entries: [Entry<A.Value>],
+) -> Bool {
+  (every entry in entries {
+    entry.column == pivot.column
+      and entry.row != pivot.row
+      and not @arithmetic.is_zero(entry.value)
+      and @at(entry.row, entry.column) is some(below)
+      and identical(entry.value, @arithmetic.divide(below, pivot.value))
+  })
+    and grid.has_distinct_rows(entries)
+    and every row in 0..@row_count() {
+      if row != pivot.row
+          and @at(row, pivot.column) is some(below)
+          and not @arithmetic.is_zero(@arithmetic.divide(below, pivot.value)) {
+        any entry in entries { entry.row == row }
+      }
+    }
 }

@@ -40,6 +40,13 @@ pub spec fn quotient<A: Field>(arithmetic: A, below: A.Value, pivot: A.Value) ->
   }
 }
 
+// If the arithmetic has an `exact_inverse` of this value, it does what it promises.
+pub spec fn has_true_inverse<A: Field>(arithmetic: A, divisor: A.Value) -> Bool {
+  every dividend: A.Value {
+    identical(quotient(arithmetic, dividend, divisor), arithmetic.divide(dividend, divisor))
+  }
+}
+
 // What a place holds after an elimination. `below` is in its row and the pivot's column, and
 // `beside` is in its column and the pivot's row.
 pub spec fn eliminated<A: Field>(
