@@ -405,7 +405,7 @@ pub fn Matrix.suggest_pivot(self, accepts: fn(Size, Size, A.Value) -> Bool) -> P
   }
 
   var work = 0
-  markowitz.cheapest(@grid, none, edit work, accepts)
+  markowitz.cheapest(@grid, none, 0.0, edit work, _ => 0.0, accepts)
 }
 
 // Suggests the cheapest pivot that isn't tiny beside the rest of its row, since a tiny one
@@ -417,12 +417,13 @@ pub fn Matrix.suggest_stable_pivot<A: Measured>(
 ) -> Pivot? {
   if @forecast.pivot is some(pivot) and @is_cheapest_stable(pivot, threshold) { return pivot }
   var work = 0
-  markowitz.cheapest_stable(
+  markowitz.cheapest(
     @grid,
     none,
     threshold,
     edit work,
     value => @arithmetic.magnitude(value),
+    (_, _, _) => true,
   )
 }
 

@@ -242,7 +242,14 @@ test "the ranking agrees with a fresh search, whatever edits come between" (seed
   for (size, patch) in [(12, 2), (20, 3), (30, 4), (70, 18)] {
     var matrix = patchy_matrix(size, patch, edit rng), work = 0
     while matrix.suggest_stable_pivot() is some(pivot) {
-      fresh = markowitz.cheapest_stable(matrix.grid, none, 0.1, edit work, value => value.abs())
+      fresh = markowitz.cheapest(
+        matrix.grid,
+        none,
+        0.1,
+        edit work,
+        value => value.abs(),
+        (_, _, _) => true,
+      )
       expect pivot.cost == fresh?.cost
 
       if matrix.forecast.ranking is none { matrix.forecast.switch_searches(matrix.grid) }

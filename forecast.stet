@@ -177,12 +177,13 @@ pub fn Forecast.update<A: Arithmetic>(edit self, arithmetic: A, edit grid: Grid<
       none
     }
 
-    markowitz.cheapest_stable(
+    markowitz.cheapest(
       grid,
       favorite,
       usual_threshold,
       edit @last_work,
       value => magnitude(arithmetic, value),
+      (_, _, _) => true,
     )
   }
 

@@ -4,7 +4,7 @@
 part terms/search
 
 import ./grid { Grid }
-import ./terms/visits { none_visited }
+import ./terms/visits { is_among, none_visited }
 
 pub data Pivot { row: Size, column: Size, cost: Int }
 
@@ -14,41 +14,94 @@ pub const usual_threshold = 0.1
 // Up to this size, reading a row again is about as quick as remembering its largest entry.
 const longest_to_reread = 32
 
+// Tells which entries are large enough. A long row is only measured once, however many of its
+// entries are refused. Most searches only measure one, so the first is kept apart.
+type Sieve {
+  threshold: F64,
+  first: (Size, F64)? = none,
+  others: Map<Size, F64> = Map(),
+  work: Int = 0,
+}
+
+// The cheapest entry that's accepted, and isn't tiny beside the rest of its row. At a threshold of
+// 0, none is tiny.
+//
 // A tie goes to the favorite row's entry on the diagonal. It adds the number of entries that it
 // reads to `work`.
 pub fn cheapest<T: Owned + Copy>(
   grid: Grid<T>,
   favorite: Size?,
+  threshold: F64,
   edit work: Int,
+  magnitude: fn(T) -> F64,
   accepts: fn(Size, Size, T) -> Bool,
 ) -> Pivot? {
-  tested claim is_accepted(grid, result, accepts)
-  tested claim if grid.is_sound() {
-    every row in 0..grid.row_count() {
-      every column in 0..grid.column_count() { is_no_worse(grid, result, row, column, accepts) }
+  spec is_ready = can_search(grid, threshold)
+
+  claim if is_ready { is_candidate(grid, result, threshold, magnitude, accepts) }
+  claim if is_ready {
+    every row: Int {
+      every column: Int {
+        is_no_worse(grid, result, row, column, threshold, magnitude, accepts)
+      }
     }
   }
 
   // These go from the emptiest to the fullest.
   (rows, columns) = (grid.row_groups.nonempty(), grid.column_groups.nonempty())
   var best: Pivot? = none, rows_done: Size = 0, columns_done: Size = 0
-  var read_by_row = 0, read_by_column = 0
+  var read_by_row = 0, read_by_column = 0, sieve = Sieve { threshold }
+  proof if is_ready { grid.entries_are_counted() }
 
   // Of equally cheap pivots, one on the diagonal keeps a symmetric pattern symmetric. That creates
   // far fewer entries later, and lets the next search end at once too.
   if (favorite else rows.first()) is some(row) and row < grid.column_count() {
-    best = better(grid, best, row, row, accepts)
+    best = better(grid, best, row, row, edit sieve, magnitude, accepts)
   }
 
   is_all_dense = grid.is_all_dense()
   while rows_done < rows.size and columns_done < columns.size {
+    // The best so far is a candidate, and nothing in the lines that were searched is cheaper.
+    invariant identical(sieve.threshold, threshold)
+      and rows_done <= rows.size
+      and columns_done <= columns.size
+    invariant if is_ready {
+      sieve.is_sound(grid, magnitude) and is_candidate(grid, best, threshold, magnitude, accepts)
+    }
+
+    invariant if is_ready {
+      every at in 0..rows_done {
+        every c: Int {
+          is_no_worse(grid, best, rows[at], c, threshold, magnitude, accepts)
+        }
+      }
+    }
+
+    invariant if is_ready {
+      every at in 0..columns_done {
+        every r: Int {
+          is_no_worse(grid, best, r, columns[at], threshold, magnitude, accepts)
+        }
+      }
+    }
+
     (row, column) = (rows[rows_done], columns[columns_done])
 
     // An entry that hasn't been seen has a row and a column that are at least as full as these.
-    if not beats(cost_at(grid, row, column), best) { break }
+    if not beats(cost_at(grid, row, column), best) {
+      prove every i in rows_done..rows.size {
+        every j in columns_done..columns.size {
+          cost_of(grid, row, column) <= cost_of(grid, rows[i], columns[j])
+        }
+      } by {
+        cost_grows(grid, row, column, rows[i], columns[j])
+      }
+
+      break
+    }
 
     if is_all_dense {
-      best = probe_row(grid, best, row, columns, edit read_by_row, accepts)
+      best = probe_row(grid, best, row, edit read_by_row, edit sieve, magnitude, accepts)
       rows_done += 1
       continue
     }
@@ -56,54 +109,70 @@ pub fn cheapest<T: Owned + Copy>(
     // Either side may be the one that ends the search soon, so they get equal shares of the work.
     if read_by_row + grid.row_size(row) <= read_by_column + grid.column_size(column) {
       grid.prefetch_rows(rows[rows_done..])
-      best = search_row(grid, best, row, accepts)
+      best = search_row(grid, best, row, edit sieve, magnitude, accepts)
       read_by_row += grid.row_size(row)
       rows_done += 1
     } else {
       grid.prefetch_columns(columns[columns_done..])
-      best = search_column(grid, best, column, accepts)
+      best = search_column(grid, best, column, edit sieve, magnitude, accepts)
       read_by_column += grid.column_size(column)
       columns_done += 1
     }
   }
 
-  work += read_by_row + read_by_column
+  work += read_by_row + read_by_column + sieve.work
   best
 }
 
-// The cheapest entry that isn't tiny beside the rest of its row.
-pub fn cheapest_stable<T: Owned + Copy>(
+inline fn Sieve.passes<T: Owned + Copy>(
+  edit self,
   grid: Grid<T>,
-  favorite: Size?,
-  threshold: F64,
-  edit work: Int,
+  row: Size,
+  value: T,
   magnitude: fn(T) -> F64,
-) -> Pivot? {
-  // A long row is only measured once, however many of its entries are refused. Most searches only
-  // measure one, so the first is kept apart.
-  var first: (Size, F64)? = none, others = Map<Size, F64>(), measured = 0
-  best = cheapest(grid, favorite, edit work, (row, _, value) => {
-    if first is some((known, largest)) and known == row {
-      return not is_tiny(magnitude(value), threshold, largest)
-    }
+) -> Bool {
+  claim identical(@threshold, old @threshold)
+  claim if (old self).is_sound(grid, magnitude) {
+    @is_sound(grid, magnitude)
+      and result == is_large_enough(grid, row, magnitude(value), @threshold, magnitude)
+  }
 
-    largest = others.get(row) else {
-      measured += grid.row_size(row)
-      found = largest_in_row(grid, row, magnitude)
-      if first is none {
-        first = (row, found)
-      } else if grid.row_size(row) > longest_to_reread {
-        others[row] = found
-      }
+  if @threshold == 0.0 { return true }
+  largest = if @first is some((known, found)) and known == row {
+    found
+  } else {
+    @measure(grid, row, magnitude)
+  }
 
-      found
-    }
+  size = magnitude(value)
+  proof if (old self).is_sound(grid, magnitude) {
+    largest_decides(grid, row, largest, size, @threshold, magnitude)
+  }
 
-    not is_tiny(magnitude(value), threshold, largest)
-  })
+  not is_tiny(size, @threshold, largest)
+}
 
-  work += measured
-  best
+fn Sieve.measure<T: Owned + Copy>(
+  edit self,
+  grid: Grid<T>,
+  row: Size,
+  magnitude: fn(T) -> F64,
+) -> F64 {
+  claim identical(@threshold, old @threshold)
+  claim if (old self).is_sound(grid, magnitude) {
+    @is_sound(grid, magnitude) and is_largest(grid, row, result, magnitude)
+  }
+
+  if @others.get(row) is some(known) { return known }
+  @work += grid.row_size(row)
+  largest = largest_in_row(grid, row, magnitude)
+  if @first is none {
+    @first = (row, largest)
+  } else if grid.row_size(row) > longest_to_reread {
+    @others[row] = largest
+  }
+
+  largest
 }
 
 // A NaN isn't tiny, so it shows in the answer, and the matrix doesn't just look singular.
@@ -113,9 +182,18 @@ pub inline fn is_tiny(magnitude: F64, threshold: F64, largest: F64) -> Bool {
 
 // The largest magnitude in a row, leaving out any NaN.
 pub fn largest_in_row<T: Owned + Copy>(grid: Grid<T>, row: Size, magnitude: fn(T) -> F64) -> F64 {
-  var largest = 0.0
-  var visited = none_visited()
+  claim if grid.is_sound() { is_largest(grid, row, result, magnitude) }
+
+  var largest = 0.0, visited = none_visited()
   grid.each_in_row(row, edit visited, (_, value) => {
+    invariant largest >= 0.0
+    invariant if grid.is_sound() {
+      (every column in visited { not (magnitude_at(grid, row, column, magnitude) > largest) })
+        and (largest == 0.0 or any column in visited {
+          identical(magnitude_at(grid, row, column, magnitude), largest)
+        })
+    }
+
     largest = if magnitude(value) > largest { magnitude(value) } else { largest }
   })
 
@@ -126,18 +204,45 @@ fn search_row<T: Owned + Copy>(
   grid: Grid<T>,
   earlier: Pivot?,
   row: Size,
+  edit sieve: Sieve,
+  magnitude: fn(T) -> F64,
   accepts: fn(Size, Size, T) -> Bool,
 ) -> Pivot? {
-  tested claim can_replace(grid, result, earlier, accepts)
-  tested claim every column in 0..grid.column_count() {
-    is_no_worse(grid, result, row, column, accepts)
+  spec threshold = old sieve.threshold
+  spec is_ready = (old sieve).is_sound(grid, magnitude)
+
+  claim identical(sieve.threshold, threshold)
+  claim if is_ready {
+    sieve.is_sound(grid, magnitude)
+      and can_replace(grid, result, earlier, threshold, magnitude, accepts)
   }
 
-  var best = earlier
-  var visited = none_visited()
+  claim if is_ready {
+    every column: Int {
+      is_no_worse(grid, result, row, column, threshold, magnitude, accepts)
+    }
+  }
+
+  var best = earlier, visited = none_visited()
   grid.each_in_row(row, edit visited, (column, value) => {
+    invariant identical(sieve.threshold, threshold)
+    invariant if is_ready {
+      sieve.is_sound(grid, magnitude)
+        and can_replace(grid, best, earlier, threshold, magnitude, accepts)
+    }
+
+    invariant if is_ready {
+      every seen in visited {
+        is_no_worse(grid, best, row, seen, threshold, magnitude, accepts)
+      }
+    }
+
     cost = cost_at(grid, row, column)
-    if beats(cost, best) and accepts(row, column, value) { best = Pivot { row, column, cost } }
+    if beats(cost, best)
+        and sieve.passes(grid, row, value, magnitude)
+        and accepts(row, column, value) {
+      best = Pivot { row, column, cost }
+    }
   })
 
   best
@@ -148,14 +253,55 @@ fn probe_row<T: Owned + Copy>(
   grid: Grid<T>,
   earlier: Pivot?,
   row: Size,
-  columns: [Size],
   edit work: Int,
+  edit sieve: Sieve,
+  magnitude: fn(T) -> F64,
   accepts: fn(Size, Size, T) -> Bool,
 ) -> Pivot? {
+  spec threshold = old sieve.threshold
+  spec is_ready = (old sieve).is_sound(grid, magnitude) and grid.row_groups.count_of(row) > 0
+
+  claim identical(sieve.threshold, threshold)
+  claim if is_ready {
+    sieve.is_sound(grid, magnitude)
+      and can_replace(grid, result, earlier, threshold, magnitude, accepts)
+  }
+
+  claim if is_ready {
+    every column: Int {
+      is_no_worse(grid, result, row, column, threshold, magnitude, accepts)
+    }
+  }
+
+  proof if is_ready { grid.entries_are_counted() }
   var best = earlier
-  for column in columns {
-    if not beats(cost_at(grid, row, column), best) { break }
-    best = better(grid, best, row, column, accepts)
+  columns = grid.column_groups.nonempty()
+  for done, column in columns {
+    invariant identical(sieve.threshold, threshold)
+    invariant if is_ready {
+      sieve.is_sound(grid, magnitude)
+        and can_replace(grid, best, earlier, threshold, magnitude, accepts)
+    }
+
+    invariant if is_ready {
+      every at in 0..done {
+        is_no_worse(grid, best, row, columns[at], threshold, magnitude, accepts)
+      }
+    }
+
+    if not beats(cost_at(grid, row, column), best) {
+      prove every at in done..columns.size {
+        if is_ready {
+          cost_of(grid, row, column) <= cost_of(grid, row, columns[at])
+        }
+      } by {
+        if is_ready { cost_grows(grid, row, column, row, columns[at]) }
+      }
+
+      break
+    }
+
+    best = better(grid, best, row, column, edit sieve, magnitude, accepts)
     work += 1
   }
 
@@ -166,29 +312,85 @@ fn search_column<T: Owned + Copy>(
   grid: Grid<T>,
   earlier: Pivot?,
   column: Size,
+  edit sieve: Sieve,
+  magnitude: fn(T) -> F64,
   accepts: fn(Size, Size, T) -> Bool,
 ) -> Pivot? {
-  tested claim can_replace(grid, result, earlier, accepts)
-  tested claim every row in 0..grid.row_count() { is_no_worse(grid, result, row, column, accepts) }
+  spec threshold = old sieve.threshold
+  spec is_ready = (old sieve).is_sound(grid, magnitude)
+
+  claim identical(sieve.threshold, threshold)
+  claim if is_ready {
+    sieve.is_sound(grid, magnitude)
+      and can_replace(grid, result, earlier, threshold, magnitude, accepts)
+  }
+
+  claim if is_ready {
+    every row: Int {
+      is_no_worse(grid, result, row, column, threshold, magnitude, accepts)
+    }
+  }
 
   // The emptiest row goes first, so that the user's test is seldom asked about a very long one.
-  var emptiest: Size = 0, fewest = Int.max_value()
+  emptiest = emptiest_row_in(grid, column) else return earlier
+  var best = better(grid, earlier, emptiest, column, edit sieve, magnitude, accepts)
+  if not beats(cost_at(grid, emptiest, column), best) { return best }
   var visited = none_visited()
   grid.each_in_column(column, edit visited, row => {
+    invariant identical(sieve.threshold, threshold)
+    invariant if is_ready {
+      sieve.is_sound(grid, magnitude)
+        and can_replace(grid, best, earlier, threshold, magnitude, accepts)
+    }
+
+    invariant if is_ready {
+      is_no_worse(grid, best, emptiest, column, threshold, magnitude, accepts)
+        and every seen in visited {
+          is_no_worse(grid, best, seen, column, threshold, magnitude, accepts)
+        }
+    }
+
+    if row != emptiest {
+      best = better(grid, best, row, column, edit sieve, magnitude, accepts)
+    }
+  })
+
+  best
+}
+
+inline fn emptiest_row_in<T: Owned + Copy>(grid: Grid<T>, column: Size) -> Size? {
+  claim if grid.is_sound() {
+    every row: Int {
+      if grid.has(row, column) {
+        result is some(emptiest) and cost_of(grid, emptiest, column) <= cost_of(grid, row, column)
+      }
+    }
+  }
+
+  var emptiest: Size = 0, fewest = Int.max_value(), visited = none_visited()
+  grid.each_in_column(column, edit visited, row => {
+    invariant visited.is_empty() == (fewest == Int.max_value())
+    invariant visited.is_empty()
+      or (is_among(visited, emptiest) and fewest == max(grid.row_groups.count_of(emptiest), 0))
+    invariant every seen in visited { fewest <= max(grid.row_groups.count_of(seen), 0) }
+
     emptiest = if grid.row_size(row) < fewest { row } else { emptiest }
     fewest = min(fewest, grid.row_size(row))
   })
 
-  if fewest == Int.max_value() { return earlier }
-  var best = better(grid, earlier, emptiest, column, accepts)
-  if beats(cost_at(grid, emptiest, column), best) {
-    var seen = none_visited()
-    grid.each_in_column(column, edit seen, row => {
-      if row != emptiest { best = better(grid, best, row, column, accepts) }
-    })
+  prove every row in visited {
+    if grid.is_sound() {
+      cost_of(grid, emptiest, column) <= cost_of(grid, row, column)
+    }
+  } by {
+    if grid.is_sound() {
+      grid.entries_are_counted()
+      prove grid.has(emptiest, column)
+      cost_grows(grid, emptiest, column, row, column)
+    }
   }
 
-  best
+  if fewest == Int.max_value() { none } else { emptiest }
 }
 
 // The user's test may be slow, so it's only asked about an entry that would be an improvement.
@@ -197,13 +399,24 @@ inline fn better<T: Owned + Copy>(
   best: Pivot?,
   row: Size,
   column: Size,
+  edit sieve: Sieve,
+  magnitude: fn(T) -> F64,
   accepts: fn(Size, Size, T) -> Bool,
 ) -> Pivot? {
-  tested claim can_replace(grid, result, best, accepts)
-    and is_no_worse(grid, result, row, column, accepts)
+  spec threshold = old sieve.threshold
+
+  claim identical(sieve.threshold, threshold)
+  claim if (old sieve).is_sound(grid, magnitude) {
+    sieve.is_sound(grid, magnitude)
+      and can_replace(grid, result, best, threshold, magnitude, accepts)
+      and is_no_worse(grid, result, row, column, threshold, magnitude, accepts)
+  }
 
   cost = cost_at(grid, row, column)
-  if beats(cost, best) and grid.get(row, column) is some(value) and accepts(row, column, value) {
+  if beats(cost, best)
+      and grid.get(row, column) is some(value)
+      and sieve.passes(grid, row, value, magnitude)
+      and accepts(row, column, value) {
     return Pivot { row, column, cost }
   }
 
@@ -215,5 +428,7 @@ fn beats(cost: Int, best: Pivot?) -> Bool {
 }
 
 fn cost_at<T: Owned + Copy>(grid: Grid<T>, row: Size, column: Size) -> Int {
+  claim result == cost_of(grid, row, column)
+
   (grid.row_size(row) - 1) * (grid.column_size(column) - 1)
 }
