@@ -252,7 +252,7 @@ test "the ranking agrees with a fresh search, whatever edits come between" (seed
       )
       expect pivot.cost == fresh?.cost
 
-      if matrix.forecast.ranking is none { matrix.forecast.switch_searches(matrix.grid) }
+      if matrix.forecast.ranking is none { matrix.forecast.switch_searches(Floats {}, matrix.grid) }
       if rng.below(2) == 0 {
         _ = matrix.eliminate(pivot.row, pivot.column)
       } else {

@@ -7,7 +7,7 @@
 import ./arithmetic { Arithmetic }
 import ./grid { Entry, Grid }
 import ./markowitz { Pivot, usual_threshold }
-import ./ranking { Ranking }
+import ./ranking { Ranking, magnitude }
 import ./recency { Recency }
 import ./terms/visits { none_visited }
 
@@ -161,11 +161,11 @@ pub fn Forecast.update<A: Arithmetic>(edit self, arithmetic: A, edit grid: Grid<
   if grid.is_all_dense() {
     (@ranking, @strain) = (none, 0)
   } else if @strain > 2 * ranking_cost(grid) {
-    @switch_searches(grid)
+    @switch_searches(arithmetic, grid)
   }
 
   @pivot = if edit @ranking is some(ranking) {
-    ranking.cheapest(grid, edit @last_work, value => magnitude(arithmetic, value))
+    ranking.cheapest(arithmetic, grid, edit @last_work)
   } else {
     if @recency is none and grid.row_count() >= fewest_rows_for_recency {
       @recency = Recency.new(grid.row_count())
@@ -193,11 +193,7 @@ pub fn Forecast.update<A: Arithmetic>(edit self, arithmetic: A, edit grid: Grid<
   if was_followed { grid.prepare_for(pivot.row, pivot.column) }
 }
 
-pub fn Forecast.switch_searches<T: Owned + Copy>(edit self, grid: Grid<T>) {
-  @ranking = if @ranking is none { Ranking.new(grid) } else { none }
+pub fn Forecast.switch_searches<A: Arithmetic>(edit self, arithmetic: A, grid: Grid<A.Value>) {
+  @ranking = if @ranking is none { Ranking.new(arithmetic, grid) } else { none }
   (@strain, @source) = (0, none)
-}
-
-inline fn magnitude<A: Arithmetic>(arithmetic: A, value: A.Value) -> F64 {
-  arithmetic.known_magnitude(value) else 0.0
 }

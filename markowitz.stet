@@ -430,5 +430,11 @@ fn beats(cost: Int, best: Pivot?) -> Bool {
 fn cost_at<T: Owned + Copy>(grid: Grid<T>, row: Size, column: Size) -> Int {
   claim result == cost_of(grid, row, column)
 
-  (grid.row_size(row) - 1) * (grid.column_size(column) - 1)
+  cost_by_sizes(grid.row_size(row), grid.column_size(column))
+}
+
+pub inline fn cost_by_sizes(row_size: Int, column_size: Int) -> Int {
+  claim result == cost_for(row_size, column_size)
+
+  (row_size - 1) * (column_size - 1)
 }

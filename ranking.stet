@@ -5,10 +5,15 @@
 // key that's never above the cost of its cheapest stable entry. A change lowers keys without
 // reading the rows, and a row is only read when its key is the lowest.
 
+part terms/ranking, proofs/ranking
+
+import ./arithmetic { Arithmetic }
 import ./grid { Grid }
-import ./markowitz { Pivot, is_tiny, usual_threshold }
+import ./markowitz {
+  Pivot, cost_by_sizes, cost_for, cost_grows_with, cost_of, is_largest, is_tiny, usual_threshold,
+}
+import ./terms/visits { is_among, none_visited }
 import ./tournament { Tournament, absent }
-import ./terms/visits { none_visited }
 
 // What's known of a row's entries. Its key is worked out from this.
 type Bounds {
@@ -26,6 +31,9 @@ type Bounds {
 
 const no_lone_entry = -1.0
 
+// This is more than twice any column's size.
+const tiny_penalty = 1 << 60
+
 pub type Ranking {
   keys: Tournament,
   bounds: List<Bounds>,
@@ -39,10 +47,27 @@ pub type Ranking {
   is_changed: List<Bool>,
 }
 
+// If the arithmetic has no `known_magnitude`, no entry is tiny.
+pub inline fn magnitude<A: Arithmetic>(arithmetic: A, value: A.Value) -> F64 {
+  arithmetic.known_magnitude(value) else 0.0
+}
+
 // Every row starts with a key of 0, so the first search reads them until it finds a free pivot.
-pub fn Ranking.new<T: Owned + Copy>(grid: Grid<T>) -> Ranking {
+pub fn Ranking.new<A: Arithmetic>(_arithmetic: A, grid: Grid<A.Value>) -> Ranking {
+  claim if grid.is_sound() { result.is_sound(_arithmetic, grid) }
+
   var keys = Tournament.new(grid.row_count())
-  for row in grid.row_groups.nonempty() { keys.set(row, 0) }
+  rows = grid.row_groups.nonempty()
+  for done, row in rows {
+    invariant keys.capacity() >= grid.row_count()
+    invariant every other: Int {
+      keys.key_of(other) == if is_among(rows[..done], other) { 0 } else { absent }
+    }
+
+    keys.set(row, 0)
+  }
+
+  proof if grid.is_sound() { grid.entries_are_counted() }
   Ranking {
     keys,
     bounds: List.filled(grid.row_count(), Bounds {}),
@@ -52,102 +77,272 @@ pub fn Ranking.new<T: Owned + Copy>(grid: Grid<T>) -> Ranking {
 }
 
 pub inline fn Ranking.note_row(edit self, row: Size) {
+  claim @has_notes_of(old self) and @has_noted_row(row) and @changed_columns == old @changed_columns
+
   if replace(edit @is_changed[row], true) { return }
   @changed_rows.push(row)
   @bounds.prefetch(row)
   @keys.prefetch(row)
 }
 
-pub inline fn Ranking.note_column(edit self, column: Size) { @changed_columns.push(column) }
+pub inline fn Ranking.note_column(edit self, column: Size) {
+  claim @has_notes_of(old self) and @has_noted_column(column)
+
+  @changed_columns.push(column)
+}
+
 pub fn Ranking.change_count(self) -> Int { @changed_rows.size + @changed_columns.size }
 
 // The cheapest entry that's stable at the usual threshold. It adds the number of entries that it
 // reads to `work`.
-pub fn Ranking.cheapest<T: Owned + Copy>(
+pub fn Ranking.cheapest<A: Arithmetic>(
   edit self,
-  grid: Grid<T>,
+  arithmetic: A,
+  grid: Grid<A.Value>,
   edit work: Int,
-  magnitude: fn(T) -> F64,
 ) -> Pivot? {
-  @apply_changes(grid, edit work, magnitude)
-  loop {
+  spec is_ready = can_rank(arithmetic, grid) and (old self).is_sound(arithmetic, grid)
+
+  claim if is_ready { @is_sound(arithmetic, grid) }
+  claim if is_ready and result is some(pivot) { is_cheapest_stable(arithmetic, grid, pivot) }
+
+  @apply_changes(arithmetic, grid, edit work)
+
+  // Reading a row makes its key exact, so this returns by the time that a row wins again.
+  for _ in 0..=grid.row_count() {
+    invariant if is_ready { @is_settled(arithmetic, grid) }
+
     row = try @keys.winner()
-    pivot = @read_row(grid, row, magnitude)
+    pivot = @read_row(arithmetic, grid, row)
     work += grid.row_size(row)
-    @keys.set(row, pivot.cost)
-    if @keys.lowest_key() == pivot.cost { return pivot }
+    if @keys.lowest_key() == pivot.cost {
+      proof if is_ready { @keys_are_low(arithmetic, grid) }
+      return pivot
+    }
   }
+
+  none
 }
 
-fn Ranking.apply_changes<T: Owned + Copy>(
+fn Ranking.apply_changes<A: Arithmetic>(
   edit self,
-  grid: Grid<T>,
+  arithmetic: A,
+  grid: Grid<A.Value>,
   edit work: Int,
-  magnitude: fn(T) -> F64,
 ) {
-  var columns = @changed_columns.take()
+  spec is_ready = can_rank(arithmetic, grid) and (old self).is_sound(arithmetic, grid)
+
+  claim if is_ready { @is_settled(arithmetic, grid) }
 
   // Any changed row may now have an entry in any changed column.
-  var shortest = grid.row_count()
-  for column in columns {
-    size = grid.column_size(column)
-    if size > 1 { shortest = min(shortest, size) }
-  }
-
-  for row in @changed_rows {
-    edit bounds = @bounds[row]
-    bounds.shortest = min(bounds.shortest, shortest)
-    bounds.shortest_stable = bounds.shortest
-  }
-
+  shortest = shortest_of(grid, @changed_columns)
+  @widen_changed_rows(arithmetic, grid, shortest)
   has_block_changed = grid.block.rows.lines.all(row => @is_changed[row])
-  for column in columns {
-    size = grid.column_size(column)
-    if size == 1 {
-      var visited = none_visited()
-      grid.each_in_column(column, edit visited, row => {
-        @bounds[row].note_lone_entry(
-          magnitude(grid.get(row, column) else panic("rows and columns agree"))
-        )
-        @note_row(row)
-      })
-    } else if has_block_changed and grid.is_dense_column(column) {
-      // All of its rows have just been given new bounds.
-      @assumed[column] = 1
-    } else if size < @assumed[column] {
-      @lower_bounds_in(grid, column)
-      work += size
+  prove if is_ready and has_block_changed { @has_widened_block(grid, shortest) }
+  var columns = @changed_columns.take()
+  for done, column in columns {
+    invariant @changed_columns.is_empty()
+    invariant if is_ready {
+      @is_tidy(grid) and if has_block_changed { @has_widened_block(grid, shortest) }
     }
 
-    @assumed[column] = max(@assumed[column], min(shortest, size))
+    invariant if is_ready {
+      every c in 0..grid.column_count() {
+        @fits_column(arithmetic, grid, c)
+          or (is_among(columns[done..], c) and @awaits_column(arithmetic, grid, c, shortest))
+      }
+    }
+
+    spec before = self
+    @apply_column(arithmetic, grid, column, shortest, has_block_changed, edit work)
+    proof if is_ready {
+      @other_columns_stay(before, arithmetic, grid, column, shortest)
+    }
   }
 
-  for row in @changed_rows {
-    @is_changed[row] = false
-    @keys.set(row, @key_of(grid, row, magnitude))
-  }
-
-  @changed_rows.clear()
+  @key_changed_rows(arithmetic, grid)
   columns.clear()
   @changed_columns = columns
 }
 
-fn Bounds.note_lone_entry(edit self, magnitude: F64) {
+// The size of the shortest of these columns that has more than one entry.
+inline fn shortest_of<T: Owned + Copy>(grid: Grid<T>, columns: [Size]) -> Size {
+  claim result >= 1
+  claim every column in columns {
+    column < grid.column_groups.counts.size and is_lone_or_at_least(grid, column, result)
+  }
+
+  var shortest: Size = max(grid.row_count(), 1)
+  for done, column in columns {
+    invariant shortest >= 1
+    invariant every at in 0..done {
+      columns[at] < grid.column_groups.counts.size
+        and is_lone_or_at_least(grid, columns[at], shortest)
+    }
+
+    size = grid.column_size(column)
+    if size > 1 { shortest = min(shortest, size) }
+  }
+
+  shortest
+}
+
+inline fn Ranking.widen_changed_rows<A: Arithmetic>(
+  edit self,
+  _arithmetic: A,
+  _grid: Grid<A.Value>,
+  shortest: Size,
+) {
+  spec is_ready = (old self).is_sound(_arithmetic, _grid) and shortest >= 1
+
+  claim @changed_columns == old @changed_columns
+  claim if is_ready {
+    @is_tidy(_grid)
+      and every row, is_changed in @is_changed { not is_changed or @is_widened(row, shortest) }
+  }
+
+  claim if is_ready {
+    every c in 0..@assumed.size {
+      if @has_noted_column(c) {
+        @awaits_column(_arithmetic, _grid, c, shortest)
+      } else {
+        @fits_column(_arithmetic, _grid, c)
+      }
+    }
+  }
+
+  for done, row in @changed_rows {
+    invariant @bounds.size == old @bounds.size and every other, was in old @bounds {
+      least = min(was.shortest, shortest)
+      identical(
+        @bounds[other],
+        if is_among(@changed_rows[..done], other) {
+          Bounds { ..was, shortest: least, shortest_stable: least }
+        } else {
+          was
+        },
+      )
+    }
+
+    edit bounds = @bounds[row]
+    bounds.shortest = min(bounds.shortest, shortest)
+    bounds.shortest_stable = bounds.shortest
+  }
+}
+
+// Brings the bounds of a changed column's rows into line with its size.
+inline fn Ranking.apply_column<A: Arithmetic>(
+  edit self,
+  arithmetic: A,
+  grid: Grid<A.Value>,
+  column: Size,
+  shortest: Size,
+  has_block_changed: Bool,
+  edit work: Int,
+) {
+  spec before = old self
+  spec is_ready = grid.is_sound()
+    and before.is_tidy(grid)
+    and is_lone_or_at_least(grid, column, shortest)
+    and (before.fits_column(arithmetic, grid, column)
+      or before.awaits_column(arithmetic, grid, column, shortest))
+    and if has_block_changed { before.has_widened_block(grid, shortest) }
+
+  claim @changed_columns == before.changed_columns
+  claim if is_ready {
+    @is_lowering_of(before, grid, column) and @fits_column(arithmetic, grid, column)
+  }
+
+  proof if is_ready { grid.entries_are_counted() }
+  size = grid.column_size(column)
+  if size == 1 {
+    @note_lone_column(arithmetic, grid, column)
+  } else if has_block_changed and grid.is_dense_column(column) {
+    // All of its rows have just been given new bounds.
+    @assumed[column] = 1
+  } else if size < @assumed[column] {
+    @lower_bounds_in(grid, column)
+    work += size
+  }
+
+  @assumed[column] = max(@assumed[column], min(shortest, size))
+}
+
+inline fn Ranking.note_lone_column<A: Arithmetic>(
+  edit self,
+  arithmetic: A,
+  grid: Grid<A.Value>,
+  column: Size,
+) {
+  spec before = old self
+  spec is_ready = grid.is_sound() and before.is_tidy(grid)
+
+  claim @changed_columns == before.changed_columns
+  claim if is_ready {
+    @is_lowering_of(before, grid, column) and every row: Int {
+      if grid.has(row, column) {
+        @has_noted_row(row)
+          and covers_lone(@bounds[row], magnitude_at(arithmetic, grid, row, column))
+      }
+    }
+  }
+
+  var visited = none_visited()
+  grid.each_in_column(column, edit visited, row => {
+    invariant @changed_columns == before.changed_columns
+    invariant if is_ready {
+      @is_lowering_of(before, grid, column) and every seen in visited {
+        @has_noted_row(seen)
+          and covers_lone(@bounds[seen], magnitude_at(arithmetic, grid, seen, column))
+      }
+    }
+
+    value = grid.get(row, column) else panic("rows and columns agree")
+    @bounds[row].note_lone_entry(magnitude(arithmetic, value))
+    @note_row(row)
+  })
+}
+
+fn Bounds.note_lone_entry(edit self, size: F64) {
+  claim identical(self, Bounds { ..old self, largest_lone: @largest_lone })
+  claim if old @largest_lone >= no_lone_entry {
+    @largest_lone >= old @largest_lone and covers_lone(self, size)
+  }
+
   // Like a NaN, an infinity is never tiny.
-  @largest_lone = if magnitude.is_nan() { F64.infinity() } else { max(@largest_lone, magnitude) }
+  @largest_lone = if size.is_nan() { F64.infinity() } else { max(@largest_lone, size) }
 }
 
 // Tells a column's rows that it's shorter than some of them took it to be.
 fn Ranking.lower_bounds_in<T: Owned + Copy>(edit self, grid: Grid<T>, column: Size) {
+  spec before = old self
+  spec is_ready = grid.is_sound() and before.is_tidy(grid)
+
+  claim @changed_columns == before.changed_columns
+  claim if is_ready {
+    @is_lowering_of(before, grid, column) and every row: Int {
+      if grid.has(row, column) {
+        0 <= row < @bounds.size and @bounds[row].shortest_stable <= @limit(grid, column)
+      }
+    }
+  }
+
+  proof if is_ready { grid.entries_are_counted() }
   size = grid.column_size(column)
-  var assumed: Size = 1
-  var visited = none_visited()
+  var assumed: Size = 1, visited = none_visited()
   grid.each_in_column(column, edit visited, row => {
+    invariant @changed_columns == before.changed_columns
+    invariant if is_ready {
+      @is_lowering_of(before, grid, column) and every seen in visited {
+        seen < @bounds.size and @bounds[seen].shortest_stable <= min(size, assumed)
+      }
+    }
+
     edit bounds = @bounds[row]
     if bounds.shortest_stable > size {
       bounds.shortest = min(bounds.shortest, size)
       bounds.shortest_stable = size
-      @keys.set(row, min(@keys.key(row), (grid.row_size(row) - 1) * (size - 1)))
+      @keys.set(row, min(@keys.key(row), cost_by_sizes(grid.row_size(row), size)))
     }
 
     assumed = max(assumed, bounds.shortest_stable)
@@ -156,61 +351,214 @@ fn Ranking.lower_bounds_in<T: Owned + Copy>(edit self, grid: Grid<T>, column: Si
   @assumed[column] = assumed
 }
 
-fn Ranking.key_of<T: Owned + Copy>(self, grid: Grid<T>, row: Size, magnitude: fn(T) -> F64) -> Int {
+inline fn Ranking.key_changed_rows<A: Arithmetic>(edit self, arithmetic: A, grid: Grid<A.Value>) {
+  spec before = old self
+  spec is_ready = can_rank(arithmetic, grid)
+    and before.is_tidy(grid)
+    and every c in 0..grid.column_count() { before.fits_column(arithmetic, grid, c) }
+
+  claim @changed_columns == before.changed_columns
+  claim if is_ready { @fits(arithmetic, grid) }
+
+  for done, row in @changed_rows {
+    invariant @is_changed.size == before.is_changed.size
+      and @keys.capacity() == before.keys.capacity()
+    invariant every other, is_changed in @is_changed {
+      is_changed == (before.is_changed[other] and not is_among(@changed_rows[..done], other))
+    }
+
+    invariant if is_ready {
+      every other: Int {
+        if is_among(@changed_rows[..done], other) {
+          is_key_for(arithmetic, grid, other, @bounds[other], @keys.key_of(other))
+        } else {
+          @keys.key_of(other) == before.keys.key_of(other)
+        }
+      }
+    }
+
+    @is_changed[row] = false
+    @keys.set(row, key_for(arithmetic, grid, row, @bounds[row]))
+  }
+
+  @changed_rows.clear()
+}
+
+fn key_for<A: Arithmetic>(arithmetic: A, grid: Grid<A.Value>, row: Size, bounds: Bounds) -> Int {
+  claim if can_rank(arithmetic, grid) and bounds.shortest_stable >= 1 {
+    is_key_for(arithmetic, grid, row, bounds, result)
+  }
+
+  proof if can_rank(arithmetic, grid) {
+    grid.entries_are_counted()
+    stable_lone_is_large(arithmetic, grid, row, bounds)
+  }
+
   size = grid.row_size(row)
-  bounds = @bounds[row]
   if size == 0 { return absent }
   if bounds.largest_lone != no_lone_entry {
     large = grid.get(row, bounds.large_column) else return 0
-    if not is_tiny(bounds.largest_lone, usual_threshold, magnitude(large)) { return 0 }
+    if not is_tiny(bounds.largest_lone, usual_threshold, magnitude(arithmetic, large)) { return 0 }
   }
 
-  (size - 1) * (bounds.shortest_stable - 1)
+  cost_by_sizes(size, bounds.shortest_stable)
 }
 
-// Returns a row's cheapest stable entry, and makes its bounds exact. The row can't be empty.
-fn Ranking.read_row<T: Owned + Copy>(
+// Returns a row's cheapest stable entry, and makes its key and its bounds exact. The row can't be
+// empty.
+fn Ranking.read_row<A: Arithmetic>(
   edit self,
-  grid: Grid<T>,
+  arithmetic: A,
+  grid: Grid<A.Value>,
   row: Size,
-  magnitude: fn(T) -> F64,
 ) -> Pivot {
+  spec before = old self
+  spec is_ready = can_rank(arithmetic, grid)
+    and before.is_settled(arithmetic, grid)
+    and grid.row_groups.count_of(row) > 0
+
+  claim if is_ready { @is_settled(arithmetic, grid) }
+  claim if is_ready {
+    is_stable(arithmetic, grid, result.row, result.column)
+      and result.cost == cost_of(grid, result.row, result.column)
+  }
+
+  proof if is_ready { grid.entries_are_counted() }
+  (bounds, best) = measure_row(arithmetic, grid, row)
   sizes = grid.column_groups.counts[..]
-  largest = markowitz.largest_in_row(grid, row, magnitude)
-  var bounds = Bounds { shortest: grid.row_count() }
+  edit assumed = @assumed[..]
+  var visited = none_visited()
+  grid.each_in_row(row, edit visited, (column, _) => {
+    invariant assumed.size == before.assumed.size
+      and every c, size in assumed { size >= before.assumed[c] }
+    invariant every seen in visited {
+      seen < assumed.size
+        and assumed[seen] >= min(bounds.shortest_stable, grid.column_groups.count_of(seen))
+    }
+
+    assumed[column] = max(assumed[column], min(bounds.shortest_stable, sizes[column]))
+  })
+
+  cost = cost_by_sizes(grid.row_size(row), sizes[best])
+  proof cost_grows_with(
+    grid.row_groups.count_of(row),
+    grid.column_groups.count_of(best),
+    grid.row_groups.count_of(row),
+    bounds.shortest_stable,
+  )
+  @bounds[row] = bounds
+  @keys.set(row, cost)
+  proof if is_ready {
+    prove every column: Int {
+      if grid.has(row, column) {
+        @limit(grid, column) >= min(bounds.shortest_stable, grid.column_groups.count_of(column))
+      }
+    }
+
+    prove every column: Int {
+      if grid.has(row, column) {
+        allows_for(arithmetic, grid, row, column, bounds, cost, @limit(grid, column))
+      }
+    }
+  }
+
+  Pivot { row, column: best, cost }
+}
+
+// A row's exact bounds, and the column of its cheapest stable entry.
+inline fn measure_row<A: Arithmetic>(
+  arithmetic: A,
+  grid: Grid<A.Value>,
+  row: Size,
+) -> (Bounds, Size) {
+  spec is_ready = can_rank(arithmetic, grid) and grid.row_groups.count_of(row) > 0
+
+  claim if is_ready { are_exact(arithmetic, grid, row, result.0, result.1) }
+
+  sizes = grid.column_groups.counts[..]
+  largest = markowitz.largest_in_row(grid, row, value => magnitude(arithmetic, value))
+  proof if is_ready {
+    grid.entries_are_counted()
+    largest_is_stable(arithmetic, grid, row, largest)
+  }
 
   // As in the plain search, a tie goes to the diagonal.
-  var best: Size = 0, best_score = Int.max_value()
-  var visited = none_visited()
+  var bounds = Bounds { shortest: grid.row_count() }
+  var best: Size = 0, best_score = Int.max_value(), visited = none_visited()
   grid.each_in_row(row, edit visited, (column, value) => {
-    size = sizes[column]
+    invariant if is_ready {
+      bounds.shortest >= 1 and bounds.largest_lone >= no_lone_entry
+    }
+
+    invariant if is_ready {
+      every seen in visited {
+        is_within(
+          bounds,
+          magnitude_at(arithmetic, grid, row, seen),
+          grid.column_groups.count_of(seen),
+        ) and best_score <= score_of(arithmetic, grid, row, seen)
+      }
+    }
+
+    invariant if is_ready {
+      if visited.is_empty() {
+        best_score == Int.max_value()
+      } else {
+        best_score == score_of(arithmetic, grid, row, best) and grid.has(row, best)
+      }
+    }
+
+    (size, weight) = (sizes[column], magnitude(arithmetic, value))
     if size == 1 {
-      bounds.note_lone_entry(magnitude(value))
+      bounds.note_lone_entry(weight)
     } else {
       bounds.shortest = min(bounds.shortest, size)
     }
 
     // A tiny entry loses to any other, and no branch depends on it.
-    penalty = Int(is_tiny(magnitude(value), usual_threshold, largest)) << 60
+    penalty = Int(is_tiny(weight, usual_threshold, largest)) * tiny_penalty
     score = penalty + size * 2 + Int(column != row)
+    prove if is_ready {
+      identical(weight, magnitude_at(arithmetic, grid, row, column))
+        and score == score_of(arithmetic, grid, row, column)
+    }
+
     best = if score < best_score { column } else { best }
     best_score = min(best_score, score)
   })
 
   bounds.shortest_stable = max(sizes[best], bounds.shortest)
-  if bounds.largest_lone != no_lone_entry {
-    var seen = none_visited()
-    grid.each_in_row(row, edit seen, (column, value) => {
-      if magnitude(value) == largest { bounds.large_column = column }
-    })
+  proof if is_ready {
+    prove every column: Int { grid.has(row, column) == is_among(visited, column) }
+    prove every column: Int {
+      if grid.has(row, column) {
+        best_score <= score_of(arithmetic, grid, row, column)
+          and 1 <= grid.column_groups.count_of(column) <= 1 << 56
+      }
+    }
+
+    prove is_stable(arithmetic, grid, row, best)
+    prove are_exact(arithmetic, grid, row, bounds, best)
   }
 
-  edit assumed = @assumed[..]
-  var reread = none_visited()
-  grid.each_in_row(row, edit reread, (column, _) => {
-    assumed[column] = max(assumed[column], min(bounds.shortest_stable, sizes[column]))
+  if bounds.largest_lone != no_lone_entry {
+    bounds.large_column = column_of(arithmetic, grid, row, largest)
+  }
+
+  (bounds, best)
+}
+
+// The column of an entry that has this magnitude, or 0.
+inline fn column_of<A: Arithmetic>(
+  arithmetic: A,
+  grid: Grid<A.Value>,
+  row: Size,
+  size: F64,
+) -> Size {
+  var found: Size = 0, visited = none_visited()
+  grid.each_in_row(row, edit visited, (column, value) => {
+    if magnitude(arithmetic, value) == size { found = column }
   })
 
-  @bounds[row] = bounds
-  Pivot { row, column: best, cost: (grid.row_size(row) - 1) * (sizes[best] - 1) }
+  found
 }
