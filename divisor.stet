@@ -6,7 +6,8 @@ import ./terms/sums { quotient }
 pub type Divisor<A: Field> { pub readonly value: A.Value, inverse: A.Value? }
 
 pub fn Divisor.new(arithmetic: A, value: A.Value) -> Divisor<A> {
-  claim identical(result.value, value) and result.is_sound(arithmetic)
+  claim identical(result.value, value)
+    and (arithmetic.is_zero(value) or result.is_sound(arithmetic))
 
   Divisor { value, inverse: arithmetic.exact_inverse(value) }
 }
@@ -19,5 +20,5 @@ pub inline fn Divisor.divide(self, arithmetic: A, dividend: A.Value) -> A.Value 
 }
 
 pub spec fn Divisor.is_sound(self, arithmetic: A) -> Bool {
-  identical(@inverse, arithmetic.exact_inverse(@value))
+  not arithmetic.is_zero(@value) and identical(@inverse, arithmetic.exact_inverse(@value))
 }

@@ -5,13 +5,14 @@
 
 pub module
 
-part terms/matrix
+part terms/matrix, proofs/matrix
 
 import ./arithmetic { Arithmetic, Field, Measured }
 import ./forecast { Forecast }
 import ./block { swapped }
 import ./grid { Grid }
 import ./markowitz { usual_threshold }
+import ./ranking
 import ./terms/sums { has_true_inverse, plus, unless_zero }
 import ./terms/visits { are_distinct }
 
@@ -45,6 +46,8 @@ pub type Matrix<A: Arithmetic> {
   claim @grid.is_sound()
   // No zero is ever stored.
   claim grid.has_no_zero(@arithmetic, @grid)
+  // The pivot that's kept from the last elimination is never out of date.
+  claim @forecast.is_sound(@arithmetic, @grid)
 
 // Makes a matrix of zeros.
 pub fn Matrix.new(row_count: Size, column_count: Size, take arithmetic: A) -> Matrix<A> {
@@ -203,6 +206,7 @@ pub fn Matrix.set(edit self, row: Size, column: Size, take value: A.Value) {
 
   @forecast.note_entry(@grid, row, column)
   @grid.set(row, column, if @arithmetic.is_zero(value) { none } else { value })
+  proof @forecast.follows_edit(old @forecast, @arithmetic, old @grid, @grid)
 }
 
 // Adds an amount to what's there, as when a matrix is assembled from overlapping parts.
@@ -216,6 +220,8 @@ pub fn Matrix.add(edit self, row: Size, column: Size, take amount: A.Value) {
     sum = if held is some(value) { @arithmetic.add(value, amount) } else { amount }
     if @arithmetic.is_zero(sum) { none } else { sum }
   })
+
+  proof @forecast.follows_edit(old @forecast, @arithmetic, old @grid, @grid)
 }
 
 // Makes one place zero.
@@ -226,6 +232,7 @@ pub fn Matrix.remove(edit self, row: Size, column: Size) {
 
   @forecast.note_entry(@grid, row, column)
   @grid.set(row, column, none)
+  proof @forecast.follows_edit(old @forecast, @arithmetic, old @grid, @grid)
 }
 
 // Row operations
@@ -255,6 +262,7 @@ pub fn Matrix.add_row(edit self, target: Size, source: Size, factor: A.Value) {
   grid.add_row(@arithmetic, edit @grid, target, source, factor)
   proof grid.added_row_is_predicted(old @grid, @grid, target, source)
   @forecast.note_added_row(@grid, target, source)
+  proof @forecast.follows_edit(old @forecast, @arithmetic, old @grid, @grid)
 }
 
 // The most entries that adding any multiple of the source row to the target row can create.
@@ -320,7 +328,9 @@ pub fn Matrix.swap_rows(edit self, a: Size, b: Size) {
   }
 
   @grid.swap_rows(a, b)
-  for row in [a, b] { @forecast.note_row(@grid, row) }
+  @forecast.note_row(@grid, a)
+  @forecast.note_row(@grid, b)
+  proof @forecast.follows_edit(old @forecast, @arithmetic, old @grid, @grid)
 }
 
 pub fn Matrix.swap_columns(edit self, a: Size, b: Size) {
@@ -338,7 +348,9 @@ pub fn Matrix.swap_columns(edit self, a: Size, b: Size) {
   }
 
   @grid.swap_columns(a, b)
-  for column in [a, b] { @forecast.note_column(@grid, column) }
+  @forecast.note_column(@grid, a)
+  @forecast.note_column(@grid, b)
+  proof @forecast.follows_edit(old @forecast, @arithmetic, old @grid, @grid)
 }
 
 // Retiring
@@ -357,6 +369,7 @@ pub fn Matrix.retire_row(edit self, row: Size) -> List<Entry<A.Value>> {
 
   entries = @grid.retire_row(row)
   @forecast.note_retired_row(@grid, row, entries)
+  proof @forecast.follows_edit(old @forecast, @arithmetic, old @grid, @grid)
   @forecast.update(@arithmetic, edit @grid)
   entries
 }
@@ -373,6 +386,7 @@ pub fn Matrix.retire_column(edit self, column: Size) -> List<Entry<A.Value>> {
 
   entries = @grid.retire_column(column)
   @forecast.note_retired_column(@grid, entries)
+  proof @forecast.follows_edit(old @forecast, @arithmetic, old @grid, @grid)
   @forecast.update(@arithmetic, edit @grid)
   entries
 }
@@ -382,25 +396,30 @@ pub fn Matrix.retire_column(edit self, column: Size) -> List<Entry<A.Value>> {
 // Returns an entry with the lowest cost among those for which `accepts(row, column, value)` is
 // true, or none if there are no such entries. It may ask about an entry twice, or not at all.
 pub fn Matrix.suggest_pivot(self, accepts: fn(Size, Size, A.Value) -> Bool) -> Pivot? {
-  tested claim if result is some(pivot) {
+  spec is_consistent = knows_all_magnitudes_or_none(@arithmetic)
+
+  claim if is_consistent and result is some(pivot) {
     @at(pivot.row, pivot.column) is some(value)
       and accepts(pivot.row, pivot.column, value)
-      and pivot.cost == (@row_size(pivot.row) - 1) * (@column_size(pivot.column) - 1)
+      and pivot.cost == @cost(pivot.row, pivot.column)
   }
 
-  tested claim every row in 0..@row_count() {
+  claim every row in 0..@row_count() {
     every column in 0..@column_count() {
-      if @at(row, column) is some(value) and accepts(row, column, value) {
-        result is some(pivot) and pivot.cost <= (@row_size(row) - 1) * (@column_size(column) - 1)
+      if is_consistent and @at(row, column) is some(value) and accepts(row, column, value) {
+        result is some(pivot) and pivot.cost <= @cost(row, column)
       }
     }
   }
+
+  proof @costs_are_known()
 
   // Unless the forecast passed over tiny entries, nothing is cheaper than its pivot.
   if @forecast.pivot is some(pivot)
       and @get(pivot.row, pivot.column) is some(value)
       and @arithmetic.known_magnitude(value) is none
       and accepts(pivot.row, pivot.column, value) {
+    proof if is_consistent { ranking.unmeasured_are_stable(@arithmetic, @grid) }
     return pivot
   }
 
@@ -415,6 +434,33 @@ pub fn Matrix.suggest_stable_pivot<A: Measured>(
   self,
   threshold: Threshold = usual_threshold,
 ) -> Pivot? {
+  spec is_consistent = has_true_magnitudes(@arithmetic)
+
+  claim if is_consistent and result is some(pivot) {
+    @is_stable(pivot.row, pivot.column, threshold) and pivot.cost == @cost(pivot.row, pivot.column)
+  }
+
+  claim every row in 0..@row_count() {
+    every column in 0..@column_count() {
+      if is_consistent and @is_stable(row, column, threshold) {
+        result is some(pivot) and pivot.cost <= @cost(row, column)
+      }
+    }
+  }
+
+  // A solver isn't left with entries and no pivot.
+  claim every row in 0..@row_count() {
+    every column in 0..@column_count() {
+      if is_consistent and @at(row, column) is not none { result is not none }
+    }
+  }
+
+  proof @costs_are_known()
+  proof if is_consistent {
+    @stable_is_large_enough(threshold)
+    @each_row_has_a_stable_entry(threshold)
+  }
+
   if @forecast.pivot is some(pivot) and @is_cheapest_stable(pivot, threshold) { return pivot }
   var work = 0
   markowitz.cheapest(
@@ -429,12 +475,40 @@ pub fn Matrix.suggest_stable_pivot<A: Measured>(
 
 // Whether the forecast's pivot is stable, and it passed over no entry that is.
 fn Matrix.is_cheapest_stable<A: Measured>(self, pivot: Pivot, threshold: Threshold) -> Bool {
-  value = @get(pivot.row, pivot.column) else panic("a pivot is an entry")
-  if @arithmetic.known_magnitude(value) is not none and threshold <= usual_threshold {
-    return threshold == usual_threshold
+  spec is_ready = has_true_magnitudes(@arithmetic) and @forecast.pivot == pivot
+
+  claim if is_ready and result {
+    @is_stable(pivot.row, pivot.column, threshold) and every row: Int {
+      every column: Int {
+        if @is_stable(row, column, threshold) { ranking.is_stable(@arithmetic, @grid, row, column) }
+      }
+    }
   }
 
+  value = @get(pivot.row, pivot.column) else panic("a pivot is an entry")
+  is_measured = @arithmetic.known_magnitude(value) is not none
+  proof if is_ready {
+    @stable_is_large_enough(threshold)
+    if is_measured {
+      @known_magnitudes_agree(threshold)
+    } else {
+      ranking.unmeasured_are_stable(@arithmetic, @grid)
+    }
+  }
+
+  if is_measured and threshold <= usual_threshold { return threshold == usual_threshold }
   largest = markowitz.largest_in_row(@grid, pivot.row, other => @arithmetic.magnitude(other))
+  proof if threshold > 0.0 {
+    markowitz.largest_decides(
+      @grid,
+      pivot.row,
+      largest,
+      @arithmetic.magnitude(value),
+      threshold,
+      other => @arithmetic.magnitude(other),
+    )
+  }
+
   not markowitz.is_tiny(@arithmetic.magnitude(value), threshold, largest)
 }
 
@@ -480,6 +554,7 @@ pub fn Matrix.eliminate<A: Field>(edit self, row: Size, column: Size) -> Step<A.
   var (others, multipliers) = grid.eliminate(@arithmetic, edit @grid, pivot)
   @forecast.note_retired_row(@grid, row, others)
   @forecast.note_retired_column(@grid, multipliers)
+  proof @forecast.follows_edit(old @forecast, @arithmetic, old @grid, @grid)
   @forecast.update(@arithmetic, edit @grid)
   proof grid.elimination_is_predicted(before.grid, @grid, row, column)
 

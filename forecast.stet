@@ -4,12 +4,15 @@
 // for later, or lay anything out. That's done here instead, in case the caller asks. If the caller
 // turns out to choose other pivots, it's done only as often as the caller's own edits pay for.
 
+part terms/forecast
+
 import ./arithmetic { Arithmetic }
 import ./grid { Entry, Grid }
-import ./markowitz { Pivot, usual_threshold }
-import ./ranking { Ranking, magnitude }
+import ./markowitz { Pivot }
+import ./ranking {
+  Ranking, has_no_negative_magnitude, is_cheapest_stable, is_stable, search_afresh, stability_stays,
+}
 import ./recency { Recency }
-import ./terms/visits { none_visited }
 
 // How much unwanted searching is forgiven for each row and column that an elimination changes.
 const waste_per_line = 4
@@ -39,7 +42,7 @@ pub type Forecast {
   recency: Recency? = none,
 
   // The last source of `add_row`, whose columns the ranking has been told of.
-  source: Size? = none,
+  pub readonly source: Size? = none,
 
   // A caller who eliminates by hand has finished when it has retired both a row and a column.
   retired_row: Size? = none,
@@ -47,7 +50,11 @@ pub type Forecast {
   lines_changed: Int = 0,
 }
 
-pub fn Forecast.new() -> Forecast { Forecast {} }
+pub fn Forecast.new() -> Forecast {
+  claim result.pivot is none and result.ranking is none
+
+  Forecast {}
+}
 
 // Every edit to the matrix has to call one of the `note` methods, or the pivot would be out of
 // date.
@@ -58,10 +65,14 @@ pub inline fn Forecast.note_entry<T: Owned + Copy>(
   row: Size,
   column: Size,
 ) {
-  @note_lines(grid, (edit ranking) => {
+  claim @has_notes_of(old self) and @has_noted_row(row) and @has_noted_column(column)
+
+  if edit @ranking is some(ranking) {
     ranking.note_row(row)
     ranking.note_column(column)
-  })
+  }
+
+  @end_notes(grid)
 }
 
 pub fn Forecast.note_added_row<T: Owned + Copy>(
@@ -70,32 +81,46 @@ pub fn Forecast.note_added_row<T: Owned + Copy>(
   target: Size,
   source: Size,
 ) {
+  claim @has_ranking_of(old self) and @has_noted_row(target) and @source == source
+  claim if grid.is_sound() and old @source != source { @has_noted_columns_of(grid, source) }
+
   if edit @recency is some(recency) { recency.note_row(target, grid.row_size(target)) }
   is_new_source = replace(edit @source, source) != source
-  @note_lines(grid, (edit ranking) => {
+  if edit @ranking is some(ranking) {
     ranking.note_row(target)
-    if is_new_source {
-      var visited = none_visited()
-      grid.each_in_row(source, edit visited, (column, _) => ranking.note_column(column))
-    }
-  })
+    if is_new_source { ranking.note_columns_of(grid, source) }
+  }
+
+  @end_notes(grid)
 }
 
 // These two are for a line that has just been swapped.
 pub fn Forecast.note_row<T: Owned + Copy>(edit self, grid: Grid<T>, row: Size) {
-  @note_lines(grid, (edit ranking) => {
+  claim @has_notes_of(old self) and @has_noted_row(row)
+  claim if grid.is_sound() { @has_noted_columns_of(grid, row) }
+
+  if edit @ranking is some(ranking) {
     ranking.note_row(row)
-    var visited = none_visited()
-    grid.each_in_row(row, edit visited, (column, _) => ranking.note_column(column))
-  })
+    ranking.note_columns_of(grid, row)
+  }
+
+  @end_notes(grid)
 }
 
 pub fn Forecast.note_column<T: Owned + Copy>(edit self, grid: Grid<T>, column: Size) {
-  @note_lines(grid, (edit ranking) => {
+  claim @has_notes_of(old self) and @has_noted_column(column)
+  claim if grid.is_sound() {
+    every row: Int {
+      if grid.has(row, column) { @has_noted_row(row) }
+    }
+  }
+
+  if edit @ranking is some(ranking) {
     ranking.note_column(column)
-    var visited = none_visited()
-    grid.each_in_column(column, edit visited, row => ranking.note_row(row))
-  })
+    ranking.note_rows_of(grid, column)
+  }
+
+  @end_notes(grid)
 }
 
 pub fn Forecast.note_retired_row<T: Owned + Copy>(
@@ -104,12 +129,23 @@ pub fn Forecast.note_retired_row<T: Owned + Copy>(
   row: Size,
   entries: [Entry<T>],
 ) {
+  claim @has_notes_of(old self) and @has_noted_row(row)
+  claim every entry in entries { @has_noted_column(entry.column) }
+
   @retired_row = row
   @lines_changed += entries.size + 1
-  @note_lines(grid, (edit ranking) => {
+  if edit @ranking is some(ranking) {
     ranking.note_row(row)
-    for entry in entries { ranking.note_column(entry.column) }
-  })
+    spec before = ranking
+    for done, entry in entries {
+      invariant ranking.has_notes_of(before)
+        and every at in 0..done { ranking.has_noted_column(entries[at].column) }
+
+      ranking.note_column(entry.column)
+    }
+  }
+
+  @end_notes(grid)
 }
 
 pub fn Forecast.note_retired_column<T: Owned + Copy>(
@@ -117,24 +153,37 @@ pub fn Forecast.note_retired_column<T: Owned + Copy>(
   grid: Grid<T>,
   entries: [Entry<T>],
 ) {
+  claim @has_notes_of(old self)
+  claim every entry in entries { @has_noted_row(entry.row) }
+
   if edit @recency is some(recency) {
     for entry in entries { recency.note_row(entry.row, grid.row_size(entry.row)) }
   }
 
   @has_retired_column = true
   @lines_changed += entries.size + 1
-  @note_lines(grid, (edit ranking) => {
-    for entry in entries { ranking.note_row(entry.row) }
-  })
+  if edit @ranking is some(ranking) {
+    spec before = ranking
+    for done, entry in entries {
+      invariant ranking.has_notes_of(before)
+        and every at in 0..done { ranking.has_noted_row(entries[at].row) }
+
+      ranking.note_row(entry.row)
+    }
+  }
+
+  @end_notes(grid)
 }
 
-inline fn Forecast.note_lines<T: Owned + Copy>(edit self, grid: Grid<T>, note: fn(edit Ranking)) {
+inline fn Forecast.end_notes<T: Owned + Copy>(edit self, grid: Grid<T>) {
+  claim @pivot is none
+    and @source == old @source
+    and (@ranking is none or identical(@ranking, old @ranking))
+
   @pivot = none
-  edit ranking = @ranking else return
-  note(edit ranking)
 
   // By now it's quicker to rank the rows again, if there's ever another search.
-  if ranking.change_count() > ranking_cost(grid) { @ranking = none }
+  if @ranking is some(ranking) and ranking.change_count() > ranking_cost(grid) { @ranking = none }
 }
 
 fn ranking_cost<T: Owned + Copy>(grid: Grid<T>) -> Int {
@@ -144,6 +193,9 @@ fn ranking_cost<T: Owned + Copy>(grid: Grid<T>) -> Int {
 // Looks for the next pivot, if an elimination has just ended.
 pub fn Forecast.update<A: Arithmetic>(edit self, arithmetic: A, edit grid: Grid<A.Value>) {
   claim if (old grid).is_sound() { grid.is_layout_of(old grid) }
+  claim if (old grid).is_sound() and (old self).is_sound(arithmetic, old grid) {
+    @is_sound(arithmetic, grid)
+  }
 
   if @retired_row is none or not @has_retired_column { return }
   was_followed = @expected_row.take() == @retired_row.take()
@@ -164,36 +216,43 @@ pub fn Forecast.update<A: Arithmetic>(edit self, arithmetic: A, edit grid: Grid<
     @switch_searches(arithmetic, grid)
   }
 
-  @pivot = if edit @ranking is some(ranking) {
-    ranking.cheapest(arithmetic, grid, edit @last_work)
-  } else {
-    if @recency is none and grid.row_count() >= fewest_rows_for_recency {
-      @recency = Recency.new(grid.row_count())
-    }
-
-    favorite = if edit @recency is some(recency) {
-      recency.latest_of_emptiest(grid.row_groups)
-    } else {
-      none
-    }
-
-    markowitz.cheapest(
-      grid,
-      favorite,
-      usual_threshold,
-      edit @last_work,
-      value => magnitude(arithmetic, value),
-      (_, _, _) => true,
-    )
-  }
-
+  @search(arithmetic, grid)
   @strain = max(@strain + @last_work - lines_changed * reads_per_line, 0)
   pivot = @pivot else return
   @expected_row = pivot.row
   if was_followed { grid.prepare_for(pivot.row, pivot.column) }
+  proof if (old grid).is_sound() and (old self).is_sound(arithmetic, old grid) {
+    @follows_layout(arithmetic, old grid, grid)
+  }
+}
+
+inline fn Forecast.search<A: Arithmetic>(edit self, arithmetic: A, grid: Grid<A.Value>) {
+  claim if grid.is_sound() and (old self).is_sound(arithmetic, grid) and old @source is none {
+    @is_sound(arithmetic, grid)
+  }
+
+  if edit @ranking is some(ranking) {
+    @pivot = ranking.cheapest(arithmetic, grid, edit @last_work)
+    return
+  }
+
+  if @recency is none and grid.row_count() >= fewest_rows_for_recency {
+    @recency = Recency.new(grid.row_count())
+  }
+
+  favorite = if edit @recency is some(recency) {
+    recency.latest_of_emptiest(grid.row_groups)
+  } else {
+    none
+  }
+
+  @pivot = search_afresh(arithmetic, grid, favorite, edit @last_work)
 }
 
 pub fn Forecast.switch_searches<A: Arithmetic>(edit self, arithmetic: A, grid: Grid<A.Value>) {
+  claim @source is none
+  claim if grid.is_sound() and (old self).is_sound(arithmetic, grid) { @is_sound(arithmetic, grid) }
+
   @ranking = if @ranking is none { Ranking.new(arithmetic, grid) } else { none }
   (@strain, @source) = (0, none)
 }

@@ -52,6 +52,26 @@ pub inline fn magnitude<A: Arithmetic>(arithmetic: A, value: A.Value) -> F64 {
   arithmetic.known_magnitude(value) else 0.0
 }
 
+// What `Ranking.cheapest` finds, but by the plain search.
+pub fn search_afresh<A: Arithmetic>(
+  arithmetic: A,
+  grid: Grid<A.Value>,
+  favorite: Size?,
+  edit work: Int,
+) -> Pivot? {
+  claim if grid.is_sound() and result is some(pivot) { is_cheapest_stable(arithmetic, grid, pivot) }
+
+  proof if grid.is_sound() { grid.entries_are_counted() }
+  markowitz.cheapest(
+    grid,
+    favorite,
+    usual_threshold,
+    edit work,
+    value => magnitude(arithmetic, value),
+    (_, _, _) => true,
+  )
+}
+
 // Every row starts with a key of 0, so the first search reads them until it finds a free pivot.
 pub fn Ranking.new<A: Arithmetic>(_arithmetic: A, grid: Grid<A.Value>) -> Ranking {
   claim if grid.is_sound() { result.is_sound(_arithmetic, grid) }
@@ -89,6 +109,38 @@ pub inline fn Ranking.note_column(edit self, column: Size) {
   claim @has_notes_of(old self) and @has_noted_column(column)
 
   @changed_columns.push(column)
+}
+
+pub inline fn Ranking.note_columns_of<T: Owned + Copy>(edit self, grid: Grid<T>, row: Size) {
+  claim @has_notes_of(old self)
+  claim if grid.is_sound() {
+    every column: Int {
+      if grid.has(row, column) { @has_noted_column(column) }
+    }
+  }
+
+  var visited = none_visited()
+  grid.each_in_row(row, edit visited, (column, _) => {
+    invariant @has_notes_of(old self) and every seen in visited { @has_noted_column(seen) }
+
+    @note_column(column)
+  })
+}
+
+pub inline fn Ranking.note_rows_of<T: Owned + Copy>(edit self, grid: Grid<T>, column: Size) {
+  claim @has_notes_of(old self)
+  claim if grid.is_sound() {
+    every row: Int {
+      if grid.has(row, column) { @has_noted_row(row) }
+    }
+  }
+
+  var visited = none_visited()
+  grid.each_in_column(column, edit visited, row => {
+    invariant @has_notes_of(old self) and every seen in visited { @has_noted_row(seen) }
+
+    @note_row(row)
+  })
 }
 
 pub fn Ranking.change_count(self) -> Int { @changed_rows.size + @changed_columns.size }

@@ -2,13 +2,13 @@
 part of block
 
 // Every row but one is the same in two tables.
-spec fn differs_in_row<T: Exact>(before: [T], after: [T], stride: Int, row: Int) -> Bool {
+spec fn differs_in_row<T: Owned + Copy>(before: [T], after: [T], stride: Int, row: Int) -> Bool {
   after.size == before.size and every other: Int {
     other == row or identical(row_of(after, stride, other), row_of(before, stride, other))
   }
 }
 
-proof fn row_is_edited<T: Exact>(before: [T], after: [T], stride: Int, row: Int) {
+proof fn row_is_edited<T: Owned + Copy>(before: [T], after: [T], stride: Int, row: Int) {
   require stride >= 0, after.size == before.size
   require every at, item in before {
     row * stride <= at < (row + 1) * stride or identical(after[at], item)
@@ -32,11 +32,17 @@ proof fn row_is_edited<T: Exact>(before: [T], after: [T], stride: Int, row: Int)
 }
 
 // The rows that one core takes.
-spec fn part_of<T: Exact>(items: [T], stride: Size, share: Size, part: Size) -> [T] {
+spec fn part_of<T: Owned + Copy>(items: [T], stride: Size, share: Size, part: Size) -> [T] {
   items[min(part * (share * stride), items.size)..min((part + 1) * (share * stride), items.size)]
 }
 
-proof fn part_is_edited<T: Exact>(before: [T], after: [T], stride: Size, share: Size, part: Size) {
+proof fn part_is_edited<T: Owned + Copy>(
+  before: [T],
+  after: [T],
+  stride: Size,
+  share: Size,
+  part: Size,
+) {
   require after.size == before.size
   require every at, item in before {
     part * (share * stride) <= at < (part + 1) * (share * stride) or identical(after[at], item)
@@ -68,7 +74,13 @@ proof fn part_is_edited<T: Exact>(before: [T], after: [T], stride: Size, share: 
   }
 }
 
-proof fn row_is_in_part<T: Exact>(items: [T], stride: Size, share: Size, part: Size, row: Int) {
+proof fn row_is_in_part<T: Owned + Copy>(
+  items: [T],
+  stride: Size,
+  share: Size,
+  part: Size,
+  row: Int,
+) {
   require part * share <= row < (part + 1) * share
   claim identical(
     row_of(items, stride, row),

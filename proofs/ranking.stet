@@ -230,6 +230,17 @@ proof fn Ranking.keys_are_low<A: Arithmetic>(self, arithmetic: A, grid: Grid<A.V
   }
 }
 
+pub proof fn unmeasured_are_stable<A: Arithmetic>(arithmetic: A, grid: Grid<A.Value>) {
+  require every value: A.Value { arithmetic.known_magnitude(value) is none }
+  claim every row: Int {
+    every column: Int {
+      is_stable(arithmetic, grid, row, column) == grid.has(row, column)
+    }
+  } by {
+    unfold is_stable(arithmetic, grid, row, column)
+  }
+}
+
 // A row that's unchanged has the same stable entries.
 pub proof fn stability_stays<A: Arithmetic>(
   arithmetic: A,

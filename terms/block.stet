@@ -34,7 +34,7 @@ pub spec fn swapped(line: Int, a: Int, b: Int) -> Int {
 }
 
 // One row of a table that's stored row after row.
-spec fn row_of<T: Exact>(items: [T], stride: Int, row: Int) -> [T] {
+spec fn row_of<T: Owned + Copy>(items: [T], stride: Int, row: Int) -> [T] {
   opaque
 
   claim result.size

@@ -2,7 +2,7 @@
 part of elimination
 
 // The value at a place, or none for a zero.
-spec fn Matrix.at(self, row: Int, column: Int) -> A.Value? { @grid.at(row, column) }
+pub spec fn Matrix.at(self, row: Int, column: Int) -> A.Value? { @grid.at(row, column) }
 
 // The number of places in a line where there's a value.
 spec fn Matrix.entries_in_row(self, row: Int) -> Int { @grid.row_total(row) }
@@ -79,4 +79,36 @@ spec fn Matrix.are_multipliers<A: Field>(
         any entry in entries { entry.row == row }
       }
     }
+}
+
+// Pivots
+
+// The number of other entries in a place's row, times the number of others in its column.
+spec fn Matrix.cost(self, row: Int, column: Int) -> Int {
+  (@entries_in_row(row) - 1) * (@entries_in_column(column) - 1)
+}
+
+// There's an entry at this place, and it isn't less than the threshold times any in its row.
+spec fn Matrix.is_stable<A: Measured>(self, row: Int, column: Int, threshold: F64) -> Bool {
+  @at(row, column) is some(value) and every c: Int {
+    if @at(row, c) is some(other) {
+      not (@arithmetic.magnitude(value) < threshold * @arithmetic.magnitude(other))
+    }
+  }
+}
+
+// `known_magnitude` does what it promises, for an arithmetic that may not be `Measured`.
+pub spec fn knows_all_magnitudes_or_none<A: Arithmetic>(arithmetic: A) -> Bool {
+  (every value: A.Value { arithmetic.known_magnitude(value) is none }) or every value: A.Value {
+    arithmetic.known_magnitude(value) is some(size) and not (size < 0.0)
+  }
+}
+
+// No magnitude is negative, and `known_magnitude` returns each one or none at all.
+pub spec fn has_true_magnitudes<A: Measured>(arithmetic: A) -> Bool {
+  (every value: A.Value { not (arithmetic.magnitude(value) < 0.0) })
+    and ((every value: A.Value { arithmetic.known_magnitude(value) is none })
+      or every value: A.Value {
+        identical(arithmetic.known_magnitude(value), some(arithmetic.magnitude(value)))
+      })
 }

@@ -1,12 +1,15 @@
 // The terms that claims about the ranking are written in. None of this is compiled.
 part of ranking
 
-// The grid is sound, and the arithmetic knows no magnitude that's negative.
-pub spec fn can_rank<A: Arithmetic>(arithmetic: A, grid: Grid<A.Value>) -> Bool {
-  grid.is_sound() and every value: A.Value { not (magnitude(arithmetic, value) < 0.0) }
+pub spec fn has_no_negative_magnitude<A: Arithmetic>(arithmetic: A) -> Bool {
+  every value: A.Value { not (magnitude(arithmetic, value) < 0.0) }
 }
 
-spec fn magnitude_at<A: Arithmetic>(
+pub spec fn can_rank<A: Arithmetic>(arithmetic: A, grid: Grid<A.Value>) -> Bool {
+  grid.is_sound() and has_no_negative_magnitude(arithmetic)
+}
+
+pub spec fn magnitude_at<A: Arithmetic>(
   arithmetic: A,
   grid: Grid<A.Value>,
   row: Int,

@@ -1,0 +1,105 @@
+// Lemmas that put what the searches find in the matrix's own terms.
+part of elimination
+
+proof fn Matrix.costs_are_known(self) {
+  claim every row: Int {
+    every column: Int {
+      if @grid.has(row, column) {
+        0 <= row < @row_count()
+          and 0 <= column < @column_count()
+          and @cost(row, column) == markowitz.cost_of(@grid, row, column)
+      }
+    }
+  } by {
+    @grid.entries_are_counted()
+    @grid.sizes_are_totals()
+    unfold markowitz.cost_for(@grid.row_total(row), @grid.column_total(column))
+  }
+}
+
+proof fn Matrix.stable_is_large_enough<A: Measured>(self, threshold: Threshold) {
+  require has_true_magnitudes(@arithmetic)
+  claim every row: Int {
+    every column: Int {
+      @is_stable(row, column, threshold)
+        == (@at(row, column) is some(value)
+          and markowitz.is_large_enough(
+            @grid,
+            row,
+            @arithmetic.magnitude(value),
+            threshold,
+            other => @arithmetic.magnitude(other),
+          ))
+    }
+  }
+}
+
+// What's stable at a higher threshold is stable at the usual one.
+proof fn Matrix.known_magnitudes_agree<A: Measured>(self, threshold: Threshold) {
+  require has_true_magnitudes(@arithmetic)
+  require every value: A.Value {
+    identical(@arithmetic.known_magnitude(value), some(@arithmetic.magnitude(value)))
+  }
+
+  claim every row: Int {
+    every column: Int {
+      (if threshold >= usual_threshold and @is_stable(row, column, threshold) {
+        ranking.is_stable(@arithmetic, @grid, row, column)
+      })
+        and if threshold == usual_threshold and ranking.is_stable(@arithmetic, @grid, row, column) {
+          @is_stable(row, column, threshold)
+        }
+    }
+  } by {
+    unfold ranking.is_stable(@arithmetic, @grid, row, column)
+    size = ranking.magnitude_at(@arithmetic, @grid, row, column)
+    prove every c: Int {
+      other = ranking.magnitude_at(@arithmetic, @grid, row, c)
+      if threshold >= usual_threshold and size < usual_threshold * other {
+        size < threshold * other
+      }
+    } by {
+      tiny_at_higher_threshold(size, ranking.magnitude_at(@arithmetic, @grid, row, c), threshold)
+    }
+
+    prove @is_stable(row, column, threshold)
+      == (@grid.has(row, column) and every c: Int {
+        not (size < threshold * ranking.magnitude_at(@arithmetic, @grid, row, c))
+      })
+  }
+}
+
+proof fn tiny_at_higher_threshold(size: F64, other: F64, threshold: Threshold) {
+  claim if threshold >= usual_threshold and not (other < 0.0) and size < usual_threshold * other {
+    size < threshold * other
+  }
+}
+
+proof fn Matrix.each_row_has_a_stable_entry<A: Measured>(self, threshold: Threshold) {
+  require has_true_magnitudes(@arithmetic)
+  claim every row: Int {
+    every column: Int {
+      if @grid.has(row, column) {
+        @is_stable(row, @largest_column(row, @column_count()), threshold)
+      }
+    }
+  } by {
+    @grid.entries_are_counted()
+  }
+}
+
+// Among a row's first columns, that of its largest entry or of a NaN. It's -1 if they have none.
+spec fn Matrix.largest_column<A: Measured>(self, row: Int, end: Int) -> Int {
+  claim every column in 0..end {
+    if @at(row, column) is some(other) {
+      @at(row, result) is some(value)
+        and not (@arithmetic.magnitude(value) < @arithmetic.magnitude(other))
+    }
+  }
+
+  if end <= 0 { return -1 }
+  earlier = @largest_column(row, end - 1)
+  last = @at(row, end - 1) else return earlier
+  best = @at(row, earlier) else return end - 1
+  if @arithmetic.magnitude(best) < @arithmetic.magnitude(last) { end - 1 } else { earlier }
+}
