@@ -126,24 +126,31 @@ pub inline fn compare(mask: [u64], edit flips: [u64], _end: Size) -> (Size, Size
     count_set(mask, _end) == count_set(old flips, _end) + result.0 - result.1
   }
 
-  var filled: Size = 0, emptied: Size = 0
+  var changed: u64 = 0
   for at, word in mask {
     invariant every other, flipped in flips {
       flipped == if other < at { (old flips)[other] ^ mask[other] } else { (old flips)[other] }
     }
 
+    invariant changed != 0 or every other in 0..at { flips[other] == 0 }
+
+    flips[at] ^= word
+    changed |= flips[at]
+  }
+
+  // Rows that have filled up seldom change, so that's worth a test.
+  if changed == 0 { return (0, 0) }
+  var filled: Size = 0, emptied: Size = 0
+  for at, word in mask {
     invariant filled + emptied > 0 or every other in 0..at { flips[other] == 0 }
     invariant count_set(mask, at * word_size)
       == count_set(old flips, at * word_size) + filled - emptied
 
     proof count_word(word, at, place => is_set(mask, place))
-    proof count_word(flips[at], at, place => is_set(old flips, place))
-    proof flips_are_counted(flips[at], word)
-    flips[at] ^= word
-    if flips[at] != 0 {
-      filled += (flips[at] & word).count_ones()
-      emptied += (flips[at] & ~word).count_ones()
-    }
+    proof count_word((old flips)[at], at, place => is_set(old flips, place))
+    proof flips_are_counted((old flips)[at], word)
+    filled += (flips[at] & word).count_ones()
+    emptied += (flips[at] & ~word).count_ones()
   }
 
   (filled, emptied)

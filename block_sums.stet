@@ -64,7 +64,7 @@ pub inline fn add_row<A: Arithmetic>(
     }
   }
 
-  growth = add_in_place(arithmetic, edit block, target, source, factor)
+  (filled, emptied) = add_in_place(arithmetic, edit block, target, source, factor)
   proof if is_ready {
     before.row_total_by_slot(target)
     block.row_total_by_slot(target)
@@ -72,6 +72,7 @@ pub inline fn add_row<A: Arithmetic>(
     block.bits_tell()
   }
 
+  if filled + emptied == 0 { return 0 }
   var passed = no_progress()
   bits.each(block.flips[..block.width().ceil_div(word_size)], edit passed, column => {
     invariant column_groups.counts.size == old column_groups.counts.size
@@ -87,20 +88,25 @@ pub inline fn add_row<A: Arithmetic>(
       }
     }
 
-    column_groups.grow(block.columns.lines[column], if block.has(target, column) { 1 } else { -1 })
+    line = block.columns.lines[column]
+    if block.has(target, column) {
+      column_groups.increment(line)
+    } else {
+      column_groups.decrement(line)
+    }
   })
 
-  growth
+  filled - emptied
 }
 
-// It leaves the places that were filled or emptied in the first row of `flips`.
+// Returns how many places it fills and empties, and leaves those in the first row of `flips`.
 inline fn add_in_place<A: Arithmetic>(
   arithmetic: A,
   edit block: Block<A.Value>,
   target: Size,
   source: Size,
   factor: A.Value,
-) -> Int {
+) -> (Size, Size) {
   spec before = old block
   spec is_ready = before.is_sound()
     and has_no_zero(arithmetic, before)
@@ -110,7 +116,7 @@ inline fn add_in_place<A: Arithmetic>(
   claim block.has_slots_of(before)
   claim if is_ready {
     block.is_sound()
-      and result
+      and result.0 - result.1
         == count_set(block.mask_of(target), block.width())
           - count_set(before.mask_of(target), block.width())
   }
@@ -133,7 +139,8 @@ inline fn add_in_place<A: Arithmetic>(
   claim if is_ready {
     every a in 0..block.width() {
       is_set(block.flips, a)
-        == (is_set(block.mask_of(target), a) != is_set(before.mask_of(target), a))
+          == (is_set(block.mask_of(target), a) != is_set(before.mask_of(target), a))
+        and if is_set(block.flips, a) { result.0 + result.1 > 0 }
     }
   }
 
@@ -180,7 +187,7 @@ inline fn add_in_place<A: Arithmetic>(
     block.follows_row(before, target)
   }
 
-  filled - emptied
+  (filled, emptied)
 }
 
 inline fn edit_two_rows<T: Owned>(

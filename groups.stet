@@ -134,13 +134,12 @@ fn Groups.raise(edit self, line: Size, count: Count) {
   if count >= @starts.size - 1 { @starts.grow_to(count + 2, @order.size) }
   edit order = @order[..]
   edit positions = @positions[..]
+  edit starts = @starts[..]
   var position = positions[line]
-  spec start_count = @starts.size
   for above in @counts[line] + 1..count + 1 {
-    invariant is_moving(@counts, order, positions, @starts, line, position, above - 1)
-    invariant @starts.size == start_count
+    invariant is_moving(@counts, order, positions, starts, line, position, above - 1)
 
-    edit start = @starts[above]
+    edit start = starts[above]
     start -= 1
     if start != position {
       other = order[start]
@@ -162,12 +161,12 @@ fn Groups.lower(edit self, line: Size, count: Count) {
 
   edit order = @order[..]
   edit positions = @positions[..]
+  edit starts = @starts[..]
   var position = positions[line]
   for from in reverse count + 1..@counts[line] + 1 {
-    invariant is_moving(@counts, order, positions, @starts, line, position, from - 1)
-    invariant @starts.size == old @starts.size
+    invariant is_moving(@counts, order, positions, starts, line, position, from - 1)
 
-    edit start = @starts[from]
+    edit start = starts[from]
     if start != position {
       other = order[start]
       order[position] = other
