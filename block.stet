@@ -190,6 +190,7 @@ pub inline fn Block.each_in_row(self, row: Size, edit visited: Visited, visit: f
     bits.each(@mask(row), edit passed, column => {
       invariant if is_ready { @has_visited_row(visited, row, passed) }
 
+      prove if is_ready { column < @width() }
       prove if is_ready {
         identical(@at(@rows.lines[row], columns[column]), some(values[column]))
           and not is_among(visited, columns[column])
@@ -221,7 +222,10 @@ pub inline fn Block.any_in_row(self, row: Size, passes: fn(Size, T) -> Bool) -> 
     }
   }
 
-  bits.any(@mask(row), column => passes(@columns.lines[column], values[column]))
+  bits.any(@mask(row), column => {
+    prove if is_ready { column < @width() }
+    passes(@columns.lines[column], values[column])
+  })
 }
 
 // The value at a place that has an entry.

@@ -51,6 +51,8 @@ pub type Matrix<A: Arithmetic> {
 
 // Makes a matrix of zeros.
 pub fn Matrix.new(row_count: Size, column_count: Size, take arithmetic: A) -> Matrix<A> {
+  tested claim never panics
+  claim terminates
   claim result.row_count() == row_count and result.column_count() == column_count
   claim every row in 0..row_count { result.is_active_row(row) and result.row_size(row) == 0 }
   claim every column in 0..column_count { result.is_active_column(column) }
@@ -67,6 +69,7 @@ pub fn Matrix.row_count(self) -> Size { @grid.row_count() }
 pub fn Matrix.column_count(self) -> Size { @grid.column_count() }
 
 pub fn Matrix.entry_count(self) -> Size {
+  claim never panics
   claim result == range_list(0, @row_count()).sum(row => @entries_in_row(row))
 
   proof @grid.size_is_total()
@@ -76,6 +79,7 @@ pub fn Matrix.entry_count(self) -> Size {
 // The number of entries in a row.
 pub fn Matrix.row_size(self, row: Size) -> Size {
   require row < @row_count()
+  claim never panics
   claim result == @entries_in_row(row)
 
   proof @grid.sizes_are_totals()
@@ -84,6 +88,7 @@ pub fn Matrix.row_size(self, row: Size) -> Size {
 
 pub fn Matrix.column_size(self, column: Size) -> Size {
   require column < @column_count()
+  claim never panics
   claim result == @entries_in_column(column)
 
   proof @grid.sizes_are_totals()
@@ -93,6 +98,8 @@ pub fn Matrix.column_size(self, column: Size) -> Size {
 // Returns none where the matrix is zero.
 pub fn Matrix.get(self, row: Size, column: Size) -> read A.Value? {
   require row < @row_count(), column < @column_count()
+  claim never panics
+  claim terminates
   claim identical(result, @at(row, column))
 
   @grid.get(row, column)
@@ -100,6 +107,8 @@ pub fn Matrix.get(self, row: Size, column: Size) -> read A.Value? {
 
 pub fn Matrix.has(self, row: Size, column: Size) -> Bool {
   require row < @row_count(), column < @column_count()
+  claim never panics
+  claim terminates
   claim result == (@at(row, column) is not none)
 
   @get(row, column) is not none
@@ -108,6 +117,8 @@ pub fn Matrix.has(self, row: Size, column: Size) -> Bool {
 // Returns a copy of a row's entries, in no particular order.
 pub fn Matrix.row(self, row: Size) -> List<Entry<A.Value>> {
   require row < @row_count()
+  claim never panics
+  claim terminates
   claim @grid.is_row(row, result)
 
   @grid.row(row)
@@ -116,6 +127,8 @@ pub fn Matrix.row(self, row: Size) -> List<Entry<A.Value>> {
 // Returns a copy of a column's entries, in no particular order.
 pub fn Matrix.column(self, column: Size) -> List<Entry<A.Value>> {
   require column < @column_count()
+  claim never panics
+  claim terminates
   claim @grid.is_column(column, result)
 
   @grid.column(column)
@@ -124,6 +137,8 @@ pub fn Matrix.column(self, column: Size) -> List<Entry<A.Value>> {
 // Whether `passes(column, value)` is true of an entry in a row. It copies nothing.
 pub fn Matrix.any_in_row(self, row: Size, passes: fn(Size, A.Value) -> Bool) -> Bool {
   require row < @row_count()
+  claim never panics
+  claim terminates
   claim result == any column in 0..@column_count() {
     @at(row, column) is some(value) and passes(column, value)
   }
@@ -135,6 +150,7 @@ pub fn Matrix.any_in_row(self, row: Size, passes: fn(Size, A.Value) -> Bool) -> 
 
 // The rows that have exactly this many entries and aren't retired, in no particular order.
 pub fn Matrix.rows_of_size(self, size: Size) -> [Size] {
+  claim never panics
   claim every row: Size {
     result.has(row) == (@is_active_row(row) and @entries_in_row(row) == size)
   }
@@ -146,6 +162,7 @@ pub fn Matrix.rows_of_size(self, size: Size) -> [Size] {
 }
 
 pub fn Matrix.columns_of_size(self, size: Size) -> [Size] {
+  claim never panics
   claim every column: Size {
     result.has(column) == (@is_active_column(column) and @entries_in_column(column) == size)
   }
@@ -158,6 +175,7 @@ pub fn Matrix.columns_of_size(self, size: Size) -> [Size] {
 
 // The rows that aren't retired, from the emptiest to the fullest.
 pub fn Matrix.active_rows(self) -> [Size] {
+  claim never panics
   claim every row: Size { result.has(row) == @is_active_row(row) }
   claim every j in 0..result.size {
     every i in 0..j {
@@ -170,6 +188,7 @@ pub fn Matrix.active_rows(self) -> [Size] {
 }
 
 pub fn Matrix.active_columns(self) -> [Size] {
+  claim never panics
   claim every column: Size { result.has(column) == @is_active_column(column) }
   claim every j in 0..result.size {
     every i in 0..j {
@@ -183,6 +202,8 @@ pub fn Matrix.active_columns(self) -> [Size] {
 
 // Whether the matrix has this row, and it isn't retired.
 pub fn Matrix.is_active_row(self, row: Size) -> Bool {
+  claim never panics
+  claim result == @grid.is_active_row(row)
   claim if not result { @entries_in_row(row) == 0 }
 
   proof @grid.entries_are_counted()
@@ -190,6 +211,8 @@ pub fn Matrix.is_active_row(self, row: Size) -> Bool {
 }
 
 pub fn Matrix.is_active_column(self, column: Size) -> Bool {
+  claim never panics
+  claim result == @grid.is_active_column(column)
   claim if not result { @entries_in_column(column) == 0 }
 
   proof @grid.entries_are_counted()
@@ -201,6 +224,8 @@ pub fn Matrix.is_active_column(self, column: Size) -> Bool {
 // Stores a value, or removes the entry if the value is zero.
 pub fn Matrix.set(edit self, row: Size, column: Size, take value: A.Value) {
   require @is_active_row(row), @is_active_column(column)
+  tested claim never panics
+  claim terminates
   claim identical(@at(row, column), unless_zero(@arithmetic, old value))
   claim @differs_only_at(old self, row, column)
 
@@ -212,6 +237,8 @@ pub fn Matrix.set(edit self, row: Size, column: Size, take value: A.Value) {
 // Adds an amount to what's there, as when a matrix is assembled from overlapping parts.
 pub fn Matrix.add(edit self, row: Size, column: Size, take amount: A.Value) {
   require @is_active_row(row), @is_active_column(column)
+  tested claim never panics
+  claim terminates
   claim identical(@at(row, column), plus(@arithmetic, (old self).at(row, column), old amount))
   claim @differs_only_at(old self, row, column)
 
@@ -227,6 +254,8 @@ pub fn Matrix.add(edit self, row: Size, column: Size, take amount: A.Value) {
 // Makes one place zero.
 pub fn Matrix.remove(edit self, row: Size, column: Size) {
   require row < @row_count(), column < @column_count()
+  tested claim never panics
+  claim terminates
   claim @at(row, column) is none
   claim @differs_only_at(old self, row, column)
 
@@ -240,6 +269,7 @@ pub fn Matrix.remove(edit self, row: Size, column: Size) {
 // Adds `factor` times the source row to the target row.
 pub fn Matrix.add_row(edit self, target: Size, source: Size, factor: A.Value) {
   require @is_active_row(target), @is_active_row(source), target != source
+  tested claim never panics
   claim @has_shape_of(old self)
   claim every row in 0..@row_count() {
     every column in 0..@column_count() {
@@ -268,6 +298,8 @@ pub fn Matrix.add_row(edit self, target: Size, source: Size, factor: A.Value) {
 // The most entries that adding any multiple of the source row to the target row can create.
 pub fn Matrix.predict_growth(self, target: Size, source: Size) -> Size {
   require target < @row_count(), source < @row_count()
+  tested claim never panics
+  claim terminates
   claim result == @grid.missing(target, source)
 
   @grid.count_missing(target, source)
@@ -276,6 +308,8 @@ pub fn Matrix.predict_growth(self, target: Size, source: Size) -> Size {
 // Replaces each value in a row with `factor` times that value.
 pub fn Matrix.scale_row(edit self, row: Size, factor: A.Value) {
   require @is_active_row(row)
+  tested claim never panics
+  claim terminates
   claim @has_shape_of(old self)
   claim every r in 0..@row_count() {
     every c in 0..@column_count() {
@@ -312,6 +346,8 @@ pub fn Matrix.scale_row(edit self, row: Size, factor: A.Value) {
 // Exchanges two rows. If one was retired, it's still retired under its new number.
 pub fn Matrix.swap_rows(edit self, a: Size, b: Size) {
   require a < @row_count(), b < @row_count()
+  tested claim never panics
+  claim terminates
   claim @has_size_of(old self)
   claim every column in 0..@column_count() {
     @is_active_column(column) == (old self).is_active_column(column)
@@ -335,6 +371,8 @@ pub fn Matrix.swap_rows(edit self, a: Size, b: Size) {
 
 pub fn Matrix.swap_columns(edit self, a: Size, b: Size) {
   require a < @column_count(), b < @column_count()
+  tested claim never panics
+  claim terminates
   claim @has_size_of(old self)
   claim every row in 0..@row_count() { @is_active_row(row) == (old self).is_active_row(row) }
   claim every column in 0..@column_count() {
@@ -359,6 +397,7 @@ pub fn Matrix.swap_columns(edit self, a: Size, b: Size) {
 // from now on it's empty and in no group.
 pub fn Matrix.retire_row(edit self, row: Size) -> List<Entry<A.Value>> {
   require row < @row_count()
+  tested claim never panics
   claim (old @grid).is_row(row, result)
   claim @has_retired(old self, row, none)
   claim every r in 0..@row_count() {
@@ -376,6 +415,7 @@ pub fn Matrix.retire_row(edit self, row: Size) -> List<Entry<A.Value>> {
 
 pub fn Matrix.retire_column(edit self, column: Size) -> List<Entry<A.Value>> {
   require column < @column_count()
+  tested claim never panics
   claim (old @grid).is_column(column, result)
   claim @has_retired(old self, none, column)
   claim every r in 0..@row_count() {
@@ -398,6 +438,8 @@ pub fn Matrix.retire_column(edit self, column: Size) -> List<Entry<A.Value>> {
 pub fn Matrix.suggest_pivot(self, accepts: fn(Size, Size, A.Value) -> Bool) -> Pivot? {
   spec is_consistent = knows_all_magnitudes_or_none(@arithmetic)
 
+  tested claim never panics
+  claim terminates
   claim if is_consistent and result is some(pivot) {
     @at(pivot.row, pivot.column) is some(value)
       and accepts(pivot.row, pivot.column, value)
@@ -436,6 +478,8 @@ pub fn Matrix.suggest_stable_pivot<A: Measured>(
 ) -> Pivot? {
   spec is_consistent = has_true_magnitudes(@arithmetic)
 
+  tested claim never panics
+  claim terminates
   claim if is_consistent and result is some(pivot) {
     @is_stable(pivot.row, pivot.column, threshold) and pivot.cost == @cost(pivot.row, pivot.column)
   }
@@ -514,9 +558,12 @@ fn Matrix.is_cheapest_stable<A: Measured>(self, pivot: Pivot, threshold: Thresho
 
 // The most entries that eliminating with this entry can create. It's often far below the cost.
 pub fn Matrix.predict_pivot_growth(self, row: Size, column: Size) -> Int {
+  require row < @row_count(), column < @column_count()
+  tested claim never panics except [refuse_zero_pivot]
+  claim terminates
   claim result == @grid.missing_across(column, row)
 
-  if not @has(row, column) { panic("a pivot can't be zero") }
+  if not @has(row, column) { refuse_zero_pivot() }
   @grid.count_missing_across(column, row)
 }
 
@@ -526,6 +573,8 @@ pub fn Matrix.eliminate<A: Field>(edit self, row: Size, column: Size) -> Step<A.
   spec before = old self
   spec is_exact = before.can_divide_by(row, column)
 
+  require row < @row_count(), column < @column_count()
+  tested claim never panics except [refuse_zero_pivot]
   claim @has_retired(before, row, column)
   claim if is_exact {
     every r in 0..@row_count() {
@@ -545,11 +594,7 @@ pub fn Matrix.eliminate<A: Field>(edit self, row: Size, column: Size) -> Step<A.
     @grid.created_since(before.grid) <= predicted
   }
 
-  pivot = Entry<A.Value> {
-    row,
-    column,
-    value: @get(row, column) else panic("a pivot can't be zero"),
-  }
+  pivot = Entry<A.Value> { row, column, value: @get(row, column) else refuse_zero_pivot() }
 
   var (others, multipliers) = grid.eliminate(@arithmetic, edit @grid, pivot)
   @forecast.note_retired_row(@grid, row, others)
@@ -562,3 +607,5 @@ pub fn Matrix.eliminate<A: Field>(edit self, row: Size, column: Size) -> Step<A.
   multipliers.retain(multiplier => not @arithmetic.is_zero(multiplier.value))
   Step { pivot, others, multipliers }
 }
+
+fn refuse_zero_pivot() -> never { panic("a pivot can't be zero") }
