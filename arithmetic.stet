@@ -18,6 +18,7 @@ pub trait Arithmetic: Owned {
 
   // A `Measured` arithmetic can return each value's `magnitude` here too. The matrix then keeps
   // track of stable pivots as it's edited, which can make `suggest_stable_pivot` much faster.
+  // Return it for every value or for none, since otherwise a suggestion may not be the cheapest.
   known_magnitude(self, _value: Self.Value) -> F64? uses nothing { none }
 
   // Adds `factor` times one dense row to another. Replace it only to get the same answers sooner,
@@ -116,7 +117,7 @@ pub trait Field: Arithmetic {
   exact_inverse(self, _divisor: Self.Value) -> Self.Value? uses nothing { none }
 }
 
-// An arithmetic that rounds, so that the size of a pivot matters.
+// An arithmetic that rounds, so that the size of a pivot matters. No magnitude is negative.
 pub trait Measured: Arithmetic { magnitude(self, value: Self.Value) -> F64 uses nothing }
 
 // The usual arithmetic on F64. Only 0.0 and -0.0 are zero, so a rounding error is an entry.

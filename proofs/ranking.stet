@@ -231,10 +231,13 @@ proof fn Ranking.keys_are_low<A: Arithmetic>(self, arithmetic: A, grid: Grid<A.V
 }
 
 pub proof fn unmeasured_are_stable<A: Arithmetic>(arithmetic: A, grid: Grid<A.Value>) {
-  require every value: A.Value { arithmetic.known_magnitude(value) is none }
+  spec is_unmeasured = every value: A.Value { arithmetic.known_magnitude(value) is none }
+
   claim every row: Int {
     every column: Int {
-      is_stable(arithmetic, grid, row, column) == grid.has(row, column)
+      if is_unmeasured {
+        is_stable(arithmetic, grid, row, column) == grid.has(row, column)
+      }
     }
   } by {
     unfold is_stable(arithmetic, grid, row, column)

@@ -40,7 +40,7 @@ test "a stable pivot is the cheapest entry that's large enough" (seed: u64) {
 
 // If each refusal read the row again, this would take minutes.
 test "one large entry is found among many tiny ones" {
-  // The tested claims copy this whole matrix at each of the first few hundred edits.
+  // Trying the claims copies this whole matrix at each of the first few hundred edits.
   set_time_limit(30s)
   var matrix = Matrix.new(1, 1_000_000, Floats {})
   for column in 0..1_000_000 { matrix.set(0, column, 0.001) }
