@@ -98,7 +98,7 @@ proof fn count_table_differs(
   before: [u64],
   after: [u64],
   words: Int,
-  height: Int,
+  height: Size,
   width: Int,
   row: Int,
 ) {
