@@ -17,18 +17,18 @@ pub fn Tournament.new(count: Size) -> Tournament {
   claim every item: Int { result.key_of(item) == absent }
   claim result.capacity() >= count
 
-  var levels: List<List<Int>> = [List.filled(max(count, 1).round_up(fan_out), absent)]
-  loop {
+  var size = max(count, 2)
+  var levels: List<List<Int>> = [List.filled(size.round_up(fan_out), absent)]
+  while size > 1 {
     invariant are_sized(levels) and levels[0].size >= count
+    invariant size >= 1 and levels[levels.size - 1].size == size.round_up(fan_out)
+    invariant if size == 1 { levels.size > 1 and levels[levels.size - 2].size == fan_out }
     invariant every level in levels {
       every key in level { key == absent }
     }
 
-    decreases levels[levels.size - 1].size
-
-    size = levels[levels.size - 1].size / fan_out
+    size = (size - 1) / fan_out + 1
     levels.push(List.filled(size.round_up(fan_out), absent))
-    if size == 1 { break }
   }
 
   Tournament { levels }
