@@ -99,9 +99,6 @@ pub simd fn count_missing(target: [u64], source: [u64]) -> Int {
 
   var total = 0
   for at in 0..source.size {
-    invariant total == range_list(0, at * word_size)
-      .count(place => is_set(source, place) and not is_set(target, place))
-
     proof count_word(
       source[at] & ~target[at],
       at,
@@ -128,10 +125,6 @@ pub inline fn compare(mask: [u64], edit flips: [u64], _end: Size) -> (Size, Size
 
   var changed: u64 = 0
   for at, word in mask {
-    invariant every other, flipped in flips {
-      flipped == if other < at { (old flips)[other] ^ mask[other] } else { (old flips)[other] }
-    }
-
     invariant changed != 0 or every other in 0..at { flips[other] == 0 }
 
     flips[at] ^= word
@@ -214,18 +207,6 @@ proof fn flips_are_counted(before: u64, after: u64) {
   ones_are_bits(before)
   ones_are_bits(after)
   ones_are_bits(filled)
-  ones_are_bits(emptied)
-  prove every k in 0..word_size {
-    Int(has_bit(after, k))
-      == Int(has_bit(before, k)) + Int(has_bit(filled, k)) - Int(has_bit(emptied, k))
-  }
-
-  prove every n in 0..=word_size {
-    range_list(0, n).count(k => has_bit(after, k))
-      == range_list(0, n).count(k => has_bit(before, k))
-        + range_list(0, n).count(k => has_bit(filled, k))
-        - range_list(0, n).count(k => has_bit(emptied, k))
-  }
 }
 
 proof fn ones_are_bits(word: u64) {

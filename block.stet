@@ -43,7 +43,6 @@ fn Slots.assign(edit self, take lines: List<Size>, line_count: Size) {
   claim if (old self).is_sound() and are_distinct(lines) { @is_sound() }
 
   for slot, line in @lines {
-    invariant @numbers.size == old @numbers.size
     invariant if (old self).is_sound() {
       every other, number in @numbers {
         number == 0 or (number > slot and number == (old @numbers)[other])
@@ -54,13 +53,7 @@ fn Slots.assign(edit self, take lines: List<Size>, line_count: Size) {
   }
 
   @numbers.grow_to(line_count, 0)
-  for slot, line in lines {
-    invariant if (old self).is_sound() and are_distinct(lines) {
-      are_places_of(@numbers, lines[..slot])
-    }
-
-    @numbers[line] = slot + 1
-  }
+  for slot, line in lines { @numbers[line] = slot + 1 }
 
   @lines = lines
 }
@@ -336,9 +329,7 @@ pub inline fn Block.put(edit self, row: Size, column: Size, take value: T) {
   @values.chunk(row, @stride)[column] = value
   proof if is_ready {
     row_is_edited(old @values, @values, @stride, row)
-    prove identical(@values_of(row), (old self).values_of(row).with_item_at(column, stored))
     row_is_edited(old @masks, @masks, @words, row)
-    prove bits.is_edit_of(@mask_of(row), (old self).mask_of(row), column, true)
     @place_is_edited(old self, row, column, stored)
   }
 }
@@ -352,7 +343,6 @@ pub inline fn Block.remove(edit self, row: Size, column: Size) {
   bits.put(edit @masks.chunk(row, @words), column, false)
   proof if is_ready {
     row_is_edited(old @masks, @masks, @words, row)
-    prove bits.is_edit_of(@mask_of(row), (old self).mask_of(row), column, false)
     @place_is_edited(old self, row, column, none)
   }
 }
@@ -386,7 +376,6 @@ pub fn Block.clear_column(edit self, column: Size) {
   claim if is_ready { @has_cleared(old self, column, @height()) }
 
   for row in 0..@height() {
-    invariant @has_slots_of(old self)
     invariant if is_ready { @has_cleared(old self, column, row) }
 
     @remove(row, column)
@@ -411,14 +400,7 @@ pub fn Block.drop_row(edit self, row: Size) {
   }
 
   @rows.free(row)
-  proof if is_ready {
-    (old self).bits_tell()
-    prove every d in 0..last {
-      @has_row_of(old self, d, if d == row { last } else { d })
-    }
-
-    @row_is_dropped(old self, row)
-  }
+  proof if is_ready { @row_is_dropped(old self, row) }
 }
 
 // Copies the start of a table's row to an earlier one.
@@ -438,8 +420,6 @@ inline fn copy_row<T: Owned + Copy>(
     edit gap = earlier.chunk(to, stride)[..size]
     for at, item in later[..size] { gap[at] = item }
   })
-
-  proof row_is_edited(old items, items, stride, to)
 }
 
 pub fn Block.drop_column(edit self, column: Size) {
@@ -514,7 +494,6 @@ inline fn close_gap_in<T: Owned + Copy>(
 
   close_gap(edit values.chunk(row, stride), edit masks.chunk(row, words), column, last)
   proof row_is_edited(old values, values, stride, row)
-  proof row_is_edited(old masks, masks, words, row)
 }
 
 // Moves a row's last place to a column that's being dropped.

@@ -132,8 +132,6 @@ fn count_entries(masks: [u64], words: Size, height: Size, width: Size) -> Size {
 
   var total: Size = 0
   for row in 0..height {
-    invariant if is_ready { total == count_table(masks, words, row, width) }
-
     mask = masks.chunk(row, words)
     prove identical(mask, row_of(masks, words, row))
     total += bits.count(mask, width)
@@ -335,7 +333,6 @@ inline fn Block.fill_column(self, column: Size, edit line: Line<()>, sizes: [Cou
   var visited = none_visited()
   start = line.size()
   line.make_room(sizes[@columns.lines[column]])
-  proof if is_ready { line.is_all_indexed() }
   @each_row_in(column, edit visited, (_, number) => {
     invariant if is_ready {
       line.is_sound_up_to(start)
@@ -355,12 +352,7 @@ fn borrow_lines<T: Owned + Copy>(edit all: [Line<T>], slots: Slots) -> List<Line
 
   var lines = List<Line<T>>()
   lines.reserve_exact(slots.lines.size)
-  for slot, number in slots.lines {
-    invariant lines.size == slot and every at in 0..slot { slots.lines[at] < all.size }
-    invariant if slots.is_sound() { has_lent(old all, all, slots, lines) }
-
-    lines.push(replace(edit all[number], Line.new()))
-  }
+  for number in slots.lines { lines.push(replace(edit all[number], Line.new())) }
 
   lines
 }
@@ -368,11 +360,7 @@ fn borrow_lines<T: Owned + Copy>(edit all: [Line<T>], slots: Slots) -> List<Line
 fn return_lines<T: Owned + Copy>(edit all: [Line<T>], slots: Slots, take lines: List<Line<T>>) {
   claim if slots.is_sound() { has_lent(all, old all, slots, lines) }
 
-  for slot, line in take lines {
-    invariant if slots.is_sound() { has_lent(all, old all, slots, (old lines)[..slot]) }
-
-    all[slots.lines[slot]] = line
-  }
+  for slot, line in take lines { all[slots.lines[slot]] = line }
 }
 
 // Calls `change` on each line, on several cores if lines of this size make enough work.

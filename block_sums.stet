@@ -67,7 +67,6 @@ pub inline fn add_row<A: Arithmetic>(
   (filled, emptied) = add_in_place(arithmetic, edit block, target, source, factor)
   proof if is_ready {
     before.row_total_by_slot(target)
-    block.row_total_by_slot(target)
     before.bits_tell()
     block.bits_tell()
   }
@@ -75,7 +74,6 @@ pub inline fn add_row<A: Arithmetic>(
   if filled + emptied == 0 { return 0 }
   var passed = no_progress()
   bits.each(block.flips[..block.width().ceil_div(word_size)], edit passed, column => {
-    invariant column_groups.counts.size == old column_groups.counts.size
     invariant if is_ready {
       every c, count in column_groups.counts {
         count
@@ -509,10 +507,6 @@ fn clear_column_with<A: Field>(
   edit all_flips = block.flips[..]
   share = share_of(height, step.last.round_up(lanes))
   parallel.each_index(height.ceil_div(share), part => {
-    invariant outcomes.size == height
-      and all_values.size == before.values.size
-      and all_masks.size == before.masks.size
-      and all_flips.size == before.flips.size
     invariant every row, outcome in outcomes {
       if row < part * share {
         is_outcome(

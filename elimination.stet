@@ -72,7 +72,6 @@ pub fn Matrix.entry_count(self) -> Size {
   claim never panics
   claim result == range_list(0, @row_count()).sum(row => @entries_in_row(row))
 
-  proof @grid.size_is_total()
   @grid.size()
 }
 
@@ -82,7 +81,6 @@ pub fn Matrix.row_size(self, row: Size) -> Size {
   claim never panics
   claim result == @entries_in_row(row)
 
-  proof @grid.sizes_are_totals()
   @grid.row_size(row)
 }
 
@@ -91,7 +89,6 @@ pub fn Matrix.column_size(self, column: Size) -> Size {
   claim never panics
   claim result == @entries_in_column(column)
 
-  proof @grid.sizes_are_totals()
   @grid.column_size(column)
 }
 
@@ -183,7 +180,6 @@ pub fn Matrix.active_rows(self) -> [Size] {
     }
   }
 
-  proof @grid.sizes_are_totals()
   @grid.row_groups.active()
 }
 
@@ -533,11 +529,7 @@ fn Matrix.is_cheapest_stable<A: Measured>(self, pivot: Pivot, threshold: Thresho
   is_measured = @arithmetic.known_magnitude(value) is not none
   proof if is_ready {
     @stable_is_large_enough(threshold)
-    if is_measured {
-      @known_magnitudes_agree(threshold)
-    } else {
-      ranking.unmeasured_are_stable(@arithmetic, @grid)
-    }
+    if is_measured { @known_magnitudes_agree(threshold) }
   }
 
   if is_measured and threshold <= usual_threshold { return threshold == usual_threshold }

@@ -136,13 +136,7 @@ pub fn Forecast.note_retired_row<T: Owned + Copy>(
   @lines_changed += entries.size + 1
   if edit @ranking is some(ranking) {
     ranking.note_row(row)
-    spec before = ranking
-    for done, entry in entries {
-      invariant ranking.has_notes_of(before)
-        and every at in 0..done { ranking.has_noted_column(entries[at].column) }
-
-      ranking.note_column(entry.column)
-    }
+    for entry in entries { ranking.note_column(entry.column) }
   }
 
   @end_notes(grid)
@@ -163,13 +157,7 @@ pub fn Forecast.note_retired_column<T: Owned + Copy>(
   @has_retired_column = true
   @lines_changed += entries.size + 1
   if edit @ranking is some(ranking) {
-    spec before = ranking
-    for done, entry in entries {
-      invariant ranking.has_notes_of(before)
-        and every at in 0..done { ranking.has_noted_row(entries[at].row) }
-
-      ranking.note_row(entry.row)
-    }
+    for entry in entries { ranking.note_row(entry.row) }
   }
 
   @end_notes(grid)

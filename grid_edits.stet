@@ -153,13 +153,7 @@ inline fn unlist_from<T: Owned + Copy, U: Owned + Copy>(
     are_unlisted(lines, old lines, crossing, crossing.cells.size, number)
   }
 
-  for at, cell in crossing.cells {
-    invariant if are_sound(old lines) and crossing.is_sound() {
-      are_unlisted(lines, old lines, crossing, at, number)
-    }
-
-    unlist(edit lines[cell.number], number, edits)
-  }
+  for cell in crossing.cells { unlist(edit lines[cell.number], number, edits) }
 }
 
 // Takes all of a row's entries out.
@@ -180,7 +174,6 @@ fn Grid.take_row(edit self, row: Size) -> List<Entry<T>> {
   if @block.rows.of(row) is some(slot) { @block.clear_row(slot) }
   prove if before.is_sound() { @is_linked() and @has_emptied(before, row, -1) }
   for done, entry in entries {
-    invariant @column_groups.counts.size == before.column_groups.counts.size
     invariant if before.is_sound() {
       every column, count in before.column_groups.counts {
         @column_groups.counts[column]
@@ -324,7 +317,6 @@ fn Grid.take_column(edit self, column: Size) -> List<Entry<T>> {
   if @block.columns.of(column) is some(slot) { @block.clear_column(slot) }
   prove if before.is_sound() { @is_linked() and @has_emptied(before, -1, column) }
   for done, entry in entries {
-    invariant @row_groups.counts.size == before.row_groups.counts.size
     invariant if before.is_sound() {
       every row, count in before.row_groups.counts {
         @row_groups.counts[row] == count - Int(any at in 0..done { entries[at].row == row })

@@ -137,8 +137,6 @@ pub inline fn Line.index_from(edit self, start: Size) {
 
   if edit @index is some(index) {
     for position in start..@cells.size {
-      invariant if was_indexed { indexes(index, @cells, position) }
-
       if not index.push(@cells[position].number, position) {
         @add_index()
         return
@@ -230,7 +228,6 @@ pub inline fn Line.extract(
   var kept: Size = 0
   spec var moved_to = before.cells.map(_ => 0)
   for at in 0..cells.size {
-    invariant kept <= at and cells.size == before.cells.size and moved_to.size == cells.size
     invariant every i in at..cells.size { identical(cells[i], before.cells[i]) }
     invariant if is_ready {
       every i in 0..kept {

@@ -277,7 +277,6 @@ fn probe_row<T: Owned + Copy>(
   var best = earlier
   columns = grid.column_groups.nonempty()
   for done, column in columns {
-    invariant identical(sieve.threshold, threshold)
     invariant if is_ready {
       sieve.is_sound(grid, magnitude)
         and can_replace(grid, best, earlier, threshold, magnitude, accepts)
@@ -337,7 +336,6 @@ fn search_column<T: Owned + Copy>(
   if not beats(cost_at(grid, emptiest, column), best) { return best }
   var visited = none_visited()
   grid.each_in_column(column, edit visited, row => {
-    invariant identical(sieve.threshold, threshold)
     invariant if is_ready {
       sieve.is_sound(grid, magnitude)
         and can_replace(grid, best, earlier, threshold, magnitude, accepts)
@@ -385,7 +383,6 @@ inline fn emptiest_row_in<T: Owned + Copy>(grid: Grid<T>, column: Size) -> Size?
   } by {
     if grid.is_sound() {
       grid.entries_are_counted()
-      prove grid.has(emptiest, column)
       cost_grows(grid, emptiest, column, row, column)
     }
   }

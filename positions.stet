@@ -21,21 +21,13 @@ pub fn Positions.of(numbers: [Size]) -> Positions {
   if not suits_a_table(largest, numbers.size) {
     var set = Set<Size>()
     set.reserve(numbers.size)
-    for position, number in numbers {
-      invariant if numbers.all_distinct(each => each) { is_set_of(set, numbers[..position]) }
-
-      set.add(number)
-    }
+    for number in numbers { set.add(number) }
 
     return :hashed(set, numbers.size * 2)
   }
 
   var items = List.filled(largest + 1, Size(0))
-  for position, number in numbers {
-    invariant if numbers.all_distinct(each => each) { are_places_of(items, numbers[..position]) }
-
-    items[number] = position + 1
-  }
+  for position, number in numbers { items[number] = position + 1 }
 
   :tabled(items)
 }
@@ -128,9 +120,4 @@ pub spec fn Positions.is_index_of(self, numbers: [Size]) -> Bool {
   @suits(numbers.size)
     and (every position, number in numbers { @at(number) == position })
     and every number: Size { @at(number) == -1 or numbers.get(@at(number)) == number }
-}
-
-spec fn is_set_of(set: Set<Size>, numbers: [Size]) -> Bool {
-  set.size == numbers.size
-    and every position, number in numbers { set.items()[position].key == number }
 }

@@ -79,7 +79,6 @@ pub fn Ranking.new<A: Arithmetic>(_arithmetic: A, grid: Grid<A.Value>) -> Rankin
   var keys = Tournament.new(grid.row_count())
   rows = grid.row_groups.nonempty()
   for done, row in rows {
-    invariant keys.capacity() >= grid.row_count()
     invariant every other: Int {
       keys.key_of(other) == if is_among(rows[..done], other) { 0 } else { absent }
     }
@@ -193,7 +192,6 @@ fn Ranking.apply_changes<A: Arithmetic>(
   prove if is_ready and has_block_changed { @has_widened_block(grid, shortest) }
   var columns = @changed_columns.take()
   for done, column in columns {
-    invariant @changed_columns.is_empty()
     invariant if is_ready {
       @is_tidy(grid) and if has_block_changed { @has_widened_block(grid, shortest) }
     }
@@ -225,13 +223,7 @@ inline fn shortest_of<T: Owned + Copy>(grid: Grid<T>, columns: [Size]) -> Size {
   }
 
   var shortest: Size = max(grid.row_count(), 1)
-  for done, column in columns {
-    invariant shortest >= 1
-    invariant every at in 0..done {
-      columns[at] < grid.column_groups.counts.size
-        and is_lone_or_at_least(grid, columns[at], shortest)
-    }
-
+  for column in columns {
     size = grid.column_size(column)
     if size > 1 { shortest = min(shortest, size) }
   }
@@ -341,7 +333,6 @@ inline fn Ranking.note_lone_column<A: Arithmetic>(
 
   var visited = none_visited()
   grid.each_in_column(column, edit visited, row => {
-    invariant @changed_columns == before.changed_columns
     invariant if is_ready {
       @is_lowering_of(before, grid, column) and every seen in visited {
         @has_noted_row(seen)
@@ -383,7 +374,6 @@ fn Ranking.lower_bounds_in<T: Owned + Copy>(edit self, grid: Grid<T>, column: Si
   size = grid.column_size(column)
   var assumed: Size = 1, visited = none_visited()
   grid.each_in_column(column, edit visited, row => {
-    invariant @changed_columns == before.changed_columns
     invariant if is_ready {
       @is_lowering_of(before, grid, column) and every seen in visited {
         seen < @bounds.size and @bounds[seen].shortest_stable <= min(size, assumed)
@@ -441,10 +431,7 @@ fn key_for<A: Arithmetic>(arithmetic: A, grid: Grid<A.Value>, row: Size, bounds:
     is_key_for(arithmetic, grid, row, bounds, result)
   }
 
-  proof if can_rank(arithmetic, grid) {
-    grid.entries_are_counted()
-    stable_lone_is_large(arithmetic, grid, row, bounds)
-  }
+  proof if can_rank(arithmetic, grid) { grid.entries_are_counted() }
 
   size = grid.row_size(row)
   if size == 0 { return absent }

@@ -36,20 +36,7 @@ fn Notes.take_from<T: Owned + Copy>(edit self, row: Size, cells: [Cell<T>]) {
   @row = row
   @base = @highest
   @highest += cells.size
-  for position, cell in cells {
-    invariant @marks.size == old @marks.size
-    invariant if is_ready {
-      every column, mark in @marks {
-        if 0 <= position_in(cells, column) < position {
-          mark == @base + position_in(cells, column) + 1
-        } else {
-          mark <= @base
-        }
-      }
-    }
-
-    @marks[cell.number] = @base + position + 1
-  }
+  for position, cell in cells { @marks[cell.number] = @base + position + 1 }
 
   @matches.grow_to(cells.size + 1, 0)
 }
@@ -243,16 +230,11 @@ inline fn add_in_block<A: Arithmetic>(
     block.add_row(arithmetic, edit grid.block, slots.0, slots.1, factor, edit grid.column_groups)
   grid.row_groups.grow(target, growth)
   proof if is_ready {
-    prove before.is_linked() and grid.is_linked()
     prove every c: Int {
       identical(before.at(_source, c), before.block.at(_source, c))
     }
 
     prove has_sums(arithmetic, before, grid, target, _source, factor)
-    prove every c: Int {
-      Int(grid.has(target, c)) - Int(before.has(target, c))
-        == Int(grid.block.has_entry(target, c)) - Int(before.block.has_entry(target, c))
-    }
 
     before.totals_add_up()
     grid.totals_add_up()
@@ -383,11 +365,6 @@ fn eliminate_in_block<A: Field>(
     prove has_remainders(arithmetic, before, grid, pivot)
     before.totals_add_up()
     grid.totals_add_up()
-    prove every r, count in grid.row_groups.counts {
-      r == pivot.row
-        or count
-          == if grid.block.rows.has(r) { grid.row_total(r) } else { before.row_groups.counts[r] }
-    }
 
     prove every c, count in grid.column_groups.counts {
       c == pivot.column
@@ -421,7 +398,6 @@ inline fn regroup_targets<T: Owned + Copy>(
   var multipliers = List<Entry<T>>()
   multipliers.reserve_exact(count)
   for slot, outcome in take outcomes {
-    invariant if rows.is_sound() { have_grown(groups, old groups, rows, (old outcomes)[..slot]) }
     invariant if rows.is_sound() {
       are_entries_for(multipliers, rows, (old outcomes)[..slot], column)
     }
@@ -447,10 +423,6 @@ inline fn regroup_block_columns<T: Owned + Copy>(
   }
 
   for slot, column in dense.columns.lines {
-    invariant if dense.columns.is_sound() {
-      have_changed(groups, old groups, columns, dense, changes, slot)
-    }
-
     if changes is some(by_slot) {
       groups.grow(column, by_slot[slot])
     } else {
@@ -643,8 +615,6 @@ inline fn add_multiple<A: Arithmetic>(
       }
     }
 
-    invariant if is_ready { are_relisted(columns, old columns, source, target, row) }
-
     target.remove(column)
     unlist(edit columns[column], row, 1)
   }
@@ -673,19 +643,11 @@ inline fn Notes.find_matches<T: Owned + Copy>(
   edit matches = @matches[..source.size() + 1]
   work += source.size()
   if target.is_indexed() {
-    for at, cell in source.cells {
-      invariant if is_ready { are_matches(matches, target, target.cells.size, source, at) }
-
-      matches[at + 1] = (target.find(cell.number) else -1) + 1
-    }
+    for at, cell in source.cells { matches[at + 1] = (target.find(cell.number) else -1) + 1 }
   } else {
     work += target.size()
     (marks, base) = (@marks[..], @base)
-    for at, cell in target.cells {
-      invariant if is_ready { are_matches(matches, target, at, source, source.cells.size) }
-
-      matches[max(marks[cell.number] - base, 0)] = at + 1
-    }
+    for at, cell in target.cells { matches[max(marks[cell.number] - base, 0)] = at + 1 }
   }
 }
 
@@ -693,9 +655,5 @@ inline fn Notes.find_matches<T: Owned + Copy>(
 fn regroup<T: Owned + Copy>(edit groups: Groups, columns: [Line<()>], crossing: Line<T>) {
   claim are_regrouped(groups, old groups, columns, crossing, crossing.cells.size)
 
-  for at, cell in crossing.cells {
-    invariant are_regrouped(groups, old groups, columns, crossing, at)
-
-    groups.resize(cell.number, columns[cell.number].size())
-  }
+  for cell in crossing.cells { groups.resize(cell.number, columns[cell.number].size()) }
 }

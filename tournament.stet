@@ -20,9 +20,7 @@ pub fn Tournament.new(count: Size) -> Tournament {
   var size = max(count, 2)
   var levels: List<List<Int>> = [List.filled(size.round_up(fan_out), absent)]
   while size > 1 {
-    invariant are_sized(levels) and levels[0].size >= count
     invariant size >= 1 and levels[levels.size - 1].size == size.round_up(fan_out)
-    invariant if size == 1 { levels.size > 1 and levels[levels.size - 2].size == fan_out }
     invariant every level in levels {
       every key in level { key == absent }
     }
@@ -49,10 +47,6 @@ pub fn Tournament.lowest_key(self) -> Int {
     every key in @levels[@levels.size - 1 - down] { @levels[@levels.size - 1][0] <= key }
   } by {
     lowest_is_lowest(@levels[@levels.size - 1 - down])
-  }
-
-  prove every key in @levels[@levels.size - 1 - (@levels.size - 1)] {
-    @levels[@levels.size - 1][0] <= key
   }
 
   @levels[@levels.size - 1][0]

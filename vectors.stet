@@ -33,9 +33,6 @@ inline fn each_group(
   for word, wanted in source_mask {
     invariant answers.size == word * word_size
     invariant every place, is_kept in answers { is_set(target_mask, place) == is_kept }
-    invariant every later in word..target_mask.size {
-      target_mask[later] == (old target_mask)[later]
-    }
 
     held = target_mask[word]
     var kept: u64 = 0
@@ -44,9 +41,6 @@ inline fn each_group(
         invariant is_gathering(answers, target_mask, word, kept, group)
 
         start = word * word_size + group * lanes
-        prove every place in start..start + lanes {
-          is_set(source_mask, place) and is_set(old target_mask, place)
-        }
 
         gather(edit kept, group, add(start, true, 0, 0), edit answers)
       }
@@ -56,10 +50,6 @@ inline fn each_group(
 
         start = word * word_size + group * lanes
         (wanted_here, held_here) = (group_of(wanted, group), group_of(held, group))
-        prove every place in start..start + lanes {
-          is_set(source_mask, place) == has_lane(wanted_here, place - start)
-            and is_set(old target_mask, place) == has_lane(held_here, place - start)
-        }
 
         kept_here = if wanted_here == 0 {
           held_here
@@ -224,8 +214,6 @@ inline fn add_float_group(
 
       (value, amount) = (values[half * 8 + k], factor * added[half * 8 + k])
       bit = u64(1) << (half * 8 + k)
-      prove (u64(held) & bit != 0) == has_lane(held, half * 8 + k) by bits
-      prove (u64(wanted) & bit != 0) == has_lane(wanted, half * 8 + k) by bits
       sums[k] = (if is_full | (u64(held) & bit != 0) { value } else { 0.0 })
         + (if is_full | (u64(wanted) & bit != 0) { amount } else { 0.0 })
     }
@@ -555,7 +543,6 @@ inline fn subtract_group(
 
   var sums = [u32(0); lanes]
   for k in 0..lanes {
-    invariant every lane in 0..lanes { highs[lane] >= (old highs)[lane] }
     invariant if is_product {
       every lane in 0..k {
         is_difference(

@@ -19,16 +19,6 @@ proof fn row_is_edited<T: Owned + Copy>(before: [T], after: [T], stride: Int, ro
     identical(row_of(before, stride, row), before[row * stride..][..stride])
       and identical(row_of(after, stride, row), after[row * stride..][..stride])
   }
-
-  prove every other: Int {
-    other == row or identical(row_of(after, stride, other), row_of(before, stride, other))
-  } by {
-    prove other == row
-      or (other + 1) * stride <= row * stride
-      or (row + 1) * stride <= other * stride
-    unfold row_of(after, stride, other)
-    unfold row_of(before, stride, other)
-  }
 }
 
 // The rows that one core takes.
@@ -61,37 +51,7 @@ proof fn part_is_edited<T: Owned + Copy>(
     } else {
       identical(row_of(after, stride, row), row_of(before, stride, row))
     }
-  } by {
-    if part * share <= row < (part + 1) * share {
-      row_is_in_part(before, stride, share, part, row)
-      row_is_in_part(after, stride, share, part, row)
-    } else {
-      prove (row + 1) * stride <= part * (share * stride)
-        or (part + 1) * (share * stride) <= row * stride
-      unfold row_of(after, stride, row)
-      unfold row_of(before, stride, row)
-    }
   }
-}
-
-proof fn row_is_in_part<T: Owned + Copy>(
-  items: [T],
-  stride: Size,
-  share: Size,
-  part: Size,
-  row: Int,
-) {
-  require part * share <= row < (part + 1) * share
-  claim identical(
-    row_of(items, stride, row),
-    row_of(part_of(items, stride, share, part), stride, row - part * share),
-  )
-
-  prove part * (share * stride) <= row * stride
-    and (row + 1) * stride <= (part + 1) * (share * stride)
-
-  unfold row_of(items, stride, row)
-  unfold row_of(part_of(items, stride, share, part), stride, row - part * share)
 }
 
 proof fn count_table_differs(
@@ -105,13 +65,6 @@ proof fn count_table_differs(
   require 0 <= row < height, differs_in_row(before, after, words, row)
   claim count_table(after, words, height, width) - count_set(row_of(after, words, row), width)
     == count_table(before, words, height, width) - count_set(row_of(before, words, row), width)
-
-  sum_differs_at(
-    range_list(0, height),
-    row,
-    down => count_set(row_of(after, words, down), width),
-    down => count_set(row_of(before, words, down), width),
-  )
 }
 
 proof fn Slots.count_by_slot(self, by_slot: fn(Int) -> Bool, by_line: fn(Int) -> Bool) {
@@ -160,11 +113,6 @@ proof fn Block.bits_tell(self) {
 pub proof fn Block.get_returns(self, down: Size, across: Size) {
   require @is_sound(), down < @height(), across < @width()
   claim @get(down, across) returns _
-
-  @bits_tell()
-  prove @has_room_for(down)
-    and (down + 1) * @stride <= @values.size
-    and (down + 1) * @words <= @masks.size
 }
 
 proof fn Block.full_has_all(self) {
@@ -193,7 +141,6 @@ proof fn Block.row_total_by_slot(self, down: Int) {
   require @is_sound(), 0 <= down < @height()
   claim @row_total(@rows.lines[down]) == count_set(@mask_of(down), @width())
 
-  @bits_tell()
   @columns.count_by_slot(
     across => is_set(@mask_of(down), across),
     column => @has_entry(@rows.line(down), column),
@@ -205,7 +152,6 @@ proof fn Block.column_total_by_slot(self, across: Int) {
   claim @column_total(@columns.lines[across])
     == range_list(0, @height()).count(down => is_set(@mask_of(down), across))
 
-  @bits_tell()
   @rows.count_by_slot(
     down => is_set(@mask_of(down), across),
     row => @has_entry(row, @columns.line(across)),
@@ -331,10 +277,7 @@ spec fn Block.is_blank(self) -> Bool {
 
 proof fn Block.blank_has_room(self) {
   require @is_blank()
-  claim every down in 0..@height() { @has_room_for(down) and ends_by(@mask_of(down), 0) } by {
-    prove (down + 1) * @stride <= @height() * @stride and (down + 1) * @words <= @height() * @words
-    unfold row_of(@masks, @words, down)
-  }
+  claim every down in 0..@height() { @has_room_for(down) and ends_by(@mask_of(down), 0) }
 }
 
 // A blank dense row now has what a line had in the block's columns, and the line has the rest.

@@ -14,7 +14,6 @@ proof fn row_has_no_zero<A: Arithmetic>(arithmetic: A, block: Block<A.Value>, do
   require block.is_sound(), has_no_zero(arithmetic, block), 0 <= down < block.height()
   claim holds_no_zero(arithmetic, block.values_of(down), block.mask_of(down))
 
-  block.bits_tell()
   prove every across, column in block.columns.lines {
     identical(
       held(block.values_of(down), block.mask_of(down), across),
@@ -175,19 +174,9 @@ proof fn row_is_cleared<A: Field>(
   )
   claim is_outcome(arithmetic, step, before, mask_before, after, mask_after, flips, outcome)
 
-  unfold is_divided(arithmetic, step, before, mask_before, between, mask_between, divided)
   unfold is_subtracted(
     arithmetic, step, between, mask_between, divided, after, mask_after, flips, outcome,
   )
-  unfold is_outcome(arithmetic, step, before, mask_before, after, mask_after, flips, outcome)
-  if step.column <= step.last
-      and ends_by(mask_before, step.last + 1)
-      and holds_no_zero(arithmetic, before, mask_before) {
-    prove holds_no_zero(arithmetic, between, mask_between)
-    prove every a in 0..step.last {
-      is_set(mask_between, a) == is_set(mask_before, moved(a, step.column, step.last))
-    }
-  }
 }
 
 // Whether the last elimination filled a place (1), emptied it (-1) or neither.

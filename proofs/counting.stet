@@ -68,12 +68,6 @@ pub proof fn count_by_pairing(
     at => Int(by_position(at)),
     n => Int(by_number(n)),
   )
-  count_is_sum(size, by_position)
-  count_is_sum(end, by_number)
-}
-
-pub proof fn count_is_sum(end: Int, passes: fn(Int) -> Bool) {
-  claim range_list(0, end).count(passes) == range_list(0, end).sum(n => Int(passes(n)))
 }
 
 // A total over some numbers, each listed once, is one over the range that they're in.
@@ -161,9 +155,6 @@ pub proof fn count_after_changes(
   require every n in 0..end { Int(after(n)) == Int(before(n)) + change(n) }
   claim range_list(0, end).count(after)
     == range_list(0, end).count(before) + range_list(0, end).sum(change)
-
-  count_is_sum(end, before)
-  count_is_sum(end, after)
 }
 
 pub proof fn count_adds(
@@ -175,7 +166,4 @@ pub proof fn count_adds(
   require every n in 0..end { Int(whole(n)) == Int(one(n)) + Int(other(n)) }
   claim range_list(0, end).count(whole)
     == range_list(0, end).count(one) + range_list(0, end).count(other)
-
-  count_after_changes(end, one, whole, n => Int(other(n)))
-  count_is_sum(end, other)
 }

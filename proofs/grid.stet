@@ -24,17 +24,6 @@ pub proof fn Grid.sizes_are_totals(self) {
   claim every column, count in @column_groups.counts { max(count, 0) == @column_total(column) }
 }
 
-pub proof fn Grid.size_is_total(self) {
-  require @is_sound()
-  claim @size() == range_list(0, @rows.size).sum(row => @row_total(row))
-
-  @sizes_are_totals()
-  prove every end in 0..=@rows.size {
-    @row_groups.counts[..end].sum(count => max(count, 0))
-      == range_list(0, end).sum(row => @row_total(row))
-  }
-}
-
 proof fn size_is_count<T: Owned + Copy>(line: Line<T>, end: Int) {
   require line.is_sound(), every number: Int { not line.has(number) or number < end }
   claim line.cells.size == range_list(0, end).count(number => line.has(number))
@@ -96,8 +85,6 @@ pub proof fn Grid.visits_count_row(self, row: Int, visited: [Size]) {
   require @is_sound(), @are_columns_of(row, visited)
   claim visited.size == @row_total(row)
 
-  @entries_are_counted()
-  prove every column in visited { is_among(visited, column) }
   count_over_range(visited, @columns.size, _ => true)
 }
 
@@ -105,8 +92,6 @@ pub proof fn Grid.visits_count_column(self, column: Int, visited: [Size]) {
   require @is_sound(), @are_rows_of(column, visited)
   claim visited.size == @column_total(column)
 
-  @entries_are_counted()
-  prove every row in visited { is_among(visited, row) }
   count_over_range(visited, @rows.size, _ => true)
 }
 
@@ -151,8 +136,6 @@ proof fn Grid.row_lists_entry(self, row: Size, at: Int) {
   require @is_sound(), row < @rows.size, 0 <= at < @rows[row].cells.size
   claim @rows[row].is_sound() and @rows[row].cells[at].number < @columns.size
   claim identical(@at(row, @rows[row].cells[at].number), some(@rows[row].cells[at].value))
-
-  prove @is_linked() and is_listed(@rows, row, @rows[row].cells[at].number)
 }
 
 proof fn Grid.column_lists_entry(self, column: Size, at: Int) {
@@ -162,8 +145,6 @@ proof fn Grid.column_lists_entry(self, column: Size, at: Int) {
 
   claim @columns[column].is_sound() and row < @rows.size and @rows[row].is_sound()
   claim @has(row, column) and identical(@at(row, column), @rows[row].at(column))
-
-  prove @is_linked() and is_listed(@columns, column, row)
 }
 
 proof fn Grid.block_holds_entry(self, row: Size, column: Size) {
@@ -171,8 +152,6 @@ proof fn Grid.block_holds_entry(self, row: Size, column: Size) {
   claim row < @rows.size and @rows[row].is_sound() and not @rows[row].has(column)
   claim column < @columns.size and @columns[column].is_sound() and not @columns[column].has(row)
   claim identical(@at(row, column), @block.at(row, column))
-
-  prove @is_linked() and not is_listed(@rows, row, column)
 }
 
 proof fn Grid.row_is_visited(self, row: Size, visited: [Size], in_block: [Size]) {
@@ -181,11 +160,6 @@ proof fn Grid.row_is_visited(self, row: Size, visited: [Size], in_block: [Size])
     has_visited(visited, @rows[row], @rows[row].cells.size, in_block)
   require every column: Int { is_among(in_block, column) == @block.has_entry(row, column) }
   claim @are_columns_of(row, visited)
-
-  prove @is_linked()
-  prove every column: Int {
-    @has(row, column) == (is_listed(@rows, row, column) or @block.has_entry(row, column))
-  }
 }
 
 proof fn Grid.column_is_visited(self, column: Size, visited: [Size], in_block: [Size]) {
@@ -194,11 +168,6 @@ proof fn Grid.column_is_visited(self, column: Size, visited: [Size], in_block: [
     has_visited(visited, @columns[column], @columns[column].cells.size, in_block)
   require every row: Int { is_among(in_block, row) == @block.has_entry(row, column) }
   claim @are_rows_of(column, visited)
-
-  prove @is_linked()
-  prove every row: Int {
-    @has(row, column) == (is_listed(@columns, column, row) or @block.has_entry(row, column))
-  }
 }
 
 proof fn Grid.counts_follow_emptied_row(self, before: Grid<T>, row: Size) {

@@ -31,7 +31,6 @@ proof fn Grid.missing_in_block(self, target: Size, source: Size) {
   require @is_sound(), @has_dense_rows(target, source)
   claim @missing(target, source) == @block.missing(target, source)
 
-  prove @is_linked()
   prove every c: Int {
     (@has(source, c) and not @has(target, c))
       == (@block.has_entry(source, c) and not @block.has_entry(target, c))
@@ -51,18 +50,11 @@ proof fn Grid.missing_across_block(self, column: Size, source: Size) {
     == range_list(0, @block.rows.numbers.size).sum(row => @block.missing_below(row, column, source))
 
   prove @is_linked()
-  prove every row: Int { @has(row, column) == @block.has_entry(row, column) }
   prove every row in 0..@rows.size {
     @block.missing_below(row, column, source)
       == if @has(row, column) { @missing(row, source) } else { 0 }
   } by {
     if @has(row, column) { @missing_in_block(row, source) }
-  }
-
-  prove every end in @block.rows.numbers.size..=@rows.size {
-    range_list(0, end).sum(row => @block.missing_below(row, column, source))
-      == range_list(0, @block.rows.numbers.size)
-        .sum(row => @block.missing_below(row, column, source))
   }
 }
 
@@ -101,8 +93,6 @@ pub proof fn added_row_is_predicted<T: Owned + Copy>(
   }
 
   claim after.created_since(before) <= before.missing(target, source)
-
-  prove every r in 0..before.rows.size { r == target or after.created_in(before, r) == 0 }
 
   sum_differs_at(range_list(0, before.rows.size), target, r => after.created_in(before, r), _ => 0)
 }

@@ -12,8 +12,6 @@ proof fn Matrix.costs_are_known(self) {
     }
   } by {
     @grid.entries_are_counted()
-    @grid.sizes_are_totals()
-    unfold markowitz.cost_for(@grid.row_total(row), @grid.column_total(column))
   }
 }
 

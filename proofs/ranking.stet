@@ -125,26 +125,6 @@ spec fn is_key_for<A: Arithmetic>(
   }
 }
 
-proof fn stable_lone_is_large<A: Arithmetic>(
-  arithmetic: A,
-  grid: Grid<A.Value>,
-  row: Size,
-  bounds: Bounds,
-) {
-  spec large = magnitude_at(arithmetic, grid, row, bounds.large_column)
-
-  require can_rank(arithmetic, grid)
-
-  claim every column: Int {
-    if is_stable(arithmetic, grid, row, column)
-        and covers_lone(bounds, magnitude_at(arithmetic, grid, row, column)) {
-      bounds.largest_lone != no_lone_entry and not (bounds.largest_lone < usual_threshold * large)
-    }
-  } by {
-    unfold is_stable(arithmetic, grid, row, column)
-  }
-}
-
 // A lower score is better.
 spec fn score_of<A: Arithmetic>(arithmetic: A, grid: Grid<A.Value>, row: Int, column: Int) -> Int {
   (if is_stable(arithmetic, grid, row, column) { 0 } else { tiny_penalty })
@@ -188,7 +168,6 @@ proof fn largest_is_stable<A: Arithmetic>(
       == (grid.has(row, column)
         and not (magnitude_at(arithmetic, grid, row, column) < usual_threshold * largest))
   } by {
-    unfold is_stable(arithmetic, grid, row, column)
     markowitz.largest_decides(
       grid,
       row,
@@ -202,7 +181,6 @@ proof fn largest_is_stable<A: Arithmetic>(
   claim any column: Int { is_stable(arithmetic, grid, row, column) }
 
   grid.sizes_are_totals()
-  prove grid.row_total(row) > 0
   prove any column in 0..grid.column_count() { grid.has(row, column) }
   prove not (largest < usual_threshold * largest)
 }
@@ -218,15 +196,7 @@ proof fn Ranking.keys_are_low<A: Arithmetic>(self, arithmetic: A, grid: Grid<A.V
     }
   } by {
     grid.entries_are_counted()
-    if is_stable(arithmetic, grid, row, column) {
-      prove @fits_column(arithmetic, grid, column)
-      cost_grows_with(
-        grid.row_groups.count_of(row),
-        @bounds[row].shortest_stable,
-        grid.row_groups.count_of(row),
-        grid.column_groups.count_of(column),
-      )
-    }
+    if is_stable(arithmetic, grid, row, column) { prove @fits_column(arithmetic, grid, column) }
   }
 }
 
@@ -239,8 +209,6 @@ pub proof fn unmeasured_are_stable<A: Arithmetic>(arithmetic: A, grid: Grid<A.Va
         is_stable(arithmetic, grid, row, column) == grid.has(row, column)
       }
     }
-  } by {
-    unfold is_stable(arithmetic, grid, row, column)
   }
 }
 

@@ -22,23 +22,12 @@ proof fn Grid.lists_have_all(self) {
 proof fn block_has_no_zero<A: Arithmetic>(arithmetic: A, grid: Grid<A.Value>) {
   require has_no_zero(arithmetic, grid)
   claim block.has_no_zero(arithmetic, grid.block)
-
-  prove every row: Int {
-    every column: Int {
-      if grid.block.has_entry(row, column) {
-        identical(grid.block.at(row, column), grid.at(row, column))
-      }
-    }
-  }
 }
 
 proof fn Grid.block_has_pivot_lines(self, row: Size, column: Size) {
   require @is_sound(), @has_dense_pivot(row, column)
   claim every c: Int { identical(@at(row, c), @block.at(row, c)) }
   claim every r: Int { identical(@at(r, column), @block.at(r, column)) }
-
-  prove @is_linked()
-  prove every r: Int { not is_listed(@rows, r, column) }
 }
 
 proof fn Grid.counts_follow_added_row(self, before: Grid<T>, target: Size, source: Size) {

@@ -156,6 +156,7 @@ proof fn shoup_is_close(prime: u32, factor: u32, ratio: u32, value: u32) {
   claim 0 <= left < 2 * prime
   claim product_modulo(prime, factor, value) == if left < prime { left } else { left - prime }
 
+  // The quotient is at most 1 too low, since each of two roundings loses less than 1.
   quotient = value * ratio / radix
   (lost, low) = (factor * radix % prime, value * ratio % radix)
   prove factor * radix == ratio * prime + lost
@@ -226,6 +227,7 @@ pub proof fn subtracting_adds(prime: u32, factor: u32, negated: u32, added: u32,
     == (value + factor * added % prime) % prime
   claim factor * added % prime % prime == factor * added % prime
 
+  // The two factors add up to a multiple of the prime, and so do their products.
   (up, down) = (factor * added % prime, product_modulo(prime, negated, added))
   times = (negated + factor) / prime * added - factor * added / prime - negated * added / prime
   prove negated + factor == (negated + factor) / prime * prime

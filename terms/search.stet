@@ -19,9 +19,6 @@ pub proof fn cost_grows_with(row_size: Int, column_size: Int, larger_row: Int, l
   claim if 1 <= row_size <= larger_row and 1 <= column_size <= larger_column {
     cost_for(row_size, column_size) <= cost_for(larger_row, larger_column)
   }
-
-  unfold cost_for(row_size, column_size)
-  unfold cost_for(larger_row, larger_column)
 }
 
 proof fn cost_grows<T: Owned + Copy>(
@@ -34,13 +31,6 @@ proof fn cost_grows<T: Owned + Copy>(
   require 1 <= grid.row_groups.count_of(row) <= grid.row_groups.count_of(fuller_row)
   require 1 <= grid.column_groups.count_of(column) <= grid.column_groups.count_of(fuller_column)
   claim cost_of(grid, row, column) <= cost_of(grid, fuller_row, fuller_column)
-
-  cost_grows_with(
-    grid.row_groups.count_of(row),
-    grid.column_groups.count_of(column),
-    grid.row_groups.count_of(fuller_row),
-    grid.column_groups.count_of(fuller_column),
-  )
 }
 
 // Stability
@@ -93,7 +83,6 @@ pub proof fn largest_decides<T: Owned + Copy>(
   require grid.is_sound(), 0.0 < threshold <= 1.0, is_largest(grid, row, largest, magnitude)
   claim is_large_enough(grid, row, size, threshold, magnitude) == not (size < threshold * largest)
 
-  grid.entries_are_counted()
   prove not grid.has(row, -1) and identical(magnitude_at(grid, row, -1, magnitude), 0.0)
   prove every column: Int {
     if size < threshold * magnitude_at(grid, row, column, magnitude) { size < threshold * largest }
