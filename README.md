@@ -76,7 +76,7 @@ fn main() {
 
 `eliminate` also needs `Field`, which has `negate` and `divide`. `suggest_stable_pivot` needs `Measured`, which has `magnitude`.
 
-Three more members are optional, and only add speed: `known_magnitude`, `exact_inverse` and `add_dense_row`. `Floats` and `Modulo` have those that suit them, and arithmetic.stet says what each has to do.
+Three more members are optional, and only add speed: `known_magnitude`, `exact_inverse` and `add_dense_row`. `Floats` and `Modulo` have those that suit them, and arithmetic.stet says what each has to do. If you write your own `add_dense_row`, `stet prove` asks you to prove that it gives the usual sums.
 
 ## Speed
 
@@ -98,25 +98,34 @@ bench/main.stet times a solver's whole job: assembling a system, and then sugges
 
 ## What's proved
 
-These hold for every call that returns.
+These hold at any size, after any series of edits, and whether an entry is in a list or in the dense block. The claims are on the functions in elimination.stet, in the terms of terms/matrix.stet.
 
-- `rows_of_size` and `columns_of_size` list just the lines that aren't retired and whose `row_size` or `column_size` is that number. That those sizes are right is only tested.
-- A new matrix has the rows and columns that you asked for, none retired, and each row's size is 0. A swap doesn't change how many there are.
+- **Rows and columns agree.** `row` and `column` each give just the entries that `get` finds there, once each. `has` and `any_in_row` speak of the same entries.
+- **No zero is stored.** No entry is a value that the arithmetic calls zero.
+- **Edits are right.** A new matrix is empty. Editing an entry, adding or scaling a row, swapping, retiring and eliminating leave the right value in each place, and change no other.
+- **What's taken out is handed over.** Retiring a line returns its entries. A `Step` has the pivot, the rest of its row, and each multiplier that isn't zero, once each.
+- **Sizes are right.** `row_size`, `column_size` and `entry_count` count the entries. `rows_of_size` and `columns_of_size` list just the lines of that size that aren't retired. `active_rows` and `active_columns` list each line that isn't retired once, from the emptiest to the fullest. A retired line stays retired and empty.
+- **A suggested pivot is the cheapest.** `suggest_pivot` returns an entry that you accept, with its true cost. None that you accept is cheaper, and it returns none only if you accept none. That includes the pivot that's kept from the last elimination, which is never out of date.
+- **So is a stable one.** `suggest_stable_pivot` does the same for the entries that are large enough, at any threshold. It returns a pivot as long as any entry is left.
+- **Growth is never underestimated.** `add_row` and `eliminate` never create more entries than were predicted just before, with nothing taken off for those that cancel. A prediction counts only the empty places that the operation could fill.
+- **The fast arithmetic is the plain one.** The vector code of `Floats` and `Modulo` gives what their `add` and `multiply` give, place by place.
+- **Reading never panics,** if its row and column are in range. That's `get`, `has`, `row`, `column`, `any_in_row`, the sizes, the lists of lines, `is_active_row` and `is_active_column`.
+
+### Where the proofs stop
+
+- They're about calls that return. Reading entries, editing one, scaling, swapping, predicting and suggesting are proved not to go on forever. That isn't proved of `add_row`, retiring or `eliminate`.
+- Your arithmetic's functions have to return, and give the same answer for the same arguments. So does a test that you pass to `suggest_pivot` or `any_in_row`, which is proved for every test that accepts a fixed set of places.
+- The two suggestions rely on `known_magnitude` being given for every value or for none, on its being the `magnitude`, and on that never being negative. The values that `eliminate` leaves and its multipliers rely on `exact_inverse` being exact. proved.stet proves all of that for `Floats` and `Modulo`. Nothing checks it for your own arithmetic.
+- A right value is the one that your arithmetic gives. Nothing is proved about how far floats round.
+
+The first time that you run `stet prove` on a program with a claim or an arithmetic of its own, it proves the matrix's rules again for that program. That takes a minute or two on four cores.
 
 ## What's only tested
 
-The storage and the search were rewritten for speed, and the first six of these haven't been proved again since. Each is still a `tested claim`, which the tests check on small matrices.
-
-- Reading a row and reading a column each give just the entries that `get` finds there, once each, so the two always agree.
-- No stored value is one that the arithmetic calls zero.
-- Editing an entry, adding or scaling a row, swapping, retiring and eliminating leave the right value in each place, and change no other.
-- Each line's size is its number of entries, and a retired line stays retired and empty.
-- `suggest_pivot` returns an entry that you accept, none that you accept is cheaper, and it returns none only if you accept none.
-- `add_row` and `eliminate` never create more entries than were predicted just before, with nothing taken off for those that cancel.
-- That a correct call never panics and always ends.
+- That a correct call to make, edit, predict, suggest or eliminate never panics. The code keeps its run-time guards there, so a slip would panic and not give a wrong answer. `stet add` counts those guards in its warning.
+- That `add_row`, retiring and `eliminate` always end.
 - That the steps from `eliminate` multiply back to the original matrix.
-- That `suggest_stable_pivot` returns the cheapest entry that's large enough.
-- `active_rows`, `active_columns` and `any_in_row`.
-- The arithmetic of `Floats` and `Modulo`, with and without vectors.
+- That `divide` in `Modulo` undoes `multiply`.
+- That several cores give the same bits as one, and break ties between pivots in the same way.
 
 The tests compare random edits with a dense matrix, and whole solves with a plain sparse one. test/full_size.sh checks the first five systems above at their full size, on one core and on several.
