@@ -1,0 +1,75 @@
+// Most of a system's pivots are as cheap as some others, so how ties are broken decides how far
+// floats round and how much work is left.
+import elimination { Matrix, Step }
+import elimination/arithmetic { Floats }
+
+// Solves for a known answer, which is 0 after the first `size` unknowns, and returns the total
+// error.
+fn solving_error(take system: Matrix<Floats>, size: Size) -> F64 {
+  answer =
+    List.filled_by(system.column_count(), at => if at < size { F64(at).sin() + 2.0 } else { 0.0 })
+  var matrix = system, steps = List<Step<F64>>()
+  var totals = List.filled_by(matrix.row_count(), row => {
+    matrix.row(row).sum(entry => entry.value * answer[entry.column])
+  })
+
+  while matrix.suggest_stable_pivot() is some(pivot) {
+    step = matrix.eliminate(pivot.row, pivot.column)
+    for entry in step.multipliers { totals[entry.row] -= entry.value * totals[pivot.row] }
+    steps.push(step)
+  }
+
+  var x = List.filled(answer.size, 0.0), error = 0.0
+  for step in reverse steps {
+    rest = step.others.sum(entry => entry.value * x[entry.column])
+    x[step.pivot.column] = (totals[step.pivot.row] - rest) / step.pivot.value
+  }
+
+  for at, value in x { error += (value - answer[at]).abs() }
+  error
+}
+
+// Each unknown is tied to the one that's `stride` places on, by `weight` times its own coefficient.
+fn add_ring(edit matrix: Matrix<Floats>, size: Size, stride: Size, weight: F64) {
+  for at in 0..size {
+    matrix.add(at, at, 1.0)
+    matrix.add(at, (at + stride) % size, weight)
+  }
+}
+
+test "a ring of 60 equations is solved" {
+  var matrix = Matrix.new(60, 60, Floats {})
+  add_ring(edit matrix, 60, 59, 2.0)
+  expect solving_error(matrix, 60) < 1e-9
+}
+
+// A square mesh, in which the equation for each point is in the row that `rows` gives.
+fn mesh(side: Size, rows: [Size]) -> Matrix<Floats> {
+  var matrix = Matrix.new(rows.size, rows.size, Floats {})
+  for at, row in rows {
+    matrix.set(row, at, 4.0)
+    for other in [if at % side > 0 { at - 1 } else { -1 }, at - side] {
+      if other < 0 { continue }
+      matrix.set(row, other, -1.0)
+      matrix.set(rows[other], at, -1.0)
+    }
+  }
+
+  matrix
+}
+
+// The number of multiplications that eliminating takes.
+fn products(take system: Matrix<Floats>) -> Int {
+  var matrix = system, total = 0
+  while matrix.suggest_stable_pivot() is some(pivot) {
+    total += pivot.cost
+    _ = matrix.eliminate(pivot.row, pivot.column)
+  }
+
+  total
+}
+
+test "a mesh takes no more work with its equations in reverse order" {
+  rows = List.filled_by(100 * 100, at => Size(at))
+  expect products(mesh(100, rows.reversed())) < products(mesh(100, rows)) * 5 / 4
+}
