@@ -1,6 +1,7 @@
 // Most of a system's pivots are as cheap as some others, so how ties are broken decides how far
 // floats round and how much work is left.
 import elimination { Matrix, Step }
+import random
 import elimination/arithmetic { Floats }
 
 // Solves for a known answer, which is 0 after the first `size` unknowns, and returns the total
@@ -43,6 +44,34 @@ test "a ring of 60 equations is solved" {
   expect solving_error(matrix, 60) < 1e-9
 }
 
+// Any weight that's well away from 1 and -1 makes a system that can be solved accurately.
+test "one-way rings are solved, whatever their size, order and weight" (has_rail: Bool, seed: u64) {
+  var rng = random.new(seed)
+  (count, length) = (1 + rng.below(3), 3 + rng.below(80))
+  size = Size(count * length)
+  var matrix = Matrix.new(size + 3, size + 700, Floats {})
+  weight = (1.5 + 10.0 * rng.float()).powi(1 - 2 * rng.below(2)) * F64(1 - 2 * rng.below(2))
+  add_ring(
+    edit matrix,
+    size,
+    count * [1, length - 1, 1 + rng.below(length - 1)][rng.below(3)],
+    weight,
+  )
+
+  // Three full rows wait until the ring is done. Meanwhile one's many tiny entries slow the plain
+  // search, so that the package ranks the rows.
+  if has_rail {
+    for at in size..matrix.column_count() { matrix.set(size, at, 0.01) }
+    for row in size..size + 3 {
+      for column in size..size + 3 {
+        matrix.set(row, column, if row == column { 3.0 } else { 1.0 })
+      }
+    }
+  }
+
+  expect solving_error(matrix, size) < 1e-9
+}
+
 // A square mesh, in which the equation for each point is in the row that `rows` gives.
 fn mesh(side: Size, rows: [Size]) -> Matrix<Floats> {
   var matrix = Matrix.new(rows.size, rows.size, Floats {})
@@ -72,4 +101,19 @@ fn products(take system: Matrix<Floats>) -> Int {
 test "a mesh takes no more work with its equations in reverse order" {
   rows = List.filled_by(100 * 100, at => Size(at))
   expect products(mesh(100, rows.reversed())) < products(mesh(100, rows)) * 5 / 4
+}
+
+// A tie that's broken badly now and then can cost a few times as much, so this takes the median.
+test "a mesh takes no more work with its equations shuffled or shifted" {
+  rows = List.filled_by(80 * 80, at => Size(at))
+  is_shifted = each(false, true)
+  var rng = random.new(1), totals = List<Int>()
+  for _ in 0..3 {
+    shift = 1 + rng.below(rows.size - 1)
+    var moved = rows[shift..] + rows[..shift]
+    if not is_shifted { rng.shuffle(edit moved) }
+    totals.push(products(mesh(80, moved)))
+  }
+
+  expect totals.sorted()[1] < products(mesh(80, rows)) * 5 / 4
 }
