@@ -533,7 +533,7 @@ fn Matrix.is_cheapest_stable<A: Measured>(self, pivot: Pivot, threshold: Thresho
   }
 
   if is_measured and threshold <= usual_threshold { return threshold == usual_threshold }
-  largest = markowitz.largest_in_row(@grid, pivot.row, other => @arithmetic.magnitude(other))
+  (largest, _) = markowitz.largest_in_row(@grid, pivot.row, other => @arithmetic.magnitude(other))
   proof if threshold > 0.0 {
     markowitz.largest_decides(
       @grid,

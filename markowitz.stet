@@ -26,8 +26,8 @@ type Sieve {
 // The cheapest entry that's accepted, and isn't tiny beside the rest of its row. At a threshold of
 // 0, none is tiny.
 //
-// A tie goes to the favorite row's entry on the diagonal. It adds the number of entries that it
-// reads to `work`.
+// A tie goes to the favorite row's entry in its `favorite_column`. It adds the number of entries
+// that it reads to `work`.
 pub fn cheapest<T: Owned + Copy>(
   grid: Grid<T>,
   favorite: Size?,
@@ -53,10 +53,12 @@ pub fn cheapest<T: Owned + Copy>(
   var read_by_row = 0, read_by_column = 0, sieve = Sieve { threshold }
   proof if is_ready { grid.entries_are_counted() }
 
-  // Of equally cheap pivots, one on the diagonal keeps a symmetric pattern symmetric. That creates
-  // far fewer entries later, and lets the next search end at once too.
-  if (favorite else rows.first()) is some(row) and row < grid.column_count() {
-    best = better(grid, best, row, row, edit sieve, magnitude, accepts)
+  if (favorite else rows.first()) is some(row) {
+    large_column = if threshold == 0.0 { row } else { sieve.start_with(grid, row, magnitude) }
+    column = favorite_column(grid, row, large_column)
+    if column < grid.column_count() {
+      best = better(grid, best, row, column, edit sieve, magnitude, accepts)
+    }
   }
 
   is_all_dense = grid.is_all_dense()
@@ -124,6 +126,40 @@ pub fn cheapest<T: Owned + Copy>(
   best
 }
 
+// The column that wins a tie within a row, given the column of the row's largest entry.
+//
+// A pivot on the diagonal keeps a symmetric pattern symmetric. That creates far fewer entries
+// later, and lets the next search end at once too. With no symmetry to keep, the largest entry is
+// better. It rounds least, and if the equations were only put in another order, it's usually the
+// one that was on the diagonal.
+pub inline fn favorite_column<T: Owned + Copy>(
+  grid: Grid<T>,
+  row: Size,
+  large_column: Size,
+) -> Size {
+  is_symmetric = large_column != row
+    and max(row, large_column) < min(grid.row_count(), grid.column_count())
+    and grid.get(row, row) is not none
+    and grid.get(large_column, row) is not none
+  if is_symmetric { row } else { large_column }
+}
+
+// Measures the search's first row, and returns the column of its largest entry.
+inline fn Sieve.start_with<T: Owned + Copy>(
+  edit self,
+  grid: Grid<T>,
+  row: Size,
+  magnitude: fn(T) -> F64,
+) -> Size {
+  claim identical(@threshold, old @threshold)
+  claim if (old self).is_sound(grid, magnitude) { @is_sound(grid, magnitude) }
+
+  (largest, column) = largest_in_row(grid, row, magnitude)
+  @first = (row, largest)
+  @work += grid.row_size(row)
+  column
+}
+
 inline fn Sieve.passes<T: Owned + Copy>(
   edit self,
   grid: Grid<T>,
@@ -165,13 +201,8 @@ fn Sieve.measure<T: Owned + Copy>(
 
   if @others.get(row) is some(known) { return known }
   @work += grid.row_size(row)
-  largest = largest_in_row(grid, row, magnitude)
-  if @first is none {
-    @first = (row, largest)
-  } else if grid.row_size(row) > longest_to_reread {
-    @others[row] = largest
-  }
-
+  (largest, _) = largest_in_row(grid, row, magnitude)
+  if grid.row_size(row) > longest_to_reread { @others[row] = largest }
   largest
 }
 
@@ -180,12 +211,17 @@ pub inline fn is_tiny(magnitude: F64, threshold: F64, largest: F64) -> Bool {
   magnitude < threshold * largest
 }
 
-// The largest magnitude in a row, leaving out any NaN.
-pub fn largest_in_row<T: Owned + Copy>(grid: Grid<T>, row: Size, magnitude: fn(T) -> F64) -> F64 {
-  claim if grid.is_sound() { is_largest(grid, row, result, magnitude) }
+// The largest magnitude in a row, leaving out any NaN, and its column. If that's 0, the column is
+// the diagonal's, which may be outside the matrix.
+pub inline fn largest_in_row<T: Owned + Copy>(
+  grid: Grid<T>,
+  row: Size,
+  magnitude: fn(T) -> F64,
+) -> (F64, Size) {
+  claim if grid.is_sound() { is_largest(grid, row, result.0, magnitude) }
 
-  var largest = 0.0, visited = none_visited()
-  grid.each_in_row(row, edit visited, (_, value) => {
+  var largest = 0.0, found = row, visited = none_visited()
+  grid.each_in_row(row, edit visited, (number, value) => {
     invariant largest >= 0.0
     invariant if grid.is_sound() {
       (every column in visited { not (magnitude_at(grid, row, column, magnitude) > largest) })
@@ -194,10 +230,11 @@ pub fn largest_in_row<T: Owned + Copy>(grid: Grid<T>, row: Size, magnitude: fn(T
         })
     }
 
+    found = if magnitude(value) > largest { number } else { found }
     largest = if magnitude(value) > largest { magnitude(value) } else { largest }
   })
 
-  largest
+  (largest, found)
 }
 
 fn search_row<T: Owned + Copy>(

@@ -515,13 +515,14 @@ inline fn measure_row<A: Arithmetic>(
   claim if is_ready { are_exact(arithmetic, grid, row, result.0, result.1) }
 
   sizes = grid.column_groups.counts[..]
-  largest = markowitz.largest_in_row(grid, row, value => magnitude(arithmetic, value))
+  (largest, large_column) =
+    markowitz.largest_in_row(grid, row, value => magnitude(arithmetic, value))
   proof if is_ready {
     grid.entries_are_counted()
     largest_is_stable(arithmetic, grid, row, largest)
   }
 
-  // As in the plain search, a tie goes to the diagonal.
+  favorite = markowitz.favorite_column(grid, row, large_column)
   var bounds = Bounds { shortest: grid.row_count() }
   var best: Size = 0, best_score = Int.max_value(), visited = none_visited()
   grid.each_in_row(row, edit visited, (column, value) => {
@@ -535,7 +536,7 @@ inline fn measure_row<A: Arithmetic>(
           bounds,
           magnitude_at(arithmetic, grid, row, seen),
           grid.column_groups.count_of(seen),
-        ) and best_score <= score_of(arithmetic, grid, row, seen)
+        ) and best_score <= score_of(arithmetic, grid, row, seen, favorite)
       }
     }
 
@@ -543,7 +544,7 @@ inline fn measure_row<A: Arithmetic>(
       if visited.is_empty() {
         best_score == Int.max_value()
       } else {
-        best_score == score_of(arithmetic, grid, row, best) and grid.has(row, best)
+        best_score == score_of(arithmetic, grid, row, best, favorite) and grid.has(row, best)
       }
     }
 
@@ -556,10 +557,10 @@ inline fn measure_row<A: Arithmetic>(
 
     // A tiny entry loses to any other, and no branch depends on it.
     penalty = Int(is_tiny(weight, usual_threshold, largest)) * tiny_penalty
-    score = penalty + size * 2 + Int(column != row)
+    score = penalty + size * 2 + Int(column != favorite)
     prove if is_ready {
       identical(weight, magnitude_at(arithmetic, grid, row, column))
-        and score == score_of(arithmetic, grid, row, column)
+        and score == score_of(arithmetic, grid, row, column, favorite)
     }
 
     best = if score < best_score { column } else { best }
@@ -571,7 +572,7 @@ inline fn measure_row<A: Arithmetic>(
     prove every column: Int { grid.has(row, column) == is_among(visited, column) }
     prove every column: Int {
       if grid.has(row, column) {
-        best_score <= score_of(arithmetic, grid, row, column)
+        best_score <= score_of(arithmetic, grid, row, column, favorite)
           and 1 <= grid.column_groups.count_of(column) <= 1 << 56
       }
     }
@@ -580,24 +581,6 @@ inline fn measure_row<A: Arithmetic>(
     prove are_exact(arithmetic, grid, row, bounds, best)
   }
 
-  if bounds.largest_lone != no_lone_entry {
-    bounds.large_column = column_of(arithmetic, grid, row, largest)
-  }
-
+  if largest > 0.0 { bounds.large_column = large_column }
   (bounds, best)
-}
-
-// The column of an entry that has this magnitude, or 0.
-inline fn column_of<A: Arithmetic>(
-  arithmetic: A,
-  grid: Grid<A.Value>,
-  row: Size,
-  size: F64,
-) -> Size {
-  var found: Size = 0, visited = none_visited()
-  grid.each_in_row(row, edit visited, (column, value) => {
-    if magnitude(arithmetic, value) == size { found = column }
-  })
-
-  found
 }

@@ -126,10 +126,16 @@ spec fn is_key_for<A: Arithmetic>(
 }
 
 // A lower score is better.
-spec fn score_of<A: Arithmetic>(arithmetic: A, grid: Grid<A.Value>, row: Int, column: Int) -> Int {
+spec fn score_of<A: Arithmetic>(
+  arithmetic: A,
+  grid: Grid<A.Value>,
+  row: Int,
+  column: Int,
+  favorite: Int,
+) -> Int {
   (if is_stable(arithmetic, grid, row, column) { 0 } else { tiny_penalty })
     + grid.column_groups.count_of(column) * 2
-    + Int(column != row)
+    + Int(column != favorite)
 }
 
 spec fn are_exact<A: Arithmetic>(
