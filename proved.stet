@@ -1,5 +1,5 @@
 // This file is only here for its proofs, and the package's users can't import it.
-import ./arithmetic { Arithmetic, Floats, Modulo }
+import ./arithmetic { Arithmetic, Field, Floats, Modulo }
 import ./elimination { Matrix, Pivot, has_true_magnitudes, knows_all_magnitudes_or_none }
 import ./terms/sums { has_true_inverse }
 
@@ -33,4 +33,27 @@ pub proof fn floats_keep_their_promises(divisor: F64) {
 pub proof fn remainders_keep_their_promises(field: Modulo, divisor: u32) {
   claim knows_all_magnitudes_or_none(field)
   claim if not field.is_zero(divisor) { has_true_inverse(field, divisor) }
+}
+
+// A generic proof assumes that an arithmetic never panics, but an importer has to prove the rules
+// for its own. Each function of this one can overflow or divide by zero.
+pub data Fragile { modulus: Int }
+
+pub Fragile is Arithmetic, Field {
+  Value = Int
+
+  fn is_zero(self, value: Int) -> Bool { value % @modulus == 0 }
+  fn add(self, a: Int, b: Int) -> Int { a + b }
+  fn multiply(self, a: Int, b: Int) -> Int { a * b }
+  fn negate(self, value: Int) -> Int { -value }
+  fn divide(self, dividend: Int, divisor: Int) -> Int { dividend * divisor.pow(@modulus - 2) }
+}
+
+// It makes each call that uses the arithmetic, so that those are proved for this one.
+pub fn use_fragile(edit matrix: Matrix<Fragile>, value: Int) {
+  matrix.set(0, 0, value)
+  matrix.add(1, 0, value)
+  matrix.scale_row(0, value)
+  matrix.add_row(1, 0, value)
+  _ = matrix.eliminate(0, 0)
 }

@@ -52,3 +52,44 @@ prove_importer whole_numbers Arithmetic 2 <<END
   fn add(self, a: Int, b: Int) -> Int { a + b }
   fn multiply(self, a: Int, b: Int) -> Int { a * b }
 END
+
+prove_importer remainders "Arithmetic, Field" 2 <<END
+  Value = Int
+
+  fn is_zero(self, value: Int) -> Bool { value == 0 }
+  fn add(self, a: Int, b: Int) -> Int { (a + b) % 13 }
+  fn multiply(self, a: Int, b: Int) -> Int { a * b % 13 }
+  fn negate(self, value: Int) -> Int { (13 - value) % 13 }
+  fn divide(self, dividend: Int, divisor: Int) -> Int { dividend * divisor.pow(11) % 13 }
+  fn exact_inverse(self, divisor: Int) -> Int? { divisor.pow(11) % 13 }
+END
+
+# The field with nine values, each of which owns memory.
+prove_importer polynomials "Arithmetic, Field" "[2, 1]" <<END
+  Value = List<Int>
+
+  fn is_zero(self, value: List<Int>) -> Bool { value[0] == 0 and value[1] == 0 }
+  fn add(self, a: List<Int>, b: List<Int>) -> List<Int> { [(a[0] + b[0]) % 3, (a[1] + b[1]) % 3] }
+  fn negate(self, value: List<Int>) -> List<Int> { value.map(term => (3 - term) % 3) }
+
+  fn multiply(self, a: List<Int>, b: List<Int>) -> List<Int> {
+    [(a[0] * b[0] + 2 * a[1] * b[1]) % 3, (a[0] * b[1] + a[1] * b[0]) % 3]
+  }
+
+  fn divide(self, dividend: List<Int>, divisor: List<Int>) -> List<Int> {
+    var quotient = copy dividend
+    for _ in 0..7 { quotient = @multiply(quotient, divisor) }
+    quotient
+  }
+END
+
+prove_importer floats "Arithmetic, Field" 2.0 <<END
+  Value = F32
+
+  fn is_zero(self, value: F32) -> Bool { value.abs() < 1e-30 }
+  fn add(self, a: F32, b: F32) -> F32 { a + b }
+  fn multiply(self, a: F32, b: F32) -> F32 { a * b }
+  fn negate(self, value: F32) -> F32 { -value }
+  fn divide(self, dividend: F32, divisor: F32) -> F32 { dividend / divisor }
+  fn known_magnitude(self, value: F32) -> F64? { F64(value.abs()) }
+END
