@@ -15,7 +15,9 @@ import ./proofs/counting {
   count_after_changes, count_after_drop, count_by_pairing, count_ends_early, sum_after_drop,
   sum_by_pairing,
 }
-import ./terms/sums { eliminated, is_stored_zero, is_sum_at, plus_multiple, quotient }
+import ./terms/sums {
+  counts_as_zero, eliminated, is_stored_zero, is_sum_at, negation_of, plus_multiple, quotient,
+}
 import ./terms/visits { Visited, are_distinct, is_among, no_progress, none_visited, note_visit }
 import ./vectors { lanes }
 

@@ -482,7 +482,7 @@ fn clear_column_with<A: Field>(
   spec before = old block
   spec is_ready = before.is_sound()
     and has_no_zero(arithmetic, before)
-    and not arithmetic.is_zero(pivot)
+    and not counts_as_zero(arithmetic, pivot)
     and column < before.width()
     and ends_by(source_mask, before.width() - 1)
 

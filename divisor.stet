@@ -1,13 +1,13 @@
 // A pivot's value, ready to divide a whole column by.
 
 import ./arithmetic { Field }
-import ./terms/sums { quotient }
+import ./terms/sums { counts_as_zero, quotient }
 
 pub type Divisor<A: Field> { pub readonly value: A.Value, inverse: A.Value? }
 
 pub fn Divisor.new(arithmetic: A, value: A.Value) -> Divisor<A> {
   claim identical(result.value, value)
-    and (arithmetic.is_zero(value) or result.is_sound(arithmetic))
+    and (counts_as_zero(arithmetic, value) or result.is_sound(arithmetic))
 
   Divisor { value, inverse: arithmetic.exact_inverse(value) }
 }
@@ -20,5 +20,5 @@ pub inline fn Divisor.divide(self, arithmetic: A, dividend: A.Value) -> A.Value 
 }
 
 pub spec fn Divisor.is_sound(self, arithmetic: A) -> Bool {
-  not arithmetic.is_zero(@value) and identical(@inverse, arithmetic.exact_inverse(@value))
+  not counts_as_zero(arithmetic, @value) and identical(@inverse, arithmetic.exact_inverse(@value))
 }

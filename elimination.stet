@@ -13,7 +13,9 @@ import ./block { swapped }
 import ./grid { Grid }
 import ./markowitz { usual_threshold }
 import ./ranking
-import ./terms/sums { has_true_inverse, plus, unless_zero }
+import ./terms/sums {
+  counts_as_zero, has_true_inverse, negation_of, plus, product_of, ratio_of, unless_zero,
+}
 import ./terms/visits { are_distinct }
 
 // A nonzero value with its place: `{ row: Size, column: Size, value: T }`.
@@ -272,7 +274,7 @@ pub fn Matrix.add_row(edit self, target: Size, source: Size, factor: A.Value) {
       if row == target and (old self).at(source, column) is some(value) {
         identical(
           @at(row, column),
-          plus(@arithmetic, (old self).at(row, column), @arithmetic.multiply(factor, value)),
+          plus(@arithmetic, (old self).at(row, column), product_of(@arithmetic, factor, value)),
         )
       } else {
         identical(@at(row, column), (old self).at(row, column))
@@ -310,7 +312,7 @@ pub fn Matrix.scale_row(edit self, row: Size, factor: A.Value) {
   claim every r in 0..@row_count() {
     every c in 0..@column_count() {
       if r == row and (old self).at(r, c) is some(value) {
-        identical(@at(r, c), unless_zero(@arithmetic, @arithmetic.multiply(factor, value)))
+        identical(@at(r, c), unless_zero(@arithmetic, product_of(@arithmetic, factor, value)))
       } else {
         identical(@at(r, c), (old self).at(r, c))
       }
@@ -326,7 +328,7 @@ pub fn Matrix.scale_row(edit self, row: Size, factor: A.Value) {
         if r == row
             and (old self).at(r, c) is some(value)
             and any at in 0..done { entries[at].column == c } {
-          identical(@at(r, c), unless_zero(@arithmetic, @arithmetic.multiply(factor, value)))
+          identical(@at(r, c), unless_zero(@arithmetic, product_of(@arithmetic, factor, value)))
         } else {
           identical(@at(r, c), (old self).at(r, c))
         }

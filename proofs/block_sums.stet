@@ -98,7 +98,7 @@ spec fn is_subtracted<A: Field>(
     and if outcome.is_target {
       is_added(
         arithmetic,
-        arithmetic.negate(outcome.multiplier),
+        negation_of(arithmetic, outcome.multiplier),
         step.last,
         step.source,
         step.source_mask,

@@ -47,8 +47,8 @@ spec fn Matrix.eliminated<A: Field>(self, row: Size, column: Size, r: Size, c: S
   if @at(row, column) is some(pivot)
       and @at(r, column) is some(below)
       and @at(row, c) is some(beside) {
-    factor = @arithmetic.negate(@arithmetic.divide(below, pivot))
-    return plus(@arithmetic, @at(r, c), @arithmetic.multiply(factor, beside))
+    factor = negation_of(@arithmetic, ratio_of(@arithmetic, below, pivot))
+    return plus(@arithmetic, @at(r, c), product_of(@arithmetic, factor, beside))
   }
 
   @at(r, c)
@@ -67,15 +67,15 @@ spec fn Matrix.are_multipliers<A: Field>(
   (every entry in entries {
     entry.column == pivot.column
       and entry.row != pivot.row
-      and not @arithmetic.is_zero(entry.value)
+      and not counts_as_zero(@arithmetic, entry.value)
       and @at(entry.row, entry.column) is some(below)
-      and identical(entry.value, @arithmetic.divide(below, pivot.value))
+      and identical(entry.value, ratio_of(@arithmetic, below, pivot.value))
   })
     and grid.has_distinct_rows(entries)
     and every row in 0..@row_count() {
       if row != pivot.row
           and @at(row, pivot.column) is some(below)
-          and not @arithmetic.is_zero(@arithmetic.divide(below, pivot.value)) {
+          and not counts_as_zero(@arithmetic, ratio_of(@arithmetic, below, pivot.value)) {
         any entry in entries { entry.row == row }
       }
     }

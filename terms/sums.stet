@@ -3,18 +3,56 @@
 import ../arithmetic { Arithmetic, Field }
 import ../bits { held, is_set }
 
+// Claims reach an arithmetic's operations only through these five. An importer proves the claims
+// again for its own arithmetic, and these keep that arithmetic's code out of the proofs. They also
+// have a value where it would panic, as by overflow. Which one doesn't matter, since the claims are
+// about calls that return.
+
+pub spec fn counts_as_zero<A: Arithmetic>(arithmetic: A, value: A.Value) -> Bool {
+  opaque
+
+  arithmetic.is_zero(value) returns _ and arithmetic.is_zero(value)
+}
+
+spec fn sum_of<A: Arithmetic>(arithmetic: A, a: A.Value, b: A.Value) -> A.Value {
+  opaque
+
+  if arithmetic.add(a, b) returns _ { arithmetic.add(a, b) } else { a }
+}
+
+pub spec fn product_of<A: Arithmetic>(arithmetic: A, a: A.Value, b: A.Value) -> A.Value {
+  opaque
+
+  if arithmetic.multiply(a, b) returns _ { arithmetic.multiply(a, b) } else { a }
+}
+
+pub spec fn negation_of<A: Field>(arithmetic: A, value: A.Value) -> A.Value {
+  opaque
+
+  if arithmetic.negate(value) returns _ { arithmetic.negate(value) } else { value }
+}
+
+pub spec fn ratio_of<A: Field>(arithmetic: A, a: A.Value, b: A.Value) -> A.Value {
+  opaque
+
+  if arithmetic.divide(a, b) returns _ { arithmetic.divide(a, b) } else { a }
+}
+
 // A value or a place that's ready to store: none stands for zero.
 pub spec fn unless_zero<A: Arithmetic>(arithmetic: A, value: A.Value) -> A.Value? {
-  if arithmetic.is_zero(value) { none } else { value }
+  if counts_as_zero(arithmetic, value) { none } else { value }
 }
 
 pub spec fn is_stored_zero<A: Arithmetic>(arithmetic: A, place: A.Value?) -> Bool {
-  place is some(value) and arithmetic.is_zero(value)
+  place is some(value) and counts_as_zero(arithmetic, value)
 }
 
 // What a place holds after an amount is added to it.
 pub spec fn plus<A: Arithmetic>(arithmetic: A, place: A.Value?, amount: A.Value) -> A.Value? {
-  unless_zero(arithmetic, if place is some(value) { arithmetic.add(value, amount) } else { amount })
+  unless_zero(
+    arithmetic,
+    if place is some(value) { sum_of(arithmetic, value, amount) } else { amount },
+  )
 }
 
 // What the target holds after `factor` times the source is added to it.
@@ -25,7 +63,7 @@ pub spec fn plus_multiple<A: Arithmetic>(
   source: A.Value?,
 ) -> A.Value? {
   if source is some(value) {
-    plus(arithmetic, target, arithmetic.multiply(factor, value))
+    plus(arithmetic, target, product_of(arithmetic, factor, value))
   } else {
     target
   }
@@ -34,16 +72,16 @@ pub spec fn plus_multiple<A: Arithmetic>(
 // An entry divided by the pivot, which is done with its `exact_inverse` if it has one.
 pub spec fn quotient<A: Field>(arithmetic: A, below: A.Value, pivot: A.Value) -> A.Value {
   if arithmetic.exact_inverse(pivot) is some(inverse) {
-    arithmetic.multiply(below, inverse)
+    product_of(arithmetic, below, inverse)
   } else {
-    arithmetic.divide(below, pivot)
+    ratio_of(arithmetic, below, pivot)
   }
 }
 
 // If the arithmetic has an `exact_inverse` of this value, it does what it promises.
 pub spec fn has_true_inverse<A: Field>(arithmetic: A, divisor: A.Value) -> Bool {
   every dividend: A.Value {
-    identical(quotient(arithmetic, dividend, divisor), arithmetic.divide(dividend, divisor))
+    identical(quotient(arithmetic, dividend, divisor), ratio_of(arithmetic, dividend, divisor))
   }
 }
 
@@ -60,7 +98,7 @@ pub spec fn eliminated<A: Field>(
     plus_multiple(
       arithmetic,
       place,
-      arithmetic.negate(quotient(arithmetic, value, divisor)),
+      negation_of(arithmetic, quotient(arithmetic, value, divisor)),
       beside,
     )
   } else {
