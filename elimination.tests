@@ -289,3 +289,41 @@ test "every claim is tried on a small matrix" (seed: u64) {
     }
   }
 }
+
+// Random entries near the diagonal. Searching it afresh takes time in proportion to its size.
+fn banded_matrix(size: Size, edit rng: random.Rng) -> Matrix<Floats> {
+  var matrix = Matrix.new(size, size, Floats {})
+  for row in 0..size {
+    for _ in 0..3 {
+      matrix.set(row, (row + rng.below(21) - 10).floor_mod(size), rng.float() + 0.5)
+    }
+
+    matrix.set(row, row, 5.0)
+  }
+
+  matrix
+}
+
+// Solves by calling `eliminate` with each suggestion, and counts those that had to search afresh.
+fn fresh_searches(edit matrix: Matrix<Floats>, eliminate: fn(edit Matrix<Floats>, Pivot)) -> Int {
+  var count = 0
+  while matrix.suggest_stable_pivot() is some(pivot) {
+    count += Int(matrix.forecast.pivot is none)
+    eliminate(edit matrix, pivot)
+  }
+
+  count
+}
+
+test "a solver that swaps each pivot into the corner only searches afresh once" {
+  var rng = random.new(1), corner: Size = 0
+  var matrix = banded_matrix(2000, edit rng)
+  count = fresh_searches(edit matrix, (edit m, pivot) => {
+    m.swap_rows(corner, pivot.row)
+    m.swap_columns(corner, pivot.column)
+    _ = m.eliminate(corner, corner)
+    corner += 1
+  })
+
+  expect count == 1
+}
