@@ -327,3 +327,20 @@ test "a solver that swaps each pivot into the corner only searches afresh once" 
 
   expect count == 1
 }
+
+test "no swap makes a solver search afresh, before an elimination or after it" (seed: u64) {
+  var rng = random.new(seed)
+  size = Size(20 + rng.below(200))
+  var matrix = banded_matrix(size, edit rng)
+  count = fresh_searches(edit matrix, (edit m, pivot) => {
+    row = if rng.below(2) == 0 { pivot.row } else { Size(rng.below(size)) }
+    column = if rng.below(2) == 0 { pivot.column } else { Size(rng.below(size)) }
+    m.swap_rows(pivot.row, row)
+    m.swap_columns(column, pivot.column)
+    _ = m.eliminate(row, column)
+    for _ in 0..rng.below(3) { m.swap_rows(rng.below(size), rng.below(size)) }
+    for _ in 0..rng.below(3) { m.swap_columns(rng.below(size), rng.below(size)) }
+  })
+
+  expect count == 1
+}
