@@ -362,8 +362,8 @@ pub fn Matrix.swap_rows(edit self, a: Size, b: Size) {
   }
 
   @grid.swap_rows(a, b)
-  @forecast.note_row(@grid, a)
-  @forecast.note_row(@grid, b)
+  @forecast.note_swapped_rows(@grid, a, b)
+  proof @forecast.pivot_follows_swaps(old @forecast, @arithmetic, old @grid, @grid, (a, b), (0, 0))
   proof @forecast.follows_edit(old @forecast, @arithmetic, old @grid, @grid)
 }
 
@@ -384,8 +384,8 @@ pub fn Matrix.swap_columns(edit self, a: Size, b: Size) {
   }
 
   @grid.swap_columns(a, b)
-  @forecast.note_column(@grid, a)
-  @forecast.note_column(@grid, b)
+  @forecast.note_swapped_columns(@grid, a, b)
+  proof @forecast.pivot_follows_swaps(old @forecast, @arithmetic, old @grid, @grid, (0, 0), (a, b))
   proof @forecast.follows_edit(old @forecast, @arithmetic, old @grid, @grid)
 }
 

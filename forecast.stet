@@ -7,10 +7,12 @@
 part terms/forecast
 
 import ./arithmetic { Arithmetic }
+import ./block { swapped }
 import ./grid { Entry, Grid }
-import ./markowitz { Pivot }
+import ./markowitz { Pivot, cost_of }
 import ./ranking {
   Ranking, has_no_negative_magnitude, is_cheapest_stable, is_stable, search_afresh, stability_stays,
+  stability_follows_swaps,
 }
 import ./recency { Recency }
 
@@ -24,7 +26,7 @@ const reads_per_line = 32
 const fewest_rows_for_recency = 64
 
 pub type Forecast {
-  // The cheapest entry that's stable at the usual threshold, until the matrix next changes. If the
+  // The cheapest entry that's stable at the usual threshold, until an entry next changes. If the
   // arithmetic has no `known_magnitude`, every entry counts as stable.
   pub readonly pivot: Pivot? = none,
 
@@ -65,6 +67,7 @@ pub inline fn Forecast.note_entry<T: Owned + Copy>(
   row: Size,
   column: Size,
 ) {
+  claim @pivot is none
   claim @has_notes_of(old self) and @has_noted_row(row) and @has_noted_column(column)
 
   if edit @ranking is some(ranking) {
@@ -81,6 +84,7 @@ pub fn Forecast.note_added_row<T: Owned + Copy>(
   target: Size,
   source: Size,
 ) {
+  claim @pivot is none
   claim @has_ranking_of(old self) and @has_noted_row(target) and @source == source
   claim if grid.is_sound() and old @source != source { @has_noted_columns_of(grid, source) }
 
@@ -94,8 +98,43 @@ pub fn Forecast.note_added_row<T: Owned + Copy>(
   @end_notes(grid)
 }
 
-// These two are for a line that has just been swapped.
-pub fn Forecast.note_row<T: Owned + Copy>(edit self, grid: Grid<T>, row: Size) {
+// A swap only gives two lines each other's numbers, so the pivot is kept under its new ones.
+pub fn Forecast.note_swapped_rows<T: Owned + Copy>(edit self, grid: Grid<T>, a: Size, b: Size) {
+  claim @has_notes_of(old self) and @has_moved_pivot(old self, (a, b), (0, 0))
+  claim @has_noted_row(a) and @has_noted_row(b)
+  claim if grid.is_sound() {
+    @has_noted_columns_of(grid, a) and @has_noted_columns_of(grid, b)
+  }
+
+  kept = @pivot
+  @note_row(grid, a)
+  @note_row(grid, b)
+  @pivot = kept.map(pivot => Pivot { ..pivot, row: renumbered(pivot.row, a, b) })
+  @expected_row = @expected_row.map(row => renumbered(row, a, b))
+  @retired_row = @retired_row.map(row => renumbered(row, a, b))
+  if edit @recency is some(recency) { recency.swap(a, b) }
+}
+
+pub fn Forecast.note_swapped_columns<T: Owned + Copy>(edit self, grid: Grid<T>, a: Size, b: Size) {
+  claim @has_notes_of(old self) and @has_moved_pivot(old self, (0, 0), (a, b))
+  claim @has_noted_column(a) and @has_noted_column(b)
+  claim if grid.is_sound() {
+    every row: Int {
+      if grid.has(row, a) or grid.has(row, b) { @has_noted_row(row) }
+    }
+  }
+
+  kept = @pivot
+  @note_column(grid, a)
+  @note_column(grid, b)
+  @pivot = kept.map(pivot => Pivot { ..pivot, column: renumbered(pivot.column, a, b) })
+}
+
+fn renumbered(line: Size, a: Size, b: Size) -> Size {
+  if line == a { b } else if line == b { a } else { line }
+}
+
+fn Forecast.note_row<T: Owned + Copy>(edit self, grid: Grid<T>, row: Size) {
   claim @has_notes_of(old self) and @has_noted_row(row)
   claim if grid.is_sound() { @has_noted_columns_of(grid, row) }
 
@@ -107,7 +146,7 @@ pub fn Forecast.note_row<T: Owned + Copy>(edit self, grid: Grid<T>, row: Size) {
   @end_notes(grid)
 }
 
-pub fn Forecast.note_column<T: Owned + Copy>(edit self, grid: Grid<T>, column: Size) {
+fn Forecast.note_column<T: Owned + Copy>(edit self, grid: Grid<T>, column: Size) {
   claim @has_notes_of(old self) and @has_noted_column(column)
   claim if grid.is_sound() {
     every row: Int {
@@ -129,6 +168,7 @@ pub fn Forecast.note_retired_row<T: Owned + Copy>(
   row: Size,
   entries: [Entry<T>],
 ) {
+  claim @pivot is none
   claim @has_notes_of(old self) and @has_noted_row(row)
   claim every entry in entries { @has_noted_column(entry.column) }
 
@@ -147,7 +187,7 @@ pub fn Forecast.note_retired_column<T: Owned + Copy>(
   grid: Grid<T>,
   entries: [Entry<T>],
 ) {
-  claim @has_notes_of(old self)
+  claim @pivot is none and @has_notes_of(old self)
   claim every entry in entries { @has_noted_row(entry.row) }
 
   if edit @recency is some(recency) {

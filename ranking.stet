@@ -8,6 +8,7 @@
 part terms/ranking, proofs/ranking
 
 import ./arithmetic { Arithmetic }
+import ./block { swapped }
 import ./grid { Grid }
 import ./markowitz {
   Pivot, cost_by_sizes, cost_for, cost_grows_with, cost_of, is_largest, is_tiny, usual_threshold,

@@ -297,6 +297,40 @@ proof fn Grid.totals_stay(self, before: Grid<T>) {
   claim every column: Int { @column_total(column) == before.column_total(column) }
 }
 
+pub proof fn Grid.totals_follow_swaps(
+  self,
+  before: Grid<T>,
+  rows: (Int, Int),
+  columns: (Int, Int),
+) {
+  require @has_swapped(before, rows, columns)
+  claim every row: Int {
+    @row_total(row) == before.row_total(swapped(row, rows.0, rows.1))
+  } by {
+    count_by_pairing(
+      @columns.size,
+      @columns.size,
+      c => swapped(c, columns.0, columns.1),
+      c => swapped(c, columns.0, columns.1),
+      c => @has(row, c),
+      c => before.has(swapped(row, rows.0, rows.1), c),
+    )
+  }
+
+  claim every column: Int {
+    @column_total(column) == before.column_total(swapped(column, columns.0, columns.1))
+  } by {
+    count_by_pairing(
+      @rows.size,
+      @rows.size,
+      r => swapped(r, rows.0, rows.1),
+      r => swapped(r, rows.0, rows.1),
+      r => @has(r, column),
+      r => before.has(r, swapped(column, columns.0, columns.1)),
+    )
+  }
+}
+
 proof fn Grid.counts_stay(self, before: Grid<T>) {
   require before.is_sound(), @has_pattern_of(before), @has_slots_for_active_lines()
   require identical(@row_groups, before.row_groups), identical(@column_groups, before.column_groups)

@@ -234,6 +234,33 @@ pub proof fn stability_stays<A: Arithmetic>(
   }
 }
 
+pub proof fn stability_follows_swaps<A: Arithmetic>(
+  arithmetic: A,
+  before: Grid<A.Value>,
+  after: Grid<A.Value>,
+  rows: (Int, Int),
+  columns: (Int, Int),
+) {
+  require after.has_swapped(before, rows, columns)
+  claim every row: Int {
+    every column: Int {
+      is_stable(arithmetic, after, row, column) == is_stable(
+        arithmetic,
+        before,
+        swapped(row, rows.0, rows.1),
+        swapped(column, columns.0, columns.1),
+      )
+    }
+  } by {
+    was = swapped(row, rows.0, rows.1)
+    unfold is_stable(arithmetic, after, row, column)
+    unfold is_stable(arithmetic, before, was, swapped(column, columns.0, columns.1))
+    prove every c: Int {
+      identical(before.at(was, c), after.at(row, swapped(c, columns.0, columns.1)))
+    }
+  }
+}
+
 // Each entry that has changed is in a noted row, and in a column that's noted or is now empty.
 pub spec fn Ranking.has_noted_changes<T: Owned + Copy>(
   self,

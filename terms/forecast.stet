@@ -25,12 +25,25 @@ pub spec fn Forecast.has_noted_columns_of<T: Owned + Copy>(self, grid: Grid<T>, 
   }
 }
 
-// The pivot is forgotten, and the ranking has been dropped or has only gained notes.
+// The ranking has been dropped or has only gained notes.
 pub spec fn Forecast.has_ranking_of(self, before: Forecast) -> Bool {
-  @pivot is none
-    and if @ranking is some(ranking) {
-      before.ranking is some(earlier) and ranking.has_notes_of(earlier)
-    }
+  if @ranking is some(ranking) {
+    before.ranking is some(earlier) and ranking.has_notes_of(earlier)
+  }
+}
+
+// It has the same pivot, but that these two rows and these two columns have changed places.
+pub spec fn Forecast.has_moved_pivot(
+  self,
+  before: Forecast,
+  rows: (Int, Int),
+  columns: (Int, Int),
+) -> Bool {
+  was = before.pivot else return @pivot is none
+  @pivot is some(pivot)
+    and pivot.row == swapped(was.row, rows.0, rows.1)
+    and pivot.column == swapped(was.column, columns.0, columns.1)
+    and pivot.cost == was.cost
 }
 
 pub spec fn Forecast.has_notes_of(self, before: Forecast) -> Bool {
@@ -61,6 +74,10 @@ pub proof fn Forecast.follows_edit<A: Arithmetic>(
   require if has_no_negative_magnitude(arithmetic) { @has_noted_changes(before, after) }
   require @source == earlier.source
     or if @source is some(source) { @has_noted_columns_of(after, source) }
+  require if has_no_negative_magnitude(arithmetic) and @pivot is some(pivot) {
+    is_cheapest_stable(arithmetic, after, pivot)
+  }
+
   claim @is_sound(arithmetic, after)
 
   after.entries_are_counted()
@@ -68,6 +85,38 @@ pub proof fn Forecast.follows_edit<A: Arithmetic>(
       and @ranking is some(ranking)
       and earlier.ranking is some(was) {
     ranking.follows_edit(was, arithmetic, before, after)
+  }
+}
+
+// The pivot is still the cheapest, if the entries have only moved with these two rows and columns.
+pub proof fn Forecast.pivot_follows_swaps<A: Arithmetic>(
+  self,
+  earlier: Forecast,
+  arithmetic: A,
+  before: Grid<A.Value>,
+  after: Grid<A.Value>,
+  rows: (Int, Int),
+  columns: (Int, Int),
+) {
+  require before.is_sound(), after.is_sound(), after.has_swapped(before, rows, columns)
+  require earlier.is_sound(arithmetic, before), @has_moved_pivot(earlier, rows, columns)
+  claim if has_no_negative_magnitude(arithmetic) and @pivot is some(pivot) {
+    is_cheapest_stable(arithmetic, after, pivot)
+  }
+
+  after.totals_follow_swaps(before, rows, columns)
+  stability_follows_swaps(arithmetic, before, after, rows, columns)
+  before.sizes_are_totals()
+  after.sizes_are_totals()
+  before.entries_are_counted()
+  after.entries_are_counted()
+  prove every row: Int {
+    every column: Int {
+      if after.has(row, column) {
+        cost_of(after, row, column)
+          == cost_of(before, swapped(row, rows.0, rows.1), swapped(column, columns.0, columns.1))
+      }
+    }
   }
 }
 

@@ -187,6 +187,22 @@ pub spec fn Grid.has_swapped_columns(self, before: Grid<T>, a: Size, b: Size) ->
     }
 }
 
+// The entries have only moved with two rows and two columns, which may each be the same line twice.
+pub spec fn Grid.has_swapped(self, before: Grid<T>, rows: (Int, Int), columns: (Int, Int)) -> Bool {
+  @has_size_of(before)
+    and (rows.0 == rows.1 or (0 <= rows.0 < @rows.size and 0 <= rows.1 < @rows.size))
+    and (columns.0 == columns.1
+      or (0 <= columns.0 < @columns.size and 0 <= columns.1 < @columns.size))
+    and every row: Int {
+      every column: Int {
+        identical(
+          @at(row, column),
+          before.at(swapped(row, rows.0, rows.1), swapped(column, columns.0, columns.1)),
+        )
+      }
+    }
+}
+
 // It's sound, and only its layout has changed.
 pub spec fn Grid.is_layout_of(self, before: Grid<T>) -> Bool {
   @is_sound()
