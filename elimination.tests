@@ -344,3 +344,37 @@ test "no swap makes a solver search afresh, before an elimination or after it" (
 
   expect count == 1
 }
+
+// When a caller who adds the rows itself retires the pivot's column, if it ever does.
+type Habit = column_first | column_then_row | row_then_column | row_only
+
+fn eliminate_by_hand(edit matrix: Matrix<Floats>, pivot: Pivot, habit: Habit) {
+  value = matrix.get(pivot.row, pivot.column) else panic("a pivot is an entry")
+  targets = matrix.column(pivot.column).filter(entry => entry.row != pivot.row)
+  if habit is :column_first { _ = matrix.retire_column(pivot.column) }
+  for entry in targets {
+    matrix.add_row(entry.row, pivot.row, -entry.value / value)
+    if habit is :row_only { matrix.remove(entry.row, pivot.column) }
+  }
+
+  if habit is :column_then_row { _ = matrix.retire_column(pivot.column) }
+  _ = matrix.retire_row(pivot.row)
+  if habit is :row_then_column { _ = matrix.retire_column(pivot.column) }
+}
+
+test "a solver that only retires rows only searches afresh once" {
+  var rng = random.new(1)
+  var matrix = banded_matrix(300, edit rng)
+  expect fresh_searches(edit matrix, (edit m, pivot) => eliminate_by_hand(edit m, pivot, :row_only))
+    == 1
+}
+
+test "a solver that first retires a column of its own seldom searches afresh" {
+  var rng = random.new(1)
+  var matrix = banded_matrix(300, edit rng)
+  _ = matrix.retire_column(7)
+  expect fresh_searches(
+    edit matrix,
+    (edit m, pivot) => eliminate_by_hand(edit m, pivot, :row_then_column),
+  ) <= 3
+}
