@@ -378,3 +378,23 @@ test "a solver that first retires a column of its own seldom searches afresh" {
     (edit m, pivot) => eliminate_by_hand(edit m, pivot, :row_then_column),
   ) <= 3
 }
+
+test "however a solver retires its lines, it seldom searches afresh" (habit: Habit, seed: u64) {
+  var rng = random.new(seed), stray_count = 0
+  size = Size(20 + rng.below(200))
+  var matrix = banded_matrix(size, edit rng)
+  count = fresh_searches(edit matrix, (edit m, pivot) => {
+    eliminate_by_hand(edit m, pivot, habit)
+    if rng.below(40) == 0 {
+      stray_count += 1
+      _ = if rng.below(2) == 0 {
+        m.retire_row(rng.below(size))
+      } else {
+        m.retire_column(rng.below(size))
+      }
+    }
+  })
+
+  // A stray column may be the kept pivot's, and then it looks like the start of an elimination.
+  expect count <= 1 + stray_count
+}
