@@ -405,6 +405,11 @@ pub fn Matrix.retire_row(edit self, row: Size) -> List<Entry<A.Value>> {
   }
 
   entries = @grid.retire_row(row)
+  if entries.is_empty() and @forecast.pivot is not none {
+    proof @forecast.follows_no_change(@arithmetic, old @grid, @grid)
+    return entries
+  }
+
   @forecast.note_retired_row(@grid, row, entries)
   proof @forecast.follows_edit(old @forecast, @arithmetic, old @grid, @grid)
   @forecast.update(@arithmetic, edit @grid)
@@ -423,7 +428,12 @@ pub fn Matrix.retire_column(edit self, column: Size) -> List<Entry<A.Value>> {
   }
 
   entries = @grid.retire_column(column)
-  @forecast.note_retired_column(@grid, entries)
+  if entries.is_empty() and @forecast.pivot is not none {
+    proof @forecast.follows_no_change(@arithmetic, old @grid, @grid)
+    return entries
+  }
+
+  @forecast.note_retired_column(@grid, column, entries)
   proof @forecast.follows_edit(old @forecast, @arithmetic, old @grid, @grid)
   @forecast.update(@arithmetic, edit @grid)
   entries
@@ -592,7 +602,7 @@ pub fn Matrix.eliminate<A: Field>(edit self, row: Size, column: Size) -> Step<A.
 
   var (others, multipliers) = grid.eliminate(@arithmetic, edit @grid, pivot)
   @forecast.note_retired_row(@grid, row, others)
-  @forecast.note_retired_column(@grid, multipliers)
+  @forecast.note_retired_column(@grid, column, multipliers)
   proof @forecast.follows_edit(old @forecast, @arithmetic, old @grid, @grid)
   @forecast.update(@arithmetic, edit @grid)
   proof grid.elimination_is_predicted(before.grid, @grid, row, column)

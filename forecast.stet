@@ -11,7 +11,7 @@ import ./block { swapped }
 import ./grid { Entry, Grid }
 import ./markowitz { Pivot, cost_of }
 import ./ranking {
-  Ranking, has_no_negative_magnitude, is_cheapest_stable, is_stable, search_afresh, stability_stays,
+  Ranking, has_no_negative_magnitude, is_cheapest_stable, is_stable, search_afresh,
   stability_follows_swaps,
 }
 import ./recency { Recency }
@@ -30,8 +30,10 @@ pub type Forecast {
   // arithmetic has no `known_magnitude`, every entry counts as stable.
   pub readonly pivot: Pivot? = none,
 
-  // The row of the last pivot that was found, and how many entries were read to find it.
+  // The row of the last pivot that was found, whether the caller has retired it, and how many
+  // entries were read to find it.
   expected_row: Size? = none,
+  was_followed: Bool = false,
   last_work: Int = 0,
 
   // How much searching has gone unused, and hasn't been forgiven yet.
@@ -46,9 +48,11 @@ pub type Forecast {
   // The last source of `add_row`, whose columns the ranking has been told of.
   pub readonly source: Size? = none,
 
-  // A caller who eliminates by hand has finished when it has retired both a row and a column.
-  retired_row: Size? = none,
-  has_retired_column: Bool = false,
+  // A caller who eliminates by hand has finished when it has retired a row, and has retired or
+  // emptied a column. If it retires a line right after a search, and isn't starting on the pivot
+  // that was found, that search came too soon, so neither is waited for.
+  awaits_row: Bool = true,
+  awaits_column: Bool = true,
   lines_changed: Int = 0,
 }
 
@@ -111,7 +115,6 @@ pub fn Forecast.note_swapped_rows<T: Owned + Copy>(edit self, grid: Grid<T>, a: 
   @note_row(grid, b)
   @pivot = kept.map(pivot => Pivot { ..pivot, row: renumbered(pivot.row, a, b) })
   @expected_row = @expected_row.map(row => renumbered(row, a, b))
-  @retired_row = @retired_row.map(row => renumbered(row, a, b))
   if edit @recency is some(recency) { recency.swap(a, b) }
 }
 
@@ -172,7 +175,12 @@ pub fn Forecast.note_retired_row<T: Owned + Copy>(
   claim @has_notes_of(old self) and @has_noted_row(row)
   claim every entry in entries { @has_noted_column(entry.column) }
 
-  @retired_row = row
+  @awaits_row = false
+  if @pivot is not none or entries.any(entry => grid.column_size(entry.column) == 0) {
+    @awaits_column = false
+  }
+
+  if row == @expected_row { @was_followed = true }
   @lines_changed += entries.size + 1
   if edit @ranking is some(ranking) {
     ranking.note_row(row)
@@ -185,6 +193,7 @@ pub fn Forecast.note_retired_row<T: Owned + Copy>(
 pub fn Forecast.note_retired_column<T: Owned + Copy>(
   edit self,
   grid: Grid<T>,
+  column: Size,
   entries: [Entry<T>],
 ) {
   claim @pivot is none and @has_notes_of(old self)
@@ -194,7 +203,8 @@ pub fn Forecast.note_retired_column<T: Owned + Copy>(
     for entry in entries { recency.note_row(entry.row, grid.row_size(entry.row)) }
   }
 
-  @has_retired_column = true
+  @awaits_column = false
+  if @pivot is some(pivot) and pivot.column != column { @awaits_row = false }
   @lines_changed += entries.size + 1
   if edit @ranking is some(ranking) {
     for entry in entries { ranking.note_row(entry.row) }
@@ -225,10 +235,10 @@ pub fn Forecast.update<A: Arithmetic>(edit self, arithmetic: A, edit grid: Grid<
     @is_sound(arithmetic, grid)
   }
 
-  if @retired_row is none or not @has_retired_column { return }
-  was_followed = @expected_row.take() == @retired_row.take()
+  if @awaits_row or @awaits_column { return }
+  (@awaits_row, @awaits_column, @expected_row) = (true, true, none)
+  was_followed = replace(edit @was_followed, false)
   lines_changed = replace(edit @lines_changed, 0)
-  @has_retired_column = false
   if not was_followed { @waste += @last_work }
   @waste = max(@waste - lines_changed * waste_per_line, 0)
   @last_work = 0
@@ -250,7 +260,7 @@ pub fn Forecast.update<A: Arithmetic>(edit self, arithmetic: A, edit grid: Grid<
   @expected_row = pivot.row
   if was_followed { grid.prepare_for(pivot.row, pivot.column) }
   proof if (old grid).is_sound() and (old self).is_sound(arithmetic, old grid) {
-    @follows_layout(arithmetic, old grid, grid)
+    @follows_no_change(arithmetic, old grid, grid)
   }
 }
 

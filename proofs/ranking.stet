@@ -219,7 +219,7 @@ pub proof fn unmeasured_are_stable<A: Arithmetic>(arithmetic: A, grid: Grid<A.Va
 }
 
 // A row that's unchanged has the same stable entries.
-pub proof fn stability_stays<A: Arithmetic>(
+proof fn stability_stays<A: Arithmetic>(
   arithmetic: A,
   before: Grid<A.Value>,
   after: Grid<A.Value>,

@@ -120,24 +120,20 @@ pub proof fn Forecast.pivot_follows_swaps<A: Arithmetic>(
   }
 }
 
-proof fn Forecast.follows_layout<A: Arithmetic>(
+// The entries are the same, though they may be laid out in another way, or empty lines be retired.
+pub proof fn Forecast.follows_no_change<A: Arithmetic>(
   self,
   arithmetic: A,
   before: Grid<A.Value>,
   after: Grid<A.Value>,
 ) {
-  require before.is_sound(), after.is_layout_of(before), @is_sound(arithmetic, before)
+  require before.is_sound(),
+    after.is_sound(),
+    after.has_size_of(before),
+    after.has_emptied(before, -1, -1)
+  require @is_sound(arithmetic, before)
   claim @is_sound(arithmetic, after)
 
-  prove every row: Int {
-    every column: Int {
-      is_stable(arithmetic, after, row, column) == is_stable(arithmetic, before, row, column)
-    }
-  } by {
-    stability_stays(arithmetic, before, after, row)
-  }
-
-  if has_no_negative_magnitude(arithmetic) and @ranking is some(ranking) {
-    ranking.follows_edit(ranking, arithmetic, before, after)
-  }
+  @pivot_follows_swaps(self, arithmetic, before, after, (0, 0), (0, 0))
+  @follows_edit(self, arithmetic, before, after)
 }
