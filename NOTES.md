@@ -1,7 +1,10 @@
 # Notes
 
 ## Open questions
-- **Does a retired row stay in the matrix?** SPEC.md doesn't say. Here its entries are taken out and handed to the caller, so that a column's entries, its count and a pivot's cost all speak of the same rows. A solver that goes on editing finished rows, as Gauss-Jordan does, can leave them in and refuse their entries as pivots.
+- **Should a stable pivot put accuracy before speed?** Here a tie goes to the diagonal wherever the pattern looks symmetric, and the usual threshold is 0.1. Some easy systems then get a wrong answer with no warning, such as the ring in README.md. Always giving a tie to the largest entry makes some meshes over 50 times slower. A usual threshold of 1 is the other choice, and creates more entries. Neither rules out such systems altogether.
+- **May suggesting a pivot change the matrix?** Here it only reads, so that a caller's test can read the matrix too. So only one kind of suggestion can be got ready beforehand, and the others can take minutes where seconds would do (README.md, Speed). The alternative is for the suggestions to take `edit self`, or for a matrix to be given its threshold when it's made.
+- **Does a stable pivot have to be the very cheapest?** SPEC.md says so, and it is. On a large mesh with no symmetry, that search takes most of the time, which can be minutes. Other solvers look at only the few emptiest rows, which could be offered as another call.
+- **Does a retired row stay in the matrix?** SPEC.md doesn't say. Here its entries are taken out and handed to the caller, so that a column's entries, its count and a pivot's cost all speak of the same rows. A solver that goes on editing finished rows, as Gauss-Jordan does, can leave them in and refuse their entries as pivots. Each suggestion then reads the finished rows again, so 30,000 rows take 10 s.
 - **Is growth the number of new entries, or the change in the total?** Here it's the number of new entries, with nothing taken off for those that cancel. That's the larger of the two, so the prediction covers both.
 
 ## Rules that must always hold

@@ -49,6 +49,8 @@ Rows and columns are numbered from 0. These mistakes are checked on every call, 
 
 `Floats {}` works on F64, and `Modulo { prime: 7 }` on u32. Only an exact zero vanishes, so with floats, rounding can make a singular matrix look regular. Use an exact arithmetic to find a rank.
 
+**With floats, check your answer against the equations.** A stable pivot limits how much one step magnifies rounding errors, and over many steps they can still swamp the answer. A ring of 60 equations `2 x[i-1] + x[i] + 0.01 x[i+1] = b[i]` gets no digit right at the usual threshold, and nearly every digit at a threshold of 1.
+
 Your own needs three functions:
 
 ```stet
@@ -76,7 +78,7 @@ fn main() {
 
 `eliminate` also needs `Field`, which has `negate` and `divide`. `suggest_stable_pivot` needs `Measured`, which has `magnitude`.
 
-Three more members are optional, and only add speed: `known_magnitude`, `exact_inverse` and `add_dense_row`. `Floats` and `Modulo` have those that suit them, and arithmetic.stet says what each has to do. If you write your own `add_dense_row`, `stet prove` asks you to prove that it gives the usual sums.
+Three more members are optional, and only add speed: `known_magnitude`, `exact_inverse` and `add_dense_row`. `Floats` and `Modulo` have those that suit them, and arithmetic.stet says what each has to do. If you write your own `add_dense_row`, `stet prove` asks you to prove that it gives the usual sums. A `known_magnitude` mustn't be able to panic, as `abs` can on an Int, or `stet prove` may refuse your program.
 
 ## Speed
 
@@ -86,15 +88,20 @@ bench/main.stet times a solver's whole job: assembling a system, and then sugges
 |-|-:|-:|-:|-:|-:|
 | A 300 by 300 mesh | 90,000 | 5.5 million | 0.7 s | 0.8 s | 70 MB |
 | A 25 by 25 by 25 mesh | 15,625 | 5.3 million | 0.7 s | 1.3 s | 97 MB |
-| A circuit with supply rails | 101,004 | 2.1 million | 1.0 s | 1.0 s | 72 MB |
+| A circuit with supply rails | 101,004 | 2.2 million | 1.0 s | 1.0 s | 72 MB |
 | Random rows, modulo a prime | 10,000 | 2.0 million | 0.3 s | 0.5 s | 35 MB |
 | The same, by `add_row` | 10,000 | 2.0 million | 0.6 s | 0.6 s | 38 MB |
 | A diagonal, with a full row and a full column | 1,000,000 | 3.0 million | 0.5 s | 0.5 s | 281 MB |
 
 - **Rows and columns are lists.** A line of up to 2,048 entries may be searched by reading it, and a longer one always has an index. So a small edit to a very long row stays cheap.
 - **The part that's filling up is kept as a dense block,** where rows are added with vector instructions. A large block is shared among the cores, unless you set `STET_CORES=1`. The answers are the same to the last bit.
-- **The next pivot is found as each elimination ends,** which is after `eliminate`, or once you've retired both a row and a column. With `Floats`, that serves `suggest_stable_pivot` at its usual threshold. With an arithmetic that has no `known_magnitude`, such as `Modulo`, it serves any test that accepts the pivot it found.
-- **Otherwise the search starts afresh,** at the emptiest lines, and stops once nothing else could be cheaper. It's exact, so it can take as long as reading the whole matrix, if you refuse many entries or the emptiest rows don't meet the emptiest columns. A large circuit is many times slower at another threshold.
+- **The next pivot is found as each elimination ends,** which is after `eliminate`, or once you've retired a row and retired or emptied a column. It's kept through swaps, until an entry changes. With `Floats`, that serves `suggest_stable_pivot` at its usual threshold. With an arithmetic that has no `known_magnitude`, such as `Modulo`, it serves any test that accepts the pivot it found.
+
+These can be much slower:
+
+- **Any other suggestion searches afresh,** which can take as long as reading the whole matrix. So a solve can take time in proportion to the square of its size. The circuit takes 20 s at a threshold of 0.001, 90 s at 0.5, 9 s by `suggest_pivot`, and 30 s if small entries are removed after each step.
+- **A large mesh of floats is slow if its pivots can't keep its pattern symmetric,** since the search is exact and most cheap entries are then tiny. A 200 by 200 mesh takes 70 s with random values, and 30 s with one column retired beforehand, where it otherwise takes 0.3 s.
+- **A swap moves each entry of its two lines.** Swapping each pivot into the corner makes the 300 by 300 mesh take 3 s, and it's much worse to move a very long line at every step.
 
 ## What's proved
 
@@ -114,18 +121,20 @@ These hold at any size, after any series of edits, and whether an entry is in a 
 ### Where the proofs stop
 
 - They're about calls that return. Reading entries, editing one, scaling, swapping, predicting and suggesting are proved not to go on forever. That isn't proved of `add_row`, retiring or `eliminate`.
-- Your arithmetic's functions have to return, and give the same answer for the same arguments. So does a test that you pass to `suggest_pivot` or `any_in_row`, which is proved for every test that accepts a fixed set of places.
+- Your arithmetic's functions have to give the same answer for the same arguments. So does a test that you pass to `suggest_pivot` or `any_in_row`, which is proved for every test that accepts a fixed set of places. If one of those panics, as by overflow, so does the call, and nothing is proved of that call.
 - The two suggestions rely on `known_magnitude` being given for every value or for none, on its being the `magnitude`, and on that never being negative. The values that `eliminate` leaves and its multipliers rely on `exact_inverse` being exact. proved.stet proves all of that for `Floats` and `Modulo`. Nothing checks it for your own arithmetic.
 - A right value is the one that your arithmetic gives. Nothing is proved about how far floats round.
 
-The first time that you run `stet prove` on a program with a claim or an arithmetic of its own, it proves the matrix's rules again for that program. That takes a minute or two on four cores.
+The first time that you run `stet prove` on a program with a claim or an arithmetic of its own, it proves the matrix's rules again for that program. That takes a minute or two on four cores. slow/importers.sh checks that it passes for four kinds of arithmetic, so run that after you change a proof here.
 
 ## What's only tested
 
 - That a correct call to make, edit, predict, suggest or eliminate never panics. The code keeps its run-time guards there, so a slip would panic and not give a wrong answer. `stet add` counts those guards in its warning.
 - That `add_row`, retiring and `eliminate` always end.
 - That the steps from `eliminate` multiply back to the original matrix.
-- That `divide` in `Modulo` undoes `multiply`.
+- That `multiply` in `Modulo` gives the product's remainder, and `divide` undoes it.
+- That ties between pivots are broken well, so that one-way rings of equations are solved accurately, and a mesh's equations can come in another order.
+- That a solver which swaps lines, or retires them by hand, seldom has to search afresh.
 - That several cores give the same bits as one, and break ties between pivots in the same way.
 
 The tests compare random edits with a dense matrix, and whole solves with a plain sparse one. test/full_size.sh checks the first five systems above at their full size, on one core and on several.
