@@ -106,9 +106,6 @@ pub proof fn Forecast.pivot_follows_swaps<A: Arithmetic>(
 
   after.totals_follow_swaps(before, rows, columns)
   stability_follows_swaps(arithmetic, before, after, rows, columns)
-  before.sizes_are_totals()
-  after.sizes_are_totals()
-  before.entries_are_counted()
   after.entries_are_counted()
   prove every row: Int {
     every column: Int {
