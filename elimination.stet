@@ -41,6 +41,9 @@ pub type Threshold = F64 where 0.0 <= it <= 1.0
 
 pub type Matrix<A: Arithmetic> {
   pub readonly arithmetic: A,
+
+  // The threshold of a stable pivot, where a call names no other.
+  pub readonly threshold: Threshold = usual_threshold,
   grid: Grid<A.Value>,
   forecast: Forecast,
 }
@@ -56,6 +59,7 @@ pub fn Matrix.new(row_count: Size, column_count: Size, take arithmetic: A) -> Ma
   tested claim never panics
   claim terminates
   claim result.row_count() == row_count and result.column_count() == column_count
+  claim result.threshold == 0.1
   claim every row in 0..row_count { result.is_active_row(row) and result.row_size(row) == 0 }
   claim every column in 0..column_count { result.is_active_column(column) }
   claim every row in 0..row_count {
@@ -441,6 +445,16 @@ pub fn Matrix.retire_column(edit self, column: Size) -> List<Entry<A.Value>> {
 
 // Pivots
 
+// Tells the matrix which threshold to use from now on, even in the middle of a solve.
+pub fn Matrix.set_threshold(edit self, threshold: Threshold) {
+  claim never panics
+  claim terminates
+  claim @threshold == threshold
+  claim identical(@arithmetic, old @arithmetic) and identical(@grid, old @grid)
+
+  @threshold = threshold
+}
+
 // Returns an entry with the lowest cost among those for which `accepts(row, column, value)` is
 // true, or none if there are no such entries. It may ask about an entry twice, or not at all.
 pub fn Matrix.suggest_pivot(self, accepts: fn(Size, Size, A.Value) -> Bool) -> Pivot? {
@@ -479,22 +493,20 @@ pub fn Matrix.suggest_pivot(self, accepts: fn(Size, Size, A.Value) -> Bool) -> P
 
 // Suggests the cheapest pivot that isn't tiny beside the rest of its row, since a tiny one
 // magnifies rounding errors. A higher threshold is more accurate, and a lower one creates fewer
-// entries.
-pub fn Matrix.suggest_stable_pivot<A: Measured>(
-  self,
-  threshold: Threshold = usual_threshold,
-) -> Pivot? {
+// entries. With none, it uses the matrix's own.
+pub fn Matrix.suggest_stable_pivot<A: Measured>(self, threshold: Threshold? = none) -> Pivot? {
   spec is_consistent = has_true_magnitudes(@arithmetic)
+  spec applied = threshold else @threshold
 
   tested claim never panics
   claim terminates
   claim if is_consistent and result is some(pivot) {
-    @is_stable(pivot.row, pivot.column, threshold) and pivot.cost == @cost(pivot.row, pivot.column)
+    @is_stable(pivot.row, pivot.column, applied) and pivot.cost == @cost(pivot.row, pivot.column)
   }
 
   claim every row in 0..@row_count() {
     every column in 0..@column_count() {
-      if is_consistent and @is_stable(row, column, threshold) {
+      if is_consistent and @is_stable(row, column, applied) {
         result is some(pivot) and pivot.cost <= @cost(row, column)
       }
     }
@@ -507,18 +519,19 @@ pub fn Matrix.suggest_stable_pivot<A: Measured>(
     }
   }
 
+  wanted = threshold else @threshold
   proof @costs_are_known()
   proof if is_consistent {
-    @stable_is_large_enough(threshold)
-    @each_row_has_a_stable_entry(threshold)
+    @stable_is_large_enough(wanted)
+    @each_row_has_a_stable_entry(wanted)
   }
 
-  if @forecast.pivot is some(pivot) and @is_cheapest_stable(pivot, threshold) { return pivot }
+  if @forecast.pivot is some(pivot) and @is_cheapest_stable(pivot, wanted) { return pivot }
   var work = 0
   markowitz.cheapest(
     @grid,
     none,
-    threshold,
+    wanted,
     edit work,
     value => @arithmetic.magnitude(value),
     (_, _, _) => true,

@@ -199,6 +199,12 @@ test "there's a stable pivot while any entry is left" {
   expect matrix.suggest_stable_pivot(each(0.0, 0.1, 1.0)) is not none
 }
 
+test "a threshold is from 0 to 1" {
+  sim.allow_panics(1)
+  threshold = each(-0.1, 1.5, 0.0 / 0.0)
+  expect is_refused(floats([[1.0]]), (edit m) => m.set_threshold(threshold))
+}
+
 // These often cancel, and are often tiny beside each other.
 fn any_value(edit rng: random.Rng) -> F64 { [1.0, -1.0, 1.0, -1.0, 0.0625, -32.0][rng.below(6)] }
 

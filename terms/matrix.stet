@@ -8,9 +8,10 @@ pub spec fn Matrix.at(self, row: Int, column: Int) -> A.Value? { @grid.at(row, c
 spec fn Matrix.entries_in_row(self, row: Int) -> Int { @grid.row_total(row) }
 spec fn Matrix.entries_in_column(self, column: Int) -> Int { @grid.column_total(column) }
 
-// The two have the same arithmetic, and as many rows and columns.
+// The two have the same arithmetic and threshold, and as many rows and columns.
 spec fn Matrix.has_size_of(self, before: Matrix<A>) -> Bool {
   identical(@arithmetic, before.arithmetic)
+    and @threshold == before.threshold
     and @row_count() == before.row_count()
     and @column_count() == before.column_count()
 }

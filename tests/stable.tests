@@ -1,7 +1,7 @@
 // Checks `suggest_stable_pivot` against its definition, on short rows and long ones.
-import elimination { Entry, Matrix }
+import elimination { Entry, Matrix, Pivot }
 import random
-import elimination/arithmetic { Floats }
+import elimination/arithmetic { Field, Floats }
 
 // Rows of anything from no entries to about 80, whose values differ widely in size.
 fn uneven_matrix(seed: u64) -> Matrix<Floats> {
@@ -46,4 +46,43 @@ test "one large entry is found among many tiny ones" {
   for column in 0..1_000_000 { matrix.set(0, column, 0.001) }
   matrix.set(0, 500_000, 1.0)
   expect matrix.suggest_stable_pivot()?.column == 500_000
+}
+
+// Once (0, 0) is eliminated, the first value of `second_row` is the only entry that costs nothing.
+fn with_lone_entry<A: Field of F64>(take arithmetic: A, second_row: [F64]) -> Matrix<A> {
+  var matrix = Matrix.new(4, 4, arithmetic)
+  matrix.set(0, 0, 1.0)
+  for at, value in second_row { matrix.set(1, 1 + at, value) }
+  for at, value in [1.0, 2.0, 3.0, 1.0] { matrix.set(2 + at / 2, 2 + at % 2, value) }
+  matrix
+}
+
+const lone_entry = Pivot { row: 1, column: 1, cost: 0 }
+
+fn costs_two_at(found: Pivot?, places: [(Size, Size)]) -> Bool {
+  found is some(pivot) and pivot.cost == 2 and places.has((pivot.row, pivot.column))
+}
+
+test "a matrix is told its threshold in the middle of a solve" {
+  var matrix = with_lone_entry(Floats {}, [0.2, 1.0, 1.0])
+  _ = matrix.eliminate(0, 0)
+  expect matrix.threshold == 0.1 and matrix.suggest_stable_pivot() == lone_entry
+  expect matrix.entry_count() == 7
+
+  matrix.set_threshold(1.0)
+  strict = copy matrix
+  expect costs_two_at(matrix.suggest_stable_pivot(), [(2, 3), (3, 2)]) and matrix.entry_count() == 7
+
+  matrix.set_threshold(0.2)
+  expect matrix.suggest_stable_pivot() == lone_entry and matrix.entry_count() == 7
+  expect strict.threshold == 1.0 and costs_two_at(strict.suggest_stable_pivot(), [(2, 3), (3, 2)])
+}
+
+test "a call's own threshold or test outranks the matrix's" {
+  var matrix = with_lone_entry(Floats {}, [0.2, 1.0, 1.0])
+  matrix.set_threshold(0.5)
+  _ = matrix.eliminate(0, 0)
+  expect costs_two_at(matrix.suggest_stable_pivot(), [(2, 2), (2, 3), (3, 2)])
+  expect matrix.suggest_stable_pivot(0.1) == lone_entry and matrix.threshold == 0.5
+  expect matrix.suggest_pivot((_, _, _) => true) == lone_entry
 }

@@ -4,11 +4,8 @@ import elimination { Matrix, Step }
 import random
 import elimination/arithmetic { Floats }
 
-// Solves for a known answer, which is 0 after the first `size` unknowns, and returns the total
-// error.
-fn solving_error(take system: Matrix<Floats>, size: Size) -> F64 {
-  answer =
-    List.filled_by(system.column_count(), at => if at < size { F64(at).sin() + 2.0 } else { 0.0 })
+// Solves for a known answer, and returns the error in each unknown.
+fn errors(take system: Matrix<Floats>, answer: [F64]) -> List<F64> {
   var matrix = system, steps = List<Step<F64>>()
   var totals = List.filled_by(matrix.row_count(), row => {
     matrix.row(row).sum(entry => entry.value * answer[entry.column])
@@ -20,14 +17,20 @@ fn solving_error(take system: Matrix<Floats>, size: Size) -> F64 {
     steps.push(step)
   }
 
-  var x = List.filled(answer.size, 0.0), error = 0.0
+  var x = List.filled(answer.size, 0.0)
   for step in reverse steps {
     rest = step.others.sum(entry => entry.value * x[entry.column])
     x[step.pivot.column] = (totals[step.pivot.row] - rest) / step.pivot.value
   }
 
-  for at, value in x { error += (value - answer[at]).abs() }
-  error
+  List.filled_by(x.size, at => (x[at] - answer[at]).abs())
+}
+
+// The total error, for an answer that's 0 after the first `size` unknowns.
+fn solving_error(take system: Matrix<Floats>, size: Size) -> F64 {
+  answer =
+    List.filled_by(system.column_count(), at => if at < size { F64(at).sin() + 2.0 } else { 0.0 })
+  errors(system, answer).sum()
 }
 
 // Each unknown is tied to the one that's `stride` places on, by `weight` times its own coefficient.
@@ -42,6 +45,14 @@ test "a ring of 60 equations is solved" {
   var matrix = Matrix.new(60, 60, Floats {})
   add_ring(edit matrix, 60, 59, 2.0)
   expect solving_error(matrix, 60) < 1e-9
+}
+
+test "a two-way ring that needs a stricter threshold is solved once it's told one" {
+  var matrix = Matrix.new(1000, 1000, Floats {})
+  add_ring(edit matrix, 1000, 999, 2.0)
+  for at in 0..1000 { matrix.set(at, (at + 1) % 1000, 0.01) }
+  matrix.set_threshold(1.0)
+  expect errors(matrix, List.filled_by(1000, at => F64(1 + at % 7))).all(error => error <= 1e-12)
 }
 
 // Any weight that's well away from 1 and -1 makes a system that can be solved accurately.
