@@ -314,11 +314,24 @@ fn banded_matrix(size: Size, edit rng: random.Rng) -> Matrix<Floats> {
 fn fresh_searches(edit matrix: Matrix<Floats>, eliminate: fn(edit Matrix<Floats>, Pivot)) -> Int {
   var count = 0
   while matrix.suggest_stable_pivot() is some(pivot) {
-    count += Int(matrix.forecast.pivot is none)
+    count += Int(not has_pivot_ready(matrix))
     eliminate(edit matrix, pivot)
   }
 
   count
+}
+
+fn has_pivot_ready(matrix: Matrix<Floats>) -> Bool {
+  matrix.forecast.pivot is some(pivot) and matrix.is_cheapest_stable(pivot, matrix.threshold)
+}
+
+test "a solver that raises the threshold only searches afresh once" {
+  var rng = random.new(1)
+  var matrix = banded_matrix(300, edit rng)
+  matrix.set_threshold(0.5)
+  expect fresh_searches(edit matrix, (edit m, pivot) => {
+    _ = m.eliminate(pivot.row, pivot.column)
+  }) == 1
 }
 
 test "a solver that swaps each pivot into the corner only searches afresh once" {
