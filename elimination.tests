@@ -208,6 +208,10 @@ test "a threshold is from 0 to 1" {
 // These often cancel, and are often tiny beside each other.
 fn any_value(edit rng: random.Rng) -> F64 { [1.0, -1.0, 1.0, -1.0, 0.0625, -32.0][rng.below(6)] }
 
+fn any_threshold(edit rng: random.Rng) -> Threshold {
+  [0.0, 0.001, 0.0625, 0.1, 0.5, 1.0, rng.float()][rng.below(7)]
+}
+
 fn make_any_edit(edit matrix: Matrix<Floats>, edit rng: random.Rng) {
   row = rng.choice(matrix.active_rows()) else return
   other_row = rng.choice(matrix.active_rows()) else return
@@ -416,4 +420,29 @@ test "however a solver retires its lines, it seldom searches afresh" (habit: Hab
 
   // A stray column may be the kept pivot's, and then it looks like the start of an elimination.
   expect count <= 1 + stray_count
+}
+
+test "however a solver works, it only searches afresh after a new threshold" (seed: u64) {
+  var rng = random.new(seed), change_count = 0
+  size = Size(20 + rng.below(200))
+  var matrix = banded_matrix(size, edit rng)
+  matrix.set_threshold(any_threshold(edit rng))
+  habit = Habit.all.get(rng.below(2 * Habit.all.size))
+  count = fresh_searches(edit matrix, (edit m, pivot) => {
+    (row, column) = (Size(rng.below(size)), Size(rng.below(size)))
+    m.swap_rows(pivot.row, row)
+    m.swap_columns(pivot.column, column)
+    if habit is some(by_hand) {
+      eliminate_by_hand(edit m, Pivot { ..pivot, row, column }, by_hand)
+    } else {
+      _ = m.eliminate(row, column)
+    }
+
+    // Telling it the threshold that it has already costs nothing.
+    threshold = if rng.below(30) == 0 { any_threshold(edit rng) } else { m.threshold }
+    change_count += Int(threshold != m.threshold)
+    m.set_threshold(threshold)
+  })
+
+  expect count <= 1 + change_count
 }
