@@ -10,8 +10,9 @@ part terms/matrix, proofs/matrix
 import ./arithmetic { Arithmetic, Field, Measured }
 import ./forecast { Forecast }
 import ./block { swapped }
+import ./gauges { Gauge }
 import ./grid { Grid }
-import ./markowitz { usual_threshold }
+import ./markowitz
 import ./ranking
 import ./terms/sums {
   counts_as_zero, has_true_inverse, negation_of, plus, product_of, ratio_of, unless_zero,
@@ -36,8 +37,10 @@ pub data Step<T: Owned + Copy> {
   multipliers: List<Entry<T>>,
 }
 
-// How large a stable pivot has to be, as a share of the largest entry in its row.
-pub type Threshold = F64 where 0.0 <= it <= 1.0
+// How large a stable pivot has to be, as a share of the largest entry in its row. It's from 0 to 1.
+pub type Threshold = gauges.Threshold
+
+const usual_threshold = 0.1
 
 pub type Matrix<A: Arithmetic> {
   pub readonly arithmetic: A,
@@ -52,7 +55,7 @@ pub type Matrix<A: Arithmetic> {
   // No zero is ever stored.
   claim grid.has_no_zero(@arithmetic, @grid)
   // The pivot that's kept from the last elimination is never out of date.
-  claim @forecast.is_sound(@arithmetic, @grid)
+  claim @forecast.is_sound(@gauge(), @grid)
 
 // Makes a matrix of zeros.
 pub fn Matrix.new(row_count: Size, column_count: Size, take arithmetic: A) -> Matrix<A> {
@@ -233,7 +236,7 @@ pub fn Matrix.set(edit self, row: Size, column: Size, take value: A.Value) {
 
   @forecast.note_entry(@grid, row, column)
   @grid.set(row, column, if @arithmetic.is_zero(value) { none } else { value })
-  proof @forecast.follows_edit(old @forecast, @arithmetic, old @grid, @grid)
+  proof @forecast.follows_edit(old @forecast, @gauge(), old @grid, @grid)
 }
 
 // Adds an amount to what's there, as when a matrix is assembled from overlapping parts.
@@ -250,7 +253,7 @@ pub fn Matrix.add(edit self, row: Size, column: Size, take amount: A.Value) {
     if @arithmetic.is_zero(sum) { none } else { sum }
   })
 
-  proof @forecast.follows_edit(old @forecast, @arithmetic, old @grid, @grid)
+  proof @forecast.follows_edit(old @forecast, @gauge(), old @grid, @grid)
 }
 
 // Makes one place zero.
@@ -263,7 +266,7 @@ pub fn Matrix.remove(edit self, row: Size, column: Size) {
 
   @forecast.note_entry(@grid, row, column)
   @grid.set(row, column, none)
-  proof @forecast.follows_edit(old @forecast, @arithmetic, old @grid, @grid)
+  proof @forecast.follows_edit(old @forecast, @gauge(), old @grid, @grid)
 }
 
 // Row operations
@@ -294,7 +297,7 @@ pub fn Matrix.add_row(edit self, target: Size, source: Size, factor: A.Value) {
   grid.add_row(@arithmetic, edit @grid, target, source, factor)
   proof grid.added_row_is_predicted(old @grid, @grid, target, source)
   @forecast.note_added_row(@grid, target, source)
-  proof @forecast.follows_edit(old @forecast, @arithmetic, old @grid, @grid)
+  proof @forecast.follows_edit(old @forecast, @gauge(), old @grid, @grid)
 }
 
 // The most entries that adding any multiple of the source row to the target row can create.
@@ -367,8 +370,8 @@ pub fn Matrix.swap_rows(edit self, a: Size, b: Size) {
 
   @grid.swap_rows(a, b)
   @forecast.note_swapped_rows(@grid, a, b)
-  proof @forecast.pivot_follows_swaps(old @forecast, @arithmetic, old @grid, @grid, (a, b), (0, 0))
-  proof @forecast.follows_edit(old @forecast, @arithmetic, old @grid, @grid)
+  proof @forecast.pivot_follows_swaps(old @forecast, @gauge(), old @grid, @grid, (a, b), (0, 0))
+  proof @forecast.follows_edit(old @forecast, @gauge(), old @grid, @grid)
 }
 
 pub fn Matrix.swap_columns(edit self, a: Size, b: Size) {
@@ -389,8 +392,8 @@ pub fn Matrix.swap_columns(edit self, a: Size, b: Size) {
 
   @grid.swap_columns(a, b)
   @forecast.note_swapped_columns(@grid, a, b)
-  proof @forecast.pivot_follows_swaps(old @forecast, @arithmetic, old @grid, @grid, (0, 0), (a, b))
-  proof @forecast.follows_edit(old @forecast, @arithmetic, old @grid, @grid)
+  proof @forecast.pivot_follows_swaps(old @forecast, @gauge(), old @grid, @grid, (0, 0), (a, b))
+  proof @forecast.follows_edit(old @forecast, @gauge(), old @grid, @grid)
 }
 
 // Retiring
@@ -410,13 +413,13 @@ pub fn Matrix.retire_row(edit self, row: Size) -> List<Entry<A.Value>> {
 
   entries = @grid.retire_row(row)
   if entries.is_empty() and @forecast.pivot is not none {
-    proof @forecast.follows_no_change(@arithmetic, old @grid, @grid)
+    proof @forecast.follows_no_change(@gauge(), old @grid, @grid)
     return entries
   }
 
   @forecast.note_retired_row(@grid, row, entries)
-  proof @forecast.follows_edit(old @forecast, @arithmetic, old @grid, @grid)
-  @forecast.update(@arithmetic, edit @grid)
+  proof @forecast.follows_edit(old @forecast, @gauge(), old @grid, @grid)
+  @look_ahead()
   entries
 }
 
@@ -433,26 +436,34 @@ pub fn Matrix.retire_column(edit self, column: Size) -> List<Entry<A.Value>> {
 
   entries = @grid.retire_column(column)
   if entries.is_empty() and @forecast.pivot is not none {
-    proof @forecast.follows_no_change(@arithmetic, old @grid, @grid)
+    proof @forecast.follows_no_change(@gauge(), old @grid, @grid)
     return entries
   }
 
   @forecast.note_retired_column(@grid, column, entries)
-  proof @forecast.follows_edit(old @forecast, @arithmetic, old @grid, @grid)
-  @forecast.update(@arithmetic, edit @grid)
+  proof @forecast.follows_edit(old @forecast, @gauge(), old @grid, @grid)
+  @look_ahead()
   entries
 }
 
 // Pivots
 
-// Tells the matrix which threshold to use from now on, even in the middle of a solve.
+// Tells the matrix which threshold to use from now on, even in the middle of a solve. Suggestions
+// are quickest at this one.
 pub fn Matrix.set_threshold(edit self, threshold: Threshold) {
   claim never panics
   claim terminates
   claim @threshold == threshold
   claim identical(@arithmetic, old @arithmetic) and identical(@grid, old @grid)
 
+  if threshold == @threshold { return }
   @threshold = threshold
+  @forecast.note_new_threshold()
+}
+
+// Gets the next pivot ready, if an elimination has just ended.
+inline fn Matrix.look_ahead(edit self) {
+  @forecast.update(Gauge { arithmetic: @arithmetic, threshold: @threshold }, edit @grid)
 }
 
 // Returns an entry with the lowest cost among those for which `accepts(row, column, value)` is
@@ -481,9 +492,9 @@ pub fn Matrix.suggest_pivot(self, accepts: fn(Size, Size, A.Value) -> Bool) -> P
   // Unless the forecast passed over tiny entries, nothing is cheaper than its pivot.
   if @forecast.pivot is some(pivot)
       and @get(pivot.row, pivot.column) is some(value)
-      and @arithmetic.known_magnitude(value) is none
+      and (@threshold == 0.0 or @arithmetic.known_magnitude(value) is none)
       and accepts(pivot.row, pivot.column, value) {
-    proof if is_consistent { ranking.unmeasured_are_stable(@arithmetic, @grid) }
+    proof if is_consistent { ranking.unmeasured_are_stable(@gauge(), @grid) }
     return pivot
   }
 
@@ -545,7 +556,7 @@ fn Matrix.is_cheapest_stable<A: Measured>(self, pivot: Pivot, threshold: Thresho
   claim if is_ready and result {
     @is_stable(pivot.row, pivot.column, threshold) and every row: Int {
       every column: Int {
-        if @is_stable(row, column, threshold) { ranking.is_stable(@arithmetic, @grid, row, column) }
+        if @is_stable(row, column, threshold) { ranking.is_stable(@gauge(), @grid, row, column) }
       }
     }
   }
@@ -557,7 +568,7 @@ fn Matrix.is_cheapest_stable<A: Measured>(self, pivot: Pivot, threshold: Thresho
     if is_measured { @known_magnitudes_agree(threshold) }
   }
 
-  if is_measured and threshold <= usual_threshold { return threshold == usual_threshold }
+  if is_measured and threshold <= @threshold { return threshold == @threshold }
   (largest, _) = markowitz.largest_in_row(@grid, pivot.row, other => @arithmetic.magnitude(other))
   proof if threshold > 0.0 {
     markowitz.largest_decides(
@@ -616,8 +627,8 @@ pub fn Matrix.eliminate<A: Field>(edit self, row: Size, column: Size) -> Step<A.
   var (others, multipliers) = grid.eliminate(@arithmetic, edit @grid, pivot)
   @forecast.note_retired_row(@grid, row, others)
   @forecast.note_retired_column(@grid, column, multipliers)
-  proof @forecast.follows_edit(old @forecast, @arithmetic, old @grid, @grid)
-  @forecast.update(@arithmetic, edit @grid)
+  proof @forecast.follows_edit(old @forecast, @gauge(), old @grid, @grid)
+  @look_ahead()
   proof grid.elimination_is_predicted(before.grid, @grid, row, column)
 
   // A float's quotient can underflow.

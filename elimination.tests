@@ -217,13 +217,14 @@ fn make_any_edit(edit matrix: Matrix<Floats>, edit rng: random.Rng) {
   other_row = rng.choice(matrix.active_rows()) else return
   column = rng.choice(matrix.active_columns()) else return
   held = rng.choice(matrix.row(row))?.column else column
-  match rng.below(8) {
+  match rng.below(9) {
     0 => matrix.set(row, column, any_value(edit rng))
     1 => matrix.add(row, held, any_value(edit rng))
     2 => matrix.remove(row, held)
     3 => matrix.scale_row(row, any_value(edit rng))
     4 => matrix.swap_rows(row, rng.below(matrix.row_count()))
     5 => matrix.swap_columns(held, rng.below(matrix.column_count()))
+    6 => matrix.set_threshold(any_threshold(edit rng))
     else => if row != other_row { matrix.add_row(row, other_row, any_value(edit rng)) }
   }
 }
@@ -255,14 +256,20 @@ test "the ranking agrees with a fresh search, whatever edits come between" (seed
       fresh = markowitz.cheapest(
         matrix.grid,
         none,
-        0.1,
+        matrix.threshold,
         edit work,
         value => value.abs(),
         (_, _, _) => true,
       )
       expect pivot.cost == fresh?.cost
 
-      if matrix.forecast.ranking is none { matrix.forecast.switch_searches(Floats {}, matrix.grid) }
+      if matrix.forecast.ranking is none {
+        matrix.forecast.switch_searches(
+          Gauge { arithmetic: Floats {}, threshold: matrix.threshold },
+          matrix.grid,
+        )
+      }
+
       if rng.below(2) == 0 {
         _ = matrix.eliminate(pivot.row, pivot.column)
       } else {
@@ -445,4 +452,26 @@ test "however a solver works, it only searches afresh after a new threshold" (se
   })
 
   expect count <= 1 + change_count
+}
+
+// The rail's tiny entries make each search long. While the pivots that it finds go unused, the
+// matrix skips most of its searches.
+test "a solver that tells its threshold late only searches afresh once more" {
+  var matrix = Matrix.new(101, 2000, Floats {})
+  for column in 0..2000 {
+    matrix.set(100, column, if column == 0 { 1.0 } else { 1e-6 })
+  }
+
+  for row in 0..100 {
+    for step in 0..3 {
+      matrix.set(row, (row + step) % 100, if step == 0 { 5.0 } else { 1.0 })
+    }
+  }
+
+  for at in 1..10 { _ = matrix.eliminate(at * 10, at * 10) }
+  matrix.set_threshold(1.0)
+  count =
+    fresh_searches(edit matrix, (edit m, pivot) => { _ = m.eliminate(pivot.row, pivot.column) })
+
+  expect count == 1
 }

@@ -8,6 +8,7 @@ part terms/forecast
 
 import ./arithmetic { Arithmetic }
 import ./block { swapped }
+import ./gauges { Gauge }
 import ./grid { Entry, Grid }
 import ./markowitz { Pivot, cost_of }
 import ./ranking {
@@ -26,7 +27,7 @@ const reads_per_line = 32
 const fewest_rows_for_recency = 64
 
 pub type Forecast {
-  // The cheapest entry that's stable at the usual threshold, until an entry next changes. If the
+  // The cheapest entry that's stable at the matrix's threshold, until an entry next changes. If the
   // arithmetic has no `known_magnitude`, every entry counts as stable.
   pub readonly pivot: Pivot? = none,
 
@@ -100,6 +101,15 @@ pub fn Forecast.note_added_row<T: Owned + Copy>(
   }
 
   @end_notes(grid)
+}
+
+// The pivot and the ranking were both for the old threshold. So was any searching that went unused,
+// which mustn't hold up the searches that are now wanted.
+pub fn Forecast.note_new_threshold(edit self) {
+  claim @pivot is none and @ranking is none
+
+  (@pivot, @ranking) = (none, none)
+  (@waste, @last_work) = (0, 0)
 }
 
 // A swap only gives two lines each other's numbers, so the pivot is kept under its new ones.
@@ -229,11 +239,9 @@ fn ranking_cost<T: Owned + Copy>(grid: Grid<T>) -> Int {
 }
 
 // Looks for the next pivot, if an elimination has just ended.
-pub fn Forecast.update<A: Arithmetic>(edit self, arithmetic: A, edit grid: Grid<A.Value>) {
+pub fn Forecast.update<A: Arithmetic>(edit self, gauge: Gauge<A>, edit grid: Grid<A.Value>) {
   claim if (old grid).is_sound() { grid.is_layout_of(old grid) }
-  claim if (old grid).is_sound() and (old self).is_sound(arithmetic, old grid) {
-    @is_sound(arithmetic, grid)
-  }
+  claim if (old grid).is_sound() and (old self).is_sound(gauge, old grid) { @is_sound(gauge, grid) }
 
   if @awaits_row or @awaits_column { return }
   (@awaits_row, @awaits_column, @expected_row) = (true, true, none)
@@ -251,26 +259,26 @@ pub fn Forecast.update<A: Arithmetic>(edit self, arithmetic: A, edit grid: Grid<
   if grid.is_all_dense() {
     (@ranking, @strain) = (none, 0)
   } else if @strain > 2 * ranking_cost(grid) {
-    @switch_searches(arithmetic, grid)
+    @switch_searches(gauge, grid)
   }
 
-  @search(arithmetic, grid)
+  @search(gauge, grid)
   @strain = max(@strain + @last_work - lines_changed * reads_per_line, 0)
   pivot = @pivot else return
   @expected_row = pivot.row
   if was_followed { grid.prepare_for(pivot.row, pivot.column) }
-  proof if (old grid).is_sound() and (old self).is_sound(arithmetic, old grid) {
-    @follows_no_change(arithmetic, old grid, grid)
+  proof if (old grid).is_sound() and (old self).is_sound(gauge, old grid) {
+    @follows_no_change(gauge, old grid, grid)
   }
 }
 
-inline fn Forecast.search<A: Arithmetic>(edit self, arithmetic: A, grid: Grid<A.Value>) {
-  claim if grid.is_sound() and (old self).is_sound(arithmetic, grid) and old @source is none {
-    @is_sound(arithmetic, grid)
+inline fn Forecast.search<A: Arithmetic>(edit self, gauge: Gauge<A>, grid: Grid<A.Value>) {
+  claim if grid.is_sound() and (old self).is_sound(gauge, grid) and old @source is none {
+    @is_sound(gauge, grid)
   }
 
   if edit @ranking is some(ranking) {
-    @pivot = ranking.cheapest(arithmetic, grid, edit @last_work)
+    @pivot = ranking.cheapest(gauge, grid, edit @last_work)
     return
   }
 
@@ -284,13 +292,13 @@ inline fn Forecast.search<A: Arithmetic>(edit self, arithmetic: A, grid: Grid<A.
     none
   }
 
-  @pivot = search_afresh(arithmetic, grid, favorite, edit @last_work)
+  @pivot = search_afresh(gauge, grid, favorite, edit @last_work)
 }
 
-pub fn Forecast.switch_searches<A: Arithmetic>(edit self, arithmetic: A, grid: Grid<A.Value>) {
+pub fn Forecast.switch_searches<A: Arithmetic>(edit self, gauge: Gauge<A>, grid: Grid<A.Value>) {
   claim @source is none
-  claim if grid.is_sound() and (old self).is_sound(arithmetic, grid) { @is_sound(arithmetic, grid) }
+  claim if grid.is_sound() and (old self).is_sound(gauge, grid) { @is_sound(gauge, grid) }
 
-  @ranking = if @ranking is none { Ranking.new(arithmetic, grid) } else { none }
+  @ranking = if @ranking is none { Ranking.new(gauge, grid) } else { none }
   (@strain, @source) = (0, none)
 }

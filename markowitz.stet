@@ -8,9 +8,6 @@ import ./terms/visits { is_among, none_visited }
 
 pub data Pivot { row: Size, column: Size, cost: Int }
 
-// The share of its row's largest entry that a stable pivot has, unless the caller names another.
-pub const usual_threshold = 0.1
-
 // Up to this size, reading a row again is about as quick as remembering its largest entry.
 const longest_to_reread = 32
 

@@ -9,10 +9,9 @@ part terms/ranking, proofs/ranking
 
 import ./arithmetic { Arithmetic }
 import ./block { swapped }
+import ./gauges { Gauge }
 import ./grid { Grid }
-import ./markowitz {
-  Pivot, cost_by_sizes, cost_for, cost_grows_with, cost_of, is_largest, is_tiny, usual_threshold,
-}
+import ./markowitz { Pivot, cost_by_sizes, cost_for, cost_grows_with, cost_of, is_largest, is_tiny }
 import ./terms/visits { is_among, none_visited }
 import ./tournament { Tournament, absent }
 
@@ -48,34 +47,29 @@ pub type Ranking {
   is_changed: List<Bool>,
 }
 
-// If the arithmetic has no `known_magnitude`, no entry is tiny.
-pub inline fn magnitude<A: Arithmetic>(arithmetic: A, value: A.Value) -> F64 {
-  arithmetic.known_magnitude(value) else 0.0
-}
-
 // What `Ranking.cheapest` finds, but by the plain search.
 pub fn search_afresh<A: Arithmetic>(
-  arithmetic: A,
+  gauge: Gauge<A>,
   grid: Grid<A.Value>,
   favorite: Size?,
   edit work: Int,
 ) -> Pivot? {
-  claim if grid.is_sound() and result is some(pivot) { is_cheapest_stable(arithmetic, grid, pivot) }
+  claim if grid.is_sound() and result is some(pivot) { is_cheapest_stable(gauge, grid, pivot) }
 
   proof if grid.is_sound() { grid.entries_are_counted() }
   markowitz.cheapest(
     grid,
     favorite,
-    usual_threshold,
+    gauge.threshold,
     edit work,
-    value => magnitude(arithmetic, value),
+    value => gauge.magnitude(value),
     (_, _, _) => true,
   )
 }
 
 // Every row starts with a key of 0, so the first search reads them until it finds a free pivot.
-pub fn Ranking.new<A: Arithmetic>(_arithmetic: A, grid: Grid<A.Value>) -> Ranking {
-  claim if grid.is_sound() { result.is_sound(_arithmetic, grid) }
+pub fn Ranking.new<A: Arithmetic>(_gauge: Gauge<A>, grid: Grid<A.Value>) -> Ranking {
+  claim if grid.is_sound() { result.is_sound(_gauge, grid) }
 
   var keys = Tournament.new(grid.row_count())
   rows = grid.row_groups.nonempty()
@@ -145,30 +139,30 @@ pub inline fn Ranking.note_rows_of<T: Owned + Copy>(edit self, grid: Grid<T>, co
 
 pub fn Ranking.change_count(self) -> Int { @changed_rows.size + @changed_columns.size }
 
-// The cheapest entry that's stable at the usual threshold. It adds the number of entries that it
+// The cheapest entry that's stable at the gauge's threshold. It adds the number of entries that it
 // reads to `work`.
 pub fn Ranking.cheapest<A: Arithmetic>(
   edit self,
-  arithmetic: A,
+  gauge: Gauge<A>,
   grid: Grid<A.Value>,
   edit work: Int,
 ) -> Pivot? {
-  spec is_ready = can_rank(arithmetic, grid) and (old self).is_sound(arithmetic, grid)
+  spec is_ready = can_rank(gauge, grid) and (old self).is_sound(gauge, grid)
 
-  claim if is_ready { @is_sound(arithmetic, grid) }
-  claim if is_ready and result is some(pivot) { is_cheapest_stable(arithmetic, grid, pivot) }
+  claim if is_ready { @is_sound(gauge, grid) }
+  claim if is_ready and result is some(pivot) { is_cheapest_stable(gauge, grid, pivot) }
 
-  @apply_changes(arithmetic, grid, edit work)
+  @apply_changes(gauge, grid, edit work)
 
   // Reading a row makes its key exact, so this returns by the time that a row wins again.
   for _ in 0..=grid.row_count() {
-    invariant if is_ready { @is_settled(arithmetic, grid) }
+    invariant if is_ready { @is_settled(gauge, grid) }
 
     row = try @keys.winner()
-    pivot = @read_row(arithmetic, grid, row)
+    pivot = @read_row(gauge, grid, row)
     work += grid.row_size(row)
     if @keys.lowest_key() == pivot.cost {
-      proof if is_ready { @keys_are_low(arithmetic, grid) }
+      proof if is_ready { @keys_are_low(gauge, grid) }
       return pivot
     }
   }
@@ -178,17 +172,17 @@ pub fn Ranking.cheapest<A: Arithmetic>(
 
 fn Ranking.apply_changes<A: Arithmetic>(
   edit self,
-  arithmetic: A,
+  gauge: Gauge<A>,
   grid: Grid<A.Value>,
   edit work: Int,
 ) {
-  spec is_ready = can_rank(arithmetic, grid) and (old self).is_sound(arithmetic, grid)
+  spec is_ready = can_rank(gauge, grid) and (old self).is_sound(gauge, grid)
 
-  claim if is_ready { @is_settled(arithmetic, grid) }
+  claim if is_ready { @is_settled(gauge, grid) }
 
   // Any changed row may now have an entry in any changed column.
   shortest = shortest_of(grid, @changed_columns)
-  @widen_changed_rows(arithmetic, grid, shortest)
+  @widen_changed_rows(gauge, grid, shortest)
   has_block_changed = grid.block.rows.lines.all(row => @is_changed[row])
   prove if is_ready and has_block_changed { @has_widened_block(grid, shortest) }
   var columns = @changed_columns.take()
@@ -199,19 +193,17 @@ fn Ranking.apply_changes<A: Arithmetic>(
 
     invariant if is_ready {
       every c in 0..grid.column_count() {
-        @fits_column(arithmetic, grid, c)
-          or (is_among(columns[done..], c) and @awaits_column(arithmetic, grid, c, shortest))
+        @fits_column(gauge, grid, c)
+          or (is_among(columns[done..], c) and @awaits_column(gauge, grid, c, shortest))
       }
     }
 
     spec before = self
-    @apply_column(arithmetic, grid, column, shortest, has_block_changed, edit work)
-    proof if is_ready {
-      @other_columns_stay(before, arithmetic, grid, column, shortest)
-    }
+    @apply_column(gauge, grid, column, shortest, has_block_changed, edit work)
+    proof if is_ready { @other_columns_stay(before, gauge, grid, column, shortest) }
   }
 
-  @key_changed_rows(arithmetic, grid)
+  @key_changed_rows(gauge, grid)
   columns.clear()
   @changed_columns = columns
 }
@@ -234,11 +226,11 @@ inline fn shortest_of<T: Owned + Copy>(grid: Grid<T>, columns: [Size]) -> Size {
 
 inline fn Ranking.widen_changed_rows<A: Arithmetic>(
   edit self,
-  _arithmetic: A,
+  _gauge: Gauge<A>,
   _grid: Grid<A.Value>,
   shortest: Size,
 ) {
-  spec is_ready = (old self).is_sound(_arithmetic, _grid) and shortest >= 1
+  spec is_ready = (old self).is_sound(_gauge, _grid) and shortest >= 1
 
   claim @changed_columns == old @changed_columns
   claim if is_ready {
@@ -249,9 +241,9 @@ inline fn Ranking.widen_changed_rows<A: Arithmetic>(
   claim if is_ready {
     every c in 0..@assumed.size {
       if @has_noted_column(c) {
-        @awaits_column(_arithmetic, _grid, c, shortest)
+        @awaits_column(_gauge, _grid, c, shortest)
       } else {
-        @fits_column(_arithmetic, _grid, c)
+        @fits_column(_gauge, _grid, c)
       }
     }
   }
@@ -278,7 +270,7 @@ inline fn Ranking.widen_changed_rows<A: Arithmetic>(
 // Brings the bounds of a changed column's rows into line with its size.
 inline fn Ranking.apply_column<A: Arithmetic>(
   edit self,
-  arithmetic: A,
+  gauge: Gauge<A>,
   grid: Grid<A.Value>,
   column: Size,
   shortest: Size,
@@ -289,19 +281,19 @@ inline fn Ranking.apply_column<A: Arithmetic>(
   spec is_ready = grid.is_sound()
     and before.is_tidy(grid)
     and is_lone_or_at_least(grid, column, shortest)
-    and (before.fits_column(arithmetic, grid, column)
-      or before.awaits_column(arithmetic, grid, column, shortest))
+    and (before.fits_column(gauge, grid, column)
+      or before.awaits_column(gauge, grid, column, shortest))
     and if has_block_changed { before.has_widened_block(grid, shortest) }
 
   claim @changed_columns == before.changed_columns
   claim if is_ready {
-    @is_lowering_of(before, grid, column) and @fits_column(arithmetic, grid, column)
+    @is_lowering_of(before, grid, column) and @fits_column(gauge, grid, column)
   }
 
   proof if is_ready { grid.entries_are_counted() }
   size = grid.column_size(column)
   if size == 1 {
-    @note_lone_column(arithmetic, grid, column)
+    @note_lone_column(gauge, grid, column)
   } else if has_block_changed and grid.is_dense_column(column) {
     // All of its rows have just been given new bounds.
     @assumed[column] = 1
@@ -315,7 +307,7 @@ inline fn Ranking.apply_column<A: Arithmetic>(
 
 inline fn Ranking.note_lone_column<A: Arithmetic>(
   edit self,
-  arithmetic: A,
+  gauge: Gauge<A>,
   grid: Grid<A.Value>,
   column: Size,
 ) {
@@ -326,8 +318,7 @@ inline fn Ranking.note_lone_column<A: Arithmetic>(
   claim if is_ready {
     @is_lowering_of(before, grid, column) and every row: Int {
       if grid.has(row, column) {
-        @has_noted_row(row)
-          and covers_lone(@bounds[row], magnitude_at(arithmetic, grid, row, column))
+        @has_noted_row(row) and covers_lone(@bounds[row], magnitude_at(gauge, grid, row, column))
       }
     }
   }
@@ -336,13 +327,12 @@ inline fn Ranking.note_lone_column<A: Arithmetic>(
   grid.each_in_column(column, edit visited, row => {
     invariant if is_ready {
       @is_lowering_of(before, grid, column) and every seen in visited {
-        @has_noted_row(seen)
-          and covers_lone(@bounds[seen], magnitude_at(arithmetic, grid, seen, column))
+        @has_noted_row(seen) and covers_lone(@bounds[seen], magnitude_at(gauge, grid, seen, column))
       }
     }
 
     value = grid.get(row, column) else panic("rows and columns agree")
-    @bounds[row].note_lone_entry(magnitude(arithmetic, value))
+    @bounds[row].note_lone_entry(gauge.magnitude(value))
     @note_row(row)
   })
 }
@@ -394,14 +384,14 @@ fn Ranking.lower_bounds_in<T: Owned + Copy>(edit self, grid: Grid<T>, column: Si
   @assumed[column] = assumed
 }
 
-inline fn Ranking.key_changed_rows<A: Arithmetic>(edit self, arithmetic: A, grid: Grid<A.Value>) {
+inline fn Ranking.key_changed_rows<A: Arithmetic>(edit self, gauge: Gauge<A>, grid: Grid<A.Value>) {
   spec before = old self
-  spec is_ready = can_rank(arithmetic, grid)
+  spec is_ready = can_rank(gauge, grid)
     and before.is_tidy(grid)
-    and every c in 0..grid.column_count() { before.fits_column(arithmetic, grid, c) }
+    and every c in 0..grid.column_count() { before.fits_column(gauge, grid, c) }
 
   claim @changed_columns == before.changed_columns
-  claim if is_ready { @fits(arithmetic, grid) }
+  claim if is_ready { @fits(gauge, grid) }
 
   for done, row in @changed_rows {
     invariant @is_changed.size == before.is_changed.size
@@ -413,7 +403,7 @@ inline fn Ranking.key_changed_rows<A: Arithmetic>(edit self, arithmetic: A, grid
     invariant if is_ready {
       every other: Int {
         if is_among(@changed_rows[..done], other) {
-          is_key_for(arithmetic, grid, other, @bounds[other], @keys.key_of(other))
+          is_key_for(gauge, grid, other, @bounds[other], @keys.key_of(other))
         } else {
           @keys.key_of(other) == before.keys.key_of(other)
         }
@@ -421,24 +411,24 @@ inline fn Ranking.key_changed_rows<A: Arithmetic>(edit self, arithmetic: A, grid
     }
 
     @is_changed[row] = false
-    @keys.set(row, key_for(arithmetic, grid, row, @bounds[row]))
+    @keys.set(row, key_for(gauge, grid, row, @bounds[row]))
   }
 
   @changed_rows.clear()
 }
 
-fn key_for<A: Arithmetic>(arithmetic: A, grid: Grid<A.Value>, row: Size, bounds: Bounds) -> Int {
-  claim if can_rank(arithmetic, grid) and bounds.shortest_stable >= 1 {
-    is_key_for(arithmetic, grid, row, bounds, result)
+fn key_for<A: Arithmetic>(gauge: Gauge<A>, grid: Grid<A.Value>, row: Size, bounds: Bounds) -> Int {
+  claim if can_rank(gauge, grid) and bounds.shortest_stable >= 1 {
+    is_key_for(gauge, grid, row, bounds, result)
   }
 
-  proof if can_rank(arithmetic, grid) { grid.entries_are_counted() }
+  proof if can_rank(gauge, grid) { grid.entries_are_counted() }
 
   size = grid.row_size(row)
   if size == 0 { return absent }
   if bounds.largest_lone != no_lone_entry {
     large = grid.get(row, bounds.large_column) else return 0
-    if not is_tiny(bounds.largest_lone, usual_threshold, magnitude(arithmetic, large)) { return 0 }
+    if not is_tiny(bounds.largest_lone, gauge.threshold, gauge.magnitude(large)) { return 0 }
   }
 
   cost_by_sizes(size, bounds.shortest_stable)
@@ -448,23 +438,22 @@ fn key_for<A: Arithmetic>(arithmetic: A, grid: Grid<A.Value>, row: Size, bounds:
 // empty.
 fn Ranking.read_row<A: Arithmetic>(
   edit self,
-  arithmetic: A,
+  gauge: Gauge<A>,
   grid: Grid<A.Value>,
   row: Size,
 ) -> Pivot {
   spec before = old self
-  spec is_ready = can_rank(arithmetic, grid)
-    and before.is_settled(arithmetic, grid)
-    and grid.row_groups.count_of(row) > 0
+  spec is_ready =
+    can_rank(gauge, grid) and before.is_settled(gauge, grid) and grid.row_groups.count_of(row) > 0
 
-  claim if is_ready { @is_settled(arithmetic, grid) }
+  claim if is_ready { @is_settled(gauge, grid) }
   claim if is_ready {
-    is_stable(arithmetic, grid, result.row, result.column)
+    is_stable(gauge, grid, result.row, result.column)
       and result.cost == cost_of(grid, result.row, result.column)
   }
 
   proof if is_ready { grid.entries_are_counted() }
-  (bounds, best) = measure_row(arithmetic, grid, row)
+  (bounds, best) = measure_row(gauge, grid, row)
   sizes = grid.column_groups.counts[..]
   edit assumed = @assumed[..]
   var visited = none_visited()
@@ -497,7 +486,7 @@ fn Ranking.read_row<A: Arithmetic>(
 
     prove every column: Int {
       if grid.has(row, column) {
-        allows_for(arithmetic, grid, row, column, bounds, cost, @limit(grid, column))
+        allows_for(gauge, grid, row, column, bounds, cost, @limit(grid, column))
       }
     }
   }
@@ -507,20 +496,19 @@ fn Ranking.read_row<A: Arithmetic>(
 
 // A row's exact bounds, and the column of its cheapest stable entry.
 inline fn measure_row<A: Arithmetic>(
-  arithmetic: A,
+  gauge: Gauge<A>,
   grid: Grid<A.Value>,
   row: Size,
 ) -> (Bounds, Size) {
-  spec is_ready = can_rank(arithmetic, grid) and grid.row_groups.count_of(row) > 0
+  spec is_ready = can_rank(gauge, grid) and grid.row_groups.count_of(row) > 0
 
-  claim if is_ready { are_exact(arithmetic, grid, row, result.0, result.1) }
+  claim if is_ready { are_exact(gauge, grid, row, result.0, result.1) }
 
   sizes = grid.column_groups.counts[..]
-  (largest, large_column) =
-    markowitz.largest_in_row(grid, row, value => magnitude(arithmetic, value))
+  (largest, large_column) = markowitz.largest_in_row(grid, row, value => gauge.magnitude(value))
   proof if is_ready {
     grid.entries_are_counted()
-    largest_is_stable(arithmetic, grid, row, largest)
+    largest_is_stable(gauge, grid, row, largest)
   }
 
   favorite = markowitz.favorite_column(grid, row, large_column)
@@ -533,11 +521,8 @@ inline fn measure_row<A: Arithmetic>(
 
     invariant if is_ready {
       every seen in visited {
-        is_within(
-          bounds,
-          magnitude_at(arithmetic, grid, row, seen),
-          grid.column_groups.count_of(seen),
-        ) and best_score <= score_of(arithmetic, grid, row, seen, favorite)
+        is_within(bounds, magnitude_at(gauge, grid, row, seen), grid.column_groups.count_of(seen))
+          and best_score <= score_of(gauge, grid, row, seen, favorite)
       }
     }
 
@@ -545,11 +530,11 @@ inline fn measure_row<A: Arithmetic>(
       if visited.is_empty() {
         best_score == Int.max_value()
       } else {
-        best_score == score_of(arithmetic, grid, row, best, favorite) and grid.has(row, best)
+        best_score == score_of(gauge, grid, row, best, favorite) and grid.has(row, best)
       }
     }
 
-    (size, weight) = (sizes[column], magnitude(arithmetic, value))
+    (size, weight) = (sizes[column], gauge.magnitude(value))
     if size == 1 {
       bounds.note_lone_entry(weight)
     } else {
@@ -557,11 +542,11 @@ inline fn measure_row<A: Arithmetic>(
     }
 
     // A tiny entry loses to any other, and no branch depends on it.
-    penalty = Int(is_tiny(weight, usual_threshold, largest)) * tiny_penalty
+    penalty = Int(is_tiny(weight, gauge.threshold, largest)) * tiny_penalty
     score = penalty + size * 2 + Int(column != favorite)
     prove if is_ready {
-      identical(weight, magnitude_at(arithmetic, grid, row, column))
-        and score == score_of(arithmetic, grid, row, column, favorite)
+      identical(weight, magnitude_at(gauge, grid, row, column))
+        and score == score_of(gauge, grid, row, column, favorite)
     }
 
     best = if score < best_score { column } else { best }
@@ -573,13 +558,13 @@ inline fn measure_row<A: Arithmetic>(
     prove every column: Int { grid.has(row, column) == is_among(visited, column) }
     prove every column: Int {
       if grid.has(row, column) {
-        best_score <= score_of(arithmetic, grid, row, column, favorite)
+        best_score <= score_of(gauge, grid, row, column, favorite)
           and 1 <= grid.column_groups.count_of(column) <= 1 << 56
       }
     }
 
-    prove is_stable(arithmetic, grid, row, best)
-    prove are_exact(arithmetic, grid, row, bounds, best)
+    prove is_stable(gauge, grid, row, best)
+    prove are_exact(gauge, grid, row, bounds, best)
   }
 
   if largest > 0.0 { bounds.large_column = large_column }

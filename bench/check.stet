@@ -18,7 +18,7 @@ fn lowest_cost<A: Field>(matrix: Matrix<A>, magnitude: fn(A.Value) -> F64) -> In
     var largest = 0.0
     for entry in entries { largest = max(largest, magnitude(entry.value)) }
     for entry in entries {
-      if magnitude(entry.value) >= 0.1 * largest {
+      if magnitude(entry.value) >= matrix.threshold * largest {
         lowest = min(lowest, (entries.size - 1) * (matrix.column_size(entry.column) - 1))
       }
     }
@@ -108,6 +108,9 @@ fn main() {
   check_floats("square", systems.mesh(300, 2))
   check_floats("cube", systems.mesh(25, 3))
   check_floats("circuit", systems.circuit(100_000))
+  var strict = systems.circuit(100_000)
+  strict.set_threshold(1.0)
+  check_floats("circuit at 1", strict)
   x = List.filled_by(10_000, at => u32(at * at + 1))
   for is_by_hand in [false, true] {
     left = residuals(

@@ -32,7 +32,7 @@ proof fn Matrix.stable_is_large_enough<A: Measured>(self, threshold: Threshold) 
   }
 }
 
-// What's stable at a higher threshold is stable at the usual one.
+// What's stable at a higher threshold is stable at the matrix's own.
 proof fn Matrix.known_magnitudes_agree<A: Measured>(self, threshold: Threshold) {
   require has_true_magnitudes(@arithmetic)
   require every value: A.Value {
@@ -41,36 +41,37 @@ proof fn Matrix.known_magnitudes_agree<A: Measured>(self, threshold: Threshold) 
 
   claim every row: Int {
     every column: Int {
-      (if threshold >= usual_threshold and @is_stable(row, column, threshold) {
-        ranking.is_stable(@arithmetic, @grid, row, column)
+      (if threshold >= @threshold and @is_stable(row, column, threshold) {
+        ranking.is_stable(@gauge(), @grid, row, column)
       })
-        and if threshold == usual_threshold and ranking.is_stable(@arithmetic, @grid, row, column) {
+        and if threshold == @threshold and ranking.is_stable(@gauge(), @grid, row, column) {
           @is_stable(row, column, threshold)
         }
     }
   } by {
-    unfold ranking.is_stable(@arithmetic, @grid, row, column)
-    size = ranking.magnitude_at(@arithmetic, @grid, row, column)
+    unfold ranking.is_stable(@gauge(), @grid, row, column)
+    size = ranking.magnitude_at(@gauge(), @grid, row, column)
     prove every c: Int {
-      other = ranking.magnitude_at(@arithmetic, @grid, row, c)
-      if threshold >= usual_threshold and size < usual_threshold * other {
-        size < threshold * other
-      }
+      other = ranking.magnitude_at(@gauge(), @grid, row, c)
+      if threshold >= @threshold and size < @threshold * other { size < threshold * other }
     } by {
-      tiny_at_higher_threshold(size, ranking.magnitude_at(@arithmetic, @grid, row, c), threshold)
+      tiny_at_higher_threshold(
+        size,
+        ranking.magnitude_at(@gauge(), @grid, row, c),
+        @threshold,
+        threshold,
+      )
     }
 
     prove @is_stable(row, column, threshold)
       == (@grid.has(row, column) and every c: Int {
-        not (size < threshold * ranking.magnitude_at(@arithmetic, @grid, row, c))
+        not (size < threshold * ranking.magnitude_at(@gauge(), @grid, row, c))
       })
   }
 }
 
-proof fn tiny_at_higher_threshold(size: F64, other: F64, threshold: Threshold) {
-  claim if threshold >= usual_threshold and not (other < 0.0) and size < usual_threshold * other {
-    size < threshold * other
-  }
+proof fn tiny_at_higher_threshold(size: F64, other: F64, lower: Threshold, higher: Threshold) {
+  claim if higher >= lower and not (other < 0.0) and size < lower * other { size < higher * other }
 }
 
 proof fn Matrix.each_row_has_a_stable_entry<A: Measured>(self, threshold: Threshold) {

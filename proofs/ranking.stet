@@ -21,20 +21,20 @@ spec fn is_lone_or_at_least<T: Owned + Copy>(grid: Grid<T>, column: Int, size: I
 // The column's entries are allowed for, at the size that it has now.
 spec fn Ranking.fits_column<A: Arithmetic>(
   self,
-  arithmetic: A,
+  gauge: Gauge<A>,
   grid: Grid<A.Value>,
   column: Int,
 ) -> Bool {
   every row, bounds in @bounds {
     not grid.has(row, column)
-      or allows_for(arithmetic, grid, row, column, bounds, @key_so_far(row), @limit(grid, column))
+      or allows_for(gauge, grid, row, column, bounds, @key_so_far(row), @limit(grid, column))
   }
 }
 
 // They're allowed for at the size that was assumed, or else their rows' bounds have been widened.
 spec fn Ranking.awaits_column<A: Arithmetic>(
   self,
-  arithmetic: A,
+  gauge: Gauge<A>,
   grid: Grid<A.Value>,
   column: Int,
   shortest: Int,
@@ -42,27 +42,19 @@ spec fn Ranking.awaits_column<A: Arithmetic>(
   every row, bounds in @bounds {
     not grid.has(row, column)
       or @is_widened(row, shortest)
-      or allows_for(
-        arithmetic,
-        grid,
-        row,
-        column,
-        bounds,
-        @key_so_far(row),
-        @assumed.get(column) else 0,
-      )
+      or allows_for(gauge, grid, row, column, bounds, @key_so_far(row), @assumed.get(column) else 0)
   }
 }
 
-spec fn Ranking.fits<A: Arithmetic>(self, arithmetic: A, grid: Grid<A.Value>) -> Bool {
+spec fn Ranking.fits<A: Arithmetic>(self, gauge: Gauge<A>, grid: Grid<A.Value>) -> Bool {
   @is_tidy(grid)
     and @changed_rows.is_empty()
-    and every column in 0..grid.column_count() { @fits_column(arithmetic, grid, column) }
+    and every column in 0..grid.column_count() { @fits_column(gauge, grid, column) }
 }
 
 // No change is waiting.
-spec fn Ranking.is_settled<A: Arithmetic>(self, arithmetic: A, grid: Grid<A.Value>) -> Bool {
-  @fits(arithmetic, grid) and @changed_columns.is_empty()
+spec fn Ranking.is_settled<A: Arithmetic>(self, gauge: Gauge<A>, grid: Grid<A.Value>) -> Bool {
+  @fits(gauge, grid) and @changed_columns.is_empty()
 }
 
 // Each row's bounds and key promise no more than they did, and only one column's assumption
@@ -93,68 +85,68 @@ spec fn Ranking.is_lowering_of<T: Owned + Copy>(
 proof fn Ranking.other_columns_stay<A: Arithmetic>(
   self,
   before: Ranking,
-  arithmetic: A,
+  gauge: Gauge<A>,
   grid: Grid<A.Value>,
   column: Int,
   shortest: Int,
 ) {
   require @is_lowering_of(before, grid, column)
   claim every c in 0..@assumed.size {
-    if c != column and before.fits_column(arithmetic, grid, c) { @fits_column(arithmetic, grid, c) }
+    if c != column and before.fits_column(gauge, grid, c) { @fits_column(gauge, grid, c) }
   }
 
   claim every c in 0..@assumed.size {
-    if c != column and before.awaits_column(arithmetic, grid, c, shortest) {
-      @awaits_column(arithmetic, grid, c, shortest)
+    if c != column and before.awaits_column(gauge, grid, c, shortest) {
+      @awaits_column(gauge, grid, c, shortest)
     }
   }
 }
 
 spec fn is_key_for<A: Arithmetic>(
-  arithmetic: A,
+  gauge: Gauge<A>,
   grid: Grid<A.Value>,
   row: Int,
   bounds: Bounds,
   key: Int,
 ) -> Bool {
   (grid.row_groups.count_of(row) > 0 or key == absent) and every column: Int {
-    if is_stable(arithmetic, grid, row, column) {
+    if is_stable(gauge, grid, row, column) {
       key <= max(cost_for(grid.row_groups.count_of(row), bounds.shortest_stable), 0)
-        and if covers_lone(bounds, magnitude_at(arithmetic, grid, row, column)) { key <= 0 }
+        and if covers_lone(bounds, magnitude_at(gauge, grid, row, column)) { key <= 0 }
     }
   }
 }
 
 // A lower score is better.
 spec fn score_of<A: Arithmetic>(
-  arithmetic: A,
+  gauge: Gauge<A>,
   grid: Grid<A.Value>,
   row: Int,
   column: Int,
   favorite: Int,
 ) -> Int {
-  (if is_stable(arithmetic, grid, row, column) { 0 } else { tiny_penalty })
+  (if is_stable(gauge, grid, row, column) { 0 } else { tiny_penalty })
     + grid.column_groups.count_of(column) * 2
     + Int(column != favorite)
 }
 
 spec fn are_exact<A: Arithmetic>(
-  arithmetic: A,
+  gauge: Gauge<A>,
   grid: Grid<A.Value>,
   row: Int,
   bounds: Bounds,
   best: Int,
 ) -> Bool {
   sizes = grid.column_groups
-  is_stable(arithmetic, grid, row, best)
+  is_stable(gauge, grid, row, best)
     and bounds.shortest >= 1
     and bounds.largest_lone >= no_lone_entry
     and bounds.shortest_stable == max(sizes.count_of(best), bounds.shortest)
     and every column: Int {
       (if grid.has(row, column) {
-        is_within(bounds, magnitude_at(arithmetic, grid, row, column), sizes.count_of(column))
+        is_within(bounds, magnitude_at(gauge, grid, row, column), sizes.count_of(column))
       })
-        and if is_stable(arithmetic, grid, row, column) {
+        and if is_stable(gauge, grid, row, column) {
           sizes.count_of(best) <= sizes.count_of(column)
         }
     }
@@ -162,80 +154,76 @@ spec fn are_exact<A: Arithmetic>(
 
 // A row that has entries has a stable one.
 proof fn largest_is_stable<A: Arithmetic>(
-  arithmetic: A,
+  gauge: Gauge<A>,
   grid: Grid<A.Value>,
   row: Size,
   largest: F64,
 ) {
-  require can_rank(arithmetic, grid), grid.row_groups.count_of(row) > 0
-  require is_largest(grid, row, largest, value => magnitude(arithmetic, value))
+  require can_rank(gauge, grid), grid.row_groups.count_of(row) > 0
+  require is_largest(grid, row, largest, value => gauge.magnitude(value))
   claim every column: Int {
-    is_stable(arithmetic, grid, row, column)
+    is_stable(gauge, grid, row, column)
       == (grid.has(row, column)
-        and not (magnitude_at(arithmetic, grid, row, column) < usual_threshold * largest))
+        and not (magnitude_at(gauge, grid, row, column) < gauge.threshold * largest))
   } by {
     markowitz.largest_decides(
       grid,
       row,
       largest,
-      magnitude_at(arithmetic, grid, row, column),
-      usual_threshold,
-      value => magnitude(arithmetic, value),
+      magnitude_at(gauge, grid, row, column),
+      gauge.threshold,
+      value => gauge.magnitude(value),
     )
   }
 
-  claim any column: Int { is_stable(arithmetic, grid, row, column) }
+  claim any column: Int { is_stable(gauge, grid, row, column) }
 
   grid.sizes_are_totals()
   prove any column in 0..grid.column_count() { grid.has(row, column) }
-  prove not (largest < usual_threshold * largest)
+  prove not (largest < gauge.threshold * largest)
 }
 
 // No stable entry costs less than its row's key.
-proof fn Ranking.keys_are_low<A: Arithmetic>(self, arithmetic: A, grid: Grid<A.Value>) {
-  require grid.is_sound(), @is_settled(arithmetic, grid)
+proof fn Ranking.keys_are_low<A: Arithmetic>(self, gauge: Gauge<A>, grid: Grid<A.Value>) {
+  require grid.is_sound(), @is_settled(gauge, grid)
   claim every row: Int {
     every column: Int {
-      if is_stable(arithmetic, grid, row, column) {
-        @keys.key_of(row) <= cost_of(grid, row, column)
-      }
+      if is_stable(gauge, grid, row, column) { @keys.key_of(row) <= cost_of(grid, row, column) }
     }
   } by {
     grid.entries_are_counted()
-    if is_stable(arithmetic, grid, row, column) { prove @fits_column(arithmetic, grid, column) }
+    if is_stable(gauge, grid, row, column) { prove @fits_column(gauge, grid, column) }
   }
 }
 
-pub proof fn unmeasured_are_stable<A: Arithmetic>(arithmetic: A, grid: Grid<A.Value>) {
-  spec is_unmeasured = every value: A.Value { arithmetic.known_magnitude(value) is none }
+pub proof fn unmeasured_are_stable<A: Arithmetic>(gauge: Gauge<A>, grid: Grid<A.Value>) {
+  spec is_unmeasured = every value: A.Value { gauge.arithmetic.known_magnitude(value) is none }
 
   claim every row: Int {
     every column: Int {
-      if is_unmeasured {
-        is_stable(arithmetic, grid, row, column) == grid.has(row, column)
-      }
+      if is_unmeasured { is_stable(gauge, grid, row, column) == grid.has(row, column) }
     }
   }
 }
 
 // A row that's unchanged has the same stable entries.
 proof fn stability_stays<A: Arithmetic>(
-  arithmetic: A,
+  gauge: Gauge<A>,
   before: Grid<A.Value>,
   after: Grid<A.Value>,
   row: Int,
 ) {
   require every column: Int { identical(after.at(row, column), before.at(row, column)) }
   claim every column: Int {
-    is_stable(arithmetic, after, row, column) == is_stable(arithmetic, before, row, column)
+    is_stable(gauge, after, row, column) == is_stable(gauge, before, row, column)
   } by {
-    unfold is_stable(arithmetic, after, row, column)
-    unfold is_stable(arithmetic, before, row, column)
+    unfold is_stable(gauge, after, row, column)
+    unfold is_stable(gauge, before, row, column)
   }
 }
 
 pub proof fn stability_follows_swaps<A: Arithmetic>(
-  arithmetic: A,
+  gauge: Gauge<A>,
   before: Grid<A.Value>,
   after: Grid<A.Value>,
   rows: (Int, Int),
@@ -244,8 +232,8 @@ pub proof fn stability_follows_swaps<A: Arithmetic>(
   require after.has_swapped(before, rows, columns)
   claim every row: Int {
     every column: Int {
-      is_stable(arithmetic, after, row, column) == is_stable(
-        arithmetic,
+      is_stable(gauge, after, row, column) == is_stable(
+        gauge,
         before,
         swapped(row, rows.0, rows.1),
         swapped(column, columns.0, columns.1),
@@ -253,8 +241,8 @@ pub proof fn stability_follows_swaps<A: Arithmetic>(
     }
   } by {
     was = swapped(row, rows.0, rows.1)
-    unfold is_stable(arithmetic, after, row, column)
-    unfold is_stable(arithmetic, before, was, swapped(column, columns.0, columns.1))
+    unfold is_stable(gauge, after, row, column)
+    unfold is_stable(gauge, before, was, swapped(column, columns.0, columns.1))
     prove every c: Int {
       identical(before.at(was, c), after.at(row, swapped(c, columns.0, columns.1)))
     }
@@ -279,18 +267,16 @@ pub spec fn Ranking.has_noted_changes<T: Owned + Copy>(
 pub proof fn Ranking.follows_edit<A: Arithmetic>(
   self,
   earlier: Ranking,
-  arithmetic: A,
+  gauge: Gauge<A>,
   before: Grid<A.Value>,
   after: Grid<A.Value>,
 ) {
   require before.is_sound(), after.is_sound(), after.has_size_of(before)
-  require earlier.is_sound(arithmetic, before),
-    @has_notes_of(earlier),
-    @has_noted_changes(before, after)
-  claim @is_sound(arithmetic, after)
+  require earlier.is_sound(gauge, before), @has_notes_of(earlier), @has_noted_changes(before, after)
+  claim @is_sound(gauge, after)
 
-  unfold earlier.is_sound(arithmetic, before)
-  unfold @is_sound(arithmetic, after)
+  unfold earlier.is_sound(gauge, before)
+  unfold @is_sound(gauge, after)
   before.sizes_are_totals()
   after.sizes_are_totals()
   after.entries_are_counted()
@@ -306,10 +292,10 @@ pub proof fn Ranking.follows_edit<A: Arithmetic>(
 
   prove every row in 0..after.row_count() {
     @has_noted_row(row) or every column: Int {
-      is_stable(arithmetic, after, row, column) == is_stable(arithmetic, before, row, column)
+      is_stable(gauge, after, row, column) == is_stable(gauge, before, row, column)
     }
   } by {
-    if not @has_noted_row(row) { stability_stays(arithmetic, before, after, row) }
+    if not @has_noted_row(row) { stability_stays(gauge, before, after, row) }
   }
 
   prove @is_tidy(after)

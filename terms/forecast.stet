@@ -2,10 +2,10 @@
 part of forecast
 
 // The pivot is up to date, and the ranking has been told of every change since it last searched.
-pub spec fn Forecast.is_sound<A: Arithmetic>(self, arithmetic: A, grid: Grid<A.Value>) -> Bool {
-  if has_no_negative_magnitude(arithmetic) {
-    (if @pivot is some(pivot) { is_cheapest_stable(arithmetic, grid, pivot) })
-      and (if @ranking is some(ranking) { ranking.is_sound(arithmetic, grid) })
+pub spec fn Forecast.is_sound<A: Arithmetic>(self, gauge: Gauge<A>, grid: Grid<A.Value>) -> Bool {
+  if has_no_negative_magnitude(gauge) {
+    (if @pivot is some(pivot) { is_cheapest_stable(gauge, grid, pivot) })
+      and (if @ranking is some(ranking) { ranking.is_sound(gauge, grid) })
       and if @source is some(source) { @has_noted_columns_of(grid, source) }
   }
 }
@@ -62,29 +62,29 @@ pub spec fn Forecast.has_noted_changes<T: Owned + Copy>(
 pub proof fn Forecast.follows_edit<A: Arithmetic>(
   self,
   earlier: Forecast,
-  arithmetic: A,
+  gauge: Gauge<A>,
   before: Grid<A.Value>,
   after: Grid<A.Value>,
 ) {
   require before.is_sound(),
     after.is_sound(),
     after.has_size_of(before),
-    earlier.is_sound(arithmetic, before),
+    earlier.is_sound(gauge, before),
     @has_ranking_of(earlier)
-  require if has_no_negative_magnitude(arithmetic) { @has_noted_changes(before, after) }
+  require if has_no_negative_magnitude(gauge) { @has_noted_changes(before, after) }
   require @source == earlier.source
     or if @source is some(source) { @has_noted_columns_of(after, source) }
-  require if has_no_negative_magnitude(arithmetic) and @pivot is some(pivot) {
-    is_cheapest_stable(arithmetic, after, pivot)
+  require if has_no_negative_magnitude(gauge) and @pivot is some(pivot) {
+    is_cheapest_stable(gauge, after, pivot)
   }
 
-  claim @is_sound(arithmetic, after)
+  claim @is_sound(gauge, after)
 
   after.entries_are_counted()
-  if has_no_negative_magnitude(arithmetic)
+  if has_no_negative_magnitude(gauge)
       and @ranking is some(ranking)
       and earlier.ranking is some(was) {
-    ranking.follows_edit(was, arithmetic, before, after)
+    ranking.follows_edit(was, gauge, before, after)
   }
 }
 
@@ -92,20 +92,20 @@ pub proof fn Forecast.follows_edit<A: Arithmetic>(
 pub proof fn Forecast.pivot_follows_swaps<A: Arithmetic>(
   self,
   earlier: Forecast,
-  arithmetic: A,
+  gauge: Gauge<A>,
   before: Grid<A.Value>,
   after: Grid<A.Value>,
   rows: (Int, Int),
   columns: (Int, Int),
 ) {
   require before.is_sound(), after.is_sound(), after.has_swapped(before, rows, columns)
-  require earlier.is_sound(arithmetic, before), @has_moved_pivot(earlier, rows, columns)
-  claim if has_no_negative_magnitude(arithmetic) and @pivot is some(pivot) {
-    is_cheapest_stable(arithmetic, after, pivot)
+  require earlier.is_sound(gauge, before), @has_moved_pivot(earlier, rows, columns)
+  claim if has_no_negative_magnitude(gauge) and @pivot is some(pivot) {
+    is_cheapest_stable(gauge, after, pivot)
   }
 
   after.totals_follow_swaps(before, rows, columns)
-  stability_follows_swaps(arithmetic, before, after, rows, columns)
+  stability_follows_swaps(gauge, before, after, rows, columns)
   after.entries_are_counted()
   prove every row: Int {
     every column: Int {
@@ -120,7 +120,7 @@ pub proof fn Forecast.pivot_follows_swaps<A: Arithmetic>(
 // The entries are the same, though they may be laid out in another way, or empty lines be retired.
 pub proof fn Forecast.follows_no_change<A: Arithmetic>(
   self,
-  arithmetic: A,
+  gauge: Gauge<A>,
   before: Grid<A.Value>,
   after: Grid<A.Value>,
 ) {
@@ -128,9 +128,9 @@ pub proof fn Forecast.follows_no_change<A: Arithmetic>(
     after.is_sound(),
     after.has_size_of(before),
     after.has_emptied(before, -1, -1)
-  require @is_sound(arithmetic, before)
-  claim @is_sound(arithmetic, after)
+  require @is_sound(gauge, before)
+  claim @is_sound(gauge, after)
 
-  @pivot_follows_swaps(self, arithmetic, before, after, (0, 0), (0, 0))
-  @follows_edit(self, arithmetic, before, after)
+  @pivot_follows_swaps(self, gauge, before, after, (0, 0), (0, 0))
+  @follows_edit(self, gauge, before, after)
 }

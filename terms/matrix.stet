@@ -84,6 +84,9 @@ spec fn Matrix.are_multipliers<A: Field>(
 
 // Pivots
 
+// What the forecast judges entries by.
+spec fn Matrix.gauge(self) -> Gauge<A> { Gauge { arithmetic: @arithmetic, threshold: @threshold } }
+
 // The number of other entries in a place's row, times the number of others in its column.
 spec fn Matrix.cost(self, row: Int, column: Int) -> Int {
   (@entries_in_row(row) - 1) * (@entries_in_column(column) - 1)

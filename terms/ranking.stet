@@ -1,26 +1,26 @@
 // The terms that claims about the ranking are written in. None of this is compiled.
 part of ranking
 
-pub spec fn has_no_negative_magnitude<A: Arithmetic>(arithmetic: A) -> Bool {
-  every value: A.Value { not (magnitude(arithmetic, value) < 0.0) }
+pub spec fn has_no_negative_magnitude<A: Arithmetic>(gauge: Gauge<A>) -> Bool {
+  every value: A.Value { not (gauge.magnitude(value) < 0.0) }
 }
 
-pub spec fn can_rank<A: Arithmetic>(arithmetic: A, grid: Grid<A.Value>) -> Bool {
-  grid.is_sound() and has_no_negative_magnitude(arithmetic)
+pub spec fn can_rank<A: Arithmetic>(gauge: Gauge<A>, grid: Grid<A.Value>) -> Bool {
+  grid.is_sound() and has_no_negative_magnitude(gauge)
 }
 
 pub spec fn magnitude_at<A: Arithmetic>(
-  arithmetic: A,
+  gauge: Gauge<A>,
   grid: Grid<A.Value>,
   row: Int,
   column: Int,
 ) -> F64 {
-  markowitz.magnitude_at(grid, row, column, value => magnitude(arithmetic, value))
+  markowitz.magnitude_at(grid, row, column, value => gauge.magnitude(value))
 }
 
-// There's an entry at this place, and it's large enough at the usual threshold.
+// There's an entry at this place, and it's large enough at the gauge's threshold.
 pub spec fn is_stable<A: Arithmetic>(
-  arithmetic: A,
+  gauge: Gauge<A>,
   grid: Grid<A.Value>,
   row: Int,
   column: Int,
@@ -33,22 +33,22 @@ pub spec fn is_stable<A: Arithmetic>(
     and markowitz.is_large_enough(
       grid,
       row,
-      magnitude_at(arithmetic, grid, row, column),
-      usual_threshold,
-      value => magnitude(arithmetic, value),
+      magnitude_at(gauge, grid, row, column),
+      gauge.threshold,
+      value => gauge.magnitude(value),
     )
 }
 
 pub spec fn is_cheapest_stable<A: Arithmetic>(
-  arithmetic: A,
+  gauge: Gauge<A>,
   grid: Grid<A.Value>,
   pivot: Pivot,
 ) -> Bool {
-  is_stable(arithmetic, grid, pivot.row, pivot.column)
+  is_stable(gauge, grid, pivot.row, pivot.column)
     and pivot.cost == cost_of(grid, pivot.row, pivot.column)
     and every row: Int {
       every column: Int {
-        if is_stable(arithmetic, grid, row, column) { pivot.cost <= cost_of(grid, row, column) }
+        if is_stable(gauge, grid, row, column) { pivot.cost <= cost_of(grid, row, column) }
       }
     }
 }
@@ -94,7 +94,7 @@ spec fn is_within(bounds: Bounds, size: F64, limit: Int) -> Bool {
 // The row's bounds and its key allow for the entry at this place, either as a lone one, or as one
 // whose column is at least `limit` long.
 spec fn allows_for<A: Arithmetic>(
-  arithmetic: A,
+  gauge: Gauge<A>,
   grid: Grid<A.Value>,
   row: Int,
   column: Int,
@@ -102,8 +102,8 @@ spec fn allows_for<A: Arithmetic>(
   key: Int,
   limit: Int,
 ) -> Bool {
-  is_tiny_here = not is_stable(arithmetic, grid, row, column)
-  (covers_lone(bounds, magnitude_at(arithmetic, grid, row, column)) and (is_tiny_here or key <= 0))
+  is_tiny_here = not is_stable(gauge, grid, row, column)
+  (covers_lone(bounds, magnitude_at(gauge, grid, row, column)) and (is_tiny_here or key <= 0))
     or (bounds.shortest <= limit
       and (is_tiny_here
         or (bounds.shortest_stable <= limit
@@ -132,7 +132,7 @@ spec fn Ranking.is_tidy<T: Owned + Copy>(self, grid: Grid<T>) -> Bool {
 // Every entry is allowed for, apart from what the notes say may have changed. A noted column may be
 // shorter than was assumed, a noted row's key is out of date, and where they cross nothing is
 // known.
-pub spec fn Ranking.is_sound<A: Arithmetic>(self, arithmetic: A, grid: Grid<A.Value>) -> Bool {
+pub spec fn Ranking.is_sound<A: Arithmetic>(self, gauge: Gauge<A>, grid: Grid<A.Value>) -> Bool {
   opaque
 
   @is_tidy(grid) and every row, bounds in @bounds {
@@ -142,9 +142,9 @@ pub spec fn Ranking.is_sound<A: Arithmetic>(self, arithmetic: A, grid: Grid<A.Va
         or if @has_noted_row(row) {
           @has_noted_column(column)
             or bounds.shortest <= limit
-            or covers_lone(bounds, magnitude_at(arithmetic, grid, row, column))
+            or covers_lone(bounds, magnitude_at(gauge, grid, row, column))
         } else {
-          allows_for(arithmetic, grid, row, column, bounds, @keys.key_of(row), limit)
+          allows_for(gauge, grid, row, column, bounds, @keys.key_of(row), limit)
         }
     }
   }

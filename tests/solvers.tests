@@ -1,5 +1,5 @@
 // Runs whole solves on the package and on a plain matrix, and expects the very same answers.
-import elimination { Entry, Matrix, Pivot }
+import elimination { Entry, Matrix, Pivot, Threshold }
 import random
 import elimination/arithmetic { Arithmetic, Field, Floats, Measured, Modulo }
 import ./plain { Plain, largest_in }
@@ -151,6 +151,10 @@ fn Pair.eliminate_by_hand<A: Field of Shown>(
   expect_same(@matrix.retire_row(row), @plain.retire_row(row))
 }
 
+fn any_threshold(edit rng: random.Rng) -> Threshold {
+  [0.1, 0.1, 0.0, 0.01, 0.5, 1.0, rng.float()][rng.below(7)]
+}
+
 // Makes one edit that a solver wouldn't.
 fn Pair.meddle<A: Field of Shown>(edit self, edit rng: random.Rng, value: A.Value) {
   row = rng.choice(@matrix.active_rows()) else return
@@ -159,7 +163,7 @@ fn Pair.meddle<A: Field of Shown>(edit self, edit rng: random.Rng, value: A.Valu
   column = rng.choice(@matrix.active_columns().filter(number => number < @matrix.row_count() + 9))
     else return
   entry = rng.choice(@plain.row(row))
-  match rng.below(9) {
+  match rng.below(10) {
     0 => @add(row, column, value)
     1 => if entry is some(held) { @add(row, held.column, @plain.arithmetic.negate(held.value)) }
     2 => {
@@ -179,25 +183,29 @@ fn Pair.meddle<A: Field of Shown>(edit self, edit rng: random.Rng, value: A.Valu
     }
     6 => if entry is some(held) { @eliminate(row, held.column) }
     7 => expect_same(@matrix.retire_row(row), @plain.retire_row(row))
+    8 => @matrix.set_threshold(any_threshold(edit rng))
     else => expect_same(@matrix.retire_column(column), @plain.retire_column(column))
   }
 }
 
-// `suggest` has to accept the entries that are at least `threshold` times their row's largest.
+// `suggest` has to accept the entries that are at least `threshold` times their row's largest. With
+// no threshold, that's the matrix's own.
 fn Pair.solve<A: Field of Shown>(
   edit self,
   solver: Solver,
   edit rng: random.Rng,
-  threshold: F64,
+  threshold: F64?,
   magnitude: fn(A.Value) -> F64,
   suggest: fn(Matrix<A>) -> Pivot?,
 ) {
+  if rng.below(3) > 0 { @matrix.set_threshold(any_threshold(edit rng)) }
   while suggest(@matrix) is some(pivot) {
+    applied = threshold else @matrix.threshold
     values = @plain.rows[pivot.row]
     value = copy values[pivot.column]
-    expect not (magnitude(value) < threshold * largest_in(values, magnitude))
+    expect not (magnitude(value) < applied * largest_in(values, magnitude))
     expect pivot.cost == (values.size - 1) * (@plain.column(pivot.column).size - 1)
-    expect pivot.cost == @plain.lowest_cost(threshold, magnitude)
+    expect pivot.cost == @plain.lowest_cost(applied, magnitude)
 
     // A pivot that was kept for one test mustn't be handed to another that it doesn't suit.
     if rng.below(4) == 0 {
@@ -239,7 +247,7 @@ fn solve_floats(shape: Shape, size: Size, rail: Size, spread: Spread, solver: So
   })
 
   if rail > 0 { pair.add_rail(0.05, 1.0) }
-  threshold = rng.choice<elimination.Threshold>([0.1, 0.1, 0.1, 0.1, 0.0, 0.01, 0.5]) else 0.1
+  threshold = rng.choice<Threshold?>([none, none, none, none, 0.1, 0.0, 0.01, 0.5]) else none
   pair.solve(
     solver,
     edit rng,
@@ -262,7 +270,7 @@ fn solve_thirteen(shape: Shape, size: Size, rail: Size, solver: Solver, seed: u6
   field = Thirteen { shares_magnitudes: rail > 0 }
   var pair = assemble(field, shape, size, rail, edit rng, (edit drawn, _) => drawn.below(13))
   if rail > 0 { pair.add_rail(1, 12) }
-  pair.solve(solver, edit rng, 0.1, value => F64(value * value), m => m.suggest_stable_pivot())
+  pair.solve(solver, edit rng, none, value => F64(value * value), m => m.suggest_stable_pivot())
 }
 
 const primes: List<u32> = [2, 7, 65_521, 2_147_483_647, 2_147_483_659, 4_294_967_291]

@@ -1,0 +1,13 @@
+// What a search needs to tell whether an entry is large enough to be a stable pivot.
+
+import ./arithmetic { Arithmetic }
+
+// How large a stable pivot has to be, as a share of the largest entry in its row.
+pub type Threshold = F64 where 0.0 <= it <= 1.0
+
+pub data Gauge<A: Arithmetic> { arithmetic: read A, threshold: Threshold }
+
+// If the arithmetic has no `known_magnitude`, no entry is tiny.
+pub inline fn Gauge.magnitude(self, value: A.Value) -> F64 {
+  @arithmetic.known_magnitude(value) else 0.0
+}
