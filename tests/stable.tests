@@ -1,7 +1,7 @@
 // Checks `suggest_stable_pivot` against its definition, on short rows and long ones.
 import elimination { Entry, Matrix, Pivot }
 import random
-import elimination/arithmetic { Field, Floats }
+import elimination/arithmetic { Arithmetic, Field, Floats, Measured }
 
 // Rows of anything from no entries to about 80, whose values differ widely in size.
 fn uneven_matrix(seed: u64) -> Matrix<Floats> {
@@ -85,4 +85,41 @@ test "a call's own threshold or test outranks the matrix's" {
   expect costs_two_at(matrix.suggest_stable_pivot(), [(2, 2), (2, 3), (3, 2)])
   expect matrix.suggest_stable_pivot(0.1) == lone_entry and matrix.threshold == 0.5
   expect matrix.suggest_pivot((_, _, _) => true) == lone_entry
+}
+
+// It's like `Floats`, but for what its `known_magnitude` returns.
+type Slipping = honest | signed | squared | only_tiny | only_large
+
+Slipping is Arithmetic, Field, Measured {
+  Value = F64
+
+  fn is_zero(self, value: F64) -> Bool { value == 0.0 }
+  fn add(self, a: F64, b: F64) -> F64 { a + b }
+  fn multiply(self, a: F64, b: F64) -> F64 { a * b }
+  fn negate(self, value: F64) -> F64 { -value }
+  fn divide(self, dividend: F64, divisor: F64) -> F64 { dividend / divisor }
+  fn magnitude(self, value: F64) -> F64 { value.abs() }
+
+  fn known_magnitude(self, value: F64) -> F64? {
+    match self {
+      :honest => value.abs()
+      :signed => value
+      :squared => value * value
+      :only_tiny => if value.abs() < 0.5 { value.abs() } else { none }
+      :only_large => if value.abs() < 0.5 { none } else { value.abs() }
+    }
+  }
+}
+
+test "a slip in known_magnitude doesn't make a tiny entry stable" {
+  var matrix = with_lone_entry(each(Slipping.all), [1e-20, -1.0, -1.0])
+  _ = matrix.eliminate(0, 0)
+  expect costs_two_at(matrix.suggest_stable_pivot(), [(2, 2), (2, 3), (3, 2), (3, 3)])
+  expect matrix.suggest_pivot((_, _, _) => true) == lone_entry
+}
+
+test "a slip in known_magnitude doesn't hide a cheap pivot" {
+  var matrix = with_lone_entry(each(Slipping.all), [0.2, 1.0, 1.0])
+  _ = matrix.eliminate(0, 0)
+  expect matrix.suggest_stable_pivot() == lone_entry
 }
