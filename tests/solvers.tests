@@ -11,8 +11,9 @@ type Solver = whole | by_hand | meddling
 
 type Pair<A: Field> { matrix: Matrix<A>, plain: Plain<A> }
 
-// A user's own arithmetic, which has none of the package's shortcuts, or only one.
-data Thirteen { shares_magnitudes: Bool }
+// A user's own arithmetic, which has none of the package's shortcuts, or only one. That looks up
+// each value's `known_magnitude` in a table, so it can be any function at all.
+data Thirteen { known: List<F64?> }
 
 Thirteen is Arithmetic, Field, Measured {
   Value = Int
@@ -24,9 +25,7 @@ Thirteen is Arithmetic, Field, Measured {
   fn divide(self, dividend: Int, divisor: Int) -> Int { dividend * divisor.pow(11) % 13 }
   fn magnitude(self, value: Int) -> F64 { F64(value * value) }
 
-  fn known_magnitude(self, value: Int) -> F64? {
-    if @shares_magnitudes { F64(value * value) } else { none }
-  }
+  fn known_magnitude(self, value: Int) -> F64? { @known[value] }
 }
 
 // Small versions of the benchmark's systems. Some places are listed more than once.
@@ -265,11 +264,12 @@ fn solve_modular(shape: Shape, size: Size, prime: u32, solver: Solver, seed: u64
   pair.solve(solver, edit rng, 0.0, _ => 0.0, m => m.suggest_pivot((_, _, _) => true))
 }
 
-fn solve_thirteen(shape: Shape, size: Size, rail: Size, solver: Solver, seed: u64) {
+fn solve_thirteen(take field: Thirteen, has_rail: Bool, seed: u64) {
+  (shape, size, solver) = any_job(seed)
+  rail = if has_rail { 700 } else { 0 }
   var rng = random.new(seed)
-  field = Thirteen { shares_magnitudes: rail > 0 }
   var pair = assemble(field, shape, size, rail, edit rng, (edit drawn, _) => drawn.below(13))
-  if rail > 0 { pair.add_rail(1, 12) }
+  if has_rail { pair.add_rail(1, 12) }
   pair.solve(solver, edit rng, none, value => F64(value * value), m => m.suggest_stable_pivot())
 }
 
@@ -297,8 +297,14 @@ test "remainders give the plain answers" (seed: u64) {
 }
 
 test "a user's arithmetic gives the plain answers" (has_rail: Bool, seed: u64) {
-  (shape, size, solver) = any_job(seed)
-  solve_thirteen(shape, size, if has_rail { 700 } else { 0 }, solver, seed)
+  known = List<F64?>.filled_by(13, value => if has_rail { F64(value * value) } else { none })
+  solve_thirteen(Thirteen { known }, has_rail, seed)
+}
+
+test "it gives them whatever known_magnitude returns" (slips: List<(u8, F64?)>, seed: u64) {
+  var known = List<F64?>.filled_by(13, value => F64(value * value))
+  for (value, size) in slips { known[value % 13] = size }
+  solve_thirteen(Thirteen { known }, seed % 2 == 0, seed)
 }
 
 test "meshes give the plain answers" {
