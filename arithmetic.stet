@@ -18,8 +18,14 @@ pub trait Arithmetic: Owned {
 
   // A `Measured` arithmetic can return each value's `magnitude` here too. The matrix then keeps
   // track of stable pivots as it's edited, which can make `suggest_stable_pivot` much faster.
-  // Return it for every value or for none, since otherwise a suggestion may not be the cheapest.
+  // The matrix only looks at whether there's an answer, so a slip here can only cost time.
   known_magnitude(self, _value: Self.Value) -> F64? uses nothing { none }
+
+  // This gives a `Measured` arithmetic's `magnitude` to code that works for any arithmetic. Another
+  // arithmetic has no stable pivots, so its answer only breaks ties.
+  internal magnitude_if_any(self, value: Self.Value) -> F64? uses nothing {
+    @known_magnitude(value)
+  }
 
   // Adds `factor` times one dense row to another. Replace it only to get the same answers sooner,
   // since your program then has to prove the claim below.
@@ -119,6 +125,10 @@ pub trait Field: Arithmetic {
 
 // An arithmetic that rounds, so that the size of a pivot matters. No magnitude is negative.
 pub trait Measured: Arithmetic { magnitude(self, value: Self.Value) -> F64 uses nothing }
+
+every Measured is Arithmetic {
+  fn magnitude_if_any(self, value: Self.Value) -> F64? { @magnitude(value) }
+}
 
 // The usual arithmetic on F64. Only 0.0 and -0.0 are zero, so a rounding error is an entry.
 pub data Floats {}

@@ -49,6 +49,10 @@ pub type Matrix<A: Arithmetic> {
   pub readonly threshold: Threshold = usual_threshold,
   grid: Grid<A.Value>,
   forecast: Forecast,
+
+  // Whether the forecast measures values, and passes over the tiny ones. It's none until the next
+  // look ahead decides.
+  is_measured: Bool? = none,
 }
   // Rows and columns agree, and each is grouped under its real size, or else is retired and empty.
   claim @grid.is_sound()
@@ -457,19 +461,34 @@ pub fn Matrix.set_threshold(edit self, threshold: Threshold) {
   claim identical(@arithmetic, old @arithmetic) and identical(@grid, old @grid)
 
   if threshold == @threshold { return }
-  @threshold = threshold
-  @forecast.note_new_threshold()
+  (@threshold, @is_measured) = (threshold, none)
+  @forecast.note_new_gauge()
 }
 
 // Gets the next pivot ready, if an elimination has just ended.
 inline fn Matrix.look_ahead(edit self) {
-  @forecast.update(Gauge { arithmetic: @arithmetic, threshold: @threshold }, edit @grid)
+  if @is_measured is none and @grid.row_groups.nonempty().first() is some(row) {
+    @is_measured = @grid.any_in_row(row, (_, value) => @is_worth_measuring(value))
+    @forecast.note_new_gauge()
+  }
+
+  is_measured = @is_measured == true
+  @forecast.update(
+    Gauge { arithmetic: @arithmetic, threshold: @threshold, is_measured },
+    edit @grid,
+  )
+}
+
+// Measuring slows `suggest_pivot` down, so it waits for a sign that stable pivots are wanted.
+fn Matrix.is_worth_measuring(self, value: A.Value) -> Bool {
+  @arithmetic.known_magnitude(value) is not none
+    or (@threshold != usual_threshold and @arithmetic.magnitude_if_any(value) is not none)
 }
 
 // Returns an entry with the lowest cost among those for which `accepts(row, column, value)` is
 // true, or none if there are no such entries. It may ask about an entry twice, or not at all.
 pub fn Matrix.suggest_pivot(self, accepts: fn(Size, Size, A.Value) -> Bool) -> Pivot? {
-  spec is_consistent = knows_all_magnitudes_or_none(@arithmetic)
+  spec is_consistent = ranking.has_no_negative_magnitude(@gauge())
 
   tested claim never panics
   claim terminates
@@ -491,8 +510,8 @@ pub fn Matrix.suggest_pivot(self, accepts: fn(Size, Size, A.Value) -> Bool) -> P
 
   // Unless the forecast passed over tiny entries, nothing is cheaper than its pivot.
   if @forecast.pivot is some(pivot)
+      and (@threshold == 0.0 or @is_measured != true)
       and @get(pivot.row, pivot.column) is some(value)
-      and (@threshold == 0.0 or @arithmetic.known_magnitude(value) is none)
       and accepts(pivot.row, pivot.column, value) {
     proof if is_consistent { ranking.unmeasured_are_stable(@gauge(), @grid) }
     return pivot
@@ -562,7 +581,7 @@ fn Matrix.is_cheapest_stable<A: Measured>(self, pivot: Pivot, threshold: Thresho
   }
 
   value = @get(pivot.row, pivot.column) else panic("a pivot is an entry")
-  is_measured = @arithmetic.known_magnitude(value) is not none
+  is_measured = @is_measured == true
   proof if is_ready {
     @stable_is_large_enough(threshold)
     if is_measured { @known_magnitudes_agree(threshold) }

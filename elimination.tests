@@ -265,7 +265,7 @@ test "the ranking agrees with a fresh search, whatever edits come between" (seed
 
       if matrix.forecast.ranking is none {
         matrix.forecast.switch_searches(
-          Gauge { arithmetic: Floats {}, threshold: matrix.threshold },
+          Gauge { arithmetic: Floats {}, threshold: matrix.threshold, is_measured: true },
           matrix.grid,
         )
       }
@@ -332,7 +332,7 @@ fn fresh_searches(edit matrix: Matrix<Floats>, eliminate: fn(edit Matrix<Floats>
   count
 }
 
-fn has_pivot_ready(matrix: Matrix<Floats>) -> Bool {
+fn has_pivot_ready<A: Measured>(matrix: Matrix<A>) -> Bool {
   matrix.forecast.pivot is some(pivot) and matrix.is_cheapest_stable(pivot, matrix.threshold)
 }
 
@@ -474,4 +474,28 @@ test "a solver that tells its threshold late only searches afresh once more" {
     fresh_searches(edit matrix, (edit m, pivot) => { _ = m.eliminate(pivot.row, pivot.column) })
 
   expect count == 1
+}
+
+// It has no `known_magnitude`.
+data Integers {}
+
+Integers is Arithmetic, Measured {
+  Value = Int
+
+  fn is_zero(self, value: Int) -> Bool { value == 0 }
+  fn add(self, a: Int, b: Int) -> Int { a + b }
+  fn multiply(self, a: Int, b: Int) -> Int { a * b }
+  fn magnitude(self, value: Int) -> F64 { F64(value.abs()) }
+}
+
+test "without known_magnitude, a stable pivot is only got ready at an unusual threshold" {
+  var matrix = Matrix.new(3, 4, Integers {})
+  for (row, column, value) in [(0, 0, 1), (1, 1, 1), (1, 2, 20), (1, 3, 20), (2, 2, 1), (2, 3, 1)] {
+    matrix.set(row, column, value)
+  }
+
+  threshold = each(0.1, 0.5)
+  matrix.set_threshold(threshold)
+  _ = matrix.retire_row(0)
+  expect has_pivot_ready(matrix) == (threshold == 0.5) and matrix.suggest_stable_pivot()?.cost == 1
 }

@@ -27,8 +27,8 @@ const reads_per_line = 32
 const fewest_rows_for_recency = 64
 
 pub type Forecast {
-  // The cheapest entry that's stable at the matrix's threshold, until an entry next changes. If the
-  // arithmetic has no `known_magnitude`, every entry counts as stable.
+  // The cheapest entry that's stable at the matrix's threshold, until an entry next changes. If
+  // values aren't measured, every entry counts as stable.
   pub readonly pivot: Pivot? = none,
 
   // The row of the last pivot that was found, whether the caller has retired it, and how many
@@ -103,9 +103,9 @@ pub fn Forecast.note_added_row<T: Owned + Copy>(
   @end_notes(grid)
 }
 
-// The pivot and the ranking were both for the old threshold. So was any searching that went unused,
+// The pivot and the ranking were both for the old gauge. So was any searching that went unused,
 // which mustn't hold up the searches that are now wanted.
-pub fn Forecast.note_new_threshold(edit self) {
+pub fn Forecast.note_new_gauge(edit self) {
   claim @pivot is none and @ranking is none
 
   (@pivot, @ranking) = (none, none)

@@ -1,14 +1,12 @@
 // This file is only here for its proofs, and the package's users can't import it.
 import ./arithmetic { Arithmetic, Field, Floats, Modulo }
-import ./elimination { Matrix, Pivot, has_true_magnitudes, knows_all_magnitudes_or_none }
+import ./elimination { Matrix, Pivot, has_true_magnitudes }
 import ./terms/sums { has_true_inverse }
 
 // A function that takes a closure is only proved for the closures that it's given. This one stands
 // for every consistent test, since each of those accepts some set of places.
 pub fn suggest_among<A: Arithmetic>(matrix: Matrix<A>, accepted: Set<(Size, Size)>) -> Pivot? {
-  claim if knows_all_magnitudes_or_none(matrix.arithmetic) and result is some(pivot) {
-    accepted.has((pivot.row, pivot.column))
-  }
+  claim if result is some(pivot) { accepted.has((pivot.row, pivot.column)) }
 
   matrix.suggest_pivot((row, column, _) => accepted.has((row, column)))
 }
@@ -26,12 +24,11 @@ pub fn has_any_of<A: Arithmetic>(matrix: Matrix<A>, row: Size, columns: Set<Size
 // The package's own arithmetics meet the conditions of the matrix's claims.
 
 pub proof fn floats_keep_their_promises(divisor: F64) {
-  claim knows_all_magnitudes_or_none(Floats {}) and has_true_magnitudes(Floats {})
+  claim has_true_magnitudes(Floats {})
   claim has_true_inverse(Floats {}, divisor)
 }
 
 pub proof fn remainders_keep_their_promises(field: Modulo, divisor: u32) {
-  claim knows_all_magnitudes_or_none(field)
   claim if not field.is_zero(divisor) { has_true_inverse(field, divisor) }
 }
 

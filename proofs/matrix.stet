@@ -35,9 +35,7 @@ proof fn Matrix.stable_is_large_enough<A: Measured>(self, threshold: Threshold) 
 // What's stable at a higher threshold is stable at the matrix's own.
 proof fn Matrix.known_magnitudes_agree<A: Measured>(self, threshold: Threshold) {
   require has_true_magnitudes(@arithmetic)
-  require every value: A.Value {
-    identical(@arithmetic.known_magnitude(value), some(@arithmetic.magnitude(value)))
-  }
+  require @is_measured == true
 
   claim every row: Int {
     every column: Int {

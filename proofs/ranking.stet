@@ -197,7 +197,7 @@ proof fn Ranking.keys_are_low<A: Arithmetic>(self, gauge: Gauge<A>, grid: Grid<A
 }
 
 pub proof fn unmeasured_are_stable<A: Arithmetic>(gauge: Gauge<A>, grid: Grid<A.Value>) {
-  spec is_unmeasured = every value: A.Value { gauge.arithmetic.known_magnitude(value) is none }
+  spec is_unmeasured = not gauge.is_measured or gauge.threshold == 0.0
 
   claim every row: Int {
     every column: Int {

@@ -85,7 +85,9 @@ spec fn Matrix.are_multipliers<A: Field>(
 // Pivots
 
 // What the forecast judges entries by.
-spec fn Matrix.gauge(self) -> Gauge<A> { Gauge { arithmetic: @arithmetic, threshold: @threshold } }
+spec fn Matrix.gauge(self) -> Gauge<A> {
+  Gauge { arithmetic: @arithmetic, threshold: @threshold, is_measured: @is_measured == true }
+}
 
 // The number of other entries in a place's row, times the number of others in its column.
 spec fn Matrix.cost(self, row: Int, column: Int) -> Int {
@@ -101,18 +103,10 @@ spec fn Matrix.is_stable<A: Measured>(self, row: Int, column: Int, threshold: F6
   }
 }
 
-// `known_magnitude` does what it promises, for an arithmetic that may not be `Measured`.
-pub spec fn knows_all_magnitudes_or_none<A: Arithmetic>(arithmetic: A) -> Bool {
-  (every value: A.Value { arithmetic.known_magnitude(value) is none }) or every value: A.Value {
-    arithmetic.known_magnitude(value) is some(size) and not (size < 0.0)
-  }
-}
-
-// No magnitude is negative, and `known_magnitude` returns each one or none at all.
+// No magnitude is negative, and the forecast gets the same ones.
 pub spec fn has_true_magnitudes<A: Measured>(arithmetic: A) -> Bool {
-  (every value: A.Value { not (arithmetic.magnitude(value) < 0.0) })
-    and ((every value: A.Value { arithmetic.known_magnitude(value) is none })
-      or every value: A.Value {
-        identical(arithmetic.known_magnitude(value), some(arithmetic.magnitude(value)))
-      })
+  every value: A.Value {
+    not (arithmetic.magnitude(value) < 0.0)
+      and identical(arithmetic.magnitude_if_any(value), some(arithmetic.magnitude(value)))
+  }
 }
