@@ -18,6 +18,11 @@ prove_importer() {
     *) last="matrix.retire_row(pivot.row)" ;;
   esac
 
+  case $2 in
+    *Measured*) suggest="matrix.suggest_stable_pivot()" ;;
+    *) suggest="matrix.suggest_pivot((_, _, _) => true)" ;;
+  esac
+
   cat > src/main.stet <<END
 import local/elimination { Matrix }
 import local/elimination/arithmetic { $2 }
@@ -37,7 +42,7 @@ fn main() {
   matrix.swap_rows(0, 1)
   matrix.swap_columns(0, 1)
   _ = matrix.retire_column(1)
-  while matrix.suggest_pivot((_, _, _) => true) is some(pivot) { _ = $last }
+  while $suggest is some(pivot) { _ = $last }
   Console.print("{matrix.entry_count()}")
 }
 END
@@ -51,6 +56,16 @@ prove_importer whole_numbers Arithmetic 2 <<END
   fn is_zero(self, value: Int) -> Bool { value == 0 }
   fn add(self, a: Int, b: Int) -> Int { a + b }
   fn multiply(self, a: Int, b: Int) -> Int { a * b }
+END
+
+prove_importer sizes "Arithmetic, Measured" -20 <<END
+  Value = Int
+
+  fn is_zero(self, value: Int) -> Bool { value == 0 }
+  fn add(self, a: Int, b: Int) -> Int { a + b }
+  fn multiply(self, a: Int, b: Int) -> Int { a * b }
+  fn magnitude(self, value: Int) -> F64 { F64(value.abs()) }
+  fn known_magnitude(self, value: Int) -> F64? { F64(value.abs()) }
 END
 
 prove_importer remainders "Arithmetic, Field" 2 <<END

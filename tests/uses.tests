@@ -1,8 +1,8 @@
 // Uses the package as different kinds of solver would.
 import big { Integer }
-import elimination { Matrix }
+import elimination { Matrix, Pivot }
 import random
-import elimination/arithmetic { Arithmetic, Floats }
+import elimination/arithmetic { Arithmetic, Floats, Measured }
 
 data Integers {}
 
@@ -24,6 +24,32 @@ test "big integers are eliminated without dividing" {
   matrix.scale_row(1, large)
   matrix.add_row(1, 0, Integer.from_int(1 - (1 << 62)))
   expect matrix.get(1, 0) is none and matrix.get(1, 1) == Integer.from_int(1)
+}
+
+data WholeNumbers {}
+
+WholeNumbers is Arithmetic, Measured {
+  Value = Int
+
+  fn is_zero(self, value: Int) -> Bool { value == 0 }
+  fn add(self, a: Int, b: Int) -> Int { a + b }
+  fn multiply(self, a: Int, b: Int) -> Int { a * b }
+  fn magnitude(self, value: Int) -> F64 { F64(value.abs()) }
+  fn known_magnitude(self, value: Int) -> F64? { F64(value.abs()) }
+}
+
+test "whole numbers have stable pivots" {
+  var matrix = Matrix.new(2, 2, WholeNumbers {}), pivots = List<Pivot>()
+  matrix.set(0, 0, 1)
+  matrix.set(0, 1, -20)
+  matrix.set(1, 1, 3)
+  while matrix.suggest_stable_pivot() is some(pivot) {
+    pivots.push(pivot)
+    _ = matrix.retire_row(pivot.row)
+    _ = matrix.retire_column(pivot.column)
+  }
+
+  expect pivots == [Pivot { row: 1, column: 1, cost: 0 }, Pivot { row: 0, column: 0, cost: 0 }]
 }
 
 test "a short row is added to a much longer one" {
