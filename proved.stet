@@ -1,5 +1,5 @@
 // This file is only here for its proofs, and the package's users can't import it.
-import ./arithmetic { Arithmetic, Field, Floats, Modulo }
+import ./arithmetic { Arithmetic, Field, Floats, Measured, Modulo }
 import ./elimination { Matrix, Pivot, has_true_magnitudes }
 import ./terms/sums { has_true_inverse }
 
@@ -36,7 +36,7 @@ pub proof fn remainders_keep_their_promises(field: Modulo, divisor: u32) {
 // for its own. Each function of this one can overflow or divide by zero.
 pub data Fragile { modulus: Int }
 
-pub Fragile is Arithmetic, Field {
+pub Fragile is Arithmetic, Field, Measured {
   Value = Int
 
   fn is_zero(self, value: Int) -> Bool { value % @modulus == 0 }
@@ -44,6 +44,9 @@ pub Fragile is Arithmetic, Field {
   fn multiply(self, a: Int, b: Int) -> Int { a * b }
   fn negate(self, value: Int) -> Int { -value }
   fn divide(self, dividend: Int, divisor: Int) -> Int { dividend * divisor.pow(@modulus - 2) }
+  fn exact_inverse(self, divisor: Int) -> Int? { divisor.pow(@modulus - 2) }
+  fn magnitude(self, value: Int) -> F64 { F64((value % @modulus).abs()) }
+  fn known_magnitude(self, value: Int) -> F64? { F64(value.abs()) }
 }
 
 // It makes each call that uses the arithmetic, so that those are proved for this one.
@@ -52,5 +55,12 @@ pub fn use_fragile(edit matrix: Matrix<Fragile>, value: Int) {
   matrix.add(1, 0, value)
   matrix.scale_row(0, value)
   matrix.add_row(1, 0, value)
+  matrix.swap_rows(0, 1)
+  matrix.swap_columns(0, 1)
+  matrix.set_threshold(0.5)
   _ = matrix.eliminate(0, 0)
+  _ = matrix.retire_row(1)
+  _ = matrix.retire_column(1)
+  _ = matrix.suggest_pivot((_, _, _) => true)
+  _ = matrix.suggest_stable_pivot()
 }
