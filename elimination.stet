@@ -10,7 +10,7 @@ part terms/matrix, proofs/matrix
 import ./arithmetic { Arithmetic, Field, Measured }
 import ./forecast { Forecast }
 import ./block { swapped }
-import ./gauges { Gauge }
+import ./gauges { Gauge, magnitude_of }
 import ./grid { Grid }
 import ./markowitz
 import ./ranking
@@ -518,7 +518,8 @@ pub fn Matrix.suggest_pivot(self, accepts: fn(Size, Size, A.Value) -> Bool) -> P
   }
 
   var work = 0
-  markowitz.cheapest(@grid, none, 0.0, edit work, _ => 0.0, accepts)
+  gauge = Gauge { arithmetic: @arithmetic, threshold: 0.0, is_measured: false }
+  markowitz.cheapest(@grid, none, edit work, gauge, accepts)
 }
 
 // Suggests the cheapest pivot that isn't tiny beside the rest of its row, since a tiny one
@@ -558,14 +559,11 @@ pub fn Matrix.suggest_stable_pivot<A: Measured>(self, threshold: Threshold? = no
 
   if @forecast.pivot is some(pivot) and @is_cheapest_stable(pivot, wanted) { return pivot }
   var work = 0
-  markowitz.cheapest(
-    @grid,
-    none,
-    wanted,
-    edit work,
-    value => @arithmetic.magnitude(value),
-    (_, _, _) => true,
-  )
+  markowitz.cheapest(@grid, none, edit work, @gauge_at(wanted), (_, _, _) => true)
+}
+
+inline fn Matrix.gauge_at(self, threshold: Threshold) -> Gauge<A> {
+  Gauge { arithmetic: @arithmetic, threshold, is_measured: true }
 }
 
 // Whether the forecast's pivot is stable, and it passed over no entry that is.
@@ -588,19 +586,14 @@ fn Matrix.is_cheapest_stable<A: Measured>(self, pivot: Pivot, threshold: Thresho
   }
 
   if is_measured and threshold <= @threshold { return threshold == @threshold }
-  (largest, _) = markowitz.largest_in_row(@grid, pivot.row, other => @arithmetic.magnitude(other))
+  gauge = @gauge_at(threshold)
+  (largest, _) = markowitz.largest_in_row(@grid, pivot.row, gauge)
+  size = gauge.magnitude(value)
   proof if threshold > 0.0 {
-    markowitz.largest_decides(
-      @grid,
-      pivot.row,
-      largest,
-      @arithmetic.magnitude(value),
-      threshold,
-      other => @arithmetic.magnitude(other),
-    )
+    markowitz.largest_decides(@grid, pivot.row, largest, size, gauge)
   }
 
-  not markowitz.is_tiny(@arithmetic.magnitude(value), threshold, largest)
+  not markowitz.is_tiny(size, threshold, largest)
 }
 
 // The most entries that eliminating with this entry can create. It's often far below the cost.

@@ -256,9 +256,8 @@ test "the ranking agrees with a fresh search, whatever edits come between" (seed
       fresh = markowitz.cheapest(
         matrix.grid,
         none,
-        matrix.threshold,
         edit work,
-        value => value.abs(),
+        matrix.gauge_at(matrix.threshold),
         (_, _, _) => true,
       )
       expect pivot.cost == fresh?.cost

@@ -3,6 +3,8 @@
 
 part terms/search
 
+import ./arithmetic { Arithmetic }
+import ./gauges { Gauge }
 import ./grid { Grid }
 import ./terms/visits { is_among, none_visited }
 
@@ -13,74 +15,60 @@ const longest_to_reread = 32
 
 // Tells which entries are large enough. A long row is only measured once, however many of its
 // entries are refused. Most searches only measure one, so the first is kept apart.
-type Sieve {
-  threshold: F64,
-  first: (Size, F64)? = none,
-  others: Map<Size, F64> = Map(),
-  work: Int = 0,
-}
+type Sieve { first: (Size, F64)? = none, others: Map<Size, F64> = Map(), work: Int = 0 }
 
 // The cheapest entry that's accepted, and isn't tiny beside the rest of its row. At a threshold of
 // 0, none is tiny.
 //
 // A tie goes to the favorite row's entry in its `favorite_column`. It adds the number of entries
 // that it reads to `work`.
-pub fn cheapest<T: Owned + Copy>(
-  grid: Grid<T>,
+pub fn cheapest<A: Arithmetic>(
+  grid: Grid<A.Value>,
   favorite: Size?,
-  threshold: F64,
   edit work: Int,
-  magnitude: fn(T) -> F64,
-  accepts: fn(Size, Size, T) -> Bool,
+  gauge: Gauge<A>,
+  accepts: fn(Size, Size, A.Value) -> Bool,
 ) -> Pivot? {
-  spec is_ready = can_search(grid, threshold)
+  spec is_ready = grid.is_sound()
 
-  claim if is_ready { is_candidate(grid, result, threshold, magnitude, accepts) }
+  claim if is_ready { is_candidate(grid, result, gauge, accepts) }
   claim if is_ready {
     every row: Int {
-      every column: Int {
-        is_no_worse(grid, result, row, column, threshold, magnitude, accepts)
-      }
+      every column: Int { is_no_worse(grid, result, row, column, gauge, accepts) }
     }
   }
 
   // These go from the emptiest to the fullest.
   (rows, columns) = (grid.row_groups.nonempty(), grid.column_groups.nonempty())
   var best: Pivot? = none, rows_done: Size = 0, columns_done: Size = 0
-  var read_by_row = 0, read_by_column = 0, sieve = Sieve { threshold }
+  var read_by_row = 0, read_by_column = 0, sieve = Sieve {}
   proof if is_ready { grid.entries_are_counted() }
 
   if (favorite else rows.first()) is some(row) {
-    large_column = if threshold == 0.0 { row } else { sieve.start_with(grid, row, magnitude) }
+    large_column = if gauge.threshold == 0.0 { row } else { sieve.start_with(grid, row, gauge) }
     column = favorite_column(grid, row, large_column)
     if column < grid.column_count() {
-      best = better(grid, best, row, column, edit sieve, magnitude, accepts)
+      best = better(grid, best, row, column, edit sieve, gauge, accepts)
     }
   }
 
   is_all_dense = grid.is_all_dense()
   while rows_done < rows.size and columns_done < columns.size {
     // The best so far is a candidate, and nothing in the lines that were searched is cheaper.
-    invariant identical(sieve.threshold, threshold)
-      and rows_done <= rows.size
-      and columns_done <= columns.size
+    invariant rows_done <= rows.size and columns_done <= columns.size
     invariant if is_ready {
-      sieve.is_sound(grid, magnitude) and is_candidate(grid, best, threshold, magnitude, accepts)
+      sieve.is_sound(grid, gauge) and is_candidate(grid, best, gauge, accepts)
     }
 
     invariant if is_ready {
       every at in 0..rows_done {
-        every c: Int {
-          is_no_worse(grid, best, rows[at], c, threshold, magnitude, accepts)
-        }
+        every c: Int { is_no_worse(grid, best, rows[at], c, gauge, accepts) }
       }
     }
 
     invariant if is_ready {
       every at in 0..columns_done {
-        every r: Int {
-          is_no_worse(grid, best, r, columns[at], threshold, magnitude, accepts)
-        }
+        every r: Int { is_no_worse(grid, best, r, columns[at], gauge, accepts) }
       }
     }
 
@@ -100,7 +88,7 @@ pub fn cheapest<T: Owned + Copy>(
     }
 
     if is_all_dense {
-      best = probe_row(grid, best, row, edit read_by_row, edit sieve, magnitude, accepts)
+      best = probe_row(grid, best, row, edit read_by_row, edit sieve, gauge, accepts)
       rows_done += 1
       continue
     }
@@ -108,12 +96,12 @@ pub fn cheapest<T: Owned + Copy>(
     // Either side may be the one that ends the search soon, so they get equal shares of the work.
     if read_by_row + grid.row_size(row) <= read_by_column + grid.column_size(column) {
       grid.prefetch_rows(rows[rows_done..])
-      best = search_row(grid, best, row, edit sieve, magnitude, accepts)
+      best = search_row(grid, best, row, edit sieve, gauge, accepts)
       read_by_row += grid.row_size(row)
       rows_done += 1
     } else {
       grid.prefetch_columns(columns[columns_done..])
-      best = search_column(grid, best, column, edit sieve, magnitude, accepts)
+      best = search_column(grid, best, column, edit sieve, gauge, accepts)
       read_by_column += grid.column_size(column)
       columns_done += 1
     }
@@ -142,63 +130,52 @@ pub inline fn favorite_column<T: Owned + Copy>(
 }
 
 // Measures the search's first row, and returns the column of its largest entry.
-inline fn Sieve.start_with<T: Owned + Copy>(
+inline fn Sieve.start_with<A: Arithmetic>(
   edit self,
-  grid: Grid<T>,
+  grid: Grid<A.Value>,
   row: Size,
-  magnitude: fn(T) -> F64,
+  gauge: Gauge<A>,
 ) -> Size {
-  claim identical(@threshold, old @threshold)
-  claim if (old self).is_sound(grid, magnitude) { @is_sound(grid, magnitude) }
+  claim if (old self).is_sound(grid, gauge) { @is_sound(grid, gauge) }
 
-  (largest, column) = largest_in_row(grid, row, magnitude)
+  (largest, column) = largest_in_row(grid, row, gauge)
   @first = (row, largest)
   @work += grid.row_size(row)
   column
 }
 
-inline fn Sieve.passes<T: Owned + Copy>(
+inline fn Sieve.passes<A: Arithmetic>(
   edit self,
-  grid: Grid<T>,
+  grid: Grid<A.Value>,
   row: Size,
-  value: T,
-  magnitude: fn(T) -> F64,
+  value: A.Value,
+  gauge: Gauge<A>,
 ) -> Bool {
-  claim identical(@threshold, old @threshold)
-  claim if (old self).is_sound(grid, magnitude) {
-    @is_sound(grid, magnitude)
-      and result == is_large_enough(grid, row, magnitude(value), @threshold, magnitude)
+  claim if (old self).is_sound(grid, gauge) {
+    @is_sound(grid, gauge) and result == is_large_enough(grid, row, gauge.size_of(value), gauge)
   }
 
-  if @threshold == 0.0 { return true }
+  if gauge.threshold == 0.0 { return true }
   largest = if @first is some((known, found)) and known == row {
     found
   } else {
-    @measure(grid, row, magnitude)
+    @measure(grid, row, gauge)
   }
 
-  size = magnitude(value)
-  proof if (old self).is_sound(grid, magnitude) {
-    largest_decides(grid, row, largest, size, @threshold, magnitude)
-  }
+  size = gauge.magnitude(value)
+  proof if (old self).is_sound(grid, gauge) { largest_decides(grid, row, largest, size, gauge) }
 
-  not is_tiny(size, @threshold, largest)
+  not is_tiny(size, gauge.threshold, largest)
 }
 
-fn Sieve.measure<T: Owned + Copy>(
-  edit self,
-  grid: Grid<T>,
-  row: Size,
-  magnitude: fn(T) -> F64,
-) -> F64 {
-  claim identical(@threshold, old @threshold)
-  claim if (old self).is_sound(grid, magnitude) {
-    @is_sound(grid, magnitude) and is_largest(grid, row, result, magnitude)
+fn Sieve.measure<A: Arithmetic>(edit self, grid: Grid<A.Value>, row: Size, gauge: Gauge<A>) -> F64 {
+  claim if (old self).is_sound(grid, gauge) {
+    @is_sound(grid, gauge) and is_largest(grid, row, result, gauge)
   }
 
   if @others.get(row) is some(known) { return known }
   @work += grid.row_size(row)
-  (largest, _) = largest_in_row(grid, row, magnitude)
+  (largest, _) = largest_in_row(grid, row, gauge)
   if grid.row_size(row) > longest_to_reread { @others[row] = largest }
   largest
 }
@@ -210,71 +187,60 @@ pub inline fn is_tiny(magnitude: F64, threshold: F64, largest: F64) -> Bool {
 
 // The largest magnitude in a row, leaving out any NaN, and its column. If that's 0, the column is
 // the diagonal's, which may be outside the matrix.
-pub inline fn largest_in_row<T: Owned + Copy>(
-  grid: Grid<T>,
+pub inline fn largest_in_row<A: Arithmetic>(
+  grid: Grid<A.Value>,
   row: Size,
-  magnitude: fn(T) -> F64,
+  gauge: Gauge<A>,
 ) -> (F64, Size) {
-  claim if grid.is_sound() { is_largest(grid, row, result.0, magnitude) }
+  claim if grid.is_sound() { is_largest(grid, row, result.0, gauge) }
 
   var largest = 0.0, found = row, visited = none_visited()
   grid.each_in_row(row, edit visited, (number, value) => {
     invariant largest >= 0.0
     invariant if grid.is_sound() {
-      (every column in visited { not (magnitude_at(grid, row, column, magnitude) > largest) })
-        and (largest == 0.0 or any column in visited {
-          identical(magnitude_at(grid, row, column, magnitude), largest)
-        })
+      (every column in visited { not (magnitude_at(grid, row, column, gauge) > largest) })
+        and (largest == 0.0
+          or any column in visited { identical(magnitude_at(grid, row, column, gauge), largest) })
     }
 
-    found = if magnitude(value) > largest { number } else { found }
-    largest = if magnitude(value) > largest { magnitude(value) } else { largest }
+    size = gauge.magnitude(value)
+    found = if size > largest { number } else { found }
+    largest = if size > largest { size } else { largest }
   })
 
   (largest, found)
 }
 
-fn search_row<T: Owned + Copy>(
-  grid: Grid<T>,
+fn search_row<A: Arithmetic>(
+  grid: Grid<A.Value>,
   earlier: Pivot?,
   row: Size,
   edit sieve: Sieve,
-  magnitude: fn(T) -> F64,
-  accepts: fn(Size, Size, T) -> Bool,
+  gauge: Gauge<A>,
+  accepts: fn(Size, Size, A.Value) -> Bool,
 ) -> Pivot? {
-  spec threshold = old sieve.threshold
-  spec is_ready = (old sieve).is_sound(grid, magnitude)
+  spec is_ready = (old sieve).is_sound(grid, gauge)
 
-  claim identical(sieve.threshold, threshold)
   claim if is_ready {
-    sieve.is_sound(grid, magnitude)
-      and can_replace(grid, result, earlier, threshold, magnitude, accepts)
+    sieve.is_sound(grid, gauge) and can_replace(grid, result, earlier, gauge, accepts)
   }
 
   claim if is_ready {
-    every column: Int {
-      is_no_worse(grid, result, row, column, threshold, magnitude, accepts)
-    }
+    every column: Int { is_no_worse(grid, result, row, column, gauge, accepts) }
   }
 
   var best = earlier, visited = none_visited()
   grid.each_in_row(row, edit visited, (column, value) => {
-    invariant identical(sieve.threshold, threshold)
     invariant if is_ready {
-      sieve.is_sound(grid, magnitude)
-        and can_replace(grid, best, earlier, threshold, magnitude, accepts)
+      sieve.is_sound(grid, gauge) and can_replace(grid, best, earlier, gauge, accepts)
     }
 
     invariant if is_ready {
-      every seen in visited {
-        is_no_worse(grid, best, row, seen, threshold, magnitude, accepts)
-      }
+      every seen in visited { is_no_worse(grid, best, row, seen, gauge, accepts) }
     }
 
     cost = cost_at(grid, row, column)
-    if beats(cost, best)
-        and sieve.passes(grid, row, value, magnitude)
-        and accepts(row, column, value) {
+    if beats(cost, best) and sieve.passes(grid, row, value, gauge) and accepts(row, column, value) {
       best = Pivot { row, column, cost }
     }
   })
@@ -283,28 +249,23 @@ fn search_row<T: Owned + Copy>(
 }
 
 // Where most places have an entry, it's quicker to try the emptiest columns than to read the row.
-fn probe_row<T: Owned + Copy>(
-  grid: Grid<T>,
+fn probe_row<A: Arithmetic>(
+  grid: Grid<A.Value>,
   earlier: Pivot?,
   row: Size,
   edit work: Int,
   edit sieve: Sieve,
-  magnitude: fn(T) -> F64,
-  accepts: fn(Size, Size, T) -> Bool,
+  gauge: Gauge<A>,
+  accepts: fn(Size, Size, A.Value) -> Bool,
 ) -> Pivot? {
-  spec threshold = old sieve.threshold
-  spec is_ready = (old sieve).is_sound(grid, magnitude) and grid.row_groups.count_of(row) > 0
+  spec is_ready = (old sieve).is_sound(grid, gauge) and grid.row_groups.count_of(row) > 0
 
-  claim identical(sieve.threshold, threshold)
   claim if is_ready {
-    sieve.is_sound(grid, magnitude)
-      and can_replace(grid, result, earlier, threshold, magnitude, accepts)
+    sieve.is_sound(grid, gauge) and can_replace(grid, result, earlier, gauge, accepts)
   }
 
   claim if is_ready {
-    every column: Int {
-      is_no_worse(grid, result, row, column, threshold, magnitude, accepts)
-    }
+    every column: Int { is_no_worse(grid, result, row, column, gauge, accepts) }
   }
 
   proof if is_ready { grid.entries_are_counted() }
@@ -312,14 +273,11 @@ fn probe_row<T: Owned + Copy>(
   columns = grid.column_groups.nonempty()
   for done, column in columns {
     invariant if is_ready {
-      sieve.is_sound(grid, magnitude)
-        and can_replace(grid, best, earlier, threshold, magnitude, accepts)
+      sieve.is_sound(grid, gauge) and can_replace(grid, best, earlier, gauge, accepts)
     }
 
     invariant if is_ready {
-      every at in 0..done {
-        is_no_worse(grid, best, row, columns[at], threshold, magnitude, accepts)
-      }
+      every at in 0..done { is_no_worse(grid, best, row, columns[at], gauge, accepts) }
     }
 
     if not beats(cost_at(grid, row, column), best) {
@@ -334,56 +292,48 @@ fn probe_row<T: Owned + Copy>(
       break
     }
 
-    best = better(grid, best, row, column, edit sieve, magnitude, accepts)
+    best = better(grid, best, row, column, edit sieve, gauge, accepts)
     work += 1
   }
 
   best
 }
 
-fn search_column<T: Owned + Copy>(
-  grid: Grid<T>,
+fn search_column<A: Arithmetic>(
+  grid: Grid<A.Value>,
   earlier: Pivot?,
   column: Size,
   edit sieve: Sieve,
-  magnitude: fn(T) -> F64,
-  accepts: fn(Size, Size, T) -> Bool,
+  gauge: Gauge<A>,
+  accepts: fn(Size, Size, A.Value) -> Bool,
 ) -> Pivot? {
-  spec threshold = old sieve.threshold
-  spec is_ready = (old sieve).is_sound(grid, magnitude)
+  spec is_ready = (old sieve).is_sound(grid, gauge)
 
-  claim identical(sieve.threshold, threshold)
   claim if is_ready {
-    sieve.is_sound(grid, magnitude)
-      and can_replace(grid, result, earlier, threshold, magnitude, accepts)
+    sieve.is_sound(grid, gauge) and can_replace(grid, result, earlier, gauge, accepts)
   }
 
   claim if is_ready {
-    every row: Int {
-      is_no_worse(grid, result, row, column, threshold, magnitude, accepts)
-    }
+    every row: Int { is_no_worse(grid, result, row, column, gauge, accepts) }
   }
 
   // The emptiest row goes first, so that the user's test is seldom asked about a very long one.
   emptiest = emptiest_row_in(grid, column) else return earlier
-  var best = better(grid, earlier, emptiest, column, edit sieve, magnitude, accepts)
+  var best = better(grid, earlier, emptiest, column, edit sieve, gauge, accepts)
   if not beats(cost_at(grid, emptiest, column), best) { return best }
   var visited = none_visited()
   grid.each_in_column(column, edit visited, row => {
     invariant if is_ready {
-      sieve.is_sound(grid, magnitude)
-        and can_replace(grid, best, earlier, threshold, magnitude, accepts)
+      sieve.is_sound(grid, gauge) and can_replace(grid, best, earlier, gauge, accepts)
     }
 
     invariant if is_ready {
-      is_no_worse(grid, best, emptiest, column, threshold, magnitude, accepts)
-        and every seen in visited {
-          is_no_worse(grid, best, seen, column, threshold, magnitude, accepts)
-        }
+      is_no_worse(grid, best, emptiest, column, gauge, accepts)
+        and every seen in visited { is_no_worse(grid, best, seen, column, gauge, accepts) }
     }
 
     if row != emptiest {
-      best = better(grid, best, row, column, edit sieve, magnitude, accepts)
+      best = better(grid, best, row, column, edit sieve, gauge, accepts)
     }
   })
 
@@ -425,28 +375,25 @@ inline fn emptiest_row_in<T: Owned + Copy>(grid: Grid<T>, column: Size) -> Size?
 }
 
 // The user's test may be slow, so it's only asked about an entry that would be an improvement.
-inline fn better<T: Owned + Copy>(
-  grid: Grid<T>,
+inline fn better<A: Arithmetic>(
+  grid: Grid<A.Value>,
   best: Pivot?,
   row: Size,
   column: Size,
   edit sieve: Sieve,
-  magnitude: fn(T) -> F64,
-  accepts: fn(Size, Size, T) -> Bool,
+  gauge: Gauge<A>,
+  accepts: fn(Size, Size, A.Value) -> Bool,
 ) -> Pivot? {
-  spec threshold = old sieve.threshold
-
-  claim identical(sieve.threshold, threshold)
-  claim if (old sieve).is_sound(grid, magnitude) {
-    sieve.is_sound(grid, magnitude)
-      and can_replace(grid, result, best, threshold, magnitude, accepts)
-      and is_no_worse(grid, result, row, column, threshold, magnitude, accepts)
+  claim if (old sieve).is_sound(grid, gauge) {
+    sieve.is_sound(grid, gauge)
+      and can_replace(grid, result, best, gauge, accepts)
+      and is_no_worse(grid, result, row, column, gauge, accepts)
   }
 
   cost = cost_at(grid, row, column)
   if beats(cost, best)
       and grid.get(row, column) is some(value)
-      and sieve.passes(grid, row, value, magnitude)
+      and sieve.passes(grid, row, value, gauge)
       and accepts(row, column, value) {
     return Pivot { row, column, cost }
   }

@@ -1,6 +1,7 @@
 // This file is only here for its proofs, and the package's users can't import it.
 import ./arithmetic { Arithmetic, Field, Floats, Measured, Modulo }
 import ./elimination { Matrix, Pivot, has_true_magnitudes }
+import ./gauges { magnitude_of }
 import ./terms/sums { has_true_inverse }
 
 // A function that takes a closure is only proved for the closures that it's given. This one stands
@@ -25,6 +26,7 @@ pub fn has_any_of<A: Arithmetic>(matrix: Matrix<A>, row: Size, columns: Set<Size
 
 pub proof fn floats_keep_their_promises(divisor: F64) {
   claim has_true_magnitudes(Floats {})
+  claim every value: F64 { identical(magnitude_of(Floats {}, value), value.abs()) }
   claim has_true_inverse(Floats {}, divisor)
 }
 

@@ -57,14 +57,7 @@ pub fn search_afresh<A: Arithmetic>(
   claim if grid.is_sound() and result is some(pivot) { is_cheapest_stable(gauge, grid, pivot) }
 
   proof if grid.is_sound() { grid.entries_are_counted() }
-  markowitz.cheapest(
-    grid,
-    favorite,
-    gauge.threshold,
-    edit work,
-    value => gauge.magnitude(value),
-    (_, _, _) => true,
-  )
+  markowitz.cheapest(grid, favorite, edit work, gauge, (_, _, _) => true)
 }
 
 // Every row starts with a key of 0, so the first search reads them until it finds a free pivot.
@@ -505,7 +498,7 @@ inline fn measure_row<A: Arithmetic>(
   claim if is_ready { are_exact(gauge, grid, row, result.0, result.1) }
 
   sizes = grid.column_groups.counts[..]
-  (largest, large_column) = markowitz.largest_in_row(grid, row, value => gauge.magnitude(value))
+  (largest, large_column) = markowitz.largest_in_row(grid, row, gauge)
   proof if is_ready {
     grid.entries_are_counted()
     largest_is_stable(gauge, grid, row, largest)

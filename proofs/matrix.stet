@@ -24,9 +24,8 @@ proof fn Matrix.stable_is_large_enough<A: Measured>(self, threshold: Threshold) 
           and markowitz.is_large_enough(
             @grid,
             row,
-            @arithmetic.magnitude(value),
-            threshold,
-            other => @arithmetic.magnitude(other),
+            magnitude_of(@arithmetic, value),
+            @gauge_at(threshold),
           ))
     }
   }
@@ -90,7 +89,7 @@ spec fn Matrix.largest_column<A: Measured>(self, row: Int, end: Int) -> Int {
   claim every column in 0..end {
     if @at(row, column) is some(other) {
       @at(row, result) is some(value)
-        and not (@arithmetic.magnitude(value) < @arithmetic.magnitude(other))
+        and not (magnitude_of(@arithmetic, value) < magnitude_of(@arithmetic, other))
     }
   }
 
@@ -98,5 +97,5 @@ spec fn Matrix.largest_column<A: Measured>(self, row: Int, end: Int) -> Int {
   earlier = @largest_column(row, end - 1)
   last = @at(row, end - 1) else return earlier
   best = @at(row, earlier) else return end - 1
-  if @arithmetic.magnitude(best) < @arithmetic.magnitude(last) { end - 1 } else { earlier }
+  if magnitude_of(@arithmetic, best) < magnitude_of(@arithmetic, last) { end - 1 } else { earlier }
 }

@@ -160,20 +160,13 @@ proof fn largest_is_stable<A: Arithmetic>(
   largest: F64,
 ) {
   require can_rank(gauge, grid), grid.row_groups.count_of(row) > 0
-  require is_largest(grid, row, largest, value => gauge.magnitude(value))
+  require is_largest(grid, row, largest, gauge)
   claim every column: Int {
     is_stable(gauge, grid, row, column)
       == (grid.has(row, column)
         and not (magnitude_at(gauge, grid, row, column) < gauge.threshold * largest))
   } by {
-    markowitz.largest_decides(
-      grid,
-      row,
-      largest,
-      magnitude_at(gauge, grid, row, column),
-      gauge.threshold,
-      value => gauge.magnitude(value),
-    )
+    markowitz.largest_decides(grid, row, largest, magnitude_at(gauge, grid, row, column), gauge)
   }
 
   claim any column: Int { is_stable(gauge, grid, row, column) }

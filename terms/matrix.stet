@@ -98,15 +98,11 @@ spec fn Matrix.cost(self, row: Int, column: Int) -> Int {
 spec fn Matrix.is_stable<A: Measured>(self, row: Int, column: Int, threshold: F64) -> Bool {
   @at(row, column) is some(value) and every c: Int {
     if @at(row, c) is some(other) {
-      not (@arithmetic.magnitude(value) < threshold * @arithmetic.magnitude(other))
+      not (magnitude_of(@arithmetic, value) < threshold * magnitude_of(@arithmetic, other))
     }
   }
 }
 
-// No magnitude is negative, and the forecast gets the same ones.
 pub spec fn has_true_magnitudes<A: Measured>(arithmetic: A) -> Bool {
-  every value: A.Value {
-    not (arithmetic.magnitude(value) < 0.0)
-      and identical(arithmetic.magnitude_if_any(value), some(arithmetic.magnitude(value)))
-  }
+  every value: A.Value { not (magnitude_of(arithmetic, value) < 0.0) }
 }

@@ -2,7 +2,7 @@
 part of ranking
 
 pub spec fn has_no_negative_magnitude<A: Arithmetic>(gauge: Gauge<A>) -> Bool {
-  every value: A.Value { not (gauge.magnitude(value) < 0.0) }
+  every value: A.Value { not (gauge.size_of(value) < 0.0) }
 }
 
 pub spec fn can_rank<A: Arithmetic>(gauge: Gauge<A>, grid: Grid<A.Value>) -> Bool {
@@ -15,7 +15,7 @@ pub spec fn magnitude_at<A: Arithmetic>(
   row: Int,
   column: Int,
 ) -> F64 {
-  markowitz.magnitude_at(grid, row, column, value => gauge.magnitude(value))
+  markowitz.magnitude_at(grid, row, column, gauge)
 }
 
 // There's an entry at this place, and it's large enough at the gauge's threshold.
@@ -30,13 +30,7 @@ pub spec fn is_stable<A: Arithmetic>(
   claim if result { grid.has(row, column) }
 
   grid.has(row, column)
-    and markowitz.is_large_enough(
-      grid,
-      row,
-      magnitude_at(gauge, grid, row, column),
-      gauge.threshold,
-      value => gauge.magnitude(value),
-    )
+    and markowitz.is_large_enough(grid, row, magnitude_at(gauge, grid, row, column), gauge)
 }
 
 pub spec fn is_cheapest_stable<A: Arithmetic>(

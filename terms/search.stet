@@ -36,58 +36,57 @@ proof fn cost_grows<T: Owned + Copy>(
 // Stability
 
 // A place with no entry counts as 0.
-pub spec fn magnitude_at<T: Owned + Copy>(
-  grid: Grid<T>,
+pub spec fn magnitude_at<A: Arithmetic>(
+  grid: Grid<A.Value>,
   row: Int,
   column: Int,
-  magnitude: fn(T) -> F64,
+  gauge: Gauge<A>,
 ) -> F64 {
-  if grid.at(row, column) is some(value) { magnitude(value) } else { 0.0 }
+  if grid.at(row, column) is some(value) { gauge.size_of(value) } else { 0.0 }
 }
 
-pub spec fn is_largest<T: Owned + Copy>(
-  grid: Grid<T>,
+pub spec fn is_largest<A: Arithmetic>(
+  grid: Grid<A.Value>,
   row: Int,
   largest: F64,
-  magnitude: fn(T) -> F64,
+  gauge: Gauge<A>,
 ) -> Bool {
   largest >= 0.0
-    and (every column: Int { not (magnitude_at(grid, row, column, magnitude) > largest) })
-    and (largest == 0.0 or any column: Int {
-      identical(magnitude_at(grid, row, column, magnitude), largest)
-    })
+    and (every column: Int { not (magnitude_at(grid, row, column, gauge) > largest) })
+    and (largest == 0.0
+      or any column: Int { identical(magnitude_at(grid, row, column, gauge), largest) })
 }
 
 // This magnitude isn't less than the threshold times any in the row.
-pub spec fn is_large_enough<T: Owned + Copy>(
-  grid: Grid<T>,
+pub spec fn is_large_enough<A: Arithmetic>(
+  grid: Grid<A.Value>,
   row: Int,
   size: F64,
-  threshold: F64,
-  magnitude: fn(T) -> F64,
+  gauge: Gauge<A>,
 ) -> Bool {
-  threshold == 0.0 or every column: Int {
-    not (size < threshold * magnitude_at(grid, row, column, magnitude))
+  gauge.threshold == 0.0 or every column: Int {
+    not (size < gauge.threshold * magnitude_at(grid, row, column, gauge))
   }
 }
 
 // It's enough to compare a magnitude with the largest.
-pub proof fn largest_decides<T: Owned + Copy>(
-  grid: Grid<T>,
+pub proof fn largest_decides<A: Arithmetic>(
+  grid: Grid<A.Value>,
   row: Int,
   largest: F64,
   size: F64,
-  threshold: F64,
-  magnitude: fn(T) -> F64,
+  gauge: Gauge<A>,
 ) {
-  require grid.is_sound(), 0.0 < threshold <= 1.0, is_largest(grid, row, largest, magnitude)
-  claim is_large_enough(grid, row, size, threshold, magnitude) == not (size < threshold * largest)
+  require grid.is_sound(), gauge.threshold > 0.0, is_largest(grid, row, largest, gauge)
+  claim is_large_enough(grid, row, size, gauge) == not (size < gauge.threshold * largest)
 
-  prove not grid.has(row, -1) and identical(magnitude_at(grid, row, -1, magnitude), 0.0)
+  prove not grid.has(row, -1) and identical(magnitude_at(grid, row, -1, gauge), 0.0)
   prove every column: Int {
-    if size < threshold * magnitude_at(grid, row, column, magnitude) { size < threshold * largest }
+    if size < gauge.threshold * magnitude_at(grid, row, column, gauge) {
+      size < gauge.threshold * largest
+    }
   } by {
-    tiny_stays_tiny(size, threshold, magnitude_at(grid, row, column, magnitude), largest)
+    tiny_stays_tiny(size, gauge.threshold, magnitude_at(grid, row, column, gauge), largest)
   }
 }
 
@@ -97,72 +96,64 @@ pub proof fn tiny_stays_tiny(size: F64, threshold: F64, other: F64, larger: F64)
   }
 }
 
-pub spec fn can_search<T: Owned + Copy>(grid: Grid<T>, threshold: F64) -> Bool {
-  grid.is_sound() and 0.0 <= threshold <= 1.0
-}
-
-spec fn Sieve.is_sound<T: Owned + Copy>(self, grid: Grid<T>, magnitude: fn(T) -> F64) -> Bool {
-  can_search(grid, @threshold)
-    and (if @first is some((row, largest)) { is_largest(grid, row, largest, magnitude) })
-    and every row, largest in @others { is_largest(grid, row, largest, magnitude) }
+spec fn Sieve.is_sound<A: Arithmetic>(self, grid: Grid<A.Value>, gauge: Gauge<A>) -> Bool {
+  grid.is_sound()
+    and (if @first is some((row, largest)) { is_largest(grid, row, largest, gauge) })
+    and every row, largest in @others { is_largest(grid, row, largest, gauge) }
 }
 
 // Candidates
 
 // There's an entry at this place, which is large enough and accepted.
-pub spec fn is_wanted<T: Owned + Copy>(
-  grid: Grid<T>,
+pub spec fn is_wanted<A: Arithmetic>(
+  grid: Grid<A.Value>,
   row: Int,
   column: Int,
-  threshold: F64,
-  magnitude: fn(T) -> F64,
-  accepts: fn(Size, Size, T) -> Bool,
+  gauge: Gauge<A>,
+  accepts: fn(Size, Size, A.Value) -> Bool,
 ) -> Bool {
   0 <= row < grid.row_count()
     and 0 <= column < grid.column_count()
     and grid.at(row, column) is some(value)
-    and is_large_enough(grid, row, magnitude(value), threshold, magnitude)
+    and is_large_enough(grid, row, gauge.size_of(value), gauge)
     and accepts(row, column, value)
 }
 
 // If there's a pivot, it's an entry that's wanted, and its cost is right.
-pub spec fn is_candidate<T: Owned + Copy>(
-  grid: Grid<T>,
+pub spec fn is_candidate<A: Arithmetic>(
+  grid: Grid<A.Value>,
   best: Pivot?,
-  threshold: F64,
-  magnitude: fn(T) -> F64,
-  accepts: fn(Size, Size, T) -> Bool,
+  gauge: Gauge<A>,
+  accepts: fn(Size, Size, A.Value) -> Bool,
 ) -> Bool {
   pivot = best else return true
   pivot.cost == cost_of(grid, pivot.row, pivot.column)
-    and is_wanted(grid, pivot.row, pivot.column, threshold, magnitude, accepts)
+    and is_wanted(grid, pivot.row, pivot.column, gauge, accepts)
 }
 
 // If there's a wanted entry at this place, then there's a pivot, and it costs no more.
-pub spec fn is_no_worse<T: Owned + Copy>(
-  grid: Grid<T>,
+pub spec fn is_no_worse<A: Arithmetic>(
+  grid: Grid<A.Value>,
   best: Pivot?,
   row: Int,
   column: Int,
-  threshold: F64,
-  magnitude: fn(T) -> F64,
-  accepts: fn(Size, Size, T) -> Bool,
+  gauge: Gauge<A>,
+  accepts: fn(Size, Size, A.Value) -> Bool,
 ) -> Bool {
   (best is some(pivot) and pivot.cost <= cost_of(grid, row, column))
-    or not is_wanted(grid, row, column, threshold, magnitude, accepts)
+    or not is_wanted(grid, row, column, gauge, accepts)
 }
 
 // It's the earlier pivot, or else a candidate that's cheaper.
-spec fn can_replace<T: Owned + Copy>(
-  grid: Grid<T>,
+spec fn can_replace<A: Arithmetic>(
+  grid: Grid<A.Value>,
   best: Pivot?,
   earlier: Pivot?,
-  threshold: F64,
-  magnitude: fn(T) -> F64,
-  accepts: fn(Size, Size, T) -> Bool,
+  gauge: Gauge<A>,
+  accepts: fn(Size, Size, A.Value) -> Bool,
 ) -> Bool {
   best == earlier
     or (best is some(pivot)
       and (if earlier is some(other) { pivot.cost < other.cost })
-      and is_candidate(grid, best, threshold, magnitude, accepts))
+      and is_candidate(grid, best, gauge, accepts))
 }
