@@ -10,7 +10,7 @@ part terms/matrix, proofs/matrix
 import ./arithmetic { Arithmetic, Field, Measured }
 import ./forecast { Forecast }
 import ./block { swapped }
-import ./gauges { Gauge, magnitude_of }
+import ./gauges { Gauge, magnitude_of, refuse_negative_magnitude }
 import ./grid { Grid }
 import ./markowitz
 import ./ranking
@@ -406,7 +406,7 @@ pub fn Matrix.swap_columns(edit self, a: Size, b: Size) {
 // from now on it's empty and in no group.
 pub fn Matrix.retire_row(edit self, row: Size) -> List<Entry<A.Value>> {
   require row < @row_count()
-  tested claim never panics
+  tested claim never panics except [refuse_negative_magnitude]
   claim (old @grid).is_row(row, result)
   claim @has_retired(old self, row, none)
   claim every r in 0..@row_count() {
@@ -429,7 +429,7 @@ pub fn Matrix.retire_row(edit self, row: Size) -> List<Entry<A.Value>> {
 
 pub fn Matrix.retire_column(edit self, column: Size) -> List<Entry<A.Value>> {
   require column < @column_count()
-  tested claim never panics
+  tested claim never panics except [refuse_negative_magnitude]
   claim (old @grid).is_column(column, result)
   claim @has_retired(old self, none, column)
   claim every r in 0..@row_count() {
@@ -488,11 +488,9 @@ fn Matrix.is_worth_measuring(self, value: A.Value) -> Bool {
 // Returns an entry with the lowest cost among those for which `accepts(row, column, value)` is
 // true, or none if there are no such entries. It may ask about an entry twice, or not at all.
 pub fn Matrix.suggest_pivot(self, accepts: fn(Size, Size, A.Value) -> Bool) -> Pivot? {
-  spec is_consistent = ranking.has_no_negative_magnitude(@gauge())
-
   tested claim never panics
   claim terminates
-  claim if is_consistent and result is some(pivot) {
+  claim if result is some(pivot) {
     @at(pivot.row, pivot.column) is some(value)
       and accepts(pivot.row, pivot.column, value)
       and pivot.cost == @cost(pivot.row, pivot.column)
@@ -500,7 +498,7 @@ pub fn Matrix.suggest_pivot(self, accepts: fn(Size, Size, A.Value) -> Bool) -> P
 
   claim every row in 0..@row_count() {
     every column in 0..@column_count() {
-      if is_consistent and @at(row, column) is some(value) and accepts(row, column, value) {
+      if @at(row, column) is some(value) and accepts(row, column, value) {
         result is some(pivot) and pivot.cost <= @cost(row, column)
       }
     }
@@ -513,7 +511,7 @@ pub fn Matrix.suggest_pivot(self, accepts: fn(Size, Size, A.Value) -> Bool) -> P
       and (@threshold == 0.0 or @is_measured != true)
       and @get(pivot.row, pivot.column) is some(value)
       and accepts(pivot.row, pivot.column, value) {
-    proof if is_consistent { ranking.unmeasured_are_stable(@gauge(), @grid) }
+    proof ranking.unmeasured_are_stable(@gauge(), @grid)
     return pivot
   }
 
@@ -526,18 +524,17 @@ pub fn Matrix.suggest_pivot(self, accepts: fn(Size, Size, A.Value) -> Bool) -> P
 // magnifies rounding errors. A higher threshold is more accurate, and a lower one creates fewer
 // entries. With none, it uses the matrix's own.
 pub fn Matrix.suggest_stable_pivot<A: Measured>(self, threshold: Threshold? = none) -> Pivot? {
-  spec is_consistent = has_true_magnitudes(@arithmetic)
   spec applied = threshold else @threshold
 
-  tested claim never panics
+  tested claim never panics except [refuse_negative_magnitude]
   claim terminates
-  claim if is_consistent and result is some(pivot) {
+  claim if result is some(pivot) {
     @is_stable(pivot.row, pivot.column, applied) and pivot.cost == @cost(pivot.row, pivot.column)
   }
 
   claim every row in 0..@row_count() {
     every column in 0..@column_count() {
-      if is_consistent and @is_stable(row, column, applied) {
+      if @is_stable(row, column, applied) {
         result is some(pivot) and pivot.cost <= @cost(row, column)
       }
     }
@@ -546,16 +543,14 @@ pub fn Matrix.suggest_stable_pivot<A: Measured>(self, threshold: Threshold? = no
   // A solver isn't left with entries and no pivot.
   claim every row in 0..@row_count() {
     every column in 0..@column_count() {
-      if is_consistent and @at(row, column) is not none { result is not none }
+      if @at(row, column) is not none { result is not none }
     }
   }
 
   wanted = threshold else @threshold
   proof @costs_are_known()
-  proof if is_consistent {
-    @stable_is_large_enough(wanted)
-    @each_row_has_a_stable_entry(wanted)
-  }
+  proof @stable_is_large_enough(wanted)
+  proof @each_row_has_a_stable_entry(wanted)
 
   if @forecast.pivot is some(pivot) and @is_cheapest_stable(pivot, wanted) { return pivot }
   var work = 0
@@ -568,7 +563,7 @@ inline fn Matrix.gauge_at(self, threshold: Threshold) -> Gauge<A> {
 
 // Whether the forecast's pivot is stable, and it passed over no entry that is.
 fn Matrix.is_cheapest_stable<A: Measured>(self, pivot: Pivot, threshold: Threshold) -> Bool {
-  spec is_ready = has_true_magnitudes(@arithmetic) and @forecast.pivot == pivot
+  spec is_ready = @forecast.pivot == pivot
 
   claim if is_ready and result {
     @is_stable(pivot.row, pivot.column, threshold) and every row: Int {
@@ -582,7 +577,7 @@ fn Matrix.is_cheapest_stable<A: Measured>(self, pivot: Pivot, threshold: Thresho
   is_measured = @is_measured == true
   proof if is_ready {
     @stable_is_large_enough(threshold)
-    if is_measured { @known_magnitudes_agree(threshold) }
+    if is_measured { @stable_is_stable_for_forecast(threshold) }
   }
 
   if is_measured and threshold <= @threshold { return threshold == @threshold }
@@ -614,7 +609,7 @@ pub fn Matrix.eliminate<A: Field>(edit self, row: Size, column: Size) -> Step<A.
   spec is_exact = before.can_divide_by(row, column)
 
   require row < @row_count(), column < @column_count()
-  tested claim never panics except [refuse_zero_pivot]
+  tested claim never panics except [refuse_zero_pivot, refuse_negative_magnitude]
   claim @has_retired(before, row, column)
   claim if is_exact {
     every r in 0..@row_count() {

@@ -11,10 +11,7 @@ import ./block { swapped }
 import ./gauges { Gauge }
 import ./grid { Entry, Grid }
 import ./markowitz { Pivot, cost_of }
-import ./ranking {
-  Ranking, has_no_negative_magnitude, is_cheapest_stable, is_stable, search_afresh,
-  stability_follows_swaps,
-}
+import ./ranking { Ranking, is_cheapest_stable, is_stable, search_afresh, stability_follows_swaps }
 import ./recency { Recency }
 
 // How much unwanted searching is forgiven for each row and column that an elimination changes.

@@ -11,21 +11,26 @@ pub data Gauge<A: Arithmetic> { arithmetic: read A, threshold: Threshold, is_mea
 pub inline fn Gauge.magnitude(self, value: A.Value) -> F64 {
   claim identical(result, @size_of(value))
 
-  if @is_measured { @arithmetic.magnitude_if_any(value) else 0.0 } else { 0.0 }
+  if not @is_measured { return 0.0 }
+  size = @arithmetic.magnitude_if_any(value) else 0.0
+  if size < 0.0 { refuse_negative_magnitude() }
+  size
 }
+
+pub fn refuse_negative_magnitude() -> never { panic("a magnitude can't be negative") }
 
 pub spec fn Gauge.size_of(self, value: A.Value) -> F64 {
   if @is_measured { magnitude_of(@arithmetic, value) } else { 0.0 }
 }
 
 // Claims reach an arithmetic's magnitudes only through this. Like the terms in terms/sums.stet, it
-// keeps the arithmetic's code out of the proofs, and has a value where that code would panic.
+// keeps the arithmetic's code out of the proofs, and has a value where measuring would panic.
 pub spec fn magnitude_of<A: Arithmetic>(arithmetic: A, value: A.Value) -> F64 {
   opaque
 
-  if arithmetic.magnitude_if_any(value) returns _ {
-    arithmetic.magnitude_if_any(value) else 0.0
-  } else {
-    0.0
-  }
+  claim not (result < 0.0)
+
+  if not (arithmetic.magnitude_if_any(value) returns _) { return 0.0 }
+  size = arithmetic.magnitude_if_any(value) else 0.0
+  if size < 0.0 { 0.0 } else { size }
 }

@@ -1,6 +1,6 @@
 // This file is only here for its proofs, and the package's users can't import it.
 import ./arithmetic { Arithmetic, Field, Floats, Measured, Modulo }
-import ./elimination { Matrix, Pivot, has_true_magnitudes }
+import ./elimination { Matrix, Pivot }
 import ./gauges { magnitude_of }
 import ./terms/sums { has_true_inverse }
 
@@ -25,7 +25,6 @@ pub fn has_any_of<A: Arithmetic>(matrix: Matrix<A>, row: Size, columns: Set<Size
 // The package's own arithmetics meet the conditions of the matrix's claims.
 
 pub proof fn floats_keep_their_promises(divisor: F64) {
-  claim has_true_magnitudes(Floats {})
   claim every value: F64 { identical(magnitude_of(Floats {}, value), value.abs()) }
   claim has_true_inverse(Floats {}, divisor)
 }

@@ -140,7 +140,7 @@ pub fn Ranking.cheapest<A: Arithmetic>(
   grid: Grid<A.Value>,
   edit work: Int,
 ) -> Pivot? {
-  spec is_ready = can_rank(gauge, grid) and (old self).is_sound(gauge, grid)
+  spec is_ready = grid.is_sound() and (old self).is_sound(gauge, grid)
 
   claim if is_ready { @is_sound(gauge, grid) }
   claim if is_ready and result is some(pivot) { is_cheapest_stable(gauge, grid, pivot) }
@@ -169,7 +169,7 @@ fn Ranking.apply_changes<A: Arithmetic>(
   grid: Grid<A.Value>,
   edit work: Int,
 ) {
-  spec is_ready = can_rank(gauge, grid) and (old self).is_sound(gauge, grid)
+  spec is_ready = grid.is_sound() and (old self).is_sound(gauge, grid)
 
   claim if is_ready { @is_settled(gauge, grid) }
 
@@ -379,7 +379,7 @@ fn Ranking.lower_bounds_in<T: Owned + Copy>(edit self, grid: Grid<T>, column: Si
 
 inline fn Ranking.key_changed_rows<A: Arithmetic>(edit self, gauge: Gauge<A>, grid: Grid<A.Value>) {
   spec before = old self
-  spec is_ready = can_rank(gauge, grid)
+  spec is_ready = grid.is_sound()
     and before.is_tidy(grid)
     and every c in 0..grid.column_count() { before.fits_column(gauge, grid, c) }
 
@@ -411,11 +411,11 @@ inline fn Ranking.key_changed_rows<A: Arithmetic>(edit self, gauge: Gauge<A>, gr
 }
 
 fn key_for<A: Arithmetic>(gauge: Gauge<A>, grid: Grid<A.Value>, row: Size, bounds: Bounds) -> Int {
-  claim if can_rank(gauge, grid) and bounds.shortest_stable >= 1 {
+  claim if grid.is_sound() and bounds.shortest_stable >= 1 {
     is_key_for(gauge, grid, row, bounds, result)
   }
 
-  proof if can_rank(gauge, grid) { grid.entries_are_counted() }
+  proof if grid.is_sound() { grid.entries_are_counted() }
 
   size = grid.row_size(row)
   if size == 0 { return absent }
@@ -437,7 +437,7 @@ fn Ranking.read_row<A: Arithmetic>(
 ) -> Pivot {
   spec before = old self
   spec is_ready =
-    can_rank(gauge, grid) and before.is_settled(gauge, grid) and grid.row_groups.count_of(row) > 0
+    grid.is_sound() and before.is_settled(gauge, grid) and grid.row_groups.count_of(row) > 0
 
   claim if is_ready { @is_settled(gauge, grid) }
   claim if is_ready {
@@ -493,7 +493,7 @@ inline fn measure_row<A: Arithmetic>(
   grid: Grid<A.Value>,
   row: Size,
 ) -> (Bounds, Size) {
-  spec is_ready = can_rank(gauge, grid) and grid.row_groups.count_of(row) > 0
+  spec is_ready = grid.is_sound() and grid.row_groups.count_of(row) > 0
 
   claim if is_ready { are_exact(gauge, grid, row, result.0, result.1) }
 

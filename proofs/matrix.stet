@@ -16,7 +16,6 @@ proof fn Matrix.costs_are_known(self) {
 }
 
 proof fn Matrix.stable_is_large_enough<A: Measured>(self, threshold: Threshold) {
-  require has_true_magnitudes(@arithmetic)
   claim every row: Int {
     every column: Int {
       @is_stable(row, column, threshold)
@@ -32,8 +31,7 @@ proof fn Matrix.stable_is_large_enough<A: Measured>(self, threshold: Threshold) 
 }
 
 // What's stable at a higher threshold is stable at the matrix's own.
-proof fn Matrix.known_magnitudes_agree<A: Measured>(self, threshold: Threshold) {
-  require has_true_magnitudes(@arithmetic)
+proof fn Matrix.stable_is_stable_for_forecast<A: Measured>(self, threshold: Threshold) {
   require @is_measured == true
 
   claim every row: Int {
@@ -72,7 +70,6 @@ proof fn tiny_at_higher_threshold(size: F64, other: F64, lower: Threshold, highe
 }
 
 proof fn Matrix.each_row_has_a_stable_entry<A: Measured>(self, threshold: Threshold) {
-  require has_true_magnitudes(@arithmetic)
   claim every row: Int {
     every column: Int {
       if @grid.has(row, column) {

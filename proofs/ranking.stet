@@ -159,7 +159,7 @@ proof fn largest_is_stable<A: Arithmetic>(
   row: Size,
   largest: F64,
 ) {
-  require can_rank(gauge, grid), grid.row_groups.count_of(row) > 0
+  require grid.is_sound(), grid.row_groups.count_of(row) > 0
   require is_largest(grid, row, largest, gauge)
   claim every column: Int {
     is_stable(gauge, grid, row, column)

@@ -3,11 +3,9 @@ part of forecast
 
 // The pivot is up to date, and the ranking has been told of every change since it last searched.
 pub spec fn Forecast.is_sound<A: Arithmetic>(self, gauge: Gauge<A>, grid: Grid<A.Value>) -> Bool {
-  if has_no_negative_magnitude(gauge) {
-    (if @pivot is some(pivot) { is_cheapest_stable(gauge, grid, pivot) })
-      and (if @ranking is some(ranking) { ranking.is_sound(gauge, grid) })
-      and if @source is some(source) { @has_noted_columns_of(grid, source) }
-  }
+  (if @pivot is some(pivot) { is_cheapest_stable(gauge, grid, pivot) })
+    and (if @ranking is some(ranking) { ranking.is_sound(gauge, grid) })
+    and if @source is some(source) { @has_noted_columns_of(grid, source) }
 }
 
 // With no ranking, there's nothing to note.
@@ -71,19 +69,15 @@ pub proof fn Forecast.follows_edit<A: Arithmetic>(
     after.has_size_of(before),
     earlier.is_sound(gauge, before),
     @has_ranking_of(earlier)
-  require if has_no_negative_magnitude(gauge) { @has_noted_changes(before, after) }
+  require @has_noted_changes(before, after)
   require @source == earlier.source
     or if @source is some(source) { @has_noted_columns_of(after, source) }
-  require if has_no_negative_magnitude(gauge) and @pivot is some(pivot) {
-    is_cheapest_stable(gauge, after, pivot)
-  }
+  require if @pivot is some(pivot) { is_cheapest_stable(gauge, after, pivot) }
 
   claim @is_sound(gauge, after)
 
   after.entries_are_counted()
-  if has_no_negative_magnitude(gauge)
-      and @ranking is some(ranking)
-      and earlier.ranking is some(was) {
+  if @ranking is some(ranking) and earlier.ranking is some(was) {
     ranking.follows_edit(was, gauge, before, after)
   }
 }
@@ -100,9 +94,7 @@ pub proof fn Forecast.pivot_follows_swaps<A: Arithmetic>(
 ) {
   require before.is_sound(), after.is_sound(), after.has_swapped(before, rows, columns)
   require earlier.is_sound(gauge, before), @has_moved_pivot(earlier, rows, columns)
-  claim if has_no_negative_magnitude(gauge) and @pivot is some(pivot) {
-    is_cheapest_stable(gauge, after, pivot)
-  }
+  claim if @pivot is some(pivot) { is_cheapest_stable(gauge, after, pivot) }
 
   after.totals_follow_swaps(before, rows, columns)
   stability_follows_swaps(gauge, before, after, rows, columns)

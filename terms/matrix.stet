@@ -102,7 +102,3 @@ spec fn Matrix.is_stable<A: Measured>(self, row: Int, column: Int, threshold: F6
     }
   }
 }
-
-pub spec fn has_true_magnitudes<A: Measured>(arithmetic: A) -> Bool {
-  every value: A.Value { not (magnitude_of(arithmetic, value) < 0.0) }
-}

@@ -1,14 +1,6 @@
 // The terms that claims about the ranking are written in. None of this is compiled.
 part of ranking
 
-pub spec fn has_no_negative_magnitude<A: Arithmetic>(gauge: Gauge<A>) -> Bool {
-  every value: A.Value { not (gauge.size_of(value) < 0.0) }
-}
-
-pub spec fn can_rank<A: Arithmetic>(gauge: Gauge<A>, grid: Grid<A.Value>) -> Bool {
-  grid.is_sound() and has_no_negative_magnitude(gauge)
-}
-
 pub spec fn magnitude_at<A: Arithmetic>(
   gauge: Gauge<A>,
   grid: Grid<A.Value>,

@@ -1,6 +1,8 @@
 // Checks `suggest_stable_pivot` against its definition, on short rows and long ones.
 import elimination { Entry, Matrix, Pivot }
 import random
+import sim
+import tasks
 import elimination/arithmetic { Arithmetic, Field, Floats, Measured }
 
 // Rows of anything from no entries to about 80, whose values differ widely in size.
@@ -122,4 +124,25 @@ test "a slip in known_magnitude doesn't hide a cheap pivot" {
   var matrix = with_lone_entry(each(Slipping.all), [0.2, 1.0, 1.0])
   _ = matrix.eliminate(0, 0)
   expect matrix.suggest_stable_pivot() == lone_entry
+}
+
+// Its `magnitude` takes on a slip in its `known_magnitude`.
+data Signed {}
+
+Signed is Arithmetic, Measured {
+  Value = F64
+
+  fn is_zero(self, value: F64) -> Bool { value == 0.0 }
+  fn add(self, a: F64, b: F64) -> F64 { a + b }
+  fn multiply(self, a: F64, b: F64) -> F64 { a * b }
+  fn magnitude(self, value: F64) -> F64 { @known_magnitude(value) else 0.0 }
+  fn known_magnitude(self, value: F64) -> F64? { value }
+}
+
+test "a negative magnitude is refused" {
+  sim.allow_panics(1)
+  var matrix = Matrix.new(1, 2, Signed {})
+  matrix.set(0, 0, 1e-20)
+  matrix.set(0, 1, -1.0)
+  expect tasks.isolated(() => matrix.suggest_stable_pivot()) fails _
 }
