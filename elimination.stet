@@ -511,7 +511,7 @@ pub fn Matrix.suggest_pivot(self, accepts: fn(Size, Size, A.Value) -> Bool) -> P
       and (@threshold == 0.0 or @is_measured != true)
       and @get(pivot.row, pivot.column) is some(value)
       and accepts(pivot.row, pivot.column, value) {
-    proof ranking.unmeasured_are_stable(@gauge(), @grid)
+    proof ranking.all_are_stable(@gauge(), @grid)
     return pivot
   }
 
@@ -554,7 +554,12 @@ pub fn Matrix.suggest_stable_pivot<A: Measured>(self, threshold: Threshold? = no
 
   if @forecast.pivot is some(pivot) and @is_cheapest_stable(pivot, wanted) { return pivot }
   var work = 0
-  markowitz.cheapest(@grid, none, edit work, @gauge_at(wanted), (_, _, _) => true)
+  found = markowitz.cheapest(@grid, none, edit work, @gauge_at(wanted), (_, _, _) => true)
+  prove every row: Int {
+    if @is_stable(row, @largest_column(row, @column_count()), wanted) { found is not none }
+  }
+
+  found
 }
 
 inline fn Matrix.gauge_at(self, threshold: Threshold) -> Gauge<A> {

@@ -50,6 +50,11 @@ pub Fragile is Arithmetic, Field, Measured {
   fn known_magnitude(self, value: Int) -> F64? { F64(value.abs()) }
 }
 
+// Its `known_magnitude` is wrong too, and pivots are still judged by its `magnitude`.
+pub proof fn known_magnitude_is_not_believed(fragile: Fragile, value: Int) {
+  claim if fragile.magnitude(value) returns size { identical(magnitude_of(fragile, value), size) }
+}
+
 // It makes each call that uses the arithmetic, so that those are proved for this one.
 pub fn use_fragile(edit matrix: Matrix<Fragile>, value: Int) {
   matrix.set(0, 0, value)

@@ -189,13 +189,10 @@ proof fn Ranking.keys_are_low<A: Arithmetic>(self, gauge: Gauge<A>, grid: Grid<A
   }
 }
 
-pub proof fn unmeasured_are_stable<A: Arithmetic>(gauge: Gauge<A>, grid: Grid<A.Value>) {
-  spec is_unmeasured = not gauge.is_measured or gauge.threshold == 0.0
-
+pub proof fn all_are_stable<A: Arithmetic>(gauge: Gauge<A>, grid: Grid<A.Value>) {
+  require not gauge.is_measured or gauge.threshold == 0.0
   claim every row: Int {
-    every column: Int {
-      if is_unmeasured { is_stable(gauge, grid, row, column) == grid.has(row, column) }
-    }
+    every column: Int { is_stable(gauge, grid, row, column) == grid.has(row, column) }
   }
 }
 
