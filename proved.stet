@@ -1,6 +1,6 @@
 // This file is only here for its proofs, and the package's users can't import it.
 import ./arithmetic { Arithmetic, Field, Floats, Measured, Modulo }
-import ./elimination { Matrix, Pivot }
+import ./elimination { Matrix, Pivot, has_true_magnitudes, knows_all_magnitudes_or_none }
 import ./gauges { magnitude_of }
 import ./terms/sums { has_true_inverse }
 
@@ -22,14 +22,16 @@ pub fn has_any_of<A: Arithmetic>(matrix: Matrix<A>, row: Size, columns: Set<Size
   matrix.any_in_row(row, (column, _) => columns.has(column))
 }
 
-// The package's own arithmetics meet the conditions of the matrix's claims.
+// The package's own arithmetics do what their optional members promise.
 
 pub proof fn floats_keep_their_promises(divisor: F64) {
+  claim knows_all_magnitudes_or_none(Floats {}) and has_true_magnitudes(Floats {})
   claim every value: F64 { identical(magnitude_of(Floats {}, value), value.abs()) }
   claim has_true_inverse(Floats {}, divisor)
 }
 
 pub proof fn remainders_keep_their_promises(field: Modulo, divisor: u32) {
+  claim knows_all_magnitudes_or_none(field)
   claim if not field.is_zero(divisor) { has_true_inverse(field, divisor) }
 }
 

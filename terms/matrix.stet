@@ -102,3 +102,21 @@ spec fn Matrix.is_stable<A: Measured>(self, row: Int, column: Int, threshold: F6
     }
   }
 }
+
+// The matrix's claims don't need these two, but an importer's own claims may name them.
+
+// `known_magnitude` does what it promises, for an arithmetic that may not be `Measured`.
+pub spec fn knows_all_magnitudes_or_none<A: Arithmetic>(arithmetic: A) -> Bool {
+  (every value: A.Value { arithmetic.known_magnitude(value) is none }) or every value: A.Value {
+    arithmetic.known_magnitude(value) is some(size) and not (size < 0.0)
+  }
+}
+
+// No magnitude is negative, and `known_magnitude` returns each one or none at all.
+pub spec fn has_true_magnitudes<A: Measured>(arithmetic: A) -> Bool {
+  (every value: A.Value { not (arithmetic.magnitude(value) < 0.0) })
+    and ((every value: A.Value { arithmetic.known_magnitude(value) is none })
+      or every value: A.Value {
+        identical(arithmetic.known_magnitude(value), some(arithmetic.magnitude(value)))
+      })
+}
