@@ -39,19 +39,40 @@ demo/main.stet is a whole solver to start from.
 | Retire a line | `retire_row` and `retire_column` take its entries out, and return them. `is_active_row` and `is_active_column` are then false. |
 | See how full lines are | `rows_of_size(n)`, `columns_of_size(n)`. `active_rows` and `active_columns` go from the emptiest to the fullest. |
 | Choose a pivot | `suggest_pivot((row, column, value) => …)` returns the cheapest entry that you accept. The cost is the number of other entries in its row times that in its column. |
-| Choose one for floats | `suggest_stable_pivot(threshold = 0.1)` accepts entries that are at least that share of the largest in their row. |
+| Choose one for floats | `suggest_stable_pivot()` accepts entries that are at least the threshold times the largest in their row. It uses the matrix's threshold, unless you pass another. |
+| Set the threshold | `set_threshold(0.5)` takes a number from 0 to 1, at any time, and changes no entry. `matrix.threshold` reads it back. It starts at 0.1, and a copy keeps it. |
 | Eliminate | `eliminate(row, column)` clears the pivot's column, retires both its lines, and returns a `Step` with a row of U and a column of L. |
 | Predict new entries | `predict_growth(target, source)` for `add_row`, and `predict_pivot_growth(row, column)` for `eliminate` |
 
-Rows and columns are numbered from 0. These mistakes are checked on every call, and panic: a number that's out of range, writing to a retired line, adding a row to itself or from a retired row, and a pivot where there's no entry.
+Rows and columns are numbered from 0. These mistakes are checked on every call, and panic: a number that's out of range, writing to a retired line, adding a row to itself or from a retired row, a pivot where there's no entry, and a threshold that isn't from 0 to 1.
 
 ## Arithmetic
 
 `Floats {}` works on F64, and `Modulo { prime: 7 }` on u32. Only an exact zero vanishes, so with floats, rounding can make a singular matrix look regular. Use an exact arithmetic to find a rank.
 
-**With floats, check your answer against the equations.** A stable pivot limits how much one step magnifies rounding errors, and over many steps they can still swamp the answer. A ring of 60 equations `2 x[i-1] + x[i] + 0.01 x[i+1] = b[i]` gets no digit right at the usual threshold, and nearly every digit at a threshold of 1.
+**With floats, check your answer against the equations.** A stable pivot limits how much one step magnifies rounding errors, and over many steps they can still swamp the answer. A ring of 60 equations `2 x[i-1] + x[i] + 0.01 x[i+1] = b[i]` gets no digit right at the usual threshold, and nearly every digit at a threshold of 1. To raise the threshold, tell the matrix, which is far quicker than passing it to each suggestion:
 
-Your own needs three functions:
+```stet
+import local/elimination { Matrix }
+import local/elimination/arithmetic { Floats }
+
+fn main() {
+  var matrix = Matrix.new(60, 60, Floats {})
+  for at in 0..60 {
+    matrix.set(at, (at + 59) % 60, 2.0)
+    matrix.set(at, at, 1.0)
+    matrix.set(at, (at + 1) % 60, 0.01)
+  }
+
+  matrix.set_threshold(1.0)
+  while matrix.suggest_stable_pivot() is some(pivot) {
+    step = matrix.eliminate(pivot.row, pivot.column)
+    Console.print("eliminated with {step.pivot.value}")
+  }
+}
+```
+
+Your own arithmetic needs three functions:
 
 ```stet
 import local/elimination { Matrix }
@@ -76,9 +97,9 @@ fn main() {
 }
 ```
 
-`eliminate` also needs `Field`, which has `negate` and `divide`. `suggest_stable_pivot` needs `Measured`, which has `magnitude`.
+`eliminate` also needs `Field`, which has `negate` and `divide`. `suggest_stable_pivot` needs `Measured`, which has `magnitude`. A call that meets a negative magnitude panics. If your arithmetic is generic, its `is Measured` line can't ask more of its type parameters than its `is Arithmetic` line does.
 
-Three more members are optional, and only add speed: `known_magnitude`, `exact_inverse` and `add_dense_row`. `Floats` and `Modulo` have those that suit them, and arithmetic.stet says what each has to do. If you write your own `add_dense_row`, `stet prove` asks you to prove that it gives the usual sums. A `known_magnitude` mustn't be able to panic, as `abs` can on an Int, or `stet prove` may refuse your program.
+Three more members are optional, and only add speed: `known_magnitude`, `exact_inverse` and `add_dense_row`. `Floats` and `Modulo` have those that suit them, and arithmetic.stet says what each has to do. If you write your own `add_dense_row`, `stet prove` asks you to prove that it gives the usual sums. Giving a `known_magnitude` only asks the matrix to get stable pivots ready. They're judged by `magnitude`, so a slip in `known_magnitude` can cost time, but can't give a wrong pivot.
 
 ## Speed
 
@@ -95,11 +116,15 @@ bench/main.stet times a solver's whole job: assembling a system, and then sugges
 
 - **Rows and columns are lists.** A line of up to 2,048 entries may be searched by reading it, and a longer one always has an index. So a small edit to a very long row stays cheap.
 - **The part that's filling up is kept as a dense block,** where rows are added with vector instructions. A large block is shared among the cores, unless you set `STET_CORES=1`. The answers are the same to the last bit.
-- **The next pivot is found as each elimination ends,** which is after `eliminate`, or once you've retired a row and retired or emptied a column. It's kept through swaps, until an entry changes. With `Floats`, that serves `suggest_stable_pivot` at its usual threshold. With an arithmetic that has no `known_magnitude`, such as `Modulo`, it serves any test that accepts the pivot it found.
+- **The next pivot is found as each elimination ends,** which is after `eliminate`, or once you've retired a row and retired or emptied a column. It's kept through swaps, until an entry or the threshold changes.
+  - It serves `suggest_stable_pivot` at the matrix's own threshold, whatever that is. The circuit takes 1.2 times as long at 1 as at 0.1, and less below 0.1. At 0.1 itself, this needs a `known_magnitude`, which `Floats` has.
+  - It serves `suggest_pivot`, with any test that accepts the pivot it found, if the matrix's threshold is 0. It does so too if the arithmetic has no magnitudes, like `Modulo`, or has no `known_magnitude` and is left at 0.1.
 
 These can be much slower:
 
-- **Any other suggestion searches afresh,** which can take as long as reading the whole matrix. So a solve can take time in proportion to the square of its size. The circuit takes 20 s at a threshold of 0.001, 90 s at 0.5, 9 s by `suggest_pivot`, and 30 s if small entries are removed after each step.
+- **Any other suggestion searches afresh,** which can take as long as reading the whole matrix. So a solve can take time in proportion to the square of its size. Left at 0.1, the circuit takes 20 s if each call passes a threshold of 0.001, 90 s if it passes 0.5, and 9 s by `suggest_pivot`.
+- **So does the first one after an edit or a new threshold.** The circuit takes 30 s if small entries are removed after each step.
+- **Finished rows that are left in are read again by each suggestion.** A solver that goes on editing them, as Gauss-Jordan does, can refuse their entries as pivots, but 30,000 rows then take 10 s.
 - **A large mesh of floats is slow if its pivots can't keep its pattern symmetric,** since the search is exact and most cheap entries are then tiny. A 200 by 200 mesh takes 70 s with random values, and 30 s with one column retired beforehand, where it otherwise takes 0.3 s.
 - **A swap moves each entry of its two lines.** Swapping each pivot into the corner makes the 300 by 300 mesh take 3 s, and it's much worse to move a very long line at every step.
 
@@ -113,7 +138,8 @@ These hold at any size, after any series of edits, and whether an entry is in a 
 - **What's taken out is handed over.** Retiring a line returns its entries. A `Step` has the pivot, the rest of its row, and each multiplier that isn't zero, once each.
 - **Sizes are right.** `row_size`, `column_size` and `entry_count` count the entries. `rows_of_size` and `columns_of_size` list just the lines of that size that aren't retired. `active_rows` and `active_columns` list each line that isn't retired once, from the emptiest to the fullest. A retired line stays retired and empty.
 - **A suggested pivot is the cheapest.** `suggest_pivot` returns an entry that you accept, with its true cost. None that you accept is cheaper, and it returns none only if you accept none. That includes the pivot that's kept from the last elimination, which is never out of date.
-- **So is a stable one.** `suggest_stable_pivot` does the same for the entries that are large enough, at any threshold. It returns a pivot as long as any entry is left.
+- **So is a stable one.** `suggest_stable_pivot` does the same for the entries that are large enough, at the threshold that you pass or else at the matrix's own, whenever you set that. It returns a pivot as long as any entry is left.
+- **The threshold is the one that you set.** It starts at 0.1. Setting it changes no entry, and no other call changes it.
 - **Growth is never underestimated.** `add_row` and `eliminate` never create more entries than were predicted just before, with nothing taken off for those that cancel. A prediction counts only the empty places that the operation could fill.
 - **The fast arithmetic is the plain one.** The vector code of `Floats` and `Modulo` gives what their `add` and `multiply` give, place by place.
 - **Reading never panics,** if its row and column are in range. That's `get`, `has`, `row`, `column`, `any_in_row`, the sizes, the lists of lines, `is_active_row` and `is_active_column`.
@@ -122,10 +148,11 @@ These hold at any size, after any series of edits, and whether an entry is in a 
 
 - They're about calls that return. Reading entries, editing one, scaling, swapping, predicting and suggesting are proved not to go on forever. That isn't proved of `add_row`, retiring or `eliminate`.
 - Your arithmetic's functions have to give the same answer for the same arguments. So does a test that you pass to `suggest_pivot` or `any_in_row`, which is proved for every test that accepts a fixed set of places. If one of those panics, as by overflow, so does the call, and nothing is proved of that call.
-- The two suggestions rely on `known_magnitude` being given for every value or for none, on its being the `magnitude`, and on that never being negative. The values that `eliminate` leaves and its multipliers rely on `exact_inverse` being exact. proved.stet proves all of that for `Floats` and `Modulo`. Nothing checks it for your own arithmetic.
+- Nothing is assumed of what `known_magnitude` returns. One line in arithmetic.stet passes your `magnitude` to the searches, and the claims speak of what it passes. That this is the `magnitude` is proved for `Floats` and for one arithmetic whose `known_magnitude` is wrong, and tested for others.
+- The values that `eliminate` leaves and its multipliers rely on `exact_inverse` being exact. proved.stet proves that for `Floats` and `Modulo`. Nothing checks it for your own arithmetic.
 - A right value is the one that your arithmetic gives. Nothing is proved about how far floats round.
 
-The first time that you run `stet prove` on a program with a claim or an arithmetic of its own, it proves the matrix's rules again for that program. That takes a minute or two on four cores. slow/importers.sh checks that it passes for four kinds of arithmetic, so run that after you change a proof here.
+The first time that you run `stet prove` on a program with a claim or an arithmetic of its own, it proves the matrix's rules again for that program. That takes a minute or two on four cores. slow/importers.sh checks that it passes for five kinds of arithmetic, so run that after you change a proof here.
 
 ## What's only tested
 
@@ -134,7 +161,7 @@ The first time that you run `stet prove` on a program with a claim or an arithme
 - That the steps from `eliminate` multiply back to the original matrix.
 - That `multiply` in `Modulo` gives the product's remainder, and `divide` undoes it.
 - That ties between pivots are broken well, so that one-way rings of equations are solved accurately, and a mesh's equations can come in another order.
-- That a solver which swaps lines, or retires them by hand, seldom has to search afresh.
+- That a solver which swaps lines, retires them by hand or sets a threshold seldom has to search afresh.
 - That several cores give the same bits as one, and break ties between pivots in the same way.
 
-The tests compare random edits with a dense matrix, and whole solves with a plain sparse one. test/full_size.sh checks the first five systems above at their full size, on one core and on several.
+The tests compare random edits with a dense matrix, and whole solves with a plain sparse one. test/full_size.sh checks the first five systems above at their full size, on one core and on several. test/thresholds.sh checks that the circuit and a band are solved about as quickly at other thresholds as at 0.1.

@@ -126,6 +126,7 @@ pub trait Field: Arithmetic {
 // An arithmetic that rounds, so that the size of a pivot matters. No magnitude is negative.
 pub trait Measured: Arithmetic { magnitude(self, value: Self.Value) -> F64 uses nothing }
 
+// This takes the place of the default, so that no pivot is judged by `known_magnitude`.
 every Measured is Arithmetic {
   fn magnitude_if_any(self, value: Self.Value) -> F64? { @magnitude(value) }
 }
