@@ -1,7 +1,7 @@
 # Notes
 
 ## Open questions
-- **May a generic arithmetic be `Measured` for only some of its parameters?** One that says `Wrapper<A: Arithmetic> is Arithmetic` and also `Wrapper<A: Measured> is Measured` doesn't build, though the ticket that asked for rule 8 also asked that every correct program still should. It needs the same bounds on both lines, or two types. That's the price of reaching `magnitude` from calls that work for any arithmetic, which keeps rule 8 in every build. The other way is a claim that `known_magnitude` equals `magnitude`. That only protects a program that's proved, and refuses honest ones, such as `F64(value).abs()` beside `F64(value.abs())`.
+- **Is an answer's error worked out in my arithmetic, or exactly?** It's worked out in my arithmetic, since nothing else can add its values. So `3 x = 1` is met exactly in floats, and passes at a tolerance of 0, though no float is a third.
 
 ## Rules that must always hold
 1. Reading by rows and reading by columns give me the same entries.
@@ -12,6 +12,8 @@
 6. An operation never creates more entries than were predicted for it.
 7. Whatever threshold I tell a matrix, and whenever I tell it, a stable pivot is the cheapest entry that's large enough at the threshold that applies to that call.
 8. A slip in my `known_magnitude` never gives me a wrong pivot unnoticed.
+9. Every answer satisfies the equations that I factored: exactly, or within my tolerance if the arithmetic rounds.
+10. In exact arithmetic, I'm told there's no solution only when there's none, and the rank, determinant and null space are the dense matrix's.
 
 ## Other rules
 - Suggesting only reads the matrix, and no call settles for a pivot that isn't the very cheapest.
@@ -20,5 +22,10 @@
 - A retired row or column can be read and swapped. It's still retired under its new number.
 - Which of several equally cheap pivots is suggested isn't specified. It can depend on the edits and thresholds that led to the matrix, but not on the number of cores.
 - A factor goes on the left of each product, which matters only if multiplication doesn't commute.
-- A NaN is stored like any other value, and counts as a stable pivot, so it shows in the answer.
+- A NaN is stored like any other value, and counts as a stable pivot, so it shows in the steps.
 - `Modulo` stores a value as it's given, and reduces sums and products. A multiple of the prime is zero.
+- Factoring leaves my matrix as it was, and later edits don't reach the factors.
+- A retired equation's right side is ignored, even if it's a NaN. A retired unknown is zero, and so is one with no pivot.
+- In arithmetic that rounds, a poor answer is refined, and then the system is factored again at stricter thresholds. If that fails, it's refused as inaccurate.
+- An answer that isn't all zeros, and would also pass for a right side of zeros, is refused as nearly singular.
+- Rank, determinant and null space are refused for an arithmetic with magnitudes.
