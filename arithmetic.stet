@@ -131,6 +131,19 @@ every Measured is Arithmetic {
   fn magnitude_if_any(self, value: Self.Value) -> F64? { @magnitude(value) }
 }
 
+// An arithmetic whose equations can be factored and solved. Its multiplication has to commute.
+// Unless it's `Measured`, it has to be exact.
+pub trait Solvable: Field + Copy {
+  zero(self) -> Self.Value uses nothing
+  one(self) -> Self.Value uses nothing
+
+  internal const is_exact: Bool = true
+}
+
+every Measured is Solvable {
+  is_exact = false
+}
+
 // The usual arithmetic on F64. Only 0.0 and -0.0 are zero, so a rounding error is an entry.
 pub data Floats {}
 
@@ -155,6 +168,11 @@ pub Floats is Arithmetic, Field, Measured {
   ) {
     vectors.add_floats(factor, source, source_mask, edit target, edit target_mask)
   }
+}
+
+pub Floats is Solvable {
+  fn zero(self) -> F64 { 0.0 }
+  fn one(self) -> F64 { 1.0 }
 }
 
 pub type Prime = u32 where it >= 2 and not has_factor(it)
@@ -233,6 +251,11 @@ pub Modulo is Arithmetic, Field {
       }
     }
   }
+}
+
+pub Modulo is Solvable {
+  fn zero(self) -> u32 { 0 }
+  fn one(self) -> u32 { 1 }
 }
 
 // This is for numbers that are usually reduced already.

@@ -5,15 +5,17 @@
 
 pub module
 
-part terms/matrix, proofs/matrix
+part factors, terms/matrix, proofs/matrix
 
-import ./arithmetic { Arithmetic, Field, Measured }
+import ./arithmetic { Arithmetic, Field, Measured, Solvable }
+import ./equations { Equations }
 import ./forecast { Forecast }
 import ./block { swapped }
 import ./gauges { Gauge, magnitude_of, refuse_negative_magnitude }
 import ./grid { Grid }
 import ./markowitz
 import ./ranking
+import ./triangles { Triangles }
 import ./terms/sums {
   counts_as_zero, has_true_inverse, negation_of, plus, product_of, ratio_of, unless_zero,
 }

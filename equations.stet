@@ -1,0 +1,61 @@
+// A copy of a matrix's equations, which answers are checked against.
+
+import ./arithmetic { Solvable }
+import ./grid { Entry }
+
+// Rounding errors build up along a sum, so one with more terms than this is added in halves.
+const longest_plain_sum = 32
+
+pub data Equations<T: Owned + Copy> {
+  // Each equation's entries, in the order of their columns, or none if it's retired.
+  rows: List<List<Entry<T>>?>,
+  unknown_count: Size,
+}
+
+// The first equation whose two sides aren't exactly equal.
+pub fn first_unmet<A: Solvable>(
+  arithmetic: A,
+  equations: Equations<A.Value>,
+  unknowns: [A.Value],
+  right_side: [A.Value],
+) -> Size? {
+  for row, equation in equations.rows {
+    entries = equation else continue
+    if not arithmetic.is_zero(residual(arithmetic, entries, unknowns, right_side[row])) {
+      return row
+    }
+  }
+
+  none
+}
+
+// An equation's right side, less its left side.
+fn residual<A: Solvable>(
+  arithmetic: A,
+  entries: [Entry<A.Value>],
+  unknowns: [A.Value],
+  right: A.Value,
+) -> A.Value {
+  arithmetic.add(right, arithmetic.negate(left_side(arithmetic, entries, unknowns)))
+}
+
+fn left_side<A: Solvable>(
+  arithmetic: A,
+  entries: [Entry<A.Value>],
+  unknowns: [A.Value],
+) -> A.Value {
+  if entries.size > longest_plain_sum {
+    half = entries.size / 2
+    return arithmetic.add(
+      left_side(arithmetic, entries[..half], unknowns),
+      left_side(arithmetic, entries[half..], unknowns),
+    )
+  }
+
+  var sum = arithmetic.zero()
+  for entry in entries {
+    sum = arithmetic.add(sum, arithmetic.multiply(entry.value, unknowns[entry.column]))
+  }
+
+  sum
+}

@@ -1,0 +1,156 @@
+// Solves in exact arithmetic, and compares the results with a dense matrix's.
+import elimination { Matrix }
+import random
+import sim
+import tasks
+import elimination/arithmetic { Modulo, Prime }
+
+type Dense = List<List<u32>>
+
+fn matrix_of(rows: Dense) -> Matrix<Modulo> {
+  var matrix = Matrix.new(rows.size, rows[0].size, Modulo { prime: 7 })
+  for row, values in rows {
+    for column, value in values { matrix.set(row, column, value) }
+  }
+
+  matrix
+}
+
+fn matrix_a() -> Matrix<Modulo> { matrix_of([[0, 2, 1], [1, 0, 3], [4, 1, 0]]) }
+fn matrix_b() -> Matrix<Modulo> { matrix_of([[1, 2, 0, 1], [0, 1, 1, 0], [1, 3, 1, 1]]) }
+
+test "factors solve many right sides, whatever then happens to the matrix" {
+  var matrix = matrix_a()
+  var factors = matrix.factor()
+  expect matrix.entry_count() == 6
+  for _ in 0..2 {
+    expect factors.solve([0, 3, 6]).unknowns == [1, 2, 3]
+    expect factors.solve([1, 0, 0]).unknowns == [1, 3, 2]
+    matrix.swap_rows(0, 1)
+  }
+}
+
+test "a wide system has many solutions or none" {
+  var factors = matrix_b().factor()
+  unknowns = factors.solve([1, 2, 3]).unknowns
+  expect System.of(matrix_b()).times(unknowns) == [1, 2, 3]
+  expect unknowns.count(value => value != 0) <= 2
+  expect factors.solve([1, 2, 4]) fails :no_solution
+}
+
+test "retired lines keep their places" {
+  var matrix = matrix_a()
+  _ = matrix.retire_row(1)
+  _ = matrix.retire_column(0)
+  var factors = matrix.factor()
+  expect factors.solve([1, each(5, 0), 3]).unknowns == [0, 3, 2]
+}
+
+test "a right side of the wrong length panics" {
+  sim.allow_panics(1)
+  var factors = matrix_b().factor()
+  right_side = List.filled(each(0, 2, 4), u32(0))
+  expect tasks.isolated(() => factors.solve(right_side)) fails tasks.StopReport { .. }
+}
+
+// The dense model. It has a place for every line, and lists those that are active.
+data System {
+  prime: Int,
+  values: List<List<Int>>,
+  width: Size,
+  rows: List<Int>,
+  columns: List<Int>,
+}
+
+fn System.of(matrix: Matrix<Modulo>) -> System {
+  (height, width) = (matrix.row_count(), matrix.column_count())
+  prime = Int(matrix.arithmetic.prime)
+  System {
+    prime,
+    values: List.filled_by(height, row => {
+      List.filled_by(width, column => Int(matrix.get(row, column) else 0) % prime)
+    }),
+    width,
+    rows: matrix.active_rows().map(row => Int(row)).sorted(),
+    columns: matrix.active_columns().map(column => Int(column)).sorted(),
+  }
+}
+
+fn System.dot(self, a: [Int], b: [u32]) -> Int {
+  List.filled_by(a.size, at => a[at] * b[at] % @prime).sum() % @prime
+}
+
+fn System.times(self, vector: [u32]) -> List<Int> { @values.map(row => @dot(row, vector)) }
+
+// Clears each column in turn, without dividing.
+fn rank_of(take rows: List<List<Int>>, prime: Int) -> Int {
+  var rest = rows, rank = 0
+  while rest.pop() is some(top) {
+    column = top.find_where(value => value != 0) else continue
+    rank += 1
+    for edit row in rest {
+      row = List.filled_by(top.size, at => {
+        (row[at] * top[column] - top[at] * row[column]).floor_mod(prime)
+      })
+    }
+  }
+
+  rank
+}
+
+fn System.rank(self) -> Int { rank_of(@values, @prime) }
+
+fn System.has_solution(self, right_side: [u32]) -> Bool {
+  rank_of(@rows.map(row => @values[row] + [Int(right_side[row]) % @prime]), @prime) == @rank()
+}
+
+// With so few values, many are singular. Some lines are retired, and values aren't reduced.
+fn random_matrix(height: Size, width: Size, edit rng: random.Rng) -> Matrix<Modulo> {
+  primes: List<Prime> = [2, 3, 7, 65_521]
+  var matrix = Matrix.new(height, width, Modulo { prime: primes[rng.below(4)] })
+  if height == 0 or width == 0 { return matrix }
+  for _ in 0..rng.below(2 * height * width) {
+    matrix.set(rng.below(height), rng.below(width), u32.wrap(rng.next()))
+  }
+
+  for _ in 0..rng.below(3) {
+    if rng.below(3) > 0 { _ = matrix.retire_row(rng.below(height)) }
+    if rng.below(3) > 0 { _ = matrix.retire_column(rng.below(width)) }
+  }
+
+  matrix
+}
+
+// Half of them are made from a solution.
+fn System.random_right_side(self, edit rng: random.Rng) -> List<u32> {
+  var right_side = @values.map(_ => u32.wrap(rng.next()))
+  if rng.below(2) == 0 {
+    totals = @times(List.filled_by(@width, _ => u32.wrap(rng.next())))
+    for row in @rows { right_side[row] = u32(totals[row]) }
+  }
+
+  right_side
+}
+
+fn System.expect_solution(self, right_side: [u32], unknowns: [u32]) {
+  totals = @times(unknowns)
+  expect unknowns.size == @width and @rows.all(row => totals[row] == right_side[row] % @prime)
+  expect unknowns.count(value => value != 0) <= @rank()
+  for column, value in unknowns { expect value == 0 or @columns.has(column) }
+}
+
+test "a system of any shape is solved, unless it has no solution" (seed: u64) {
+  var rng = random.new(seed)
+  largest = if rng.below(8) == 0 { 48 } else { 8 }
+  matrix = random_matrix(rng.below(largest), rng.below(largest), edit rng)
+  system = System.of(matrix)
+  var factors = matrix.factor()
+  for _ in 0..3 {
+    right_side = system.random_right_side(edit rng)
+    if system.has_solution(right_side) {
+      system.expect_solution(right_side, factors.solve(right_side).unknowns)
+    } else {
+      expect factors.solve(right_side) fails :no_solution
+    }
+  }
+}
