@@ -9,7 +9,26 @@ const longest_plain_sum = 32
 pub data Equations<T: Owned + Copy> {
   // Each equation's entries, in the order of their columns, or none if it's retired.
   rows: List<List<Entry<T>>?>,
-  unknown_count: Size,
+}
+
+// Makes an equation of each column that's active.
+pub fn Equations.transposed(self, column_sizes: [Size?]) -> Equations<T> {
+  var rows = column_sizes.map(size => size.map(count => with_room<T>(count)))
+  for equation in @rows {
+    entries = equation else continue
+    for entry in entries {
+      edit column = rows[entry.column] else panic("a retired column is empty")
+      column.push(Entry { row: entry.column, column: entry.row, value: entry.value })
+    }
+  }
+
+  Equations { rows }
+}
+
+fn with_room<T: Owned + Copy>(count: Size) -> List<Entry<T>> {
+  var entries = List<Entry<T>>()
+  entries.reserve_exact(count)
+  entries
 }
 
 // The first equation whose two sides aren't exactly equal.
@@ -27,6 +46,24 @@ pub fn first_unmet<A: Solvable>(
   }
 
   none
+}
+
+// Whether these multiples of some equations have left sides that sum to zero, and right sides that
+// don't. It takes the transpose of those equations.
+pub fn is_contradiction<A: Solvable>(
+  arithmetic: A,
+  transposed: Equations<A.Value>,
+  multipliers: [A.Value],
+  right_side: [A.Value],
+) -> Bool {
+  var sum = arithmetic.zero()
+  for row, multiplier in multipliers {
+    if arithmetic.is_zero(multiplier) { continue }
+    sum = arithmetic.add(sum, arithmetic.multiply(multiplier, right_side[row]))
+  }
+
+  zeros = List.filled(transposed.rows.size, arithmetic.zero())
+  not arithmetic.is_zero(sum) and first_unmet(arithmetic, transposed, multipliers, zeros) is none
 }
 
 // An equation's right side, less its left side.

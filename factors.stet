@@ -4,15 +4,26 @@ part of elimination
 pub data Answer<T: Owned + Copy> { unknowns: List<T> }
 
 // Why a solve gave no answer.
-pub type Refusal = no_solution
+pub type Refusal<T: Owned + Copy> =
+  // A multiplier for each equation, such that the left sides sum to zero and the right sides don't.
+  | no_solution(List<T>)
 
 // A system of equations that's ready to solve, for any number of right sides.
-pub type Factors<A: Solvable> { equations: Equations<A.Value>, triangles: Triangles<A> }
+pub type Factors<A: Solvable> {
+  by_row: Equations<A.Value>,
+  by_column: Equations<A.Value>,
+  triangles: Triangles<A>,
+}
 
 // Leaves the matrix as it was. Later edits don't reach the factors.
 pub fn Matrix.factor<A: Solvable>(self) -> Factors<A> {
   _ = only_if_exact<A>
-  Factors { equations: @equations(), triangles: @eliminate_all() }
+  by_row = @equations()
+  by_column = by_row.transposed(List.filled_by(@column_count(), column => {
+    if @is_active_column(column) { @column_size(column) } else { none }
+  }))
+
+  Factors { by_row, by_column, triangles: @eliminate_all() }
 }
 
 const only_if_exact<A: Solvable>: Bool = require_exact(A.is_exact)
@@ -34,7 +45,7 @@ fn Matrix.equations(self) -> Equations<A.Value> {
     rows.push(if @is_active_row(row) { entries } else { none })
   }
 
-  Equations { rows, unknown_count: @column_count() }
+  Equations { rows }
 }
 
 fn Matrix.eliminate_all<A: Solvable>(take self) -> Triangles<A> {
@@ -69,14 +80,42 @@ fn Matrix.next_pivot(self) -> Pivot? {
   @forecast.pivot else markowitz.cheapest(@grid, none, edit work, gauge, (_, _, _) => true)
 }
 
-// Returns an unknown for each column, given a right side for each row.
-pub fn Factors.solve(self, right_side: [A.Value]) -> Answer<A.Value> fails Refusal {
-  require right_side.size == @equations.rows.size
+pub fn Factors.row_count(self) -> Size { @by_row.rows.size }
+pub fn Factors.column_count(self) -> Size { @by_column.rows.size }
 
-  unknowns = @triangles.substitute(right_side)
-  if equations.first_unmet(@triangles.arithmetic, @equations, unknowns, right_side) is not none {
-    fail :no_solution
+fn Factors.equations(self, form: Form) -> read Equations<A.Value> {
+  if form is :plain { @by_row } else { @by_column }
+}
+
+// Solving
+
+// Returns an unknown for each column, given a right side for each row.
+pub fn Factors.solve(self, right_side: [A.Value]) -> Answer<A.Value> fails Refusal<A.Value> {
+  require right_side.size == @row_count()
+
+  @solve_exactly(:plain, right_side)
+}
+
+// Returns an unknown for each row, given a right side for each column.
+pub fn Factors.solve_transposed(self, right_side: [A.Value]) -> Answer<A.Value>
+    fails Refusal<A.Value> {
+  require right_side.size == @column_count()
+
+  @solve_exactly(:transposed, right_side)
+}
+
+fn Factors.solve_exactly(self, form: Form, right_side: [A.Value]) -> Answer<A.Value>
+    fails Refusal<A.Value> {
+  arithmetic = @triangles.arithmetic
+  unknowns = @triangles.substitute(form, right_side)
+  unmet = equations.first_unmet(arithmetic, @equations(form), unknowns, right_side)
+    else return Answer { unknowns }
+
+  // That equation has no pivot, since multiples of those that do cancelled its left side.
+  multipliers = @triangles.null_vector(form.other(), unmet)
+  if not equations.is_contradiction(arithmetic, @equations(form.other()), multipliers, right_side) {
+    panic("an arithmetic without magnitudes has to be exact")
   }
 
-  Answer { unknowns }
+  fail :no_solution(multipliers)
 }

@@ -11,9 +11,38 @@ pub data Triangles<A: Solvable> {
   steps: List<Step<A.Value>>,
 }
 
+// Whether a call is about the matrix or its transpose.
+pub type Form = plain | transposed
+
+pub fn Form.other(self) -> Form {
+  if self is :plain { :transposed } else { :plain }
+}
+
 // Solves the equations that have pivots. Unknowns with no pivot are zero.
-pub fn Triangles.substitute(self, take right_side: List<A.Value>) -> List<A.Value> {
-  var totals = right_side
+pub fn Triangles.substitute(self, form: Form, take right_side: List<A.Value>) -> List<A.Value> {
+  var totals = right_side, unknowns = @zero_unknowns(form)
+  match form {
+    :plain => @forward(edit totals)
+    :transposed => @forward_transposed(edit totals)
+  }
+
+  @backward(form, totals, edit unknowns)
+  unknowns
+}
+
+// Solves for a right side of zeros, with a one for this unknown, which mustn't have a pivot.
+pub fn Triangles.null_vector(self, form: Form, free: Size) -> List<A.Value> {
+  var unknowns = @zero_unknowns(form)
+  unknowns[free] = @arithmetic.one()
+  @backward(form, @zero_unknowns(form.other()), edit unknowns)
+  unknowns
+}
+
+fn Triangles.zero_unknowns(self, form: Form) -> List<A.Value> {
+  List.filled(if form is :plain { @column_count } else { @row_count }, @arithmetic.zero())
+}
+
+fn Triangles.forward(self, edit totals: [A.Value]) {
   for step in @steps {
     total = copy totals[step.pivot.row]
     if @arithmetic.is_zero(total) { continue }
@@ -21,19 +50,44 @@ pub fn Triangles.substitute(self, take right_side: List<A.Value>) -> List<A.Valu
       totals[entry.row] = @minus_product(totals[entry.row], entry.value, total)
     }
   }
+}
 
-  var unknowns = List.filled(@column_count, @arithmetic.zero())
-  for step in reverse @steps {
-    var total = copy totals[step.pivot.row]
+fn Triangles.forward_transposed(self, edit totals: [A.Value]) {
+  for step in @steps {
+    if @arithmetic.is_zero(totals[step.pivot.column]) { continue }
+    total = @arithmetic.divide(totals[step.pivot.column], step.pivot.value)
     for entry in step.others {
-      total = @minus_product(total, entry.value, unknowns[entry.column])
+      totals[entry.column] = @minus_product(totals[entry.column], entry.value, total)
     }
 
-    if @arithmetic.is_zero(total) { continue }
-    unknowns[step.pivot.column] = @arithmetic.divide(total, step.pivot.value)
+    totals[step.pivot.column] = total
   }
+}
 
-  unknowns
+// Fills in the unknowns that have pivots, which start as zeros.
+fn Triangles.backward(self, form: Form, totals: [A.Value], edit unknowns: [A.Value]) {
+  for step in reverse @steps {
+    (row, column) = (step.pivot.row, step.pivot.column)
+    match form {
+      :plain => {
+        var total = copy totals[row]
+        for entry in step.others {
+          total = @minus_product(total, entry.value, unknowns[entry.column])
+        }
+
+        if @arithmetic.is_zero(total) { continue }
+        unknowns[column] = @arithmetic.divide(total, step.pivot.value)
+      }
+      :transposed => {
+        var total = copy totals[column]
+        for entry in step.multipliers {
+          total = @minus_product(total, entry.value, unknowns[entry.row])
+        }
+
+        if not @arithmetic.is_zero(total) { unknowns[row] = total }
+      }
+    }
+  }
 }
 
 fn Triangles.minus_product(self, total: A.Value, a: A.Value, b: A.Value) -> A.Value {

@@ -1,9 +1,9 @@
 // Solves in exact arithmetic, and compares the results with a dense matrix's.
-import elimination { Matrix }
+import elimination { Factors, Matrix }
 import random
 import sim
 import tasks
-import elimination/arithmetic { Modulo, Prime }
+import elimination/arithmetic { Arithmetic, Field, Modulo, Prime, Solvable }
 
 type Dense = List<List<u32>>
 
@@ -26,6 +26,7 @@ test "factors solve many right sides, whatever then happens to the matrix" {
   for _ in 0..2 {
     expect factors.solve([0, 3, 6]).unknowns == [1, 2, 3]
     expect factors.solve([1, 0, 0]).unknowns == [1, 3, 2]
+    expect factors.solve_transposed([0, 3, 6]).unknowns == [0, 2, 3]
     matrix.swap_rows(0, 1)
   }
 }
@@ -35,7 +36,10 @@ test "a wide system has many solutions or none" {
   unknowns = factors.solve([1, 2, 3]).unknowns
   expect System.of(matrix_b()).times(unknowns) == [1, 2, 3]
   expect unknowns.count(value => value != 0) <= 2
-  expect factors.solve([1, 2, 4]) fails :no_solution
+  expect factors.solve([1, 2, 4]) fails :no_solution([a, b, c])
+    and a != 0
+    and b == a
+    and c == 6 * a % 7
 }
 
 test "retired lines keep their places" {
@@ -51,6 +55,37 @@ test "a right side of the wrong length panics" {
   var factors = matrix_b().factor()
   right_side = List.filled(each(0, 2, 4), u32(0))
   expect tasks.isolated(() => factors.solve(right_side)) fails tasks.StopReport { .. }
+}
+
+test "so does one for the transpose" {
+  sim.allow_panics(1)
+  var factors = matrix_b().factor()
+  right_side = List.filled(each(0, 3, 5), u32(0))
+  expect tasks.isolated(() => factors.solve_transposed(right_side)) fails tasks.StopReport { .. }
+}
+
+// Its division rounds, but it has no magnitudes.
+data Truncating {}
+
+Truncating is Arithmetic, Field, Solvable {
+  Value = Int
+
+  fn is_zero(self, value: Int) -> Bool { value == 0 }
+  fn add(self, a: Int, b: Int) -> Int { a + b }
+  fn multiply(self, a: Int, b: Int) -> Int { a * b }
+  fn negate(self, value: Int) -> Int { -value }
+  fn divide(self, dividend: Int, divisor: Int) -> Int { dividend / divisor }
+  fn zero(self) -> Int { 0 }
+  fn one(self) -> Int { 1 }
+}
+
+test "an arithmetic that only claims to be exact gives no wrong answer or evidence" {
+  sim.allow_panics(1)
+  var matrix = Matrix.new(1, 1, Truncating {})
+  matrix.set(0, 0, 2)
+  var factors = matrix.factor()
+  expect factors.solve([4]).unknowns == [2]
+  expect tasks.isolated(() => factors.solve([3])) fails tasks.StopReport { .. }
 }
 
 // The dense model. It has a place for every line, and lists those that are active.
@@ -74,6 +109,11 @@ fn System.of(matrix: Matrix<Modulo>) -> System {
     rows: matrix.active_rows().map(row => Int(row)).sorted(),
     columns: matrix.active_columns().map(column => Int(column)).sorted(),
   }
+}
+
+fn System.transposed(self) -> System {
+  values = List.filled_by(@width, column => @values.map(row => row[column]))
+  System { prime: @prime, values, width: @values.size, rows: @columns, columns: @rows }
 }
 
 fn System.dot(self, a: [Int], b: [u32]) -> Int {
@@ -139,18 +179,40 @@ fn System.expect_solution(self, right_side: [u32], unknowns: [u32]) {
   for column, value in unknowns { expect value == 0 or @columns.has(column) }
 }
 
-test "a system of any shape is solved, unless it has no solution" (seed: u64) {
+fn System.expect_evidence(self, right_side: [u32], multipliers: [u32]) {
+  expect multipliers.size == @values.size
+  expect @transposed().times(multipliers).all(total => total == 0)
+  expect @dot(right_side.map(value => Int(value)), multipliers) != 0
+  for row, value in multipliers { expect value == 0 or @rows.has(row) }
+}
+
+fn System.expect_solved(
+  self,
+  edit factors: Factors<Modulo>,
+  is_transposed: Bool,
+  right_side: [u32],
+) {
+  answer = (if is_transposed {
+    factors.solve_transposed(right_side)
+  } else {
+    factors.solve(right_side)
+  }) catch e {
+    :no_solution(multipliers) = e
+    expect not @has_solution(right_side)
+    @expect_evidence(right_side, multipliers)
+    return
+  }
+
+  @expect_solution(right_side, answer.unknowns)
+}
+
+test "a system of any shape is solved, or shown to have no solution" (seed: u64) {
   var rng = random.new(seed)
   largest = if rng.below(8) == 0 { 48 } else { 8 }
   matrix = random_matrix(rng.below(largest), rng.below(largest), edit rng)
-  system = System.of(matrix)
   var factors = matrix.factor()
-  for _ in 0..3 {
-    right_side = system.random_right_side(edit rng)
-    if system.has_solution(right_side) {
-      system.expect_solution(right_side, factors.solve(right_side).unknowns)
-    } else {
-      expect factors.solve(right_side) fails :no_solution
-    }
+  for is_transposed in [false, true, false, true] {
+    system = if is_transposed { System.of(matrix).transposed() } else { System.of(matrix) }
+    system.expect_solved(edit factors, is_transposed, system.random_right_side(edit rng))
   }
 }
