@@ -11,6 +11,16 @@ pub data Equations<T: Owned + Copy> {
   rows: List<List<Entry<T>>?>,
 }
 
+// The numbers of the equations that aren't retired, in order.
+pub fn Equations.active(self) -> List<Size> {
+  var numbers = List<Size>()
+  for row, equation in @rows {
+    if equation is not none { numbers.push(row) }
+  }
+
+  numbers
+}
+
 // Makes an equation of each column that's active.
 pub fn Equations.transposed(self, column_sizes: [Size?]) -> Equations<T> {
   var rows = column_sizes.map(size => size.map(count => with_room<T>(count)))

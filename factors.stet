@@ -26,16 +26,6 @@ pub fn Matrix.factor<A: Solvable>(self) -> Factors<A> {
   Factors { by_row, by_column, triangles: @eliminate_all() }
 }
 
-const only_if_exact<A: Solvable>: Bool = require_exact(A.is_exact)
-
-fn require_exact(is_exact: Bool) -> Bool {
-  if not is_exact {
-    fail Refused { message: "Only an exact arithmetic can be factored." }
-  }
-
-  true
-}
-
 fn Matrix.equations(self) -> Equations<A.Value> {
   var rows = List<List<Entry<A.Value>>?>()
   rows.reserve_exact(@row_count())
@@ -118,4 +108,44 @@ fn Factors.solve_exactly(self, form: Form, right_side: [A.Value]) -> Answer<A.Va
   }
 
   fail :no_solution(multipliers)
+}
+
+// What only exact arithmetic can tell
+
+// A program that reaches this for an arithmetic with magnitudes doesn't build.
+const only_if_exact<A: Solvable>: Bool = require_exact(A.is_exact)
+
+fn require_exact(is_exact: Bool) -> Bool {
+  message = "Rank, determinant and null space need an exact arithmetic, since rounding spoils them."
+  if not is_exact { fail Refused { message } }
+  true
+}
+
+pub fn Factors.rank(self) -> Size {
+  _ = only_if_exact<A>
+  @triangles.steps.size
+}
+
+// The determinant of the active rows and columns, in the order of their numbers. It's none if their
+// counts differ.
+pub fn Factors.determinant(self) -> A.Value? {
+  (rows, columns) = (@by_row.active(), @by_column.active())
+  if rows.size != columns.size { return none }
+  if @rank() < rows.size { return @triangles.arithmetic.zero() }
+  @triangles.determinant(rows, columns)
+}
+
+// The active columns that have no pivot, in order. Their null vectors are a basis of the null
+// space.
+pub fn Factors.free_columns(self) -> List<Size> {
+  _ = only_if_exact<A>
+  var has_pivot = List.filled(@column_count(), false)
+  for step in @triangles.steps { has_pivot[step.pivot.column] = true }
+  @by_column.active().filter(column => not has_pivot[column])
+}
+
+// The null vector that holds one at this free column, and zero at the others.
+pub fn Factors.null_vector(self, column: Size) -> List<A.Value> {
+  if not @free_columns().has(column) { panic("only a free column has a null vector") }
+  @triangles.null_vector(:plain, column)
 }

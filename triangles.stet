@@ -90,6 +90,28 @@ fn Triangles.backward(self, form: Form, totals: [A.Value], edit unknowns: [A.Val
   }
 }
 
+// The determinant of these rows and columns, which have to be just those that have pivots.
+pub fn Triangles.determinant(self, rows: [Size], columns: [Size]) -> A.Value {
+  var product = @arithmetic.one()
+  for step in @steps { product = @arithmetic.multiply(product, step.pivot.value) }
+  is_negated = is_odd(@steps.map(step => step.pivot.row), rows)
+    != is_odd(@steps.map(step => step.pivot.column), columns)
+  if is_negated { @arithmetic.negate(product) } else { product }
+}
+
+// Whether it takes an odd number of swaps to put the lines in their sorted order.
+fn is_odd(lines: [Size], sorted: [Size]) -> Bool {
+  var places = lines.map(line => sorted.partition_point(other => other < line)), swaps = 0
+  for at in 0..places.size {
+    while places[at] != at {
+      places.swap(at, places[at])
+      swaps += 1
+    }
+  }
+
+  swaps % 2 == 1
+}
+
 fn Triangles.minus_product(self, total: A.Value, a: A.Value, b: A.Value) -> A.Value {
   @arithmetic.add(total, @arithmetic.negate(@arithmetic.multiply(a, b)))
 }

@@ -50,6 +50,45 @@ test "retired lines keep their places" {
   expect factors.solve([1, each(5, 0), 3]).unknowns == [0, 3, 2]
 }
 
+test "a regular matrix has a determinant, which a swap negates" {
+  var matrix = matrix_a()
+  factors = matrix.factor()
+  matrix.swap_rows(0, 1)
+  expect factors.rank() == 3 and factors.determinant() == 4 and factors.free_columns().is_empty()
+  expect matrix.factor().determinant() == 3
+}
+
+test "a wide matrix has null vectors, and no determinant" {
+  factors = matrix_b().factor()
+  expect factors.rank() == 2 and factors.determinant() is none
+  basis = factors.free_columns().map(column => factors.null_vector(column).map(value => Int(value)))
+  expect basis.size == 2 and rank_of(basis, 7) == 2
+  expect rank_of(basis + [[5, 1, 6, 0], [6, 0, 0, 1]], 7) == 2
+}
+
+test "retired lines are no part of the rank, the determinant or the null space" {
+  var matrix = matrix_a()
+  _ = matrix.retire_row(1)
+  _ = matrix.retire_column(0)
+  factors = matrix.factor()
+  expect factors.rank() == 2 and factors.determinant() == 6 and factors.free_columns().is_empty()
+}
+
+test "with no active lines, the determinant is one" {
+  var matrix = Matrix.new(each(0, 1), each(0, 1), Modulo { prime: 7 })
+  if matrix.row_count() == 1 { _ = matrix.retire_row(0) }
+  if matrix.column_count() == 1 { _ = matrix.retire_column(0) }
+  expect matrix.factor().determinant() == 1
+}
+
+test "a column that isn't free has no null vector" {
+  sim.allow_panics(1)
+  var matrix = matrix_of([[1, 1]])
+  _ = matrix.retire_column(1)
+  (factors, column) = (matrix.factor(), Size(each(0, 1, 2)))
+  expect tasks.isolated(() => factors.null_vector(column)) fails tasks.StopReport { .. }
+}
+
 test "a right side of the wrong length panics" {
   sim.allow_panics(1)
   var factors = matrix_b().factor()
@@ -140,6 +179,19 @@ fn rank_of(take rows: List<List<Int>>, prime: Int) -> Int {
 
 fn System.rank(self) -> Int { rank_of(@values, @prime) }
 
+// Expands along the first row.
+fn System.minor(self, rows: [Int], columns: [Int]) -> Int {
+  row = rows.first() else return 1
+  var sum = 0
+  for at, column in columns {
+    if @values[row][column] == 0 { continue }
+    term = @values[row][column] * @minor(rows[1..], columns[..at] + columns[at + 1..])
+    sum += if at % 2 == 0 { term } else { -term }
+  }
+
+  sum.floor_mod(@prime)
+}
+
 fn System.has_solution(self, right_side: [u32]) -> Bool {
   rank_of(@rows.map(row => @values[row] + [Int(right_side[row]) % @prime]), @prime) == @rank()
 }
@@ -215,4 +267,42 @@ test "a system of any shape is solved, or shown to have no solution" (seed: u64)
     system = if is_transposed { System.of(matrix).transposed() } else { System.of(matrix) }
     system.expect_solved(edit factors, is_transposed, system.random_right_side(edit rng))
   }
+}
+
+test "the rank and the null space are the dense matrix's" (seed: u64) {
+  var rng = random.new(seed)
+  largest = if rng.below(8) == 0 { 48 } else { 8 }
+  matrix = random_matrix(rng.below(largest), rng.below(largest), edit rng)
+  (system, factors) = (System.of(matrix), matrix.factor())
+  free = factors.free_columns()
+  expect factors.rank() == system.rank() and free.size == system.columns.size - system.rank()
+  expect (factors.determinant() is none) == (system.rows.size != system.columns.size)
+  for column in free {
+    vector = factors.null_vector(column)
+    expect vector.size == system.width and system.times(vector).all(total => total == 0)
+    expect free.filter(other => vector[other] != 0) == [column] and vector[column] == 1
+    for at, value in vector { expect value == 0 or system.columns.has(at) }
+  }
+
+  // Unknowns with no pivot are zero.
+  var solver = factors
+  right_side = system.times(List.filled_by(system.width, _ => u32.wrap(rng.next())))
+  unknowns = solver.solve(right_side.map(total => u32(total))).unknowns
+  expect free.all(column => unknowns[column] == 0)
+}
+
+test "the determinant is the dense matrix's" (seed: u64) {
+  var rng = random.new(seed)
+  var matrix = random_matrix(rng.below(8), rng.below(8), edit rng)
+  while matrix.active_rows().size != matrix.active_columns().size {
+    (rows, columns) = (copy matrix.active_rows(), copy matrix.active_columns())
+    _ = if rows.size > columns.size {
+      matrix.retire_row(rows[rng.below(rows.size)])
+    } else {
+      matrix.retire_column(columns[rng.below(columns.size)])
+    }
+  }
+
+  system = System.of(matrix)
+  expect matrix.factor().determinant() == u32(system.minor(system.rows, system.columns))
 }
