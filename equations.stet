@@ -1,7 +1,9 @@
 // A copy of a matrix's equations, which answers are checked against.
 
 import ./arithmetic { Solvable }
+import ./gauges { Gauge }
 import ./grid { Entry }
+import ./wide { Wide }
 
 // Rounding errors build up along a sum, so one with more terms than this is added in halves.
 const longest_plain_sum = 32
@@ -76,6 +78,62 @@ pub fn is_contradiction<A: Solvable>(
   not arithmetic.is_zero(sum) and first_unmet(arithmetic, transposed, multipliers, zeros) is none
 }
 
+// The largest of the equations' errors, or none if that or an unknown isn't finite.
+pub fn error_of<A: Solvable>(
+  arithmetic: A,
+  equations: Equations<A.Value>,
+  unknowns: [A.Value],
+  right_side: [A.Value],
+) -> F64? {
+  var largest = 0.0, worst = 0.0
+  for unknown in unknowns {
+    largest = max(largest, try finite(magnitude(arithmetic, unknown)))
+  }
+
+  for row, equation in equations.rows {
+    entries = equation else continue
+    worst = max(worst, try equation_error(arithmetic, entries, unknowns, right_side[row], largest))
+  }
+
+  worst
+}
+
+// `largest` is the largest magnitude among all the unknowns.
+fn equation_error<A: Solvable>(
+  arithmetic: A,
+  entries: [Entry<A.Value>],
+  unknowns: [A.Value],
+  right: A.Value,
+  largest: F64,
+) -> F64? {
+  difference = residual(arithmetic, entries, unknowns, right)
+  var gap = Wide(magnitude(arithmetic, difference)), weight = Wide(0.0)
+  for entry in entries {
+    weight = weight.plus(Wide(magnitude(arithmetic, entry.value)))
+    gap = gap.plus(underflow(arithmetic, entry.value, unknowns[entry.column]))
+  }
+
+  if gap.is_zero() and arithmetic.is_zero(difference) { return 0.0 }
+  scale = weight.times(Wide(largest)).plus(Wide(magnitude(arithmetic, right)))
+  if scale.is_finite() { finite(gap.over(scale)) } else { none }
+}
+
+// How much a product loses by being too small to hold. The residual can't show that, so an equation
+// whose products all vanish would otherwise seem to be met by anything.
+fn underflow<A: Solvable>(arithmetic: A, a: A.Value, b: A.Value) -> Wide {
+  held = magnitude(arithmetic, arithmetic.multiply(a, b))
+  if held >= F64.smallest_normal() { return Wide(0.0) }
+  Wide(magnitude(arithmetic, a)).times(Wide(magnitude(arithmetic, b))).distance_from(Wide(held))
+}
+
+fn magnitude<A: Solvable>(arithmetic: A, value: A.Value) -> F64 {
+  Gauge { arithmetic, threshold: 0.0, is_measured: true }.magnitude(value)
+}
+
+fn finite(number: F64) -> F64? {
+  if number.is_finite() { number } else { none }
+}
+
 // An equation's right side, less its left side.
 fn residual<A: Solvable>(
   arithmetic: A,
@@ -91,6 +149,8 @@ fn left_side<A: Solvable>(
   entries: [Entry<A.Value>],
   unknowns: [A.Value],
 ) -> A.Value {
+  decreases entries.size
+
   if entries.size > longest_plain_sum {
     half = entries.size / 2
     return arithmetic.add(
