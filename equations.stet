@@ -98,6 +98,18 @@ pub fn error_of<A: Solvable>(
   worst
 }
 
+// Whether unknowns that aren't all zeros would pass for a right side of zeros.
+pub fn is_nearly_null<A: Solvable>(
+  arithmetic: A,
+  equations: Equations<A.Value>,
+  unknowns: [A.Value],
+  tolerance: F64,
+) -> Bool {
+  if unknowns.all(unknown => arithmetic.is_zero(unknown)) { return false }
+  zeros = List.filled(equations.rows.size, arithmetic.zero())
+  error_of(arithmetic, equations, unknowns, zeros) is some(error) and error <= tolerance
+}
+
 // `largest` is the largest magnitude among all the unknowns.
 fn equation_error<A: Solvable>(
   arithmetic: A,

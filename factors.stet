@@ -1,12 +1,41 @@
 // Factors a matrix, and solves its equations. Every answer is checked before it's handed over.
 part of elimination
 
-pub data Answer<T: Owned + Copy> { unknowns: List<T> }
+// The largest error that an answer may have. It's from 0 to 1.
+pub type Tolerance = F64 where 0.0 <= it <= 1.0
+
+const usual_tolerance = 1e-12
+
+pub data Answer<T: Owned + Copy> {
+  unknowns: List<T>,
+
+  // The largest of the equations' errors, which README.md defines. It's 0 in exact arithmetic.
+  error: F64,
+}
 
 // Why a solve gave no answer.
 pub type Refusal<T: Owned + Copy> =
-  // A multiplier for each equation, such that the left sides sum to zero and the right sides don't.
+  // In exact arithmetic. It holds a multiplier for each equation, such that the left sides sum to
+  // zero and the right sides don't.
   | no_solution(List<T>)
+
+  // No answer was within the tolerance. It holds the best error reached, if any was finite.
+  | inaccurate(F64?)
+
+  // The answer would also pass for a right side of zeros, so it says nothing about this one.
+  | nearly_singular
+
+Refusal<T: Owned + Copy> is Shown {
+  fn text(self) -> LogLine {
+    match self {
+      :no_solution(_) => "the equations have no solution"
+      :inaccurate(some(error)) =>
+        "no answer is accurate enough, and the best has an error of {error}"
+      :inaccurate(none) => "no answer is accurate enough, and none has a finite error"
+      :nearly_singular => "the equations are nearly singular"
+    }
+  }
+}
 
 // A system of equations that's ready to solve, for any number of right sides.
 pub type Factors<A: Solvable> {
@@ -17,7 +46,6 @@ pub type Factors<A: Solvable> {
 
 // Leaves the matrix as it was. Later edits don't reach the factors.
 pub fn Matrix.factor<A: Solvable>(self) -> Factors<A> {
-  _ = only_if_exact<A>
   by_row = @equations()
   by_column = by_row.transposed(List.filled_by(@column_count(), column => {
     if @is_active_column(column) { @column_size(column) } else { none }
@@ -79,19 +107,29 @@ fn Factors.equations(self, form: Form) -> read Equations<A.Value> {
 
 // Solving
 
-// Returns an unknown for each column, given a right side for each row.
-pub fn Factors.solve(self, right_side: [A.Value]) -> Answer<A.Value> fails Refusal<A.Value> {
+// Returns an unknown for each column, given a right side for each row. Exact arithmetic has no use
+// for the tolerance.
+pub fn Factors.solve(
+  edit self,
+  right_side: [A.Value],
+  tolerance: Tolerance = usual_tolerance,
+) -> Answer<A.Value> fails Refusal<A.Value> {
   require right_side.size == @row_count()
 
-  @solve_exactly(:plain, right_side)
+  if A.is_exact { return @solve_exactly(:plain, right_side) }
+  @solve_within(:plain, right_side, tolerance)
 }
 
 // Returns an unknown for each row, given a right side for each column.
-pub fn Factors.solve_transposed(self, right_side: [A.Value]) -> Answer<A.Value>
-    fails Refusal<A.Value> {
+pub fn Factors.solve_transposed(
+  edit self,
+  right_side: [A.Value],
+  tolerance: Tolerance = usual_tolerance,
+) -> Answer<A.Value> fails Refusal<A.Value> {
   require right_side.size == @column_count()
 
-  @solve_exactly(:transposed, right_side)
+  if A.is_exact { return @solve_exactly(:transposed, right_side) }
+  @solve_within(:transposed, right_side, tolerance)
 }
 
 fn Factors.solve_exactly(self, form: Form, right_side: [A.Value]) -> Answer<A.Value>
@@ -99,7 +137,7 @@ fn Factors.solve_exactly(self, form: Form, right_side: [A.Value]) -> Answer<A.Va
   arithmetic = @triangles.arithmetic
   unknowns = @triangles.substitute(form, right_side)
   unmet = equations.first_unmet(arithmetic, @equations(form), unknowns, right_side)
-    else return Answer { unknowns }
+    else return Answer { unknowns, error: 0.0 }
 
   // That equation has no pivot, since multiples of those that do cancelled its left side.
   multipliers = @triangles.null_vector(form.other(), unmet)
@@ -108,6 +146,23 @@ fn Factors.solve_exactly(self, form: Form, right_side: [A.Value]) -> Answer<A.Va
   }
 
   fail :no_solution(multipliers)
+}
+
+fn Factors.solve_within(
+  edit self,
+  form: Form,
+  right_side: [A.Value],
+  tolerance: Tolerance,
+) -> Answer<A.Value> fails Refusal<A.Value> {
+  unknowns = @triangles.substitute(form, right_side)
+  error = equations.error_of(@triangles.arithmetic, @equations(form), unknowns, right_side)
+    else fail :inaccurate(none)
+  if error > tolerance { fail :inaccurate(error) }
+  if equations.is_nearly_null(@triangles.arithmetic, @equations(form), unknowns, tolerance) {
+    fail :nearly_singular
+  }
+
+  Answer { unknowns, error }
 }
 
 // What only exact arithmetic can tell

@@ -91,16 +91,20 @@ test "a column that isn't free has no null vector" {
 
 test "a right side of the wrong length panics" {
   sim.allow_panics(1)
-  var factors = matrix_b().factor()
   right_side = List.filled(each(0, 2, 4), u32(0))
-  expect tasks.isolated(() => factors.solve(right_side)) fails tasks.StopReport { .. }
+  expect tasks.isolated(() => {
+    var factors = matrix_b().factor()
+    factors.solve(right_side)
+  }) fails tasks.StopReport { .. }
 }
 
 test "so does one for the transpose" {
   sim.allow_panics(1)
-  var factors = matrix_b().factor()
   right_side = List.filled(each(0, 3, 5), u32(0))
-  expect tasks.isolated(() => factors.solve_transposed(right_side)) fails tasks.StopReport { .. }
+  expect tasks.isolated(() => {
+    var factors = matrix_b().factor()
+    factors.solve_transposed(right_side)
+  }) fails tasks.StopReport { .. }
 }
 
 // Its division rounds, but it has no magnitudes.
@@ -124,7 +128,10 @@ test "an arithmetic that only claims to be exact gives no wrong answer or eviden
   matrix.set(0, 0, 2)
   var factors = matrix.factor()
   expect factors.solve([4]).unknowns == [2]
-  expect tasks.isolated(() => factors.solve([3])) fails tasks.StopReport { .. }
+  expect tasks.isolated(() => {
+    var fresh = matrix.factor()
+    fresh.solve([3])
+  }) fails tasks.StopReport { .. }
 }
 
 // The dense model. It has a place for every line, and lists those that are active.
@@ -249,12 +256,13 @@ fn System.expect_solved(
   } else {
     factors.solve(right_side)
   }) catch e {
-    :no_solution(multipliers) = e
+    :no_solution(multipliers) = e else panic("an exact solve is refused for no other reason")
     expect not @has_solution(right_side)
     @expect_evidence(right_side, multipliers)
     return
   }
 
+  expect answer.error == 0.0
   @expect_solution(right_side, answer.unknowns)
 }
 

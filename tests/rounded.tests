@@ -1,0 +1,179 @@
+// Solves in arithmetic that rounds, and checks each answer against the matrix.
+import elimination { Answer, Matrix, Tolerance }
+import random
+import sim
+import tasks
+import elimination/arithmetic { Floats }
+
+fn matrix_of(rows: List<List<F64>>) -> Matrix<Floats> {
+  var matrix = Matrix.new(rows.size, rows[0].size, Floats {})
+  for row, values in rows {
+    for column, value in values { matrix.set(row, column, value) }
+  }
+
+  matrix
+}
+
+fn times(matrix: Matrix<Floats>, unknowns: [F64]) -> List<F64> {
+  List.filled_by(matrix.row_count(), row => {
+    matrix.row(row).sum(entry => entry.value * unknowns[entry.column])
+  })
+}
+
+fn transposed(matrix: Matrix<Floats>) -> Matrix<Floats> {
+  var turned = Matrix.new(matrix.column_count(), matrix.row_count(), Floats {})
+  for row in 0..matrix.row_count() {
+    for entry in matrix.row(row) { turned.set(entry.column, row, entry.value) }
+    if not matrix.is_active_row(row) { _ = turned.retire_column(row) }
+  }
+
+  for column in 0..matrix.column_count() {
+    if not matrix.is_active_column(column) { _ = turned.retire_row(column) }
+  }
+
+  turned
+}
+
+// An answer's error, as the README defines it.
+fn error_of(matrix: Matrix<Floats>, unknowns: [F64], right_side: [F64]) -> F64 {
+  (totals, largest) = (times(matrix, unknowns), unknowns.map(value => value.abs()).max() else 0.0)
+  errors = matrix.active_rows().map(row => {
+    gap = (totals[row] - right_side[row]).abs()
+    scale = matrix.row(row).sum(entry => entry.value.abs()) * largest + right_side[row].abs()
+    if gap == 0.0 { 0.0 } else { gap / scale }
+  })
+
+  errors.max() else 0.0
+}
+
+fn expect_good(
+  matrix: Matrix<Floats>,
+  right_side: [F64],
+  answer: Answer<F64>,
+  tolerance: F64 = 1e-12,
+) {
+  expect answer.unknowns.size == matrix.column_count() and answer.error <= tolerance
+  expect (error_of(matrix, answer.unknowns, right_side) - answer.error).abs() < 1e-15
+  for column, value in answer.unknowns {
+    expect value.is_finite() and (value == 0.0 or matrix.is_active_column(column))
+  }
+}
+
+fn ungrounded_mesh(side: Size) -> Matrix<Floats> {
+  var matrix = Matrix.new(side * side, side * side, Floats {})
+  for node in 0..side * side {
+    for other in [if node % side > 0 { node - 1 } else { -1 }, node - side] {
+      if other < 0 { continue }
+      matrix.add(node, node, 1.0)
+      matrix.add(other, other, 1.0)
+      matrix.set(node, other, -1.0)
+      matrix.set(other, node, -1.0)
+    }
+  }
+
+  matrix
+}
+
+test "a mesh with no ground is solved only if the currents balance" {
+  matrix = ungrounded_mesh(30)
+  var factors = matrix.factor(), currents = List.filled(900, 0.0)
+  currents[0] = 1.0
+  expect factors.solve(currents) fails :nearly_singular | :inaccurate(_)
+
+  currents[899] = -1.0
+  expect_good(matrix, currents, factors.solve(currents))
+
+  answer = factors.solve(List.filled(900, 0.0))
+  expect answer.error == 0.0
+    and answer.unknowns.map(volts => volts.bits()) == List.filled(900, u64(0))
+}
+
+test "rows that are nearly the same are refused as nearly singular, at the usual tolerance" {
+  var factors = matrix_of([[1.0, 1.0], [1.0, 1.00000000000001]]).factor()
+  expect factors.solve([0.0, 1.0]) fails :nearly_singular
+  expect factors.solve_transposed([0.0, 1.0]) fails :nearly_singular
+  expect factors.solve([0.0, 1.0], 1e-15).unknowns[1] > 9e13
+}
+
+test "a tall system is solved only if its equations agree" {
+  var factors = matrix_of([[1.0, 0.0], [0.0, 1.0], [1.0, 1.0]]).factor()
+  expect factors.solve([1.0, 2.0, 4.0]) fails :inaccurate(some(error)) and 0.1 <= error <= 0.25
+  expect factors.solve([1.0, each(F64.nan(), F64.infinity()), 3.0]) fails :inaccurate(none)
+  expect factors.solve([1.0, 2.0, 3.0]) == Answer { unknowns: [1.0, 2.0], error: 0.0 }
+  expect factors.solve([1.0, 2.0, 4.0], tolerance: 0.25).error >= 0.1
+}
+
+test "a multiplier that overflows gives no infinity" {
+  var factors = matrix_of([[1e-200, 0.0], [1e200, 1e200]]).factor()
+  unknowns: List<F64>? = factors.solve([1e-200, 2e200]).unknowns catch _ { none }
+  expect unknowns is none
+    or unknowns is some(values) and values.all(value => (value - 1.0).abs() <= 1e-10)
+}
+
+// Substitution gives (0, 1e-200), and in floats both sides of the first equation are then 0.
+test "an answer that only underflow would let through is refused" {
+  var factors = matrix_of([[1e-200, 1e-200], [0.0, 1.0]]).factor()
+  expect factors.solve([0.0, 1e-200]) fails :inaccurate(some(error)) and error == 0.5
+}
+
+test "a matrix that holds a NaN or an infinity gives no answer" {
+  var factors = matrix_of([[1.0, each(F64.nan(), F64.infinity())], [0.0, 1.0]]).factor()
+  expect factors.solve([each(0.0, 1.0), 0.0]) fails :inaccurate(none)
+}
+
+test "a retired equation's right side is ignored, even if it's a NaN" {
+  var matrix = matrix_of([[9.0, 2.0, 0.0], [9.0, 9.0, 9.0], [9.0, 0.0, 4.0]])
+  _ = matrix.retire_row(1)
+  _ = matrix.retire_column(0)
+  var factors = matrix.factor()
+  expect factors.solve([2.0, F64.nan(), 2.0]).unknowns == [0.0, 1.0, 0.5]
+  expect factors.solve_transposed([F64.nan(), 2.0, 2.0]).unknowns == [1.0, 0.0, 0.5]
+}
+
+test "a tolerance that isn't from 0 to 1 panics" {
+  sim.allow_panics(1)
+  tolerance = each(-0.1, 1.1, F64.nan())
+  expect tasks.isolated(() => {
+    var factors = matrix_of([[1.0]]).factor()
+    factors.solve([1.0], tolerance)
+  }) fails tasks.StopReport { .. }
+}
+
+// Many are singular, or have values that differ widely in size.
+fn random_matrix(edit rng: random.Rng) -> Matrix<Floats> {
+  (height, width, spread) = (1 + rng.below(10), 1 + rng.below(10), 1 + 10 * rng.below(3))
+  var matrix = Matrix.new(height, width, Floats {})
+  for _ in 0..rng.below(2 * height * width) {
+    value = F64(rng.below(7) - 3) * 10.0.powi(-rng.below(spread))
+    matrix.set(rng.below(height), rng.below(width), value)
+  }
+
+  if rng.below(3) == 0 { _ = matrix.retire_row(rng.below(height)) }
+  if rng.below(3) == 0 { _ = matrix.retire_column(rng.below(width)) }
+  matrix.set_threshold([0.0, 0.001, 0.1, 1.0][rng.below(4)])
+  matrix
+}
+
+test "whatever the system, an answer is within the tolerance, and isn't nearly null" (seed: u64) {
+  var rng = random.new(seed)
+  matrix = random_matrix(edit rng)
+  var factors = matrix.factor()
+  for is_transposed in [false, true, false, true] {
+    system = if is_transposed { transposed(matrix) } else { copy matrix }
+    tolerance: Tolerance = [0.0, 1e-16, 1e-12, 1e-12, 1e-3, 0.5][rng.below(6)]
+    var right_side = times(system, List.filled_by(system.column_count(), _ => rng.float()))
+    if rng.below(3) == 0 { right_side[rng.below(right_side.size)] = 1.0 }
+    answer = (if is_transposed {
+      factors.solve_transposed(right_side, tolerance)
+    } else {
+      factors.solve(right_side, tolerance)
+    }) catch e {
+      expect e is :nearly_singular or e is :inaccurate(some(error)) and error > tolerance
+      continue
+    }
+
+    expect_good(system, right_side, answer, tolerance)
+    expect answer.unknowns.all(value => value == 0.0)
+      or error_of(system, answer.unknowns, right_side.map(_ => 0.0)) > tolerance - 1e-15
+  }
+}
