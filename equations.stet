@@ -146,6 +146,19 @@ fn finite(number: F64) -> F64? {
   if number.is_finite() { number } else { none }
 }
 
+// Each equation's residual, or zero if it's retired.
+pub fn residuals<A: Solvable>(
+  arithmetic: A,
+  equations: Equations<A.Value>,
+  unknowns: [A.Value],
+  right_side: [A.Value],
+) -> List<A.Value> {
+  List.filled_by(equations.rows.size, row => {
+    entries = equations.rows[row] else return arithmetic.zero()
+    residual(arithmetic, entries, unknowns, right_side[row])
+  })
+}
+
 // An equation's right side, less its left side.
 fn residual<A: Solvable>(
   arithmetic: A,

@@ -6,6 +6,9 @@ pub type Tolerance = F64 where 0.0 <= it <= 1.0
 
 const usual_tolerance = 1e-12
 
+// Refining usually takes a round or two. If it needs more than this, stricter factors are better.
+const most_refinements = 10
+
 pub data Answer<T: Owned + Copy> {
   unknowns: List<T>,
 
@@ -154,15 +157,41 @@ fn Factors.solve_within(
   right_side: [A.Value],
   tolerance: Tolerance,
 ) -> Answer<A.Value> fails Refusal<A.Value> {
-  unknowns = @triangles.substitute(form, right_side)
-  error = equations.error_of(@triangles.arithmetic, @equations(form), unknowns, right_side)
-    else fail :inaccurate(none)
-  if error > tolerance { fail :inaccurate(error) }
-  if equations.is_nearly_null(@triangles.arithmetic, @equations(form), unknowns, tolerance) {
+  answer = @refined_answer(form, right_side, tolerance) else fail :inaccurate(none)
+  if answer.error > tolerance { fail :inaccurate(answer.error) }
+  if equations.is_nearly_null(@triangles.arithmetic, @equations(form), answer.unknowns, tolerance) {
     fail :nearly_singular
   }
 
-  Answer { unknowns, error }
+  answer
+}
+
+// Corrects an answer by solving for its residuals, until it's within the tolerance or stops
+// improving. It returns none if the first one has no finite error.
+fn Factors.refined_answer(
+  self,
+  form: Form,
+  right_side: [A.Value],
+  tolerance: Tolerance,
+) -> Answer<A.Value>? {
+  (arithmetic, system) = (@triangles.arithmetic, @equations(form))
+  first = @triangles.substitute(form, right_side)
+  var best = Answer {
+    error: try equations.error_of(arithmetic, system, first, right_side),
+    unknowns: first,
+  }
+
+  for _ in 0..most_refinements {
+    if best.error <= tolerance { break }
+    residuals = equations.residuals(arithmetic, system, best.unknowns, right_side)
+    var unknowns = @triangles.substitute(form, residuals)
+    for at, unknown in best.unknowns { unknowns[at] = arithmetic.add(unknown, unknowns[at]) }
+    error = equations.error_of(arithmetic, system, unknowns, right_side) else break
+    if error >= best.error { break }
+    best = Answer { unknowns, error }
+  }
+
+  best
 }
 
 // What only exact arithmetic can tell

@@ -139,6 +139,34 @@ test "a tolerance that isn't from 0 to 1 panics" {
   }) fails tasks.StopReport { .. }
 }
 
+// Each step at the usual threshold doubles its rounding errors.
+fn ring(size: Size) -> Matrix<Floats> {
+  var matrix = Matrix.new(size, size, Floats {})
+  for at in 0..size {
+    matrix.set(at, (at + size - 1) % size, 2.0)
+    matrix.set(at, at, 1.0)
+    matrix.set(at, (at + 1) % size, 0.01)
+  }
+
+  matrix
+}
+
+fn known_answer(size: Size) -> List<F64> { List.filled_by(size, at => F64(1 + at % 7)) }
+
+fn is_known_answer(answer: Answer<F64>) -> Bool {
+  known = known_answer(answer.unknowns.size)
+  List.filled_by(known.size, at => (answer.unknowns[at] - known[at]).abs()).all(gap => gap <= 1e-10)
+}
+
+test "a poor answer is refined" {
+  matrix = ring(40)
+  var factors = matrix.factor()
+  right_side = times(matrix, known_answer(40))
+  expect factors.solve(right_side, tolerance: 0.1).error > 1e-9
+  expect is_known_answer(factors.solve(right_side))
+  expect is_known_answer(factors.solve_transposed(times(transposed(matrix), known_answer(40))))
+}
+
 // Many are singular, or have values that differ widely in size.
 fn random_matrix(edit rng: random.Rng) -> Matrix<Floats> {
   (height, width, spread) = (1 + rng.below(10), 1 + rng.below(10), 1 + 10 * rng.below(3))
