@@ -110,6 +110,21 @@ pub fn is_nearly_null<A: Solvable>(
   error_of(arithmetic, equations, unknowns, zeros) is some(error) and error <= tolerance
 }
 
+// Whether each equation that isn't retired has finite coefficients and a finite right side.
+pub fn are_finite<A: Solvable>(
+  arithmetic: A,
+  equations: Equations<A.Value>,
+  right_side: [A.Value],
+) -> Bool {
+  for row, equation in equations.rows {
+    entries = equation else continue
+    if not magnitude(arithmetic, right_side[row]).is_finite() { return false }
+    if not entries.all(entry => magnitude(arithmetic, entry.value).is_finite()) { return false }
+  }
+
+  true
+}
+
 // `largest` is the largest magnitude among all the unknowns.
 fn equation_error<A: Solvable>(
   arithmetic: A,

@@ -9,6 +9,9 @@ const usual_tolerance = 1e-12
 // Refining usually takes a round or two. If it needs more than this, stricter factors are better.
 const most_refinements = 10
 
+// Factoring again goes to the next of these. A higher one can create many more entries.
+const stricter_thresholds: List<Threshold> = [0.1, 0.5, 1.0]
+
 pub data Answer<T: Owned + Copy> {
   unknowns: List<T>,
 
@@ -42,6 +45,8 @@ Refusal<T: Owned + Copy> is Shown {
 
 // A system of equations that's ready to solve, for any number of right sides.
 pub type Factors<A: Solvable> {
+  // It starts as the matrix's own, and rises if a solve needs stricter factors.
+  pub readonly threshold: Threshold,
   by_row: Equations<A.Value>,
   by_column: Equations<A.Value>,
   triangles: Triangles<A>,
@@ -54,7 +59,7 @@ pub fn Matrix.factor<A: Solvable>(self) -> Factors<A> {
     if @is_active_column(column) { @column_size(column) } else { none }
   }))
 
-  Factors { by_row, by_column, triangles: @eliminate_all() }
+  Factors { threshold: @threshold, by_row, by_column, triangles: @eliminate_all() }
 }
 
 fn Matrix.equations(self) -> Equations<A.Value> {
@@ -157,13 +162,43 @@ fn Factors.solve_within(
   right_side: [A.Value],
   tolerance: Tolerance,
 ) -> Answer<A.Value> fails Refusal<A.Value> {
-  answer = @refined_answer(form, right_side, tolerance) else fail :inaccurate(none)
-  if answer.error > tolerance { fail :inaccurate(answer.error) }
-  if equations.is_nearly_null(@triangles.arithmetic, @equations(form), answer.unknowns, tolerance) {
-    fail :nearly_singular
+  var best: F64? = none
+  loop {
+    if @refined_answer(form, right_side, tolerance) is some(answer) {
+      if answer.error <= tolerance {
+        if equations.is_nearly_null(
+          @triangles.arithmetic,
+          @equations(form),
+          answer.unknowns,
+          tolerance,
+        ) {
+          fail :nearly_singular
+        }
+
+        return answer
+      }
+
+      best = min(answer.error, best else answer.error)
+    } else if not equations.are_finite(@triangles.arithmetic, @equations(form), right_side) {
+      // No other factors could help, and stricter ones would slow later solves down.
+      fail :inaccurate(none)
+    }
+
+    stricter =
+      stricter_thresholds.first_where(next => next > @threshold) else fail :inaccurate(best)
+    @factor_again(stricter)
+  }
+}
+
+fn Factors.factor_again(edit self, threshold: Threshold) {
+  var matrix = Matrix.new(@row_count(), @column_count(), @triangles.arithmetic)
+  for equation in @by_row.rows {
+    entries = equation else continue
+    for entry in entries { matrix.set(entry.row, entry.column, entry.value) }
   }
 
-  answer
+  matrix.set_threshold(threshold)
+  (@threshold, @triangles) = (threshold, matrix.eliminate_all())
 }
 
 // Corrects an answer by solving for its residuals, until it's within the tolerance or stops

@@ -165,6 +165,44 @@ test "a poor answer is refined" {
   expect factors.solve(right_side, tolerance: 0.1).error > 1e-9
   expect is_known_answer(factors.solve(right_side))
   expect is_known_answer(factors.solve_transposed(times(transposed(matrix), known_answer(40))))
+  expect factors.threshold == 0.1
+}
+
+test "a long ring is factored again, and the stricter factors serve later solves" {
+  matrix = ring(1000)
+  var factors = matrix.factor()
+  expect factors.threshold == 0.1
+  is_transposed_first = each(false, true)
+  for is_transposed in [is_transposed_first, not is_transposed_first] {
+    system = if is_transposed { transposed(matrix) } else { copy matrix }
+    right_side = times(system, known_answer(1000))
+    answer = if is_transposed {
+      factors.solve_transposed(right_side)
+    } else {
+      factors.solve(right_side)
+    }
+
+    expect_good(system, right_side, answer)
+    expect is_known_answer(answer) and factors.threshold > 0.1 and matrix.threshold == 0.1
+  }
+}
+
+test "factoring starts at the matrix's threshold, and gets only as strict as it has to" {
+  var matrix = ring(200)
+  for at in 0..200 { matrix.set(at, (at + 199) % 200, 5.0) }
+  matrix.set_threshold(each(0.0, 0.001, 0.15, 0.7))
+  var factors = matrix.factor()
+  expect factors.threshold == matrix.threshold
+  expect is_known_answer(factors.solve(times(matrix, known_answer(200))))
+  expect factors.threshold == max(matrix.threshold, 0.5)
+}
+
+test "an inaccurate solve is refused only at a threshold of 1, unless its right side isn't finite" {
+  var factors = matrix_of([[1.0], [1.0]]).factor()
+  expect factors.solve([1.0, F64.nan()]) fails :inaccurate(none)
+  expect factors.threshold == 0.1
+  expect factors.solve([1.0, 2.0]) fails :inaccurate(some(_))
+  expect factors.threshold == 1.0 and factors.solve([2.0, 2.0]).unknowns == [2.0]
 }
 
 // Many are singular, or have values that differ widely in size.
@@ -197,6 +235,7 @@ test "whatever the system, an answer is within the tolerance, and isn't nearly n
       factors.solve(right_side, tolerance)
     }) catch e {
       expect e is :nearly_singular or e is :inaccurate(some(error)) and error > tolerance
+      expect e is :nearly_singular or factors.threshold == 1.0
       continue
     }
 
