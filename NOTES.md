@@ -1,6 +1,7 @@
 # Notes
 
 ## Open questions
+- **Should a nearly singular system be solved when it has a modest answer?** The benchmark's circuit has to be, but it's nearly singular. At every threshold, its factors give unknowns of 1e80 or more, which would pass for a right side of zeros and so are refused. No solver can find its true answer, since others fit the same right side as well. To keep both rules, such a solve first tries once more, with one entry added to the factors. That answer is judged like any other, on the original equations. For the circuit it's within the tolerance, but about one unknown in twenty isn't near the true one. If a refusal would be better, remove `anchored_answer`.
 - **Is an answer's error worked out in my arithmetic, or exactly?** It's worked out in my arithmetic, since nothing else can add its values. So `3 x = 1` is met exactly in floats, and passes at a tolerance of 0, though no float is a third.
 
 ## Rules that must always hold

@@ -50,6 +50,9 @@ pub type Factors<A: Solvable> {
   by_row: Equations<A.Value>,
   by_column: Equations<A.Value>,
   triangles: Triangles<A>,
+
+  // The factors with an anchor, which are made once if an answer is nearly null.
+  anchored: Triangles<A>? = none,
 }
 
 // Leaves the matrix as it was. Later edits don't reach the factors.
@@ -164,18 +167,10 @@ fn Factors.solve_within(
 ) -> Answer<A.Value> fails Refusal<A.Value> {
   var best: F64? = none
   loop {
-    if @refined_answer(form, right_side, tolerance) is some(answer) {
+    if @refined_answer(@triangles, form, right_side, tolerance) is some(answer) {
       if answer.error <= tolerance {
-        if equations.is_nearly_null(
-          @triangles.arithmetic,
-          @equations(form),
-          answer.unknowns,
-          tolerance,
-        ) {
-          fail :nearly_singular
-        }
-
-        return answer
+        if not @is_nearly_null(form, answer, tolerance) { return answer }
+        return @anchored_answer(form, right_side, tolerance, answer.unknowns)
       }
 
       best = min(answer.error, best else answer.error)
@@ -186,11 +181,17 @@ fn Factors.solve_within(
 
     stricter =
       stricter_thresholds.first_where(next => next > @threshold) else fail :inaccurate(best)
-    @factor_again(stricter)
+    (@threshold, @anchored) = (stricter, none)
+    @triangles = @matrix(stricter).eliminate_all()
   }
 }
 
-fn Factors.factor_again(edit self, threshold: Threshold) {
+fn Factors.is_nearly_null(self, form: Form, answer: Answer<A.Value>, tolerance: Tolerance) -> Bool {
+  equations.is_nearly_null(@triangles.arithmetic, @equations(form), answer.unknowns, tolerance)
+}
+
+// A matrix of the equations that were factored.
+fn Factors.matrix(self, threshold: Threshold) -> Matrix<A> {
   var matrix = Matrix.new(@row_count(), @column_count(), @triangles.arithmetic)
   for equation in @by_row.rows {
     entries = equation else continue
@@ -198,19 +199,20 @@ fn Factors.factor_again(edit self, threshold: Threshold) {
   }
 
   matrix.set_threshold(threshold)
-  (@threshold, @triangles) = (threshold, matrix.eliminate_all())
+  matrix
 }
 
 // Corrects an answer by solving for its residuals, until it's within the tolerance or stops
 // improving. It returns none if the first one has no finite error.
 fn Factors.refined_answer(
   self,
+  triangles: Triangles<A>,
   form: Form,
   right_side: [A.Value],
   tolerance: Tolerance,
 ) -> Answer<A.Value>? {
-  (arithmetic, system) = (@triangles.arithmetic, @equations(form))
-  first = @triangles.substitute(form, right_side)
+  (arithmetic, system) = (triangles.arithmetic, @equations(form))
+  first = triangles.substitute(form, right_side)
   var best = Answer {
     error: try equations.error_of(arithmetic, system, first, right_side),
     unknowns: first,
@@ -219,7 +221,7 @@ fn Factors.refined_answer(
   for _ in 0..most_refinements {
     if best.error <= tolerance { break }
     residuals = equations.residuals(arithmetic, system, best.unknowns, right_side)
-    var unknowns = @triangles.substitute(form, residuals)
+    var unknowns = triangles.substitute(form, residuals)
     for at, unknown in best.unknowns { unknowns[at] = arithmetic.add(unknown, unknowns[at]) }
     error = equations.error_of(arithmetic, system, unknowns, right_side) else break
     if error >= best.error { break }
@@ -227,6 +229,58 @@ fn Factors.refined_answer(
   }
 
   best
+}
+
+// A nearly singular system can have a modest answer, which rounding errors bury under a huge null
+// vector at any threshold. So this solves with one more entry, the anchor, which holds that vector
+// down as a ground wire would. The answer is still judged on the original equations.
+fn Factors.anchored_answer(
+  edit self,
+  form: Form,
+  right_side: [A.Value],
+  tolerance: Tolerance,
+  nearly_null: [A.Value],
+) -> Answer<A.Value> fails Refusal<A.Value> {
+  if @anchored is none {
+    anchor = @anchor(form, nearly_null) else fail :nearly_singular
+
+    // There's only one try, so it isn't spent on a lax threshold.
+    var matrix = @matrix(max(@threshold, usual_threshold))
+    match form {
+      :plain => matrix.add(anchor.row, anchor.column, anchor.value)
+      :transposed => matrix.add(anchor.column, anchor.row, anchor.value)
+    }
+
+    @anchored = matrix.eliminate_all()
+  }
+
+  if @anchored is some(triangles)
+      and @refined_answer(triangles, form, right_side, tolerance) is some(answer)
+      and answer.error <= tolerance
+      and not @is_nearly_null(form, answer, tolerance) {
+    return answer
+  }
+
+  fail :nearly_singular
+}
+
+// The anchor goes in the largest unknown's column, and in the equation that moves that unknown
+// most. It's as large as any other entry there.
+fn Factors.anchor(self, form: Form, nearly_null: [A.Value]) -> Entry<A.Value>? {
+  arithmetic = @triangles.arithmetic
+  column = try nearly_null.find_max_by(unknown => equations.magnitude(arithmetic, unknown))
+  var unit = List.filled(nearly_null.size, arithmetic.zero())
+  unit[column] = arithmetic.one()
+  influence = @triangles.substitute(form.other(), unit)
+  largest_entries = @equations(form).rows.filter_map(equation => {
+    copy try (try equation).max_by(entry => equations.magnitude(arithmetic, entry.value))
+  })
+
+  chosen = try largest_entries.max_by(entry => {
+    equations.magnitude(arithmetic, arithmetic.multiply(influence[entry.row], entry.value))
+  })
+
+  Entry { ..chosen, column }
 }
 
 // What only exact arithmetic can tell

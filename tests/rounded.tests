@@ -1,5 +1,5 @@
 // Solves in arithmetic that rounds, and checks each answer against the matrix.
-import elimination { Answer, Matrix, Tolerance }
+import elimination { Answer, Factors, Matrix, Tolerance }
 import random
 import sim
 import tasks
@@ -57,6 +57,16 @@ fn expect_good(
   for column, value in answer.unknowns {
     expect value.is_finite() and (value == 0.0 or matrix.is_active_column(column))
   }
+}
+
+fn solve(
+  edit factors: Factors<Floats>,
+  is_transposed: Bool,
+  right_side: [F64],
+  tolerance: Tolerance = 1e-12,
+) -> Answer<F64> {
+  if is_transposed { return factors.solve_transposed(right_side, tolerance) }
+  factors.solve(right_side, tolerance)
 }
 
 fn ungrounded_mesh(side: Size) -> Matrix<Floats> {
@@ -176,11 +186,7 @@ test "a long ring is factored again, and the stricter factors serve later solves
   for is_transposed in [is_transposed_first, not is_transposed_first] {
     system = if is_transposed { transposed(matrix) } else { copy matrix }
     right_side = times(system, known_answer(1000))
-    answer = if is_transposed {
-      factors.solve_transposed(right_side)
-    } else {
-      factors.solve(right_side)
-    }
+    answer = solve(edit factors, is_transposed, right_side)
 
     expect_good(system, right_side, answer)
     expect is_known_answer(answer) and factors.threshold > 0.1 and matrix.threshold == 0.1
@@ -203,6 +209,32 @@ test "an inaccurate solve is refused only at a threshold of 1, unless its right 
   expect factors.threshold == 0.1
   expect factors.solve([1.0, 2.0]) fails :inaccurate(some(_))
   expect factors.threshold == 1.0 and factors.solve([2.0, 2.0]).unknowns == [2.0]
+}
+
+// Each unknown is 3 times the one before, plus its right side. So substitution multiplies a
+// rounding error in the first equation by 3 to the power of 99, whatever the pivots.
+fn amplifier() -> Matrix<Floats> {
+  var matrix = Matrix.new(100, 100, Floats {})
+  for at in 0..100 {
+    matrix.set(at, at, 1.0)
+    if at > 0 { matrix.set(at, at - 1, -3.0) }
+  }
+
+  matrix
+}
+
+test "a nearly singular system is solved if it has a modest answer, and refused if not" {
+  matrix = amplifier()
+  var factors = matrix.factor()
+  is_transposed_first = each(false, true)
+  for is_transposed in [is_transposed_first, not is_transposed_first] {
+    system = if is_transposed { transposed(matrix) } else { copy matrix }
+    right_side = times(system, List.filled_by(100, at => F64(at).sin() + 2.0))
+    answer = solve(edit factors, is_transposed, right_side)
+    expect_good(system, right_side, answer)
+    expect answer.unknowns.all(value => value.abs() < 10.0) and factors.threshold == 0.1
+    expect solve(edit factors, is_transposed, List.filled(100, 1.0)) fails :nearly_singular
+  }
 }
 
 // Many are singular, or have values that differ widely in size.
@@ -229,11 +261,7 @@ test "whatever the system, an answer is within the tolerance, and isn't nearly n
     tolerance: Tolerance = [0.0, 1e-16, 1e-12, 1e-12, 1e-3, 0.5][rng.below(6)]
     var right_side = times(system, List.filled_by(system.column_count(), _ => rng.float()))
     if rng.below(3) == 0 { right_side[rng.below(right_side.size)] = 1.0 }
-    answer = (if is_transposed {
-      factors.solve_transposed(right_side, tolerance)
-    } else {
-      factors.solve(right_side, tolerance)
-    }) catch e {
+    answer = solve(edit factors, is_transposed, right_side, tolerance) catch e {
       expect e is :nearly_singular or e is :inaccurate(some(error)) and error > tolerance
       expect e is :nearly_singular or factors.threshold == 1.0
       continue
