@@ -1,0 +1,93 @@
+// Factors and solves the benchmark's systems at their full size. It fails if an answer is wrong, or
+// if that takes far longer than it should.
+import elimination { Answer, Matrix }
+import elimination/arithmetic { Floats, Solvable }
+import ./systems
+
+// Factoring takes about as long as a plain loop of eliminations. This leaves room for a busy
+// machine.
+const slowest_ratio = 4
+
+fn check(holds: Bool, rule: Str) {
+  if not holds { panic("this doesn't hold: {rule}") }
+}
+
+fn times<A: Solvable>(matrix: Matrix<A>, unknowns: [A.Value]) -> List<A.Value> {
+  field = matrix.arithmetic
+  List.filled_by(matrix.row_count(), row => {
+    var sum = field.zero()
+    for entry in matrix.row(row) {
+      sum = field.add(sum, field.multiply(entry.value, unknowns[entry.column]))
+    }
+
+    sum
+  })
+}
+
+fn known_answer(size: Size, shift: Int = 0) -> List<F64> {
+  List.filled_by(size, at => F64(1 + (at + shift) % 7))
+}
+
+// Works an answer's error out afresh, from the matrix.
+fn check_error(matrix: Matrix<Floats>, right_side: [F64], answer: Answer<F64>) {
+  largest = answer.unknowns.map(value => value.abs()).max() else 0.0
+  check(answer.error <= 1e-12 and largest < 1e9, "the answer is modest, and its error is small")
+  for row, total in times(matrix, answer.unknowns) {
+    scale = matrix.row(row).sum(entry => entry.value.abs()) * largest + right_side[row].abs()
+    check((total - right_side[row]).abs() <= 1e-12 * scale, "each equation is met")
+  }
+}
+
+fn time_loop(take system: Matrix<Floats>) -> Duration {
+  var matrix = system
+  start = Clock.monotonic()
+  while matrix.suggest_stable_pivot() is some(pivot) {
+    _ = matrix.eliminate(pivot.row, pivot.column)
+  }
+
+  Clock.monotonic() - start
+}
+
+// `loop_count` is how many plain loops the solves may take as long as, before the ratio.
+fn solve_floats(name: Str, matrix: Matrix<Floats>, solve_count: Int, loop_count: Int) {
+  plain = time_loop(copy matrix)
+  start = Clock.monotonic()
+  var factors = matrix.factor(), solving = 0s
+  factoring = Clock.monotonic() - start
+  for shift in 0..solve_count {
+    right_side = times(matrix, known_answer(matrix.column_count(), shift))
+    before = Clock.monotonic()
+    answer = factors.solve(right_side)
+    solving += Clock.monotonic() - before
+    check_error(matrix, right_side, answer)
+  }
+
+  Console.print(
+    "{name}: {plain.ms()} ms for a plain loop, {factoring.ms()} ms to factor, "
+      + "{solving.ms()} ms to solve {solve_count}"
+  )
+  check(factoring < plain * slowest_ratio + 2s, "factoring is about as quick as a plain loop")
+  check(solving < plain * loop_count * slowest_ratio + 2s, "solving is quick")
+}
+
+// Some of its columns are empty, so it's singular.
+fn solve_modular() {
+  matrix = systems.random_rows(10_000)
+  var factors = matrix.factor()
+  right_side = times(matrix, List.filled_by(10_000, at => u32(at * at + 1)))
+  check(times(matrix, factors.solve(right_side).unknowns) == right_side, "each equation is met")
+  free = factors.free_columns()
+  check(factors.rank() + free.size == 10_000 and factors.determinant() == 0, "it's singular")
+  for column in free {
+    check(times(matrix, factors.null_vector(column)).all(total => total == 0), "it's null")
+  }
+}
+
+fn main() {
+  solve_floats("square", systems.mesh(300, 2), solve_count: 100, loop_count: 8)
+  var circuit = systems.circuit(100_000)
+  circuit.set_threshold(0.001)
+  solve_floats("circuit at 0.001", circuit, solve_count: 1, loop_count: 4)
+  solve_floats("arrow", systems.arrow(1_000_000), solve_count: 1, loop_count: 1)
+  solve_modular() catch _ { panic("a system that has a solution was refused") }
+}
