@@ -2,13 +2,11 @@
 //
 // A hub is wired to five lamps, and every node is also wired to the ground. All the wires have a
 // resistance of one ohm. If 7 amps flow into the first lamp, what's the voltage at each node?
-import elimination { Matrix, Step }
+import elimination { Matrix }
 import elimination/arithmetic { Floats }
 
 const hub = 0
 const node_count = 6
-
-data Singular {}
 
 fn circuit() -> Matrix<Floats> {
   var matrix = Matrix.new(node_count, node_count, Floats {})
@@ -23,33 +21,22 @@ fn circuit() -> Matrix<Floats> {
   matrix
 }
 
-// Returns the x for which `square` times x is `right_side`.
-fn solve(take square: Matrix<Floats>, take right_side: List<F64>) -> List<F64> {
-  var matrix = square, totals = right_side, steps = List<Step<F64>>()
+// Factoring chooses its pivots in this way.
+fn show_pivots(take system: Matrix<Floats>) {
+  var matrix = system
+  Console.print("Starting at the hub could create {matrix.predict_pivot_growth(hub, hub)} entries.")
   while matrix.suggest_stable_pivot() is some(pivot) {
     growth = matrix.predict_pivot_growth(pivot.row, pivot.column)
     Console.print("Pivot ({pivot.row}, {pivot.column}) creates at most {growth} entries.")
-
-    step = matrix.eliminate(pivot.row, pivot.column)
-    for entry in step.multipliers { totals[entry.row] -= entry.value * totals[pivot.row] }
-    steps.push(step)
+    _ = matrix.eliminate(pivot.row, pivot.column)
   }
-
-  if steps.size < totals.size { fail Singular {} }
-
-  var x = List.filled(totals.size, 0.0)
-  for step in reverse steps {
-    var total = totals[step.pivot.row]
-    for entry in step.others { total -= entry.value * x[entry.column] }
-    x[step.pivot.column] = total / step.pivot.value
-  }
-
-  x
 }
 
 fn main() {
   matrix = circuit()
-  Console.print("Starting at the hub could create {matrix.predict_pivot_growth(hub, hub)} entries.")
-  volts = solve(matrix, [0.0, 7.0, 0.0, 0.0, 0.0, 0.0])
+  show_pivots(matrix)
+
+  var factors = matrix.factor()
+  volts = factors.solve([0.0, 7.0, 0.0, 0.0, 0.0, 0.0]).unknowns
   Console.print("Volts: {volts.map(volt => volt.to_fixed(2)).join(" ")}")
 }
