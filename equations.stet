@@ -23,24 +23,43 @@ pub fn Equations.active(self) -> List<Size> {
   numbers
 }
 
-// Makes an equation of each column that's active.
-pub fn Equations.transposed(self, column_sizes: [Size?]) -> Equations<T> {
-  var rows = column_sizes.map(size => size.map(count => with_room<T>(count)))
-  for equation in @rows {
-    entries = equation else continue
-    for entry in entries {
-      edit column = rows[entry.column] else panic("a retired column is empty")
-      column.push(Entry { row: entry.column, column: entry.row, value: entry.value })
-    }
-  }
+// Adds a row of a matrix to the equations of its transpose.
+pub fn Equations.add_column(edit self, entries: [Entry<T>]) {
+  spec is_ready = grid.has_distinct_columns(entries)
 
-  Equations { rows }
+  claim if is_ready { @has_added(old self, entries, entries.size) }
+
+  for done, entry in entries {
+    invariant if is_ready { @has_added(old self, entries, done) }
+
+    edit equation = @rows[entry.column] else panic("a retired column is empty")
+    equation.push(Entry { row: entry.column, column: entry.row, value: entry.value })
+  }
 }
 
-fn with_room<T: Owned + Copy>(count: Size) -> List<Entry<T>> {
-  var entries = List<Entry<T>>()
-  entries.reserve_exact(count)
-  entries
+// Each of the first `count` entries has been turned and put at the end of its equation.
+pub spec fn Equations.has_added(
+  self,
+  before: Equations<T>,
+  entries: [Entry<T>],
+  count: Int,
+) -> Bool {
+  @rows.size == before.rows.size
+    and (every at, entry in entries {
+      if at < count {
+        entry.column < @rows.size
+          and before.rows[entry.column] is some(earlier)
+          and @rows[entry.column] is some(later)
+          and identical(
+            later[..],
+            earlier + [Entry { row: entry.column, column: entry.row, value: entry.value }],
+          )
+      }
+    })
+    and every row in 0..@rows.size {
+      identical(@rows[row], before.rows[row])
+        or any at, entry in entries { at < count and entry.column == row }
+    }
 }
 
 // The first equation whose two sides aren't exactly equal.
@@ -50,6 +69,12 @@ pub fn first_unmet<A: Solvable>(
   unknowns: [A.Value],
   right_side: [A.Value],
 ) -> Size? {
+  claim every row, equation in equations.rows {
+    if result is none and equation is some(entries) {
+      arithmetic.is_zero(residual(arithmetic, entries, unknowns, right_side[row]))
+    }
+  }
+
   for row, equation in equations.rows {
     entries = equation else continue
     if not arithmetic.is_zero(residual(arithmetic, entries, unknowns, right_side[row])) {
@@ -85,6 +110,12 @@ pub fn error_of<A: Solvable>(
   unknowns: [A.Value],
   right_side: [A.Value],
 ) -> F64? {
+  claim every unknown in unknowns {
+    if result is not none { magnitude(arithmetic, unknown).is_finite() }
+  }
+
+  claim if result is some(error) { error.is_finite() }
+
   var largest = 0.0, worst = 0.0
   for unknown in unknowns {
     largest = max(largest, try finite(magnitude(arithmetic, unknown)))

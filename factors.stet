@@ -57,27 +57,62 @@ pub type Factors<A: Solvable> {
 
 // Leaves the matrix as it was. Later edits don't reach the factors.
 pub fn Matrix.factor<A: Solvable>(self) -> Factors<A> {
-  by_row = @equations()
-  by_column = by_row.transposed(List.filled_by(@column_count(), column => {
-    if @is_active_column(column) { @column_size(column) } else { none }
-  }))
+  claim @has_rows(result.by_row) and @has_columns(result.by_column, @row_count())
+  claim identical(result.triangles.arithmetic, @arithmetic) and result.threshold == @threshold
 
+  by_row = @row_equations()
+  by_column = @column_equations(by_row)
   Factors { threshold: @threshold, by_row, by_column, triangles: @eliminate_all() }
 }
 
-fn Matrix.equations(self) -> Equations<A.Value> {
-  var rows = List<List<Entry<A.Value>>?>()
-  rows.reserve_exact(@row_count())
-  for row in 0..@row_count() {
-    var entries = @row(row)
-    entries.sort_by(entry => entry.column)
-    rows.push(if @is_active_row(row) { entries } else { none })
+fn Matrix.row_equations(self) -> Equations<A.Value> {
+  claim @has_rows(result)
+
+  Equations {
+    rows: List.filled_by(@row_count(), row => if @is_active_row(row) {
+      @sorted_row(row)
+    } else {
+      none
+    }),
+  }
+}
+
+fn Matrix.sorted_row(self, row: Size) -> List<Entry<A.Value>> {
+  claim @grid.is_row_without(row, -1, result)
+
+  var entries = @row(row)
+  spec unsorted = entries
+  entries.sort_by(entry => entry.column)
+  proof permutation_distinct(entries, unsorted, entry => entry.column)
+  entries
+}
+
+// Reading each column of the matrix would search a row for every entry.
+fn Matrix.column_equations(self, by_row: Equations<A.Value>) -> Equations<A.Value> {
+  proved require @has_rows(by_row)
+  claim @has_columns(result, @row_count())
+
+  var by_column = Equations<A.Value> {
+    rows: List.filled_by(@column_count(), column => {
+      var entries = List<Entry<A.Value>>()
+      entries.reserve_exact(@column_size(column))
+      if @is_active_column(column) { entries } else { none }
+    }),
   }
 
-  Equations { rows }
+  proof @grid.entries_are_counted()
+  for row, equation in by_row.rows {
+    invariant @has_columns(by_column, row)
+
+    if equation is some(entries) { by_column.add_column(entries) }
+  }
+
+  by_column
 }
 
 fn Matrix.eliminate_all<A: Solvable>(take self) -> Triangles<A> {
+  claim identical(result.arithmetic, old @arithmetic)
+
   var matrix = take self, steps = List<Step<A.Value>>()
 
   // Whatever the arithmetic's `known_magnitude`, the pivot that's kept ready is then the one
@@ -126,6 +161,11 @@ pub fn Factors.solve(
   tolerance: Tolerance = usual_tolerance,
 ) -> Answer<A.Value> fails Refusal<A.Value> {
   require right_side.size == @row_count()
+  claim @has_system_of(old self) and @threshold >= old @threshold
+  claim if succeeds { @accepts(:plain, right_side, tolerance, result) }
+  claim if fails :no_solution(multipliers) {
+    A.is_exact and @is_evidence(:plain, right_side, multipliers)
+  }
 
   if A.is_exact { return @solve_exactly(:plain, right_side) }
   @solve_within(:plain, right_side, tolerance)
@@ -138,6 +178,11 @@ pub fn Factors.solve_transposed(
   tolerance: Tolerance = usual_tolerance,
 ) -> Answer<A.Value> fails Refusal<A.Value> {
   require right_side.size == @column_count()
+  claim @has_system_of(old self) and @threshold >= old @threshold
+  claim if succeeds { @accepts(:transposed, right_side, tolerance, result) }
+  claim if fails :no_solution(multipliers) {
+    A.is_exact and @is_evidence(:transposed, right_side, multipliers)
+  }
 
   if A.is_exact { return @solve_exactly(:transposed, right_side) }
   @solve_within(:transposed, right_side, tolerance)
@@ -145,6 +190,11 @@ pub fn Factors.solve_transposed(
 
 fn Factors.solve_exactly(self, form: Form, right_side: [A.Value]) -> Answer<A.Value>
     fails Refusal<A.Value> {
+  claim if succeeds { @is_exact_answer(form, right_side, result) }
+  claim if fails {
+    fails :no_solution(multipliers) and @is_evidence(form, right_side, multipliers)
+  }
+
   arithmetic = @triangles.arithmetic
   unknowns = @triangles.substitute(form, right_side)
   unmet = equations.first_unmet(arithmetic, @equations(form), unknowns, right_side)
@@ -165,8 +215,14 @@ fn Factors.solve_within(
   right_side: [A.Value],
   tolerance: Tolerance,
 ) -> Answer<A.Value> fails Refusal<A.Value> {
+  claim @has_system_of(old self) and @threshold >= old @threshold
+  claim if succeeds { @is_close_answer(form, right_side, tolerance, result) }
+  claim never (fails :no_solution(_))
+
   var best: F64? = none
   loop {
+    invariant @has_system_of(old self) and @threshold >= old @threshold
+
     if @refined_answer(@triangles, form, right_side, tolerance) is some(answer) {
       if answer.error <= tolerance {
         if not @is_nearly_null(form, answer, tolerance) { return answer }
@@ -192,6 +248,8 @@ fn Factors.is_nearly_null(self, form: Form, answer: Answer<A.Value>, tolerance: 
 
 // A matrix of the equations that were factored.
 fn Factors.matrix(self, threshold: Threshold) -> Matrix<A> {
+  claim identical(result.arithmetic, @triangles.arithmetic)
+
   var matrix = Matrix.new(@row_count(), @column_count(), @triangles.arithmetic)
   for equation in @by_row.rows {
     entries = equation else continue
@@ -211,7 +269,9 @@ fn Factors.refined_answer(
   right_side: [A.Value],
   tolerance: Tolerance,
 ) -> Answer<A.Value>? {
-  (arithmetic, system) = (triangles.arithmetic, @equations(form))
+  claim if result is some(answer) { @has_true_error(form, right_side, answer) }
+
+  (arithmetic, system) = (@triangles.arithmetic, @equations(form))
   first = triangles.substitute(form, right_side)
   var best = Answer {
     error: try equations.error_of(arithmetic, system, first, right_side),
@@ -219,6 +279,8 @@ fn Factors.refined_answer(
   }
 
   for _ in 0..most_refinements {
+    invariant @has_true_error(form, right_side, best)
+
     if best.error <= tolerance { break }
     residuals = equations.residuals(arithmetic, system, best.unknowns, right_side)
     var unknowns = triangles.substitute(form, residuals)
@@ -241,6 +303,13 @@ fn Factors.anchored_answer(
   tolerance: Tolerance,
   nearly_null: [A.Value],
 ) -> Answer<A.Value> fails Refusal<A.Value> {
+  claim @has_system_of(old self) and @threshold == old @threshold
+  claim if succeeds {
+    @is_close_answer(form, right_side, tolerance, result)
+  } else {
+    fails :nearly_singular
+  }
+
   if @anchored is none {
     anchor = @anchor(form, nearly_null) else fail :nearly_singular
 

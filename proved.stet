@@ -1,5 +1,5 @@
 // This file is only here for its proofs, and the package's users can't import it.
-import ./arithmetic { Arithmetic, Field, Floats, Measured, Modulo }
+import ./arithmetic { Arithmetic, Field, Floats, Measured, Modulo, Solvable }
 import ./elimination { Matrix, Pivot, has_true_magnitudes, knows_all_magnitudes_or_none }
 import ./gauges { magnitude_of }
 import ./terms/sums { has_true_inverse }
@@ -39,7 +39,7 @@ pub proof fn remainders_keep_their_promises(field: Modulo, divisor: u32) {
 // for its own. Each function of this one can overflow or divide by zero.
 pub data Fragile { modulus: Int }
 
-pub Fragile is Arithmetic, Field, Measured {
+pub Fragile is Arithmetic, Field, Measured, Solvable {
   Value = Int
 
   fn is_zero(self, value: Int) -> Bool { value % @modulus == 0 }
@@ -50,6 +50,8 @@ pub Fragile is Arithmetic, Field, Measured {
   fn exact_inverse(self, divisor: Int) -> Int? { divisor.pow(@modulus - 2) }
   fn magnitude(self, value: Int) -> F64 { F64((value % @modulus).abs()) }
   fn known_magnitude(self, value: Int) -> F64? { F64(value.abs()) }
+  fn zero(self) -> Int { 0 }
+  fn one(self) -> Int { 1 % @modulus }
 }
 
 // Its `known_magnitude` is wrong too, and pivots are still judged by its `magnitude`.
@@ -71,4 +73,7 @@ pub fn use_fragile(edit matrix: Matrix<Fragile>, value: Int) {
   _ = matrix.retire_column(1)
   _ = matrix.suggest_pivot((_, _, _) => true)
   _ = matrix.suggest_stable_pivot()
+  var factors = matrix.factor()
+  _ = factors.solve(List.filled(factors.row_count(), value)) catch _ {}
+  _ = factors.solve_transposed(List.filled(factors.column_count(), value)) catch _ {}
 }
