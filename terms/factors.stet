@@ -38,6 +38,11 @@ spec fn Factors.has_system_of(self, before: Factors<A>) -> Bool {
     and identical(@triangles.arithmetic, before.triangles.arithmetic)
 }
 
+// This is apart from the code's own choice, so that a slip there can't change both.
+spec fn Factors.system(self, form: Form) -> Equations<A.Value> {
+  if form is :plain { @by_row } else { @by_column }
+}
+
 // An answer passes the checks against the equations that were factored.
 spec fn Factors.accepts(
   self,
@@ -56,7 +61,7 @@ spec fn Factors.is_exact_answer(
   right_side: [A.Value],
   answer: Answer<A.Value>,
 ) -> Bool {
-  (arithmetic, system) = (@triangles.arithmetic, @equations(form))
+  (arithmetic, system) = (@triangles.arithmetic, @system(form))
   answer.error == 0.0
     and equations.first_unmet(arithmetic, system, answer.unknowns, right_side) returns _
     and equations.first_unmet(arithmetic, system, answer.unknowns, right_side) is none
@@ -69,7 +74,7 @@ spec fn Factors.is_close_answer(
   tolerance: F64,
   answer: Answer<A.Value>,
 ) -> Bool {
-  (arithmetic, system) = (@triangles.arithmetic, @equations(form))
+  (arithmetic, system) = (@triangles.arithmetic, @system(form))
   @has_true_error(form, right_side, answer)
     and answer.error <= tolerance
     and equations.is_nearly_null(arithmetic, system, answer.unknowns, tolerance) returns _
@@ -82,7 +87,7 @@ spec fn Factors.has_true_error(
   right_side: [A.Value],
   answer: Answer<A.Value>,
 ) -> Bool {
-  (arithmetic, system) = (@triangles.arithmetic, @equations(form))
+  (arithmetic, system) = (@triangles.arithmetic, @system(form))
   equations.error_of(arithmetic, system, answer.unknowns, right_side) returns _
     and identical(
       equations.error_of(arithmetic, system, answer.unknowns, right_side),
@@ -96,7 +101,8 @@ spec fn Factors.is_evidence(
   right_side: [A.Value],
   multipliers: [A.Value],
 ) -> Bool {
-  (arithmetic, transposed) = (@triangles.arithmetic, @equations(form.other()))
+  (arithmetic, transposed) =
+    (@triangles.arithmetic, if form is :plain { @by_column } else { @by_row })
   equations.is_contradiction(arithmetic, transposed, multipliers, right_side) returns _
     and equations.is_contradiction(arithmetic, transposed, multipliers, right_side)
 }
