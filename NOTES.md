@@ -25,8 +25,9 @@
 - A factor goes on the left of each product, which matters only if multiplication doesn't commute.
 - A NaN is stored like any other value, and counts as a stable pivot, so it shows in the steps.
 - `Modulo` stores a value as it's given, and reduces sums and products. A multiple of the prime is zero.
-- Factoring leaves my matrix as it was, and later edits don't reach the factors.
-- A retired equation's right side is ignored, even if it's a NaN. A retired unknown is zero, and so is one with no pivot.
-- In arithmetic that rounds, a poor answer is refined, and then the system is factored again at stricter thresholds. If that fails, it's refused as inaccurate.
-- An answer that isn't all zeros, and would also pass for a right side of zeros, is refused as nearly singular.
-- Rank, determinant and null space are refused for an arithmetic with magnitudes.
+- A solve whose right side or matrix holds a NaN or an infinity is refused as inaccurate at once, and isn't factored again. A NaN on a retired equation's right side is ignored.
+- Stricter factors are kept even if the solve that needed them is refused.
+- An answer is refused as nearly singular only if it's within the tolerance. At a tolerance of 1 every answer passes for a right side of zeros, so only one that's all zeros can be relied on to come back.
+- The extra factors that look for a modest answer are made once for each threshold, so which answer a nearly singular system gets, or whether it gets one, can depend on earlier solves.
+- What a product loses by falling below the smallest normal F64 counts toward its equation's error.
+- The transpose of a complex matrix isn't conjugated.

@@ -1,8 +1,70 @@
 # elimination
 
-An editable sparse matrix for equation solvers, as a Stet package. Each nonzero entry can be reached from its row and from its column, under an arithmetic that you pass in. It adds rows, predicts how many entries that will create, and suggests the pivots that are likely to create few.
+An editable sparse matrix for equation solvers, as a Stet package. Each nonzero entry can be reached from its row and from its column, under an arithmetic that you pass in. It solves equations, and checks every answer. For a solver of your own, it adds rows, predicts how many entries that will create, and suggests the pivots that are likely to create few.
 
 To use it, run `stet add DIR local/elimination` in your project, where DIR is this folder.
+
+```stet
+import local/elimination { Matrix }
+import local/elimination/arithmetic { Floats }
+
+fn main() {
+  var matrix = Matrix.new(2, 2, Floats {})
+  matrix.set(0, 0, 2.0)  // 2 x + y = 4
+  matrix.set(0, 1, 1.0)
+  matrix.set(1, 0, 1.0)  // x + 2 y = 5
+  matrix.set(1, 1, 2.0)
+
+  var factors = matrix.factor()
+  answer = factors.solve([4.0, 5.0]) catch refusal {
+    match refusal {
+      :nearly_singular => Console.print("the equations don't settle the unknowns")
+      else => Console.print("{refusal}")
+    }
+
+    return
+  }
+
+  Console.print("{answer.unknowns}, with an error of {answer.error}")  // [1, 2], with an error of 0
+}
+```
+
+demo/main.stet solves a small circuit.
+
+## Solving
+
+`matrix.factor()` takes a matrix of any shape, and leaves it as it was. Later edits don't reach the factors, which solve any number of right sides.
+
+| To | Call |
+|-|-|
+| Solve | `factors.solve(right_side)` returns an `Answer`, with `unknowns` and an `error`, or fails with a `Refusal`. You can go on using the factors after one. |
+| Solve the transpose | `solve_transposed(right_side)`, under the same rules |
+| Set the tolerance | `solve(right_side, tolerance: 1e-9)`. It's from 0 to 1, and 1e-12 unless you give one. |
+| See how strict the factors are | `factors.threshold` |
+| Read the rank and the determinant | `rank()` and `determinant()`. The determinant is of the active rows and columns, in the order of their numbers. It's none if their counts differ, and one if both are zero. |
+| Get a basis of the null space | `free_columns()` lists the active columns that have no pivot. `null_vector(column)` holds one at that column, and zero at the other free ones. |
+
+Retired lines are no part of the system, but keep their places. A retired equation's right side is ignored, and a retired unknown is zero. Where there are many solutions you get one, in which the unknowns with no pivot are zero. A right side of the wrong length panics, and so do a tolerance that's out of range and the null vector of a column that isn't free.
+
+**An arithmetic without magnitudes counts as exact,** as `Modulo` does. Its answers have the error 0, and its only refusal is `:no_solution(multipliers)`. That has a multiplier for each equation, such that the left sides sum to zero and the right sides don't.
+
+**One with magnitudes rounds,** as `Floats` does. That spoils the rank, the determinant and the null space, so a program that asks for them doesn't build. An answer's error is the largest of these, over your original equations:
+
+    |left side - right side| / (sum of |coefficients| * largest |unknown| in the answer + |right side|)
+
+An equation that's met exactly has the error 0. You get an answer only if it's finite and its error is within the tolerance. Factoring starts at the matrix's own threshold. A poor answer is refined, and if that isn't enough, the system is factored again at 0.1, 0.5 and 1, where those are stricter. The stricter factors serve later solves. There are two refusals:
+
+- `:inaccurate(best)` means that all of that failed. It has the best error reached, if any was finite.
+- `:nearly_singular` means that the answer isn't all zeros, and would also pass for a right side of zeros, as with a current into a mesh that has no ground. Before refusing, the solve looks once for a more modest answer that passes.
+
+### Limits
+
+- **A small error doesn't promise close unknowns.** It says that the equations are nearly met. If they're nearly singular, very different answers meet them equally well. The benchmark's circuit is solved with an error near 1e-16, and one unknown in twenty is still far from the value that its right side was made from.
+- **Unknowns of very different scales may be refused,** since the largest one sets every equation's scale. So may values whose products overflow or underflow. Choose units that keep them alike.
+- **Spare equations are checked, and not fitted.** With more equations than the rank, those that get pivots are solved, and rounding can leave another outside the tolerance even though they all agree.
+- **The two sides are worked out in your arithmetic,** so the error itself is only as precise as that. With floats, a tolerance much below 1e-15 says little.
+
+## Eliminating step by step
 
 ```stet
 import local/elimination { Matrix }
@@ -26,10 +88,6 @@ fn main() {
 }
 ```
 
-demo/main.stet is a whole solver to start from.
-
-## Calls
-
 | To | Call |
 |-|-|
 | Read | `get`, `has`, `row`, `column`, `any_in_row`. Entries come in no particular order. |
@@ -50,7 +108,7 @@ Rows and columns are numbered from 0. These mistakes are checked on every call, 
 
 `Floats {}` works on F64, and `Modulo { prime: 7 }` on u32. Only an exact zero vanishes, so with floats, rounding can make a singular matrix look regular. Use an exact arithmetic to find a rank.
 
-**With floats, check your answer against the equations.** A stable pivot limits how much one step magnifies rounding errors, and over many steps they can still swamp the answer. A ring of 60 equations `2 x[i-1] + x[i] + 0.01 x[i+1] = b[i]` gets no digit right at the usual threshold, and nearly every digit at a threshold of 1. To raise the threshold, tell the matrix, which is far quicker than passing it to each suggestion:
+**If you substitute by hand with floats, check your answer against the equations.** A stable pivot limits how much one step magnifies rounding errors, and over many steps they can still swamp the answer. A ring of 60 equations `2 x[i-1] + x[i] + 0.01 x[i+1] = b[i]` gets no digit right at the usual threshold, and nearly every digit at a threshold of 1. To raise the threshold, tell the matrix, which is far quicker than passing it to each suggestion:
 
 ```stet
 import local/elimination { Matrix }
@@ -97,7 +155,7 @@ fn main() {
 }
 ```
 
-`eliminate` also needs `Field`, which has `negate` and `divide`. `suggest_stable_pivot` needs `Measured`, which has `magnitude`. A call that meets a negative magnitude panics. If your arithmetic is generic, its `is Measured` line can't ask more of its type parameters than its `is Arithmetic` line does.
+`eliminate` also needs `Field`, which has `negate` and `divide`. `suggest_stable_pivot` needs `Measured`, which has `magnitude`. A call that meets a negative magnitude panics. `factor` needs `Field` and `Solvable`, which has `zero` and `one`, and assumes that multiplication commutes. If your arithmetic rounds, make it `Measured`. Otherwise it counts as exact, and a solve panics if it can find neither an exact answer nor evidence that there's none. If your arithmetic is generic, its `is Measured` line can't ask more of its type parameters than its `is Arithmetic` line does.
 
 Three more members are optional, and only add speed: `known_magnitude`, `exact_inverse` and `add_dense_row`. `Floats` and `Modulo` have those that suit them, and arithmetic.stet says what each has to do. If you write your own `add_dense_row`, `stet prove` asks you to prove that it gives the usual sums. Giving a `known_magnitude` only asks the matrix to get stable pivots ready. They're judged by `magnitude`, so a slip in `known_magnitude` can cost time, but can't give a wrong pivot.
 
@@ -119,6 +177,8 @@ bench/main.stet times a solver's whole job: assembling a system, and then sugges
 - **The next pivot is found as each elimination ends,** which is after `eliminate`, or once you've retired a row and retired or emptied a column. It's kept through swaps, until an entry or the threshold changes.
   - It serves `suggest_stable_pivot` at the matrix's own threshold, whatever that is. The circuit takes 1.2 times as long at 1 as at 0.1, and less below 0.1. At 0.1 itself, this needs a `known_magnitude`, which `Floats` has.
   - It serves `suggest_pivot`, with any test that accepts the pivot it found, if the matrix's threshold is 0. It does so too if the arithmetic has no magnitudes, like `Modulo`, or has no `known_magnitude` and is left at 0.1.
+
+`factor` is that loop, on a copy of the matrix, and it keeps L, U and the equations. The 300 by 300 mesh is factored in 0.9 s, and then takes 40 ms for each right side. Where eliminating is very cheap, as in the last system above, the copies double the time. A solve that has to factor again takes that much longer, once. The circuit at 0.001 does so twice, and takes 3 s in all.
 
 These can be much slower:
 
@@ -144,6 +204,11 @@ These hold at any size, after any series of edits, and whether an entry is in a 
 - **The fast arithmetic is the plain one.** The vector code of `Floats` and `Modulo` gives what their `add` and `multiply` give, place by place.
 - **Reading never panics,** if its row and column are in range. That's `get`, `has`, `row`, `column`, `any_in_row`, the sizes, the lists of lines, `is_active_row` and `is_active_column`.
 
+The claims on solving are in factors.stet, in the terms of terms/factors.stet.
+
+- **Factors hold your equations.** They have each entry of the matrix once by row and once by column, and know which lines are retired. No solve changes those, or lowers the factors' threshold.
+- **Every answer is checked against them, on every call.** An exact answer has passed the check of each active equation. A rounded one is finite, comes with the error that the check measured, is within the tolerance, and was tried on a right side of zeros. The evidence for no solution is checked too. That the checks add up their sums and scales rightly is only tested.
+
 ### Where the proofs stop
 
 - They're about calls that return. Reading entries, editing one, scaling, swapping, predicting and suggesting are proved not to go on forever. That isn't proved of `add_row`, retiring or `eliminate`.
@@ -152,16 +217,20 @@ These hold at any size, after any series of edits, and whether an entry is in a 
 - The values that `eliminate` leaves and its multipliers rely on `exact_inverse` being exact. proved.stet proves that for `Floats` and `Modulo`. Nothing checks it for your own arithmetic.
 - A right value is the one that your arithmetic gives. Nothing is proved about how far floats round.
 
-The first time that you run `stet prove` on a program with a claim or an arithmetic of its own, it proves the matrix's rules again for that program. That takes a minute or two on four cores. slow/importers.sh checks that it passes for five kinds of arithmetic, so run that after you change a proof here.
+The first time that you run `stet prove` on a program with a claim or an arithmetic of its own, it proves the matrix's rules again for that program. That takes a minute or two on four cores. slow/importers.sh checks that it passes for six kinds of arithmetic, so run that after you change a proof here.
 
 ## What's only tested
 
-- That a correct call to make, edit, predict, suggest or eliminate never panics. The code keeps its run-time guards there, so a slip would panic and not give a wrong answer. `stet add` counts those guards in its warning.
-- That `add_row`, retiring and `eliminate` always end.
+- That a correct call to make, edit, predict, suggest, eliminate, factor or solve never panics. The code keeps its run-time guards there, so a slip would panic and not give a wrong answer. `stet add` counts those guards in its warning.
+- That `add_row`, retiring, `eliminate` and solving always end.
+- That an exact solve always finds an answer or the evidence, and that the rank, the determinant and the null space are the dense matrix's.
+- That an answer has a place for each unknown, and is zero where one is retired or has no pivot.
+- That the measured error is the one defined above, even where its scale overflows or products underflow. It's compared with one that's worked out in big integers.
+- That refining and stricter factors get an answer for the systems in the tests, and that a refusal is of the right kind.
 - That the steps from `eliminate` multiply back to the original matrix.
 - That `multiply` in `Modulo` gives the product's remainder, and `divide` undoes it.
 - That ties between pivots are broken well, so that one-way rings of equations are solved accurately, and a mesh's equations can come in another order.
 - That a solver which swaps lines, retires them by hand or sets a threshold seldom has to search afresh.
 - That several cores give the same bits as one, and break ties between pivots in the same way.
 
-The tests compare random edits with a dense matrix, and whole solves with a plain sparse one. test/full_size.sh checks the first five systems above at their full size, on one core and on several. test/thresholds.sh checks that the circuit and a band are solved about as quickly at other thresholds as at 0.1.
+The tests compare random edits with a dense matrix, and whole solves with a plain sparse one. test/full_size.sh checks the first five systems above at their full size, on one core and on several. test/thresholds.sh checks that the circuit and a band are solved about as quickly at other thresholds as at 0.1. test/solves.sh factors and solves four of the systems at their full size, and times that.
