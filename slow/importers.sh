@@ -23,6 +23,13 @@ prove_importer() {
     *) suggest="matrix.suggest_pivot((_, _, _) => true)" ;;
   esac
 
+  case $2 in
+    *Solvable*) solve="var factors = matrix.factor()
+  _ = factors.solve([$3, $3]) catch _ {}
+  _ = factors.solve_transposed([$3, $3]) catch _ {}" ;;
+    *) solve="" ;;
+  esac
+
   cat > src/main.stet <<END
 import local/elimination { Matrix }
 import local/elimination/arithmetic { $2 }
@@ -42,6 +49,7 @@ fn main() {
   matrix.swap_rows(0, 1)
   matrix.swap_columns(0, 1)
   _ = matrix.retire_column(1)
+  $solve
   while $suggest is some(pivot) { _ = $last }
   Console.print("{matrix.entry_count()}")
 }
@@ -68,7 +76,7 @@ prove_importer sizes "Arithmetic, Measured" -20 <<END
   fn known_magnitude(self, value: Int) -> F64? { F64(value.abs()) }
 END
 
-prove_importer remainders "Arithmetic, Field" 2 <<END
+prove_importer remainders "Arithmetic, Field, Solvable" 2 <<END
   Value = Int
 
   fn is_zero(self, value: Int) -> Bool { value == 0 }
@@ -77,15 +85,19 @@ prove_importer remainders "Arithmetic, Field" 2 <<END
   fn negate(self, value: Int) -> Int { (13 - value) % 13 }
   fn divide(self, dividend: Int, divisor: Int) -> Int { dividend * divisor.pow(11) % 13 }
   fn exact_inverse(self, divisor: Int) -> Int? { divisor.pow(11) % 13 }
+  fn zero(self) -> Int { 0 }
+  fn one(self) -> Int { 1 }
 END
 
 # The field with nine values, each of which owns memory.
-prove_importer polynomials "Arithmetic, Field" "[2, 1]" <<END
+prove_importer polynomials "Arithmetic, Field, Solvable" "[2, 1]" <<END
   Value = List<Int>
 
   fn is_zero(self, value: List<Int>) -> Bool { value[0] == 0 and value[1] == 0 }
   fn add(self, a: List<Int>, b: List<Int>) -> List<Int> { [(a[0] + b[0]) % 3, (a[1] + b[1]) % 3] }
   fn negate(self, value: List<Int>) -> List<Int> { value.map(term => (3 - term) % 3) }
+  fn zero(self) -> List<Int> { [0, 0] }
+  fn one(self) -> List<Int> { [1, 0] }
 
   fn multiply(self, a: List<Int>, b: List<Int>) -> List<Int> {
     [(a[0] * b[0] + 2 * a[1] * b[1]) % 3, (a[0] * b[1] + a[1] * b[0]) % 3]
@@ -107,4 +119,17 @@ prove_importer floats "Arithmetic, Field" 2.0 <<END
   fn negate(self, value: F32) -> F32 { -value }
   fn divide(self, dividend: F32, divisor: F32) -> F32 { dividend / divisor }
   fn known_magnitude(self, value: F32) -> F64? { F64(value.abs()) }
+END
+
+prove_importer rounding "Arithmetic, Field, Measured, Solvable" 2.0 <<END
+  Value = F32
+
+  fn is_zero(self, value: F32) -> Bool { value == 0.0 }
+  fn add(self, a: F32, b: F32) -> F32 { a + b }
+  fn multiply(self, a: F32, b: F32) -> F32 { a * b }
+  fn negate(self, value: F32) -> F32 { -value }
+  fn divide(self, dividend: F32, divisor: F32) -> F32 { dividend / divisor }
+  fn magnitude(self, value: F32) -> F64 { F64(value.abs()) }
+  fn zero(self) -> F32 { 0.0 }
+  fn one(self) -> F32 { 1.0 }
 END
