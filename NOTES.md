@@ -1,8 +1,8 @@
 # Notes
 
 ## Open questions
-- **Should a nearly singular system be solved when it has a modest answer?** The benchmark's circuit has to be, but it's nearly singular. At every threshold, its factors give unknowns of 1e80 or more, which would pass for a right side of zeros and so are refused. No solver can find its true answer, since others fit the same right side as well. To keep both rules, such a solve first tries once more, with one entry added to the factors. That answer is judged like any other, on the original equations. For the circuit it's within the tolerance, but about one unknown in twenty isn't near the true one. If a refusal would be better, remove `anchored_answer`.
-- **Is an answer's error worked out in my arithmetic, or exactly?** It's worked out in my arithmetic, since nothing else can add its values. So `3 x = 1` is met exactly in floats, and passes at a tolerance of 0, though no float is a third.
+- **What if an old pivot doesn't suit the new values?** Any entry may differ, so it may now be zero or tiny. One that's zero, or under a millionth of the largest in its row, is passed over, and what's left at the end is searched. One that's only below the threshold is still taken, since a new frequency puts thousands there, and passing over them made the wave mesh up to ten times slower. So the threshold of reused factors says where a search would start, and not that each pivot meets it. A solve makes up for that by searching afresh before it refuses an answer as inaccurate. README.md has the details.
+- **Should old pivots be kept however many entries they create?** They're given up for a fresh search once they've more than doubled a large system's factors. Otherwise a diagonal's pivots would fill all of an arrow of 100,000 rows, and each reuse with a small prime would be slower than the last.
 
 ## Rules that must always hold
 1. Reading by rows and reading by columns give me the same entries.
@@ -15,6 +15,7 @@
 8. A slip in my `known_magnitude` never gives me a wrong pivot unnoticed.
 9. Every answer satisfies the equations that I factored: exactly, or within my tolerance if the arithmetic rounds.
 10. In exact arithmetic, I'm told there's no solution only when there's none, and the rank, determinant and null space are the dense matrix's.
+11. Reusing factors changes neither them nor my matrix, and later changes to either don't reach the new factors.
 
 ## Other rules
 - Suggesting only reads the matrix, and no call settles for a pivot that isn't the very cheapest.
@@ -28,6 +29,8 @@
 - A solve whose right side or matrix holds a NaN or an infinity is refused as inaccurate at once, and isn't factored again. A NaN on a retired equation's right side is ignored.
 - Stricter factors are kept even if the solve that needed them is refused.
 - An answer is refused as nearly singular only if it's within the tolerance. At a tolerance of 1 every answer passes for a right side of zeros, so only one that's all zeros can be relied on to come back.
-- The extra factors that look for a modest answer are made once for each threshold, so which answer a nearly singular system gets, or whether it gets one, can depend on earlier solves.
+- A nearly singular answer is refused at once, even if other pivots would have given a modest one.
+- An answer's error is worked out in my arithmetic. So `3 x = 1` passes in floats at a tolerance of 0, though no float is a third.
+- Reuse goes by the numbers of rows and columns. After a swap, the old pivots stay at their old numbers, and so must the retired lines.
 - What a product loses by falling below the smallest normal F64 counts toward its equation's error.
 - The transpose of a complex matrix isn't conjugated.
