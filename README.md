@@ -55,11 +55,11 @@ Retired lines are no part of the system, but keep their places. A retired equati
 An equation that's met exactly has the error 0. You get an answer only if it's finite and its error is within the tolerance. Factoring starts at the matrix's own threshold. A poor answer is refined, and if that isn't enough, the system is factored again at 0.1, 0.5 and 1, where those are stricter. The stricter factors serve later solves. There are two refusals:
 
 - `:inaccurate(best)` means that all of that failed. It has the best error reached, if any was finite.
-- `:nearly_singular` means that the answer isn't all zeros, and would also pass for a right side of zeros, as with a current into a mesh that has no ground. Before refusing, the solve looks once for a more modest answer that passes.
+- `:nearly_singular` means that the answer isn't all zeros, and would also pass for a right side of zeros, as with a current into a mesh that has no ground. It's refused at once, with no look for a more modest one.
 
 ### Limits
 
-- **A small error doesn't promise close unknowns.** It says that the equations are nearly met. If they're nearly singular, very different answers meet them equally well. The benchmark's circuit is solved with an error near 1e-16, and one unknown in twenty is still far from the value that its right side was made from.
+- **A small error doesn't promise close unknowns.** It says that the equations are nearly met. If they're nearly singular, very different answers meet them equally well.
 - **Unknowns of very different scales may be refused,** since the largest one sets every equation's scale. So may values whose products overflow or underflow. Choose units that keep them alike.
 - **Spare equations are checked, and not fitted.** With more equations than the rank, those that get pivots are solved, and rounding can leave another outside the tolerance even though they all agree.
 - **The two sides are worked out in your arithmetic,** so the error itself is only as precise as that. With floats, a tolerance much below 1e-15 says little.
@@ -178,7 +178,7 @@ bench/main.stet times a solver's whole job: assembling a system, and then sugges
   - It serves `suggest_stable_pivot` at the matrix's own threshold, whatever that is. The circuit takes 1.2 times as long at 1 as at 0.1, and less below 0.1. At 0.1 itself, this needs a `known_magnitude`, which `Floats` has.
   - It serves `suggest_pivot`, with any test that accepts the pivot it found, if the matrix's threshold is 0. It does so too if the arithmetic has no magnitudes, like `Modulo`, or has no `known_magnitude` and is left at 0.1.
 
-`factor` is that loop, on a copy of the matrix, and it keeps L, U and the equations. The 300 by 300 mesh is factored in 0.9 s, and then takes 40 ms for each right side. Where eliminating is very cheap, as in the last system above, the copies double the time. A solve that has to factor again takes that much longer, once. The circuit at 0.001 does so twice, and takes 3 s in all.
+`factor` is that loop, on a copy of the matrix, and it keeps L, U and the equations. The 300 by 300 mesh is factored in 0.9 s, and then takes 40 ms for each right side. Where eliminating is very cheap, as in the last system above, the copies double the time. A solve that has to factor again takes that much longer, once. The circuit is nearly singular, and is refused in 1 to 2 s.
 
 These can be much slower:
 
@@ -233,4 +233,4 @@ The first time that you run `stet prove` on a program with a claim or an arithme
 - That a solver which swaps lines, retires them by hand or sets a threshold seldom has to search afresh.
 - That several cores give the same bits as one, and break ties between pivots in the same way.
 
-The tests compare random edits with a dense matrix, and whole solves with a plain sparse one. test/full_size.sh checks the first five systems above at their full size, on one core and on several. test/thresholds.sh checks that the circuit and a band are solved about as quickly at other thresholds as at 0.1. test/solves.sh factors and solves four of the systems at their full size, and times that.
+The tests compare random edits with a dense matrix, and whole solves with a plain sparse one. test/full_size.sh checks the first five systems above at their full size, on one core and on several. test/thresholds.sh checks that the circuit and a band are solved about as quickly at other thresholds as at 0.1. test/solves.sh factors four of the systems at their full size, and a mesh with no ground, and times their solves and refusals.

@@ -184,7 +184,7 @@ fn underflow<A: Solvable>(arithmetic: A, a: A.Value, b: A.Value) -> Wide {
   Wide(magnitude(arithmetic, a)).times(Wide(magnitude(arithmetic, b))).distance_from(Wide(held))
 }
 
-pub fn magnitude<A: Solvable>(arithmetic: A, value: A.Value) -> F64 {
+fn magnitude<A: Solvable>(arithmetic: A, value: A.Value) -> F64 {
   Gauge { arithmetic, threshold: 0.0, is_measured: true }.magnitude(value)
 }
 

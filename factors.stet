@@ -50,9 +50,6 @@ pub type Factors<A: Solvable> {
   by_row: Equations<A.Value>,
   by_column: Equations<A.Value>,
   triangles: Triangles<A>,
-
-  // The factors with an anchor, which are made once if an answer is nearly null.
-  anchored: Triangles<A>? = none,
 }
 
 // Leaves the matrix as it was. Later edits don't reach the factors.
@@ -223,10 +220,10 @@ fn Factors.solve_within(
   loop {
     invariant @has_system_of(old self) and @threshold >= old @threshold
 
-    if @refined_answer(@triangles, form, right_side, tolerance) is some(answer) {
+    if @refined_answer(form, right_side, tolerance) is some(answer) {
       if answer.error <= tolerance {
-        if not @is_nearly_null(form, answer, tolerance) { return answer }
-        return @anchored_answer(form, right_side, tolerance, answer.unknowns)
+        if @is_nearly_null(form, answer, tolerance) { fail :nearly_singular }
+        return answer
       }
 
       best = min(answer.error, best else answer.error)
@@ -237,7 +234,7 @@ fn Factors.solve_within(
 
     stricter =
       stricter_thresholds.first_where(next => next > @threshold) else fail :inaccurate(best)
-    (@threshold, @anchored) = (stricter, none)
+    @threshold = stricter
     @triangles = @matrix(stricter).eliminate_all()
   }
 }
@@ -264,7 +261,6 @@ fn Factors.matrix(self, threshold: Threshold) -> Matrix<A> {
 // improving. It returns none if the first one has no finite error.
 fn Factors.refined_answer(
   self,
-  triangles: Triangles<A>,
   form: Form,
   right_side: [A.Value],
   tolerance: Tolerance,
@@ -272,7 +268,7 @@ fn Factors.refined_answer(
   claim if result is some(answer) { @has_true_error(form, right_side, answer) }
 
   (arithmetic, system) = (@triangles.arithmetic, @equations(form))
-  first = triangles.substitute(form, right_side)
+  first = @triangles.substitute(form, right_side)
   var best = Answer {
     error: try equations.error_of(arithmetic, system, first, right_side),
     unknowns: first,
@@ -283,7 +279,7 @@ fn Factors.refined_answer(
 
     if best.error <= tolerance { break }
     residuals = equations.residuals(arithmetic, system, best.unknowns, right_side)
-    var unknowns = triangles.substitute(form, residuals)
+    var unknowns = @triangles.substitute(form, residuals)
     for at, unknown in best.unknowns { unknowns[at] = arithmetic.add(unknown, unknowns[at]) }
     error = equations.error_of(arithmetic, system, unknowns, right_side) else break
     if error >= best.error { break }
@@ -291,65 +287,6 @@ fn Factors.refined_answer(
   }
 
   best
-}
-
-// A nearly singular system can have a modest answer, which rounding errors bury under a huge null
-// vector at any threshold. So this solves with one more entry, the anchor, which holds that vector
-// down as a ground wire would. The answer is still judged on the original equations.
-fn Factors.anchored_answer(
-  edit self,
-  form: Form,
-  right_side: [A.Value],
-  tolerance: Tolerance,
-  nearly_null: [A.Value],
-) -> Answer<A.Value> fails Refusal<A.Value> {
-  claim @has_system_of(old self) and @threshold == old @threshold
-  claim if succeeds {
-    @is_close_answer(form, right_side, tolerance, result)
-  } else {
-    fails :nearly_singular
-  }
-
-  if @anchored is none {
-    anchor = @anchor(form, nearly_null) else fail :nearly_singular
-
-    // There's only one try, so it isn't spent on a lax threshold.
-    var matrix = @matrix(max(@threshold, usual_threshold))
-    match form {
-      :plain => matrix.add(anchor.row, anchor.column, anchor.value)
-      :transposed => matrix.add(anchor.column, anchor.row, anchor.value)
-    }
-
-    @anchored = matrix.eliminate_all()
-  }
-
-  if @anchored is some(triangles)
-      and @refined_answer(triangles, form, right_side, tolerance) is some(answer)
-      and answer.error <= tolerance
-      and not @is_nearly_null(form, answer, tolerance) {
-    return answer
-  }
-
-  fail :nearly_singular
-}
-
-// The anchor goes in the largest unknown's column, and in the equation that moves that unknown
-// most. It's as large as any other entry there.
-fn Factors.anchor(self, form: Form, nearly_null: [A.Value]) -> Entry<A.Value>? {
-  arithmetic = @triangles.arithmetic
-  column = try nearly_null.find_max_by(unknown => equations.magnitude(arithmetic, unknown))
-  var unit = List.filled(nearly_null.size, arithmetic.zero())
-  unit[column] = arithmetic.one()
-  influence = @triangles.substitute(form.other(), unit)
-  largest_entries = @equations(form).rows.filter_map(equation => {
-    copy try (try equation).max_by(entry => equations.magnitude(arithmetic, entry.value))
-  })
-
-  chosen = try largest_entries.max_by(entry => {
-    equations.magnitude(arithmetic, arithmetic.multiply(influence[entry.row], entry.value))
-  })
-
-  Entry { ..chosen, column }
 }
 
 // What only exact arithmetic can tell

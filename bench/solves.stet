@@ -1,6 +1,6 @@
 // Factors and solves the benchmark's systems at their full size. It fails if an answer is wrong, or
 // if that takes far longer than it should.
-import elimination { Answer, Matrix }
+import elimination { Answer, Factors, Matrix, Refusal, Threshold }
 import elimination/arithmetic { Floats, Solvable }
 import ./systems
 
@@ -70,6 +70,44 @@ fn solve_floats(name: Str, matrix: Matrix<Floats>, solve_count: Int, loop_count:
   check(solving < plain * loop_count * slowest_ratio + 2s, "solving is quick")
 }
 
+// Factors a system, and returns why it's refused. That may take as long as `loop_count` plain
+// loops, before the ratio.
+fn refuse(
+  name: Str,
+  matrix: Matrix<Floats>,
+  right_side: [F64],
+  loop_count: Int,
+) -> (Factors<Floats>, Refusal<F64>) {
+  plain = time_loop(copy matrix)
+  start = Clock.monotonic()
+  var factors = matrix.factor()
+  _ = factors.solve(right_side) catch refusal {
+    elapsed = Clock.monotonic() - start
+    Console.print("{name}: {plain.ms()} ms for a plain loop, {elapsed.ms()} ms to say {refusal}")
+    check(elapsed < plain * loop_count * slowest_ratio + 2s, "refusing is quick")
+    return (factors, refusal)
+  }
+
+  panic("a nearly singular system was solved")
+}
+
+fn refuse_circuit(threshold: Threshold) {
+  var circuit = systems.circuit(100_000)
+  circuit.set_threshold(threshold)
+  right_side = times(circuit, known_answer(circuit.column_count()))
+  (_, refusal) = refuse("circuit at {threshold}", circuit, right_side, loop_count: 4)
+  check(refusal is :nearly_singular, "the circuit is nearly singular")
+}
+
+fn solve_ungrounded() {
+  mesh = systems.ungrounded_mesh(300)
+  var currents = List.filled(90_000, 0.0)
+  currents[0] = 1.0
+  var (factors, _) = refuse("square with no ground", mesh, currents, loop_count: 1)
+  currents[89_999] = -1.0
+  check_error(mesh, currents, factors.solve(currents))
+}
+
 // Some of its columns are empty, so it's singular.
 fn solve_modular() {
   matrix = systems.random_rows(10_000)
@@ -85,9 +123,9 @@ fn solve_modular() {
 
 fn main() {
   solve_floats("square", systems.mesh(300, 2), solve_count: 100, loop_count: 8)
-  var circuit = systems.circuit(100_000)
-  circuit.set_threshold(0.001)
-  solve_floats("circuit at 0.001", circuit, solve_count: 1, loop_count: 4)
+  refuse_circuit(0.001)
+  refuse_circuit(0.1)
+  solve_ungrounded()
   solve_floats("arrow", systems.arrow(1_000_000), solve_count: 1, loop_count: 1)
   solve_modular() catch _ { panic("a system that has a solution was refused") }
 }

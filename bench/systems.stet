@@ -26,6 +26,22 @@ pub fn mesh(side: Size, dimensions: Size) -> Matrix<Floats> {
   matrix
 }
 
+// A square of unequal resistors. It has no ground, so it's singular but for rounding.
+pub fn ungrounded_mesh(side: Size) -> Matrix<Floats> {
+  var matrix = Matrix.new(side * side, side * side, Floats {}), rng = random.new(1)
+  for node in 0..side * side {
+    if node % side > 0 {
+      add_resistor(edit matrix, node, node - 1, 0.5 + 1.5 * rng.float())
+    }
+
+    if node >= side {
+      add_resistor(edit matrix, node, node - side, 0.5 + 1.5 * rng.float())
+    }
+  }
+
+  matrix
+}
+
 // A band of resistors with a few supply rails, which are very long rows and columns.
 pub fn circuit(node_count: Size) -> Matrix<Floats> {
   size = node_count + rail_count + node_count / 100

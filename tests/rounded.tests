@@ -223,17 +223,16 @@ fn amplifier() -> Matrix<Floats> {
   matrix
 }
 
-test "a nearly singular system is solved if it has a modest answer, and refused if not" {
+test "a nearly singular answer is refused at once, even if the system has a modest one" {
   matrix = amplifier()
   var factors = matrix.factor()
   is_transposed_first = each(false, true)
   for is_transposed in [is_transposed_first, not is_transposed_first] {
     system = if is_transposed { transposed(matrix) } else { copy matrix }
     right_side = times(system, List.filled_by(100, at => F64(at).sin() + 2.0))
-    answer = solve(edit factors, is_transposed, right_side)
-    expect_good(system, right_side, answer)
-    expect answer.unknowns.all(value => value.abs() < 10.0) and factors.threshold == 0.1
+    expect solve(edit factors, is_transposed, right_side) fails :nearly_singular
     expect solve(edit factors, is_transposed, List.filled(100, 1.0)) fails :nearly_singular
+    expect factors.threshold == 0.1
   }
 }
 
