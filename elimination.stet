@@ -5,7 +5,7 @@
 
 pub module
 
-part factors, terms/factors, terms/matrix, proofs/matrix
+part factors, reuse, terms/factors, terms/matrix, proofs/matrix
 
 import ./arithmetic { Arithmetic, Field, Measured, Solvable }
 import ./equations { Equations }

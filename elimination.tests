@@ -1,7 +1,7 @@
 import random
 import sim
 import tasks
-import ./arithmetic { Floats }
+import ./arithmetic { Floats, Modulo }
 
 fn floats(rows: [List<F64>]) -> Matrix<Floats> {
   var matrix = Matrix.new(rows.size, rows[0].size, Floats {})
@@ -497,4 +497,27 @@ test "without known_magnitude, a stable pivot is only got ready at an unusual th
   matrix.set_threshold(threshold)
   _ = matrix.retire_row(0)
   expect has_pivot_ready(matrix) == (threshold == 0.5) and matrix.suggest_stable_pivot()?.cost == 1
+}
+
+fn random_remainders(size: Size, edit rng: random.Rng) -> Matrix<Modulo> {
+  var matrix = Matrix.new(size, size, Modulo { prime: 5 })
+  for _ in 0..rng.below(6 * size) {
+    matrix.set(rng.below(size), rng.below(size), u32(rng.below(5)))
+  }
+
+  matrix
+}
+
+test "reuse takes each old pivot that isn't zero by its turn, and those come first" (seed: u64) {
+  var rng = random.new(seed)
+  size = 1 + rng.below(20)
+  earlier = random_remainders(size, edit rng).factor()
+  var matrix = random_remainders(size, edit rng), by_hand = List<Entry<u32>>()
+  pivots = matrix.factor_reusing(earlier).triangles.steps.map(step => step.pivot)
+  for step in earlier.triangles.steps {
+    (row, column) = (step.pivot.row, step.pivot.column)
+    if matrix.has(row, column) { by_hand.push(matrix.eliminate(row, column).pivot) }
+  }
+
+  expect pivots.first_items(by_hand.size) == by_hand
 }

@@ -23,6 +23,16 @@ pub fn Equations.active(self) -> List<Size> {
   numbers
 }
 
+// Whether there are as many equations, and the same ones are retired.
+pub fn Equations.has_shape_of(self, other: Equations<T>) -> Bool {
+  if @rows.size != other.rows.size { return false }
+  for row, equation in @rows {
+    if (equation is none) != (other.rows[row] is none) { return false }
+  }
+
+  true
+}
+
 // Adds a row of a matrix to the equations of its transpose.
 pub fn Equations.add_column(edit self, entries: [Entry<T>]) {
   spec is_ready = grid.has_distinct_columns(entries)

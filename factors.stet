@@ -107,10 +107,14 @@ fn Matrix.column_equations(self, by_row: Equations<A.Value>) -> Equations<A.Valu
   by_column
 }
 
-fn Matrix.eliminate_all<A: Solvable>(take self) -> Triangles<A> {
+// Searches for the rest of the pivots, after any steps that are done.
+fn Matrix.eliminate_all<A: Solvable>(
+  take self,
+  take done: List<Step<A.Value>> = [],
+) -> Triangles<A> {
   claim identical(result.arithmetic, old @arithmetic)
 
-  var matrix = take self, steps = List<Step<A.Value>>()
+  var matrix = take self, steps = done
 
   // Whatever the arithmetic's `known_magnitude`, the pivot that's kept ready is then the one
   // wanted.

@@ -24,6 +24,9 @@ const reads_per_line = 32
 const fewest_rows_for_recency = 64
 
 pub type Forecast {
+  // It's off while the pivots are known beforehand, and then never searches.
+  is_on: Bool,
+
   // The cheapest entry that's stable at the matrix's threshold, until an entry next changes. If
   // values aren't measured, every entry counts as stable.
   pub readonly pivot: Pivot? = none,
@@ -54,10 +57,10 @@ pub type Forecast {
   lines_changed: Int = 0,
 }
 
-pub fn Forecast.new() -> Forecast {
+pub fn Forecast.new(is_on: Bool = true) -> Forecast {
   claim result.pivot is none and result.ranking is none
 
-  Forecast {}
+  Forecast { is_on }
 }
 
 // Every edit to the matrix has to call one of the `note` methods, or the pivot would be out of
@@ -240,7 +243,7 @@ pub fn Forecast.update<A: Arithmetic>(edit self, gauge: Gauge<A>, edit grid: Gri
   claim if (old grid).is_sound() { grid.is_layout_of(old grid) }
   claim if (old grid).is_sound() and (old self).is_sound(gauge, old grid) { @is_sound(gauge, grid) }
 
-  if @awaits_row or @awaits_column { return }
+  if @awaits_row or @awaits_column or not @is_on { return }
   (@awaits_row, @awaits_column, @expected_row) = (true, true, none)
   was_followed = replace(edit @was_followed, false)
   lines_changed = replace(edit @lines_changed, 0)

@@ -7,8 +7,8 @@ import elimination/arithmetic { Arithmetic, Field, Modulo, Prime, Solvable }
 
 type Dense = List<List<u32>>
 
-fn matrix_of(rows: Dense) -> Matrix<Modulo> {
-  var matrix = Matrix.new(rows.size, rows[0].size, Modulo { prime: 7 })
+fn matrix_of(rows: Dense, prime: Prime = 7) -> Matrix<Modulo> {
+  var matrix = Matrix.new(rows.size, rows[0].size, Modulo { prime })
   for row, values in rows {
     for column, value in values { matrix.set(row, column, value) }
   }
@@ -107,6 +107,72 @@ test "so does one for the transpose" {
   }) fails tasks.StopReport { .. }
 }
 
+test "reused pivots solve for new values, and the old factors still solve for the old" {
+  var matrix = matrix_a()
+  var earlier = matrix.factor()
+  matrix.scale_row(0, 3)
+  var factors = matrix.factor_reusing(earlier)
+  expect System.of(matrix).values == [[0, 6, 3], [1, 0, 3], [4, 1, 0]]
+  expect earlier.determinant() == 4 and earlier.solve([1, 0, 0]).unknowns == [1, 3, 2]
+
+  matrix.swap_rows(0, 1)
+  expect factors.rank() == 3 and factors.determinant() == 5
+  expect factors.solve([3, 0, 0]).unknowns == [1, 3, 2]
+}
+
+test "pivots are reused modulo another prime" {
+  matrix = matrix_of([[0, 2, 1], [1, 0, 3], [4, 1, 0]], prime: 11)
+  var factors = matrix.factor_reusing(matrix_a().factor())
+  expect factors.determinant() == 3 and factors.solve([7, 10, 6]).unknowns == [1, 2, 3]
+  expect factors.solve_transposed([3, 5, 7]).unknowns == [1, 2, 3]
+}
+
+test "reused pivots decide which columns are free, and are passed on in turn" {
+  matrix = matrix_of([[1, 1]])
+  var left = matrix_of([[1, 0]]).factor(), right = matrix_of([[0, 1]]).factor()
+  for _ in 0..2 {
+    (left, right) = (matrix.factor_reusing(left), matrix.factor_reusing(right))
+    expect left.solve([3]).unknowns == [3, 0] and left.free_columns() == [1]
+    expect right.solve([3]).unknowns == [0, 3] and right.free_columns() == [0]
+  }
+}
+
+test "a pivot that's now zero is passed over, and new entries get pivots of their own" {
+  earlier = matrix_of([[1, 0, 0], [0, 1, 0], [0, 0, each(0, 1)]]).factor()
+  var factors = matrix_a().factor_reusing(earlier)
+  expect factors.determinant() == 4 and factors.solve([1, 0, 0]).unknowns == [1, 3, 2]
+
+  // A's determinant is 25.
+  singular = matrix_of([[0, 2, 1], [1, 0, 3], [4, 1, 0]], prime: 5).factor_reusing(factors)
+  expect singular.rank() == 2 and singular.determinant() == 0
+}
+
+fn a_without(row: Size?, column: Size?) -> Matrix<Modulo> {
+  var matrix = matrix_a()
+  if row is some(number) { _ = matrix.retire_row(number) }
+  if column is some(number) { _ = matrix.retire_column(number) }
+  matrix
+}
+
+test "reusing factors panics unless the sizes and the retired lines are the same" {
+  sim.allow_panics(1)
+  var taller = Matrix.new(4, 3, Modulo { prime: 7 })
+  _ = taller.retire_row(3)
+  pairs = [
+    (matrix_a(), matrix_b()),
+    (taller, matrix_a()),
+    (matrix_a(), a_without(row: 1, column: none)),
+    (a_without(row: none, column: 1), matrix_a()),
+    (a_without(row: 1, column: none), a_without(row: 2, column: none)),
+    (a_without(row: none, column: 1), a_without(row: none, column: 2)),
+  ]
+
+  (before, after) = pairs[each(0..6)]
+  earlier = before.factor()
+  expect before.factor_reusing(earlier).rank() == earlier.rank()
+  expect tasks.isolated(() => after.factor_reusing(earlier).rank()) fails tasks.StopReport { .. }
+}
+
 // Its division rounds, but it has no magnitudes.
 data Truncating {}
 
@@ -203,9 +269,10 @@ fn System.has_solution(self, right_side: [u32]) -> Bool {
   rank_of(@rows.map(row => @values[row] + [Int(right_side[row]) % @prime]), @prime) == @rank()
 }
 
+const primes: List<Prime> = [2, 3, 7, 65_521]
+
 // With so few values, many are singular. Some lines are retired, and values aren't reduced.
 fn random_matrix(height: Size, width: Size, edit rng: random.Rng) -> Matrix<Modulo> {
-  primes: List<Prime> = [2, 3, 7, 65_521]
   var matrix = Matrix.new(height, width, Modulo { prime: primes[rng.below(4)] })
   if height == 0 or width == 0 { return matrix }
   for _ in 0..rng.below(2 * height * width) {
@@ -313,4 +380,57 @@ test "the determinant is the dense matrix's" (seed: u64) {
 
   system = System.of(matrix)
   expect matrix.factor().determinant() == u32(system.minor(system.rows, system.columns))
+}
+
+// The same numbers modulo any of the primes, with a few changed or with many.
+fn with_new_values(matrix: Matrix<Modulo>, edit rng: random.Rng) -> Matrix<Modulo> {
+  (height, width) = (matrix.row_count(), matrix.column_count())
+  var next = Matrix.new(height, width, Modulo { prime: primes[rng.below(4)] })
+  odds = [1, 3, 20][rng.below(3)]
+  for row in 0..height {
+    for column in 0..width {
+      other = if rng.below(2) == 0 { 0 } else { u32.wrap(rng.next()) }
+      next.set(
+        row,
+        column,
+        if rng.below(odds) == 0 { other } else { matrix.get(row, column) else 0 },
+      )
+    }
+  }
+
+  for row in 0..height {
+    if not matrix.is_active_row(row) { _ = next.retire_row(row) }
+  }
+
+  for column in 0..width {
+    if not matrix.is_active_column(column) { _ = next.retire_column(column) }
+  }
+
+  next
+}
+
+test "whatever entries differ, reused factors are the new dense matrix's" (seed: u64) {
+  var rng = random.new(seed)
+  largest = if rng.below(8) == 0 { 40 } else { 7 }
+  height = rng.below(largest)
+  var matrix =
+    random_matrix(height, if rng.below(2) == 0 { height } else { rng.below(largest) }, edit rng)
+  var factors = matrix.factor()
+  for _ in 0..3 {
+    matrix = with_new_values(matrix, edit rng)
+    factors = matrix.factor_reusing(factors)
+    system = System.of(matrix)
+    expect factors.rank() == system.rank()
+    if system.rows.size == system.columns.size and height < 7 {
+      expect factors.determinant() == u32(system.minor(system.rows, system.columns))
+    }
+
+    for column in factors.free_columns() {
+      expect system.times(factors.null_vector(column)).all(total => total == 0)
+    }
+
+    turned = system.transposed()
+    system.expect_solved(edit factors, false, system.random_right_side(edit rng))
+    turned.expect_solved(edit factors, true, turned.random_right_side(edit rng))
+  }
 }

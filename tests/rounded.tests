@@ -211,6 +211,32 @@ test "an inaccurate solve is refused only at a threshold of 1, unless its right 
   expect factors.threshold == 1.0 and factors.solve([2.0, 2.0]).unknowns == [2.0]
 }
 
+test "the pivots that a solve made stricter are reused, with their threshold" {
+  var matrix = ring(1000)
+  var earlier = matrix.factor()
+  _ = earlier.solve(times(matrix, known_answer(1000)))
+  for row in 0..1000 { matrix.scale_row(row, 2.0) }
+  var factors = matrix.factor_reusing(earlier)
+  expect factors.threshold == earlier.threshold and factors.threshold > 0.1
+  expect is_known_answer(factors.solve(times(matrix, known_answer(1000))))
+  expect factors.threshold == earlier.threshold and matrix.threshold == 0.1
+}
+
+test "reused factors start at the higher threshold, and a later change reaches neither" {
+  var matrix = matrix_of([[1.0], [1.0]])
+  (first, second) = (each(0.0, 0.1, 0.7), each(0.0, 0.1, 0.7))
+  matrix.set_threshold(first)
+  var earlier = matrix.factor()
+  matrix.set_threshold(second)
+  var factors = matrix.factor_reusing(earlier)
+  expect earlier.threshold == first and matrix.threshold == second
+
+  matrix.set_threshold(1.0)
+  expect earlier.solve([1.0, 2.0]) fails :inaccurate(_)
+  expect earlier.threshold == 1.0 and factors.threshold == max(first, second)
+  expect factors.solve([2.0, 2.0]).unknowns == [2.0]
+}
+
 // Each unknown is 3 times the one before, plus its right side. So substitution multiplies a
 // rounding error in the first equation by 3 to the power of 99, whatever the pivots.
 fn amplifier() -> Matrix<Floats> {
