@@ -521,3 +521,11 @@ test "reuse takes each old pivot that isn't zero by its turn, and those come fir
 
   expect pivots.first_items(by_hand.size) == by_hand
 }
+
+test "an old pivot that's only below the threshold is reused, if every column gets one" {
+  earlier = floats([[1.0, 0.0], [0.0, 1.0]]).factor()
+  for (corner, is_reused) in [(0.01, true), (2e-6, true), (5e-7, false)] {
+    first = floats([[corner, 1.0], [1.0, corner]]).factor_reusing(earlier).triangles.steps[0].pivot
+    expect (first.row == first.column) == is_reused
+  }
+}

@@ -237,6 +237,44 @@ test "reused factors start at the higher threshold, and a later change reaches n
   expect factors.solve([2.0, 2.0]).unknowns == [2.0]
 }
 
+fn diagonal(height: Size, width: Size) -> Matrix<Floats> {
+  var matrix = Matrix.new(height, width, Floats {})
+  for at in 0..min(height, width) { matrix.set(at, at, 1.0) }
+  matrix
+}
+
+// The tolerance is loose enough to let the first answer through, with no refining.
+test "an old pivot that's now tiny is passed over" {
+  tiny = each(0.0, 1e-300, 1e-20, 1e-13)
+  matrix = matrix_of([[tiny, 0.7], [0.3, tiny]])
+  var factors = matrix.factor_reusing(diagonal(2, 2).factor())
+  expect is_known_answer(factors.solve(times(matrix, known_answer(2)), tolerance: 0.4))
+  expect factors.threshold == 0.1
+}
+
+// With its pivots on the diagonal, each unknown would be 100 times the next.
+test "small old pivots don't make a solution huge where a column is free" {
+  height = Size(each(19, 20))
+  var matrix = Matrix.new(height, 20, Floats {}), right_side = List.filled(height, 0.0)
+  for row in 0..19 {
+    matrix.set(row, row, 0.01)
+    matrix.set(row, row + 1, 1.0)
+    right_side[row] = 1.0
+  }
+
+  var factors = matrix.factor_reusing(diagonal(height, 20).factor())
+  answer = factors.solve(right_side)
+  expect_good(matrix, right_side, answer)
+  expect answer.unknowns.all(value => value.abs() <= 1.0)
+}
+
+test "stable old pivots decide which column is free" {
+  matrix = matrix_of([[0.5, 1.0]])
+  var left = matrix.factor_reusing(matrix_of([[1.0, 0.0]]).factor())
+  var right = matrix.factor_reusing(matrix_of([[0.0, 1.0]]).factor())
+  expect left.solve([3.0]).unknowns == [6.0, 0.0] and right.solve([3.0]).unknowns == [0.0, 3.0]
+}
+
 // Each unknown is 3 times the one before, plus its right side. So substitution multiplies a
 // rounding error in the first equation by 3 to the power of 99, whatever the pivots.
 fn amplifier() -> Matrix<Floats> {
