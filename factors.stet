@@ -45,7 +45,8 @@ Refusal<T: Owned + Copy> is Shown {
 
 // A system of equations that's ready to solve, for any number of right sides.
 pub type Factors<A: Solvable> {
-  // It starts as the matrix's own, and rises if a solve needs stricter factors.
+  // It starts as the matrix's own, or that of reused factors if that's higher. It rises if a solve
+  // needs stricter factors.
   pub readonly threshold: Threshold,
   by_row: Equations<A.Value>,
   by_column: Equations<A.Value>,
@@ -236,10 +237,13 @@ fn Factors.solve_within(
       fail :inaccurate(none)
     }
 
-    stricter =
-      stricter_thresholds.first_where(next => next > @threshold) else fail :inaccurate(best)
-    @threshold = stricter
-    @triangles = @matrix(stricter).eliminate_all()
+    // Reused pivots were chosen for other values, so this threshold hasn't had its turn yet.
+    if not @triangles.is_reused {
+      @threshold =
+        stricter_thresholds.first_where(next => next > @threshold) else fail :inaccurate(best)
+    }
+
+    @triangles = @matrix(@threshold).eliminate_all()
   }
 }
 

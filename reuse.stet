@@ -47,7 +47,7 @@ fn Matrix.replay<A: Solvable>(
   }
 
   matrix.set_looking_ahead(true)
-  matrix.eliminate_all(steps)
+  Triangles { ..matrix.eliminate_all(steps), is_reused: true }
 }
 
 fn Matrix.is_stable_entry<A: Solvable>(

@@ -9,6 +9,9 @@ pub data Triangles<A: Solvable> {
   row_count: Size,
   column_count: Size,
   steps: List<Step<A.Value>>,
+
+  // Whether the pivots came from earlier factors, and not from a search.
+  is_reused: Bool = false,
 }
 
 // Whether a call is about the matrix or its transpose.

@@ -252,6 +252,24 @@ test "an old pivot that's now tiny is passed over" {
   expect factors.threshold == 0.1
 }
 
+test "if reused pivots give no good answer, a solve searches afresh at the same threshold" {
+  var matrix = ring(1000)
+  earlier = matrix.factor()
+  matrix.set_threshold(each(0.7, 1.0))
+  var factors = matrix.factor_reusing(earlier)
+  is_transposed = each(false, true)
+  system = if is_transposed { transposed(matrix) } else { copy matrix }
+  expect is_known_answer(solve(edit factors, is_transposed, times(system, known_answer(1000))))
+  expect factors.threshold == matrix.threshold
+}
+
+test "if that isn't enough either, reused factors get stricter" {
+  matrix = ring(1000)
+  var factors = matrix.factor_reusing(matrix.factor())
+  expect is_known_answer(factors.solve(times(matrix, known_answer(1000))))
+  expect factors.threshold > 0.1
+}
+
 // With its pivots on the diagonal, each unknown would be 100 times the next.
 test "small old pivots don't make a solution huge where a column is free" {
   height = Size(each(19, 20))
@@ -315,10 +333,11 @@ fn random_matrix(edit rng: random.Rng) -> Matrix<Floats> {
   matrix
 }
 
-test "whatever the system, an answer is within the tolerance, and isn't nearly null" (seed: u64) {
-  var rng = random.new(seed)
-  matrix = random_matrix(edit rng)
-  var factors = matrix.factor()
+fn expect_good_or_refused(
+  matrix: Matrix<Floats>,
+  edit factors: Factors<Floats>,
+  edit rng: random.Rng,
+) {
   for is_transposed in [false, true, false, true] {
     system = if is_transposed { transposed(matrix) } else { copy matrix }
     tolerance: Tolerance = [0.0, 1e-16, 1e-12, 1e-12, 1e-3, 0.5][rng.below(6)]
@@ -333,5 +352,28 @@ test "whatever the system, an answer is within the tolerance, and isn't nearly n
     expect_good(system, right_side, answer, tolerance)
     expect answer.unknowns.all(value => value == 0.0)
       or error_of(system, answer.unknowns, right_side.map(_ => 0.0)) > tolerance - 1e-15
+  }
+}
+
+test "whatever the system, an answer is within the tolerance, and isn't nearly null" (seed: u64) {
+  var rng = random.new(seed)
+  matrix = random_matrix(edit rng)
+  var factors = matrix.factor()
+  expect_good_or_refused(matrix, edit factors, edit rng)
+}
+
+test "so is one from reused factors, whatever entries differ" (seed: u64) {
+  var rng = random.new(seed)
+  var matrix = random_matrix(edit rng)
+  var factors = matrix.factor()
+  for _ in 0..3 {
+    for _ in 0..rng.below(matrix.row_count() * matrix.column_count() + 1) {
+      (row, column) = (rng.below(matrix.row_count()), rng.below(matrix.column_count()))
+      if not matrix.is_active_row(row) or not matrix.is_active_column(column) { continue }
+      matrix.set(row, column, F64(rng.below(7) - 3) * 10.0.powi(-rng.below(10)))
+    }
+
+    factors = matrix.factor_reusing(factors)
+    if rng.below(2) == 0 { expect_good_or_refused(matrix, edit factors, edit rng) }
   }
 }
