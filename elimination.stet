@@ -15,7 +15,7 @@ import ./gauges { Gauge, magnitude_of, refuse_negative_magnitude }
 import ./grid { Grid }
 import ./markowitz
 import ./ranking
-import ./triangles { Form, Triangles }
+import ./triangles { Form, Triangles, entries_in }
 import ./terms/sums {
   counts_as_zero, has_true_inverse, negation_of, plus, product_of, ratio_of, unless_zero,
 }

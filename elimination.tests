@@ -529,3 +529,25 @@ test "an old pivot that's only below the threshold is reused, if every column ge
     expect (first.row == first.column) == is_reused
   }
 }
+
+test "old pivots that would fill a large matrix are given up for a search" {
+  var matrix = Matrix.new(1100, 1100, Floats {})
+  for at in 0..1100 { matrix.set(at, at, 4.0) }
+  earlier = matrix.factor()
+  hub = earlier.triangles.steps[0].pivot.row
+  for at in 0..1100 {
+    matrix.add(hub, at, 1.0)
+    matrix.add(at, hub, -1.0)
+  }
+
+  matrix.set_threshold(0.2)
+  factors = matrix.factor_reusing(earlier)
+  expect factors.triangles.entry_count() == matrix.entry_count() and factors.threshold == 0.2
+  expect factors.triangles.steps == matrix.factor().triangles.steps
+}
+
+test "growth is measured from the last search, however often its pivots are reused" {
+  earlier = floats([[1.0, 0.0], [0.0, 1.0]]).factor()
+  full = floats([[2.0, 1.0], [1.0, 2.0]])
+  expect full.factor_reusing(full.factor_reusing(earlier)).triangles.searched_size == 2
+}

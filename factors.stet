@@ -238,7 +238,7 @@ fn Factors.solve_within(
     }
 
     // Reused pivots were chosen for other values, so this threshold hasn't had its turn yet.
-    if not @triangles.is_reused {
+    if not @triangles.is_reused() {
       @threshold =
         stricter_thresholds.first_where(next => next > @threshold) else fail :inaccurate(best)
     }

@@ -6,6 +6,11 @@ part of elimination
 // would create several times the entries.
 const lenient_threshold = 1e-6
 
+// Old pivots are given up for a fresh search if they multiply the factors' entries by more than
+// this. With few entries there's little time to lose, so they're always kept.
+const most_growth = 2
+const few_entries = 1_000_000
+
 // Takes the earlier factors' pivots in their order, but for any that are now zero or too small, and
 // searches what's left. The two need as many rows and columns, and the same ones retired.
 pub fn Matrix.factor_reusing<A: Solvable>(self, earlier: Factors<A>) -> Factors<A> {
@@ -16,38 +21,60 @@ pub fn Matrix.factor_reusing<A: Solvable>(self, earlier: Factors<A>) -> Factors<
   }
 
   threshold = max(@threshold, earlier.threshold)
-  Factors { threshold, by_row, by_column, triangles: @reuse(earlier.triangles.steps, threshold) }
+  factored = @reuse(earlier.triangles, threshold) else @search_at(threshold)
+  Factors { threshold, by_row, by_column, triangles: factored }
+}
+
+fn Matrix.search_at<A: Solvable>(take self, threshold: Threshold) -> Triangles<A> {
+  var matrix = take self
+  matrix.set_threshold(threshold)
+  matrix.eliminate_all()
 }
 
 // Where a column is left free, the pivots decide which of many solutions is given. Small ones could
 // make it huge, which no refining would mend, so there they have to meet the threshold.
-fn Matrix.reuse<A: Solvable>(self, earlier: [Step<A.Value>], threshold: Threshold) -> Triangles<A> {
+fn Matrix.reuse<A: Solvable>(self, earlier: Triangles<A>, threshold: Threshold) -> Triangles<A>? {
   unknown_count = @active_columns().size
-  if not A.is_exact and earlier.size == unknown_count {
-    triangles = @replay(earlier, threshold, least: min(threshold, lenient_threshold))
-    if triangles.steps.size == unknown_count { return triangles }
+  if not A.is_exact and earlier.steps.size == unknown_count {
+    lenient = try @replay(earlier, threshold, least: min(threshold, lenient_threshold))
+    if lenient.steps.size == unknown_count { return lenient }
   }
 
   @replay(earlier, threshold, least: threshold)
 }
 
-// Takes each earlier pivot that's stable at `least`, and then searches at `threshold`.
+// Takes each earlier pivot that's stable at `least`, and then searches at `threshold`. It returns
+// none as soon as the pivots turn out to create too many entries.
 fn Matrix.replay<A: Solvable>(
   take self,
-  earlier: [Step<A.Value>],
+  earlier: Triangles<A>,
   threshold: Threshold,
   least: Threshold,
-) -> Triangles<A> {
-  var matrix = take self, steps = List<Step<A.Value>>()
+) -> Triangles<A>? {
+  var matrix = take self, steps = List<Step<A.Value>>(), taken_out = 0
+
+  // This goes by the last search, or else the factors could double at each reuse.
+  searched_size = earlier.searched_size else earlier.entry_count()
+  most_entries = max(most_growth * (searched_size + matrix.entry_count()), few_entries)
   matrix.set_threshold(threshold)
   matrix.set_looking_ahead(false)
-  for step in earlier {
-    (row, column) = (step.pivot.row, step.pivot.column)
-    if matrix.is_stable_entry(row, column, least) { steps.push(matrix.eliminate(row, column)) }
+  for earlier_step in earlier.steps {
+    (row, column) = (earlier_step.pivot.row, earlier_step.pivot.column)
+    if not matrix.is_stable_entry(row, column, least) { continue }
+
+    // A single step fills its whole front, which could take more memory than there is.
+    front_size = matrix.row_size(row) * matrix.column_size(column)
+    if taken_out + max(matrix.entry_count(), front_size) > most_entries { return none }
+    step = matrix.eliminate(row, column)
+    taken_out += entries_in(step)
+    steps.push(step)
   }
 
+  replayed_size = taken_out + matrix.entry_count()
   matrix.set_looking_ahead(true)
-  Triangles { ..matrix.eliminate_all(steps), is_reused: true }
+  whole = matrix.eliminate_all(steps)
+  searched_growth = max(whole.entry_count() - replayed_size, 0)
+  Triangles { ..whole, searched_size: searched_size + searched_growth }
 }
 
 fn Matrix.is_stable_entry<A: Solvable>(

@@ -10,8 +10,15 @@ pub data Triangles<A: Solvable> {
   column_count: Size,
   steps: List<Step<A.Value>>,
 
-  // Whether the pivots came from earlier factors, and not from a search.
-  is_reused: Bool = false,
+  // If the pivots were reused, this is how many entries they gave when they were searched for.
+  searched_size: Int? = none,
+}
+
+pub fn Triangles.is_reused(self) -> Bool { @searched_size is not none }
+pub fn Triangles.entry_count(self) -> Int { @steps.sum(step => entries_in(step)) }
+
+pub fn entries_in<T: Owned + Copy>(step: Step<T>) -> Int {
+  1 + step.others.size + step.multipliers.size
 }
 
 // Whether a call is about the matrix or its transpose.
