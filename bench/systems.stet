@@ -1,7 +1,7 @@
 // Square systems that each stress a different part of the package.
 import elimination { Matrix }
 import random
-import elimination/arithmetic { Floats, Modulo }
+import elimination/arithmetic { Floats, Modulo, Prime }
 
 const prime = 2_147_483_647
 const rail_count = 4
@@ -21,6 +21,35 @@ pub fn mesh(side: Size, dimensions: Size) -> Matrix<Floats> {
 
       stride *= side
     }
+  }
+
+  matrix
+}
+
+// The square's pattern, with a random value from -1 to 1 in each entry. Many cheap ones are tiny,
+// so most of the time goes on the search for pivots.
+pub fn random_mesh(side: Size) -> Matrix<Floats> {
+  var matrix = mesh(side, 2), rng = random.new(1)
+  for row in 0..side * side {
+    for entry in matrix.row(row) { matrix.set(row, entry.column, 2.0 * rng.float() - 1.0) }
+  }
+
+  matrix
+}
+
+// The square for a wave equation. `shift` is the square of the frequency.
+pub fn wave_mesh(side: Size, shift: F64) -> Matrix<Floats> {
+  var matrix = mesh(side, 2)
+  for at in 0..side * side { matrix.add(at, at, -shift) }
+  matrix
+}
+
+// The square's pattern, with the same random numbers whatever the prime.
+pub fn modular_mesh(side: Size, modulus: Prime) -> Matrix<Modulo> {
+  pattern = mesh(side, 2)
+  var matrix = Matrix.new(side * side, side * side, Modulo { prime: modulus }), rng = random.new(1)
+  for row in 0..side * side {
+    for entry in pattern.row(row) { matrix.set(row, entry.column, u32.wrap(rng.next())) }
   }
 
   matrix
