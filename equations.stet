@@ -25,6 +25,10 @@ pub fn Equations.active(self) -> List<Size> {
 
 // Whether there are as many equations, and the same ones are retired.
 pub fn Equations.has_shape_of(self, other: Equations<T>) -> Bool {
+  claim result
+    == (@rows.size == other.rows.size
+      and every row in 0..@rows.size { (@rows[row] is none) == (other.rows[row] is none) })
+
   if @rows.size != other.rows.size { return false }
   for row, equation in @rows {
     if (equation is none) != (other.rows[row] is none) { return false }

@@ -165,6 +165,7 @@ pub fn Factors.solve(
   require right_side.size == @row_count()
   claim @has_system_of(old self) and @threshold >= old @threshold
   claim if succeeds { @accepts(:plain, right_side, tolerance, result) }
+  claim if fails :inaccurate(some(_)) { @are_strictest() }
   claim if fails :no_solution(multipliers) {
     A.is_exact and @is_evidence(:plain, right_side, multipliers)
   }
@@ -182,6 +183,7 @@ pub fn Factors.solve_transposed(
   require right_side.size == @column_count()
   claim @has_system_of(old self) and @threshold >= old @threshold
   claim if succeeds { @accepts(:transposed, right_side, tolerance, result) }
+  claim if fails :inaccurate(some(_)) { @are_strictest() }
   claim if fails :no_solution(multipliers) {
     A.is_exact and @is_evidence(:transposed, right_side, multipliers)
   }
@@ -219,6 +221,7 @@ fn Factors.solve_within(
 ) -> Answer<A.Value> fails Refusal<A.Value> {
   claim @has_system_of(old self) and @threshold >= old @threshold
   claim if succeeds { @is_close_answer(form, right_side, tolerance, result) }
+  claim if fails :inaccurate(some(_)) { @are_strictest() }
   claim never (fails :no_solution(_))
 
   var best: F64? = none

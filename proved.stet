@@ -73,7 +73,7 @@ pub fn use_fragile(edit matrix: Matrix<Fragile>, value: Int) {
   _ = matrix.retire_column(1)
   _ = matrix.suggest_pivot((_, _, _) => true)
   _ = matrix.suggest_stable_pivot()
-  var factors = matrix.factor()
+  var factors = matrix.factor_reusing(matrix.factor())
   _ = factors.solve(List.filled(factors.row_count(), value)) catch _ {}
   _ = factors.solve_transposed(List.filled(factors.column_count(), value)) catch _ {}
 }

@@ -14,6 +14,13 @@ const few_entries = 1_000_000
 // Takes the earlier factors' pivots in their order, but for any that are now zero or too small, and
 // searches what's left. The two need as many rows and columns, and the same ones retired.
 pub fn Matrix.factor_reusing<A: Solvable>(self, earlier: Factors<A>) -> Factors<A> {
+  claim @has_rows(result.by_row) and @has_columns(result.by_column, @row_count())
+  claim identical(result.triangles.arithmetic, @arithmetic)
+  claim result.threshold == max(@threshold, earlier.threshold)
+
+  // Factors of another shape never get through.
+  claim @has_lines_of(earlier)
+
   by_row = @row_equations()
   by_column = @column_equations(by_row)
   if not (by_row.has_shape_of(earlier.by_row) and by_column.has_shape_of(earlier.by_column)) {
@@ -26,6 +33,8 @@ pub fn Matrix.factor_reusing<A: Solvable>(self, earlier: Factors<A>) -> Factors<
 }
 
 fn Matrix.search_at<A: Solvable>(take self, threshold: Threshold) -> Triangles<A> {
+  claim identical(result.arithmetic, old @arithmetic)
+
   var matrix = take self
   matrix.set_threshold(threshold)
   matrix.eliminate_all()
@@ -34,6 +43,8 @@ fn Matrix.search_at<A: Solvable>(take self, threshold: Threshold) -> Triangles<A
 // Where a column is left free, the pivots decide which of many solutions is given. Small ones could
 // make it huge, which no refining would mend, so there they have to meet the threshold.
 fn Matrix.reuse<A: Solvable>(self, earlier: Triangles<A>, threshold: Threshold) -> Triangles<A>? {
+  claim if result is some(reused) { identical(reused.arithmetic, @arithmetic) }
+
   unknown_count = @active_columns().size
   if not A.is_exact and earlier.steps.size == unknown_count {
     lenient = try @replay(earlier, threshold, least: min(threshold, lenient_threshold))
@@ -51,6 +62,8 @@ fn Matrix.replay<A: Solvable>(
   threshold: Threshold,
   least: Threshold,
 ) -> Triangles<A>? {
+  claim if result is some(reused) { identical(reused.arithmetic, old @arithmetic) }
+
   var matrix = take self, steps = List<Step<A.Value>>(), taken_out = 0
 
   // This goes by the last search, or else the factors could double at each reuse.

@@ -24,7 +24,7 @@ prove_importer() {
   esac
 
   case $2 in
-    *Solvable*) solve="var factors = matrix.factor()
+    *Solvable*) solve="var factors = matrix.factor_reusing(matrix.factor())
   _ = factors.solve([$3, $3]) catch _ {}
   _ = factors.solve_transposed([$3, $3]) catch _ {}" ;;
     *) solve="" ;;

@@ -31,6 +31,22 @@ spec fn Matrix.is_column_until(self, column: Int, entries: [Entry<A.Value>], end
     }
 }
 
+// The factors have as many rows and columns, and the same ones are retired.
+spec fn Matrix.has_lines_of<A: Solvable>(self, factors: Factors<A>) -> Bool {
+  (rows, columns) = (factors.by_row.rows, factors.by_column.rows)
+  rows.size == @row_count()
+    and columns.size == @column_count()
+    and (every row in 0..rows.size { (rows[row] is not none) == @is_active_row(row) })
+    and every column in 0..columns.size {
+      (columns[column] is not none) == @is_active_column(column)
+    }
+}
+
+// No reused pivots or lax threshold can be to blame for a poor answer.
+spec fn Factors.are_strictest(self) -> Bool {
+  @threshold == 1.0 and @triangles.searched_size is none
+}
+
 // The two have the same equations and arithmetic.
 spec fn Factors.has_system_of(self, before: Factors<A>) -> Bool {
   identical(@by_row, before.by_row)
