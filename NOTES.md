@@ -1,7 +1,7 @@
 # Notes
 
 ## Open questions
-- **What if an old pivot doesn't suit the new values?** Any entry may differ, so it may now be zero or tiny. One that's zero, or under a millionth of the largest in its row, is passed over, and what's left at the end is searched. One that's only below the threshold is still taken, since a new frequency puts thousands there, and passing over them made the wave mesh up to ten times slower. So the threshold of reused factors says where a search would start, and not that each pivot meets it. A solve makes up for that by searching afresh before it refuses an answer as inaccurate. README.md has the details.
+- **What if an old pivot doesn't suit the new values?** Any entry may differ, so it may now be zero or tiny. One that's zero, or under a millionth of the largest in its row, is passed over, and what's left at the end is searched. One that's only below the threshold is still taken, unless some column is free, since a new frequency puts thousands there, and passing over them made the wave mesh up to ten times slower. So the threshold of reused factors says where a search would start, and not that each pivot meets it. A solve makes up for that by searching afresh before it refuses an answer as inaccurate. README.md has the details.
 - **Should old pivots be kept however many entries they create?** They're given up for a fresh search once they've more than doubled a large system's factors. Otherwise a diagonal's pivots would fill all of an arrow of 100,000 rows, and each reuse with a small prime would be slower than the last.
 
 ## Rules that must always hold

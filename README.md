@@ -57,6 +57,38 @@ An equation that's met exactly has the error 0. You get an answer only if it's f
 - `:inaccurate(best)` means that all of that failed. It has the best error reached, if any was finite.
 - `:nearly_singular` means that the answer isn't all zeros, and would also pass for a right side of zeros, as with a current into a mesh that has no ground. It's refused at once, with no look for a more modest one.
 
+### Reusing pivots
+
+To factor a system again with new values, call `matrix.factor_reusing(earlier)`. It takes the earlier factors' pivots in the same order, which saves the search.
+
+```stet
+import local/elimination { Matrix }
+import local/elimination/arithmetic { Floats }
+
+fn main() {
+  var matrix = Matrix.new(2, 2, Floats {})
+  matrix.set(0, 0, 2.0)  // 2 x + y = 4
+  matrix.set(0, 1, 1.0)
+  matrix.set(1, 1, 1.0)  // k y = 4
+  var factors = matrix.factor()
+
+  for k in [2.0, 4.0] {
+    matrix.set(1, 1, k)
+    factors = matrix.factor_reusing(factors)
+    Console.print("{factors.solve([4.0, 4.0]).unknowns}")  // [1, 2], and then [1.5, 1]
+  }
+}
+```
+
+The matrix needs as many rows and columns as the old one, and the same ones retired, or the call panics. Any entry may differ, and so may a `Modulo`'s prime. Neither the matrix nor the earlier factors change, and you get ordinary factors that share nothing with them. Their threshold starts at the higher of the two. If a solve made the earlier factors stricter, it's the stricter pivots that are reused.
+
+Old pivots may not suit the new values:
+
+- **One that's now zero is passed over,** and whatever is left at the end is searched.
+- **So is one that's now tiny,** in arithmetic that rounds. That means under a millionth of the largest in its row, and under the threshold. If some column has no pivot, in the old factors or the new, being under the threshold is enough, since small pivots could make the solution huge.
+- **If refining doesn't get an answer within the tolerance,** the solve searches afresh at the factors' threshold, before it tries stricter ones.
+- **Pivots that create far too many entries are all given up** for a search. That's once there are over a million, and over twice as many as in the matrix and the last search's factors together.
+
 ### Limits
 
 - **A small error doesn't promise close unknowns.** It says that the equations are nearly met. If they're nearly singular, very different answers meet them equally well.
@@ -180,8 +212,11 @@ bench/main.stet times a solver's whole job: assembling a system, and then sugges
 
 `factor` is that loop, on a copy of the matrix, and it keeps L, U and the equations. The 300 by 300 mesh is factored in 0.9 s, and then takes 40 ms for each right side. Where eliminating is very cheap, as in the last system above, the copies double the time. A solve that has to factor again takes that much longer, once. The circuit is nearly singular, and is refused in 1 to 2 s.
 
+`factor_reusing` saves the search, and still does the eliminating. A 200 by 200 mesh for a wave equation takes 23 s afresh, and 1 s at each new frequency. The circuit takes half as long as afresh, and the 300 by 300 mesh nearly as long, since its search is quick.
+
 These can be much slower:
 
+- **Reuse saves nothing if many of the old pivots vanish,** as they do modulo a small prime, or at a frequency where values cancel exactly. It can then take two or three times as long as `factor`.
 - **Any other suggestion searches afresh,** which can take as long as reading the whole matrix. So a solve can take time in proportion to the square of its size. Left at 0.1, the circuit takes 20 s if each call passes a threshold of 0.001, 90 s if it passes 0.5, and 9 s by `suggest_pivot`.
 - **So does the first one after an edit or a new threshold.** The circuit takes 30 s if small entries are removed after each step.
 - **Finished rows that are left in are read again by each suggestion.** A solver that goes on editing them, as Gauss-Jordan does, can refuse their entries as pivots, but 30,000 rows then take 10 s.
@@ -204,10 +239,12 @@ These hold at any size, after any series of edits, and whether an entry is in a 
 - **The fast arithmetic is the plain one.** The vector code of `Floats` and `Modulo` gives what their `add` and `multiply` give, place by place.
 - **Reading never panics,** if its row and column are in range. That's `get`, `has`, `row`, `column`, `any_in_row`, the sizes, the lists of lines, `is_active_row` and `is_active_column`.
 
-The claims on solving are in factors.stet, in the terms of terms/factors.stet.
+The claims on solving are in factors.stet and reuse.stet, in the terms of terms/factors.stet.
 
 - **Factors hold your equations.** They have each entry of the matrix once by row and once by column, and know which lines are retired. No solve changes those, or lowers the factors' threshold.
-- **Every answer is checked against them, on every call.** An exact answer has passed the check of each active equation. A rounded one is finite, comes with the error that the check measured, is within the tolerance, and was tried on a right side of zeros. The evidence for no solution is checked too. That the checks add up their sums and scales rightly is only tested.
+- **So do reused factors.** They hold the new matrix's equations and arithmetic, and start at the higher threshold. Factors with other sizes or other retired lines never get through.
+- **An inaccurate answer isn't refused early.** If the refusal has a best error, the factors are at a threshold of 1, and aren't marked as reused.
+- **Every answer is checked against the equations, on every call.** An exact answer has passed the check of each active equation. A rounded one is finite, comes with the error that the check measured, is within the tolerance, and was tried on a right side of zeros. The evidence for no solution is checked too. That the checks add up their sums and scales rightly is only tested.
 
 ### Where the proofs stop
 
@@ -221,9 +258,10 @@ The first time that you run `stet prove` on a program with a claim or an arithme
 
 ## What's only tested
 
-- That a correct call to make, edit, predict, suggest, eliminate, factor or solve never panics. The code keeps its run-time guards there, so a slip would panic and not give a wrong answer. `stet add` counts those guards in its warning.
+- That a correct call to make, edit, predict, suggest, eliminate, factor, reuse or solve never panics. The code keeps its run-time guards there, so a slip would panic and not give a wrong answer. `stet add` counts those guards in its warning.
 - That `add_row`, retiring, `eliminate` and solving always end.
 - That an exact solve always finds an answer or the evidence, and that the rank, the determinant and the null space are the dense matrix's.
+- That reuse takes the old pivots in order, passes over or gives up just those described above, and gives factors with the new matrix's rank and determinant.
 - That an answer has a place for each unknown, and is zero where one is retired or has no pivot.
 - That the measured error is the one defined above, even where its scale overflows or products underflow. It's compared with one that's worked out in big integers.
 - That refining and stricter factors get an answer for the systems in the tests, and that a refusal is of the right kind.
@@ -233,4 +271,4 @@ The first time that you run `stet prove` on a program with a claim or an arithme
 - That a solver which swaps lines, retires them by hand or sets a threshold seldom has to search afresh.
 - That several cores give the same bits as one, and break ties between pivots in the same way.
 
-The tests compare random edits with a dense matrix, and whole solves with a plain sparse one. test/full_size.sh checks the first five systems above at their full size, on one core and on several. test/thresholds.sh checks that the circuit and a band are solved about as quickly at other thresholds as at 0.1. test/solves.sh factors four of the systems at their full size, and a mesh with no ground, and times their solves and refusals.
+The tests compare random edits with a dense matrix, and whole solves with a plain sparse one. test/full_size.sh checks the first five systems above at their full size, on one core and on several. test/thresholds.sh checks that the circuit and a band are solved about as quickly at other thresholds as at 0.1. test/solves.sh factors four of the systems at their full size, and a mesh with no ground, and times their solves and refusals. test/reuse.sh does the same with old pivots, for new values, frequencies and primes.
