@@ -216,7 +216,7 @@ bench/main.stet times a solver's whole job: assembling a system, and then sugges
 
 These can be much slower:
 
-- **Reuse saves nothing if many of the old pivots vanish,** as they do modulo a small prime, or at a frequency where values cancel exactly. It can then take two or three times as long as `factor`.
+- **Reuse saves nothing if many of the old pivots vanish,** as they do modulo a small prime, or at a frequency where values cancel exactly. It can then take a few times as long as `factor`.
 - **Any other suggestion searches afresh,** which can take as long as reading the whole matrix. So a solve can take time in proportion to the square of its size. Left at 0.1, the circuit takes 20 s if each call passes a threshold of 0.001, 90 s if it passes 0.5, and 9 s by `suggest_pivot`.
 - **So does the first one after an edit or a new threshold.** The circuit takes 30 s if small entries are removed after each step.
 - **Finished rows that are left in are read again by each suggestion.** A solver that goes on editing them, as Gauss-Jordan does, can refuse their entries as pivots, but 30,000 rows then take 10 s.
