@@ -241,10 +241,13 @@ These hold at any size, after any series of edits, and whether an entry is in a 
 
 The claims on solving are in factors.stet and reuse.stet, in the terms of terms/factors.stet.
 
-- **Factors hold your equations.** They have each entry of the matrix once by row and once by column, and know which lines are retired. No solve changes those, or lowers the factors' threshold.
-- **So do reused factors.** They hold the new matrix's equations and arithmetic, and start at the higher threshold. Factors with other sizes or other retired lines never get through.
-- **An inaccurate answer isn't refused early.** If the refusal has a best error, the factors are at a threshold of 1, and aren't marked as reused.
-- **Every answer is checked against the equations, on every call.** An exact answer has passed the check of each active equation. A rounded one is finite, comes with the error that the check measured, is within the tolerance, and was tried on a right side of zeros. The evidence for no solution is checked too. That the checks add up their sums and scales rightly is only tested.
+- **Factors keep a true copy of your equations,** to check answers against. It has each entry of the matrix, and knows which lines are retired. No solve changes it, or lowers the factors' threshold.
+- **So do reused factors.** They have the new matrix's equations and arithmetic, and start at the higher threshold. Old factors with other sizes or other retired lines are never accepted.
+- **An exact answer is checked on every call,** against each equation that isn't retired. So is the evidence that there's no solution.
+- **A rounded answer is checked on every call.** It's finite, and the error that comes with it is the one that the check measured, and is within your tolerance. It has also passed the check for a nearly singular answer.
+- **A refusal that reports a best error leaves the factors' threshold at 1.** That the solve really refined its answer and tried stricter factors first is only tested.
+
+So it's proved that no answer skips its checks. It's only tested that the checks work out their sums and errors rightly, that L and U are right, and that a solvable system gets an answer. With floats, passing the checks doesn't show that a solution exists: REVIEWS.md has meshes with no ground that pass them.
 
 ### Where the proofs stop
 
@@ -263,8 +266,8 @@ The first time that you run `stet prove` on a program with a claim or an arithme
 - That an exact solve always finds an answer or the evidence, and that the rank, the determinant and the null space are the dense matrix's.
 - That reuse takes the old pivots in order, passes over or gives up just those described above, and gives factors with the new matrix's rank and determinant.
 - That an answer has a place for each unknown, and is zero where one is retired or has no pivot.
-- That the measured error is the one defined above, even where its scale overflows or products underflow. It's compared with one that's worked out in big integers.
-- That refining and stricter factors get an answer for the systems in the tests, and that a refusal is of the right kind.
+- That the measured error is the one defined above, over all the equations, even where its scale overflows or products underflow. It's compared with one that's worked out in big integers.
+- That refining and stricter factors get an answer for the systems in the tests, that a refusal is of the right kind, and that the check for a nearly singular answer is the one described above.
 - That the steps from `eliminate` multiply back to the original matrix.
 - That `multiply` in `Modulo` gives the product's remainder, and `divide` undoes it.
 - That ties between pivots are broken well, so that one-way rings of equations are solved accurately, and a mesh's equations can come in another order.
