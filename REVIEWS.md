@@ -78,4 +78,4 @@ Trying every stricter threshold is the documented rule, and README.md warns that
 2. (3, 4, 4, 4) has no solution, and is rightly refused.
 3. The first right side is now refused as inaccurate, with a best error of 0.13. Factors that reuse these refuse it too.
 
-NOTES.md says that stricter factors are kept after a refusal, and README.md that spare equations may be refused, so I don't count it as a bug. But README.md also says that you can go on using the factors after a refusal, and a user wouldn't expect one bad right side to change the verdict on a good one. It's rare: it happened in 78 of three million random systems of up to 5 by 5, each with a spare equation.
+NOTES.md says that stricter factors are kept after a refusal, and README.md that spare equations may be refused, so I don't count it as a bug. But README.md also says that you can go on using the factors after a refusal, and a user wouldn't expect one bad right side to change the verdict on a good one. It's rare: it happened in 78 of three million random systems of up to 5 by 5. All 78 had a spare equation.
